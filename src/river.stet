@@ -1,0 +1,43 @@
+// The shape of a river: its stations, and the reaches that join them.
+import time
+import ./reservoir { Reservoir }
+
+// A gauge's flow is measured. The other stations' flows are worked out from what reaches them.
+pub type Kind = gauge | junction | reservoir(Reservoir)
+
+// Water that leaves a station gets to the station at position `to` after `travel` days.
+pub data Reach { to: Size, travel: Size }
+
+pub data Station { name: Text, kind: Kind, outlet: Reach? = none }
+
+// Days are numbered from `start`, which is day 0. Water only flows to a later station in the list,
+// so a river has no loops.
+pub data River { start: time.Date, stations: List<Station> }
+  where every at, station in stations {
+    if station.outlet is some(reach) {
+      at < reach.to < stations.size and stations[reach.to].kind is not :gauge
+    }
+  }
+
+// A station that flows straight into another one.
+pub data Source { station: Size, travel: Size }
+
+pub fn River.sources(self, station: Size) -> List<Source> {
+  var sources = List<Source>()
+  for at, above in @stations {
+    if above.outlet is some(reach) and reach.to == station {
+      sources.push(Source { station: at, travel: reach.travel })
+    }
+  }
+
+  sources
+}
+
+// The number of days from the start to the end of the year 9999, after which there are no dates.
+pub fn River.calendar_size(self) -> Size {
+  time.Date { year: 9999, month: 12, day: 31 }.day_number() - @start.day_number() + 1
+}
+
+pub fn River.date(self, day: Size) -> time.Date {
+  @start.plus_days(day) else panic("no record runs past the end of the calendar")
+}
