@@ -1,0 +1,75 @@
+// A slow and obvious model of a river, which shares no code with the program, and a way to
+// generate small rivers.
+import time
+import ./reservoir { Figures, Reservoir, Volume }
+import ./river { Kind, Reach, River, Station }
+
+// The amounts are small so that reservoirs often fill up and run dry.
+pub type Amount = Int where 0 <= it <= 9
+pub type Few = Int where 0 <= it <= 3
+
+pub data StationPlan {
+  skips: Few,  // how many stations it passes over on the way to its outlet
+  travel: Few,
+  storage: (Amount, Amount, Amount)?,
+  readings: List<Amount>,
+}
+
+pub type Plan = List<StationPlan> where 1 <= it.size <= 8
+
+// A station is a gauge if nothing flows to it.
+pub fn river_of(plan: Plan) -> River {
+  var stations = List<Station>()
+  for at, planned in plan {
+    is_fed = stations.any(above => above.outlet?.to == at)
+    kind: Kind = match planned.storage {
+      _ if not is_fed => :gauge
+      some((stored, room, release)) =>
+        :reservoir(Reservoir { capacity: stored + room, release, stored_at_start: stored })
+      none => :junction
+    }
+
+    to = min(at + 1 + planned.skips, plan.size - 1)
+    outlet: Reach? = if to > at { Reach { to, travel: planned.travel } } else { none }
+    stations.push(Station { name: "s{at}", kind, outlet })
+  }
+
+  River { start: time.Date { year: 2024, month: 1, day: 1 }, stations }
+}
+
+pub fn readings_of(plan: Plan) -> List<List<Volume>> {
+  plan.map(planned => planned.readings.map(amount => Volume(amount)))
+}
+
+// Plays the river a day at a time. Each reach is a queue of the water that's on its way, and a
+// station stops for good when one of its queues has nothing for it.
+pub fn play(valley: River, readings: [List<Volume>]) -> List<List<Figures>> {
+  var reaches = valley.stations.map(station => List.filled(station.outlet?.travel else 0, 0))
+  var records = valley.stations.map(_ => List<Figures>())
+  last_day = readings.sum(list => list.size) + reaches.sum(queue => queue.size)
+  for day in 0..=last_day {
+    for at, station in valley.stations {
+      var arriving = List<Int?>()
+      if station.kind is :gauge { arriving.push(readings[at].get(day)) }
+      for from, above in valley.stations {
+        if above.outlet?.to == at { arriving.push(reaches[from].get(day)) }
+      }
+
+      if arriving.has(none) { continue }
+      var flow = arriving.filter_map(amount => amount).sum(), stored = 0
+      if station.kind is :reservoir(lake) {
+        stored = flow + (records[at].last()?.stored else lake.stored_at_start)
+        flow = 0
+        while stored > lake.capacity or (stored > 0 and flow < lake.release) {
+          stored -= 1
+          flow += 1
+        }
+      }
+
+      reaches[at].push(flow)
+      records[at].push(Figures { flow, stored })
+    }
+  }
+
+  records
+}
