@@ -38,3 +38,90 @@ test "a complete recalculation matches the model" (plan: Plan) {
   readings = model.readings_of(plan)
   expect Basin.calculate(valley, readings).records == model.play(valley, readings)
 }
+
+fn Impact.days(self) -> List<Int> { @revision.changes.map(change => Int(change.day)) }
+
+// Returns 1,000 days of the same reading, apart from these days.
+fn steady(flow: Volume, exceptions: [(Size, Volume)] = []) -> List<Volume> {
+  var readings = List.filled(1000, flow)
+  for (day, reading) in exceptions { readings[day] = reading }
+  readings
+}
+
+test "only the days that a correction can reach are recomputed" {
+  // The lake stays full, so it spills the extra water on the day that it arrives.
+  var basin = valley_with(steady(6), steady(1))
+  impacts = basin.correct(0, steady(6, [(100, 9), (500, 8)]))
+  expect impacts.map(impact => Int(impact.station)) == [0, 2, 3, 4]
+  expect impacts.map(impact => impact.days()) == [[100, 500], [102, 502], [102, 502], [103, 503]]
+  expect impacts.map(impact => Int(impact.revision.days_recomputed)) == [0, 2, 2, 2]
+}
+
+test "a reservoir carries a change until its stored volume rejoins its earlier course" {
+  // The lake falls by 4 on day 102. It then gains 2 a day, and is full again on day 104.
+  var basin = valley_with(steady(6), steady(1))
+  [_, _, lake, mouth] = basin.correct(0, steady(6, [(100, 0)])) else panic("it reaches the mouth")
+  expect lake.revision.changes.map(change => Int(change.now.stored)) == [16, 18, 20]
+  expect lake.days() == [102, 103, 104] and lake.revision.days_recomputed == 3
+  expect mouth.days() == [103, 104, 105]
+}
+
+test "a change that a reservoir absorbs goes no further" {
+  // The inflow equals the release, and the correction only moves some of it to a later day.
+  var basin = valley_with(steady(4), steady(1))
+  impacts = basin.correct(0, steady(4, [(100, 6), (110, 2)]))
+  expect impacts.map(impact => Int(impact.station)) == [0, 2, 3]
+  expect impacts[2].revision.days_recomputed == 11
+}
+
+test "the same readings reach nothing" {
+  var basin = valley_with(steady(4), steady(1))
+  expect basin.correct(0, steady(4)).is_empty()
+}
+
+type Edit = set(day: u8, flow: model.Amount) | add(model.Amount) | withdraw(model.Few)
+
+fn edited(take readings: List<Volume>, edits: [Edit]) -> List<Volume> {
+  for step in edits {
+    match step {
+      :set(day, flow) => if readings.size > 0 { readings[Int(day) % readings.size] = flow }
+      :add(flow) => readings.push(flow)
+      :withdraw(days) => readings.truncate(max(readings.size - days, 0))
+    }
+  }
+
+  readings
+}
+
+test "corrections match the model, and list exactly what they changed" (
+  plan: Plan,
+  corrections: List<(u8, List<Edit>)>,
+) {
+  valley = model.river_of(plan)
+  var readings = model.readings_of(plan), basin = Basin.calculate(valley, readings)
+  for (choice, edits) in corrections {
+    gauge = Int(choice) % plan.size
+    if valley.stations[gauge].kind is not :gauge { continue }
+    before = copy basin.records
+    readings[gauge] = edited(readings[gauge], edits)
+    impacts = basin.correct(gauge, readings[gauge])
+    expect basin.records == model.play(valley, readings)
+
+    for station, now in basin.records {
+      was = before[station]
+      var changes = List<routing.Change>()
+      for day in 0..min(was.size, now.size) {
+        if was[day] != now[day] {
+          changes.push(routing.Change { day, was: was[day], now: now[day] })
+        }
+      }
+
+      if impacts.first_where(impact => impact.station == station) is some(Impact { revision, .. }) {
+        expect revision.changes == changes
+        expect (revision.old_size, revision.new_size) == (was.size, now.size)
+      } else {
+        expect was == now
+      }
+    }
+  }
+}
