@@ -1,0 +1,60 @@
+const start = time.Date { year: 2023, month: 12, day: 30 }
+
+// Returns the readings or the problem, for files that are named 1.csv, 2.csv and so on.
+fn outcome(texts: [Str]) -> Text {
+  var files = List<GaugeFile>()
+  for at, text in texts { files.push(GaugeFile { name: "{at + 1}.csv", text }) }
+  readings = parse(start, files) catch e { return "{e}" }
+  "{readings}"
+}
+
+test "a gauge's files are joined by date, whatever their order" {
+  expect outcome(["date,flow\n2024-01-01,3", "date,flow\n2023-12-31,2\n2023-12-30,1\n"])
+    == "[1, 2, 3]"
+}
+
+test "how a file is laid out doesn't change its values" {
+  expect outcome(["\u{feff}Flow,grade, Date\r\n\" 007\",A,2023-12-30\r\n\r\n8,B, 2023-12-31\r\n"])
+    == "[7, 8]"
+}
+
+test "days before the start, and blank days at the end, are left out" {
+  expect outcome(["date,flow\n1990-05-05,9\n2023-12-30,1\n2023-12-31,\n"]) == "[1]"
+  expect outcome(["date,flow\n"]) == "[]"
+}
+
+test "files may overlap only where they agree" {
+  first = "date,flow\n2023-12-30,1\n2023-12-31,2\n"
+  expect outcome([first, "date,flow\n2023-12-31,2\n"]) == "[1, 2]"
+  expect outcome([first, "date,flow\n2023-12-31,5\n"])
+    == "line 2 of 2.csv: line 3 of 1.csv has another flow for the same day"
+}
+
+test "a gap is refused" {
+  expect outcome(["date,flow\n2023-12-31,1\n"])
+    == "line 2 of 1.csv: it follows a gap that begins on 2023-12-30"
+  expect outcome(["date,flow\n2023-12-30,1\n2023-12-31,\n{each("2024-01-01", "9999-12-31")},1"])
+    == "line 4 of 1.csv: it follows a gap that begins on 2023-12-31"
+}
+
+test "a flow has to be a whole number of units" {
+  flow = each("-999", "1.5", "1e3", "ice", "9223372036854775808")
+  expect outcome(["date,flow\n2023-12-30,{flow}"])
+    == "line 2 of 1.csv: the flow {flow} isn't a whole number from 0 to 2^63-1"
+}
+
+test "a damaged file is refused" {
+  expect outcome([each("", "2023-12-30,1", "date,Date,flow")])
+    == "line 1 of 1.csv: the header needs one column named date"
+  expect outcome(["date,flow\n2023-02-29,1"])
+    == "line 2 of 1.csv: expected YYYY-MM-DD, and not 2023-02-29"
+  expect outcome(["date,flow\n2023-12-30,1\n2023-1"])
+    .starts_with("line 3 of 1.csv: it isn't valid CSV")
+}
+
+test "no damage to a file makes the reader panic" (position: u8, new_byte: u8?) {
+  var bytes = copy "date,flow\n2023-12-30,\"1\"\r\n2023-12-31,22\n2023-12-30,1\n".bytes
+  at = Int(position) % bytes.size
+  if new_byte is some(byte) { bytes[at] = byte } else { bytes.truncate(at) }
+  _ = outcome([bytes.utf8_lossy()])
+}
