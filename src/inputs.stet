@@ -46,6 +46,15 @@ pub fn is_gauge_file(name: Str) -> Bool {
   name.lower_ascii().ends_with(".csv") and not name.starts_with(".")
 }
 
+// The folders in gauges/, and any CSV files that were put beside them by mistake.
+pub fn list_gauges(folder: io.Folder) -> List<Text> {
+  entries = folder.list(gauges_path) catch io.Error { reason: :missing, .. } { return [] }
+  entries
+    .filter(entry => entry.stat.kind is :folder or is_gauge_file(entry.name))
+    .map(entry => entry.name)
+    .filter(name => not name.starts_with("."))
+}
+
 fn read_gauge_files(folder: io.Folder, path: Str) -> List<GaugeFile> {
   names = folder.list_names(path).filter(is_gauge_file)
   if names.is_empty() { fail Refusal.unusable("there's no .csv file in {path}") }

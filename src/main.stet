@@ -4,7 +4,7 @@
 import cli
 import io
 import ./inputs
-import ./update
+import ./update { Updater }
 
 // Carries corrections in a river's gauge files down to its stations.
 data Options {
@@ -28,7 +28,10 @@ fn run(options: Options) -> u8 {
   }
 
   valley = inputs.read_river(folder) catch e { return io.report(cannot_start, "downstream: {e}") }
-  if update.run(folder, valley) { 0 } else { gauge_refused }
+  var updater = Updater.load(folder, valley)
+  refused = updater.update(folder, updater.all_gauges(folder))
+  for gauge in refused { Log.line("{gauge}") }
+  if refused.is_empty() { 0 } else { gauge_refused }
 }
 
 fn main() -> u8 {

@@ -53,6 +53,92 @@ test "a first run writes a file for each station" with scenarios {
   })
 }
 
+fn log() -> Text { read_file("basin/corrections.log") else "" }
+
+const alder_corrected = [10, 10, 7, 10, 10, 10]
+const alder_report = """
+  New readings at alder
+    alder: flow changed on 2024-01-03 (1 day, net -3)
+    forks: flow changed on 2024-01-04 (1 day, net -3)
+    lake: flow changed on 2024-01-04 (1 day, net -3)
+    mouth: flow changed on 2024-01-05 (1 day, net -3)
+
+  """
+
+test "a correction is carried downstream, printed and logged" with scenarios {
+  with_basin(() => {
+    _ = run_command(once)
+    write_file(alder_path, january(alder_corrected))
+    expect run_command(once)
+      == CommandResult { stdout: "{alder_report}Wrote alder, forks, lake, mouth.\n" }
+    expect station("mouth") == january([0, 5, 5, 5, 6, 11, 11])
+    expect log().ends_with("Z {alder_report}")
+  })
+}
+
+test "two corrections that cancel out are both reported, and rewrite nothing below" with scenarios {
+  with_basin(() => {
+    _ = run_command(once)
+    write_file(alder_path, january(alder_corrected))
+    write_file(birch_path, january([1, 1, 1, 4, 1, 1]))
+    printed = run_command(once).stdout
+    expect printed.starts_with("{alder_report}New readings at birch\n")
+    expect printed.ends_with("net +3)\nWrote alder, birch.\n")
+  })
+}
+
+test "a gauge that's refused keeps its readings, and the others carry on" with scenarios {
+  with_basin(() => {
+    _ = run_command(once)
+    write_file(alder_path, january(alder_corrected))
+    problem = if each(true, false) {
+      write_file(birch_path, january([2, -999]))
+      "line 3 of 2024.csv: the flow -999 isn't a whole number from 0 to 2^63-1"
+    } else {
+      scenarios.remove_file(birch_path)
+      "there's no .csv file in gauges/birch"
+    }
+
+    expect run_command(once) == CommandResult {
+      exit_code: 1,
+      stdout: "{alder_report}Wrote alder, forks, lake, mouth.\n",
+      stderr: "gauge birch isn't updated: {problem}\n",
+    }
+
+    expect station("forks") == january([1, 11, 11, 8, 11, 11])
+  })
+}
+
+test "readings for a gauge that the river doesn't have are pointed out" with scenarios {
+  with_basin(() => {
+    write_file("basin/gauges/aldre/2024.csv", january([1]))
+    write_file("basin/gauges/README", "Ask Ann.")
+    run = run_command(once)
+    expect run.exit_code == 1
+    expect run.stderr == "gauge aldre isn't updated: there's no such gauge in river.txt\n"
+  })
+}
+
+test "a change to the river is recalculated, and isn't a correction" with scenarios {
+  with_basin(() => {
+    _ = run_command(once)
+    write_file("basin/river.txt", valley.replace("capacity=20", "capacity=30"))
+    expect run_command(once) == CommandResult { stdout: "Wrote lake, mouth.\n" }
+    expect station("mouth") == january([0, 5, 5, 5, 5, 5, 11])
+  })
+}
+
+test "damaged earlier readings are replaced from the gauge's files" with scenarios {
+  with_basin(() => {
+    _ = run_command(once)
+    write_file("basin/accepted/alder.csv", "rubbish")
+    run = run_command(once)
+    expect run.stderr.starts_with("the earlier readings of alder can't be used")
+    expect run.stdout.ends_with("No station file changed.\n")
+    expect run_command(once) == CommandResult { stdout: "No station file changed.\n" }
+  })
+}
+
 test "a file that's resent with the same values causes no writing" with scenarios {
   with_basin(() => {
     _ = run_command(once)

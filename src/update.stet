@@ -1,47 +1,99 @@
 // Brings a basin's station files up to date with its gauge files.
 import io
 import ./basin { Basin }
-import ./inputs
-import ./reservoir { Volume }
+import ./inputs { Refusal }
+import ./outputs
+import ./report
 import ./river { River }
 import ./station_file
 
-// Calculates every station, and returns false if a gauge's files were refused.
-pub fn run(folder: io.Folder, valley: River) -> Bool {
-  var readings = List<List<Volume>>()
-  for station in valley.stations {
-    readings.push(
-      if station.kind is not :gauge {
-        []
-      } else {
-        inputs.read_gauge(folder, station.name, valley.start) catch refusal {
-          Log.line("gauge {station.name} is refused: {refusal}")
-          return false
-        }
-      }
-    )
+pub type Updater {
+  figures: Basin,
+  // The stations whose files may not match `figures`.
+  stale: Set<Size>,
+}
+
+pub data RefusedGauge { name: Text, reason: Refusal }
+
+RefusedGauge is Shown {
+  fn text(self) -> LogLine { "gauge {@name} isn't updated: {@reason}" }
+}
+
+// Starts from the readings that were last accepted. No station file is trusted, since a crash or a
+// change to the river may have left it behind.
+pub fn Updater.load(folder: io.Folder, take valley: River) -> Updater {
+  readings = valley.stations.map(station => {
+    if station.kind is not :gauge { return [] }
+    outputs.read_accepted(folder, station.name, valley.start)
+  })
+
+  var stale = Set<Size>()
+  for at in 0..valley.stations.size { stale.add(at) }
+  Updater { figures: Basin.calculate(valley, readings), stale }
+}
+
+// The river's gauges, and anything else in gauges/ that looks as if it was meant to be one.
+pub fn Updater.all_gauges(self, folder: io.Folder) -> Set<Text> {
+  var names = Set.of(inputs.list_gauges(folder))
+  for station in @figures.river.stations {
+    if station.kind is :gauge { names.add(station.name) }
   }
 
-  calculated = Basin.calculate(valley, readings)
-  folder.make_folders("stations")
-  var rewritten = List<Text>()
-  for at, station in valley.stations {
-    text = station_file.format(valley, at, calculated.records[at])
-    if save_if_different(folder, "stations/{station.name}.csv", text) {
-      rewritten.push(station.name)
+  names
+}
+
+// Reads these gauges' files again, and publishes what follows from them. A gauge that's refused
+// keeps its earlier readings. After a failure, load a new Updater.
+pub fn Updater.update(edit self, folder: io.Folder, gauges: Set<Text>) -> List<RefusedGauge> {
+  var refused = List<RefusedGauge>(), corrected = List<Size>(), reports = List<Text>()
+  var unknown = copy gauges
+  for at in 0..@figures.river.stations.size {
+    station = @figures.river.stations[at]
+    if station.kind is not :gauge or not unknown.swap_remove(station.name) { continue }
+    readings = inputs.read_gauge(folder, station.name, @figures.river.start) catch reason {
+      refused.push(RefusedGauge { name: station.name, reason })
+      continue
+    }
+
+    impacts = @figures.correct(at, readings)
+    if impacts.is_empty() { continue }
+    corrected.push(at)
+    reports.push(report.describe(@figures.river, impacts))
+    for impact in impacts {
+      if not impact.revision.is_empty() { @stale.add(impact.station) }
     }
   }
 
-  Console.print(summary(rewritten))
-  true
+  @publish(folder, corrected, reports)
+  for name in unknown {
+    if inputs.list_gauges(folder).has(name) {
+      refused.push(RefusedGauge { name, reason: :unusable("there's no such gauge in river.txt") })
+    }
+  }
+
+  refused
 }
 
-fn save_if_different(folder: io.Folder, path: Str, text: Str) -> Bool {
-  if folder.exists(path) and folder.read(path) == text.bytes { return false }
-  folder.save(path, text)
-  true
+// The readings are accepted last. Until then, a run that follows a crash finds the same corrections
+// again, so one may be logged twice but is never left out.
+fn Updater.publish(edit self, folder: io.Folder, corrected: [Size], reports: [Text]) {
+  var written = List<Text>()
+  for at in @stale.keys().sorted() {
+    if outputs.save_station(folder, @name(at), @file_text(at)) { written.push(@name(at)) }
+  }
+
+  @stale.clear()
+  if not reports.is_empty() { outputs.append_to_log(folder, reports) }
+  for at in corrected { outputs.save_accepted(folder, @name(at), @file_text(at)) }
+  Console.print(reports.join("") + summary(written))
 }
 
-fn summary(rewritten: [Text]) -> Text {
-  if rewritten.is_empty() { "No station file changed." } else { "Wrote {rewritten.join(", ")}." }
+fn Updater.name(self, station: Size) -> Str { @figures.river.stations[station].name }
+
+fn Updater.file_text(self, station: Size) -> Text {
+  station_file.format(@figures.river, station, @figures.records[station])
+}
+
+fn summary(written: [Text]) -> Text {
+  if written.is_empty() { "No station file changed." } else { "Wrote {written.join(", ")}." }
 }

@@ -1,0 +1,44 @@
+// The files that this program keeps in a basin's folder.
+import io
+import time
+import ./gauge_files { GaugeFile }
+import ./reservoir { Volume }
+
+pub const stations_path = "stations"
+pub const log_path = "corrections.log"
+
+// This has each gauge's readings as they were when its last correction was logged.
+pub const accepted_path = "accepted"
+
+// Returns false, and writes nothing, if the file already has this text.
+pub fn save_station(folder: io.Folder, name: Str, text: Str) -> Bool {
+  path = "{stations_path}/{name}.csv"
+  if read_if_present(folder, path) is some(saved) and saved == text.bytes { return false }
+  folder.make_folders(stations_path)
+  folder.save(path, text)
+  true
+}
+
+pub fn append_to_log(folder: io.Folder, reports: [Text]) {
+  now = Clock.now()
+  folder.append_lines(log_path, reports.map(report => "{now} {report}").join(""))
+}
+
+pub fn save_accepted(folder: io.Folder, gauge: Str, text: Str) {
+  folder.make_folders(accepted_path)
+  folder.save("{accepted_path}/{gauge}.csv", text)
+}
+
+// Without usable earlier readings, all that's in the gauge's files counts as new.
+pub fn read_accepted(folder: io.Folder, gauge: Str, start: time.Date) -> List<Volume> {
+  path = "{accepted_path}/{gauge}.csv"
+  saved = read_if_present(folder, path) else return []
+  gauge_files.parse(start, [GaugeFile { name: path, text: saved.utf8_lossy() }]) catch e {
+    Log.line("the earlier readings of {gauge} can't be used: {e}")
+    []
+  }
+}
+
+fn read_if_present(folder: io.Folder, path: Str) -> List<u8>? {
+  folder.read(path) catch io.Error { reason: :missing, .. } { return none }
+}
