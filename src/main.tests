@@ -180,3 +180,50 @@ test "it can't start without a folder and a river" with scenarios {
 test "two runs at once act as if one ran after the other" with scenarios {
   with_basin(() => check_concurrent(once, once, busy: ["another copy is using"]))
 }
+
+fn all_stations() -> List<Text?> { ["alder", "birch", "forks", "lake", "mouth"].map(station) }
+
+test "whatever fails, no station file is torn and the next run finishes" with scenarios {
+  with_basin(() => {
+    write_file(alder_path, january(alder_corrected))
+    _ = run_command(once)
+    corrected = all_stations()
+    write_file(alder_path, january([10, 10, 10, 10, 10, 10]))
+    _ = run_command(once)
+    original = all_stations()
+
+    write_file(alder_path, january(alder_corrected))
+    run = simulate(() => run_command(once))
+    for at, text in all_stations() {
+      expect text == corrected[at] or (run.exit_code != 0 and text == original[at])
+    }
+
+    expect run_command(once).exit_code == 0
+    scenarios.power_loss()
+    expect all_stations() == corrected
+    expect log().contains(alder_report)
+  })
+}
+
+test "a correction that's withdrawn after a failed update leaves nothing behind" with scenarios {
+  with_basin(() => {
+    _ = run_command(once)
+    original = all_stations()
+    write_file(alder_path, january(alder_corrected))
+    _ = simulate(() => run_command(once))
+    write_file(alder_path, january([10, 10, 10, 10, 10, 10]))
+    expect run_command(once).exit_code == 0
+    expect all_stations() == original
+  })
+}
+
+test "a full disk is reported, and the correction is made once there's room" with scenarios {
+  with_basin(() => {
+    _ = run_command(once)
+    write_file(alder_path, january(alder_corrected))
+    scenarios.set_disk_fault(:full)
+    expect run_command(once).exit_code == 3
+    scenarios.set_disk_fault(:ok)
+    expect run_command(once).stdout == "{alder_report}Wrote alder, forks, lake, mouth.\n"
+  })
+}

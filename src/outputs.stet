@@ -10,11 +10,19 @@ pub const log_path = "corrections.log"
 // This has each gauge's readings as they were when its last correction was logged.
 pub const accepted_path = "accepted"
 
+// A run that failed may have renamed a file into place without syncing its folder. That file looks
+// up to date, so it won't be saved again, and a power cut could still undo it.
+pub fn sync_earlier_saves(folder: io.Folder) {
+  for path in ["", stations_path, accepted_path] {
+    if folder.exists(path) { folder.sync(path) }
+  }
+}
+
 // Returns false, and writes nothing, if the file already has this text.
 pub fn save_station(folder: io.Folder, name: Str, text: Str) -> Bool {
   path = "{stations_path}/{name}.csv"
   if read_if_present(folder, path) is some(saved) and saved == text.bytes { return false }
-  folder.make_folders(stations_path)
+  folder.make_folders(stations_path)  // Someone may have removed it since the last save.
   folder.save(path, text)
   true
 }

@@ -22,6 +22,7 @@ RefusedGauge is Shown {
 // Starts from the readings that were last accepted. No station file is trusted, since a crash or a
 // change to the river may have left it behind.
 pub fn Updater.load(folder: io.Folder, take valley: River) -> Updater {
+  outputs.sync_earlier_saves(folder)
   readings = valley.stations.map(station => {
     if station.kind is not :gauge { return [] }
     outputs.read_accepted(folder, station.name, valley.start)
