@@ -29,8 +29,9 @@ fn run(options: Options) -> u8 {
 
   valley = inputs.read_river(folder) catch e { return io.report(cannot_start, "downstream: {e}") }
   var updater = Updater.load(folder, valley)
-  refused = updater.update(folder, updater.all_gauges(folder))
+  (deliveries, refused) = updater.read_gauges(folder, updater.all_gauges(folder))
   for gauge in refused { Log.line("{gauge}") }
+  updater.apply(folder, deliveries)
   if refused.is_empty() { 0 } else { gauge_refused }
 }
 

@@ -4,7 +4,8 @@ import ./basin { Basin }
 import ./inputs { Refusal }
 import ./outputs
 import ./report
-import ./river { River }
+import ./reservoir { Volume }
+import ./river { River, Station }
 import ./station_file
 
 pub type Updater {
@@ -13,6 +14,10 @@ pub type Updater {
   stale: Set<Size>,
 }
 
+// All that a gauge's files say now.
+pub type Delivery { pub readonly name: Text, gauge: Size, readings: List<Volume> }
+
+// A gauge that's refused keeps its earlier readings.
 pub data RefusedGauge { name: Text, reason: Refusal }
 
 RefusedGauge is Shown {
@@ -43,22 +48,41 @@ pub fn Updater.all_gauges(self, folder: io.Folder) -> Set<Text> {
   names
 }
 
-// Reads these gauges' files again, and publishes what follows from them. A gauge that's refused
-// keeps its earlier readings. After a failure, load a new Updater.
-pub fn Updater.update(edit self, folder: io.Folder, gauges: Set<Text>) -> List<RefusedGauge> {
-  var refused = List<RefusedGauge>(), corrected = List<Size>(), reports = List<Text>()
-  var unknown = copy gauges
-  for at in 0..@figures.river.stations.size {
-    station = @figures.river.stations[at]
-    if station.kind is not :gauge or not unknown.swap_remove(station.name) { continue }
-    readings = inputs.read_gauge(folder, station.name, @figures.river.start) catch reason {
-      refused.push(RefusedGauge { name: station.name, reason })
+// Reads these gauges' files. The deliveries are in the river's order.
+pub fn Updater.read_gauges(
+  self,
+  folder: io.Folder,
+  take names: Set<Text>,
+) -> (List<Delivery>, List<RefusedGauge>) {
+  var deliveries = List<Delivery>(), refused = List<RefusedGauge>()
+  for at, Station { name, kind, .. } in @figures.river.stations {
+    if kind is not :gauge or not names.swap_remove(name) { continue }
+    readings = inputs.read_gauge(folder, name, @figures.river.start) catch reason {
+      refused.push(RefusedGauge { name, reason })
       continue
     }
 
-    impacts = @figures.correct(at, readings)
+    deliveries.push(Delivery { name, gauge: at, readings })
+  }
+
+  for name in names {
+    if inputs.list_gauges(folder).has(name) {
+      refused.push(RefusedGauge { name, reason: :unusable("there's no such gauge in river.txt") })
+    }
+  }
+
+  (deliveries, refused)
+}
+
+// Makes the corrections one after another, and then writes each station's file at most once. After
+// a failure, load a new Updater.
+pub fn Updater.apply(edit self, folder: io.Folder, deliveries: [Delivery]) {
+  if deliveries.is_empty() and @stale.is_empty() { return }
+  var corrected = List<Size>(), reports = List<Text>()
+  for delivery in deliveries {
+    impacts = @figures.correct(delivery.gauge, delivery.readings)
     if impacts.is_empty() { continue }
-    corrected.push(at)
+    corrected.push(delivery.gauge)
     reports.push(report.describe(@figures.river, impacts))
     for impact in impacts {
       if not impact.revision.is_empty() { @stale.add(impact.station) }
@@ -66,13 +90,6 @@ pub fn Updater.update(edit self, folder: io.Folder, gauges: Set<Text>) -> List<R
   }
 
   @publish(folder, corrected, reports)
-  for name in unknown {
-    if inputs.list_gauges(folder).has(name) {
-      refused.push(RefusedGauge { name, reason: :unusable("there's no such gauge in river.txt") })
-    }
-  }
-
-  refused
 }
 
 // The readings are accepted last. Until then, a run that follows a crash finds the same corrections
