@@ -1,14 +1,17 @@
-// downstream BASIN
+// downstream [--once] BASIN
 //
-// Brings the files in BASIN/stations up to date with the ones in BASIN/gauges.
+// Keeps the files in BASIN/stations up to date with the ones in BASIN/gauges.
 import cli
 import io
-import ./inputs
+import sockets
+import ./inputs { Refusal }
 import ./update { Updater }
+import ./watcher
 
-// Carries corrections in a river's gauge files down to its stations.
+// Watches a river's gauge files, and carries their corrections down to its stations.
 data Options {
   basin: cli.File,  // the folder that has river.txt and gauges/
+  once: Bool,       // bring the stations up to date, and exit
 }
 
 Options is cli.Cli { basin as "BASIN" }
@@ -17,8 +20,26 @@ const gauge_refused: u8 = 1
 const cannot_start: u8 = 2
 const update_failed: u8 = 3
 
+// How long an update has to finish after a signal. The next run completes one that's cut short.
+const grace = 30s
+
+fn update_once(folder: io.Folder) -> u8 {
+  var updater = Updater.load(folder, inputs.read_river(folder))
+  (deliveries, refused) = updater.read_gauges(folder, updater.all_gauges(folder))
+  for gauge in refused { Log.line("{gauge}") }
+  updater.apply(folder, deliveries)
+  if refused.is_empty() { 0 } else { gauge_refused }
+}
+
+fn watch(path: Path, folder: io.Folder) -> u8 {
+  (_, received) = sockets.until_signal([:int, :term, :hup], grace, () => watcher.run(path, folder))
+  if received is some(signal) { Signals.exit_with_signal(signal) }
+  0
+}
+
 fn run(options: Options) -> u8 {
-  folder = io.Folder.open_to_edit(options.basin.path()) catch e {
+  path = options.basin.path()
+  folder = io.Folder.open_to_edit(path) catch e {
     return io.report(cannot_start, "downstream: {e}")
   }
 
@@ -27,15 +48,15 @@ fn run(options: Options) -> u8 {
     return io.report(cannot_start, "downstream: another copy is using {options.basin}")
   }
 
-  valley = inputs.read_river(folder) catch e { return io.report(cannot_start, "downstream: {e}") }
-  var updater = Updater.load(folder, valley)
-  (deliveries, refused) = updater.read_gauges(folder, updater.all_gauges(folder))
-  for gauge in refused { Log.line("{gauge}") }
-  updater.apply(folder, deliveries)
-  if refused.is_empty() { 0 } else { gauge_refused }
+  if options.once { update_once(folder) } else { watch(path, folder) }
 }
 
 fn main() -> u8 {
   options = cli.read<Options>("downstream") catch e { return cli.report(e) }
-  run(options) catch e { io.report(update_failed, "downstream: {e}") }
+  run(options) catch e {
+    match e {
+      Refusal(reason) => io.report(cannot_start, "downstream: {reason}")
+      io.Error(cause) => io.report(update_failed, "downstream: {cause}")
+    }
+  }
 }

@@ -1,5 +1,8 @@
 // These tests run the real main on a simulated machine.
-import server/scenarios { CommandResult, check_concurrent, read_file, run_command, write_file }
+import sim
+import server/scenarios {
+  CommandResult, HostProcess, check_concurrent, read_file, run_command, write_file,
+}
 
 const valley = """
   start 2024-01-01
@@ -10,7 +13,7 @@ const valley = """
   junction  mouth
   """
 
-const once = "basin"
+const once = "--once basin"
 const alder_path = "basin/gauges/alder/2024.csv"
 const birch_path = "basin/gauges/birch/2024.csv"
 
@@ -225,5 +228,87 @@ test "a full disk is reported, and the correction is made once there's room" wit
     expect run_command(once).exit_code == 3
     scenarios.set_disk_fault(:ok)
     expect run_command(once).stdout == "{alder_report}Wrote alder, forks, lake, mouth.\n"
+  })
+}
+
+// Starts the watcher, and waits for its first update.
+fn start_watching() -> HostProcess {
+  process = scenarios.start_command("basin")
+  scenarios.wait(5s)
+  expect station("mouth") == january([0, 5, 5, 5, 9, 11, 11])
+  process
+}
+
+// Changes a file, and returns what the watcher then prints.
+fn deliver(process: HostProcess, path: Str, text: Str) -> Text {
+  printed = process.stdout().size
+  write_file(path, text)
+  scenarios.wait(5s)
+  process.stdout()[printed..]
+}
+
+test "the watcher applies a correction, and writes nothing when it's resent" with scenarios {
+  with_basin(() => {
+    process = start_watching()
+    expect deliver(process, alder_path, january(alder_corrected))
+      == "{alder_report}Wrote alder, forks, lake, mouth.\n"
+    expect station("mouth") == january([0, 5, 5, 5, 6, 11, 11])
+
+    writes = scenarios.count_writes_containing("")
+    expect deliver(process, alder_path, january(alder_corrected)) == "No station file changed.\n"
+    expect scenarios.count_writes_containing("") <= writes + 1  // That's the delivery itself.
+
+    expect run_command(once).exit_code == 2
+    process.signal(:term)
+    expect process.wait_for_exit(1s) == 143
+  })
+}
+
+test "the watcher outlasts a bad gauge file and a bad river" with scenarios {
+  with_basin(() => {
+    process = start_watching()
+    expect deliver(process, alder_path, "date,flow\n2024-01-02,4") == ""
+    expect deliver(process, "basin/river.txt", "gauge a") == ""
+    expect process.stderr().lines() == [
+      "gauge alder isn't updated: line 2 of 2024.csv: it follows a gap that begins on 2024-01-01",
+      "the river stays as it was: in river.txt, there's no line such as: start 2024-01-01",
+    ]
+    expect deliver(process, alder_path, january(alder_corrected)).starts_with(alder_report)
+    expect deliver(process, "basin/river.txt", valley.replace("capacity=20", "capacity=30"))
+      == "Wrote lake, mouth.\n"
+  })
+}
+
+test "the watcher picks up a gauge that's added to the river" with scenarios {
+  with_basin(() => {
+    process = start_watching()
+    _ = deliver(process, "basin/river.txt", "gauge cedar to=mouth travel=0\n{valley}")
+    expect station("mouth") == january([])
+    _ = deliver(process, "basin/gauges/cedar/2024.csv", january([100, 100]))
+    expect station("mouth") == january([100, 105])
+  })
+}
+
+test "two agencies deliver at any moment of another update" with scenarios {
+  with_basin(() => {
+    process = start_watching()
+    write_file(alder_path, january(alder_corrected))
+    operation = each(1..=150)
+    (_, delivered) = sim.pause_at_file_operation(
+      operation,
+      1m,
+      () => scenarios.wait(5s),
+      _ => {
+        write_file(alder_path, january([10, 10, 10, 10, 12, 10]))
+        write_file(birch_path, january([1, 1, 1, 1, 2, 1]))
+      },
+    )
+    if operation == 150 { expect delivered is none }  // So no operation was left out.
+    if delivered is none { return }
+
+    scenarios.wait(5s)
+    expect process.exit_code() is none
+    expect station("forks") == january([1, 11, 11, 11, 12, 13])
+    expect station("mouth") == january([0, 5, 5, 5, 9, 12, 13])
   })
 }

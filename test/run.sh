@@ -19,19 +19,19 @@ printf 'start 2024-01-01\ngauge alder to=mouth travel=1\njunction mouth\n' > bas
 alder=basin/gauges/alder/2024.csv
 printf 'date,flow\n2024-01-01,10\n2024-01-02,20\n' > $alder
 
-expect_exit 0 "$PROGRAM" basin
+expect_exit 0 "$PROGRAM" --once basin
 printf 'date,flow\n2024-01-01,0\n2024-01-02,10\n2024-01-03,20\n' | diff - basin/stations/mouth.csv
 
 # A file that's open for writing is refused, though what it has so far is valid.
 exec 3>> $alder
-expect_exit 1 "$PROGRAM" basin
+expect_exit 1 "$PROGRAM" --once basin
 grep -q 'still being written' err
 exec 3>&-
 
 # A pipe is refused without waiting for a writer, and a link isn't followed.
 mkfifo basin/gauges/alder/pipe.csv
-expect_exit 1 "$PROGRAM" basin
+expect_exit 1 "$PROGRAM" --once basin
 rm basin/gauges/alder/pipe.csv
 ln -s 2024.csv basin/gauges/alder/link.csv
-expect_exit 1 "$PROGRAM" basin
+expect_exit 1 "$PROGRAM" --once basin
 rm basin/gauges/alder/link.csv

@@ -1,0 +1,109 @@
+// The event loop, which keeps a basin up to date as its files change.
+import file_watch { TreeWatch }
+import io
+import system
+import tasks
+import ./inputs { Refusal }
+import ./outputs
+import ./schedule { Input, Schedule }
+import ./update { Updater }
+
+// How often to look again at a file that's open for writing.
+const retry_interval = 1s
+
+// How long to listen after reading an input, for a sign that it was being changed meanwhile.
+const confirming_time = 20ms
+
+// These aren't watched, so that an update doesn't wake the watcher.
+const own_files: [Str] = [
+  "/{outputs.stations_path}",
+  "/{outputs.accepted_path}",
+  "/{outputs.log_path}",
+]
+
+type Watcher {
+  folder: read io.Folder,
+  events: TreeWatch,
+  updater: Updater,
+  schedule: Schedule = Schedule.new(),
+  // The inputs that have been reported as still being written, which isn't repeated at each retry.
+  waiting: Set<Input> = Set(),
+}
+
+// Runs until the task is canceled, and finishes any update that has begun. `folder` is open at
+// `path`.
+pub fn run(path: Path, folder: io.Folder) {
+  // The watch begins before the first read, so that no change can fall between the two.
+  events = file_watch.watch_tree(path, own_files)
+  updater = Updater.load(folder, inputs.read_river(folder))
+  var watcher = Watcher { folder, events, updater }
+  watcher.schedule.add(:all_gauges, Clock.monotonic())
+
+  while not tasks.is_canceled() {
+    tasks.uncanceled(forever, () => watcher.catch_up())
+    _ = tasks.limit_waits(watcher.schedule.time_to_next(Clock.monotonic()), () => watcher.listen())
+  }
+}
+
+// Waits for file events and notes them. Returns false if the wait ended without any.
+fn Watcher.listen(edit self) -> Bool {
+  changes = @events.next() else return false
+  for change in changes {
+    if change.kind is :watch_ended { fail @folder.error("", :missing) }
+    @schedule.note(system.decode_file_name(change.name), change.kind, Clock.monotonic())
+  }
+
+  true
+}
+
+// Afterward, an input that changed while it was being read is back on the schedule.
+fn Watcher.confirm(edit self) {
+  tasks.limit_waits(confirming_time, () => {
+    while @listen() {}
+  })
+}
+
+fn Watcher.catch_up(edit self) {
+  if @schedule.take_due(:river, Clock.monotonic()) { @reload_river() }
+  now = Clock.monotonic()
+  if @schedule.take_due(:all_gauges, now) {
+    for name in @updater.all_gauges(@folder) { @schedule.add(:gauge(name), now) }
+  }
+
+  gauges = @schedule.take_due_gauges(now)
+  if not gauges.is_empty() { @update_gauges(gauges) }
+}
+
+fn Watcher.reload_river(edit self) {
+  valley = inputs.read_river(@folder) catch reason {
+    @handle_refusal(:river, reason, "the river stays as it was: {reason}")
+    return
+  }
+
+  @waiting.swap_remove(:river)
+  @confirm()
+  if @schedule.has(:river) { return }
+  @updater = Updater.load(@folder, valley)
+  @schedule.add(:all_gauges, Clock.monotonic())
+}
+
+fn Watcher.update_gauges(edit self, take names: Set<Text>) {
+  (deliveries, refused) = @updater.read_gauges(@folder, names)
+  for delivery in deliveries { @waiting.swap_remove(:gauge(delivery.name)) }
+  for gauge in refused { @handle_refusal(:gauge(gauge.name), gauge.reason, "{gauge}") }
+  @confirm()
+  @updater.apply(@folder, deliveries.filter(delivery => not @schedule.has(:gauge(delivery.name))))
+}
+
+fn Watcher.handle_refusal(edit self, input: Input, reason: Refusal, message: LogLine) {
+  match reason {
+    :being_written(_) => {
+      @schedule.add(input, Clock.monotonic() + retry_interval)
+      if @waiting.add(input) { Log.line(message) }
+    }
+    :unusable(_) => {
+      @waiting.swap_remove(input)
+      Log.line(message)
+    }
+  }
+}
