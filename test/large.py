@@ -1,0 +1,115 @@
+#!/usr/bin/env python3
+# Runs the built watcher, $PROGRAM, on a river of 101 stations and 50 years. Agencies resend whole
+# years, several at a time, and the station files are compared with a recalculation in Python.
+import datetime
+import os
+import pathlib
+import random
+import subprocess
+import time
+
+GAUGES = int(os.environ.get("GAUGES", 51))
+YEARS = range(2025 - int(os.environ.get("YEARS", 50)), 2025)
+
+rng = random.Random(1)
+start = datetime.date(YEARS[0], 1, 1)
+size = (datetime.date(YEARS[-1] + 1, 1, 1) - start).days
+basin = pathlib.Path("basin")
+
+# Two streams are joined at a time, and every fourth join is a reservoir.
+readings = {f"g{n}": [rng.randrange(2000) for _ in range(size)] for n in range(GAUGES)}
+names, sources, reservoirs = list(readings), {}, {}
+streams = [(name, 1000) for name in names]
+while len(streams) > 1:
+    name = f"s{len(names)}"
+    joined = [streams.pop(rng.randrange(len(streams))) for _ in range(2)]
+    mean = sum(flow for _, flow in joined)
+    sources[name] = [(source, rng.randrange(4)) for source, _ in joined]
+    if len(names) % 4 == 0:
+        reservoirs[name] = (mean * 5, mean, mean * 2)
+    names.append(name)
+    streams.append((name, mean))
+
+outlets = {source: (name, travel) for name in sources for source, travel in sources[name]}
+dates = [str(start + datetime.timedelta(day)) for day in range(size + 4 * len(names))]
+
+
+def describe(name):
+    line = f"gauge {name}" if name in readings else f"junction {name}"
+    if name in reservoirs:
+        line = "reservoir {} capacity={} release={} stored={}".format(name, *reservoirs[name])
+    return line + (" to={} travel={}\n".format(*outlets[name]) if name in outlets else "\n")
+
+
+def days_of(year):
+    return range(dates.index(f"{year}-01-01"), dates.index(f"{year}-12-31") + 1)
+
+
+def send(gauge, year):
+    rows = "".join(f"{dates[day]},{readings[gauge][day]}\n" for day in days_of(year))
+    (basin / "gauges" / gauge / f"{year}.csv").write_text("date,flow\n" + rows)
+
+
+def expected_files():
+    flows, files = dict(readings), {}
+    for name in names:
+        if name in sources:
+            arriving = [[0] * travel + flows[source] for source, travel in sources[name]]
+            flows[name] = [sum(day) for day in zip(*arriving)]
+        header, cells = "date,flow", flows[name]
+        if name in reservoirs:
+            capacity, release, stored = reservoirs[name]
+            header, cells = "date,flow,stored", []
+            for day, inflow in enumerate(flows[name]):
+                released = min(release, stored + inflow)
+                spilled = max(0, stored + inflow - released - capacity)
+                stored += inflow - released - spilled
+                flows[name][day] = released + spilled
+                cells.append(f"{released + spilled},{stored}")
+        files[name] = header + "\n" + "".join(f"{date},{cell}\n" for date, cell in zip(dates, cells))
+    return files
+
+
+def station(name):
+    return basin / "stations" / f"{name}.csv"
+
+
+def wait_for_updates(gauges, what):
+    began, waiting = time.monotonic(), {f"New readings at {gauge}\n" for gauge in gauges}
+    for line in watcher.stdout:
+        waiting.discard(line)
+        if not waiting and line.startswith("Wrote"):
+            print(f"{what}: {time.monotonic() - began:.2f} s")
+            return
+    raise SystemExit("the watcher ended")
+
+
+for gauge in readings:
+    (basin / "gauges" / gauge).mkdir(parents=True)
+    for year in YEARS:
+        send(gauge, year)
+(basin / "river.txt").write_text(f"start {start}\n" + "".join(map(describe, names)))
+
+command = ["timeout", "300", os.environ["PROGRAM"], "basin"]
+watcher = subprocess.Popen(command, stdout=subprocess.PIPE, text=True)
+try:
+    wait_for_updates(readings, "the first calculation")
+    files = expected_files()
+    for count in (1, 1, 10):
+        saved = {name: station(name).stat().st_mtime_ns for name in names}
+        corrected = rng.sample(list(readings), count)
+        for gauge in corrected:
+            year = rng.choice(YEARS)
+            first = rng.choice(days_of(year)[:-7])
+            readings[gauge][first:first + 7] = [rng.randrange(2000) for _ in range(7)]
+            send(gauge, year)
+        wait_for_updates(corrected, f"a week corrected at {count} of the gauges")
+
+        earlier, files = files, expected_files()
+        for name in names:
+            assert station(name).read_text() == files[name], f"{name} has the wrong figures"
+            was_rewritten = station(name).stat().st_mtime_ns != saved[name]
+            assert was_rewritten == (files[name] != earlier[name]), f"{name} was rewritten"
+finally:
+    watcher.terminate()
+    watcher.wait()
