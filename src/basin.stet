@@ -1,28 +1,58 @@
 // A river together with the figures of all its stations.
+part basin_proofs
+
 import ./reservoir { Figures, Volume }
-import ./river { River }
+import ./river { Reach, River }
 import ./routing { Record, Revision, Route }
 
-pub type Basin { pub readonly river: River, pub readonly records: List<Record> }
+pub type Basin {
+  pub readonly river: River,
+  routes: List<Route>,
+  pub readonly records: List<Record>,
+}
+  claim @routes.size == @river.stations.size and @records.size == @river.stations.size
+  claim every station, route in @routes { route.is_for(@river, station) }
+  // Every figure follows from the figures above it and the day before it.
+  claim every station in 0..@records.size { is_right_at(@river, @routes, @records, station) }
+
+spec fn is_right_at(valley: River, routes: [Route], records: [Record], station: Int) -> Bool {
+  0 <= station < min(valley.stations.size, min(routes.size, records.size))
+    and (valley.stations[station].kind is :gauge
+      or routes[station].is_right(records[..station], records[station]))
+}
 
 // The complete recalculation. `readings` has a list for each station, of which only the gauges'
 // are used.
 pub fn Basin.calculate(take valley: River, readings: [List<Volume>]) -> Basin {
   require readings.size == valley.stations.size
 
+  claim result.river == old valley
+  claim every at, station in result.river.stations {
+    if station.kind is :gauge { routing.has_readings(result.records[at], readings[at]) }
+  }
+
+  routes = List.filled_by(valley.stations.size, at => Route.of(valley, at))
   var records = List<Record>()
   for at, station in valley.stations {
+    invariant records.size == at
+    invariant every done in 0..at { is_right_at(valley, routes, records, done) }
+    invariant every done in 0..at {
+      if valley.stations[done].kind is :gauge {
+        routing.has_readings(records[done], readings[done])
+      }
+    }
+
     var record: Record = []
     if station.kind is :gauge {
       record = readings[at].map(flow => Figures { flow })
     } else {
-      Route.of(valley, at).extend(records, edit record)
+      routes[at].extend(records, edit record)
     }
 
     records.push(record)
   }
 
-  Basin { river: valley, records }
+  Basin { river: valley, routes, records }
 }
 
 // A station that a correction reached.
@@ -34,17 +64,70 @@ pub data Impact { station: Size, revision: Revision }
 pub fn Basin.correct(edit self, gauge: Size, readings: [Volume]) -> List<Impact> {
   require gauge < @river.stations.size and @river.stations[gauge].kind is :gauge
 
+  claim @river == old @river
+  claim routing.has_readings(@records[gauge], readings)
+  claim every other, station in @river.stations {
+    if station.kind is :gauge and other != gauge { @records[other] == (old @records)[other] }
+  }
+
+  // The same readings change nothing.
+  claim result.is_empty() == routing.has_readings((old @records)[gauge], readings)
+  claim if result.is_empty() { @records == old @records }
+
+  // The result has every difference that was made, and no others.
+  claim every impact in result {
+    impact.station < @records.size
+      and impact.revision.describes((old @records)[impact.station], @records[impact.station])
+  }
+
+  claim every other in 0..@records.size {
+    @records[other] == (old @records)[other] or any impact in result { impact.station == other }
+  }
+
+  spec was = @records
   var impacts = List<Impact>()
   var station = gauge, revision = routing.revise_gauge(edit @records[gauge], readings)
-  if revision.is_empty() { return impacts }
+  if revision.is_empty() {
+    prove @records[gauge] == was[gauge]
+    prove @records == was
+    return impacts
+  }
+
   loop {
+    invariant gauge <= station < was.size and @records.size == was.size
+    invariant routing.has_readings(@records[gauge], readings)
+    invariant revision.describes(was[station], @records[station])
+    invariant is_revised_down_to(@river, was, @records, gauge, station)
+    invariant every done in 0..=station { is_right_at(@river, @routes, @records, done) }
+    invariant every impact in impacts {
+      impact.station < station
+        and impact.revision.describes(was[impact.station], @records[impact.station])
+    }
+
+    invariant every other in 0..station {
+      @records[other] == was[other] or any impact in impacts { impact.station == other }
+    }
+
     impacts.push(Impact { station, revision })
+    prove every other in station + 1..was.size {
+      if @river.stations[station].outlet?.to != other {
+        is_right_at(@river, @routes, @records, other)
+      }
+    } by {
+      not_reached(old self, @records, gauge, station, other)
+    }
+
     reach = @river.stations[station].outlet else return impacts
     arrivals = revision.arrivals(reach.travel)
-    if arrivals.is_empty() and revision.old_size == revision.new_size { return impacts }
+    if arrivals.is_empty() and revision.old_size == revision.new_size {
+      proof not_reached(old self, @records, gauge, station, reach.to)
+      return impacts
+    }
 
+    proof right_between_arrivals(old self, @records, gauge, station, reach, revision, arrivals)
+    spec before = @records
     station = reach.to
-    route = Route.of(@river, station)
-    revision = route.revise(@records[..station], edit @records[station], arrivals)
+    revision = @routes[station].revise(@records[..station], edit @records[station], arrivals)
+    prove every done in 0..=station { @records[..done] == before[..done] }
   }
 }

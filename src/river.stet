@@ -22,9 +22,31 @@ pub data River { start: time.Date, stations: List<Station> }
 // A station that flows straight into another one.
 pub data Source { station: Size, travel: Size }
 
+// Those of the first `count` stations that flow straight into `station`, each of them once.
+pub spec fn River.sources_among(self, count: Int, station: Int) -> [Source] {
+  claim every source in result {
+    source.station < min(count, @stations.size)
+      and @stations[source.station].outlet is some(reach)
+      and reach.to == station
+      and reach.travel == source.travel
+  }
+
+  if not (0 < count <= @stations.size) { return [] }
+  earlier = @sources_among(count - 1, station)
+  if @stations[count - 1].outlet is some(reach) and reach.to == station {
+    earlier + [Source { station: count - 1, travel: reach.travel }]
+  } else {
+    earlier
+  }
+}
+
 pub fn River.sources(self, station: Size) -> List<Source> {
+  claim result == @sources_among(@stations.size, station)
+
   var sources = List<Source>()
   for at, above in @stations {
+    invariant sources == @sources_among(at, station)
+
     if above.outlet is some(reach) and reach.to == station {
       sources.push(Source { station: at, travel: reach.travel })
     }
