@@ -55,8 +55,30 @@ pub fn Basin.calculate(take valley: River, readings: [List<Volume>]) -> Basin {
   Basin { river: valley, routes, records }
 }
 
+// Whatever corrections a basin has had, its figures equal a complete recalculation.
+pub proof fn equals_recalculation(basin: Basin, readings: [List<Volume>]) {
+  require readings.size == basin.records.size
+  require every at, station in basin.river.stations {
+    if station.kind is :gauge { routing.has_readings(basin.records[at], readings[at]) }
+  }
+
+  claim if Basin.calculate(basin.river, readings) returns fresh { basin.records == fresh.records }
+
+  if Basin.calculate(basin.river, readings) returns fresh {
+    same_gauges_same_records(basin, fresh, basin.records.size)
+  }
+}
+
 // A station that a correction reached.
 pub data Impact { station: Size, revision: Revision }
+
+spec fn is_spared(was: Basin, now: Basin, gauge: Int, first: Int, station: Int) -> Bool {
+  0 <= station < min(was.records.size, now.records.size)
+    and match was.river.travel_time(gauge, station) {
+      none => was.records[station] == now.records[station]
+      some(days) => routing.agree_before(was.records[station], now.records[station], first + days)
+    }
+}
 
 // Gives a gauge these readings, and carries the differences downstream for as long as they alter a
 // flow. Returns the stations that they reached, from the gauge down, which is none of them if the
@@ -68,6 +90,16 @@ pub fn Basin.correct(edit self, gauge: Size, readings: [Volume]) -> List<Impact>
   claim routing.has_readings(@records[gauge], readings)
   claim every other, station in @river.stations {
     if station.kind is :gauge and other != gauge { @records[other] == (old @records)[other] }
+  }
+
+  // Nothing changes off the gauge's way downstream, or before the first changed day's water
+  // arrives.
+  claim every first: Size {
+    if routing.agree_before((old @records)[gauge], @records[gauge], first) {
+      every other in 0..@records.size { is_spared(old self, self, gauge, first, other) }
+    }
+  } by {
+    spares_stations(old self, self, gauge, first, @records.size)
   }
 
   // The same readings change nothing.

@@ -68,3 +68,102 @@ proof fn right_between_arrivals(
     routing.same_inflow(route, was.records[..reach.to], now[..reach.to], now[reach.to], day)
   }
 }
+
+proof fn agree_at(a: Basin, b: Basin, station: Int, end: Int) {
+  require a.river == b.river and 0 <= station < a.records.size
+  require a.river.stations[station].kind is not :gauge
+  require every source in a.routes[station].sources {
+    source.station < station
+      and routing.agree_before(
+        a.records[source.station],
+        b.records[source.station],
+        end - source.travel,
+      )
+  }
+
+  claim routing.agree_before(a.records[station], b.records[station], end)
+
+  prove a.routes[station].is_for(a.river, station) and b.routes[station].is_for(b.river, station)
+  prove a.routes[station] == b.routes[station]
+  prove is_right_at(a.river, a.routes, a.records, station)
+    and is_right_at(b.river, b.routes, b.records, station)
+
+  routing.agree_until_arrival(
+    a.routes[station],
+    a.records[..station],
+    b.records[..station],
+    a.records[station],
+    b.records[station],
+    end,
+  )
+}
+
+proof fn same_gauges_same_records(a: Basin, b: Basin, count: Int) {
+  require a.river == b.river and 0 <= count <= a.records.size
+  require every at, station in a.river.stations {
+    if station.kind is :gauge { a.records[at] == b.records[at] }
+  }
+
+  decreases count
+  claim every station in 0..count { a.records[station] == b.records[station] }
+
+  if count == 0 { return }
+  station = count - 1
+  same_gauges_same_records(a, b, station)
+  if a.river.stations[station].kind is not :gauge {
+    prove a.routes[station].is_for(a.river, station)
+    agree_at(a, b, station, max(a.records[station].size, b.records[station].size))
+  }
+}
+
+// Water that gets to a station goes on along its reach.
+proof fn travels_on(valley: River, from: Int, station: Int, reach: Reach) {
+  require 0 <= from < valley.stations.size and 0 <= station < valley.stations.size
+  require valley.stations[station].outlet == reach
+  decreases valley.stations.size - from
+  claim if valley.travel_time(from, station) is some(days) {
+    from <= station
+      and valley.travel_time(from, reach.to) is some(total)
+      and total == days + reach.travel
+  }
+
+  if valley.stations[from].outlet is some(next) { travels_on(valley, next.to, station, reach) }
+}
+
+proof fn spares_stations(was: Basin, now: Basin, gauge: Int, first: Int, count: Int) {
+  require was.river == now.river
+    and 0 <= gauge < was.records.size
+    and 0 <= count <= was.records.size
+  require every at, station in was.river.stations {
+    if station.kind is :gauge and at != gauge { was.records[at] == now.records[at] }
+  }
+
+  require routing.agree_before(was.records[gauge], now.records[gauge], first)
+  decreases count
+  claim every station in 0..count { is_spared(was, now, gauge, first, station) }
+
+  if count == 0 { return }
+  station = count - 1
+  spares_stations(was, now, gauge, first, station)
+  if station != gauge and was.river.stations[station].kind is not :gauge {
+    end = match was.river.travel_time(gauge, station) {
+      none => max(was.records[station].size, now.records[station].size)
+      some(days) => first + days
+    }
+
+    prove was.routes[station].is_for(was.river, station)
+    prove every source in was.routes[station].sources {
+      source.station < station
+        and routing.agree_before(
+          was.records[source.station],
+          now.records[source.station],
+          end - source.travel,
+        )
+    } by {
+      prove is_spared(was, now, gauge, first, source.station)
+      travels_on(was.river, gauge, source.station, Reach { to: station, travel: source.travel })
+    }
+
+    agree_at(was, now, station, end)
+  }
+}

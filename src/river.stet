@@ -55,6 +55,17 @@ pub fn River.sources(self, station: Size) -> List<Source> {
   sources
 }
 
+// The days that water takes from one station to another, or none if it never gets there.
+pub spec fn River.travel_time(self, from: Int, to: Int) -> Int? {
+  decreases @stations.size - from
+
+  if from == to { return 0 }
+  if not (0 <= from < @stations.size) { return none }
+  reach = @stations[from].outlet else return none
+  rest = @travel_time(reach.to, to) else return none
+  reach.travel + rest
+}
+
 // The number of days from the start to the end of the year 9999, after which there are no dates.
 pub fn River.calendar_size(self) -> Size {
   time.Date { year: 9999, month: 12, day: 31 }.day_number() - @start.day_number() + 1

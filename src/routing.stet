@@ -268,3 +268,34 @@ pub proof fn same_sources(route: Route, was: [Record], now: [Record], record: [F
     same_inflow(route, was, now, record, day)
   }
 }
+
+// The records have the same days, with the same figures, before `end`.
+pub spec fn agree_before(a: [Figures], b: [Figures], end: Int) -> Bool {
+  min(a.size, end) == min(b.size, end) and every day in 0..min(a.size, end) { a[day] == b[day] }
+}
+
+// Two right records can't differ until water from sources that differ has arrived.
+pub proof fn agree_until_arrival(
+  route: Route,
+  above_a: [Record],
+  above_b: [Record],
+  a: [Figures],
+  b: [Figures],
+  end: Int,
+) {
+  require route.is_right(above_a, a) and route.is_right(above_b, b)
+  require every source in route.sources {
+    agree_before(above_a[source.station], above_b[source.station], end - source.travel)
+  }
+
+  decreases end
+  claim agree_before(a, b, end)
+
+  if end <= 0 { return }
+  agree_until_arrival(route, above_a, above_b, a, b, end - 1)
+  prove min(a.size, end) == min(b.size, end)
+  if end <= a.size {
+    prove route.is_right_on(above_a, a, end - 1) and route.is_right_on(above_b, b, end - 1)
+    same_inflow(route, above_a, above_b, a, end - 1)
+  }
+}
