@@ -35,12 +35,6 @@ pub fn Basin.calculate(take valley: River, readings: [List<Volume>]) -> Basin {
   var records = List<Record>()
   for at, station in valley.stations {
     invariant records.size == at
-    invariant every done in 0..at { is_right_at(valley, routes, records, done) }
-    invariant every done in 0..at {
-      if valley.stations[done].kind is :gauge {
-        routing.has_readings(records[done], readings[done])
-      }
-    }
 
     var record: Record = []
     if station.kind is :gauge {
@@ -72,6 +66,7 @@ pub proof fn equals_recalculation(basin: Basin, readings: [List<Volume>]) {
 // A station that a correction reached.
 pub data Impact { station: Size, revision: Revision }
 
+// The station is unchanged until the gauge's water of day `first` gets to it, if it ever does.
 spec fn is_spared(was: Basin, now: Basin, gauge: Int, first: Int, station: Int) -> Bool {
   0 <= station < min(was.records.size, now.records.size)
     and match was.river.travel_time(gauge, station) {
@@ -121,23 +116,16 @@ pub fn Basin.correct(edit self, gauge: Size, readings: [Volume]) -> List<Impact>
   var station = gauge, revision = routing.revise_gauge(edit @records[gauge], readings)
   if revision.is_empty() {
     prove @records[gauge] == was[gauge]
-    prove @records == was
     return impacts
   }
 
   loop {
-    invariant gauge <= station < was.size and @records.size == was.size
-    invariant routing.has_readings(@records[gauge], readings)
     invariant revision.describes(was[station], @records[station])
     invariant is_revised_down_to(@river, was, @records, gauge, station)
     invariant every done in 0..=station { is_right_at(@river, @routes, @records, done) }
     invariant every impact in impacts {
       impact.station < station
         and impact.revision.describes(was[impact.station], @records[impact.station])
-    }
-
-    invariant every other in 0..station {
-      @records[other] == was[other] or any impact in impacts { impact.station == other }
     }
 
     impacts.push(Impact { station, revision })

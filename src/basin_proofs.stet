@@ -31,8 +31,6 @@ proof fn not_reached(was: Basin, now: [Record], gauge: Int, station: Int, other:
       or routing.has_same_flows(was.records[station], now[station]) {
     is_right_at(was.river, was.routes, now, other)
   } by {
-    prove is_right_at(was.river, was.routes, was.records, other)
-    prove was.routes[other].is_for(was.river, other)
     if was.river.stations[other].kind is not :gauge {
       routing.same_sources(was.routes[other], was.records[..other], now[..other], now[other])
     }
@@ -63,12 +61,11 @@ proof fn right_between_arrivals(
       route.is_right_on(now[..reach.to], now[reach.to], day)
     }
   } by {
-    prove is_right_at(was.river, was.routes, was.records, reach.to)
-    prove route.is_for(was.river, reach.to)
     routing.same_inflow(route, was.records[..reach.to], now[..reach.to], now[reach.to], day)
   }
 }
 
+// A station's records in two basins agree until water from sources that differ has arrived.
 proof fn agree_at(a: Basin, b: Basin, station: Int, end: Int) {
   require a.river == b.river and 0 <= station < a.records.size
   require a.river.stations[station].kind is not :gauge
@@ -83,11 +80,6 @@ proof fn agree_at(a: Basin, b: Basin, station: Int, end: Int) {
 
   claim routing.agree_before(a.records[station], b.records[station], end)
 
-  prove a.routes[station].is_for(a.river, station) and b.routes[station].is_for(b.river, station)
-  prove a.routes[station] == b.routes[station]
-  prove is_right_at(a.river, a.routes, a.records, station)
-    and is_right_at(b.river, b.routes, b.records, station)
-
   routing.agree_until_arrival(
     a.routes[station],
     a.records[..station],
@@ -98,6 +90,7 @@ proof fn agree_at(a: Basin, b: Basin, station: Int, end: Int) {
   )
 }
 
+// The gauges decide every other figure.
 proof fn same_gauges_same_records(a: Basin, b: Basin, count: Int) {
   require a.river == b.river and 0 <= count <= a.records.size
   require every at, station in a.river.stations {
@@ -111,7 +104,6 @@ proof fn same_gauges_same_records(a: Basin, b: Basin, count: Int) {
   station = count - 1
   same_gauges_same_records(a, b, station)
   if a.river.stations[station].kind is not :gauge {
-    prove a.routes[station].is_for(a.river, station)
     agree_at(a, b, station, max(a.records[station].size, b.records[station].size))
   }
 }
@@ -130,6 +122,7 @@ proof fn travels_on(valley: River, from: Int, station: Int, reach: Reach) {
   if valley.stations[from].outlet is some(next) { travels_on(valley, next.to, station, reach) }
 }
 
+// If two basins differ at just one gauge, they differ only where its water has got to.
 proof fn spares_stations(was: Basin, now: Basin, gauge: Int, first: Int, count: Int) {
   require was.river == now.river
     and 0 <= gauge < was.records.size
@@ -151,7 +144,6 @@ proof fn spares_stations(was: Basin, now: Basin, gauge: Int, first: Int, count: 
       some(days) => first + days
     }
 
-    prove was.routes[station].is_for(was.river, station)
     prove every source in was.routes[station].sources {
       source.station < station
         and routing.agree_before(
@@ -160,7 +152,6 @@ proof fn spares_stations(was: Basin, now: Basin, gauge: Int, first: Int, count: 
           end - source.travel,
         )
     } by {
-      prove is_spared(was, now, gauge, first, source.station)
       travels_on(was.river, gauge, source.station, Reach { to: station, travel: source.travel })
     }
 

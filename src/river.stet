@@ -45,8 +45,6 @@ pub fn River.sources(self, station: Size) -> List<Source> {
 
   var sources = List<Source>()
   for at, above in @stations {
-    invariant sources == @sources_among(at, station)
-
     if above.outlet is some(reach) and reach.to == station {
       sources.push(Source { station: at, travel: reach.travel })
     }

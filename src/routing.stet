@@ -177,9 +177,7 @@ pub fn revise_gauge(edit record: Record, readings: [Volume]) -> Revision {
   record.truncate(readings.size)
   for day, flow in readings {
     invariant record.size == max(day, min(revision.old_size, readings.size))
-    invariant has_readings(record[..day], readings[..day])
     invariant every later in day..record.size { record[later] == (old record)[later] }
-    invariant lists_differences(revision.changes, old record, record, min(day, revision.old_size))
 
     now = Figures { flow }
     if day == record.size {
@@ -214,7 +212,6 @@ pub fn Route.revise(self, above: [Record], edit record: Record, arrivals: [Int])
   var day = 0
   spec size = record.size
   for at, arrival in arrivals {
-    invariant record.size == size and day >= 0
     invariant every i in 0..at { arrivals[i] < day or arrivals[i] >= size }
     invariant every done in 0..min(day, size) { @is_right_on(above, record, done) }
     invariant every later in day..size { record[later] == (old record)[later] }
@@ -225,14 +222,13 @@ pub fn Route.revise(self, above: [Record], edit record: Record, arrivals: [Int])
     day = arrival
     var has_rejoined = false
     while day < record.size and not has_rejoined {
-      invariant record.size == size and day >= arrival
+      // The days before this one are right, and the rest are untouched.
+      invariant every done in 0..min(day, size) { @is_right_on(above, record, done) }
+
+      // So once the volume has rejoined, the next day starts just as it did before.
       invariant if has_rejoined {
         day > arrival and record[day - 1].stored == (old record)[day - 1].stored
       }
-
-      invariant every done in 0..min(day, size) { @is_right_on(above, record, done) }
-      invariant every later in day..size { record[later] == (old record)[later] }
-      invariant lists_differences(revision.changes, old record, record, min(day, size))
 
       change = Change { day, was: record[day], now: @figures(above, record, day) }
       if change.was != change.now { revision.changes.push(change) }
@@ -263,10 +259,6 @@ pub proof fn same_sources(route: Route, was: [Record], now: [Record], record: [F
   require route.is_right(was, record) and was.size == now.size
   require every source in route.sources { has_same_flows(was[source.station], now[source.station]) }
   claim route.is_right(now, record)
-
-  prove every day in 0..record.size { route.is_right_on(now, record, day) } by {
-    same_inflow(route, was, now, record, day)
-  }
 }
 
 // The records have the same days, with the same figures, before `end`.
@@ -293,9 +285,4 @@ pub proof fn agree_until_arrival(
 
   if end <= 0 { return }
   agree_until_arrival(route, above_a, above_b, a, b, end - 1)
-  prove min(a.size, end) == min(b.size, end)
-  if end <= a.size {
-    prove route.is_right_on(above_a, a, end - 1) and route.is_right_on(above_b, b, end - 1)
-    same_inflow(route, above_a, above_b, a, end - 1)
-  }
 }
