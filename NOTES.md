@@ -19,3 +19,39 @@
 5. A damaged or half-delivered file never gets into my figures.
 6. A crash never leaves me half a station file, and the next run finishes the update.
 7. I'm told of every correction, with each station and day that it changed.
+
+## Other rules
+
+### Readings
+- A flow or a volume is a whole number from 0 to 2^63-1. Fractions and codes such as -999 are refused.
+- Rows and columns may be in any order, and other columns are ignored. So are days before the start.
+- A blank flow is a day without a reading, which is allowed only after the last reading.
+- Two rows or files may give the same day only if they agree, so resend a file under its own name.
+- Removing a gauge's last days withdraws them. Removing all of its files is refused.
+- Only regular files whose names end in .csv and don't begin with a dot are read. No link inside the
+  folder is followed, since the watcher couldn't see a change behind it.
+- A folder or CSV file in gauges/ that isn't a gauge of the river is reported as refused.
+
+### Figures and reports
+- A station's figures go as far as the water from all of its sources is known, and no further than
+  the year 9999. So a gauge that has never had readings holds back every station below it.
+- A station's name has only letters, digits, - and _, or printable characters from outside ASCII.
+- Nothing flows to a gauge, and something must flow to every other station. There may be several mouths.
+- Starting, or saving river.txt, recalculates everything in memory and rewrites any station file that
+  differs. That's also when one that was edited or removed by hand is restored.
+- The file of a station that's taken out of river.txt is left as it is.
+- Corrections that arrive together are reported in river.txt's order, each on top of those before it.
+- Station files are replaced one at a time, so during an update some are old and some are new.
+- After a crash, a correction may be logged twice.
+
+### Watching
+- Only one copy can use a folder at a time.
+- A gauge is read a quarter of a second after the last change to its files.
+- A file that's open for writing isn't used. Linux says that only of the user's own files (or to
+  root), so another user's counts as finished when it's closed, when it hasn't been written to for a
+  minute, or if no write has been seen since the program started. Renaming a finished file into place
+  is always safe.
+- If river.txt becomes unusable, the watcher says so and keeps the river that it had.
+- A signal lets the update that's under way finish, for up to 30 seconds.
+- The watcher exits with 3 if it can't write, or if its folder is moved or removed.
+- Changes made by another machine on a network disk aren't noticed. Use `--once` on a timer there.
