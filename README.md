@@ -7,7 +7,7 @@ when they mattered. It runs on Linux.
 ## Try it
 
     stet release -o out/downstream
-    cp -r example tmp/basin
+    mkdir -p tmp && cp -r example tmp/basin
     out/downstream --once tmp/basin
     out/downstream tmp/basin &
     sed -i 's/03-03,68/03-03,98/' tmp/basin/gauges/alder/2024.csv
