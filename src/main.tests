@@ -1,5 +1,6 @@
 // These tests run the real main on a simulated machine.
 import sim
+import time
 import server/scenarios {
   CommandResult, HostProcess, check_concurrent, read_file, run_command, write_file,
 }
@@ -310,5 +311,68 @@ test "two agencies deliver at any moment of another update" with scenarios {
     expect process.exit_code() is none
     expect station("forks") == january([1, 11, 11, 11, 12, 13])
     expect station("mouth") == january([0, 5, 5, 5, 9, 12, 13])
+  })
+}
+
+// The README's example basin, whose river has no last line break.
+const example_stations = """
+  gauge alder to=forks travel=2
+  gauge birch to=forks travel=1
+  junction forks to=lake travel=1
+  reservoir lake to=mouth travel=2 capacity=500 release=100 stored=450
+  junction mouth
+  """
+
+const example_alder = [70, 72, 68, 65, 61, 60, 64, 90, 180, 260, 210, 140, 100, 85]
+const example_birch = [30, 31, 29, 28, 28, 27, 33, 55, 95, 110, 80, 55, 42, 36]
+
+// Day 0 is the example's start.
+fn example_date(day: Int) -> time.Date {
+  time.Date { year: 2024, month: 3, day: 1 }.plus_days(day) else panic("it's in the calendar")
+}
+
+fn example_river(start: Int) -> Text { "start {example_date(start)}\n{example_stations}" }
+
+fn gauge_file(first_day: Int, flows: [Int]) -> Text {
+  var text = "date,flow\n"
+  for at, flow in flows { text.add("{example_date(first_day + at)},{flow}\n") }
+  text
+}
+
+// The scene begins with the example up to date.
+fn with_example(scene: fn()) {
+  with_basin(() => {
+    write_file("basin/river.txt", example_river(0))
+    write_file(alder_path, gauge_file(0, example_alder))
+    write_file(birch_path, gauge_file(0, example_birch))
+    expect run_command(once).exit_code == 0
+    scene()
+  })
+}
+
+const cut_short =
+  "gauge alder isn't updated: the file 2024.csv may be cut short and must end with a line break\n"
+
+test "a transfer that breaks off in a line is refused" with scenarios {
+  with_example(() => {
+    before = (all_stations(), log())
+    last_line = each("2024-03-10,2", "2024-03-10,", "2024-03-10,260", "2024-03-10,260\r", "2024-0")
+    write_file(alder_path, gauge_file(0, example_alder[..9]) + last_line)
+    expect run_command(once)
+      == CommandResult { exit_code: 1, stdout: "No station file changed.\n", stderr: cut_short }
+    expect (all_stations(), log()) == before
+
+    write_file(alder_path, gauge_file(0, example_alder))
+    expect run_command(once) == CommandResult { stdout: "No station file changed.\n" }
+  })
+}
+
+test "the watcher takes a file that broke off once it's whole" with scenarios {
+  with_basin(() => {
+    process = start_watching()
+    whole = january(alder_corrected)
+    expect deliver(process, alder_path, whole.trim_suffix("0\n")) == ""
+    expect process.stderr() == cut_short
+    expect deliver(process, alder_path, whole) == "{alder_report}Wrote alder, forks, lake, mouth.\n"
   })
 }
