@@ -58,3 +58,45 @@ test "no damage to a file makes the reader panic" (position: u8, new_byte: u8?) 
   if new_byte is some(byte) { bytes[at] = byte } else { bytes.truncate(at) }
   _ = outcome([bytes.utf8_lossy()])
 }
+
+// The ways in which agencies lay out a file.
+table Layout | header: Str {
+  flow_last  | "date,flow"
+  flow_first | "flow,date"
+  quoted     | "date,flow"
+  remarks    | "date,flow,remarks"
+}
+
+fn Layout.row(self, date: time.Date, flow: Int) -> Text {
+  match self {
+    :flow_last => "{date},{flow}"
+    :flow_first => "{flow},{date}"
+    :quoted => "\"{date}\",\"{flow}\""
+    :remarks => "{date},{flow},\"ice,\nthen rain\""
+  }
+}
+
+type Flows = List<u16> where it.size <= 5
+
+test "wherever a file is cut, it's refused or gives just its whole rows" (
+  flows: Flows,
+  layout: Layout,
+  has_crlf: Bool,
+) {
+  line_break = if has_crlf { "\r\n" } else { "\n" }
+  var text = layout.header + line_break
+  var row_ends: List<Int> = [text.size]
+  for day, flow in flows {
+    text.add(layout.row(start.plus_days(day) else panic("it's in 2024"), flow) + line_break)
+    row_ends.push(text.size)
+  }
+
+  for size in 0..=text.size {
+    files = [GaugeFile { name: "1.csv", text: text[..size] }]
+    if row_ends.find(size) is some(whole_rows) {
+      expect parse(start, files) == flows[..whole_rows].map(flow => Volume(flow))
+    } else {
+      expect parse(start, files) fails BadReadings { .. }
+    }
+  }
+}
