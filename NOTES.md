@@ -16,7 +16,8 @@
    have arrived.
 3. A file that's resent with the same values causes no rewriting.
 4. No water appears or vanishes in a reservoir, and it never holds more than it can.
-5. A damaged or half-delivered file never gets into my figures.
+5. A file that's refused as damaged, or cut off in the middle of a line, never changes a figure. One
+   that's cut exactly at the end of a line can't be told from a withdrawal, and counts as one.
 6. A crash never leaves me half a station file, and the next run finishes the update.
 7. I'm told of every correction, with each station and day that it changed.
 
@@ -24,6 +25,7 @@
 
 ### Readings
 - A flow or a volume is a whole number from 0 to 2^63-1. Fractions and codes such as -999 are refused.
+- An empty gauge file is refused as cut short. A line break is LF or CR LF, and not a CR alone.
 - Rows and columns may be in any order, and other columns are ignored. So are days before the start.
 - A blank flow is a day without a reading, which is allowed only after the last reading.
 - Two rows or files may give the same day only if they agree, so resend a file under its own name.

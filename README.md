@@ -55,6 +55,11 @@ they must cover each day from the start to their last. If they're damaged, contr
 are still being written, the program says so, and that gauge keeps its earlier readings. NOTES.md has
 the finer rules.
 
+A gauge's file must end with a line break, or it's refused as damaged, since it may have been cut short.
+river.txt needs none. **A file that's cut exactly at the end of a line looks just like a withdrawal of
+its later days, and is taken as one.** To rule that out, send it under a name such as `2024.csv.part`,
+and rename it when it's whole.
+
 ## What's proved
 
 These hold for every river and all readings, of the figures that the program has in memory.
@@ -70,6 +75,7 @@ These hold for every river and all readings, of the figures that the program has
 ## What's only tested
 
 - Reading river.txt and the gauge files, writing figures to the station files, and wording the reports.
+- That a gauge's file that's cut off in the middle of a line is refused.
 - That only the days that a change can reach are recomputed, and only the files that differ are rewritten.
 - That a kill, a power cut or a failing disk leaves each station file whole, and that the next run
   finishes the update and logs the correction.

@@ -45,6 +45,13 @@ pub fn parse(start: time.Date, files: [GaugeFile]) -> List<Volume> {
 }
 
 fn add_readings(edit readings: List<Reading>, start: time.Date, file: GaugeFile, position: Size) {
+  // What's left of a line that broke off can look whole, as 2 does in place of 260.
+  if not file.text.ends_with("\n") {
+    fail BadReadings {
+      message: "the file {file.name} may be cut short and must end with a line break",
+    }
+  }
+
   var rows = csv.named_reader(file.text, ',')
   date_column = find_column(file, rows.names, "date")
   flow_column = find_column(file, rows.names, "flow")

@@ -9,7 +9,7 @@ fn outcome(texts: [Str]) -> Text {
 }
 
 test "a gauge's files are joined by date, whatever their order" {
-  expect outcome(["date,flow\n2024-01-01,3", "date,flow\n2023-12-31,2\n2023-12-30,1\n"])
+  expect outcome(["date,flow\n2024-01-01,3\n", "date,flow\n2023-12-31,2\n2023-12-30,1\n"])
     == "[1, 2, 3]"
 }
 
@@ -33,23 +33,29 @@ test "files may overlap only where they agree" {
 test "a gap is refused" {
   expect outcome(["date,flow\n2023-12-31,1\n"])
     == "line 2 of 1.csv: it follows a gap that begins on 2023-12-30"
-  expect outcome(["date,flow\n2023-12-30,1\n2023-12-31,\n{each("2024-01-01", "9999-12-31")},1"])
+  expect outcome(["date,flow\n2023-12-30,1\n2023-12-31,\n{each("2024-01-01", "9999-12-31")},1\n"])
     == "line 4 of 1.csv: it follows a gap that begins on 2023-12-31"
 }
 
 test "a flow has to be a whole number of units" {
   flow = each("-999", "1.5", "1e3", "ice", "9223372036854775808")
-  expect outcome(["date,flow\n2023-12-30,{flow}"])
+  expect outcome(["date,flow\n2023-12-30,{flow}\n"])
     == "line 2 of 1.csv: the flow {flow} isn't a whole number from 0 to 2^63-1"
 }
 
 test "a damaged file is refused" {
-  expect outcome([each("", "2023-12-30,1", "date,Date,flow")])
+  expect outcome([each("\n", "2023-12-30,1\n", "date,Date,flow\n")])
     == "line 1 of 1.csv: the header needs one column named date"
-  expect outcome(["date,flow\n2023-02-29,1"])
+  expect outcome(["date,flow\n2023-02-29,1\n"])
     == "line 2 of 1.csv: expected YYYY-MM-DD, and not 2023-02-29"
-  expect outcome(["date,flow\n2023-12-30,1\n2023-1"])
+  expect outcome(["date,flow\n2023-12-30,1\n2023-1\n"])
     .starts_with("line 3 of 1.csv: it isn't valid CSV")
+}
+
+test "any file without a last line break is refused, whatever its last line has" {
+  text = each("", "date,fl", "date,flow\n2023-12-30,1", "date,flow\n1990-05-05,9", "date,flow\n ")
+  expect outcome(["date,flow\n2023-12-30,1\n", text])
+    == "the file 2.csv may be cut short and must end with a line break"
 }
 
 test "no damage to a file makes the reader panic" (position: u8, new_byte: u8?) {
@@ -57,6 +63,7 @@ test "no damage to a file makes the reader panic" (position: u8, new_byte: u8?) 
   at = Int(position) % bytes.size
   if new_byte is some(byte) { bytes[at] = byte } else { bytes.truncate(at) }
   _ = outcome([bytes.utf8_lossy()])
+  _ = outcome([bytes.utf8_lossy() + "\n"])
 }
 
 // The ways in which agencies lay out a file.

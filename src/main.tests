@@ -268,7 +268,7 @@ test "the watcher applies a correction, and writes nothing when it's resent" wit
 test "the watcher outlasts a bad gauge file and a bad river" with scenarios {
   with_basin(() => {
     process = start_watching()
-    expect deliver(process, alder_path, "date,flow\n2024-01-02,4") == ""
+    expect deliver(process, alder_path, "date,flow\n2024-01-02,4\n") == ""
     expect deliver(process, "basin/river.txt", "gauge a") == ""
     expect process.stderr().lines() == [
       "gauge alder isn't updated: line 2 of 2024.csv: it follows a gap that begins on 2024-01-01",

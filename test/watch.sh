@@ -54,20 +54,20 @@ wait_for grep -q '^No station file changed' out
 
 # An upload pauses where the file is valid but cut short. Only its own gauge waits for it.
 exec 3> $alder
-printf 'date,flow\n2024-01-01,10\n2024-01-02,4' >&3
+printf 'date,flow\n2024-01-01,10\n' >&3
 readings 1 3 > $birch
 wait_for mouth_has 2024-01-02,33
-printf '00\n' >&3
+printf '2024-01-02,400\n' >&3
 exec 3>&-
 wait_for mouth_has 2024-01-02,403
 
 # A file is renamed into place while it's still open, so no write to it has been seen by that name.
 exec 3> $alder.part
-printf 'date,flow\n2024-01-01,10\n2024-01-02,5' >&3
+printf 'date,flow\n2024-01-01,10\n' >&3
 mv $alder.part $alder
 wait_for grep -q 'still being written' err
 mouth_has 2024-01-02,403
-printf '00\n' >&3
+printf '2024-01-02,500\n' >&3
 exec 3>&-
 wait_for mouth_has 2024-01-02,503
 
