@@ -376,3 +376,103 @@ test "the watcher takes a file that broke off once it's whole" with scenarios {
     expect deliver(process, alder_path, whole) == "{alder_report}Wrote alder, forks, lake, mouth.\n"
   })
 }
+
+fn own_files() -> List<Text?> {
+  all_stations() + ["accepted/alder.csv", "accepted/birch.csv", "corrections.log"].map(path => {
+    read_file("basin/{path}")
+  })
+}
+
+// Why the start can't be taken, when the gauge's file begins on 2024-03-01.
+fn held_back(start: Str, gauge: Str) -> Text {
+  "the start can't move to {start} until the files of gauge {gauge} can be used from then: "
+    + "line 2 of 2024.csv: it follows a gap that begins on {start}\n"
+}
+
+test "an earlier start is refused while a gauge has no readings for it" with scenarios {
+  with_example(() => {
+    before = own_files()
+    write_file("basin/river.txt", example_river(-1))
+    gauge = each("alder", "birch")
+    if gauge == "birch" { write_file(alder_path, gauge_file(-1, [66] + example_alder)) }
+    expect run_command(each(once, "basin"))
+      == CommandResult { exit_code: 2, stderr: "downstream: {held_back("2024-02-29", gauge)}" }
+    expect own_files() == before
+  })
+}
+
+const example_corrected = [70, 72, 98, 65, 61, 60, 64, 90, 180, 260, 210, 140, 100, 85]
+const example_report = """
+  New readings at alder
+    alder: flow changed on 2024-03-03 (1 day, net +30)
+    forks: flow changed on 2024-03-05 (1 day, net +30)
+    lake: flow changed on 2024-03-13 (1 day, net +30)
+    lake: storage differed on 2024-03-06 to 2024-03-12, and rejoined on 2024-03-13
+    mouth: flow changed on 2024-03-15 (1 day, net +30)
+
+  """
+
+const wrote_all = "Wrote alder, birch, forks, lake, mouth.\n"
+
+test "a correction that arrives with an earlier start is reported and logged" with scenarios {
+  with_example(() => {
+    write_file("basin/river.txt", example_river(-1))
+    write_file(alder_path, gauge_file(-1, [66] + example_corrected))
+    write_file(birch_path, gauge_file(-1, [32] + example_birch))
+    expect run_command(once) == CommandResult { stdout: "{example_report}{wrote_all}" }
+    expect log().ends_with("Z {example_report}")
+    expect station("alder") == gauge_file(-1, [66] + example_corrected)
+  })
+}
+
+test "the earlier days aren't a correction, but a later change to one is" with scenarios {
+  with_example(() => {
+    write_file(alder_path, gauge_file(0, example_corrected))
+    _ = run_command(once)
+    logged = log()
+    write_file("basin/river.txt", example_river(-2))
+    write_file(alder_path, gauge_file(-2, [64, 66] + example_corrected))
+    write_file(birch_path, gauge_file(-2, [33, 32] + example_birch))
+    expect run_command(once) == CommandResult { stdout: wrote_all }
+    expect log() == logged
+
+    write_file(birch_path, gauge_file(-2, [43, 32] + example_birch))
+    expect run_command(once) == CommandResult {
+      stdout: """
+        New readings at birch
+          birch: flow changed on 2024-02-28 (1 day, net +10)
+          forks: flow changed on 2024-02-29 (1 day, net +10)
+          lake: flow changed on 2024-03-13 (1 day, net +10)
+          lake: storage differed on 2024-03-01 to 2024-03-12, and rejoined on 2024-03-13
+          mouth: flow changed on 2024-03-15 (1 day, net +10)
+        Wrote birch, forks, lake, mouth.
+
+        """,
+    }
+  })
+}
+
+fn watch_example() -> HostProcess {
+  process = scenarios.start_command("basin")
+  scenarios.wait(5s)
+  process
+}
+
+test "the watcher keeps its river until the earlier start can be used" with scenarios {
+  with_example(() => {
+    process = watch_example()
+    before = own_files()
+    expect deliver(process, "basin/river.txt", example_river(-1)) == ""
+    expect own_files() == before
+    expect deliver(process, alder_path, gauge_file(-1, [66] + example_corrected))
+      == "{example_report}Wrote alder, forks, lake, mouth.\n"
+    expect station("alder") == gauge_file(0, example_corrected)
+
+    expect deliver(process, birch_path, gauge_file(-1, [32] + example_birch)) == wrote_all
+    expect station("alder") == gauge_file(-1, [66] + example_corrected)
+    expect process.stderr()
+      == ["alder", "birch"]
+        .map(gauge => "the river stays as it was: {held_back("2024-02-29", gauge)}")
+        .join("")
+  })
+}
