@@ -1,6 +1,12 @@
 // These tests run the real main on a simulated machine.
 import sim
 import time
+import ./basin { Basin }
+import ./model
+import ./report
+import ./reservoir { Volume }
+import ./river_file
+import ./station_file
 import server/scenarios {
   CommandResult, HostProcess, check_concurrent, read_file, run_command, write_file,
 }
@@ -474,5 +480,117 @@ test "the watcher keeps its river until the earlier start can be used" with scen
       == ["alder", "birch"]
         .map(gauge => "the river stays as it was: {held_back("2024-02-29", gauge)}")
         .join("")
+  })
+}
+
+// The days that a start or a file may begin on, and the ones that a correction may be for.
+type FirstDay = Int where -3 <= it <= 1
+type CorrectedDay = Int where -3 <= it <= 4
+
+data Sending { first_day: FirstDay, corrected: CorrectedDay?, is_cut: Bool }
+
+// Things that arrive together.
+data Step { start: FirstDay?, alder: Sending?, birch: Sending? }
+type Steps = List<Step> where it.size <= 6
+
+// A gauge's flows, from `first_day` to the example's last day.
+data Series { first_day: Int, flows: List<Int> }
+
+fn Series.since(self, day: Int) -> Series {
+  Series { first_day: day, flows: @flows[day - @first_day..] }
+}
+
+// What the owner expects of a gauge.
+data ModelGauge { path: Text, measured: Series, sent: Series, is_cut: Bool, accepted: Series }
+
+fn ModelGauge.new(path: Str, flows: [Int]) -> ModelGauge {
+  sent = Series { first_day: 0, flows }
+  measured = Series { first_day: -3, flows: [41, 42, 43] + flows }
+  ModelGauge { path, measured, sent, is_cut: false, accepted: sent }
+}
+
+fn ModelGauge.send(edit self, sending: Sending) {
+  if sending.corrected is some(day) { @measured.flows[day - @measured.first_day] += 7 }
+  @sent = @measured.since(sending.first_day)
+  @is_cut = sending.is_cut
+  text = gauge_file(@sent.first_day, @sent.flows)
+  write_file(@path, if @is_cut { text[..text.size - 2] } else { text[..] })
+}
+
+fn ModelGauge.is_usable(self, start: Int) -> Bool { not @is_cut and @sent.first_day <= start }
+
+fn ModelGauge.readings(self, start: Int) -> List<Volume> {
+  @accepted.since(start).flows.map(flow => Volume(flow))
+}
+
+// Accepts what has been sent, and returns the reports that are due.
+fn accept(edit gauges: List<ModelGauge>, start: Int) -> Text {
+  for edit gauge in gauges {
+    if start < gauge.accepted.first_day {
+      earlier = gauge.sent.since(start).flows[..gauge.accepted.first_day - start]
+      gauge.accepted = Series { first_day: start, flows: earlier + gauge.accepted.flows }
+    }
+  }
+
+  shape = river_file.parse(example_river(start))
+  var before = Basin.calculate(shape, readings_of(gauges, start)), reports = ""
+  for at, edit gauge in gauges {
+    if gauge.is_usable(start) and gauge.sent.since(start) != gauge.accepted.since(start) {
+      gauge.accepted = gauge.sent.since(start)
+      reports.add(report.describe(shape, before.correct(at, gauge.readings(start))))
+    }
+  }
+
+  reports
+}
+
+fn readings_of(gauges: [ModelGauge], start: Int) -> List<List<Volume>> {
+  [gauges[0].readings(start), gauges[1].readings(start), [], [], []]
+}
+
+fn recalculated(gauges: [ModelGauge], start: Int) -> List<Text?> {
+  shape = river_file.parse(example_river(start))
+  records = model.play(shape, readings_of(gauges, start))
+  List.filled_by(records.size, at => some(station_file.format(shape, at, records[at])))
+}
+
+fn without_times(logged: Str) -> Text {
+  logged.lines().map(line => "{line.cut_text("Z ").1 else line}\n").join("")
+}
+
+test "however the start moves, no day is lost and every correction is logged" (
+  steps: Steps,
+  is_watching: Bool,
+) with scenarios {
+  with_example(() => {
+    var gauges: List<ModelGauge> = [
+      ModelGauge(alder_path, example_alder),
+      ModelGauge(birch_path, example_birch),
+    ]
+    var start = 0, wanted = 0, reports = without_times(log())
+    if is_watching { _ = watch_example() }
+    for step in steps {
+      if step.start is some(day) {
+        wanted = day
+        write_file("basin/river.txt", example_river(day))
+      }
+
+      for at, sending in [step.alder, step.birch] {
+        if sending is some(sent) { gauges[at].send(sent) }
+      }
+
+      can_move = gauges.all(gauge => gauge.accepted.first_day <= wanted or gauge.is_usable(wanted))
+      if can_move { start = wanted }
+      if can_move or is_watching { reports.add(accept(edit gauges, start)) }
+
+      exit_code: Int? = if is_watching { none } else { run_command(once).exit_code }
+      scenarios.wait(5s)
+      expect all_stations() == recalculated(gauges, start)
+      expect without_times(log()) == reports
+      if exit_code is some(code) {
+        is_refused = gauges.any(gauge => not gauge.is_usable(start))
+        expect code == if not can_move { 2 } else if is_refused { 1 } else { 0 }
+      }
+    }
   })
 }
