@@ -5,6 +5,10 @@
   every figure below it. So a gauge whose record has a gap is refused until the gap is filled.
 - **What is in a reach on the first day?** No file says, so reaches start empty. Start the river a
   few days before the figures that matter.
+- **Should a gauge without accepted readings hold back an earlier start?** It doesn't, as the owner
+  asked. But the only days that are published below such a gauge are the first few, while its reach is
+  still empty, and those move with the start. That's the one exception to rule 8, since keeping them
+  would break rule 1. A gauge whose file in accepted/ is damaged counts as having no accepted readings.
 - **How is a reservoir run?** It releases a fixed amount each day while it has the water, and spills
   what it can't hold. There are no seasonal rules, withdrawals or evaporation.
 - **Can a river split?** Here it can't: each station flows to at most one other, and all of a day's
@@ -19,7 +23,10 @@
 5. A file that's refused as damaged, or cut off in the middle of a line, never changes a figure. One
    that's cut exactly at the end of a line can't be told from a withdrawal, and counts as one.
 6. A crash never leaves me half a station file, and the next run finishes the update.
-7. I'm told of every correction, with each station and day that it changed.
+7. I'm told of every correction, with each station and day that it changed, even one that arrives with
+   a new start.
+8. Moving the start earlier never takes a published day away from me, except below a gauge that has no
+   accepted readings.
 
 ## Other rules
 
@@ -32,6 +39,8 @@
 - Removing a gauge's last days withdraws them. Removing all of its files is refused.
 - Only regular files whose names end in .csv and don't begin with a dot are read. No link inside the
   folder is followed, since the watcher couldn't see a change behind it.
+- To be used from an earlier start, a gauge's files must have every day up to its first accepted one.
+  If several gauges hold the start back, the message names the first in river.txt.
 - A folder or CSV file in gauges/ that isn't a gauge of the river is reported as refused.
 
 ### Figures and reports
@@ -53,7 +62,8 @@
   root), so another user's counts as finished when it's closed, when it hasn't been written to for a
   minute, or if no write has been seen since the program started. Renaming a finished file into place
   is always safe.
-- If river.txt becomes unusable, the watcher says so and keeps the river that it had.
+- If river.txt becomes unusable, the watcher says so and keeps the river that it had. While an
+  earlier start is held back, so is any other change to river.txt.
 - A signal lets the update that's under way finish, for up to 30 seconds.
 - The watcher exits with 3 if it can't write, or if its folder is moved or removed.
 - Changes made by another machine on a network disk aren't noticed. Use `--once` on a timer there.

@@ -60,6 +60,18 @@ river.txt needs none. **A file that's cut exactly at the end of a line looks jus
 its later days, and is taken as one.** To rule that out, send it under a name such as `2024.csv.part`,
 and rename it when it's whole.
 
+## Moving the start earlier
+
+A start that's before the first day of a gauge's accepted readings is taken only when that gauge's files
+can be used from the new start. Until then river.txt is unusable, and the message names the gauge and
+what's wrong with its files. `--once`, or a watcher that's starting, exits with 2 and writes nothing. A
+running watcher keeps the river that it had, goes on applying corrections, and takes up the new start by
+itself once the files are usable. A gauge that has no accepted readings doesn't hold the start back.
+
+The earlier days go into the station files, but aren't reported, and a later change to one is an ordinary
+correction. From the first accepted day on, the readings are compared as usual. A difference is reported
+and logged, with the figures before and after it both worked out from the new start.
+
 ## What's proved
 
 These hold for every river and all readings, of the figures that the program has in memory.
@@ -76,6 +88,7 @@ These hold for every river and all readings, of the figures that the program has
 
 - Reading river.txt and the gauge files, writing figures to the station files, and wording the reports.
 - That a gauge's file that's cut off in the middle of a line is refused.
+- That an earlier start loses no accepted day and hides no correction.
 - That only the days that a change can reach are recomputed, and only the files that differ are rewritten.
 - That a kill, a power cut or a failing disk leaves each station file whole, and that the next run
   finishes the update and logs the correction.

@@ -16,6 +16,20 @@ data Reading { day: Int, flow: Volume, file: Size, line: Size }
 // Returns a reading for each day from `start` to the last day that has one. Files may overlap where
 // they agree, and days before `start` are left out.
 pub fn parse(start: time.Date, files: [GaugeFile]) -> List<Volume> {
+  join(start, 0, files, sorted_readings(start, files))
+}
+
+// Flows for days in a row, which begin `first_day` days after the start.
+pub data Series { first_day: Int = 0, flows: List<Volume> = [] }
+
+// Like `parse`, but the readings may begin after `start`.
+pub fn parse_series(start: time.Date, files: [GaugeFile]) -> Series {
+  readings = sorted_readings(start, files)
+  first_day = readings.first()?.day else 0
+  Series { first_day, flows: join(start, first_day, files, readings) }
+}
+
+fn sorted_readings(start: time.Date, files: [GaugeFile]) -> List<Reading> {
   var readings = List<Reading>()
   for at, file in files {
     add_readings(edit readings, start, file, at) catch csv.ParseError(e) {
@@ -24,14 +38,19 @@ pub fn parse(start: time.Date, files: [GaugeFile]) -> List<Volume> {
   }
 
   readings.sort_by_int(reading => reading.day)
+  readings
+}
+
+fn join(start: time.Date, first_day: Int, files: [GaugeFile], readings: [Reading]) -> List<Volume> {
   var flows = List<Volume>()
   for at, reading in readings {
-    if reading.day == flows.size {
+    next_day = first_day + flows.size
+    if reading.day == next_day {
       flows.push(reading.flow)
-    } else if reading.day > flows.size {
-      missing = start.plus_days(flows.size) else panic("it's before a date that was read")
+    } else if reading.day > next_day {
+      missing = start.plus_days(next_day) else panic("it's before a date that was read")
       fail bad_line(files[reading.file], reading.line, "it follows a gap that begins on {missing}")
-    } else if reading.flow != flows[reading.day] {
+    } else if reading.flow != flows[reading.day - first_day] {
       other = readings[at - 1]
       fail bad_line(
         files[reading.file],

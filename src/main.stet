@@ -5,7 +5,7 @@ import cli
 import io
 import sockets
 import ./inputs { Refusal }
-import ./update { Updater }
+import ./update { StartTooEarly, Updater }
 import ./watcher
 
 // Watches a river's gauge files, and carries their corrections down to its stations.
@@ -56,6 +56,7 @@ fn main() -> u8 {
   run(options) catch e {
     match e {
       Refusal(reason) => io.report(cannot_start, "downstream: {reason}")
+      StartTooEarly(reason) => io.report(cannot_start, "downstream: {reason}")
       io.Error(cause) => io.report(update_failed, "downstream: {cause}")
     }
   }

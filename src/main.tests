@@ -391,7 +391,7 @@ fn own_files() -> List<Text?> {
 
 // Why the start can't be taken, when the gauge's file begins on 2024-03-01.
 fn held_back(start: Str, gauge: Str) -> Text {
-  "the start can't move to {start} until the files of gauge {gauge} can be used from then: "
+  "river.txt can't start on {start} with the files of gauge {gauge}: "
     + "line 2 of 2024.csv: it follows a gap that begins on {start}\n"
 }
 
@@ -480,6 +480,112 @@ test "the watcher keeps its river until the earlier start can be used" with scen
       == ["alder", "birch"]
         .map(gauge => "the river stays as it was: {held_back("2024-02-29", gauge)}")
         .join("")
+  })
+}
+
+test "files that stop before the accepted readings begin hold the start back" with scenarios {
+  with_example(() => {
+    before = own_files()
+    write_file("basin/river.txt", example_river(-2))
+    days = each(0, 1)
+    write_file(alder_path, gauge_file(-2, List.filled(days, 64)))
+    expect run_command(once) == CommandResult {
+      exit_code: 2,
+      stderr: "downstream: river.txt can't start on 2024-02-28 with the files of gauge alder: "
+        + "they have no reading for {example_date(days - 2)}\n",
+    }
+
+    expect own_files() == before
+  })
+}
+
+test "days that are withdrawn along with an earlier start are reported" with scenarios {
+  with_example(() => {
+    write_file("basin/river.txt", example_river(-1))
+    write_file(alder_path, gauge_file(-1, [66]))
+    write_file(birch_path, gauge_file(-1, [32] + example_birch))
+    expect run_command(once).exit_code == 0
+    expect log().contains("  alder: withdrew 2024-03-01 to 2024-03-14\n")
+  })
+}
+
+test "a gauge that has no accepted readings doesn't hold the start back" with scenarios {
+  with_example(() => {
+    write_file("basin/river.txt", "gauge cedar\n{example_river(-1)}")
+    write_file("basin/gauges/cedar/2024.csv", gauge_file(0, [5]))
+    write_file(alder_path, gauge_file(-1, [66] + example_alder))
+    write_file(birch_path, gauge_file(-1, [32] + example_birch))
+    run = run_command(once)
+    expect run.exit_code == 1 and run.stderr.starts_with("gauge cedar isn't updated")
+    expect station("alder") == gauge_file(-1, [66] + example_alder)
+  })
+}
+
+test "the watcher takes the start once the gauge in its way has withdrawn all" with scenarios {
+  with_example(() => {
+    process = watch_example()
+    write_file(alder_path, gauge_file(-1, [66] + example_alder))
+    _ = deliver(process, "basin/river.txt", example_river(-1))
+    expect deliver(process, birch_path, gauge_file(0, []))
+      .contains("  birch: withdrew 2024-03-01 to 2024-03-14\n")
+    expect station("alder") == gauge_file(-1, [66] + example_alder)
+  })
+}
+
+test "the watcher takes no earlier days from a delivery that hasn't settled" with scenarios {
+  with_example(() => {
+    write_file(birch_path, gauge_file(-1, [32] + example_birch))
+    process = watch_example()
+    write_file("basin/river.txt", example_river(-1))
+    scenarios.wait(200ms)
+    write_file(alder_path, gauge_file(-1, [1] + example_alder))
+    scenarios.wait(200ms)
+    expect deliver(process, alder_path, gauge_file(-1, [66] + example_corrected))
+      == "{example_report}{wrote_all}"
+  })
+}
+
+test "readings for an earlier start arrive at any moment of the watcher's try" with scenarios {
+  with_example(() => {
+    process = watch_example()
+    write_file("basin/river.txt", example_river(-1))
+    operation = each(1..=40)
+    (_, delivered) = sim.pause_at_file_operation(
+      operation,
+      1m,
+      () => scenarios.wait(5s),
+      _ => {
+        write_file(alder_path, gauge_file(-1, [66] + example_corrected))
+        write_file(birch_path, gauge_file(-1, [32] + example_birch))
+      },
+    )
+    if operation == 40 { expect delivered is none }  // So no operation was left out.
+    if delivered is none { return }
+
+    scenarios.wait(5s)
+    expect process.stdout() == "No station file changed.\n{example_report}{wrote_all}"
+    expect station("birch") == gauge_file(-1, [32] + example_birch)
+  })
+}
+
+test "whatever fails as the start moves, no day and no correction is lost" with scenarios {
+  with_example(() => {
+    write_file("basin/river.txt", example_river(-1))
+    write_file(alder_path, gauge_file(-1, [66] + example_corrected))
+    write_file(birch_path, gauge_file(-1, [32] + example_birch))
+    _ = simulate(() => run_command(once))
+    is_published = station("birch") == gauge_file(-1, [32] + example_birch)
+    expect is_published or station("birch") == gauge_file(0, example_birch)
+
+    write_file(birch_path, gauge_file(-1, [42] + example_birch))
+    expect run_command(once).exit_code == 0
+    scenarios.power_loss()
+    expect station("alder") == gauge_file(-1, [66] + example_corrected)
+    expect station("birch") == gauge_file(-1, [42] + example_birch)
+    expect log().contains("  alder: flow changed on 2024-03-03 (1 day, net +30)\n")
+    if is_published {
+      expect log().contains("  birch: flow changed on 2024-02-29 (1 day, net +10)")
+    }
   })
 }
 

@@ -1,8 +1,7 @@
 // The files that this program keeps in a basin's folder.
 import io
 import time
-import ./gauge_files { GaugeFile }
-import ./reservoir { Volume }
+import ./gauge_files { GaugeFile, Series }
 
 pub const stations_path = "stations"
 pub const log_path = "corrections.log"
@@ -38,12 +37,12 @@ pub fn save_accepted(folder: io.Folder, gauge: Str, text: Str) {
 }
 
 // Without usable earlier readings, all that's in the gauge's files counts as new.
-pub fn read_accepted(folder: io.Folder, gauge: Str, start: time.Date) -> List<Volume> {
+pub fn read_accepted(folder: io.Folder, gauge: Str, start: time.Date) -> Series {
   path = "{accepted_path}/{gauge}.csv"
-  saved = read_if_present(folder, path) else return []
-  gauge_files.parse(start, [GaugeFile { name: path, text: saved.utf8_lossy() }]) catch e {
+  saved = read_if_present(folder, path) else return Series {}
+  gauge_files.parse_series(start, [GaugeFile { name: path, text: saved.utf8_lossy() }]) catch e {
     Log.line("the earlier readings of {gauge} can't be used: {e}")
-    []
+    Series {}
   }
 }
 

@@ -59,6 +59,11 @@ pub fn Schedule.add(edit self, input: Input, time: MonotonicTime) {
 
 pub fn Schedule.has(self, input: Input) -> Bool { @due.has(input) }
 
+// Whether the input has changed, and hasn't been left alone for long enough yet.
+pub fn Schedule.is_settling(self, input: Input, now: MonotonicTime) -> Bool {
+  @due.get(input) is some(time) and time > now
+}
+
 pub fn Schedule.time_to_next(self, now: MonotonicTime) -> Duration {
   next = @due.values().min() else return forever
   max(next - now, 0s)

@@ -6,7 +6,7 @@ import tasks
 import ./inputs { Refusal }
 import ./outputs
 import ./schedule { Input, Schedule }
-import ./update { Updater }
+import ./update { StartTooEarly, Updater }
 
 // How often to look again at a file that's open for writing.
 const retry_interval = 1s
@@ -28,6 +28,8 @@ type Watcher {
   schedule: Schedule = Schedule.new(),
   // The inputs that have been reported as still being written, which isn't repeated at each retry.
   waiting: Set<Input> = Set(),
+  // The gauge that holds back an earlier start. river.txt is tried again whenever this one is due.
+  awaited: Text? = none,
 }
 
 // Runs until the task is canceled, and finishes any update that has begun. `folder` is open at
@@ -64,41 +66,81 @@ fn Watcher.confirm(edit self) {
 }
 
 fn Watcher.catch_up(edit self) {
-  if @schedule.take_due(:river, Clock.monotonic()) { @reload_river() }
+  var gauges = @take_due_gauges()
+  now = Clock.monotonic()
+  if @awaited is some(name) and gauges.has(name) { @schedule.add(:river, now) }
+
+  // The river goes first, so that corrections that come with it are worked out on it.
+  if @schedule.take_due(:river, now) and @reload_river() {
+    @schedule.add(:all_gauges, now)
+    gauges.add_all(@take_due_gauges())
+  }
+
+  if not gauges.is_empty() { @update_gauges(gauges) }
+}
+
+fn Watcher.take_due_gauges(edit self) -> Set<Text> {
   now = Clock.monotonic()
   if @schedule.take_due(:all_gauges, now) {
     for name in @updater.all_gauges(@folder) { @schedule.add(:gauge(name), now) }
   }
 
-  gauges = @schedule.take_due_gauges(now)
-  if not gauges.is_empty() { @update_gauges(gauges) }
+  @schedule.take_due_gauges(now)
 }
 
-fn Watcher.reload_river(edit self) {
+// Returns false if the river stays as it was.
+fn Watcher.reload_river(edit self) -> Bool {
+  @awaited = none
   valley = inputs.read_river(@folder) catch reason {
-    @handle_refusal(:river, reason, "the river stays as it was: {reason}")
-    return
+    @handle_refusal(:river, reason, "the river stays as it was: {reason}", retry: :river)
+    return false
+  }
+
+  updater = Updater.load(@folder, valley) catch StartTooEarly(e) {
+    @awaited = e.gauge
+    @handle_refusal(:river, e.reason, "the river stays as it was: {e}", retry: :gauge(e.gauge))
+    return false
   }
 
   @waiting.swap_remove(:river)
   @confirm()
-  if @schedule.has(:river) { return }
-  @updater = Updater.load(@folder, valley)
-  @schedule.add(:all_gauges, Clock.monotonic())
+  now = Clock.monotonic()
+  @awaited = updater.extended_gauges().first_where(name => @schedule.is_settling(:gauge(name), now))
+  if @schedule.has(:river) or @awaited is not none { return false }
+  @updater = updater
+  true
 }
 
 fn Watcher.update_gauges(edit self, take names: Set<Text>) {
   (deliveries, refused) = @updater.read_gauges(@folder, names)
-  for delivery in deliveries { @waiting.swap_remove(:gauge(delivery.name)) }
-  for gauge in refused { @handle_refusal(:gauge(gauge.name), gauge.reason, "{gauge}") }
+  for delivery in deliveries {
+    @waiting.swap_remove(:gauge(delivery.name))
+
+    // A gauge that withdraws all of its readings no longer holds the start back.
+    if @awaited == delivery.name and delivery.readings.is_empty() {
+      @schedule.add(:river, Clock.monotonic())
+    }
+  }
+
+  for gauge in refused {
+    @handle_refusal(:gauge(gauge.name), gauge.reason, "{gauge}", retry: :gauge(gauge.name))
+  }
+
   @confirm()
   @updater.apply(@folder, deliveries.filter(delivery => not @schedule.has(:gauge(delivery.name))))
 }
 
-fn Watcher.handle_refusal(edit self, input: Input, reason: Refusal, message: LogLine) {
+// `retry` is the input to look at again if a file is still being written.
+fn Watcher.handle_refusal(
+  edit self,
+  input: Input,
+  reason: Refusal,
+  message: LogLine,
+  retry: Input,
+) {
   match reason {
     :being_written(_) => {
-      @schedule.add(input, Clock.monotonic() + retry_interval)
+      @schedule.add(retry, Clock.monotonic() + retry_interval)
       if @waiting.add(input) { Log.line(message) }
     }
     :unusable(_) => {

@@ -80,6 +80,21 @@ readings 10 600 > $alder
 kill -CONT $watcher
 wait_for mouth_has 2024-01-02,603
 
+# An earlier start waits for a file that's still open, says so once, and is then taken by itself.
+printf 'date,flow\n2023-12-31,7\n' > basin/gauges/alder/2023.csv
+exec 3> basin/gauges/birch/2023.part
+printf 'date,flow\n2023-12-31,2\n' >&3
+mv basin/gauges/birch/2023.part basin/gauges/birch/2023.csv
+sed -i 's/start 2024-01-01/start 2023-12-31/' basin/river.txt
+wait_for grep -q 'the river stays as it was: .* gauge birch: .* still being written' err
+readings 10 700 > $alder
+wait_for mouth_has 2024-01-02,703
+sleep 1.5
+[ "$(grep -c 'the river stays as it was' err)" = 1 ]
+[ "$(sed -n 2p basin/stations/mouth.csv)" = 2024-01-01,11 ]
+exec 3>&-
+wait_for mouth_has 2023-12-31,9
+
 status=0
 "$PROGRAM" --once basin 2> second || status=$?
 [ $status = 2 ]
