@@ -1,6 +1,7 @@
 #!/usr/bin/env python3
 # Runs the built watcher, $PROGRAM, on a river of 101 stations and 50 years. Agencies resend whole
-# years, several at a time, and the station files are compared with a recalculation in Python.
+# years, several at a time, and the station files are compared with a recalculation in Python. Last,
+# the start moves a year earlier, before the readings for that year have come.
 import datetime
 import os
 import pathlib
@@ -110,6 +111,20 @@ try:
             assert station(name).read_text() == files[name], f"{name} has the wrong figures"
             was_rewritten = station(name).stat().st_mtime_ns != saved[name]
             assert was_rewritten == (files[name] != earlier[name]), f"{name} was rewritten"
+
+    logged = (basin / "corrections.log").read_text()
+    new_start = datetime.date(start.year - 1, 1, 1)
+    earlier_days = range((start - new_start).days)
+    dates[:0] = [str(new_start + datetime.timedelta(day)) for day in earlier_days]
+    (basin / "river.txt").write_text(f"start {new_start}\n" + "".join(map(describe, names)))
+    time.sleep(1)
+    for gauge in readings:
+        readings[gauge][:0] = [rng.randrange(2000) for _ in earlier_days]
+        send(gauge, new_start.year)
+    wait_for_updates([], "an earlier start")
+    for name, text in expected_files().items():
+        assert station(name).read_text() == text, f"{name} has the wrong figures"
+    assert (basin / "corrections.log").read_text() == logged, "the earlier days were logged"
 finally:
     watcher.terminate()
     watcher.wait()
