@@ -9,6 +9,8 @@
   asked. But the only days that are published below such a gauge are the first few, while its reach is
   still empty, and those move with the start. That's the one exception to rule 8, since keeping them
   would break rule 1. A gauge whose file in accepted/ is damaged counts as having no accepted readings.
+- **Should a code such as -999 matter on a day before the start?** Such days aren't used, but the file
+  is refused all the same, since the damage may not be limited to them.
 - **How is a reservoir run?** It releases a fixed amount each day while it has the water, and spills
   what it can't hold. There are no seasonal rules, withdrawals or evaporation.
 - **Can a river split?** Here it can't: each station flows to at most one other, and all of a day's
@@ -33,8 +35,10 @@
 ### Readings
 - A flow or a volume is a whole number from 0 to 2^63-1. Fractions and codes such as -999 are refused.
 - An empty gauge file is refused as cut short. A line break is LF or CR LF, and not a CR alone.
-- Rows and columns may be in any order, and other columns are ignored. So are days before the start.
-- A blank flow is a day without a reading, which is allowed only after the last reading.
+- Rows and columns may be in any order, and other columns are ignored. Days before the start aren't
+  used, so they may have gaps or disagree.
+- A row with a blank flow gives no reading. Before the last reading, that's a gap unless another row
+  fills it.
 - Two rows or files may give the same day only if they agree, so resend a file under its own name.
 - Removing a gauge's last days withdraws them. Removing all of its files is refused.
 - Only regular files whose names end in .csv and don't begin with a dot are read. No link inside the

@@ -74,7 +74,8 @@ table Layout | header: Str {
   remarks    | "date,flow,remarks"
 }
 
-fn Layout.row(self, date: time.Date, flow: Int) -> Text {
+fn Layout.row(self, date: time.Date, reading: Volume?) -> Text {
+  flow = reading.map(amount => "{amount}") else ""
   match self {
     :flow_last => "{date},{flow}"
     :flow_first => "{flow},{date}"
@@ -106,4 +107,146 @@ test "wherever a file is cut, it's refused or gives just its whole rows" (
       expect parse(start, files) fails BadReadings { .. }
     }
   }
+}
+
+// A row of a file. A day without a reading has a blank flow.
+data Row { day: Int, flow: Volume? }
+
+fn date_of(day: Int) -> time.Date { start.plus_days(day) else panic("it's in the calendar") }
+
+// Where a row is put. Each file's rows are in the order of their ranks.
+type FileNumber = Int where 0 <= it <= 2
+data Place { file: FileNumber, rank: u8 }
+data PlacedRow { row: Row, place: Place }
+
+data Style { layout: Layout, has_crlf: Bool }
+type Styles = [Style; 3]
+
+fn spread(rows: [PlacedRow], styles: Styles) -> List<GaugeFile> {
+  var files = List<GaugeFile>()
+  for at, Style { layout, has_crlf } in styles {
+    line_break = if has_crlf { "\r\n" } else { "\n" }
+    var text = layout.header + line_break
+    for PlacedRow { row, place } in rows.sorted_by(placed => placed.place.rank) {
+      if place.file == at {
+        text.add(layout.row(date_of(row.day), row.flow) + line_break)
+      }
+    }
+
+    files.push(GaugeFile { name: "{at + 1}.csv", text })
+  }
+
+  files
+}
+
+// A day's reading, which may be sent more than once.
+type Repeats = List<Place> where it.size <= 2
+data SentDay { flow: Volume, place: Place, repeats: Repeats }
+type SentDays = List<SentDay> where it.size <= 8
+
+fn rows_of(days: [SentDay]) -> List<PlacedRow> {
+  var rows = List<PlacedRow>()
+  for day, sent in days {
+    for place in [sent.place] + sent.repeats {
+      rows.push(PlacedRow { row: Row { day, flow: sent.flow }, place })
+    }
+  }
+
+  rows
+}
+
+test "readings come back as they were sent, however they're spread over files" (
+  days: SentDays,
+  styles: Styles,
+  before_start: List<(u8, Volume, Place)>,
+  blanks: List<(u8, Place)>,
+) {
+  var rows = rows_of(days)
+  for (day, flow, place) in before_start {
+    rows.push(PlacedRow { row: Row { day: -1 - Int(day), flow }, place })
+  }
+
+  for (day, place) in blanks { rows.push(PlacedRow { row: Row { day, flow: none }, place }) }
+  expect parse(start, spread(rows, styles)) == days.map(day => day.flow)
+}
+
+fn problem_with(files: [GaugeFile]) -> Text {
+  _ = parse(start, files) catch e { return "{e}" }
+  "none"
+}
+
+test "any day that's left out or blank before the last is refused as a gap" (
+  days: SentDays,
+  last: SentDay,
+  styles: Styles,
+  is_blank: Bool,
+) {
+  for gap in 0..days.size {
+    var rows = rows_of(days + [last])
+    for edit placed in rows {
+      if placed.row.day == gap { placed.row.flow = none }
+    }
+
+    if not is_blank { rows.retain(placed => placed.row.day != gap) }
+    expect problem_with(spread(rows, styles)).ends_with("a gap that begins on {date_of(gap)}")
+  }
+}
+
+test "any day that's given two flows is refused" (
+  days: SentDays,
+  styles: Styles,
+  other_flow: Volume,
+  place: Place,
+) {
+  for day, sent in days {
+    if sent.flow == other_flow { continue }
+    rows = rows_of(days) + [PlacedRow { row: Row { day, flow: other_flow }, place }]
+    expect problem_with(spread(rows, styles)).ends_with("has another flow for the same day")
+  }
+}
+
+// What NOTES.md says that these rows mean, or none if they have to be refused.
+fn meaning_of(rows: [Row]) -> List<Volume>? {
+  given = rows.filter(row => row.day >= 0 and row.flow is not none)
+  var flows = List<Volume>()
+  while given.any(row => row.day >= flows.size) {
+    todays = given.filter(row => row.day == flows.size).filter_map(row => row.flow)
+    flow = try todays.first()
+    if todays.any(other => other != flow) { return none }
+    flows.push(flow)
+  }
+
+  flows
+}
+
+test "every three rows, in one file or two, mean what the rules say" {
+  var choices = List<Row>()
+  for day in -1..=2 {
+    for flow in [some(Volume(0)), some(1), none] { choices.push(Row { day, flow }) }
+  }
+
+  style = Style { layout: :flow_last, has_crlf: false }
+  second_file_begins = each(1..=3)
+  for a in choices {
+    for b in choices {
+      for c in choices {
+        var rows = List<PlacedRow>()
+        for rank, row in [a, b, c] {
+          file: FileNumber = if rank < second_file_begins { 0 } else { 1 }
+          rows.push(PlacedRow { row, place: Place { file, rank: u8(rank) } })
+        }
+
+        files = spread(rows, [style; 3])
+        match meaning_of([a, b, c]) {
+          some(flows) => expect parse(start, files) == flows
+          none => expect parse(start, files) fails BadReadings { .. }
+        }
+      }
+    }
+  }
+}
+
+test "a flow that's damaged is refused even on a day before the start" {
+  expect outcome(["date,flow\n1990-05-05,-999\n2023-12-30,1\n"])
+    == "line 2 of 1.csv: the flow -999 isn't a whole number from 0 to 2^63-1"
 }
