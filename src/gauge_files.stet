@@ -71,10 +71,16 @@ fn add_readings(edit readings: List<Reading>, start: time.Date, file: GaugeFile,
     }
   }
 
-  var rows = csv.named_reader(file.text, ',')
-  date_column = find_column(file, rows.names, "date")
-  flow_column = find_column(file, rows.names, "flow")
+  // `csv.named_reader` would refuse two columns with one name, even if neither is used.
+  var rows = csv.reader(file.text, ',')
+  header: List<Text> = if rows.next() { copy rows.row } else { [] }
+  date_column = find_column(file, header, "date")
+  flow_column = find_column(file, header, "flow")
   while rows.next() {
+    if rows.row.size != header.size {
+      fail csv.ParseError { line: rows.line, kind: :wrong_cell_count }
+    }
+
     date_text = rows.row[date_column].trim()
     flow_text = rows.row[flow_column].trim()
     date = time.Date.parse(date_text)

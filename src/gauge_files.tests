@@ -18,6 +18,15 @@ test "how a file is laid out doesn't change its values" {
     == "[7, 8]"
 }
 
+test "columns that aren't used may share a name" {
+  expect outcome(["date,level,symbol,flow,symbol\n2023-12-30,4,B,7,E\n"]) == "[7]"
+}
+
+test "a row with more or fewer cells than the header is refused" {
+  expect outcome(["date,flow,symbol\n2023-12-30,1,B\n2023-12-31,{each("2", "1,200,B")}\n"])
+    == "line 3 of 1.csv: it isn't valid CSV (a row has a different number of cells than the header)"
+}
+
 test "days before the start, and blank days at the end, are left out" {
   expect outcome(["date,flow\n1990-05-05,9\n2023-12-30,1\n2023-12-31,\n"]) == "[1]"
   expect outcome(["date,flow\n"]) == "[]"
@@ -44,7 +53,7 @@ test "a flow has to be a whole number of units" {
 }
 
 test "a damaged file is refused" {
-  expect outcome([each("\n", "2023-12-30,1\n", "date,Date,flow\n")])
+  expect outcome([each("\n", "2023-12-30,1\n", "date,Date,flow\n", "date,date,flow\n")])
     == "line 1 of 1.csv: the header needs one column named date"
   expect outcome(["date,flow\n2023-02-29,1\n"])
     == "line 2 of 1.csv: expected YYYY-MM-DD, and not 2023-02-29"
