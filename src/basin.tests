@@ -1,4 +1,4 @@
-import ./model { Plan }
+import ./model { Edit, Plan }
 import ./river_file
 
 fn valley_with(alder: List<Volume>, birch: List<Volume>) -> Basin {
@@ -79,20 +79,6 @@ test "the same readings reach nothing" {
   expect basin.correct(0, steady(4)).is_empty()
 }
 
-type Edit = set(day: u8, flow: model.Amount) | add(model.Amount) | withdraw(model.Few)
-
-fn edited(take readings: List<Volume>, edits: [Edit]) -> List<Volume> {
-  for step in edits {
-    match step {
-      :set(day, flow) => if readings.size > 0 { readings[Int(day) % readings.size] = flow }
-      :add(flow) => readings.push(flow)
-      :withdraw(days) => readings.truncate(max(readings.size - days, 0))
-    }
-  }
-
-  readings
-}
-
 test "corrections match the model, and list exactly what they changed" (
   plan: Plan,
   corrections: List<(u8, List<Edit>)>,
@@ -103,7 +89,7 @@ test "corrections match the model, and list exactly what they changed" (
     gauge = Int(choice) % plan.size
     if valley.stations[gauge].kind is not :gauge { continue }
     before = copy basin.records
-    readings[gauge] = edited(readings[gauge], edits)
+    readings[gauge] = model.edited(readings[gauge], edits)
     impacts = basin.correct(gauge, readings[gauge])
     expect basin.records == model.play(valley, readings)
 

@@ -1,12 +1,10 @@
 // These tests run the real main on a simulated machine.
 import sim
 import time
-import ./basin { Basin }
 import ./model
-import ./report
+import ./model_texts
 import ./reservoir { Volume }
 import ./river_file
-import ./station_file
 import server/scenarios {
   CommandResult, HostProcess, check_concurrent, read_file, run_command, write_file,
 }
@@ -639,11 +637,13 @@ fn accept(edit gauges: List<ModelGauge>, start: Int) -> Text {
   }
 
   shape = river_file.parse(example_river(start))
-  var before = Basin.calculate(shape, readings_of(gauges, start)), reports = ""
+  var readings = readings_of(gauges, start), reports = ""
   for at, edit gauge in gauges {
     if gauge.is_usable(start) and gauge.sent.since(start) != gauge.accepted.since(start) {
       gauge.accepted = gauge.sent.since(start)
-      reports.add(report.describe(shape, before.correct(at, gauge.readings(start))))
+      was = model.play(shape, readings)
+      readings[at] = gauge.readings(start)
+      reports.add(model_texts.report_text(shape, at, was, model.play(shape, readings)))
     }
   }
 
@@ -657,7 +657,7 @@ fn readings_of(gauges: [ModelGauge], start: Int) -> List<List<Volume>> {
 fn recalculated(gauges: [ModelGauge], start: Int) -> List<Text?> {
   shape = river_file.parse(example_river(start))
   records = model.play(shape, readings_of(gauges, start))
-  List.filled_by(records.size, at => some(station_file.format(shape, at, records[at])))
+  List.filled_by(records.size, at => some(model_texts.station_text(shape, at, records[at])))
 }
 
 fn without_times(logged: Str) -> Text {

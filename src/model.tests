@@ -41,6 +41,20 @@ pub fn readings_of(plan: Plan) -> List<List<Volume>> {
   plan.map(planned => planned.readings.map(amount => Volume(amount)))
 }
 
+pub type Edit = set(day: u8, flow: Amount) | add(Amount) | withdraw(Few)
+
+pub fn edited(take readings: List<Volume>, edits: [Edit]) -> List<Volume> {
+  for step in edits {
+    match step {
+      :set(day, flow) => if readings.size > 0 { readings[Int(day) % readings.size] = flow }
+      :add(flow) => readings.push(flow)
+      :withdraw(days) => readings.truncate(max(readings.size - days, 0))
+    }
+  }
+
+  readings
+}
+
 // Plays the river a day at a time. Each reach is a queue of the water that's on its way, and a
 // station stops for good when one of its queues has nothing for it.
 pub fn play(valley: River, readings: [List<Volume>]) -> List<List<Figures>> {

@@ -1,5 +1,8 @@
 import ./basin { Basin }
+import ./model { Edit, Plan }
+import ./model_texts
 import ./reservoir { Volume }
+import ./river { River }
 import ./river_file
 
 // The report for a correction to alder, above a lake that releases 5 a day.
@@ -50,4 +53,52 @@ test "a report gives the days that were added or withdrawn" {
 test "a change that arrives after another tributary's last day doesn't matter yet" {
   expect report_for([5, 5, 5], [5, 5, 8], birch_days: 3)[2..]
     == ["  lake: no change on the days that are known", "  mouth and below: not reached"]
+}
+
+// Corrects a gauge, and compares the report with what two complete recalculations show.
+fn check_report(valley: River, readings: [List<Volume>], gauge: Size, corrected: List<Volume>) {
+  if corrected == readings[gauge] { return }
+  var figures = Basin.calculate(valley, readings), later = copy readings
+  later[gauge] = corrected
+  expect describe(valley, figures.correct(gauge, corrected)) == model_texts.report_text(
+    valley,
+    gauge,
+    model.play(valley, readings),
+    model.play(valley, later),
+  )
+}
+
+test "on any river, a report says just how two recalculations differ" (
+  plan: Plan,
+  edits: List<Edit>,
+) {
+  valley = model.river_of(plan)
+  readings = model.readings_of(plan)
+  for gauge, station in valley.stations {
+    if station.kind is :gauge {
+      check_report(valley, readings, gauge, model.edited(readings[gauge], edits))
+    }
+  }
+}
+
+// A day's reading before and after a correction, which often leaves it alone.
+data Day { was: model.Amount, now: model.Amount? }
+type Season = [Day; 20]
+
+// Drawn rivers are seldom known for long, so this one lets storage part and rejoin many times.
+test "below two reservoirs, a report says just how two recalculations differ" (
+  season: Season,
+  withdrawn: model.Few,
+  added: model.Few,
+) {
+  valley = river_file.parse("""
+    start 2024-02-20
+    gauge     alder to=upper travel=1
+    reservoir upper to=lower travel=0 capacity=6 release=4 stored=3
+    reservoir lower to=mouth travel=2 capacity=9 release=5 stored=9
+    junction  mouth
+    """)
+  was = season[..season.size - added].map(day => Volume(day.was))
+  now = season[..season.size - withdrawn].map(day => Volume(day.now else day.was))
+  check_report(valley, [was, [], [], []], 0, now)
 }

@@ -1,0 +1,89 @@
+// What a report and a station's file should say, worked out from the model's figures alone. This
+// shares no code with the program's writers.
+import ./reservoir { Figures }
+import ./river { River }
+
+fn date(valley: River, day: Int) -> Text {
+  "{valley.start.plus_days(day) else panic("it's in the calendar")}"
+}
+
+pub fn station_text(valley: River, station: Int, record: [Figures]) -> Text {
+  columns = if valley.stations[station].kind is :reservoir(_) { 3 } else { 2 }
+  var rows: List<List<Text>> = [["date", "flow", "stored"]]
+  for day, figures in record {
+    rows.push([date(valley, day), "{figures.flow}", "{figures.stored}"])
+  }
+
+  rows.map(row => row[..columns].join(",") + "\n").join("")
+}
+
+// The first and the last of each run of days before `end` that are picked.
+fn runs(end: Int, is_picked: fn(Int) -> Bool) -> List<(Int, Int)> {
+  var firsts = List<Int>(), lasts = List<Int>()
+  for day in 0..end {
+    if not is_picked(day) { continue }
+    if day == 0 or not is_picked(day - 1) { firsts.push(day) }
+    if day == end - 1 or not is_picked(day + 1) { lasts.push(day) }
+  }
+
+  List.filled_by(firsts.size, at => (firsts[at], lasts[at]))
+}
+
+fn dates(valley: River, first: Int, last: Int) -> Text {
+  if first == last { date(valley, first) } else { "{date(valley, first)} to {date(valley, last)}" }
+}
+
+fn with_sign(amount: i128) -> Text { "{if amount > 0 { "+" } else { "" }}{amount}" }
+
+fn findings(valley: River, was: [Figures], now: [Figures]) -> List<Text> {
+  if was == now { return ["no change on the days that are known"] }
+  known = min(was.size, now.size)
+  var lines = List<Text>()
+
+  changed = runs(known, day => was[day].flow != now[day].flow)
+  if not changed.is_empty() {
+    spans = changed.map(((first, last)) => dates(valley, first, last)).join(", ")
+    count = changed.sum(((first, last)) => last - first + 1)
+    net = now[..known].sum(day => i128(day.flow)) - was[..known].sum(day => i128(day.flow))
+    noun = if count == 1 { "day" } else { "days" }
+    lines.push("flow changed on {spans} ({count} {noun}, net {with_sign(net)})")
+  }
+
+  for (first, last) in runs(known, day => was[day].stored != now[day].stored) {
+    ending = if last == known - 1 {
+      "hasn't rejoined ({with_sign(now[last].stored - was[last].stored)})"
+    } else {
+      "rejoined on {date(valley, last + 1)}"
+    }
+
+    lines.push("storage differed on {dates(valley, first, last)}, and {ending}")
+  }
+
+  if now.size > known { lines.push("added {dates(valley, known, now.size - 1)}") }
+  if was.size > known { lines.push("withdrew {dates(valley, known, was.size - 1)}") }
+  lines
+}
+
+// `was` and `now` are complete recalculations, from before and after a correction to the gauge.
+pub fn report_text(valley: River, gauge: Int, was: [List<Figures>], now: [List<Figures>]) -> Text {
+  var text = "New readings at {valley.stations[gauge].name}\n"
+  var station = gauge, named = List<Int>()
+  loop {
+    named.push(station)
+    for finding in findings(valley, was[station], now[station]) {
+      text.add("  {valley.stations[station].name}: {finding}\n")
+    }
+
+    reach = valley.stations[station].outlet else break
+    if was[station].map(day => day.flow) == now[station].map(day => day.flow) {
+      text.add("  {valley.stations[reach.to].name} and below: not reached\n")
+      break
+    }
+
+    station = reach.to
+  }
+
+  // A planner takes the other stations to be as they were.
+  for other in 0..was.size { expect named.has(other) or was[other] == now[other] }
+  text
+}
