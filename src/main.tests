@@ -1,9 +1,13 @@
 // These tests run the real main on a simulated machine.
+import io
 import sim
+import system { FileTime }
 import time
 import ./model
+import ./model_folder { Days, ModelFolder }
 import ./model_texts
 import ./reservoir { Volume }
+import ./river { River }
 import ./river_file
 import server/scenarios {
   CommandResult, HostProcess, check_concurrent, read_file, run_command, write_file,
@@ -266,6 +270,15 @@ test "the watcher applies a correction, and writes nothing when it's resent" wit
     expect run_command(once).exit_code == 2
     process.signal(:term)
     expect process.wait_for_exit(1s) == 143
+  })
+}
+
+test "the watcher rewrites a reservoir's file when only its storage changes" with scenarios {
+  with_basin(() => {
+    process = start_watching()
+    expect deliver(process, alder_path, january([7, 13, 10, 10, 10, 10]))
+      .ends_with("  mouth and below: not reached\nWrote alder, forks, lake.\n")
+    expect station("lake")?.contains("\n2024-01-02,5,9\n") == true
   })
 }
 
@@ -697,6 +710,151 @@ test "however the start moves, no day is lost and every correction is logged" (
         is_refused = gauges.any(gauge => not gauge.is_usable(start))
         expect code == if not can_move { 2 } else if is_refused { 1 } else { 0 }
       }
+    }
+  })
+}
+
+// There are few names, so a station that's added often has one that was used before, perhaps by
+// another kind of station.
+const station_names: List<Text> = ["ash", "beech", "cedar", "elm", "fir", "hazel"]
+
+// A gauge's readings are sent in two files, which overlap.
+data Upload { first_day: FirstDay, second_file_from: model.Few, is_cut: Bool }
+
+const whole_upload = Upload { first_day: -3, second_file_from: 2, is_cut: false }
+
+// A position counts round the stations, or for `send`, round the gauges.
+type Action =
+  | add(position: u8, model.StationPlan)
+  | remove(position: u8)
+  | move_start(FirstDay)
+  | send(position: u8, List<model.Edit>, Upload?)
+
+// These arrive together. If `is_late`, a new gauge has no files yet.
+type Actions = List<Action> where it.size <= 3
+data Round { actions: Actions, is_late: Bool }
+
+// The people who write river.txt and the gauges' files.
+data Senders {
+  start: Int = 0,
+  names: List<Text> = [],
+  plan: List<model.StationPlan> = [],
+  measured: Map<Text, List<Volume>> = Map(),  // from the earliest day that a start can be
+}
+
+fn Senders.river(self) -> River {
+  var stations = model.river_of(@plan).stations
+  for at, edit station in stations { station.name = @names[at] }
+  River { start: example_date(@start), stations }
+}
+
+fn Senders.gauges(self) -> List<Text> {
+  @river().stations.filter(station => station.kind is :gauge).map(station => station.name)
+}
+
+fn Senders.add(edit self, position: Int, planned: model.StationPlan) {
+  name = station_names.first_where(name => not @names.has(name)) else return
+  at = position % (@names.size + 1)
+  @names.insert(at, name)
+  @plan.insert(at, planned)
+  @measured[name] = [Volume(3), 8, 1, 9, 0, 6] + planned.readings.map(flow => Volume(flow))
+}
+
+fn Senders.send(self, edit expected: ModelFolder, gauge: Str, upload: Upload) {
+  Upload { first_day, second_file_from, is_cut } = upload
+  all = @measured[gauge]
+  flows = all[min(first_day + 3, all.size)..]
+  split = min(second_file_from, flows.size)
+  second = gauge_file(first_day + split, flows[split..].map(flow => Int(flow)))
+  write_file(
+    "basin/gauges/{gauge}/a.csv",
+    if is_cut { second[..second.size - 1] } else { second[..] },
+  )
+  write_file(
+    "basin/gauges/{gauge}/b.csv",
+    gauge_file(first_day, flows.first_items(split + 1).map(flow => Int(flow))),
+  )
+  expected.sent[gauge] = if is_cut { none } else { Days { first: example_date(first_day), flows } }
+}
+
+fn Senders.play(edit self, edit expected: ModelFolder, round: Round) {
+  for action in round.actions {
+    match action {
+      :add(position, planned) => @add(position, planned)
+      :remove(position) => if @names.size > 1 {
+        at = Int(position) % @names.size
+        @names.remove(at)
+        @plan.remove(at)
+      }
+      :move_start(day) => @start = day
+      :send(position, edits, upload) => {
+        gauges = @gauges()
+        gauge = gauges[Int(position) % gauges.size]
+        @measured[gauge] = model.edited(@measured[gauge], edits)
+        @send(edit expected, gauge, upload else whole_upload)
+      }
+    }
+  }
+
+  for gauge in @gauges() {
+    if not round.is_late and not expected.sent.has(gauge) {
+      @send(edit expected, gauge, whole_upload)
+    }
+  }
+
+  // Saving it again would have the watcher recalculate everything.
+  text = model_texts.river_text(@river())
+  if read_file("basin/river.txt") != text { write_file("basin/river.txt", text) }
+}
+
+// Each of the program's own files, with its text and the time that it was last written.
+fn written_files() -> Map<Text, (Text?, FileTime)> {
+  var files = Map<Text, (Text?, FileTime)>()
+  for entry in scenarios.main_host()
+      .run_function(() => io.walk("basin", path => path != "gauges")) {
+    if entry.stat.kind is :file and entry.name != "river.txt" {
+      files[entry.name] = (read_file("basin/{entry.name}"), entry.stat.modified)
+    }
+  }
+
+  files
+}
+
+test "as any river and its readings change, the files and the log match a model" (
+  first_stations: [model.StationPlan; 4],
+  rounds: [Round; 16],
+) with scenarios {
+  is_watching = each(true, false)
+  scenarios.run(main, autostart: false, () => {
+    var senders = Senders {}, expected = ModelFolder {}
+    for at, planned in first_stations { senders.add(at, planned) }
+    var in_use = senders.river(), before = Map<Text, (Text?, FileTime)>()
+    for at, round in [Round { actions: [], is_late: false }] + rounds[..] {
+      senders.play(edit expected, round)
+      wanted = senders.river()
+      is_taken = if is_watching {
+        if at == 0 { _ = scenarios.start_command("basin") }
+
+        // What's delivered for the river in use may clear the way for the new one.
+        expected.update(wanted) or (expected.update(in_use) and expected.update(wanted))
+      } else {
+        expected.update(wanted)
+      }
+
+      if is_taken { in_use = wanted }
+      if not is_watching {
+        expect run_command(once).exit_code
+          == if not is_taken { 2 } else if expected.refuses_a_gauge(wanted) { 1 } else { 0 }
+      }
+
+      scenarios.wait(5s)
+      expect without_times(log()) == expected.log
+      for name in station_names { expect station(name) == expected.stations.get(name) }
+
+      // A file is only written if its text changes.
+      after = written_files()
+      for path, was in before { expect after[path] == was or after[path].0 != was.0 }
+      before = after
     }
   })
 }

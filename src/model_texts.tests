@@ -87,3 +87,23 @@ pub fn report_text(valley: River, gauge: Int, was: [List<Figures>], now: [List<F
   for other in 0..was.size { expect named.has(other) or was[other] == now[other] }
   text
 }
+
+pub fn river_text(valley: River) -> Text {
+  var text = "start {valley.start}\n"
+  for station in valley.stations {
+    text.add(match station.kind {
+      :gauge => "gauge {station.name}"
+      :junction => "junction {station.name}"
+      :reservoir(lake) => "reservoir {station.name} capacity={lake.capacity} "
+        + "release={lake.release} stored={lake.stored_at_start}"
+    })
+
+    if station.outlet is some(reach) {
+      text.add(" to={valley.stations[reach.to].name} travel={reach.travel}")
+    }
+
+    text.push('\n')
+  }
+
+  text
+}

@@ -1,0 +1,81 @@
+// What a basin's folder should hold after each update, as README.md and NOTES.md describe it.
+import time
+import ./model
+import ./model_texts
+import ./reservoir { Volume }
+import ./river { River }
+
+// Readings for days in a row.
+pub data Days { first: time.Date, flows: List<Volume> }
+
+// The readings from `start` on, or none if they only begin later.
+fn Days.since(self, start: time.Date) -> List<Volume>? {
+  skipped = time.days_between(@first, start)
+  if skipped >= @flows.size or @flows.is_empty() { return [] }
+  if skipped < 0 { none } else { copy @flows[skipped..] }
+}
+
+pub data ModelFolder {
+  // What each gauge's files say, which is none if they're damaged.
+  sent: Map<Text, Days?> = Map(),
+  accepted: Map<Text, Days> = Map(),
+  stations: Map<Text, Text> = Map(),
+  log: Text = "",
+}
+
+fn ModelFolder.delivered(self, gauge: Str, start: time.Date) -> List<Volume>? {
+  files = try @sent.get(gauge)
+  (try files).since(start)
+}
+
+// Each gauge's accepted readings, with any earlier days from its files. It's none if a gauge holds
+// the start back.
+fn ModelFolder.starting_readings(self, valley: River) -> List<List<Volume>>? {
+  var readings = valley.stations.map(_ => List<Volume>())
+  for at, station in valley.stations {
+    if station.kind is not :gauge { continue }
+    accepted = @accepted.get(station.name) else continue
+    if accepted.since(valley.start) is some(flows) {
+      readings[at] = flows
+    } else {
+      missing = time.days_between(valley.start, accepted.first)
+      delivered = try @delivered(station.name, valley.start)
+      if delivered.size < missing { return none }
+      readings[at] = delivered[..missing] + accepted.flows
+    }
+  }
+
+  readings
+}
+
+// Returns false, and changes nothing, if the river's start is held back.
+pub fn ModelFolder.update(edit self, valley: River) -> Bool {
+  var readings = @starting_readings(valley) else return false
+  for at, station in valley.stations {
+    if station.kind is not :gauge { continue }
+    earlier = copy readings
+    if @delivered(station.name, valley.start) is some(flows) { readings[at] = flows }
+    is_corrected = readings != earlier
+    if is_corrected {
+      was = model.play(valley, earlier)
+      @log.add(model_texts.report_text(valley, at, was, model.play(valley, readings)))
+    }
+
+    is_extended = @accepted.get(station.name) is some(days) and days.since(valley.start) is none
+    if is_corrected or is_extended {
+      @accepted[station.name] = Days { first: valley.start, flows: readings[at] }
+    }
+  }
+
+  for at, record in model.play(valley, readings) {
+    @stations[valley.stations[at].name] = model_texts.station_text(valley, at, record)
+  }
+
+  true
+}
+
+pub fn ModelFolder.refuses_a_gauge(self, valley: River) -> Bool {
+  gauges = valley.stations.filter(station => station.kind is :gauge).map(station => station.name)
+  gauges.any(name => @delivered(name, valley.start) is none)
+    or @sent.any((name, _) => not gauges.has(name))
+}
