@@ -1,6 +1,7 @@
 // A river together with the figures of all its stations.
 part basin_proofs
 
+import cost
 import ./reservoir { Figures, Volume }
 import ./river { Reach, River }
 import ./routing { Record, Revision, Route }
@@ -66,6 +67,11 @@ pub proof fn equals_recalculation(basin: Basin, readings: [List<Volume>]) {
 // A station that a correction reached.
 pub data Impact { station: Size, revision: Revision }
 
+// Each station that's reached counts for one more day.
+spec fn days_altered(impacts: [Impact]) -> Int {
+  impacts.sum(impact => impact.revision.days_altered() + 1)
+}
+
 // The station is unchanged until the gauge's water of day `first` gets to it, if it ever does.
 spec fn is_spared(was: Basin, now: Basin, gauge: Int, first: Int, station: Int) -> Bool {
   0 <= station < min(was.records.size, now.records.size)
@@ -111,6 +117,21 @@ pub fn Basin.correct(edit self, gauge: Size, readings: [Volume]) -> List<Impact>
     @records[other] == (old @records)[other] or any impact in result { impact.station == other }
   }
 
+  // It follows the river from the gauge, and leaves no station out on the way.
+  claim if result.first() is some(impact) { impact.station == gauge }
+  claim every at in 1..result.size {
+    @river.stations[result[at - 1].station].outlet?.to == result[at].station
+  }
+
+  // A station is only asked to work out the days on which changes arrive.
+  claim before Route.revise(_, _, _, days) {
+    last Revision.arrivals returned arriving and days == arriving
+  }
+
+  // Each reading is compared once. The rest of the work is in proportion to the figures that are
+  // altered, however long the records are.
+  claim cost.steps() <= readings.size + 2 * (@records.size + 10) * days_altered(result)
+
   spec was = @records
   var impacts = List<Impact>()
   var station = gauge, revision = routing.revise_gauge(edit @records[gauge], readings)
@@ -128,7 +149,20 @@ pub fn Basin.correct(edit self, gauge: Size, readings: [Volume]) -> List<Impact>
         and impact.revision.describes(was[impact.station], @records[impact.station])
     }
 
+    invariant if impacts.is_empty() {
+      station == gauge
+    } else {
+      impacts[0].station == gauge
+        and @river.stations[impacts[impacts.size - 1].station].outlet?.to == station
+    }
+
+    invariant cost.steps()
+      <= readings.size + (was.size + 10) * (2 * days_altered(impacts) + revision.days_altered() + 1)
+
+    spec paid = 2 * days_altered(impacts) + revision.days_altered() + 1
+    spec altered = revision.days_altered() + 1
     impacts.push(Impact { station, revision })
+    prove 2 * days_altered(impacts) == paid + altered
     prove every other in station + 1..was.size {
       if @river.stations[station].outlet?.to != other {
         is_right_at(@river, @routes, @records, other)
@@ -147,7 +181,14 @@ pub fn Basin.correct(edit self, gauge: Size, readings: [Volume]) -> List<Impact>
     proof right_between_arrivals(old self, @records, gauge, station, reach, revision, arrivals)
     spec before = @records
     station = reach.to
+    prove @routes[station].sources.size <= was.size
+    prove arrivals.size < altered
+    prove cost.steps() + arrivals.size <= readings.size + (was.size + 10) * paid + 9 * altered
     revision = @routes[station].revise(@records[..station], edit @records[station], arrivals)
+    prove (@routes[station].sources.size + 1) * (arrivals.size + revision.days_altered() + 2)
+      <= (was.size + 1) * (altered + revision.days_altered() + 1)
+    prove cost.steps()
+      <= readings.size + (was.size + 10) * (paid + altered + revision.days_altered() + 1)
     prove every done in 0..=station { @records[..done] == before[..done] }
   }
 }

@@ -1,4 +1,5 @@
 // Works out one station's daily figures from those of the stations that flow into it.
+import cost
 import ./reservoir { Figures, Flow, Reservoir, Volume }
 import ./river { Kind, River, Source }
 
@@ -67,6 +68,7 @@ pub spec fn Route.is_right(self, above: [Record], record: [Figures]) -> Bool {
 // A day is known once the water from every source is known.
 pub fn Route.known_days(self, above: [Record]) -> Size {
   claim @ends_at(above, result)
+  claim cost.steps() <= @sources.size
 
   var days = @calendar_size
   for source in @sources { days = min(days, above[source.station].size + source.travel) }
@@ -96,6 +98,7 @@ pub fn Route.extend(self, above: [Record], edit record: Record) {
   proved require every day in 0..record.size { @is_right_on(above, record, day) }
   claim @is_right(above, record)
   claim (old record).is_prefix_of(record)
+  claim cost.steps() <= (@sources.size + 1) * (record.size - (old record).size + 1)
 
   for day in record.size..@known_days(above) {
     invariant record.size == day and (old record).is_prefix_of(record)
@@ -149,6 +152,9 @@ pub spec fn has_readings(record: [Figures], readings: [Volume]) -> Bool {
   }
 }
 
+// The number of days that were changed or added.
+pub spec fn Revision.days_altered(self) -> Int { @changes.size + max(@new_size - @old_size, 0) }
+
 pub fn Revision.is_empty(self) -> Bool { @changes.is_empty() and @old_size == @new_size }
 
 // The days on which the changed flows get to the end of a reach.
@@ -157,6 +163,14 @@ pub fn Revision.arrivals(self, travel: Size) -> List<Int> {
     change.was.flow == change.now.flow or result.has(change.day + travel)
   }
 
+  claim every day in result {
+    any change in @changes {
+      change.was.flow != change.now.flow and day == change.day + travel
+    }
+  }
+
+  claim result.size <= @changes.size
+  claim cost.steps() <= 2 * @changes.size
   claim if every i in 0..@changes.size {
     every j in 0..i { @changes[j].day < @changes[i].day }
   } {
@@ -172,6 +186,7 @@ pub fn Revision.arrivals(self, travel: Size) -> List<Int> {
 pub fn revise_gauge(edit record: Record, readings: [Volume]) -> Revision {
   claim has_readings(record, readings)
   claim result.describes(old record, record)
+  claim cost.steps() <= readings.size
 
   var revision = Revision { old_size: record.size, new_size: readings.size }
   record.truncate(readings.size)
@@ -206,6 +221,18 @@ pub fn Route.revise(self, above: [Record], edit record: Record, arrivals: [Int])
   claim @is_right(above, record)
   claim result.describes(old record, record)
 
+  // A day is only worked out if it's new, a change arrives on it, or the day before ended with
+  // another volume than it used to.
+  claim before Route.figures(_, _, now, day) {
+    day >= (old record).size
+      or arrivals.has(day)
+      or (0 < day <= now.size and now[day - 1].stored != (old record)[day - 1].stored)
+  }
+
+  // So the work doesn't depend on how long the record is.
+  claim cost.steps()
+    <= (@sources.size + 1) * (arrivals.size + result.days_altered() + 2) + arrivals.size
+
   var revision = Revision { old_size: record.size, new_size: @known_days(above) }
   record.truncate(revision.new_size)
 
@@ -217,6 +244,8 @@ pub fn Route.revise(self, above: [Record], edit record: Record, arrivals: [Int])
     invariant every later in day..size { record[later] == (old record)[later] }
     invariant if 0 < day < size { record[day - 1].stored == (old record)[day - 1].stored }
     invariant lists_differences(revision.changes, old record, record, min(day, size))
+    invariant revision.days_recomputed <= at + revision.changes.size
+    invariant cost.steps() <= (@sources.size + 1) * (revision.days_recomputed + 1) + at
 
     if arrival < day { continue }  // An earlier change was carried past this one.
     day = arrival
@@ -229,6 +258,9 @@ pub fn Route.revise(self, above: [Record], edit record: Record, arrivals: [Int])
       invariant if has_rejoined {
         day > arrival and record[day - 1].stored == (old record)[day - 1].stored
       }
+
+      invariant revision.days_recomputed <= at + revision.changes.size + Int(has_rejoined)
+      invariant cost.steps() <= (@sources.size + 1) * (revision.days_recomputed + 1) + at + 1
 
       change = Change { day, was: record[day], now: @figures(above, record, day) }
       if change.was != change.now { revision.changes.push(change) }
