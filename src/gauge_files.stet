@@ -1,6 +1,8 @@
 // Reads a gauge's CSV files, such as one for each year, into one unbroken list of daily readings.
 import csv
+import system
 import time
+import ./gauge_rules as rules { Given }
 import ./reservoir { Volume }
 
 pub data GaugeFile { name: Text, text: Text }
@@ -13,9 +15,26 @@ BadReadings is Shown {
 
 data Reading { day: Int, flow: Volume, file: Size, line: Size }
 
+spec fn as_given(readings: [Reading]) -> [Given] {
+  readings.map(reading => Given { day: reading.day, flow: reading.flow })
+}
+
+pub spec fn given_in(start: time.Date, files: [GaugeFile]) -> [Given] {
+  files.flat_map(file => rules.given_by(start, file.text))
+}
+
+pub spec fn are_usable(start: time.Date, files: [GaugeFile], first_day: Int) -> Bool {
+  (every file in files { rules.is_undamaged(file.text) })
+    and not rules.has_gap(given_in(start, files), first_day)
+    and not rules.has_contradiction(given_in(start, files))
+}
+
 // Returns a reading for each day from `start` to the last day that has one. Files may overlap where
 // they agree, and days before `start` are left out.
 pub fn parse(start: time.Date, files: [GaugeFile]) -> List<Volume> {
+  claim succeeds == are_usable(start, files, 0)
+  claim if succeeds { rules.are_joined(given_in(start, files), 0, result) }
+
   join(start, 0, files, sorted_readings(start, files))
 }
 
@@ -24,14 +43,42 @@ pub data Series { first_day: Int = 0, flows: List<Volume> = [] }
 
 // Like `parse`, but the readings may begin after `start`.
 pub fn parse_series(start: time.Date, files: [GaugeFile]) -> Series {
+  spec given = given_in(start, files)
+  claim if succeeds {
+    are_usable(start, files, result.first_day)
+      and rules.are_joined(given, result.first_day, result.flows)
+      and if result.flows.is_empty() { result.first_day == 0 } else { result.first_day >= 0 }
+  }
+
+  claim every first_day: Int {
+    if are_usable(start, files, first_day) and every reading in given { reading.day >= first_day } {
+      succeeds
+    }
+  }
+
   readings = sorted_readings(start, files)
   first_day = readings.first()?.day else 0
   Series { first_day, flows: join(start, first_day, files, readings) }
 }
 
+spec fn is_in_order(readings: [Reading], first_day: Int) -> Bool {
+  every i in 0..readings.size {
+    readings[i].day >= first_day and every j in 0..i { readings[j].day <= readings[i].day }
+  }
+}
+
 fn sorted_readings(start: time.Date, files: [GaugeFile]) -> List<Reading> {
+  claim succeeds == every file in files { rules.is_undamaged(file.text) }
+  claim if succeeds { is_in_order(result, 0) }
+  claim if succeeds {
+    (every given in as_given(result) { given_in(start, files).has(given) })
+      and every given in given_in(start, files) { as_given(result).has(given) }
+  }
+
   var readings = List<Reading>()
   for at, file in files {
+    invariant as_given(readings) == given_in(start, files[..at])
+
     add_readings(edit readings, start, file, at) catch csv.ParseError(e) {
       fail bad_line(file, e.line, "it isn't valid CSV ({e.kind.message()})")
     }
@@ -42,8 +89,15 @@ fn sorted_readings(start: time.Date, files: [GaugeFile]) -> List<Reading> {
 }
 
 fn join(start: time.Date, first_day: Int, files: [GaugeFile], readings: [Reading]) -> List<Volume> {
+  proved require is_in_order(readings, first_day)
+  spec given = as_given(readings)
+  claim fails == (rules.has_gap(given, first_day) or rules.has_contradiction(given))
+  claim if succeeds { rules.are_joined(given, first_day, result) }
+
   var flows = List<Volume>()
   for at, reading in readings {
+    invariant rules.are_joined(given[..at], first_day, flows)
+
     next_day = first_day + flows.size
     if reading.day == next_day {
       flows.push(reading.flow)
@@ -64,6 +118,11 @@ fn join(start: time.Date, first_day: Int, files: [GaugeFile], readings: [Reading
 }
 
 fn add_readings(edit readings: List<Reading>, start: time.Date, file: GaugeFile, position: Size) {
+  claim succeeds == rules.is_undamaged(file.text)
+  claim if succeeds {
+    as_given(readings) == as_given(old readings) + rules.given_by(start, file.text)
+  }
+
   // What's left of a line that broke off can look whole, as 2 does in place of 260.
   if not file.text.ends_with("\n") {
     fail BadReadings {
@@ -76,7 +135,24 @@ fn add_readings(edit readings: List<Reading>, start: time.Date, file: GaugeFile,
   header: List<Text> = if rows.next() { copy rows.row } else { [] }
   date_column = find_column(file, header, "date")
   flow_column = find_column(file, header, "flow")
+  spec cells = rules.rows_of(file.text)
+  spec var done = 1
   while rows.next() {
+    invariant 1 <= done <= cells.size and cells[done..] == csv.table_of(rows.remaining(), ',')
+    invariant rows.names.size == 0
+      and rows.separator_byte() == ','
+      and not rows.is_exact()
+      and not rows.has_failed()
+      and rows.max_cells == system.no_limit
+    invariant csv.is_table(rows.remaining(), ',', system.no_limit)
+      == csv.is_table(csv.without_bom(file.text, true), ',', system.no_limit)
+    invariant every at in 1..done { rules.is_valid_row(cells[0], cells[at]) }
+    invariant as_given(readings)
+      == as_given(old readings)
+        + cells[1..done].flat_map(row => rules.given_by_row(start, cells[0], row))
+
+    prove done < cells.size and rows.row.map(cell => cell.bytes) == cells[done]
+    spec done += 1
     if rows.row.size != header.size {
       fail csv.ParseError { line: rows.line, kind: :wrong_cell_count }
     }
@@ -99,6 +175,9 @@ fn add_readings(edit readings: List<Reading>, start: time.Date, file: GaugeFile,
 }
 
 fn find_column(file: GaugeFile, names: [Text], wanted: Str) -> Size {
+  spec column = rules.column_of(names.map(name => name.bytes), wanted)
+  claim if succeeds { column == result } else { column is none }
+
   columns = names.map(name => name.trim().lower_ascii())
   if columns.count(name => name == wanted) != 1 {
     fail bad_line(file, 1, "the header needs one column named {wanted}")
