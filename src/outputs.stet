@@ -2,6 +2,7 @@
 import io
 import time
 import ./gauge_files { GaugeFile, Series }
+import ./round_trip
 
 pub const stations_path = "stations"
 pub const log_path = "corrections.log"
@@ -32,15 +33,31 @@ pub fn append_to_log(folder: io.Folder, reports: [Text]) {
 }
 
 pub fn save_accepted(folder: io.Folder, gauge: Str, text: Str) {
+  claim before io.Folder.save(_, path, bytes) {
+    path == "accepted/{gauge}.csv" and bytes == text.bytes
+  }
+
+  claim if succeeds { io.Folder.save returned _ }
+
   folder.make_folders(accepted_path)
   folder.save("{accepted_path}/{gauge}.csv", text)
 }
 
 // Without usable earlier readings, all that's in the gauge's files counts as new.
 pub fn read_accepted(folder: io.Folder, gauge: Str, start: time.Date) -> Series {
+  claim before io.Folder.read(_, path) { path == "accepted/{gauge}.csv" }
+
+  // Unless the file is missing, the readings come back just as they were saved.
+  claim if succeeds {
+    io.Folder.read failed io.Error { reason: :missing, .. }
+      or (last io.Folder.read returned saved and round_trip.matches(result, start, saved))
+  }
+
   path = "{accepted_path}/{gauge}.csv"
   saved = read_if_present(folder, path) else return Series {}
-  gauge_files.parse_series(start, [GaugeFile { name: path, text: saved.utf8_lossy() }]) catch e {
+  file = GaugeFile { name: path, text: saved.utf8_lossy() }
+  proof round_trip.parses(saved, file, start)
+  gauge_files.parse_series(start, [file]) catch e {
     Log.line("the earlier readings of {gauge} can't be used: {e}")
     Series {}
   }
