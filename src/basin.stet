@@ -15,6 +15,11 @@ pub type Basin {
   claim every station, route in @routes { route.is_for(@river, station) }
   // Every figure follows from the figures above it and the day before it.
   claim every station in 0..@records.size { is_right_at(@river, @routes, @records, station) }
+  claim every at, station in @river.stations {
+    if station.kind is :gauge {
+      every figures in @records[at] { figures.flow <= Int.max_value() }
+    }
+  }
 
 spec fn is_right_at(valley: River, routes: [Route], records: [Record], station: Int) -> Bool {
   0 <= station < min(valley.stations.size, min(routes.size, records.size))

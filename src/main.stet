@@ -5,8 +5,24 @@ import cli
 import io
 import sockets
 import ./inputs { Refusal }
+import ./outputs
 import ./update { StartTooEarly, Updater }
 import ./watcher
+
+// Nothing is written in any other way, so the claims in update.stet and outputs.stet cover it all.
+claim never uses files except [
+  files.read,
+  io.Folder.open_to_edit,
+  io.Folder.lock,
+  io.Folder.sync,
+  outputs.save_station,
+  outputs.append_to_log,
+  outputs.save_accepted,
+]
+
+claim never uses outputs.save_station except [Updater.apply]
+claim never uses outputs.append_to_log except [Updater.apply]
+claim never uses outputs.save_accepted except [Updater.apply]
 
 // Watches a river's gauge files, and carries their corrections down to its stations.
 data Options {

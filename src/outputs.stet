@@ -18,8 +18,24 @@ pub fn sync_earlier_saves(folder: io.Folder) {
   }
 }
 
+spec fn is_found(text: [u8]) -> Bool {
+  any io.Folder.read returned saved { saved == text }
+}
+
 // Returns false, and writes nothing, if the file already has this text.
 pub fn save_station(folder: io.Folder, name: Str, text: Str) -> Bool {
+  claim never uses files except [files.read, io.Folder.make_folders, io.Folder.save]
+  claim before io.Folder.read(_, path) { path == "stations/{name}.csv" }
+  claim before io.Folder.save(_, path, bytes) {
+    path == "stations/{name}.csv" and bytes == text.bytes and not is_found(text)
+  }
+
+  claim before io.Folder.make_folders(_, _) { not is_found(text) }
+  claim before io.Folder.save(_, _, _) { io.Folder.read called }
+  claim if succeeds {
+    if result { io.Folder.save returned _ } else { is_found(text) }
+  }
+
   path = "{stations_path}/{name}.csv"
   if read_if_present(folder, path) is some(saved) and saved == text.bytes { return false }
   folder.make_folders(stations_path)  // Someone may have removed it since the last save.
@@ -28,11 +44,16 @@ pub fn save_station(folder: io.Folder, name: Str, text: Str) -> Bool {
 }
 
 pub fn append_to_log(folder: io.Folder, reports: [Text]) {
+  claim never uses files except [io.Folder.append_lines]
+  claim before io.Folder.append_lines(_, path, _) { path == "corrections.log" }
+  claim if succeeds { io.Folder.append_lines returned _ }
+
   now = Clock.now()
   folder.append_lines(log_path, reports.map(report => "{now} {report}").join(""))
 }
 
 pub fn save_accepted(folder: io.Folder, gauge: Str, text: Str) {
+  claim never uses files except [io.Folder.make_folders, io.Folder.save]
   claim before io.Folder.save(_, path, bytes) {
     path == "accepted/{gauge}.csv" and bytes == text.bytes
   }

@@ -1,12 +1,14 @@
 // Brings a basin's station files up to date with its gauge files.
 import io
 import time
-import ./basin { Basin }
+import ./basin { Basin, Impact }
 import ./inputs { Refusal }
 import ./outputs
 import ./report
 import ./reservoir { Volume }
 import ./river { River, Station }
+import ./round_trip
+import ./routing
 import ./station_file
 
 pub type Updater {
@@ -15,6 +17,39 @@ pub type Updater {
   stale: Set<Size>,
   // The gauges that gained days from an earlier start, which haven't been saved as accepted yet.
   extended: List<Size>,
+}
+  claim every at in @extended { is_gauge(@figures.river, at) }
+
+spec fn is_gauge(valley: River, at: Int) -> Bool {
+  0 <= at < valley.stations.size and valley.stations[at].kind is :gauge
+}
+
+// This is the station's name, and the text of its figures.
+spec fn is_file_of(figures: Basin, at: Int, name: [u8], text: [u8]) -> Bool {
+  0 <= at < figures.records.size
+    and name == figures.river.stations[at].name
+    and text == station_file.text_of(
+      figures.river.start,
+      figures.records[at],
+      figures.river.stations[at].kind is :reservoir(_),
+    )
+}
+
+// The station's file has been given these figures, or was found to have them.
+spec fn is_published(figures: Basin, at: Int) -> Bool {
+  any outputs.save_station(_, name, text) returned _ { is_file_of(figures, at, name, text) }
+}
+
+// The gauge's readings have been saved in accepted/, in the form that's proved to read back.
+spec fn is_accepted(figures: Basin, at: Int) -> Bool {
+  any outputs.save_accepted(_, name, text) returned _ {
+    is_file_of(figures, at, name, text)
+      and round_trip.is_saved(text, figures.river.start, figures.records[at])
+  }
+}
+
+spec fn is_logged(report: Text) -> Bool {
+  any outputs.append_to_log(_, reports) returned _ { reports.has(report) }
 }
 
 // All that a gauge's files say now.
@@ -110,33 +145,185 @@ pub fn Updater.read_gauges(
   (deliveries, refused)
 }
 
+// Each gauge has the latest of the first `count` deliveries, or if it had none, its old readings.
+spec fn has_deliveries(was: Basin, now: Basin, deliveries: [Delivery], count: Int) -> Bool {
+  now.river == was.river
+    and count <= deliveries.size
+    and (every i in 0..count {
+      is_gauge(was.river, deliveries[i].gauge)
+        and if every later in i + 1..count { deliveries[later].gauge != deliveries[i].gauge } {
+          routing.has_readings(now.records[deliveries[i].gauge], deliveries[i].readings)
+        }
+    })
+    and every at in 0..was.records.size {
+      if is_gauge(was.river, at) and every i in 0..count { deliveries[i].gauge != at } {
+        now.records[at] == was.records[at]
+      }
+    }
+}
+
+spec fn are_resent(figures: Basin, deliveries: [Delivery]) -> Bool {
+  every delivery in deliveries {
+    delivery.gauge < figures.records.size
+      and routing.has_readings(figures.records[delivery.gauge], delivery.readings)
+  }
+}
+
 // Makes the corrections one after another, and then writes each station's file at most once. After
 // a failure, load a new Updater.
 pub fn Updater.apply(edit self, folder: io.Folder, deliveries: [Delivery]) {
-  if deliveries.is_empty() and @stale.is_empty() { return }
+  spec was = old @figures
+  claim if succeeds {
+    has_deliveries(was, @figures, deliveries, deliveries.size) and @stale.is_empty()
+  }
 
-  // These are saved before they're published, so that any change to them is found, even after a
-  // crash.
-  for at in @extended { outputs.save_accepted(folder, @name(at), @file_text(at)) }
-  @extended.clear()
-
-  var corrected = List<Size>(), reports = List<Text>()
-  for delivery in deliveries {
-    impacts = @figures.correct(delivery.gauge, delivery.readings)
-    if impacts.is_empty() { continue }
-    corrected.push(delivery.gauge)
-    reports.push(report.describe(@figures.river, impacts))
-    for impact in impacts {
-      if not impact.revision.is_empty() { @stale.add(impact.station) }
+  // No station file is left behind, and nor are a gauge's accepted readings.
+  claim if succeeds {
+    every at in 0..was.records.size {
+      if (old @stale).has(at) or @figures.records[at] != was.records[at] {
+        is_published(@figures, at)
+      }
     }
   }
 
-  @publish(folder, corrected, reports)
+  claim if succeeds {
+    every at in 0..was.records.size {
+      if is_gauge(was.river, at) and @figures.records[at] != was.records[at] {
+        is_accepted(@figures, at)
+      }
+    }
+  }
+
+  // Every correction is described, and every report is logged.
+  claim never uses Basin.correct except [Updater.correct]
+  claim if succeeds {
+    after Updater.correct returned corrections {
+      every text in corrections.reports { is_logged(text) }
+    }
+  }
+
+  // Earlier days are accepted before they're published, so that any change to them is found, even
+  // after a crash.
+  claim before outputs.save_station(_, _, _) {
+    every at in old @extended { is_accepted(was, at) }
+  }
+
+  // If the readings are the same as before, nothing is written but what was already owed.
+  claim if are_resent(was, deliveries) { outputs.append_to_log never called }
+  claim if are_resent(was, deliveries) and (old @extended).is_empty() {
+    outputs.save_accepted never called
+  }
+
+  claim if are_resent(was, deliveries) and (old @stale).is_empty() {
+    outputs.save_station never called
+  }
+
+  if deliveries.is_empty() and @stale.is_empty() { return }
+  for done, at in @extended {
+    invariant every i in 0..done { is_accepted(was, @extended[i]) }
+
+    outputs.save_accepted(folder, @name(at), @file_text(at))
+  }
+
+  @extended.clear()
+  corrections = @correct(deliveries)
+  @publish(folder, corrections.gauges, corrections.reports)
+}
+
+// The gauges whose readings changed, and a report for each.
+data Corrections { gauges: List<Size> = [], reports: List<Text> = [] }
+
+// Whatever has changed is marked for saving.
+spec fn are_noted(was: Basin, now: Basin, stale: Set<Size>, corrections: Corrections) -> Bool {
+  was.records.size == now.records.size
+    and corrections.gauges.size == corrections.reports.size
+    and (every at in corrections.gauges { is_gauge(was.river, at) })
+    and every at in 0..was.records.size {
+      now.records[at] == was.records[at]
+        or (stale.has(at) and (corrections.gauges.has(at) or not is_gauge(was.river, at)))
+    }
+}
+
+spec fn are_described(reports: [Text]) -> Bool {
+  after Basin.correct returned impacts {
+    impacts.is_empty() or any report.describe(_, described) returned text {
+      described == impacts and reports.has(text)
+    }
+  }
+}
+
+fn Updater.correct(edit self, deliveries: [Delivery]) -> Corrections {
+  claim has_deliveries(old @figures, @figures, deliveries, deliveries.size)
+  claim are_noted(old @figures, @figures, @stale, result)
+  claim every at in old @stale { @stale.has(at) }
+  claim are_described(result.reports)
+  claim if are_resent(old @figures, deliveries) {
+    result.gauges.is_empty() and identical(@stale, old @stale)
+  }
+
+  var corrections = Corrections {}
+  for done, delivery in deliveries {
+    invariant has_deliveries(old @figures, @figures, deliveries, done)
+    invariant are_noted(old @figures, @figures, @stale, corrections)
+    invariant every at in old @stale { @stale.has(at) }
+    invariant are_described(corrections.reports)
+    invariant if are_resent(old @figures, deliveries) {
+      corrections.gauges.is_empty()
+        and identical(@stale, old @stale)
+        and @figures.records == (old @figures).records
+    }
+
+    impacts = @figures.correct(delivery.gauge, delivery.readings)
+    if impacts.is_empty() { continue }
+    corrections.gauges.push(delivery.gauge)
+    corrections.reports.push(report.describe(@figures.river, impacts))
+    mark_stale(edit @stale, impacts)
+  }
+
+  corrections
+}
+
+fn mark_stale(edit stale: Set<Size>, impacts: [Impact]) {
+  claim every at: Size {
+    stale.has(at)
+      == ((old stale).has(at)
+        or any impact in impacts { impact.station == at and not impact.revision.is_empty() })
+  }
+
+  for impact in impacts {
+    if not impact.revision.is_empty() { stale.add(impact.station) }
+  }
 }
 
 // The readings are accepted last. Until then, a run that follows a crash finds the same corrections
 // again, so one may be logged twice but is never left out.
 fn Updater.publish(edit self, folder: io.Folder, corrected: [Size], reports: [Text]) {
+  proved require corrected.size == reports.size
+  proved require every at in corrected { is_gauge(@figures.river, at) }
+  claim identical(@figures, old @figures) and @extended == old @extended
+
+  // Only the stale stations are saved, and each with its own figures.
+  claim before outputs.save_station(_, name, text) {
+    any at in old @stale { is_file_of(old @figures, at, name, text) }
+  }
+
+  claim before outputs.save_accepted(_, name, text) {
+    any at in corrected { is_file_of(old @figures, at, name, text) }
+  }
+
+  claim before outputs.append_to_log(_, _) { not reports.is_empty() }
+  claim before outputs.save_accepted(_, _, _) {
+    (every at in old @stale { is_published(old @figures, at) })
+      and every text in reports { is_logged(text) }
+  }
+
+  claim if succeeds {
+    @stale.is_empty()
+      and (every at in old @stale { is_published(@figures, at) })
+      and (every text in reports { is_logged(text) })
+      and every at in corrected { is_accepted(@figures, at) }
+  }
+
   var written = List<Text>()
   for at in @stale.keys().sorted() {
     if outputs.save_station(folder, @name(at), @file_text(at)) { written.push(@name(at)) }
@@ -151,6 +338,11 @@ fn Updater.publish(edit self, folder: io.Folder, corrected: [Size], reports: [Te
 fn Updater.name(self, station: Size) -> Str { @figures.river.stations[station].name }
 
 fn Updater.file_text(self, station: Size) -> Text {
+  claim is_file_of(@figures, station, @name(station), result)
+  claim if is_gauge(@figures.river, station) {
+    round_trip.is_saved(result, @figures.river.start, @figures.records[station])
+  }
+
   station_file.format(@figures.river, station, @figures.records[station])
 }
 
