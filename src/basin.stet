@@ -2,6 +2,7 @@
 part basin_proofs
 
 import cost
+import time
 import ./reservoir { Figures, Volume }
 import ./river { Reach, River }
 import ./routing { Record, Revision, Route }
@@ -67,6 +68,26 @@ pub proof fn equals_recalculation(basin: Basin, readings: [List<Volume>]) {
   if Basin.calculate(basin.river, readings) returns fresh {
     same_gauges_same_records(basin, fresh, basin.records.size)
   }
+}
+
+// The day after the last one that a station has figures for, counted from 1970.
+spec fn end_of(basin: Basin, station: Int) -> Int {
+  time.epoch_day(basin.river.start) + (basin.records.get(station)?.size else 0)
+}
+
+// An earlier start takes no day from a station, as long as it takes none from the gauges above it.
+pub proof fn earlier_start_keeps_days(was: Basin, now: Basin, station: Int) {
+  require was.river.stations == now.river.stations and 0 <= station < was.records.size
+  require time.epoch_day(now.river.start) <= time.epoch_day(was.river.start)
+  require every at, above in was.river.stations {
+    if above.kind is :gauge and was.river.travel_time(at, station) is not none {
+      end_of(now, at) >= end_of(was, at)
+    }
+  }
+
+  claim end_of(now, station) >= end_of(was, station)
+
+  keeps_days(was, now, station, station + 1)
 }
 
 // A station that a correction reached.

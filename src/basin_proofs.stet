@@ -158,3 +158,40 @@ proof fn spares_stations(was: Basin, now: Basin, gauge: Int, first: Int, count: 
     agree_at(was, now, station, end)
   }
 }
+
+// If no gauge above `below` ends earlier than it did, nor does any station on the way there.
+proof fn keeps_days(was: Basin, now: Basin, below: Int, count: Int) {
+  require was.river.stations == now.river.stations and 0 <= count <= was.records.size
+  require time.epoch_day(now.river.start) <= time.epoch_day(was.river.start)
+  require every at, above in was.river.stations {
+    if above.kind is :gauge and was.river.travel_time(at, below) is not none {
+      end_of(now, at) >= end_of(was, at)
+    }
+  }
+
+  decreases count
+  claim every station in 0..count {
+    if was.river.travel_time(station, below) is not none {
+      end_of(now, station) >= end_of(was, station)
+    }
+  }
+
+  if count == 0 { return }
+  station = count - 1
+  keeps_days(was, now, below, station)
+  if was.river.stations[station].kind is not :gauge
+      and was.river.travel_time(station, below) is not none {
+    same_sources_among(was.river, now.river, was.records.size, station)
+    prove now.routes[station].sources == was.routes[station].sources
+    prove every source in was.routes[station].sources {
+      source.station < station and was.river.travel_time(source.station, below) is not none
+    }
+
+    prove end_of(now, station) >= end_of(was, station)
+  }
+}
+
+proof fn same_sources_among(a: River, b: River, count: Int, station: Int) {
+  require a.stations == b.stations
+  claim a.sources_among(count, station) == b.sources_among(count, station)
+}

@@ -67,6 +67,7 @@ pub fn save_accepted(folder: io.Folder, gauge: Str, text: Str) {
 // Without usable earlier readings, all that's in the gauge's files counts as new.
 pub fn read_accepted(folder: io.Folder, gauge: Str, start: time.Date) -> Series {
   claim before io.Folder.read(_, path) { path == "accepted/{gauge}.csv" }
+  claim if succeeds { result.first_day >= 0 }
 
   // Unless the file is missing, the readings come back just as they were saved.
   claim if succeeds {

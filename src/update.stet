@@ -2,10 +2,11 @@
 import io
 import time
 import ./basin { Basin, Impact }
+import ./gauge_files { Series }
 import ./inputs { Refusal }
 import ./outputs
 import ./report
-import ./reservoir { Volume }
+import ./reservoir { Figures, Volume }
 import ./river { River, Station }
 import ./round_trip
 import ./routing
@@ -71,13 +72,64 @@ StartTooEarly is Shown {
   }
 }
 
+// The record has each of the accepted flows on its own day, and ends with the last of them.
+spec fn has_accepted(record: [Figures], accepted: Series) -> Bool {
+  accepted.first_day >= 0
+    and record.size == accepted.first_day + accepted.flows.size
+    and every at, flow in accepted.flows { record[accepted.first_day + at].flow == flow }
+}
+
 // Starts from the readings that were last accepted. If the river starts before a gauge's do, the
 // earlier days come from its files, so that they're part of the river and not a correction. No
 // station file is trusted, since a crash or a change to the river may have left it behind.
 pub fn Updater.load(folder: io.Folder, take valley: River) -> Updater {
+  // So a start that's held back changes nothing.
+  claim never uses files except [files.read, io.Folder.sync]
+
+  claim if succeeds { result.figures.river == old valley }
+  claim if succeeds {
+    every at in 0..result.figures.records.size { result.stale.has(at) }
+  }
+
+  // Wherever the start is, no accepted day is lost, moved or replaced with what the files say now.
+  claim before outputs.read_accepted(_, _, start) { start == (old valley).start }
+  claim before inputs.read_gauge(_, _, start) { start == (old valley).start }
+  claim if succeeds {
+    every at, station in (old valley).stations {
+      station.kind is not :gauge or any outputs.read_accepted(_, name, _) returned accepted {
+        name == station.name
+          and has_accepted(result.figures.records[at], accepted)
+          and result.extended.has(at) == (accepted.first_day > 0)
+      }
+    }
+  }
+
+  // Only a gauge whose accepted readings begin after the start can hold it back.
+  claim if fails StartTooEarly(_) { read_first_days failed _ }
+  claim before read_first_days(_, gauge, _, count) {
+    last outputs.read_accepted(_, name, _) returned accepted
+      and name == gauge
+      and count == accepted.first_day
+      and count > 0
+  }
+
   outputs.sync_earlier_saves(folder)
   var readings = valley.stations.map(_ => List<Volume>()), extended = List<Size>()
   for at, Station { name, kind, .. } in valley.stations {
+    invariant readings.size == valley.stations.size
+    invariant every later in at..readings.size { readings[later].is_empty() }
+    invariant every done in extended { done < at and is_gauge(valley, done) }
+    invariant every done in 0..at {
+      valley.stations[done].kind is not :gauge
+        or any outputs.read_accepted(_, gauge, _) returned saved {
+          gauge == valley.stations[done].name
+            and saved.first_day >= 0
+            and readings[done].size == saved.first_day + saved.flows.size
+            and readings[done][saved.first_day..] == saved.flows
+            and extended.has(done) == (saved.first_day > 0)
+        }
+    }
+
     if kind is not :gauge { continue }
     accepted = outputs.read_accepted(folder, name, valley.start)
     if accepted.first_day > 0 {
@@ -97,6 +149,14 @@ pub fn Updater.load(folder: io.Folder, take valley: River) -> Updater {
 }
 
 fn read_first_days(folder: io.Folder, gauge: Str, start: time.Date, count: Int) -> List<Volume> {
+  claim succeeds == (last inputs.read_gauge returned all and all.size >= count)
+  claim if succeeds {
+    result.size == count
+      and last inputs.read_gauge(_, name, _) returned all
+      and name == gauge
+      and result.is_prefix_of(all)
+  }
+
   readings = inputs.read_gauge(folder, gauge, start)
   if readings.size < count {
     missing = start.plus_days(readings.size) else panic("it's before an accepted day")
