@@ -2,6 +2,7 @@
 import io
 import time
 import ./gauge_files { BadReadings, GaugeFile }
+import ./gauge_rules
 import ./reservoir { Volume }
 import ./river { River }
 import ./river_file { BadRiver }
@@ -32,6 +33,13 @@ pub fn read_river(folder: io.Folder) -> River {
 }
 
 pub fn read_gauge(folder: io.Folder, name: Str, start: time.Date) -> List<Volume> {
+  claim if succeeds {
+    last read_gauge_files(_, path) returned files
+      and path == "gauges/{name}"
+      and gauge_files.are_usable(start, files, 0)
+      and gauge_rules.are_joined(gauge_files.given_in(start, files), 0, result)
+  }
+
   gauge_files.parse(start, read_gauge_files(folder, "{gauges_path}/{name}")) catch e {
     fail match e {
       Refusal(refusal) => refusal

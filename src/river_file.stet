@@ -18,7 +18,16 @@ BadRiver is Shown {
 data Entry { line: Int, name: Text, kind: Kind, outlet: NamedReach? }
 data NamedReach { to: Text, travel: Size }
 
+spec fn have_own_names(stations: [Station]) -> Bool {
+  every i in 0..stations.size {
+    every j in 0..i { stations[i].name != stations[j].name }
+  }
+}
+
 pub fn parse(text: Str) -> River {
+  // So no station's file is written over by another's.
+  claim if succeeds { have_own_names(result.stations) }
+
   var start: time.Date? = none, entries = List<Entry>()
   for index, whole_line in text.trim_prefix("\u{feff}").lines() {
     line = index + 1
@@ -109,8 +118,12 @@ fn Settings.take_outlet(edit self) -> NamedReach? {
 }
 
 fn connect(entries: [Entry]) -> List<Station> {
+  claim if succeeds { have_own_names(result) }
+
   var positions = Map<Text, Size>()
   for at, entry in entries {
+    invariant every done in 0..at { positions.get(entries[done].name) == done }
+
     if positions.has(entry.name) {
       fail bad_line(entry.line, "the name {entry.name} is used twice")
     }
@@ -120,6 +133,9 @@ fn connect(entries: [Entry]) -> List<Station> {
 
   var stations = List<Station>(), fed = Set<Size>()
   for at, Entry { line, name, kind, outlet } in entries {
+    invariant stations.size == at
+      and every done in 0..at { stations[done].name == entries[done].name }
+
     var station = Station { name, kind }
     if outlet is some(reach) {
       to = positions.get(reach.to) else fail bad_line(line, "there's no station {reach.to}")

@@ -179,12 +179,25 @@ pub fn Updater.all_gauges(self, folder: io.Folder) -> Set<Text> {
   names
 }
 
+spec fn is_read(valley: River, delivery: Delivery) -> Bool {
+  is_gauge(valley, delivery.gauge)
+    and delivery.name == valley.stations[delivery.gauge].name
+    and any inputs.read_gauge(_, name, start) returned readings {
+      name == delivery.name and start == valley.start and readings == delivery.readings
+    }
+}
+
 // Reads these gauges' files. The deliveries are in the river's order.
 pub fn Updater.read_gauges(
   self,
   folder: io.Folder,
   take names: Set<Text>,
 ) -> (List<Delivery>, List<RefusedGauge>) {
+  // A delivery is just what that gauge's own files gave, so files that are refused make none.
+  claim if succeeds {
+    every delivery in result.0 { is_read(@figures.river, delivery) }
+  }
+
   var deliveries = List<Delivery>(), refused = List<RefusedGauge>()
   for at, Station { name, kind, .. } in @figures.river.stations {
     if kind is not :gauge or not names.swap_remove(name) { continue }
