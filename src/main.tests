@@ -131,6 +131,15 @@ test "readings for a gauge that the river doesn't have are pointed out" with sce
   })
 }
 
+test "a CSV file that's put beside the gauges' folders is pointed out" with scenarios {
+  with_basin(() => {
+    write_file("basin/gauges/alder.csv", january([1]))
+    run = run_command(once)
+    expect run.exit_code == 1
+    expect run.stderr == "gauge alder.csv isn't updated: there's no such gauge in river.txt\n"
+  })
+}
+
 test "a change to the river is recalculated, and isn't a correction" with scenarios {
   with_basin(() => {
     _ = run_command(once)
@@ -328,6 +337,57 @@ test "two agencies deliver at any moment of another update" with scenarios {
     expect process.exit_code() is none
     expect station("forks") == january([1, 11, 11, 11, 12, 13])
     expect station("mouth") == january([0, 5, 5, 5, 9, 12, 13])
+  })
+}
+
+test "the watcher doesn't start afresh for a correction" with scenarios {
+  with_basin(() => {
+    // A recalculation would restore this file.
+    process = start_watching()
+    write_file("basin/stations/birch.csv", "edited")
+    expect deliver(process, alder_path, january(alder_corrected))
+      == "{alder_report}Wrote alder, forks, lake, mouth.\n"
+    expect deliver(process, "basin/river.txt", valley) == "Wrote birch.\n"
+  })
+}
+
+test "a watcher that can't write exits, and the next run finishes" with scenarios {
+  with_basin(() => {
+    process = start_watching()
+    write_file(alder_path, january(alder_corrected))
+    scenarios.set_disk_fault(:full)
+    expect process.wait_for_exit(5s) == 3
+    scenarios.set_disk_fault(:ok)
+    expect run_command(once).stdout == "{alder_report}Wrote alder, forks, lake, mouth.\n"
+  })
+}
+
+test "wherever a signal or a power cut stops the watcher, no correction is lost" with scenarios {
+  with_basin(() => {
+    process = start_watching()
+    original = all_stations()
+    write_file(alder_path, january(alder_corrected))
+    is_signal = each(true, false)
+    operation = each(1..=150)
+    (_, stopped) = sim.pause_at_file_operation(
+      operation,
+      1m,
+      () => scenarios.wait(5s),
+      _ => if is_signal { process.signal(:term) } else { scenarios.power_loss() },
+    )
+    if operation == 150 { expect stopped is none }  // So no operation was left out.
+    if stopped is none { return }
+
+    left = all_stations()
+    if is_signal {
+      // The update that was under way is finished.
+      expect process.exit_code() == 143
+      expect station("mouth") == january([0, 5, 5, 5, 6, 11, 11]) and log().ends_with(alder_report)
+    }
+
+    expect run_command(once).exit_code == 0
+    expect station("mouth") == january([0, 5, 5, 5, 6, 11, 11]) and log().ends_with(alder_report)
+    for at, text in all_stations() { expect left[at] == text or left[at] == original[at] }
   })
 }
 
