@@ -176,22 +176,5 @@ proof fn keeps_days(was: Basin, now: Basin, below: Int, count: Int) {
     }
   }
 
-  if count == 0 { return }
-  station = count - 1
-  keeps_days(was, now, below, station)
-  if was.river.stations[station].kind is not :gauge
-      and was.river.travel_time(station, below) is not none {
-    same_sources_among(was.river, now.river, was.records.size, station)
-    prove now.routes[station].sources == was.routes[station].sources
-    prove every source in was.routes[station].sources {
-      source.station < station and was.river.travel_time(source.station, below) is not none
-    }
-
-    prove end_of(now, station) >= end_of(was, station)
-  }
-}
-
-proof fn same_sources_among(a: River, b: River, count: Int, station: Int) {
-  require a.stations == b.stations
-  claim a.sources_among(count, station) == b.sources_among(count, station)
+  if count > 0 { keeps_days(was, now, below, count - 1) }
 }

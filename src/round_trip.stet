@@ -88,7 +88,6 @@ proof fn is_usable(text: [u8], start: time.Date, saved_start: time.Date, record:
   claim every reading in given { reading.day >= first_day }
 
   gives_record(text, start, saved_start, record)
-  utf8_ascii(text)
 }
 
 proof fn reads_back(
@@ -113,8 +112,6 @@ proof fn reads_back(
   if not series.flows.is_empty() {
     prove rules.has_day(given, series.first_day)
     prove rules.has_day(given, series.first_day + series.flows.size - 1)
-    prove series.first_day == max(shift, 0)
-      and series.first_day + series.flows.size == shift + record.size
     prove every at, flow in series.flows { flow == record[series.first_day + at - shift].flow } by {
       prove rules.has_day(given, series.first_day + at)
     }
@@ -181,16 +178,12 @@ proof fn has_rows_day(
   claim rules.has_day(rows.flat_map(row => rules.given_by_row(start, names, row)), day)
 
   if at < rows.size - 1 { has_rows_day(start, names, rows[..rows.size - 1], at, day) }
-  prove rows == rows[..rows.size - 1] + [rows[rows.size - 1]]
 }
 
 spec fn header() -> List<List<u8>> { ["date".bytes, "flow".bytes] }
 
 proof fn reads_header() {
   claim rules.column_of(header(), "date") == 0 and rules.column_of(header(), "flow") == 1
-
-  prove "date".bytes.trim() == "date" and "flow".bytes.trim() == "flow"
-  prove "date".bytes.lower_ascii() == "date" and "flow".bytes.lower_ascii() == "flow"
 }
 
 proof fn reads_row(start: time.Date, saved_start: time.Date, record: [Figures], day: Int) {
@@ -239,11 +232,6 @@ proof fn reads_lines(saved_start: time.Date, record: [Figures], first: Int) {
 proof fn cells_are_plain(date: time.Date, flow: Int) {
   require 0 <= flow <= Int.max_value()
   claim is_plain(time.date_text(date)) and is_plain(decimal(flow))
-
-  number_reads_back(flow, 0)
-  number_reads_back(date.year, 4)
-  number_reads_back(date.month, 2)
-  number_reads_back(date.day, 2)
 }
 
 // The cell has no space, quote, comma or line break.
@@ -259,16 +247,9 @@ proof fn reads_two_cells(a: Text, b: Text, rest: [u8]) {
   claim csv.is_table(text, ',', system.no_limit) == csv.is_table(rest, ',', system.no_limit)
 
   prove csv.format_cell(a, false, ',') == a
-  prove csv.format_cell(b, false, ',') == b
-  prove csv.format_row([a, b], 2, ',') == a.bytes + "," + b.bytes by {
-    unfold csv.format_row([a, b], 2, ',') 3
-  }
+  prove csv.format_row([a, b], 2, ',') == a.bytes + "," + b.bytes
 
   csv.row_round_trip([a, b], ',', "\n", rest, false)
   prove csv.is_next_row([a, b], text, ',', false)
   prove csv.after_records(text, ',', false, 1) == rest
-  csv.table_splits_at_first_record([a, b], text, ',')
-  prove csv.skip_to_record(text, false) == text
-  prove csv.cells_of(text, ',') == [a.bytes, b.bytes]
-  prove csv.is_record(text, ',', system.no_limit)
 }

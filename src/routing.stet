@@ -260,7 +260,6 @@ pub fn Route.revise(self, above: [Record], edit record: Record, arrivals: [Int])
       }
 
       invariant revision.days_recomputed <= at + revision.changes.size + Int(has_rejoined)
-      invariant cost.steps() <= (@sources.size + 1) * (revision.days_recomputed + 1) + at + 1
 
       change = Change { day, was: record[day], now: @figures(above, record, day) }
       if change.was != change.now { revision.changes.push(change) }

@@ -29,7 +29,6 @@ pub fn format(valley: River, station: Size, record: [Figures]) -> Text {
   has_storage = valley.stations[station].kind is :reservoir(_)
   var text = if has_storage { "date,flow,stored\n" } else { "date,flow\n" }
   for day, figures in record {
-    invariant day <= valley.calendar_size()
     invariant text + lines_of(valley.start, record, has_storage, day)
       == text_of(valley.start, record, has_storage)
 

@@ -116,8 +116,6 @@ pub fn Updater.load(folder: io.Folder, take valley: River) -> Updater {
   outputs.sync_earlier_saves(folder)
   var readings = valley.stations.map(_ => List<Volume>()), extended = List<Size>()
   for at, Station { name, kind, .. } in valley.stations {
-    invariant readings.size == valley.stations.size
-    invariant every later in at..readings.size { readings[later].is_empty() }
     invariant every done in extended { done < at and is_gauge(valley, done) }
     invariant every done in 0..at {
       valley.stations[done].kind is not :gauge
@@ -292,11 +290,7 @@ pub fn Updater.apply(edit self, folder: io.Folder, deliveries: [Delivery]) {
   }
 
   if deliveries.is_empty() and @stale.is_empty() { return }
-  for done, at in @extended {
-    invariant every i in 0..done { is_accepted(was, @extended[i]) }
-
-    outputs.save_accepted(folder, @name(at), @file_text(at))
-  }
+  for at in @extended { outputs.save_accepted(folder, @name(at), @file_text(at)) }
 
   @extended.clear()
   corrections = @correct(deliveries)
@@ -336,6 +330,7 @@ fn Updater.correct(edit self, deliveries: [Delivery]) -> Corrections {
 
   var corrections = Corrections {}
   for done, delivery in deliveries {
+    // Each of the claims holds of the deliveries so far. Without these, the proof is a long search.
     invariant has_deliveries(old @figures, @figures, deliveries, done)
     invariant are_noted(old @figures, @figures, @stale, corrections)
     invariant every at in old @stale { @stale.has(at) }
