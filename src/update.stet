@@ -243,6 +243,10 @@ spec fn are_resent(figures: Basin, deliveries: [Delivery]) -> Bool {
 // Makes the corrections one after another, and then writes each station's file at most once. After
 // a failure, load a new Updater.
 pub fn Updater.apply(edit self, folder: io.Folder, deliveries: [Delivery]) {
+  claim never uses Basin.calculate
+  claim never uses outputs.save_station except [Updater.publish]
+  claim Updater.publish.calls.size <= 1
+
   spec was = old @figures
   claim if succeeds {
     has_deliveries(was, @figures, deliveries, deliveries.size) and @stale.is_empty()
@@ -271,6 +275,13 @@ pub fn Updater.apply(edit self, folder: io.Folder, deliveries: [Delivery]) {
     after Updater.correct returned corrections {
       every text in corrections.reports { is_logged(text) }
     }
+  }
+
+  // No correction is accepted until it's in the log, or a crash could hide it.
+  claim before outputs.save_accepted(_, name, text) {
+    (any at in old @extended { is_file_of(was, at, name, text) })
+      or (last Updater.correct returned corrections
+        and every due in corrections.reports { is_logged(due) })
   }
 
   // Earlier days are accepted before they're published, so that any change to them is found, even
