@@ -29,6 +29,7 @@
    a new start.
 8. Moving the start earlier never takes a published day away from me, except below a gauge that has no
    accepted readings.
+9. A correction recomputes only the stations and days that it can reach.
 
 ## Other rules
 

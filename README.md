@@ -74,27 +74,59 @@ and logged, with the figures before and after it both worked out from the new st
 
 ## What's proved
 
-These hold for every river and all readings, of the figures that the program has in memory.
+These hold for every river and all readings. None of them says that the program won't panic or run out of
+memory.
 
+**The figures.**
 - After any corrections, the figures equal a complete recalculation.
 - A correction alters no station that isn't downstream of its gauge, and no day before the water of
   its first changed day could have arrived.
 - The same readings alter nothing.
 - On each day, what a junction or a reservoir lets out and keeps equals what it had and received. A
   reservoir is never over its capacity, and meets its release unless it runs dry.
-- The list of changes that a report is made from has every changed figure, and no others.
+- The list of changes that a report is made from follows the river down from the gauge, and has every
+  changed figure and no others. Putting it into words is only tested.
+
+**The work.** A correction recomputes a day only if it's new, if a changed flow arrives on it, or if the
+stored volume differed the day before. Apart from comparing the gauge's readings, its steps are bounded by
+the number of stations and of figures that it alters, however long the records are. That's the calculation
+alone: a gauge's files are read whole, a station's file is written whole, and each start recalculates everything.
+
+**A gauge's files.** Their text is refused exactly when it's damaged, lacks its last line break, or has a
+gap or two flows for one day. Otherwise each day gets the flow that the rows give it, whatever their order,
+files and overlaps. Finding the files, and telling that they're finished, is only tested.
+
+**What's written.** These are about what the program asks the file system to do. They take its answers on
+trust, and that nobody else changes the program's own files.
+- When an update succeeds, each station whose figures changed has a file with just those figures on their
+  dates. After a start, every station has. No two stations have the same name.
+- A station's file isn't written if it already has the right text. If the readings are the same as before,
+  nothing is logged, and nothing is saved but what a start left to do.
+- Each correction's report is handed to the log, and the station files are saved, before its readings are
+  accepted. The text that goes into the log is only tested.
+- The accepted readings are read back just as they were saved, on the same dates, wherever the start has
+  moved to. Only days before the start are left out.
+- No file is written but the stations', the accepted readings and the log.
+
+**An earlier start.** Taking up a river writes nothing, and keeps every accepted reading on its date, so
+a correction that comes with it is still a difference. The earlier days are accepted before they're
+published. No station's figures end sooner than they did, unless those of a gauge above it do. Each of
+these is proved by itself. That they add up to losing no day and hiding no correction, from one run to
+the next, is only tested.
 
 ## What's only tested
 
-- Reading river.txt and the gauge files, writing figures to the station files, and wording the reports.
-- That a gauge's file that's cut off in the middle of a line is refused.
-- That an earlier start loses no accepted day and hides no correction.
-- That only the days that a change can reach are recomputed, and only the files that differ are rewritten.
+- That the whole program does its job. Drawn rivers gain and lose stations, move their start and get
+  corrections, with `--once` and with the watcher. Each time, the files, the log and `--once`'s exit code are
+  compared with a model that shares no logic with the program, and only files that differ may be rewritten.
+- The wording of reports, which is compared with what two complete recalculations show, on drawn rivers.
+- Reading river.txt, choosing which gauges to read, and the messages for what's refused.
+- That a gauge's file is refused wherever in a line it's cut off.
 - That a kill, a power cut or a failing disk leaves each station file whole, and that the next run
-  finishes the update and logs the correction.
-- The watching, which the scripts in test/ try with paused uploads, lost events and signals.
+  finishes the update and logs the correction. These tests use two fixed basins.
+- The watching, which the scripts in test/ also try with paused uploads, lost events and signals.
 
-That a river has no loops is checked as it's read.
+That a river has no loops is checked at run time, as it's read.
 
 With 501 stations and 100 years of readings, starting took 5 seconds and 600 MB, and a corrected week
 was in the station files 0.35 seconds after it arrived.
