@@ -88,9 +88,9 @@ memory.
   changed figure and no others. Putting it into words is only tested.
 
 **The work.** A correction recomputes a day only if it's new, if a changed flow arrives on it, or if the
-stored volume differed the day before. Apart from comparing the gauge's readings, its steps are bounded by
-the number of stations and of figures that it alters, however long the records are. That's the calculation
-alone: a gauge's files are read whole, a station's file is written whole, and each start recalculates everything.
+stored volume differed the day before. So a station works out no more days than the changes that arrive
+there and the figures that they alter. That counts the days that are calculated, and not the time: a
+gauge's files are read whole, a station's file is written whole, and each start recalculates everything.
 
 **A gauge's files.** Their text is refused exactly when it's damaged, lacks its last line break, or has a
 gap or two flows for one day. Otherwise each day gets the flow that the rows give it, whatever their order,

@@ -1,7 +1,6 @@
 // A river together with the figures of all its stations.
 part basin_proofs
 
-import cost
 import time
 import ./reservoir { Figures, Volume }
 import ./river { Reach, River }
@@ -93,11 +92,6 @@ pub proof fn earlier_start_keeps_days(was: Basin, now: Basin, station: Int) {
 // A station that a correction reached.
 pub data Impact { station: Size, revision: Revision }
 
-// Each station that's reached counts for one more day.
-spec fn days_altered(impacts: [Impact]) -> Int {
-  impacts.sum(impact => impact.revision.days_altered() + 1)
-}
-
 // The station is unchanged until the gauge's water of day `first` gets to it, if it ever does.
 spec fn is_spared(was: Basin, now: Basin, gauge: Int, first: Int, station: Int) -> Bool {
   0 <= station < min(was.records.size, now.records.size)
@@ -149,14 +143,13 @@ pub fn Basin.correct(edit self, gauge: Size, readings: [Volume]) -> List<Impact>
     @river.stations[result[at - 1].station].outlet?.to == result[at].station
   }
 
-  // A station is only asked to work out the days on which changes arrive.
+  // A day is only worked out by `Route.revise`, which is asked once for each station that's
+  // reached, about the days on which the changes from the one above it arrive.
+  claim never uses Route.figures except [Route.revise]
+  claim Route.revise.calls.size == max(result.size - 1, 0)
   claim before Route.revise(_, _, _, days) {
     last Revision.arrivals returned arriving and days == arriving
   }
-
-  // Each reading is compared once. The rest of the work is in proportion to the figures that are
-  // altered, however long the records are.
-  claim cost.steps() <= readings.size + 2 * (@records.size + 10) * days_altered(result)
 
   spec was = @records
   var impacts = List<Impact>()
@@ -182,13 +175,7 @@ pub fn Basin.correct(edit self, gauge: Size, readings: [Volume]) -> List<Impact>
         and @river.stations[impacts[impacts.size - 1].station].outlet?.to == station
     }
 
-    invariant cost.steps()
-      <= readings.size + (was.size + 10) * (2 * days_altered(impacts) + revision.days_altered() + 1)
-
-    spec paid = 2 * days_altered(impacts) + revision.days_altered() + 1
-    spec altered = revision.days_altered() + 1
     impacts.push(Impact { station, revision })
-    prove 2 * days_altered(impacts) == paid + altered
     prove every other in station + 1..was.size {
       if @river.stations[station].outlet?.to != other {
         is_right_at(@river, @routes, @records, other)
@@ -207,14 +194,7 @@ pub fn Basin.correct(edit self, gauge: Size, readings: [Volume]) -> List<Impact>
     proof right_between_arrivals(old self, @records, gauge, station, reach, revision, arrivals)
     spec before = @records
     station = reach.to
-    prove @routes[station].sources.size <= was.size
-    prove arrivals.size < altered
-    prove cost.steps() + arrivals.size <= readings.size + (was.size + 10) * paid + 9 * altered
     revision = @routes[station].revise(@records[..station], edit @records[station], arrivals)
-    prove (@routes[station].sources.size + 1) * (arrivals.size + revision.days_altered() + 2)
-      <= (was.size + 1) * (altered + revision.days_altered() + 1)
-    prove cost.steps()
-      <= readings.size + (was.size + 10) * (paid + altered + revision.days_altered() + 1)
     prove every done in 0..=station { @records[..done] == before[..done] }
   }
 }

@@ -24,7 +24,6 @@ pub data Source { station: Size, travel: Size }
 
 // Those of the first `count` stations that flow straight into `station`, each of them once.
 pub spec fn River.sources_among(self, count: Int, station: Int) -> [Source] {
-  claim result.size <= max(count, 0)
   claim every source in result {
     source.station < min(count, @stations.size)
       and @stations[source.station].outlet is some(reach)

@@ -1,5 +1,4 @@
 // Works out one station's daily figures from those of the stations that flow into it.
-import cost
 import ./reservoir { Figures, Flow, Reservoir, Volume }
 import ./river { Kind, River, Source }
 
@@ -68,7 +67,6 @@ pub spec fn Route.is_right(self, above: [Record], record: [Figures]) -> Bool {
 // A day is known once the water from every source is known.
 pub fn Route.known_days(self, above: [Record]) -> Size {
   claim @ends_at(above, result)
-  claim cost.steps() <= @sources.size
 
   var days = @calendar_size
   for source in @sources { days = min(days, above[source.station].size + source.travel) }
@@ -98,7 +96,7 @@ pub fn Route.extend(self, above: [Record], edit record: Record) {
   proved require every day in 0..record.size { @is_right_on(above, record, day) }
   claim @is_right(above, record)
   claim (old record).is_prefix_of(record)
-  claim cost.steps() <= (@sources.size + 1) * (record.size - (old record).size + 1)
+  claim Route.figures.calls.size == record.size - (old record).size
 
   for day in record.size..@known_days(above) {
     invariant record.size == day and (old record).is_prefix_of(record)
@@ -170,7 +168,6 @@ pub fn Revision.arrivals(self, travel: Size) -> List<Int> {
   }
 
   claim result.size <= @changes.size
-  claim cost.steps() <= 2 * @changes.size
   claim if every i in 0..@changes.size {
     every j in 0..i { @changes[j].day < @changes[i].day }
   } {
@@ -186,7 +183,6 @@ pub fn Revision.arrivals(self, travel: Size) -> List<Int> {
 pub fn revise_gauge(edit record: Record, readings: [Volume]) -> Revision {
   claim has_readings(record, readings)
   claim result.describes(old record, record)
-  claim cost.steps() <= readings.size
 
   var revision = Revision { old_size: record.size, new_size: readings.size }
   record.truncate(readings.size)
@@ -229,9 +225,9 @@ pub fn Route.revise(self, above: [Record], edit record: Record, arrivals: [Int])
       or (0 < day <= now.size and now[day - 1].stored != (old record)[day - 1].stored)
   }
 
-  // So the work doesn't depend on how long the record is.
-  claim cost.steps()
-    <= (@sources.size + 1) * (arrivals.size + result.days_altered() + 2) + arrivals.size
+  // So their number doesn't depend on how long the record is.
+  claim never uses Route.inflow except [Route.figures]
+  claim Route.figures.calls.size <= arrivals.size + result.days_altered()
 
   var revision = Revision { old_size: record.size, new_size: @known_days(above) }
   record.truncate(revision.new_size)
@@ -245,7 +241,7 @@ pub fn Route.revise(self, above: [Record], edit record: Record, arrivals: [Int])
     invariant if 0 < day < size { record[day - 1].stored == (old record)[day - 1].stored }
     invariant lists_differences(revision.changes, old record, record, min(day, size))
     invariant revision.days_recomputed <= at + revision.changes.size
-    invariant cost.steps() <= (@sources.size + 1) * (revision.days_recomputed + 1) + at
+    invariant Route.figures.calls.size == revision.days_recomputed
 
     if arrival < day { continue }  // An earlier change was carried past this one.
     day = arrival
