@@ -1,4 +1,5 @@
 // These tests run the real main on a simulated machine.
+import file_details
 import io
 import sim
 import system { FileTime }
@@ -303,6 +304,37 @@ test "the watcher outlasts a bad gauge file and a bad river" with scenarios {
     expect deliver(process, alder_path, january(alder_corrected)).starts_with(alder_report)
     expect deliver(process, "basin/river.txt", valley.replace("capacity=20", "capacity=30"))
       == "Wrote lake, mouth.\n"
+  })
+}
+
+test "the watcher outlasts a link or a file in place of any input" with scenarios {
+  with_basin(() => {
+    process = start_watching()
+    before = (all_stations(), log())
+    input = each("river.txt", "gauges", "gauges/alder", "gauges/alder/2024.csv")
+    is_link = each(true, false)
+    scenarios.main_host().run_function(() => {
+      basin = io.Folder.open_to_edit("basin")
+      basin.rename(input, "aside")
+      if is_link {
+        file_details.make_symlink_below(basin, input, "aside")
+      } else {
+        basin.save(input, "rubbish")
+      }
+    })
+
+    scenarios.wait(5s)
+    expect process.exit_code() is none and not process.stderr().is_empty()
+    expect (all_stations(), log()) == before
+
+    scenarios.main_host().run_function(() => {
+      basin = io.Folder.open_to_edit("basin")
+      basin.remove(input)
+      basin.rename("aside", input)
+    })
+
+    expect deliver(process, alder_path, january(alder_corrected))
+      .ends_with("{alder_report}Wrote alder, forks, lake, mouth.\n")
   })
 }
 
