@@ -169,6 +169,9 @@ pub fn Updater.extended_gauges(self) -> List<Text> { @extended.map(at => Text(@n
 
 // The river's gauges, and anything else in gauges/ that looks as if it was meant to be one.
 pub fn Updater.all_gauges(self, folder: io.Folder) -> Set<Text> {
+  // Nothing that others put in gauges/ can stop the program.
+  claim succeeds
+
   var names = Set.of(inputs.list_gauges(folder))
   for station in @figures.river.stations {
     if station.kind is :gauge { names.add(station.name) }
@@ -191,6 +194,9 @@ pub fn Updater.read_gauges(
   folder: io.Folder,
   take names: Set<Text>,
 ) -> (List<Delivery>, List<RefusedGauge>) {
+  // Whatever is wrong in gauges/ is a refusal, and can't stop the program.
+  claim succeeds
+
   // A delivery is just what that gauge's own files gave, so files that are refused make none.
   claim if succeeds {
     every delivery in result.0 { is_read(@figures.river, delivery) }
