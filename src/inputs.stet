@@ -56,7 +56,12 @@ pub fn is_gauge_file(name: Str) -> Bool {
 
 // The folders in gauges/, and any CSV files that were put beside them by mistake.
 pub fn list_gauges(folder: io.Folder) -> List<Text> {
-  entries = folder.list(gauges_path) catch io.Error { reason: :missing, .. } { return [] }
+  // The river's own gauges are read by name, so each of them is still used or refused.
+  entries = folder.list(gauges_path) catch e {
+    if e.reason is not :missing { Log.line("can't list {e}") }
+    return []
+  }
+
   entries
     .filter(entry => entry.stat.kind is :folder or is_gauge_file(entry.name))
     .map(entry => entry.name)
