@@ -35,3 +35,8 @@ rm basin/gauges/alder/pipe.csv
 ln -s 2024.csv basin/gauges/alder/link.csv
 expect_exit 1 "$PROGRAM" --once basin
 rm basin/gauges/alder/link.csv
+
+# A long archive of daily files is unpacked in the wrong place. Each is pointed out, in good time.
+(cd basin/gauges && seq -f %g.csv 20000 | xargs touch)
+expect_exit 1 timeout 30 "$PROGRAM" --once basin
+[ "$(grep -c "there's no such gauge" err)" = 20000 ]
