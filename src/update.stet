@@ -197,6 +197,9 @@ pub fn Updater.read_gauges(
   // Whatever is wrong in gauges/ is a refusal, and can't stop the program.
   claim succeeds
 
+  // However many names there are, gauges/ is listed at most once.
+  claim inputs.list_gauges.calls.size <= 1
+
   // A delivery is just what that gauge's own files gave, so files that are refused make none.
   claim if succeeds {
     every delivery in result.0 { is_read(@figures.river, delivery) }
