@@ -216,8 +216,9 @@ pub fn Updater.read_gauges(
     deliveries.push(Delivery { name, gauge: at, readings })
   }
 
-  for name in names {
-    if inputs.list_gauges(folder).has(name) {
+  if names.is_empty() { return (deliveries, refused) }
+  for name in inputs.list_gauges(folder) {
+    if names.has(name) {
       refused.push(RefusedGauge { name, reason: :unusable("there's no such gauge in river.txt") })
     }
   }
