@@ -199,6 +199,20 @@ test "it can't start without a folder and a river" with scenarios {
   })
 }
 
+test "a name that isn't UTF-8 is refused, though a comment needn't be" with scenarios {
+  with_basin(() => {
+    latin_1: List<u8> = ['R', 'h', 0xf4, 'n', 'e']
+    write_file("basin/river.txt", valley.bytes.replace("mouth", latin_1))
+    expect run_command(once) == CommandResult {
+      exit_code: 2,
+      stderr: "downstream: in river.txt, line 6: the name isn't in UTF-8\n",
+    }
+
+    write_file("basin/river.txt", concat([valley, " # ", latin_1]))
+    expect run_command(once).exit_code == 0
+  })
+}
+
 test "two runs at once act as if one ran after the other" with scenarios {
   with_basin(() => check_concurrent(once, once, busy: ["another copy is using"]))
 }
@@ -304,6 +318,16 @@ test "the watcher outlasts a bad gauge file and a bad river" with scenarios {
     expect deliver(process, alder_path, january(alder_corrected)).starts_with(alder_report)
     expect deliver(process, "basin/river.txt", valley.replace("capacity=20", "capacity=30"))
       == "Wrote lake, mouth.\n"
+  })
+}
+
+test "the watcher keeps its river if a name is too long for a file" with scenarios {
+  with_basin(() => {
+    process = start_watching()
+    expect deliver(process, "basin/river.txt", valley.replace("mouth", "m".repeat(252))) == ""
+    expect process.stderr()
+      == "the river stays as it was: in river.txt, line 6: the name is over 251 bytes long\n"
+    expect deliver(process, alder_path, january(alder_corrected)).starts_with(alder_report)
   })
 }
 
