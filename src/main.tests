@@ -213,6 +213,35 @@ test "a name that isn't UTF-8 is refused, though a comment needn't be" with scen
   })
 }
 
+type NamePart = letter | accented | stray_byte(HighByte) | long(Length)
+type HighByte = u8 where it >= 0x80
+type Length = Int where 240 <= it <= 255
+type NameParts = List<NamePart> where 1 <= it.size <= 4
+
+test "any name is refused, or is exactly that of the station's file" (parts: NameParts)
+    with scenarios {
+  var name = List<u8>()
+  for part in parts {
+    match part {
+      :letter => name.push('x')
+      :accented => name.extend("ô")
+      :stray_byte(byte) => name.push(byte)
+      :long(length) => name.extend("x".repeat(length))
+    }
+  }
+
+  with_basin(() => {
+    write_file("basin/river.txt", valley.bytes.replace("mouth", name))
+    if run_command(once).exit_code == 2 {
+      // Linux allows 255 bytes in a file's name.
+      expect parts.any(part => part is :stray_byte(_)) or name.size + ".csv".size > 255
+      expect station("alder") is none
+    } else {
+      expect name.utf8() is some(text) and station(text) == january([0, 5, 5, 5, 9, 11, 11])
+    }
+  })
+}
+
 test "two runs at once act as if one ran after the other" with scenarios {
   with_basin(() => check_concurrent(once, once, busy: ["another copy is using"]))
 }
