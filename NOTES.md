@@ -52,6 +52,7 @@
 - A station's figures go as far as the water from all of its sources is known, and no further than
   the year 9999. So a gauge that has never had readings holds back every station below it.
 - A station's name has only letters, digits, - and _, or printable characters from outside ASCII.
+  It's in UTF-8, and at most 251 bytes long.
 - Nothing flows to a gauge, and something must flow to every other station. There may be several mouths.
 - Starting, or saving river.txt, recalculates everything in memory and rewrites any station file that
   differs. That's also when one that was edited or removed by hand is restored.

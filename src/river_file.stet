@@ -55,10 +55,7 @@ fn bad_line(line: Int, problem: LogLine) -> BadRiver {
 }
 
 fn parse_station(line: Int, kind_name: Str, name: Str, words: [Str]) -> Entry {
-  if not is_station_name(name) {
-    fail bad_line(line, "the name {name} may only have letters, digits, - and _")
-  }
-
+  check_name(line, name)
   var settings = Settings.parse(line, words)
   kind: Kind = match kind_name {
     "gauge" => :gauge
@@ -75,12 +72,25 @@ fn parse_station(line: Int, kind_name: Str, name: Str, words: [Str]) -> Entry {
   Entry { line, name, kind, outlet }
 }
 
+// Linux allows 255 bytes in a file's name, and .csv takes four of them.
+const max_name_bytes = 251
+
 // A station's name is also the name of its file, and is printed in reports.
-fn is_station_name(name: Str) -> Bool {
-  name.chars.all(c => {
-    c is 'a'..='z' | 'A'..='Z' | '0'..='9' | '-' | '_'
-      or (Int(c) > 127 and not c.is_space() and not c.is_unsafe_to_print())
-  })
+fn check_name(line: Int, name: Str) {
+  // Bytes that aren't UTF-8 are read as this character, so that a comment may have them.
+  if name.contains("\u{fffd}") { fail bad_line(line, "the name isn't in UTF-8") }
+  if name.size > max_name_bytes {
+    fail bad_line(line, "the name is over {max_name_bytes} bytes long")
+  }
+
+  if not name.chars.all(is_name_char) {
+    fail bad_line(line, "the name {name} may only have letters, digits, - and _")
+  }
+}
+
+fn is_name_char(c: Char) -> Bool {
+  c is 'a'..='z' | 'A'..='Z' | '0'..='9' | '-' | '_'
+    or (Int(c) > 127 and not c.is_space() and not c.is_unsafe_to_print())
 }
 
 // The KEY=VALUE words of a line that haven't been used yet.
