@@ -614,6 +614,39 @@ test "the earlier days aren't a correction, but a later change to one is" with s
   })
 }
 
+test "a correction from while the start was later is reported when it moves back" with scenarios {
+  with_example(() => {
+    write_file("basin/river.txt", example_river(9))
+    write_file(alder_path, gauge_file(0, example_corrected + [70]))
+    expect run_command(once).stdout.contains("  alder: added 2024-03-15\n")
+
+    write_file("basin/river.txt", example_river(0))
+    expect run_command(once) == CommandResult { stdout: "{example_report}{wrote_all}" }
+    expect log().ends_with("Z {example_report}")
+  })
+}
+
+test "a correction is reported when the start moves back over a gap that's filled" with scenarios {
+  with_example(() => {
+    write_file("basin/river.txt", example_river(16))
+    write_file("basin/gauges/alder/later.csv", gauge_file(16, [50, 40]))
+    expect run_command(once).exit_code == 0
+
+    write_file("basin/river.txt", example_river(0))
+    before = own_files()
+    expect run_command(once) == CommandResult {
+      exit_code: 2,
+      stderr: "downstream: river.txt can't start on 2024-03-01 with the files of gauge alder: "
+        + "line 2 of later.csv: it follows a gap that begins on 2024-03-15\n",
+    }
+
+    expect own_files() == before
+    write_file(alder_path, gauge_file(0, example_corrected + [70, 60]))
+    expect run_command(once) == CommandResult { stdout: "{example_report}{wrote_all}" }
+    expect station("alder") == gauge_file(0, example_corrected + [70, 60, 50, 40])
+  })
+}
+
 fn watch_example() -> HostProcess {
   process = scenarios.start_command("basin")
   scenarios.wait(5s)
