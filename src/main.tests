@@ -831,7 +831,8 @@ fn accept(edit gauges: List<ModelGauge>, start: Int) -> Text {
   var readings = readings_of(gauges, start), reports = ""
   for at, edit gauge in gauges {
     if gauge.is_usable(start) and gauge.sent.since(start) != gauge.accepted.since(start) {
-      gauge.accepted = gauge.sent.since(start)
+      gauge.accepted.flows.truncate(start - gauge.accepted.first_day)
+      gauge.accepted.flows.extend(gauge.sent.since(start).flows)
       was = model.play(shape, readings)
       readings[at] = gauge.readings(start)
       reports.add(model_texts.report_text(shape, at, was, model.play(shape, readings)))
@@ -888,6 +889,46 @@ test "however the start moves, no day is lost and every correction is logged" (
         is_refused = gauges.any(gauge => not gauge.is_usable(start))
         expect code == if not can_move { 2 } else if is_refused { 1 } else { 0 }
       }
+    }
+  })
+}
+
+// The start may pass all the days that were published, and a file may end before they do.
+type NearDay = Int where 0 <= it <= 7
+type FewFlows = List<model.Few> where it.size <= 6
+data Move { start: NearDay, flows: FewFlows }
+
+test "no flow that was ever published is changed or dropped without a report" (moves: [Move; 8])
+    with scenarios {
+  with_basin(() => {
+    var published = Map<Int, Int>()
+    for Move { start, flows } in moves {
+      write_file("basin/river.txt", "start {example_date(start)}\ngauge alder\ngauge birch")
+      write_file(alder_path, gauge_file(start, flows.map(flow => Int(flow))))
+      write_file(birch_path, gauge_file(start, []))
+      logged = log().size
+      end = start + flows.size
+      exit_code = run_command(once).exit_code
+      report = log()[logged..]
+
+      // The start is only held back by a day that neither the files nor an earlier run has.
+      last = published.keys().max() else 0
+      if List.filled_by(max(last - end, 0), at => end + at).any(day => not published.has(day)) {
+        expect exit_code == 2 and report.is_empty()
+        continue
+      }
+
+      expect exit_code == 0 and station("alder") == read_file(alder_path)
+      changed = published.count((day, flow) => start <= day < end and flow != flows[day - start])
+      expect report.contains("flow changed") == (changed > 0)
+      if changed > 0 {
+        expect report.contains("({changed.with_noun("day", "days")}, net")
+      }
+
+      expect report.contains("withdrew") == published.any((day, _) => day >= end)
+
+      published.retain((day, _) => day < start)
+      for at, flow in flows { published[start + at] = flow }
     }
   })
 }

@@ -18,7 +18,8 @@ fn Days.since(self, start: time.Date) -> List<Volume>? {
 pub data ModelFolder {
   // What each gauge's files say, which is none if they're damaged.
   sent: Map<Text, Days?> = Map(),
-  accepted: Map<Text, Days> = Map(),
+  // Each gauge's flow by date. A day only leaves this when it's reported as withdrawn.
+  accepted: Map<Text, Map<time.Date, Volume>> = Map(),
   stations: Map<Text, Text> = Map(),
   log: Text = "",
 }
@@ -28,20 +29,21 @@ fn ModelFolder.delivered(self, gauge: Str, start: time.Date) -> List<Volume>? {
   (try files).since(start)
 }
 
-// Each gauge's accepted readings, with any earlier days from its files. It's none if a gauge holds
-// the start back.
+fn date(valley: River, day: Int) -> time.Date {
+  valley.start.plus_days(day) else panic("it's in the calendar")
+}
+
+// Each gauge's accepted readings, with the days that they lack from its files. It's none if a gauge
+// holds the start back.
 fn ModelFolder.starting_readings(self, valley: River) -> List<List<Volume>>? {
   var readings = valley.stations.map(_ => List<Volume>())
   for at, station in valley.stations {
     if station.kind is not :gauge { continue }
     accepted = @accepted.get(station.name) else continue
-    if accepted.since(valley.start) is some(flows) {
-      readings[at] = flows
-    } else {
-      missing = time.days_between(valley.start, accepted.first)
-      delivered = try @delivered(station.name, valley.start)
-      if delivered.size < missing { return none }
-      readings[at] = delivered[..missing] + accepted.flows
+    last = accepted.keys().max() else continue
+    delivered = @delivered(station.name, valley.start) else []
+    for day in 0..=time.days_between(valley.start, last) {
+      readings[at].push(try (accepted.get(date(valley, day)) else delivered.get(day)))
     }
   }
 
@@ -55,16 +57,14 @@ pub fn ModelFolder.update(edit self, valley: River) -> Bool {
     if station.kind is not :gauge { continue }
     earlier = copy readings
     if @delivered(station.name, valley.start) is some(flows) { readings[at] = flows }
-    is_corrected = readings != earlier
-    if is_corrected {
+    if readings != earlier {
       was = model.play(valley, earlier)
       @log.add(model_texts.report_text(valley, at, was, model.play(valley, readings)))
     }
 
-    is_extended = @accepted.get(station.name) is some(days) and days.since(valley.start) is none
-    if is_corrected or is_extended {
-      @accepted[station.name] = Days { first: valley.start, flows: readings[at] }
-    }
+    edit accepted = @accepted.get_or_insert(station.name, Map())
+    accepted.retain((day, _) => day < valley.start)
+    for day, flow in readings[at] { accepted[date(valley, day)] = flow }
   }
 
   for at, record in model.play(valley, readings) {
