@@ -44,8 +44,8 @@
 - Removing a gauge's last days withdraws them. Removing all of its files is refused.
 - Only regular files whose names end in .csv and don't begin with a dot are read. No link inside the
   folder is followed, since the watcher couldn't see a change behind it.
-- To be used from an earlier start, a gauge's files must have every day up to its first accepted one.
-  If several gauges hold the start back, the message names the first in river.txt.
+- To be used from an earlier start, a gauge's files must reach the last day that its accepted readings
+  skip. If several gauges hold the start back, the message names the first in river.txt.
 - A folder or CSV file in gauges/ that isn't a gauge of the river is reported as refused.
 
 ### Figures and reports

@@ -72,6 +72,9 @@ The earlier days go into the station files, but aren't reported, and a later cha
 correction. From the first accepted day on, the readings are compared as usual. A difference is reported
 and logged, with the figures before and after it both worked out from the new start.
 
+A later start sets the accepted days before it aside, and they're compared again if it moves back. Any days
+that it skipped before they had readings are then treated like the earlier days above.
+
 ## What's proved
 
 These hold for every river and all readings. None of them says that the program won't panic or run out of
@@ -104,8 +107,8 @@ trust, and that nobody else changes the program's own files.
   nothing is logged, and nothing is saved but what a start left to do.
 - Each correction's report is handed to the log, and the station files are saved, before its readings are
   accepted. The text that goes into the log is only tested.
-- The accepted readings are read back just as they were saved, on the same dates, wherever the start has
-  moved to. Only days before the start are left out.
+- The accepted readings are read back just as they were saved, and saving them keeps the days before the
+  start.
 - No file is written but the stations', the accepted readings and the log.
 
 **An earlier start.** Taking up a river writes nothing, and keeps every accepted reading on its date, so

@@ -13,9 +13,9 @@ BadReadings is Shown {
   fn text(self) -> LogLine { @message }
 }
 
-data Reading { day: Int, flow: Volume, file: Size, line: Size }
+pub data Reading { day: Int, flow: Volume, file: Size, line: Size }
 
-spec fn as_given(readings: [Reading]) -> [Given] {
+pub spec fn as_given(readings: [Reading]) -> [Given] {
   readings.map(reading => Given { day: reading.day, flow: reading.flow })
 }
 
@@ -23,53 +23,40 @@ pub spec fn given_in(start: time.Date, files: [GaugeFile]) -> [Given] {
   files.flat_map(file => rules.given_by(start, file.text))
 }
 
-pub spec fn are_usable(start: time.Date, files: [GaugeFile], first_day: Int) -> Bool {
+pub spec fn are_usable(start: time.Date, files: [GaugeFile]) -> Bool {
   (every file in files { rules.is_undamaged(file.text) })
-    and not rules.has_gap(given_in(start, files), first_day)
+    and not rules.has_gap(given_in(start, files))
     and not rules.has_contradiction(given_in(start, files))
 }
 
 // Returns a reading for each day from `start` to the last day that has one. Files may overlap where
 // they agree, and days before `start` are left out.
 pub fn parse(start: time.Date, files: [GaugeFile]) -> List<Volume> {
-  claim succeeds == are_usable(start, files, 0)
-  claim if succeeds { rules.are_joined(given_in(start, files), 0, result) }
+  claim succeeds == are_usable(start, files)
+  claim if succeeds { rules.are_joined(given_in(start, files), result) }
 
-  join(start, 0, files, sorted_readings(start, files))
+  join(start, files, sorted_readings(start, files))
 }
 
-// Flows for days in a row, which begin `first_day` days after the start.
-pub data Series { first_day: Int = 0, flows: List<Volume> = [] }
+// The file's readings from `start` on, in the order that it has them.
+pub fn parse_rows(start: time.Date, file: GaugeFile) -> List<Reading> {
+  claim succeeds == rules.is_undamaged(file.text)
+  claim if succeeds { as_given(result) == rules.given_by(start, file.text) }
 
-// Like `parse`, but the readings may begin after `start`.
-pub fn parse_series(start: time.Date, files: [GaugeFile]) -> Series {
-  spec given = given_in(start, files)
-  claim if succeeds {
-    are_usable(start, files, result.first_day)
-      and rules.are_joined(given, result.first_day, result.flows)
-      and if result.flows.is_empty() { result.first_day == 0 } else { result.first_day >= 0 }
-  }
-
-  claim every first_day: Int {
-    if are_usable(start, files, first_day) and every reading in given { reading.day >= first_day } {
-      succeeds
-    }
-  }
-
-  readings = sorted_readings(start, files)
-  first_day = readings.first()?.day else 0
-  Series { first_day, flows: join(start, first_day, files, readings) }
+  var readings = List<Reading>()
+  add_readings(edit readings, start, file, 0) catch csv.ParseError(e) { fail bad_csv(file, e) }
+  readings
 }
 
-spec fn is_in_order(readings: [Reading], first_day: Int) -> Bool {
+spec fn is_in_order(readings: [Reading]) -> Bool {
   every i in 0..readings.size {
-    readings[i].day >= first_day and every j in 0..i { readings[j].day <= readings[i].day }
+    readings[i].day >= 0 and every j in 0..i { readings[j].day <= readings[i].day }
   }
 }
 
 fn sorted_readings(start: time.Date, files: [GaugeFile]) -> List<Reading> {
   claim succeeds == every file in files { rules.is_undamaged(file.text) }
-  claim if succeeds { is_in_order(result, 0) }
+  claim if succeeds { is_in_order(result) }
   claim if succeeds {
     (every given in as_given(result) { given_in(start, files).has(given) })
       and every given in given_in(start, files) { as_given(result).has(given) }
@@ -79,32 +66,30 @@ fn sorted_readings(start: time.Date, files: [GaugeFile]) -> List<Reading> {
   for at, file in files {
     invariant as_given(readings) == given_in(start, files[..at])
 
-    add_readings(edit readings, start, file, at) catch csv.ParseError(e) {
-      fail bad_line(file, e.line, "it isn't valid CSV ({e.kind.message()})")
-    }
+    add_readings(edit readings, start, file, at) catch csv.ParseError(e) { fail bad_csv(file, e) }
   }
 
   readings.sort_by_int(reading => reading.day)
   readings
 }
 
-fn join(start: time.Date, first_day: Int, files: [GaugeFile], readings: [Reading]) -> List<Volume> {
-  proved require is_in_order(readings, first_day)
+fn join(start: time.Date, files: [GaugeFile], readings: [Reading]) -> List<Volume> {
+  proved require is_in_order(readings)
   spec given = as_given(readings)
-  claim fails == (rules.has_gap(given, first_day) or rules.has_contradiction(given))
-  claim if succeeds { rules.are_joined(given, first_day, result) }
+  claim fails == (rules.has_gap(given) or rules.has_contradiction(given))
+  claim if succeeds { rules.are_joined(given, result) }
 
   var flows = List<Volume>()
   for at, reading in readings {
-    invariant rules.are_joined(given[..at], first_day, flows)
+    invariant rules.are_joined(given[..at], flows)
 
-    next_day = first_day + flows.size
+    next_day = flows.size
     if reading.day == next_day {
       flows.push(reading.flow)
     } else if reading.day > next_day {
       missing = start.plus_days(next_day) else panic("it's before a date that was read")
       fail bad_line(files[reading.file], reading.line, "it follows a gap that begins on {missing}")
-    } else if reading.flow != flows[reading.day - first_day] {
+    } else if reading.flow != flows[reading.day] {
       other = readings[at - 1]
       fail bad_line(
         files[reading.file],
@@ -186,6 +171,10 @@ fn find_column(file: GaugeFile, names: [Text], wanted: Str) -> Size {
   columns.find_where(name => name == wanted) else panic("it was counted")
 }
 
-fn bad_line(file: GaugeFile, line: Int, problem: LogLine) -> BadReadings {
+fn bad_csv(file: GaugeFile, error: csv.ParseError) -> BadReadings {
+  bad_line(file, error.line, "it isn't valid CSV ({error.kind.message()})")
+}
+
+pub fn bad_line(file: GaugeFile, line: Int, problem: LogLine) -> BadReadings {
   BadReadings { message: "line {line} of {file.name}: {problem}" }
 }

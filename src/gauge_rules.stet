@@ -58,10 +58,8 @@ pub spec fn has_day(given: [Given], day: Int) -> Bool {
   any reading in given { reading.day == day }
 }
 
-pub spec fn has_gap(given: [Given], first_day: Int) -> Bool {
-  any reading in given {
-    reading.day > first_day and not has_day(given, reading.day - 1)
-  }
+pub spec fn has_gap(given: [Given]) -> Bool {
+  any reading in given { reading.day > 0 and not has_day(given, reading.day - 1) }
 }
 
 pub spec fn has_contradiction(given: [Given]) -> Bool {
@@ -71,8 +69,8 @@ pub spec fn has_contradiction(given: [Given]) -> Bool {
 }
 
 // All that was given is among the flows, on its own day, and each of the flows was given.
-pub spec fn are_joined(given: [Given], first_day: Int, flows: [Volume]) -> Bool {
+pub spec fn are_joined(given: [Given], flows: [Volume]) -> Bool {
   (every reading in given {
-    0 <= reading.day - first_day < flows.size and flows[reading.day - first_day] == reading.flow
-  }) and every day in first_day..first_day + flows.size { has_day(given, day) }
+    0 <= reading.day < flows.size and flows[reading.day] == reading.flow
+  }) and every day in 0..flows.size { has_day(given, day) }
 }

@@ -36,8 +36,8 @@ pub fn read_gauge(folder: io.Folder, name: Str, start: time.Date) -> List<Volume
   claim if succeeds {
     last read_gauge_files(_, path) returned files
       and path == "gauges/{name}"
-      and gauge_files.are_usable(start, files, 0)
-      and gauge_rules.are_joined(gauge_files.given_in(start, files), 0, result)
+      and gauge_files.are_usable(start, files)
+      and gauge_rules.are_joined(gauge_files.given_in(start, files), result)
   }
 
   gauge_files.parse(start, read_gauge_files(folder, "{gauges_path}/{name}")) catch e {

@@ -1,7 +1,7 @@
 // The files that this program keeps in a basin's folder.
 import io
-import time
-import ./gauge_files { GaugeFile, Series }
+import ./accepted { Accepted }
+import ./gauge_files { GaugeFile }
 import ./round_trip
 
 pub const stations_path = "stations"
@@ -52,36 +52,35 @@ pub fn append_to_log(folder: io.Folder, reports: [Text]) {
   folder.append_lines(log_path, reports.map(report => "{now} {report}").join(""))
 }
 
-pub fn save_accepted(folder: io.Folder, gauge: Str, text: Str) {
+pub fn save_accepted(folder: io.Folder, gauge: Str, readings: Accepted) {
   claim never uses files except [io.Folder.make_folders, io.Folder.save]
   claim before io.Folder.save(_, path, bytes) {
-    path == "accepted/{gauge}.csv" and bytes == text.bytes
+    path == "accepted/{gauge}.csv" and bytes == accepted.text_of(readings.readings)
   }
 
   claim if succeeds { io.Folder.save returned _ }
 
   folder.make_folders(accepted_path)
-  folder.save("{accepted_path}/{gauge}.csv", text)
+  folder.save("{accepted_path}/{gauge}.csv", readings.format())
 }
 
 // Without usable earlier readings, all that's in the gauge's files counts as new.
-pub fn read_accepted(folder: io.Folder, gauge: Str, start: time.Date) -> Series {
+pub fn read_accepted(folder: io.Folder, gauge: Str) -> Accepted {
   claim before io.Folder.read(_, path) { path == "accepted/{gauge}.csv" }
-  claim if succeeds { result.first_day >= 0 }
 
   // Unless the file is missing, the readings come back just as they were saved.
   claim if succeeds {
     io.Folder.read failed io.Error { reason: :missing, .. }
-      or (last io.Folder.read returned saved and round_trip.matches(result, start, saved))
+      or (last io.Folder.read returned saved and round_trip.matches(result, saved))
   }
 
   path = "{accepted_path}/{gauge}.csv"
-  saved = read_if_present(folder, path) else return Series {}
+  saved = read_if_present(folder, path) else return Accepted.new()
   file = GaugeFile { name: path, text: saved.utf8_lossy() }
-  proof round_trip.parses(saved, file, start)
-  gauge_files.parse_series(start, [file]) catch e {
+  proof round_trip.parses(saved, file)
+  Accepted.parse(file) catch e {
     Log.line("the earlier readings of {gauge} can't be used: {e}")
-    Series {}
+    Accepted.new()
   }
 }
 

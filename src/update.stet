@@ -1,24 +1,26 @@
 // Brings a basin's station files up to date with its gauge files.
 import io
 import time
+import ./accepted { Accepted }
 import ./basin { Basin, Impact }
-import ./gauge_files { Series }
 import ./inputs { Refusal }
 import ./outputs
 import ./report
 import ./reservoir { Figures, Volume }
 import ./river { River, Station }
-import ./round_trip
 import ./routing
 import ./station_file
 
 pub type Updater {
   figures: Basin,
+  // For each gauge, the accepted readings from before the start.
+  set_aside: List<Accepted>,
   // The stations whose files may not match `figures`.
   stale: Set<Size>,
   // The gauges that gained days from an earlier start, which haven't been saved as accepted yet.
   extended: List<Size>,
 }
+  claim @set_aside.size == @figures.records.size
   claim every at in @extended { is_gauge(@figures.river, at) }
 
 spec fn is_gauge(valley: River, at: Int) -> Bool {
@@ -41,11 +43,22 @@ spec fn is_published(figures: Basin, at: Int) -> Bool {
   any outputs.save_station(_, name, text) returned _ { is_file_of(figures, at, name, text) }
 }
 
-// The gauge's readings have been saved in accepted/, in the form that's proved to read back.
-spec fn is_accepted(figures: Basin, at: Int) -> Bool {
-  any outputs.save_accepted(_, name, text) returned _ {
-    is_file_of(figures, at, name, text)
-      and round_trip.is_saved(text, figures.river.start, figures.records[at])
+// This is the gauge's name, and its figures together with the readings that were set aside.
+spec fn are_readings_of(
+  figures: Basin,
+  set_aside: [Accepted],
+  at: Int,
+  name: [u8],
+  readings: Accepted,
+) -> Bool {
+  0 <= at < min(figures.records.size, set_aside.size)
+    and name == figures.river.stations[at].name
+    and readings.revises(set_aside[at], figures.river.start, figures.records[at])
+}
+
+spec fn is_accepted(figures: Basin, set_aside: [Accepted], at: Int) -> Bool {
+  any outputs.save_accepted(_, name, readings) returned _ {
+    are_readings_of(figures, set_aside, at, name, readings)
   }
 }
 
@@ -63,7 +76,7 @@ RefusedGauge is Shown {
   fn text(self) -> LogLine { "gauge {@name} isn't updated: {@reason}" }
 }
 
-// The start is before this gauge's accepted readings, and its files can't supply the days between.
+// The start adds days that this gauge's accepted readings lack, and its files can't supply them.
 pub data StartTooEarly { start: time.Date, gauge: Text, reason: Refusal }
 
 StartTooEarly is Shown {
@@ -72,16 +85,30 @@ StartTooEarly is Shown {
   }
 }
 
-// The record has each of the accepted flows on its own day, and ends with the last of them.
-spec fn has_accepted(record: [Figures], accepted: Series) -> Bool {
-  accepted.first_day >= 0
-    and record.size == accepted.first_day + accepted.flows.size
-    and every at, flow in accepted.flows { record[accepted.first_day + at].flow == flow }
+// Each flow that's known is on its own day.
+spec fn has_known(flows: [Volume], known: [Volume?]) -> Bool {
+  flows.size == known.size and every day, flow in known { flow is none or flow == flows[day] }
 }
 
-// Starts from the readings that were last accepted. If the river starts before a gauge's do, the
-// earlier days come from its files, so that they're part of the river and not a correction. No
-// station file is trusted, since a crash or a change to the river may have left it behind.
+// Each of the saved readings is either set aside or among the flows, which end with the last one.
+spec fn keeps(saved: Accepted, start: time.Date, set_aside: Accepted, flows: [Volume]) -> Bool {
+  first = accepted.day_of(start)
+  set_aside.readings == saved.readings.filter(reading => reading.day < first)
+    and (every reading in saved.readings {
+      reading.day < first
+        or (reading.day - first < flows.size and flows[reading.day - first] == reading.flow)
+    })
+    and (flows.size == 0 or saved.has_day(first + flows.size - 1))
+}
+
+// One of the first `count` days from the start has no saved reading.
+spec fn lacks_a_day(saved: Accepted, start: time.Date, count: Int) -> Bool {
+  any day in 0..count { not saved.has_day(accepted.day_of(start) + day) }
+}
+
+// Starts from the readings that were last accepted. Any days that those lack, up to their last,
+// come from the gauge's files, so that they're part of the river and not a correction. No station
+// file is trusted, since a crash or a change to the river may have left it behind.
 pub fn Updater.load(folder: io.Folder, take valley: River) -> Updater {
   // So a start that's held back changes nothing.
   claim never uses files except [files.read, io.Folder.sync]
@@ -92,76 +119,87 @@ pub fn Updater.load(folder: io.Folder, take valley: River) -> Updater {
   }
 
   // Wherever the start is, no accepted day is lost, moved or replaced with what the files say now.
-  claim before outputs.read_accepted(_, _, start) { start == (old valley).start }
   claim before inputs.read_gauge(_, _, start) { start == (old valley).start }
   claim if succeeds {
     every at, station in (old valley).stations {
-      station.kind is not :gauge or any outputs.read_accepted(_, name, _) returned accepted {
+      station.kind is not :gauge or any outputs.read_accepted(_, name) returned saved {
         name == station.name
-          and has_accepted(result.figures.records[at], accepted)
-          and result.extended.has(at) == (accepted.first_day > 0)
+          and (any flows: List<Volume> {
+            routing.has_readings(result.figures.records[at], flows)
+              and keeps(saved, (old valley).start, result.set_aside[at], flows)
+          })
+          and result.extended.has(at)
+            == lacks_a_day(saved, (old valley).start, result.figures.records[at].size)
       }
     }
   }
 
-  // Only a gauge whose accepted readings begin after the start can hold it back.
-  claim if fails StartTooEarly(_) { read_first_days failed _ }
-  claim before read_first_days(_, gauge, _, count) {
-    last outputs.read_accepted(_, name, _) returned accepted
+  // Only a gauge whose accepted readings lack a day can hold the start back.
+  claim if fails StartTooEarly(_) { fill_in failed _ }
+  claim before fill_in(_, gauge, start, known) {
+    last outputs.read_accepted(_, name) returned saved
       and name == gauge
-      and count == accepted.first_day
-      and count > 0
+      and saved.gives(start, known)
   }
 
   outputs.sync_earlier_saves(folder)
-  var readings = valley.stations.map(_ => List<Volume>()), extended = List<Size>()
+  var readings = valley.stations.map(_ => List<Volume>())
+  var set_aside = valley.stations.map(_ => Accepted.new()), extended = List<Size>()
   for at, Station { name, kind, .. } in valley.stations {
+    invariant readings.size == valley.stations.size and set_aside.size == valley.stations.size
     invariant every done in extended { done < at and is_gauge(valley, done) }
     invariant every done in 0..at {
       valley.stations[done].kind is not :gauge
-        or any outputs.read_accepted(_, gauge, _) returned saved {
+        or any outputs.read_accepted(_, gauge) returned earlier {
           gauge == valley.stations[done].name
-            and saved.first_day >= 0
-            and readings[done].size == saved.first_day + saved.flows.size
-            and readings[done][saved.first_day..] == saved.flows
-            and extended.has(done) == (saved.first_day > 0)
+            and keeps(earlier, valley.start, set_aside[done], readings[done])
+            and extended.has(done) == lacks_a_day(earlier, valley.start, readings[done].size)
         }
     }
 
     if kind is not :gauge { continue }
-    accepted = outputs.read_accepted(folder, name, valley.start)
-    if accepted.first_day > 0 {
-      readings[at] = read_first_days(folder, name, valley.start, accepted.first_day) catch reason {
-        fail StartTooEarly { start: valley.start, gauge: name, reason }
-      }
-
-      extended.push(at)
+    saved = outputs.read_accepted(folder, name)
+    set_aside[at] = saved.before(valley.start)
+    known = saved.since(valley.start)
+    readings[at] = fill_in(folder, name, valley.start, known) catch reason {
+      fail StartTooEarly { start: valley.start, gauge: name, reason }
     }
 
-    readings[at].extend(accepted.flows)
+    if known.has(none) { extended.push(at) }
   }
 
   var stale = Set<Size>()
   for at in 0..valley.stations.size { stale.add(at) }
-  Updater { figures: Basin.calculate(valley, readings), stale, extended }
+  Updater { figures: Basin.calculate(valley, readings), set_aside, stale, extended }
 }
 
-fn read_first_days(folder: io.Folder, gauge: Str, start: time.Date, count: Int) -> List<Volume> {
-  claim succeeds == (last inputs.read_gauge returned all and all.size >= count)
+// Takes the days that aren't known from the gauge's files.
+fn fill_in(folder: io.Folder, gauge: Str, start: time.Date, known: [Volume?]) -> List<Volume> {
+  claim if succeeds { has_known(result, known) }
+  claim succeeds == every day, flow in known {
+    flow is not none or (last inputs.read_gauge returned all and day < all.size)
+  }
+
   claim if succeeds {
-    result.size == count
-      and last inputs.read_gauge(_, name, _) returned all
-      and name == gauge
-      and result.is_prefix_of(all)
+    every day, flow in known {
+      flow is not none
+        or (last inputs.read_gauge(_, name, _) returned all
+          and name == gauge
+          and day < all.size
+          and result[day] == all[day])
+    }
   }
 
-  readings = inputs.read_gauge(folder, gauge, start)
-  if readings.size < count {
-    missing = start.plus_days(readings.size) else panic("it's before an accepted day")
-    fail Refusal.unusable("they have no reading for {missing}")
+  var delivered = List<Volume>()
+  if known.find_last_where(flow => flow is none) is some(last_unknown) {
+    delivered = inputs.read_gauge(folder, gauge, start)
+    if delivered.size <= last_unknown {
+      missing = start.plus_days(delivered.size) else panic("it's before an accepted day")
+      fail Refusal.unusable("they have no reading for {missing}")
+    }
   }
 
-  readings[..count]
+  List.filled_by(known.size, day => known[day] else delivered[day])
 }
 
 // The gauges whose files `load` took earlier days from.
@@ -274,7 +312,7 @@ pub fn Updater.apply(edit self, folder: io.Folder, deliveries: [Delivery]) {
   claim if succeeds {
     every at in 0..was.records.size {
       if is_gauge(was.river, at) and @figures.records[at] != was.records[at] {
-        is_accepted(@figures, at)
+        is_accepted(@figures, @set_aside, at)
       }
     }
   }
@@ -288,8 +326,8 @@ pub fn Updater.apply(edit self, folder: io.Folder, deliveries: [Delivery]) {
   }
 
   // No correction is accepted until it's in the log, or a crash could hide it.
-  claim before outputs.save_accepted(_, name, text) {
-    (any at in old @extended { is_file_of(was, at, name, text) })
+  claim before outputs.save_accepted(_, name, readings) {
+    (any at in old @extended { are_readings_of(was, old @set_aside, at, name, readings) })
       or (last Updater.correct returned corrections
         and every due in corrections.reports { is_logged(due) })
   }
@@ -297,7 +335,7 @@ pub fn Updater.apply(edit self, folder: io.Folder, deliveries: [Delivery]) {
   // Earlier days are accepted before they're published, so that any change to them is found, even
   // after a crash.
   claim before outputs.save_station(_, _, _) {
-    every at in old @extended { is_accepted(was, at) }
+    every at in old @extended { is_accepted(was, old @set_aside, at) }
   }
 
   // If the readings are the same as before, nothing is written but what was already owed.
@@ -311,7 +349,7 @@ pub fn Updater.apply(edit self, folder: io.Folder, deliveries: [Delivery]) {
   }
 
   if deliveries.is_empty() and @stale.is_empty() { return }
-  for at in @extended { outputs.save_accepted(folder, @name(at), @file_text(at)) }
+  for at in @extended { outputs.save_accepted(folder, @name(at), @readings(at)) }
 
   @extended.clear()
   corrections = @correct(deliveries)
@@ -396,8 +434,10 @@ fn Updater.publish(edit self, folder: io.Folder, corrected: [Size], reports: [Te
     any at in old @stale { is_file_of(old @figures, at, name, text) }
   }
 
-  claim before outputs.save_accepted(_, name, text) {
-    any at in corrected { is_file_of(old @figures, at, name, text) }
+  claim before outputs.save_accepted(_, name, readings) {
+    any at in corrected {
+      are_readings_of(old @figures, old @set_aside, at, name, readings)
+    }
   }
 
   claim before outputs.append_to_log(_, _) { not reports.is_empty() }
@@ -410,7 +450,7 @@ fn Updater.publish(edit self, folder: io.Folder, corrected: [Size], reports: [Te
     @stale.is_empty()
       and (every at in old @stale { is_published(@figures, at) })
       and (every text in reports { is_logged(text) })
-      and every at in corrected { is_accepted(@figures, at) }
+      and every at in corrected { is_accepted(@figures, @set_aside, at) }
   }
 
   var written = List<Text>()
@@ -420,7 +460,7 @@ fn Updater.publish(edit self, folder: io.Folder, corrected: [Size], reports: [Te
 
   @stale.clear()
   if not reports.is_empty() { outputs.append_to_log(folder, reports) }
-  for at in corrected { outputs.save_accepted(folder, @name(at), @file_text(at)) }
+  for at in corrected { outputs.save_accepted(folder, @name(at), @readings(at)) }
   Console.print(reports.join("") + summary(written))
 }
 
@@ -428,11 +468,14 @@ fn Updater.name(self, station: Size) -> Str { @figures.river.stations[station].n
 
 fn Updater.file_text(self, station: Size) -> Text {
   claim is_file_of(@figures, station, @name(station), result)
-  claim if is_gauge(@figures.river, station) {
-    round_trip.is_saved(result, @figures.river.start, @figures.records[station])
-  }
 
   station_file.format(@figures.river, station, @figures.records[station])
+}
+
+fn Updater.readings(self, gauge: Size) -> Accepted {
+  claim are_readings_of(@figures, @set_aside, gauge, @name(gauge), result)
+
+  @set_aside[gauge].revised(@figures.river, @figures.records[gauge])
 }
 
 fn summary(written: [Text]) -> Text {
