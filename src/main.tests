@@ -276,9 +276,28 @@ test "a correction that's withdrawn after a failed update leaves nothing behind"
     original = all_stations()
     write_file(alder_path, january(alder_corrected))
     _ = simulate(() => run_command(once))
+    was_seen = all_stations() != original or log().contains(alder_report)
     write_file(alder_path, january([10, 10, 10, 10, 10, 10]))
     expect run_command(once).exit_code == 0
     expect all_stations() == original
+    if was_seen {
+      expect log().contains(alder_report) and log().ends_with(alder_report.replace("-3", "+3"))
+    }
+  })
+}
+
+test "a file that's refused after a failed update doesn't undo the correction" with scenarios {
+  with_basin(() => {
+    _ = run_command(once)
+    original = all_stations()
+    write_file(alder_path, january(alder_corrected))
+    _ = simulate(() => run_command(once))
+    was_seen = all_stations() != original or log().contains(alder_report)
+    write_file(alder_path, "date,fl")
+    expect run_command(once).exit_code == 1
+    if was_seen {
+      expect station("mouth") == january([0, 5, 5, 5, 6, 11, 11]) and log().ends_with(alder_report)
+    }
   })
 }
 
