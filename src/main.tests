@@ -495,6 +495,71 @@ test "wherever a signal or a power cut stops the watcher, no correction is lost"
   })
 }
 
+// No two pairs of these differ by the same amount, so a report's net says what it went from and to.
+const telling_flows = [1, 2, 4, 8]
+
+data Correction { from: Int, to: Int }
+
+// The gauge's corrections in the log, apart from any line that was cut off.
+fn logged_corrections(gauge: Str) -> List<Correction> {
+  var corrections = List<Correction>()
+  for line in log().lines() {
+    for from in telling_flows {
+      for to in telling_flows {
+        net = "{if to > from { "+" } else { "" }}{to - from}"
+        if line == "  {gauge}: flow changed on 2024-01-01 (1 day, net {net})" {
+          corrections.push(Correction { from, to })
+        }
+      }
+    }
+  }
+
+  corrections
+}
+
+// A gauge's file is damaged if it has no flow. A run has fewer than 256 file operations.
+data Attempt { flows: [model.Few?; 2], stopped_at: u8, is_power_cut: Bool }
+
+test "however often updates are cut short, the log accounts for all that was published" (
+  attempts: [Attempt; 4],
+) with scenarios {
+  gauges = ["alder", "birch"]
+  with_basin(() => {
+    for gauge in gauges { write_file("basin/gauges/{gauge}/2024.csv", january([1])) }
+    _ = run_command(once)
+    var published = gauges.map(_ => List<Text?>())
+    for Attempt { flows, stopped_at, is_power_cut } in attempts {
+      for at, gauge in gauges {
+        text = flows[at].map(flow => january([telling_flows[flow]])) else "date,fl"
+        write_file("basin/gauges/{gauge}/2024.csv", text)
+      }
+
+      process = scenarios.start_command(once)
+      _ = sim.pause_at_file_operation(
+        Int(stopped_at) + 1,
+        1m,
+        () => scenarios.wait(5s),
+        _ => if is_power_cut { scenarios.power_loss() } else { process.signal(:kill) },
+      )
+      for at, gauge in gauges { published[at].push(station(gauge)) }
+    }
+
+    expect run_command(once).exit_code <= 1
+    for at, gauge in gauges {
+      // Each report follows from the one before it, unless it's a repeat.
+      corrections = logged_corrections(gauge)
+      var told: List<Int> = [1]
+      for done, correction in corrections {
+        expect correction.from == told[done] or corrections[..done].has(correction)
+        told.push(correction.to)
+      }
+
+      expect station(gauge) == january([told[told.size - 1]])
+      for text in published[at] { expect told.any(flow => text == january([flow])) }
+    }
+  })
+}
+
 // The README's example basin, whose river has no last line break.
 const example_stations = """
   gauge alder to=forks travel=2

@@ -27,6 +27,10 @@ spec fn is_gauge(valley: River, at: Int) -> Bool {
   0 <= at < valley.stations.size and valley.stations[at].kind is :gauge
 }
 
+spec fn is_named(valley: River, at: Int, name: [u8]) -> Bool {
+  0 <= at < valley.stations.size and name == valley.stations[at].name
+}
+
 // This is the station's name, and the text of its figures.
 spec fn is_file_of(figures: Basin, at: Int, name: [u8], text: [u8]) -> Bool {
   0 <= at < figures.records.size
@@ -330,6 +334,13 @@ pub fn Updater.apply(edit self, folder: io.Folder, deliveries: [Delivery]) {
     (any at in old @extended { are_readings_of(was, old @set_aside, at, name, readings) })
       or (last Updater.correct returned corrections
         and every due in corrections.reports { is_logged(due) })
+  }
+
+  // Nothing is shown that the next run could take back, if this one were cut short.
+  claim before outputs.save_station(_, _, _) {
+    last Updater.correct returned corrections and every at in corrections.gauges {
+      any outputs.save_accepted(_, name, _) returned _ { is_named(was.river, at, name) }
+    }
   }
 
   // Earlier days are accepted before they're published, so that any change to them is found, even
