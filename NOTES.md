@@ -59,7 +59,9 @@
 - The file of a station that's taken out of river.txt is left as it is.
 - Corrections that arrive together are reported in river.txt's order, each on top of those before it.
 - Station files are replaced one at a time, so during an update some are old and some are new.
-- After a crash, a correction may be logged twice.
+- After a crash, a correction may be logged twice. One that had begun to be published is finished and
+  logged, even if its file has changed since. If accepted/unlogged.json is damaged, the program exits
+  with 2 until it's removed.
 
 ### Watching
 - Only one copy can use a folder at a time.

@@ -34,7 +34,7 @@ After a failure or a crash, run it again.
 | `gauges/NAME/*.csv` | you or an agency | a gauge's readings, such as a file for each year |
 | `stations/NAME.csv` | the program | each day's `flow`, and a reservoir's `stored` volume at the day's end |
 | `corrections.log` | the program | every report, with its time |
-| `accepted/` | the program | the readings that the next ones are compared with. Leave it alone |
+| `accepted/` | the program | the readings that the next ones are compared with, and any reports that aren't logged yet. Leave it alone |
 
 river.txt lists each station before the one that it flows `to`, which is `travel` days away.
 
@@ -104,12 +104,13 @@ trust, and that nobody else changes the program's own files.
 - When an update succeeds, each station whose figures changed has a file with just those figures on their
   dates. After a start, every station has. No two stations have the same name.
 - A station's file isn't written if it already has the right text. If the readings are the same as before,
-  nothing is logged, and nothing is saved but what a start left to do.
-- Each correction's report is handed to the log, and the station files are saved, before its readings are
-  accepted. The text that goes into the log is only tested.
+  nothing is saved or logged but what a start or a crash left to do.
+- A correction's report is saved before its readings are accepted, and is kept until it has been handed to
+  the log. No station's file or log entry is written until the readings are accepted. Picking the saved
+  reports up after a crash, and the text that goes into the log, are only tested.
 - The accepted readings are read back just as they were saved, and saving them keeps the days before the
   start.
-- No file is written but the stations', the accepted readings and the log.
+- No file is written but the stations', the log and those in accepted/.
 
 **An earlier start.** Taking up a river writes nothing, and keeps every accepted reading on its date, so
 a correction that comes with it is still a difference. The earlier days are accepted before they're
@@ -126,7 +127,8 @@ the next, is only tested.
 - Reading river.txt, choosing which gauges to read, and the messages for what's refused.
 - That a gauge's file is refused wherever in a line it's cut off.
 - That a kill, a power cut or a failing disk leaves each station file whole, and that the next run
-  finishes the update and logs the correction. These tests use two fixed basins.
+  finishes the update and logs the correction, whatever the gauges' files say by then. These tests use two
+  fixed basins.
 - The watching, which the scripts in test/ also try with paused uploads, lost events and signals.
 
 That a river has no loops is checked at run time, as it's read.

@@ -18,11 +18,15 @@ claim never uses files except [
   outputs.save_station,
   outputs.append_to_log,
   outputs.save_accepted,
+  outputs.save_unlogged,
+  outputs.remove_unlogged,
 ]
 
 claim never uses outputs.save_station except [Updater.apply]
 claim never uses outputs.append_to_log except [Updater.apply]
 claim never uses outputs.save_accepted except [Updater.apply]
+claim never uses outputs.save_unlogged except [Updater.apply]
+claim never uses outputs.remove_unlogged except [Updater.apply]
 
 // Watches a river's gauge files, and carries their corrections down to its stations.
 data Options {

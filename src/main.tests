@@ -301,6 +301,19 @@ test "a file that's refused after a failed update doesn't undo the correction" w
   })
 }
 
+test "unlogged reports that can't be read aren't thrown away" with scenarios {
+  with_basin(() => {
+    _ = run_command(once)
+    expect read_file("basin/accepted/unlogged.json") is none
+    write_file("basin/accepted/unlogged.json", "rubbish")
+    write_file(alder_path, january(alder_corrected))
+    before = own_files()
+    run = run_command(once)
+    expect run.exit_code == 2 and run.stderr.contains("accepted/unlogged.json is damaged")
+    expect own_files() == before and read_file("basin/accepted/unlogged.json") == "rubbish"
+  })
+}
+
 test "a full disk is reported, and the correction is made once there's room" with scenarios {
   with_basin(() => {
     _ = run_command(once)

@@ -1,14 +1,18 @@
 // The files that this program keeps in a basin's folder.
 import io
+import json
 import ./accepted { Accepted }
 import ./gauge_files { GaugeFile }
+import ./inputs { Refusal }
 import ./round_trip
+import ./unlogged { Unlogged }
 
 pub const stations_path = "stations"
 pub const log_path = "corrections.log"
 
-// This has each gauge's readings as they were when its last correction was logged.
+// This has each gauge's readings as they were after its last correction.
 pub const accepted_path = "accepted"
+const unlogged_path = "accepted/unlogged.json"
 
 // A run that failed may have renamed a file into place without syncing its folder. That file looks
 // up to date, so it won't be saved again, and a power cut could still undo it.
@@ -82,6 +86,40 @@ pub fn read_accepted(folder: io.Folder, gauge: Str) -> Accepted {
     Log.line("the earlier readings of {gauge} can't be used: {e}")
     Accepted.new()
   }
+}
+
+pub fn save_unlogged(folder: io.Folder, reports: Unlogged) {
+  claim never uses files except [io.Folder.make_folders, io.Folder.save]
+  claim before io.Folder.save(_, path, bytes) {
+    path == "accepted/unlogged.json" and json.try_decode<Unlogged>(bytes) == reports
+  }
+
+  claim if succeeds { io.Folder.save returned _ }
+
+  folder.make_folders(accepted_path)
+  folder.save(unlogged_path, json.encode(reports))
+}
+
+pub fn remove_unlogged(folder: io.Folder) {
+  claim never uses files except [io.Folder.remove]
+  claim before io.Folder.remove(_, path) { path == "accepted/unlogged.json" }
+
+  folder.remove(unlogged_path)
+}
+
+// The reports of the corrections that an earlier run accepted, and may not have logged.
+pub fn read_owed_reports(folder: io.Folder) -> List<Text> {
+  saved = read_if_present(folder, unlogged_path) else return []
+  var reports = json.decode_saved<Unlogged>(saved) catch e {
+    fail Refusal.unusable("the file {unlogged_path} is damaged: {e}")
+  }
+
+  for entry in reports.pending {
+    file = read_if_present(folder, "{accepted_path}/{entry.gauge}.csv") else continue
+    if unlogged.checksum(file) == entry.checksum { reports.owed.push(entry.report) }
+  }
+
+  reports.owed
 }
 
 fn read_if_present(folder: io.Folder, path: Str) -> List<u8>? {

@@ -10,6 +10,7 @@ import ./reservoir { Figures, Volume }
 import ./river { River, Station }
 import ./routing
 import ./station_file
+import ./unlogged { Pending, Unlogged }
 
 pub type Updater {
   figures: Basin,
@@ -19,16 +20,14 @@ pub type Updater {
   stale: Set<Size>,
   // The gauges that gained days from an earlier start, which haven't been saved as accepted yet.
   extended: List<Size>,
+  // The reports that a run that was cut short may not have logged.
+  owed: List<Text>,
 }
   claim @set_aside.size == @figures.records.size
   claim every at in @extended { is_gauge(@figures.river, at) }
 
 spec fn is_gauge(valley: River, at: Int) -> Bool {
   0 <= at < valley.stations.size and valley.stations[at].kind is :gauge
-}
-
-spec fn is_named(valley: River, at: Int, name: [u8]) -> Bool {
-  0 <= at < valley.stations.size and name == valley.stations[at].name
 }
 
 // This is the station's name, and the text of its figures.
@@ -64,6 +63,11 @@ spec fn is_accepted(figures: Basin, set_aside: [Accepted], at: Int) -> Bool {
   any outputs.save_accepted(_, name, readings) returned _ {
     are_readings_of(figures, set_aside, at, name, readings)
   }
+}
+
+// The report is on disk, for the next run to log if this one can't.
+spec fn is_kept(report: Text) -> Bool {
+  last outputs.save_unlogged(_, reports) returned _ and reports.has(report)
 }
 
 spec fn is_logged(report: Text) -> Bool {
@@ -122,6 +126,10 @@ pub fn Updater.load(folder: io.Folder, take valley: River) -> Updater {
     every at in 0..result.figures.records.size { result.stale.has(at) }
   }
 
+  claim if succeeds {
+    last outputs.read_owed_reports returned owed and result.owed == owed
+  }
+
   // Wherever the start is, no accepted day is lost, moved or replaced with what the files say now.
   claim before inputs.read_gauge(_, _, start) { start == (old valley).start }
   claim if succeeds {
@@ -174,7 +182,8 @@ pub fn Updater.load(folder: io.Folder, take valley: River) -> Updater {
 
   var stale = Set<Size>()
   for at in 0..valley.stations.size { stale.add(at) }
-  Updater { figures: Basin.calculate(valley, readings), set_aside, stale, extended }
+  owed = outputs.read_owed_reports(folder)
+  Updater { figures: Basin.calculate(valley, readings), set_aside, stale, extended, owed }
 }
 
 // Takes the days that aren't known from the gauge's files.
@@ -321,36 +330,44 @@ pub fn Updater.apply(edit self, folder: io.Folder, deliveries: [Delivery]) {
     }
   }
 
-  // Every correction is described, and every report is logged.
+  // Every correction is described, and every report is logged, even one from an earlier run.
   claim never uses Basin.correct except [Updater.correct]
   claim if succeeds {
-    after Updater.correct returned corrections {
-      every text in corrections.reports { is_logged(text) }
-    }
+    (every text in old @owed { is_logged(text) })
+      and after Updater.correct returned corrections {
+        every text in corrections.reports { is_logged(text) }
+      }
   }
 
-  // No correction is accepted until it's in the log, or a crash could hide it.
-  claim before outputs.save_accepted(_, name, readings) {
-    (any at in old @extended { are_readings_of(was, old @set_aside, at, name, readings) })
-      or (last Updater.correct returned corrections
-        and every due in corrections.reports { is_logged(due) })
+  // No readings are accepted until every report is on disk, and those stay until they're logged.
+  claim before outputs.save_accepted(_, _, _) {
+    last Updater.correct returned corrections
+      and every text in old @owed + corrections.reports { is_kept(text) }
+  }
+
+  claim before outputs.remove_unlogged(_) {
+    last Updater.correct returned corrections
+      and every text in old @owed + corrections.reports { is_logged(text) }
   }
 
   // Nothing is shown that the next run could take back, if this one were cut short.
-  claim before outputs.save_station(_, _, _) {
-    last Updater.correct returned corrections and every at in corrections.gauges {
-      any outputs.save_accepted(_, name, _) returned _ { is_named(was.river, at, name) }
+  claim never uses outputs.append_to_log except [Updater.publish]
+  claim before Updater.publish(updater, _, _) {
+    every at in 0..was.records.size {
+      if is_gauge(was.river, at)
+          and ((old @extended).has(at) or updater.figures.records[at] != was.records[at]) {
+        is_accepted(updater.figures, updater.set_aside, at)
+      }
     }
   }
 
-  // Earlier days are accepted before they're published, so that any change to them is found, even
-  // after a crash.
-  claim before outputs.save_station(_, _, _) {
-    every at in old @extended { is_accepted(was, old @set_aside, at) }
+  // If the readings are the same as before, nothing is written but what was already owed.
+  claim if are_resent(was, deliveries) and (old @owed).is_empty() {
+    outputs.append_to_log never called
+      and outputs.save_unlogged never called
+      and outputs.remove_unlogged never called
   }
 
-  // If the readings are the same as before, nothing is written but what was already owed.
-  claim if are_resent(was, deliveries) { outputs.append_to_log never called }
   claim if are_resent(was, deliveries) and (old @extended).is_empty() {
     outputs.save_accepted never called
   }
@@ -359,12 +376,14 @@ pub fn Updater.apply(edit self, folder: io.Folder, deliveries: [Delivery]) {
     outputs.save_station never called
   }
 
-  if deliveries.is_empty() and @stale.is_empty() { return }
-  for at in @extended { outputs.save_accepted(folder, @name(at), @readings(at)) }
-
-  @extended.clear()
+  if deliveries.is_empty() and @stale.is_empty() and @owed.is_empty() { return }
   corrections = @correct(deliveries)
-  @publish(folder, corrections.gauges, corrections.reports)
+  reports = @owed + corrections.reports
+  if not reports.is_empty() { outputs.save_unlogged(folder, @unlogged(corrections)) }
+  @accept(folder, corrections.gauges)
+  @extended.clear()
+  @owed.clear()
+  @publish(folder, reports)
 }
 
 // The gauges whose readings changed, and a report for each.
@@ -433,35 +452,54 @@ fn mark_stale(edit stale: Set<Size>, impacts: [Impact]) {
   }
 }
 
-// The readings are accepted last. Until then, a run that follows a crash finds the same corrections
-// again, so one may be logged twice but is never left out.
-fn Updater.publish(edit self, folder: io.Folder, corrected: [Size], reports: [Text]) {
-  proved require corrected.size == reports.size
-  proved require every at in corrected { is_gauge(@figures.river, at) }
-  claim identical(@figures, old @figures) and @extended == old @extended
+fn Updater.unlogged(self, corrections: Corrections) -> Unlogged {
+  proved require corrections.gauges.size == corrections.reports.size
+  claim every text in @owed + corrections.reports { result.has(text) }
+
+  var pending = List<Pending>()
+  for position, at in corrections.gauges {
+    checksum = unlogged.checksum(@readings(at).format())
+    pending.push(Pending { report: corrections.reports[position], gauge: @name(at), checksum })
+  }
+
+  Unlogged { owed: @owed, pending }
+}
+
+// Each report builds on those before it, so the corrections take effect in their order.
+fn Updater.accept(self, folder: io.Folder, corrected: [Size]) {
+  claim before outputs.save_accepted(_, name, readings) {
+    any at in corrected + @extended { are_readings_of(@figures, @set_aside, at, name, readings) }
+  }
+
+  claim if succeeds {
+    (every at in corrected { is_accepted(@figures, @set_aside, at) })
+      and every at in @extended { is_accepted(@figures, @set_aside, at) }
+  }
+
+  for at in corrected { outputs.save_accepted(folder, @name(at), @readings(at)) }
+  for at in @extended {
+    if not corrected.has(at) { outputs.save_accepted(folder, @name(at), @readings(at)) }
+  }
+}
+
+// The reports are removed last, so after a crash one may be logged twice but is never left out.
+fn Updater.publish(edit self, folder: io.Folder, reports: [Text]) {
+  claim identical(self, Updater { ..old self, stale: @stale })
 
   // Only the stale stations are saved, and each with its own figures.
   claim before outputs.save_station(_, name, text) {
     any at in old @stale { is_file_of(old @figures, at, name, text) }
   }
 
-  claim before outputs.save_accepted(_, name, readings) {
-    any at in corrected {
-      are_readings_of(old @figures, old @set_aside, at, name, readings)
-    }
-  }
-
   claim before outputs.append_to_log(_, _) { not reports.is_empty() }
-  claim before outputs.save_accepted(_, _, _) {
-    (every at in old @stale { is_published(old @figures, at) })
-      and every text in reports { is_logged(text) }
+  claim before outputs.remove_unlogged(_) {
+    not reports.is_empty() and every text in reports { is_logged(text) }
   }
 
   claim if succeeds {
     @stale.is_empty()
       and (every at in old @stale { is_published(@figures, at) })
-      and (every text in reports { is_logged(text) })
-      and every at in corrected { is_accepted(@figures, @set_aside, at) }
+      and every text in reports { is_logged(text) }
   }
 
   var written = List<Text>()
@@ -470,8 +508,11 @@ fn Updater.publish(edit self, folder: io.Folder, corrected: [Size], reports: [Te
   }
 
   @stale.clear()
-  if not reports.is_empty() { outputs.append_to_log(folder, reports) }
-  for at in corrected { outputs.save_accepted(folder, @name(at), @readings(at)) }
+  if not reports.is_empty() {
+    outputs.append_to_log(folder, reports)
+    outputs.remove_unlogged(folder)
+  }
+
   Console.print(reports.join("") + summary(written))
 }
 
