@@ -97,12 +97,14 @@ gauge's files are read whole, a station's file is written whole, and each start 
 
 **A gauge's files.** Their text is refused exactly when it's damaged, lacks its last line break, or has a
 gap or two flows for one day. Otherwise each day gets the flow that the rows give it, whatever their order,
-files and overlaps. Finding the files, and telling that they're finished, is only tested.
+files and overlaps. A gauge is only refused if its own files can't be used, and that never stops the
+others. Finding the files, and telling that they're finished, is only tested.
 
 **What's written.** These are about what the program asks the file system to do. They take its answers on
 trust, and that nobody else changes the program's own files.
-- When an update succeeds, each station whose figures changed has a file with just those figures on their
-  dates. After a start, every station has. No two stations have the same name.
+- An update only fails if writing one of its files does. When it succeeds, each station whose figures changed
+  has a file with just those figures on their dates. After a start, every station has. No two stations
+  have the same name.
 - A station's file isn't written if it already has the right text. If the readings are the same as before,
   nothing is saved or logged but what a start or a crash left to do.
 - A correction's report is saved before its readings are accepted, and is kept until it has been handed to

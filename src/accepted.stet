@@ -9,7 +9,12 @@ import ./river { River }
 pub const first_date = time.Date { year: 0, month: 1, day: 1 }
 pub type Day = Int where 0 <= it <= 3_652_424
 
-pub fn day_of(date: time.Date) -> Day { time.days_between(first_date, date) }
+pub fn day_of(date: time.Date) -> Day {
+  claim date_of(result) == date
+
+  proof time.epoch_day_round_trip(date)
+  time.days_between(first_date, date)
+}
 
 pub data Reading { day: Day, flow: Volume }
 

@@ -239,6 +239,12 @@ spec fn is_read(valley: River, delivery: Delivery) -> Bool {
     }
 }
 
+spec fn is_answered(gauge: Text, deliveries: [Delivery], refused: [RefusedGauge]) -> Bool {
+  (any delivery in deliveries { delivery.name == gauge })
+    or ((any refusal in refused { refusal.name == gauge })
+      and any inputs.read_gauge(_, name, _) failed _ { name == gauge })
+}
+
 // Reads these gauges' files. The deliveries are in the river's order.
 pub fn Updater.read_gauges(
   self,
@@ -256,8 +262,23 @@ pub fn Updater.read_gauges(
     every delivery in result.0 { is_read(@figures.river, delivery) }
   }
 
+  // Each gauge that's asked for is read, and is only refused if that fails.
+  claim every station in @figures.river.stations {
+    if station.kind is :gauge and (old names).has(station.name) {
+      is_answered(station.name, result.0, result.1)
+    }
+  }
+
   var deliveries = List<Delivery>(), refused = List<RefusedGauge>()
   for at, Station { name, kind, .. } in @figures.river.stations {
+    invariant every asked in old names {
+      names.has(asked) or is_answered(asked, deliveries, refused)
+    }
+
+    invariant every station in @figures.river.stations[..at] {
+      station.kind is not :gauge or not names.has(station.name)
+    }
+
     if kind is not :gauge or not names.swap_remove(name) { continue }
     readings = inputs.read_gauge(folder, name, @figures.river.start) catch reason {
       refused.push(RefusedGauge { name, reason })
@@ -269,6 +290,10 @@ pub fn Updater.read_gauges(
 
   if names.is_empty() { return (deliveries, refused) }
   for name in inputs.list_gauges(folder) {
+    invariant every asked in old names {
+      names.has(asked) or is_answered(asked, deliveries, refused)
+    }
+
     if names.has(name) {
       refused.push(RefusedGauge { name, reason: :unusable("there's no such gauge in river.txt") })
     }
@@ -308,9 +333,20 @@ pub fn Updater.apply(edit self, folder: io.Folder, deliveries: [Delivery]) {
   claim never uses outputs.save_station except [Updater.publish]
   claim Updater.publish.calls.size <= 1
 
+  claim @set_aside == old @set_aside
+
   spec was = old @figures
   claim if succeeds {
     has_deliveries(was, @figures, deliveries, deliveries.size) and @stale.is_empty()
+  }
+
+  // An update only fails if one of its writes does.
+  claim if fails {
+    outputs.save_unlogged failed _
+      or outputs.save_accepted failed _
+      or outputs.save_station failed _
+      or outputs.append_to_log failed _
+      or outputs.remove_unlogged failed _
   }
 
   // No station file is left behind, and nor are a gauge's accepted readings.
