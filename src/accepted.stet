@@ -12,7 +12,6 @@ pub type Day = Int where 0 <= it <= 3_652_424
 pub fn day_of(date: time.Date) -> Day {
   claim date_of(result) == date
 
-  proof time.epoch_day_round_trip(date)
   time.days_between(first_date, date)
 }
 

@@ -110,7 +110,6 @@ proof fn reads_lines(readings: [Reading], first: Int) {
   if first == readings.size { return }
   reads_lines(readings, first + 1)
   date = accepted.date_of(readings[first].day)
-  cells_are_plain(date, readings[first].flow)
   reads_two_cells("{date}", "{readings[first].flow}", accepted.lines_of(readings, first + 1))
 }
 
@@ -135,6 +134,5 @@ proof fn reads_two_cells(a: Text, b: Text, rest: [u8]) {
   prove csv.format_row([a, b], 2, ',') == a.bytes + "," + b.bytes
 
   csv.row_round_trip([a, b], ',', "\n", rest, false)
-  prove csv.is_next_row([a, b], text, ',', false)
   prove csv.after_records(text, ',', false, 1) == rest
 }

@@ -158,7 +158,6 @@ pub fn Updater.load(folder: io.Folder, take valley: River) -> Updater {
   var readings = valley.stations.map(_ => List<Volume>())
   var set_aside = valley.stations.map(_ => Accepted.new()), extended = List<Size>()
   for at, Station { name, kind, .. } in valley.stations {
-    invariant readings.size == valley.stations.size and set_aside.size == valley.stations.size
     invariant every done in extended { done < at and is_gauge(valley, done) }
     invariant every done in 0..at {
       valley.stations[done].kind is not :gauge
@@ -275,10 +274,6 @@ pub fn Updater.read_gauges(
       names.has(asked) or is_answered(asked, deliveries, refused)
     }
 
-    invariant every station in @figures.river.stations[..at] {
-      station.kind is not :gauge or not names.has(station.name)
-    }
-
     if kind is not :gauge or not names.swap_remove(name) { continue }
     readings = inputs.read_gauge(folder, name, @figures.river.start) catch reason {
       refused.push(RefusedGauge { name, reason })
@@ -290,10 +285,6 @@ pub fn Updater.read_gauges(
 
   if names.is_empty() { return (deliveries, refused) }
   for name in inputs.list_gauges(folder) {
-    invariant every asked in old names {
-      names.has(asked) or is_answered(asked, deliveries, refused)
-    }
-
     if names.has(name) {
       refused.push(RefusedGauge { name, reason: :unusable("there's no such gauge in river.txt") })
     }
