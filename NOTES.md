@@ -1,6 +1,18 @@
 # Notes
 
 ## Open questions about the spec
+- **Should days that vanish and come back be compared?** They aren't. If a gauge's last file is removed,
+  or cut at the end of a line, and is resent over a quarter of a second later, its days are reported as
+  withdrawn and then as added. A correction among them is never named, and the same values cause
+  rewriting. The alternative is to refuse a shorter record until someone confirms it.
+- **Do agencies write their files in place, as another user?** Linux then won't say that a file is open,
+  so `--once`, or a watcher that's starting, takes an upload that has paused at the end of a line as a
+  withdrawal. The alternative is to wait until such a file is a minute old.
+- **What if a gauge's file in accepted/ is lost or damaged?** The gauge counts as having no accepted
+  readings. All its days are reported as added, which hides any correction, and if its own files are
+  refused too, the figures below it are withdrawn. The alternative is to exit with 2 until it's restored.
+- **Should a change to river.txt be logged?** It isn't, though it can change or remove every figure, as
+  when a gauge is added before its files have come.
 - **What does a missing day mean?** The spec doesn't say, and a guess such as zero would end up in
   every figure below it. So a gauge whose record has a gap is refused until the gap is filled.
 - **What is in a reach on the first day?** No file says, so reaches start empty. Start the river a
@@ -8,7 +20,7 @@
 - **Should a gauge without accepted readings hold back an earlier start?** It doesn't, as the owner
   asked. But the only days that are published below such a gauge are the first few, while its reach is
   still empty, and those move with the start. That's the one exception to rule 8, since keeping them
-  would break rule 1. A gauge whose file in accepted/ is damaged counts as having no accepted readings.
+  would break rule 1. The same goes for a gauge whose readings all ended before the old start.
 - **Should a code such as -999 matter on a day before the start?** Such days aren't used, but the file
   is refused all the same, since the damage may not be limited to them.
 - **How is a reservoir run?** It releases a fixed amount each day while it has the water, and spills
@@ -27,8 +39,8 @@
 6. A crash never leaves me half a station file, and the next run finishes the update.
 7. I'm told of every correction, with each station and day that it changed, even one that arrives with
    a new start.
-8. Moving the start earlier never takes a published day away from me, except below a gauge that has no
-   accepted readings.
+8. Moving the start earlier never takes a published day away from me, except below a gauge that had no
+   accepted readings from the old start on.
 9. A correction recomputes only the stations and days that it can reach.
 
 ## Other rules
@@ -46,7 +58,8 @@
   folder is followed, since the watcher couldn't see a change behind it.
 - To be used from an earlier start, a gauge's files must reach the last day that its accepted readings
   skip. If several gauges hold the start back, the message names the first in river.txt.
-- A folder or CSV file in gauges/ that isn't a gauge of the river is reported as refused.
+- A folder or CSV file in gauges/ that isn't a gauge of the river is reported as refused. If gauges/ can't
+  be listed, the program says so and carries on.
 
 ### Figures and reports
 - A station's figures go as far as the water from all of its sources is known, and no further than
@@ -65,7 +78,8 @@
 
 ### Watching
 - Only one copy can use a folder at a time.
-- A gauge is read a quarter of a second after the last change to its files.
+- A gauge is read a quarter of a second after the last change to its files, or a minute after a write
+  that no close follows, such as `touch -m` on its folder.
 - A file that's open for writing isn't used. Linux says that only of the user's own files (or to
   root), so another user's counts as finished when it's closed, when it hasn't been written to for a
   minute, or if no write has been seen since the program started. Renaming a finished file into place
@@ -74,4 +88,5 @@
   earlier start is held back, so is any other change to river.txt.
 - A signal lets the update that's under way finish, for up to 30 seconds.
 - The watcher exits with 3 if it can't write, or if its folder is moved or removed.
-- Changes made by another machine on a network disk aren't noticed. Use `--once` on a timer there.
+- Changes made by another machine on a network disk, or through a hard link from outside the folder,
+  aren't noticed. Use `--once` on a timer there.

@@ -58,7 +58,9 @@ the finer rules.
 A gauge's file must end with a line break, or it's refused as damaged, since it may have been cut short.
 river.txt needs none. **A file that's cut exactly at the end of a line looks just like a withdrawal of
 its later days, and is taken as one.** To rule that out, send it under a name such as `2024.csv.part`,
-and rename it when it's whole.
+and rename it when it's whole. Do so too if files are sent as another user, since Linux won't say whether
+those are still open. Don't remove the old file first, or its days are withdrawn and then added, and a
+correction among them isn't named.
 
 ## Moving the start earlier
 
@@ -95,10 +97,10 @@ stored volume differed the day before. So a station works out no more days than 
 there and the figures that they alter. That counts the days that are calculated, and not the time: a
 gauge's files are read whole, a station's file is written whole, and each start recalculates everything.
 
-**A gauge's files.** Their text is refused exactly when it's damaged, lacks its last line break, or has a
-gap or two flows for one day. Otherwise each day gets the flow that the rows give it, whatever their order,
-files and overlaps. A gauge is only refused if its own files can't be used, and that never stops the
-others. Finding the files, and telling that they're finished, is only tested.
+**A gauge's files.** Their text is refused exactly when it's damaged, lacks its last line break, or from
+the start on has a gap or two flows for one day. Otherwise each day gets the flow that the rows give it,
+whatever their order, files and overlaps. A gauge is only refused if its own files can't be used, and that
+never stops the others. Finding the files, and telling that they're finished, is only tested.
 
 **What's written.** These are about what the program asks the file system to do. They take its answers on
 trust, and that nobody else changes the program's own files.
