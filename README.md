@@ -131,8 +131,8 @@ the next, is only tested.
 - Reading river.txt, choosing which gauges to read, and the messages for what's refused.
 - That a gauge's file is refused wherever in a line it's cut off.
 - That a kill, a power cut or a failing disk leaves each station file whole, and that the next run
-  finishes the update and logs the correction, whatever the gauges' files say by then. These tests use two
-  fixed basins.
+  finishes the update and logs the correction. Once any of it has been published, that's so whatever the
+  gauges' files say by then. These tests use two fixed basins.
 - The watching, which the scripts in test/ also try with paused uploads, lost events and signals.
 
 That a river has no loops is checked at run time, as it's read.
