@@ -255,7 +255,11 @@ test "every three rows, in one file or two, mean what the rules say" {
   }
 }
 
-test "a flow that's damaged is refused even on a day before the start" {
-  expect outcome(["date,flow\n1990-05-05,-999\n2023-12-30,1\n"])
-    == "line 2 of 1.csv: the flow -999 isn't a whole number from 0 to 2^63-1"
+test "a code is ignored on a day before the start" {
+  expect outcome(["date,flow\n1990-05-05,-999\n2023-12-30,1\n"]) == "[1]"
+}
+
+test "a row before the start still has to be valid CSV and have a date" {
+  row = each("1990-13-05,9", "1990-05-05,1,200", "1990-05-05", "1990-05-05,\"9")
+  expect outcome(["date,flow\n2023-12-30,1\n{row}\n"]).starts_with("line 3 of 1.csv: ")
 }

@@ -744,6 +744,38 @@ test "a correction is reported when the start moves back over a gap that's fille
   })
 }
 
+test "codes before the start are ignored, until it moves back over one" with scenarios {
+  with_example(() => {
+    codes = "1950-01-01,ICE\n2024-02-28,1.5\n2024-02-29,-999\n"
+    write_file(alder_path, gauge_file(0, example_corrected) + codes)
+    write_file(birch_path, gauge_file(-1, [32] + example_birch))
+    expect run_command(once)
+      == CommandResult { stdout: "{example_report}Wrote alder, forks, lake, mouth.\n" }
+
+    before = own_files()
+    write_file("basin/river.txt", example_river(-1))
+    expect run_command(once) == CommandResult {
+      exit_code: 2,
+      stderr: "downstream: river.txt can't start on 2024-02-29 with the files of gauge alder: "
+        + "line 18 of 2024.csv: the flow -999 isn't a whole number from 0 to 2^63-1\n",
+    }
+
+    expect own_files() == before
+  })
+}
+
+test "a date that can't be read refuses its gauge, however old it looks" with scenarios {
+  with_example(() => {
+    write_file(birch_path, gauge_file(0, example_birch) + "1950-13-01,5\n")
+    expect run_command(once) == CommandResult {
+      exit_code: 1,
+      stdout: "No station file changed.\n",
+      stderr: "gauge birch isn't updated: "
+        + "line 16 of 2024.csv: expected YYYY-MM-DD, and not 1950-13-01\n",
+    }
+  })
+}
+
 fn watch_example() -> HostProcess {
   process = scenarios.start_command("basin")
   scenarios.wait(5s)
