@@ -128,7 +128,7 @@ pub spec fn are_given(readings: [Reading], given: [Given]) -> Bool {
 pub fn Accepted.parse(file: GaugeFile) -> Accepted {
   spec given = rules.given_by(first_date, file.text)
   claim succeeds
-    == (rules.is_undamaged(file.text)
+    == (rules.is_undamaged(first_date, file.text)
       and every at in 1..given.size { given[at - 1].day < given[at].day })
   claim if succeeds { are_given(result.readings, given) }
 

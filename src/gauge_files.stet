@@ -24,7 +24,7 @@ pub spec fn given_in(start: time.Date, files: [GaugeFile]) -> [Given] {
 }
 
 pub spec fn are_usable(start: time.Date, files: [GaugeFile]) -> Bool {
-  (every file in files { rules.is_undamaged(file.text) })
+  (every file in files { rules.is_undamaged(start, file.text) })
     and not rules.has_gap(given_in(start, files))
     and not rules.has_contradiction(given_in(start, files))
 }
@@ -40,7 +40,7 @@ pub fn parse(start: time.Date, files: [GaugeFile]) -> List<Volume> {
 
 // The file's readings from `start` on, in the order that it has them.
 pub fn parse_rows(start: time.Date, file: GaugeFile) -> List<Reading> {
-  claim succeeds == rules.is_undamaged(file.text)
+  claim succeeds == rules.is_undamaged(start, file.text)
   claim if succeeds { as_given(result) == rules.given_by(start, file.text) }
 
   var readings = List<Reading>()
@@ -55,7 +55,7 @@ spec fn is_in_order(readings: [Reading]) -> Bool {
 }
 
 fn sorted_readings(start: time.Date, files: [GaugeFile]) -> List<Reading> {
-  claim succeeds == every file in files { rules.is_undamaged(file.text) }
+  claim succeeds == every file in files { rules.is_undamaged(start, file.text) }
   claim if succeeds { is_in_order(result) }
   claim if succeeds {
     (every given in as_given(result) { given_in(start, files).has(given) })
@@ -103,7 +103,7 @@ fn join(start: time.Date, files: [GaugeFile], readings: [Reading]) -> List<Volum
 }
 
 fn add_readings(edit readings: List<Reading>, start: time.Date, file: GaugeFile, position: Size) {
-  claim succeeds == rules.is_undamaged(file.text)
+  claim succeeds == rules.is_undamaged(start, file.text)
   claim if succeeds {
     as_given(readings) == as_given(old readings) + rules.given_by(start, file.text)
   }
@@ -131,7 +131,7 @@ fn add_readings(edit readings: List<Reading>, start: time.Date, file: GaugeFile,
       and rows.max_cells == system.no_limit
     invariant csv.is_table(rows.remaining(), ',', system.no_limit)
       == csv.is_table(csv.without_bom(file.text, true), ',', system.no_limit)
-    invariant every at in 1..done { rules.is_valid_row(cells[0], cells[at]) }
+    invariant every at in 1..done { rules.is_valid_row(start, cells[0], cells[at]) }
     invariant as_given(readings)
       == as_given(old readings)
         + cells[1..done].flat_map(row => rules.given_by_row(start, cells[0], row))

@@ -179,6 +179,20 @@ test "readings come back as they were sent, however they're spread over files" (
   expect parse(start, spread(rows, styles)) == days.map(day => day.flow)
 }
 
+test "whatever a flow before the start says, the outcome is the same" (
+  days: SentDays,
+  styles: Styles,
+  before_start: List<(u8, Text)>,
+) {
+  var old_record = "date,flow\n"
+  for (day, flow) in before_start {
+    old_record.add("{date_of(-1 - Int(day))},\"{flow.replace("\"", "\"\"")}\"\n")
+  }
+
+  files = spread(rows_of(days), styles) + [GaugeFile { name: "old.csv", text: old_record }]
+  expect parse(start, files) == days.map(day => day.flow)
+}
+
 fn problem_with(files: [GaugeFile]) -> Text {
   _ = parse(start, files) catch e { return "{e}" }
   "none"

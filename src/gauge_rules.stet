@@ -24,21 +24,24 @@ pub spec fn cell_in(header: [List<u8>], row: [List<u8>], name: [u8]) -> [u8] {
   if 0 <= column < row.size { row[column].trim() } else { [] }
 }
 
-pub spec fn is_valid_row(header: [List<u8>], row: [List<u8>]) -> Bool {
+// Before the start, a flow may say anything.
+pub spec fn is_valid_row(start: time.Date, header: [List<u8>], row: [List<u8>]) -> Bool {
+  date = time.parsed_date(cell_in(header, row, "date")) else return false
   flow = cell_in(header, row, "flow")
   row.size == header.size
-    and time.parsed_date(cell_in(header, row, "date")) is not none
-    and (flow.size == 0 or flow.parse_digits(10) is not none)
+    and (time.epoch_day(date) < time.epoch_day(start)
+      or flow.size == 0
+      or flow.parse_digits(10) is not none)
 }
 
-pub spec fn is_undamaged(text: [u8]) -> Bool {
+pub spec fn is_undamaged(start: time.Date, text: [u8]) -> Bool {
   rows = rows_of(text)
   text.ends_with("\n")
     and csv.is_table(csv.without_bom(text, true), ',', system.no_limit)
     and rows.size > 0
     and column_of(rows[0], "date") is not none
     and column_of(rows[0], "flow") is not none
-    and every at in 1..rows.size { is_valid_row(rows[0], rows[at]) }
+    and every at in 1..rows.size { is_valid_row(start, rows[0], rows[at]) }
 }
 
 // A row gives nothing if its flow is blank or its day is before the start.

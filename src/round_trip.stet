@@ -44,7 +44,7 @@ spec fn cells_of(reading: Reading) -> List<List<u8>> {
 proof fn gives_readings(text: [u8], readings: [Reading]) {
   require text == accepted.text_of(readings)
 
-  claim is_utf8(text) and rules.is_undamaged(text)
+  claim is_utf8(text) and rules.is_undamaged(first_date, text)
   claim accepted.are_given(readings, rules.given_by(first_date, text))
 
   reads_lines(readings, 0)
@@ -55,7 +55,7 @@ proof fn gives_readings(text: [u8], readings: [Reading]) {
   prove rows.size == readings.size + 1 and rows[0] == header()
   prove every at, reading in readings { rows[at + 1] == cells_of(reading) }
   reads_header()
-  prove every at in 1..rows.size { rules.is_valid_row(header(), rows[at]) } by {
+  prove every at in 1..rows.size { rules.is_valid_row(first_date, header(), rows[at]) } by {
     reads_row(readings[at - 1])
   }
 
@@ -83,7 +83,7 @@ proof fn reads_header() {
 
 proof fn reads_row(reading: Reading) {
   spec row = cells_of(reading)
-  claim rules.is_valid_row(header(), row)
+  claim rules.is_valid_row(first_date, header(), row)
   claim rules.given_by_row(first_date, header(), row)
     == [Given { day: reading.day, flow: reading.flow }]
 
