@@ -21,8 +21,6 @@
   asked. But the only days that are published below such a gauge are the first few, while its reach is
   still empty, and those move with the start. That's the one exception to rule 8, since keeping them
   would break rule 1. The same goes for a gauge whose readings all ended before the old start.
-- **Should a code such as -999 matter on a day before the start?** Such days aren't used, but the file
-  is refused all the same, since the damage may not be limited to them.
 - **How is a reservoir run?** It releases a fixed amount each day while it has the water, and spills
   what it can't hold. There are no seasonal rules, withdrawals or evaporation.
 - **Can a river split?** Here it can't: each station flows to at most one other, and all of a day's
@@ -42,6 +40,7 @@
 8. Moving the start earlier never takes a published day away from me, except below a gauge that had no
    accepted readings from the old start on.
 9. A correction recomputes only the stations and days that it can reach.
+10. A flow that's dated before the start never changes a figure or refuses a gauge.
 
 ## Other rules
 
@@ -49,7 +48,8 @@
 - A flow or a volume is a whole number from 0 to 2^63-1. Fractions and codes such as -999 are refused.
 - An empty gauge file is refused as cut short. A line break is LF or CR LF, and not a CR alone.
 - Rows and columns may be in any order, and other columns are ignored. Days before the start aren't
-  used, so they may have gaps or disagree.
+  used, so they may have gaps, disagree or have anything for a flow. But a row that isn't valid CSV, or
+  whose date can't be read, is damage wherever it is.
 - A row with a blank flow gives no reading. Before the last reading, that's a gap unless another row
   fills it.
 - Two rows or files may give the same day only if they agree, so resend a file under its own name.

@@ -52,8 +52,8 @@ start empty, so the first few days' figures are low. A `#` begins a comment.
 
 A gauge's files have the columns `date` (YYYY-MM-DD) and `flow`, in whole units of water, and together
 they must cover each day from the start to their last. If they're damaged, contradict each other or
-are still being written, the program says so, and that gauge keeps its earlier readings. NOTES.md has
-the finer rules.
+are still being written, the program says so, and that gauge keeps its earlier readings. A flow
+before the start is ignored, even a code such as -999. NOTES.md has the finer rules.
 
 A gauge's file must end with a line break, or it's refused as damaged, since it may have been cut short.
 river.txt needs none. **A file that's cut exactly at the end of a line looks just like a withdrawal of
@@ -99,8 +99,9 @@ gauge's files are read whole, a station's file is written whole, and each start 
 
 **A gauge's files.** Their text is refused exactly when it's damaged, lacks its last line break, or from
 the start on has a gap or two flows for one day. Otherwise each day gets the flow that the rows give it,
-whatever their order, files and overlaps. A gauge is only refused if its own files can't be used, and that
-never stops the others. Finding the files, and telling that they're finished, is only tested.
+whatever their order, files and overlaps. A flow before the start is never used, and is never damage. A
+gauge is only refused if its own files can't be used, and that never stops the others. Finding the files,
+and telling that they're finished, is only tested.
 
 **What's written.** These are about what the program asks the file system to do. They take its answers on
 trust, and that nobody else changes the program's own files.

@@ -146,16 +146,15 @@ fn add_readings(edit readings: List<Reading>, start: time.Date, file: GaugeFile,
     flow_text = rows.row[flow_column].trim()
     date = time.Date.parse(date_text)
       else fail bad_line(file, rows.line, "expected YYYY-MM-DD, and not {date_text}")
+    day = time.days_between(start, date)
+    if day < 0 { continue }               // Old records have codes such as -999 in place of a flow.
     if flow_text.is_empty() { continue }  // This year's file may list the days that are to come.
     flow = flow_text.parse_digits(10) else fail bad_line(
       file,
       rows.line,
       "the flow {flow_text} isn't a whole number from 0 to 2^63-1",
     )
-    day = time.days_between(start, date)
-    if day >= 0 {
-      readings.push(Reading { day, flow, file: position, line: rows.line })
-    }
+    readings.push(Reading { day, flow, file: position, line: rows.line })
   }
 }
 
