@@ -150,17 +150,6 @@ test "a change to the river is recalculated, and isn't a correction" with scenar
   })
 }
 
-test "damaged earlier readings are replaced from the gauge's files" with scenarios {
-  with_basin(() => {
-    _ = run_command(once)
-    write_file("basin/accepted/alder.csv", "rubbish")
-    run = run_command(once)
-    expect run.stderr.starts_with("the earlier readings of alder can't be used")
-    expect run.stdout.ends_with("No station file changed.\n")
-    expect run_command(once) == CommandResult { stdout: "No station file changed.\n" }
-  })
-}
-
 test "a file that's resent with the same values causes no writing" with scenarios {
   with_basin(() => {
     _ = run_command(once)
@@ -904,6 +893,73 @@ test "whatever fails as the start moves, no day and no correction is lost" with 
     if is_published {
       expect log().contains("  birch: flow changed on 2024-02-29 (1 day, net +10)")
     }
+  })
+}
+
+const alder_accepted = "basin/accepted/alder.csv"
+
+const junk_found = "the accepted readings of alder can't be used: line 16 of accepted/alder.csv: "
+  + "it isn't valid CSV (a row has a different number of cells than the header)\n"
+
+test "damaged accepted readings stop a run until they're restored" with scenarios {
+  with_example(() => {
+    write_file(alder_accepted, gauge_file(0, example_alder) + "junk\n")
+    write_file(alder_path, if each(true, false) { gauge_file(0, example_corrected) } else { "dat" })
+    before = own_files()
+    expect run_command(once) == CommandResult { exit_code: 2, stderr: "downstream: {junk_found}" }
+    expect own_files() == before
+
+    write_file(alder_accepted, gauge_file(0, example_alder))
+    write_file(alder_path, gauge_file(0, example_corrected))
+    expect run_command(once)
+      == CommandResult { stdout: "{example_report}Wrote alder, forks, lake, mouth.\n" }
+  })
+}
+
+test "removing damaged accepted readings starts that gauge afresh" with scenarios {
+  with_example(() => {
+    write_file(alder_accepted, "rubbish")
+    expect run_command(once).exit_code == 2
+    scenarios.remove_file(alder_accepted)
+    printed = run_command(once).stdout
+    expect printed.starts_with("New readings at alder\n  alder: added 2024-03-01 to 2024-03-14\n")
+    expect printed.ends_with("No station file changed.\n")
+    expect run_command(once) == CommandResult { stdout: "No station file changed.\n" }
+  })
+}
+
+test "the watcher keeps its river until damaged accepted readings are mended" with scenarios {
+  with_example(() => {
+    process = watch_example()
+    write_file(alder_accepted, gauge_file(0, example_alder) + "junk\n")
+    before = own_files()
+    expect deliver(process, "basin/river.txt", example_river(1)) == ""
+    expect own_files() == before
+    expect deliver(process, birch_path, gauge_file(0, example_birch + [30]))
+      .starts_with("New readings at birch\n  birch: added 2024-03-15\n")
+    expect station("birch") == gauge_file(0, example_birch + [30])
+
+    // A correction saves the readings that the watcher still has, which mends the file too.
+    var flows = example_alder[..]
+    match each("restored", "removed", "corrected") {
+      "restored" => expect deliver(process, alder_accepted, gauge_file(0, flows)) == wrote_all
+      "removed" => scenarios.remove_file(alder_accepted)
+      else => {
+        flows = example_corrected
+        expect deliver(process, alder_path, gauge_file(0, flows)).starts_with(example_report)
+      }
+    }
+
+    scenarios.wait(5s)
+    expect station("alder") == gauge_file(1, flows[1..])
+    expect process.stderr() == "the river stays as it was: {junk_found}"
+  })
+}
+
+test "the accepted readings of a gauge that has left the river aren't read" with scenarios {
+  with_example(() => {
+    write_file("basin/accepted/cedar.csv", "rubbish")
+    expect run_command(once) == CommandResult { stdout: "No station file changed.\n" }
   })
 }
 
