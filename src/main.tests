@@ -956,6 +956,66 @@ test "the watcher keeps its river until damaged accepted readings are mended" wi
   })
 }
 
+// A position counts round the file's bytes or lines.
+type Damage =
+  | cut_in_line(position: u16)
+  | stray_byte(position: u16, HighByte)
+  | junk_line(position: u16)
+  | repeated_line(position: u16)
+  | emptied
+  | made_a_folder
+  | made_a_link
+
+fn Damage.inflict(self, path: Str) {
+  scenarios.main_host().run_function(() => {
+    basin = io.Folder.open_to_edit("basin")
+    var bytes = basin.read(path), lines = bytes.utf8_lossy().lines().map(line => "{line}\n")
+    basin.rename(path, "aside")
+    match self {
+      :cut_in_line(position) => basin.save(path, bytes[..Int(position) % bytes.size].trim_end())
+      :stray_byte(position, byte) => {
+        bytes[Int(position) % bytes.size] = byte
+        basin.save(path, bytes)
+      }
+      :junk_line(position) => {
+        lines.insert(Int(position) % (lines.size + 1), "junk\n")
+        basin.save(path, lines.join(""))
+      }
+      :repeated_line(position) => basin.save(path, bytes + lines[Int(position) % lines.size].bytes)
+      :emptied => basin.save(path, "")
+      :made_a_folder => basin.make_folders(path)
+      :made_a_link => file_details.make_symlink_below(basin, path, "../aside")
+    }
+  })
+}
+
+type Finder = single_run | starting_watcher | running_watcher
+
+test "however accepted readings are damaged, the file is named and nothing is written" (
+  damage: Damage,
+  is_birch: Bool,
+  is_refused: Bool,
+  finder: Finder,
+) with scenarios {
+  with_example(() => {
+    path = if is_birch { "accepted/birch.csv" } else { "accepted/alder.csv" }
+    running = if finder is :running_watcher { some(watch_example()) } else { none }
+    damage.inflict(path)
+    before = written_files()
+    if is_refused {
+      write_file(if is_birch { birch_path } else { alder_path }, "date,fl")
+    }
+
+    write_file("basin/river.txt", example_river(1))
+    process =
+      running else scenarios.start_command(if finder is :single_run { once } else { "basin" })
+    scenarios.wait(5s)
+    expect process.exit_code() == if finder is :running_watcher { none } else { some(2) }
+    expect process.stderr().count(path) == 1
+    expect written_files() == before
+  })
+}
+
 test "the accepted readings of a gauge that has left the river aren't read" with scenarios {
   with_example(() => {
     write_file("basin/accepted/cedar.csv", "rubbish")

@@ -78,6 +78,15 @@ pub fn read_accepted(folder: io.Folder, gauge: Str) -> Accepted {
       or (last io.Folder.read returned saved and round_trip.matches(result, saved))
   }
 
+  // Nothing stands in for a file that's there and can't be read.
+  claim if succeeds {
+    io.Folder.read failed io.Error { reason: :missing, .. }
+      or (last io.Folder.read returned saved
+        and last Accepted.parse(file) returned found
+        and file.text == saved.utf8_lossy()
+        and result == found)
+  }
+
   path = "{accepted_path}/{gauge}.csv"
   saved = read_if_present(folder, path) else return Accepted.new()
   file = GaugeFile { name: path, text: saved.utf8_lossy() }
