@@ -8,9 +8,6 @@
 - **Do agencies write their files in place, as another user?** Linux then won't say that a file is open,
   so `--once`, or a watcher that's starting, takes an upload that has paused at the end of a line as a
   withdrawal. The alternative is to wait until such a file is a minute old.
-- **What if a gauge's file in accepted/ is lost or damaged?** The gauge counts as having no accepted
-  readings. All its days are reported as added, which hides any correction, and if its own files are
-  refused too, the figures below it are withdrawn. The alternative is to exit with 2 until it's restored.
 - **Should a change to river.txt be logged?** It isn't, though it can change or remove every figure, as
   when a gauge is added before its files have come.
 - **What does a missing day mean?** The spec doesn't say, and a guess such as zero would end up in
@@ -41,6 +38,7 @@
    accepted readings from the old start on.
 9. A correction recomputes only the stations and days that it can reach.
 10. A flow that's dated before the start never changes a figure or refuses a gauge.
+11. A file in accepted/ that can't be read never changes a figure.
 
 ## Other rules
 
@@ -57,7 +55,7 @@
 - Only regular files whose names end in .csv and don't begin with a dot are read. No link inside the
   folder is followed, since the watcher couldn't see a change behind it.
 - To be used from an earlier start, a gauge's files must reach the last day that its accepted readings
-  skip. If several gauges hold the start back, the message names the first in river.txt.
+  skip.
 - A folder or CSV file in gauges/ that isn't a gauge of the river is reported as refused. If gauges/ can't
   be listed, the program says so and carries on.
 
@@ -75,6 +73,9 @@
 - After a crash, a correction may be logged twice. One that had begun to be published is finished and
   logged, even if its file has changed since. If accepted/unlogged.json is damaged, the program exits
   with 2 until it's removed.
+- A gauge's file in accepted/ also counts as damaged if it can't be opened, as when it's a folder or a link.
+  If several gauges hold the river back, for that or for an earlier start, the message names the first in
+  river.txt.
 
 ### Watching
 - Only one copy can use a folder at a time.
@@ -86,6 +87,8 @@
   is always safe.
 - If river.txt becomes unusable, the watcher says so and keeps the river that it had. While an
   earlier start is held back, so is any other change to river.txt.
+- The watcher reads accepted/ only when it starts or tries river.txt. A correction replaces its gauge's file
+  there from what the watcher has in memory, even if that file was damaged or removed meanwhile.
 - A signal lets the update that's under way finish, for up to 30 seconds.
 - The watcher exits with 3 if it can't write, or if its folder is moved or removed.
 - Changes made by another machine on a network disk, or through a hard link from outside the folder,

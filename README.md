@@ -77,6 +77,15 @@ and logged, with the figures before and after it both worked out from the new st
 A later start sets the accepted days before it aside, and they're compared again if it moves back. Any days
 that it skipped before they had readings are then treated like the earlier days above.
 
+## Damage in accepted/
+
+If the file there for one of the river's gauges is damaged, `--once`, or a watcher that's starting, exits
+with 2, names the file and writes nothing. A running watcher that finds it so names the file, keeps the
+river that it had and goes on applying corrections. Restoring the file mends it, and so does removing it,
+which starts that gauge afresh. The watcher notices either within a second or so.
+
+**A file there that's lost, or altered so that it still reads, can hide a correction.**
+
 ## What's proved
 
 These hold for every river and all readings. None of them says that the program won't panic or run out of
@@ -114,7 +123,7 @@ trust, and that nobody else changes the program's own files.
   the log. No station's file or log entry is written until the readings are accepted. Picking the saved
   reports up after a crash, and the text that goes into the log, are only tested.
 - The accepted readings are read back just as they were saved, and saving them keeps the days before the
-  start.
+  start. A gauge's file there is never taken as empty because it can't be read: taking up the river fails.
 - No file is written but the stations', the log and those in accepted/.
 
 **An earlier start.** Taking up a river writes nothing, and keeps every accepted reading on its date, so
@@ -131,6 +140,7 @@ the next, is only tested.
 - The wording of reports, which is compared with what two complete recalculations show, on drawn rivers.
 - Reading river.txt, choosing which gauges to read, and the messages for what's refused.
 - That a gauge's file is refused wherever in a line it's cut off.
+- What a run and the watcher do about a damaged file in accepted/, with drawn damage.
 - That a kill, a power cut or a failing disk leaves each station file whole, and that the next run
   finishes the update and logs the correction. Once any of it has been published, that's so whatever the
   gauges' files say by then. These tests use two fixed basins.

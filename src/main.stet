@@ -5,7 +5,7 @@ import cli
 import io
 import sockets
 import ./inputs { Refusal }
-import ./outputs
+import ./outputs { DamagedAccepted }
 import ./update { StartTooEarly, Updater }
 import ./watcher
 
@@ -77,6 +77,7 @@ fn main() -> u8 {
     match e {
       Refusal(reason) => io.report(cannot_start, "downstream: {reason}")
       StartTooEarly(reason) => io.report(cannot_start, "downstream: {reason}")
+      DamagedAccepted(reason) => io.report(cannot_start, "downstream: {reason}")
       io.Error(cause) => io.report(update_failed, "downstream: {cause}")
     }
   }

@@ -68,7 +68,14 @@ pub fn save_accepted(folder: io.Folder, gauge: Str, readings: Accepted) {
   folder.save("{accepted_path}/{gauge}.csv", readings.format())
 }
 
-// Without usable earlier readings, all that's in the gauge's files counts as new.
+// The gauge's file in accepted/ is there, but can't be read. The reason names it.
+pub data DamagedAccepted { gauge: Text, reason: LogLine }
+
+pub DamagedAccepted is Shown {
+  fn text(self) -> LogLine { "the accepted readings of {@gauge} can't be used: {@reason}" }
+}
+
+// A gauge that has no file here starts afresh.
 pub fn read_accepted(folder: io.Folder, gauge: Str) -> Accepted {
   claim before io.Folder.read(_, path) { path == "accepted/{gauge}.csv" }
 
@@ -82,19 +89,27 @@ pub fn read_accepted(folder: io.Folder, gauge: Str) -> Accepted {
   claim if succeeds {
     io.Folder.read failed io.Error { reason: :missing, .. }
       or (last io.Folder.read returned saved
-        and last Accepted.parse(file) returned found
+        and last Accepted.parse(file) returned readings
         and file.text == saved.utf8_lossy()
-        and result == found)
+        and result == readings)
   }
 
+  // A file that's missing, or is as it was saved, is never called damaged.
+  claim if fails {
+    io.Folder.read failed _ or (last io.Folder.read returned saved and round_trip.is_foreign(saved))
+  }
+
+  claim if io.Folder.read failed io.Error { reason: :missing, .. } { succeeds }
+
   path = "{accepted_path}/{gauge}.csv"
-  saved = read_if_present(folder, path) else return Accepted.new()
+  found = read_if_present(folder, path) catch e {
+    fail DamagedAccepted { gauge, reason: "can't read {e}" }
+  }
+
+  saved = found else return Accepted.new()
   file = GaugeFile { name: path, text: saved.utf8_lossy() }
   proof round_trip.parses(saved, file)
-  Accepted.parse(file) catch e {
-    Log.line("the earlier readings of {gauge} can't be used: {e}")
-    Accepted.new()
-  }
+  Accepted.parse(file) catch e { fail DamagedAccepted { gauge, reason: e.message } }
 }
 
 pub fn save_unlogged(folder: io.Folder, reports: Unlogged) {

@@ -17,13 +17,15 @@ pub spec fn matches(found: Accepted, saved: [u8]) -> Bool {
   }
 }
 
+// No readings are saved as these bytes.
+pub spec fn is_foreign(text: [u8]) -> Bool {
+  every readings: List<Reading> { not is_saved(text, readings) }
+}
+
 // A file that was saved isn't refused, and reads back.
 pub proof fn parses(saved: [u8], file: GaugeFile) {
   require file.text == saved.utf8_lossy()
-  claim if Accepted.parse(file) fails _ {
-    every readings: List<Reading> { not is_saved(saved, readings) }
-  }
-
+  claim if Accepted.parse(file) fails _ { is_foreign(saved) }
   claim if Accepted.parse(file) returns found { matches(found, saved) }
 
   prove every readings: List<Reading> {

@@ -2,7 +2,8 @@
 import unix
 import ./inputs
 
-pub type Input = river | all_gauges | gauge(Text)
+// No event is seen for a gauge's file in accepted/, so it's only due when it has been added.
+pub type Input = river | all_gauges | gauge(Text) | accepted_file
 
 // An input is read once it has been left alone this long, so that the steps of one delivery, such
 // as removing a file and copying in another, count as one change.

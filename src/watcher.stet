@@ -4,11 +4,11 @@ import io
 import system
 import tasks
 import ./inputs { Refusal }
-import ./outputs
+import ./outputs { DamagedAccepted }
 import ./schedule { Input, Schedule }
 import ./update { StartTooEarly, Updater }
 
-// How often to look again at a file that's open for writing.
+// How often to look again at a file that's open for writing, or at a damaged one in accepted/.
 const retry_interval = 1s
 
 // How long to listen after reading an input, for a sign that it was being changed meanwhile.
@@ -30,6 +30,8 @@ type Watcher {
   waiting: Set<Input> = Set(),
   // The gauge that holds back an earlier start. river.txt is tried again whenever this one is due.
   awaited: Text? = none,
+  // The gauge whose file in accepted/ holds river.txt back, until it's restored or removed.
+  damaged: Text? = none,
 }
 
 // Runs until the task is canceled, and finishes any update that has begun. `folder` is open at
@@ -69,6 +71,7 @@ fn Watcher.catch_up(edit self) {
   var gauges = @take_due_gauges()
   now = Clock.monotonic()
   if @awaited is some(name) and gauges.has(name) { @schedule.add(:river, now) }
+  if @schedule.take_due(:accepted_file, now) { @check_damaged(now) }
 
   // The river goes first, so that corrections that come with it are worked out on it.
   if @schedule.take_due(:river, now) and @reload_river() {
@@ -88,17 +91,43 @@ fn Watcher.take_due_gauges(edit self) -> Set<Text> {
   @schedule.take_due_gauges(now)
 }
 
+// This reads just the one file, since trying the whole river again could take seconds.
+fn Watcher.check_damaged(edit self, now: MonotonicTime) {
+  gauge = @damaged else return
+  _ = outputs.read_accepted(@folder, gauge) catch _ {
+    @schedule.add(:accepted_file, now + retry_interval)
+    return
+  }
+
+  @schedule.add(:river, now)
+}
+
 // Returns false if the river stays as it was.
 fn Watcher.reload_river(edit self) -> Bool {
   @awaited = none
+  @damaged = none
   valley = inputs.read_river(@folder) catch reason {
     @handle_refusal(:river, reason, "the river stays as it was: {reason}", retry: :river)
     return false
   }
 
-  updater = Updater.load(@folder, valley) catch StartTooEarly(e) {
-    @awaited = e.gauge
-    @handle_refusal(:river, e.reason, "the river stays as it was: {e}", retry: :gauge(e.gauge))
+  updater = Updater.load(@folder, valley) catch e {
+    match e {
+      StartTooEarly(early) => {
+        @awaited = early.gauge
+        message: LogLine = "the river stays as it was: {early}"
+        @handle_refusal(:river, early.reason, message, retry: :gauge(early.gauge))
+      }
+      DamagedAccepted(damage) => {
+        @damaged = damage.gauge
+        @schedule.add(:accepted_file, Clock.monotonic() + retry_interval)
+        @waiting.swap_remove(:river)
+        Log.line("the river stays as it was: {damage}")
+      }
+      Refusal(reason) => fail reason
+      io.Error(cause) => fail cause
+    }
+
     return false
   }
 
