@@ -896,6 +896,104 @@ test "whatever fails as the start moves, no day and no correction is lost" with 
   })
 }
 
+// Sends alder's flows from the example's start, and returns what the next run prints.
+fn resend_alder(flows: [Int]) -> Text {
+  write_file(alder_path, gauge_file(0, flows))
+  run = run_command(once)
+  expect run.exit_code == 0
+  run.stdout
+}
+
+const wrote_below_alder = "Wrote alder, forks, lake, mouth.\n"
+
+// The flow of 2024-03-10 was 260.
+const lower_peak = [70, 72, 68, 65, 61, 60, 64, 90, 180, 200, 210, 140, 100, 85]
+const lower_peak_report = """
+  New readings at alder
+    alder: flow changed on 2024-03-10 (1 day, net -60)
+    forks: flow changed on 2024-03-12 (1 day, net -60)
+    lake: flow changed on 2024-03-13 (1 day, net -60)
+    mouth: flow changed on 2024-03-15 (1 day, net -60)
+
+  """
+
+const second_week_added = """
+  New readings at alder
+    alder: added 2024-03-08 to 2024-03-14
+    forks: added 2024-03-10 to 2024-03-15
+    lake: added 2024-03-11 to 2024-03-16
+    mouth: added 2024-03-13 to 2024-03-18
+
+  """
+
+test "a correction is named though its day was withdrawn first" with scenarios {
+  with_example(() => {
+    process = watch_example()
+    expect deliver(process, alder_path, gauge_file(0, example_alder[..7]))
+      == second_week_added.replace("added", "withdrew") + wrote_below_alder
+    expect deliver(process, alder_path, gauge_file(0, lower_peak))
+      == second_week_added + lower_peak_report + wrote_below_alder
+    expect log().contains("Z {second_week_added}") and log().ends_with("Z {lower_peak_report}")
+
+    // It's the report that there would have been with no withdrawal.
+    _ = deliver(process, alder_path, gauge_file(0, example_alder))
+    expect deliver(process, alder_path, gauge_file(0, lower_peak))
+      == lower_peak_report + wrote_below_alder
+  })
+}
+
+test "withdrawn days may come back a few at a time, and with other changes" with scenarios {
+  with_example(() => {
+    _ = resend_alder(example_alder[..7])
+    expect resend_alder(example_alder[..9]) == """
+      New readings at alder
+        alder: added 2024-03-08 to 2024-03-09
+        forks: added 2024-03-10 to 2024-03-11
+        lake: added 2024-03-11 to 2024-03-12
+        mouth: added 2024-03-13 to 2024-03-14
+      {wrote_below_alder}
+      """
+    expect station("alder") == gauge_file(0, example_alder[..9])
+    expect resend_alder(example_corrected[..9] + lower_peak[9..] + [80]) == """
+      New readings at alder
+        alder: added 2024-03-10 to 2024-03-14
+        forks: added 2024-03-12 to 2024-03-15
+        lake: added 2024-03-13 to 2024-03-16
+        mouth: added 2024-03-15 to 2024-03-18
+      New readings at alder
+        alder: flow changed on 2024-03-03, 2024-03-10 (2 days, net -30)
+        alder: added 2024-03-15
+        forks: flow changed on 2024-03-05, 2024-03-12 (2 days, net -30)
+        lake: flow changed on 2024-03-13 (1 day, net -30)
+        lake: storage differed on 2024-03-06 to 2024-03-12, and rejoined on 2024-03-13
+        mouth: flow changed on 2024-03-15 (1 day, net -30)
+      {wrote_below_alder}
+      """
+  })
+}
+
+test "a withdrawn day that an earlier start brings back is compared, and not added" with scenarios {
+  with_example(() => {
+    _ = resend_alder(example_alder[..7])
+    write_file("basin/river.txt", example_river(11))
+    expect resend_alder(lower_peak).contains("  alder: added 2024-03-12 to 2024-03-14\n")
+    write_file("basin/river.txt", example_river(0))
+    expect run_command(once) == CommandResult { stdout: lower_peak_report + wrote_all }
+  })
+}
+
+test "a day that never had a flow takes the files' as later ones are put back" with scenarios {
+  with_example(() => {
+    _ = resend_alder([])
+    write_file("basin/river.txt", example_river(-1))
+    write_file(alder_path, gauge_file(-1, [66] + lower_peak))
+    write_file(birch_path, gauge_file(-1, [32] + example_birch))
+    printed = run_command(once).stdout
+    expect printed.starts_with("New readings at alder\n  alder: added 2024-02-29 to 2024-03-14\n")
+    expect printed.ends_with(lower_peak_report + wrote_all)
+  })
+}
+
 const alder_accepted = "basin/accepted/alder.csv"
 
 const junk_found = "the accepted readings of alder can't be used: line 16 of accepted/alder.csv: "
@@ -911,8 +1009,7 @@ test "damaged accepted readings stop a run until they're restored" with scenario
 
     write_file(alder_accepted, gauge_file(0, example_alder))
     write_file(alder_path, gauge_file(0, example_corrected))
-    expect run_command(once)
-      == CommandResult { stdout: "{example_report}Wrote alder, forks, lake, mouth.\n" }
+    expect run_command(once) == CommandResult { stdout: example_report + wrote_below_alder }
   })
 }
 
