@@ -519,8 +519,15 @@ fn logged_corrections(gauge: Str) -> List<Correction> {
   corrections
 }
 
-// A gauge's file is damaged if it has no flow. A run has fewer than 256 file operations.
-data Attempt { flows: [model.Few?; 2], stopped_at: u8, is_power_cut: Bool }
+fn is_logged_as_withdrawn(gauge: Str) -> Bool {
+  (added, withdrew) = ("  {gauge}: added 2024-01-01", "  {gauge}: withdrew 2024-01-01")
+  log().lines().last_where(line => line == added or line == withdrew) == withdrew
+}
+
+type Sent = flow(model.Few) | damaged | withdrawal
+
+// A run has fewer than 256 file operations.
+data Attempt { sent: [Sent; 2], stopped_at: u8, is_power_cut: Bool }
 
 test "however often updates are cut short, the log accounts for all that was published" (
   attempts: [Attempt; 4],
@@ -530,9 +537,14 @@ test "however often updates are cut short, the log accounts for all that was pub
     for gauge in gauges { write_file("basin/gauges/{gauge}/2024.csv", january([1])) }
     _ = run_command(once)
     var published = gauges.map(_ => List<Text?>())
-    for Attempt { flows, stopped_at, is_power_cut } in attempts {
+    for Attempt { sent, stopped_at, is_power_cut } in attempts {
       for at, gauge in gauges {
-        text = flows[at].map(flow => january([telling_flows[flow]])) else "date,fl"
+        text = match sent[at] {
+          :flow(flow) => january([telling_flows[flow]])
+          :damaged => "date,fl"
+          :withdrawal => january([])
+        }
+
         write_file("basin/gauges/{gauge}/2024.csv", text)
       }
 
@@ -556,8 +568,12 @@ test "however often updates are cut short, the log accounts for all that was pub
         told.push(correction.to)
       }
 
-      expect station(gauge) == january([told[told.size - 1]])
-      for text in published[at] { expect told.any(flow => text == january([flow])) }
+      expect station(gauge)
+        == january(told.last_items(if is_logged_as_withdrawn(gauge) { 0 } else { 1 }))
+      for text in published[at] {
+        expect told.any(flow => text == january([flow]))
+          or (text == january([]) and log().contains("  {gauge}: withdrew 2024-01-01\n"))
+      }
     }
   })
 }
@@ -994,6 +1010,21 @@ test "a day that never had a flow takes the files' as later ones are put back" w
   })
 }
 
+test "whatever fails as days go or come back, their correction is logged" with scenarios {
+  with_example(() => {
+    failing = each(0, 1)
+    for at, flows in [example_alder[..7], lower_peak[..]] {
+      write_file(alder_path, gauge_file(0, flows))
+      _ = if at == failing { simulate(() => run_command(once)) } else { run_command(once) }
+    }
+
+    expect run_command(once).exit_code == 0
+    scenarios.power_loss()
+    expect station("alder") == gauge_file(0, lower_peak) and log().ends_with(lower_peak_report)
+    expect log().contains("withdrew") == log().contains(second_week_added)
+  })
+}
+
 const alder_accepted = "basin/accepted/alder.csv"
 
 const junk_found = "the accepted readings of alder can't be used: line 16 of accepted/alder.csv: "
@@ -1243,7 +1274,8 @@ data Move { start: NearDay, flows: FewFlows }
 test "no flow that was ever published is changed or dropped without a report" (moves: [Move; 8])
     with scenarios {
   with_basin(() => {
-    var published = Map<Int, Int>()
+    // `last_flows` also has the days that were withdrawn.
+    var published = Map<Int, Int>(), last_flows = Map<Int, Int>()
     for Move { start, flows } in moves {
       write_file("basin/river.txt", "start {example_date(start)}\ngauge alder\ngauge birch")
       write_file(alder_path, gauge_file(start, flows.map(flow => Int(flow))))
@@ -1261,16 +1293,24 @@ test "no flow that was ever published is changed or dropped without a report" (m
       }
 
       expect exit_code == 0 and station("alder") == read_file(alder_path)
-      changed = published.count((day, flow) => start <= day < end and flow != flows[day - start])
-      expect report.contains("flow changed") == (changed > 0)
-      if changed > 0 {
-        expect report.contains("({changed.with_noun("day", "days")}, net")
+      changes = last_flows.filter_map((day, flow) => {
+        now = try flows.get(day - start)
+        if now == flow { none } else { now - flow }
+      })
+
+      expect report.count("flow changed") == min(changes.size, 1)
+      if not changes.is_empty() {
+        net = "{if changes.sum() > 0 { "+" } else { "" }}{changes.sum()}"
+        expect report.contains("({changes.size.with_noun("day", "days")}, net {net})")
       }
 
       expect report.contains("withdrew") == published.any((day, _) => day >= end)
 
       published.retain((day, _) => day < start)
-      for at, flow in flows { published[start + at] = flow }
+      for at, flow in flows {
+        published[start + at] = flow
+        last_flows[start + at] = flow
+      }
     }
   })
 }
@@ -1279,10 +1319,10 @@ test "no flow that was ever published is changed or dropped without a report" (m
 // another kind of station.
 const station_names: List<Text> = ["ash", "beech", "cedar", "elm", "fir", "hazel"]
 
-// A gauge's readings are sent in two files, which overlap.
-data Upload { first_day: FirstDay, second_file_from: model.Few, is_cut: Bool }
+// A gauge's readings are sent in two files, which overlap. Its last days may be left out for now.
+data Upload { first_day: FirstDay, second_file_from: model.Few, is_cut: Bool, left_out: model.Few }
 
-const whole_upload = Upload { first_day: -3, second_file_from: 2, is_cut: false }
+const whole_upload = Upload { first_day: -3, second_file_from: 2, is_cut: false, left_out: 0 }
 
 // A position counts round the stations, or for `send`, round the gauges.
 type Action =
@@ -1322,8 +1362,8 @@ fn Senders.add(edit self, position: Int, planned: model.StationPlan) {
 }
 
 fn Senders.send(self, edit expected: ModelFolder, gauge: Str, upload: Upload) {
-  Upload { first_day, second_file_from, is_cut } = upload
-  all = @measured[gauge]
+  Upload { first_day, second_file_from, is_cut, left_out } = upload
+  all = @measured[gauge].first_items(max(@measured[gauge].size - left_out, 0))
   flows = all[min(first_day + 3, all.size)..]
   split = min(second_file_from, flows.size)
   second = gauge_file(first_day + split, flows[split..].map(flow => Int(flow)))

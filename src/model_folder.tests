@@ -20,6 +20,8 @@ pub data ModelFolder {
   sent: Map<Text, Days?> = Map(),
   // Each gauge's flow by date. A day only leaves this when it's reported as withdrawn.
   accepted: Map<Text, Map<time.Date, Volume>> = Map(),
+  // The same, but no day ever leaves it.
+  last_flows: Map<Text, Map<time.Date, Volume>> = Map(),
   stations: Map<Text, Text> = Map(),
   log: Text = "",
 }
@@ -29,12 +31,17 @@ fn ModelFolder.delivered(self, gauge: Str, start: time.Date) -> List<Volume>? {
   (try files).since(start)
 }
 
+fn ModelFolder.last_flow(self, gauge: Str, day: time.Date) -> Volume? {
+  flows = try @last_flows.get(gauge)
+  try flows.get(day)
+}
+
 fn date(valley: River, day: Int) -> time.Date {
   valley.start.plus_days(day) else panic("it's in the calendar")
 }
 
-// Each gauge's accepted readings, with the days that they lack from its files. It's none if a gauge
-// holds the start back.
+// Each gauge's accepted readings, with the days that they lack. Its files have to give those, but
+// one that was withdrawn has its last flow. It's none if a gauge holds the start back.
 fn ModelFolder.starting_readings(self, valley: River) -> List<List<Volume>>? {
   var readings = valley.stations.map(_ => List<Volume>())
   for at, station in valley.stations {
@@ -43,7 +50,8 @@ fn ModelFolder.starting_readings(self, valley: River) -> List<List<Volume>>? {
     last = accepted.keys().max() else continue
     delivered = @delivered(station.name, valley.start) else []
     for day in 0..=time.days_between(valley.start, last) {
-      readings[at].push(try (accepted.get(date(valley, day)) else delivered.get(day)))
+      flow = try (accepted.get(date(valley, day)) else delivered.get(day))
+      readings[at].push(@last_flow(station.name, date(valley, day)) else flow)
     }
   }
 
@@ -55,16 +63,28 @@ pub fn ModelFolder.update(edit self, valley: River) -> Bool {
   var readings = @starting_readings(valley) else return false
   for at, station in valley.stations {
     if station.kind is not :gauge { continue }
-    earlier = copy readings
-    if @delivered(station.name, valley.start) is some(flows) { readings[at] = flows }
-    if readings != earlier {
-      was = model.play(valley, earlier)
-      @log.add(model_texts.report_text(valley, at, was, model.play(valley, readings)))
+    if @delivered(station.name, valley.start) is some(flows) {
+      var put_back = copy readings[at]
+      for day in put_back.size..flows.size {
+        last_flow = @last_flow(station.name, date(valley, day)) else continue
+        put_back.extend(flows[put_back.size..day])
+        put_back.push(last_flow)
+      }
+
+      for next in [put_back, flows] {
+        if next == readings[at] { continue }
+        was = model.play(valley, readings)
+        readings[at] = next
+        @log.add(model_texts.report_text(valley, at, was, model.play(valley, readings)))
+      }
     }
 
     edit accepted = @accepted.get_or_insert(station.name, Map())
     accepted.retain((day, _) => day < valley.start)
-    for day, flow in readings[at] { accepted[date(valley, day)] = flow }
+    for day, flow in readings[at] {
+      accepted[date(valley, day)] = flow
+      @last_flows.get_or_insert(station.name, Map())[date(valley, day)] = flow
+    }
   }
 
   for at, record in model.play(valley, readings) {
