@@ -1,10 +1,14 @@
 # Notes
 
 ## Open questions about the spec
-- **Should days that vanish and come back be compared?** They aren't. If a gauge's last file is removed,
-  or cut at the end of a line, and is resent over a quarter of a second later, its days are reported as
-  withdrawn and then as added. A correction among them is never named, and the same values cause
-  rewriting. The alternative is to refuse a shorter record until someone confirms it.
+- **Should a correction name the days that another gauge is still holding back?** It doesn't. A gauge's two
+  reports come one straight after the other, each on top of those before it. So if alder's and birch's days
+  come back together, alder's correction is worked out while birch's are still away. Its change at alder is
+  named, but below the forks the days that wait for birch are only "added", in birch's report. The
+  alternative is to put back every gauge's days before any is compared.
+- **Which withdrawn days does an earlier start bring back?** Those before the gauge's last accepted day, like
+  the other earlier days. The old start isn't kept, so any after that day count as given again by the files,
+  and are reported as added even if they were before it. A difference is a correction either way.
 - **Do agencies write their files in place, as another user?** Linux then won't say that a file is open,
   so `--once`, or a watcher that's starting, takes an upload that has paused at the end of a line as a
   withdrawal. The alternative is to wait until such a file is a minute old.
@@ -33,7 +37,7 @@
    that's cut exactly at the end of a line can't be told from a withdrawal, and counts as one.
 6. A crash never leaves me half a station file, and the next run finishes the update.
 7. I'm told of every correction, with each station and day that it changed, even one that arrives with
-   a new start.
+   a new start, or whose day was withdrawn in between.
 8. Moving the start earlier never takes a published day away from me, except below a gauge that had no
    accepted readings from the old start on.
 9. A correction recomputes only the stations and days that it can reach.
@@ -52,10 +56,11 @@
   fills it.
 - Two rows or files may give the same day only if they agree, so resend a file under its own name.
 - Removing a gauge's last days withdraws them. Removing all of its files is refused.
+- A withdrawn day is remembered until it comes back, or the gauge's file in accepted/ is removed.
 - Only regular files whose names end in .csv and don't begin with a dot are read. No link inside the
   folder is followed, since the watcher couldn't see a change behind it.
 - To be used from an earlier start, a gauge's files must reach the last day that its accepted readings
-  skip.
+  skip, even one that was withdrawn.
 - A folder or CSV file in gauges/ that isn't a gauge of the river is reported as refused. If gauges/ can't
   be listed, the program says so and carries on.
 

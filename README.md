@@ -34,7 +34,7 @@ After a failure or a crash, run it again.
 | `gauges/NAME/*.csv` | you or an agency | a gauge's readings, such as a file for each year |
 | `stations/NAME.csv` | the program | each day's `flow`, and a reservoir's `stored` volume at the day's end |
 | `corrections.log` | the program | every report, with its time |
-| `accepted/` | the program | the readings that the next ones are compared with, and any reports that aren't logged yet. Leave it alone |
+| `accepted/` | the program | the readings that the next ones are compared with, withdrawn days, and any reports that aren't logged yet. Leave it alone |
 
 river.txt lists each station before the one that it flows `to`, which is `travel` days away.
 
@@ -59,8 +59,20 @@ A gauge's file must end with a line break, or it's refused as damaged, since it 
 river.txt needs none. **A file that's cut exactly at the end of a line looks just like a withdrawal of
 its later days, and is taken as one.** To rule that out, send it under a name such as `2024.csv.part`,
 and rename it when it's whole. Do so too if files are sent as another user, since Linux won't say whether
-those are still open. Don't remove the old file first, or its days are withdrawn and then added, and a
-correction among them isn't named.
+those are still open.
+
+## Days that are withdrawn and come back
+
+A withdrawal is taken and reported, and its days then appear in no figure. But the flow that each last had
+is remembered, across restarts, crashes and moves of the start. When the gauge's files give such days again:
+
+1. They're put back with the flows that they last had, in a report that says "added". It goes as far as the
+   last such day that the files give. Any day before that which never had a flow takes the files' flow.
+2. The files are compared with those readings as usual. Any difference, including a new day, gets a second
+   report straight after the first.
+
+The station files get only the final figures. Like any report, the second names only the figures that are
+known at that point. Those that still wait for another gauge's withdrawn days are "added" when it's back.
 
 ## Moving the start earlier
 
@@ -75,7 +87,8 @@ correction. From the first accepted day on, the readings are compared as usual. 
 and logged, with the figures before and after it both worked out from the new start.
 
 A later start sets the accepted days before it aside, and they're compared again if it moves back. Any days
-that it skipped before they had readings are then treated like the earlier days above.
+that it skipped before they had readings are then treated like the earlier days above. So is a withdrawn
+day before the last accepted one, except that a difference from its last flow is an ordinary correction.
 
 ## Damage in accepted/
 
@@ -122,9 +135,15 @@ trust, and that nobody else changes the program's own files.
 - A correction's report is saved before its readings are accepted, and is kept until it has been handed to
   the log. No station's file or log entry is written until the readings are accepted. Picking the saved
   reports up after a crash, and the text that goes into the log, are only tested.
-- The accepted readings are read back just as they were saved, and saving them keeps the days before the
-  start. A gauge's file there is never taken as empty because it can't be read: taking up the river fails.
+- The accepted readings and the withdrawn days are read back just as they were saved, and saving them keeps
+  the days before the start. If a gauge's file in accepted/ is there but can't be read, the river isn't
+  taken up.
 - No file is written but the stations', the log and those in accepted/.
+
+**Withdrawn days.** A delivery remembers the last flow of each day that it withdraws, and forgets none that
+it doesn't give again. That's saved along with the readings. A withdrawn day only comes back, by a delivery
+or by an earlier start, with the flow that it last had, so any other flow is a correction. How far the first
+report goes, and that these add up from one run to the next, is only tested.
 
 **An earlier start.** Taking up a river writes nothing, and keeps every accepted reading on its date, so
 a correction that comes with it is still a difference. The earlier days are accepted before they're
@@ -135,8 +154,9 @@ the next, is only tested.
 ## What's only tested
 
 - That the whole program does its job. Drawn rivers gain and lose stations, move their start and get
-  corrections, with `--once` and with the watcher. Each time, the files, the log and `--once`'s exit code are
-  compared with a model that shares no logic with the program, and only files that differ may be rewritten.
+  corrections and withdrawals, with `--once` and with the watcher. Each time, the files, the log and
+  `--once`'s exit code are compared with a model that shares no logic with the program, and only files that
+  differ may be rewritten.
 - The wording of reports, which is compared with what two complete recalculations show, on drawn rivers.
 - Reading river.txt, choosing which gauges to read, and the messages for what's refused.
 - That a gauge's file is refused wherever in a line it's cut off.

@@ -1,4 +1,4 @@
-// A gauge's accepted readings, and the CSV file that they're kept in.
+// Readings that have been accepted for a gauge, and the CSV table that they're kept in.
 import time
 import ./gauge_files { GaugeFile }
 import ./gauge_rules as rules { Given }
@@ -88,6 +88,46 @@ pub spec fn Accepted.revises(self, earlier: Accepted, start: time.Date, record: 
       @readings[kept.size + at].day == day_of(start) + at
         and @readings[kept.size + at].flow == figures.flow
     }
+}
+
+// The withdrawn days once the first `count` days from the start are given. Those are left out, and
+// any later days of the gauge's record are withdrawn too.
+pub fn Accepted.withdrawn_after(
+  self,
+  start: time.Date,
+  record: [Figures],
+  count: Size,
+) -> Accepted {
+  claim result.remembers(self, start, record, count)
+
+  first = day_of(start)
+  gone = List.filled_by(max(record.size - count, 0), at => {
+    Reading { day: first + count + at, flow: Int(record[count + at].flow) }
+  })
+
+  later = @readings.filter(reading => reading.day >= first + max(count, record.size))
+  Accepted { readings: @before(start).readings + gone + later }
+}
+
+// It has the last flow of every day but the first `count` from the start, and nothing else.
+pub spec fn Accepted.remembers(
+  self,
+  earlier: Accepted,
+  start: time.Date,
+  record: [Figures],
+  count: Int,
+) -> Bool {
+  every reading: Reading {
+    day = reading.day - day_of(start)
+    @readings.has(reading)
+      == if 0 <= day < count {
+        false
+      } else if 0 <= day < record.size {
+        reading.flow == record[day].flow
+      } else {
+        earlier.readings.has(reading)
+      }
+  }
 }
 
 pub spec fn date_of(day: Int) -> time.Date {

@@ -1,8 +1,8 @@
 // The files that this program keeps in a basin's folder.
 import io
 import json
-import ./accepted { Accepted }
 import ./gauge_files { GaugeFile }
+import ./history { History }
 import ./inputs { Refusal }
 import ./round_trip
 import ./unlogged { Unlogged }
@@ -10,7 +10,7 @@ import ./unlogged { Unlogged }
 pub const stations_path = "stations"
 pub const log_path = "corrections.log"
 
-// This has each gauge's readings as they were after its last correction.
+// This has each gauge's readings as they were after its last correction, and its withdrawn days.
 pub const accepted_path = "accepted"
 const unlogged_path = "accepted/unlogged.json"
 
@@ -56,10 +56,11 @@ pub fn append_to_log(folder: io.Folder, reports: [Text]) {
   folder.append_lines(log_path, reports.map(report => "{now} {report}").join(""))
 }
 
-pub fn save_accepted(folder: io.Folder, gauge: Str, readings: Accepted) {
+pub fn save_accepted(folder: io.Folder, gauge: Str, readings: History) {
   claim never uses files except [io.Folder.make_folders, io.Folder.save]
   claim before io.Folder.save(_, path, bytes) {
-    path == "accepted/{gauge}.csv" and bytes == accepted.text_of(readings.readings)
+    path == "accepted/{gauge}.csv"
+      and bytes == history.text_of(readings.current.readings, readings.withdrawn.readings)
   }
 
   claim if succeeds { io.Folder.save returned _ }
@@ -76,7 +77,7 @@ pub DamagedAccepted is Shown {
 }
 
 // A gauge that has no file here starts afresh.
-pub fn read_accepted(folder: io.Folder, gauge: Str) -> Accepted {
+pub fn read_accepted(folder: io.Folder, gauge: Str) -> History {
   claim before io.Folder.read(_, path) { path == "accepted/{gauge}.csv" }
 
   // Unless the file is missing, the readings come back just as they were saved.
@@ -89,7 +90,7 @@ pub fn read_accepted(folder: io.Folder, gauge: Str) -> Accepted {
   claim if succeeds {
     io.Folder.read failed io.Error { reason: :missing, .. }
       or (last io.Folder.read returned saved
-        and last Accepted.parse(file) returned readings
+        and last History.parse(file) returned readings
         and file.text == saved.utf8_lossy()
         and result == readings)
   }
@@ -106,10 +107,10 @@ pub fn read_accepted(folder: io.Folder, gauge: Str) -> Accepted {
     fail DamagedAccepted { gauge, reason: "can't read {e}" }
   }
 
-  saved = found else return Accepted.new()
+  saved = found else return History.new()
   file = GaugeFile { name: path, text: saved.utf8_lossy() }
   proof round_trip.parses(saved, file)
-  Accepted.parse(file) catch e { fail DamagedAccepted { gauge, reason: e.message } }
+  History.parse(file) catch e { fail DamagedAccepted { gauge, reason: e.message } }
 }
 
 pub fn save_unlogged(folder: io.Folder, reports: Unlogged) {

@@ -5,37 +5,59 @@ import time
 import ./accepted { Accepted, Reading, first_date }
 import ./gauge_files { GaugeFile }
 import ./gauge_rules as rules { Given }
+import ./history { History }
 
-pub spec fn is_saved(text: [u8], readings: [Reading]) -> Bool {
-  accepted.is_in_order(readings) and text == accepted.text_of(readings)
+spec fn is_saved(text: [u8], current: [Reading], withdrawn: [Reading]) -> Bool {
+  accepted.is_in_order(current)
+    and accepted.is_in_order(withdrawn)
+    and text == history.text_of(current, withdrawn)
+}
+
+spec fn is_history(found: History, current: [Reading], withdrawn: [Reading]) -> Bool {
+  found.current.readings == current and found.withdrawn.readings == withdrawn
 }
 
 // If these bytes are readings that were saved, those are what was found.
-pub spec fn matches(found: Accepted, saved: [u8]) -> Bool {
-  every readings: List<Reading> {
-    if is_saved(saved, readings) { found.readings == readings }
+pub spec fn matches(found: History, saved: [u8]) -> Bool {
+  every current: List<Reading> {
+    every withdrawn: List<Reading> {
+      if is_saved(saved, current, withdrawn) { is_history(found, current, withdrawn) }
+    }
   }
 }
 
 // No readings are saved as these bytes.
 pub spec fn is_foreign(text: [u8]) -> Bool {
-  every readings: List<Reading> { not is_saved(text, readings) }
+  every current: List<Reading> {
+    every withdrawn: List<Reading> { not is_saved(text, current, withdrawn) }
+  }
 }
 
 // A file that was saved isn't refused, and reads back.
 pub proof fn parses(saved: [u8], file: GaugeFile) {
   require file.text == saved.utf8_lossy()
-  claim if Accepted.parse(file) fails _ { is_foreign(saved) }
-  claim if Accepted.parse(file) returns found { matches(found, saved) }
+  claim if History.parse(file) fails _ { is_foreign(saved) }
+  claim if History.parse(file) returns found { matches(found, saved) }
 
-  prove every readings: List<Reading> {
-    if is_saved(saved, readings) {
-      not (Accepted.parse(file) fails _)
-        and if Accepted.parse(file) returns found { found.readings == readings }
+  prove every current: List<Reading> {
+    every withdrawn: List<Reading> {
+      if is_saved(saved, current, withdrawn) {
+        not (History.parse(file) fails _)
+          and if History.parse(file) returns found { is_history(found, current, withdrawn) }
+      }
     }
   } by {
-    gives_readings(saved, readings)
+    reads_back(saved, file, current, withdrawn)
   }
+}
+
+proof fn reads_back(saved: [u8], file: GaugeFile, current: [Reading], withdrawn: [Reading]) {
+  require file.text == saved.utf8_lossy() and is_saved(saved, current, withdrawn)
+  claim not (History.parse(file) fails _)
+  claim if History.parse(file) returns found { is_history(found, current, withdrawn) }
+
+  gives_readings(accepted.text_of(current), current)
+  gives_readings(accepted.text_of(withdrawn), withdrawn)
 }
 
 spec fn cells_of(reading: Reading) -> List<List<u8>> {
@@ -46,12 +68,13 @@ spec fn cells_of(reading: Reading) -> List<List<u8>> {
 proof fn gives_readings(text: [u8], readings: [Reading]) {
   require text == accepted.text_of(readings)
 
-  claim is_utf8(text) and rules.is_undamaged(first_date, text)
+  claim every c in text { c < 128 and c != '#' }
+  claim rules.is_undamaged(first_date, text)
   claim accepted.are_given(readings, rules.given_by(first_date, text))
 
   reads_lines(readings, 0)
   reads_two_cells("date", "flow", accepted.lines_of(readings, 0))
-  prove every c in text { c < 128 }
+  prove every c in text { c < 128 and c != '#' }
   prove csv.without_bom(text, true) == text
   rows = rules.rows_of(text)
   prove rows.size == readings.size + 1 and rows[0] == header()
@@ -104,7 +127,7 @@ proof fn reads_lines(readings: [Reading], first: Int) {
 
   spec text = accepted.lines_of(readings, first)
   claim text.size == 0 or text[text.size - 1] == '\n'
-  claim every c in text { c < 128 }
+  claim every c in text { c < 128 and c != '#' }
   claim csv.is_table(text, ',', system.no_limit)
   claim csv.table_of(text, ',').size == readings.size - first
   claim every at, row in csv.table_of(text, ',') { row == cells_of(readings[first + at]) }

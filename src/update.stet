@@ -3,6 +3,7 @@ import io
 import time
 import ./accepted { Accepted }
 import ./basin { Basin, Impact }
+import ./history { History }
 import ./inputs { Refusal }
 import ./outputs
 import ./report
@@ -16,6 +17,8 @@ pub type Updater {
   figures: Basin,
   // For each gauge, the accepted readings from before the start.
   set_aside: List<Accepted>,
+  // For each gauge, the flow that each of its withdrawn days last had.
+  withdrawn: List<Accepted>,
   // The stations whose files may not match `figures`.
   stale: Set<Size>,
   // The gauges that gained days from an earlier start, which haven't been saved as accepted yet.
@@ -23,7 +26,7 @@ pub type Updater {
   // The reports that a run that was cut short may not have logged.
   owed: List<Text>,
 }
-  claim @set_aside.size == @figures.records.size
+  claim @set_aside.size == @figures.records.size and @withdrawn.size == @figures.records.size
   claim every at in @extended { is_gauge(@figures.river, at) }
 
 spec fn is_gauge(valley: River, at: Int) -> Bool {
@@ -46,22 +49,25 @@ spec fn is_published(figures: Basin, at: Int) -> Bool {
   any outputs.save_station(_, name, text) returned _ { is_file_of(figures, at, name, text) }
 }
 
-// This is the gauge's name, and its figures together with the readings that were set aside.
+// This is the gauge's name, its figures together with the readings that were set aside, and its
+// withdrawn days.
 spec fn are_readings_of(
   figures: Basin,
   set_aside: [Accepted],
+  withdrawn: [Accepted],
   at: Int,
   name: [u8],
-  readings: Accepted,
+  readings: History,
 ) -> Bool {
-  0 <= at < min(figures.records.size, set_aside.size)
+  0 <= at < min(figures.records.size, min(set_aside.size, withdrawn.size))
     and name == figures.river.stations[at].name
-    and readings.revises(set_aside[at], figures.river.start, figures.records[at])
+    and readings.current.revises(set_aside[at], figures.river.start, figures.records[at])
+    and readings.withdrawn == withdrawn[at]
 }
 
-spec fn is_accepted(figures: Basin, set_aside: [Accepted], at: Int) -> Bool {
+spec fn is_accepted(figures: Basin, set_aside: [Accepted], withdrawn: [Accepted], at: Int) -> Bool {
   any outputs.save_accepted(_, name, readings) returned _ {
-    are_readings_of(figures, set_aside, at, name, readings)
+    are_readings_of(figures, set_aside, withdrawn, at, name, readings)
   }
 }
 
@@ -109,14 +115,26 @@ spec fn keeps(saved: Accepted, start: time.Date, set_aside: Accepted, flows: [Vo
     and (flows.size == 0 or saved.has_day(first + flows.size - 1))
 }
 
+// Each withdrawn day is still remembered, or else is among the flows with the one that it last had.
+spec fn recalls(saved: History, start: time.Date, withdrawn: Accepted, flows: [Volume]) -> Bool {
+  every reading in saved.withdrawn.readings {
+    day = reading.day - accepted.day_of(start)
+    if 0 <= day < flows.size {
+      saved.current.has_day(reading.day) or flows[day] == reading.flow
+    } else {
+      withdrawn.readings.has(reading)
+    }
+  }
+}
+
 // One of the first `count` days from the start has no saved reading.
 spec fn lacks_a_day(saved: Accepted, start: time.Date, count: Int) -> Bool {
   any day in 0..count { not saved.has_day(accepted.day_of(start) + day) }
 }
 
 // Starts from the readings that were last accepted. Any days that those lack, up to their last,
-// come from the gauge's files, so that they're part of the river and not a correction. No station
-// file is trusted, since a crash or a change to the river may have left it behind.
+// are filled in, so that they're part of the river and not a correction. No station file is
+// trusted, since a crash or a change to the river may have left it behind.
 pub fn Updater.load(folder: io.Folder, take valley: River) -> Updater {
   // So a start that's held back changes nothing.
   claim never uses files except [files.read, io.Folder.sync]
@@ -130,7 +148,8 @@ pub fn Updater.load(folder: io.Folder, take valley: River) -> Updater {
     last outputs.read_owed_reports returned owed and result.owed == owed
   }
 
-  // Wherever the start is, no accepted day is lost, moved or replaced with what the files say now.
+  // Wherever the start is, no accepted or withdrawn day is lost, moved or replaced with what the
+  // files say now.
   claim before inputs.read_gauge(_, _, start) { start == (old valley).start }
   claim if succeeds {
     every at, station in (old valley).stations {
@@ -138,55 +157,78 @@ pub fn Updater.load(folder: io.Folder, take valley: River) -> Updater {
         name == station.name
           and (any flows: List<Volume> {
             routing.has_readings(result.figures.records[at], flows)
-              and keeps(saved, (old valley).start, result.set_aside[at], flows)
+              and keeps(saved.current, (old valley).start, result.set_aside[at], flows)
+              and recalls(saved, (old valley).start, result.withdrawn[at], flows)
           })
           and result.extended.has(at)
-            == lacks_a_day(saved, (old valley).start, result.figures.records[at].size)
+            == lacks_a_day(saved.current, (old valley).start, result.figures.records[at].size)
       }
     }
   }
 
   // Only a gauge whose accepted readings lack a day can hold the start back.
   claim if fails StartTooEarly(_) { fill_in failed _ }
-  claim before fill_in(_, gauge, start, known) {
+  claim before fill_in(_, gauge, start, known, _) {
     last outputs.read_accepted(_, name) returned saved
       and name == gauge
-      and saved.gives(start, known)
+      and saved.current.gives(start, known)
   }
 
   outputs.sync_earlier_saves(folder)
   var readings = valley.stations.map(_ => List<Volume>())
   var set_aside = valley.stations.map(_ => Accepted.new()), extended = List<Size>()
+  var withdrawn = valley.stations.map(_ => Accepted.new())
   for at, Station { name, kind, .. } in valley.stations {
     invariant every done in extended { done < at and is_gauge(valley, done) }
     invariant every done in 0..at {
       valley.stations[done].kind is not :gauge
         or any outputs.read_accepted(_, gauge) returned earlier {
           gauge == valley.stations[done].name
-            and keeps(earlier, valley.start, set_aside[done], readings[done])
-            and extended.has(done) == lacks_a_day(earlier, valley.start, readings[done].size)
+            and keeps(earlier.current, valley.start, set_aside[done], readings[done])
+            and recalls(earlier, valley.start, withdrawn[done], readings[done])
+            and extended.has(done)
+              == lacks_a_day(earlier.current, valley.start, readings[done].size)
         }
     }
 
     if kind is not :gauge { continue }
     saved = outputs.read_accepted(folder, name)
-    set_aside[at] = saved.before(valley.start)
-    known = saved.since(valley.start)
-    readings[at] = fill_in(folder, name, valley.start, known) catch reason {
+    set_aside[at] = saved.current.before(valley.start)
+    known = saved.current.since(valley.start)
+    withdrawn[at] = saved.withdrawn.withdrawn_after(valley.start, [], known.size)
+    last_flows = saved.withdrawn.since(valley.start)
+    readings[at] = fill_in(folder, name, valley.start, known, last_flows) catch reason {
       fail StartTooEarly { start: valley.start, gauge: name, reason }
     }
 
+    prove keeps(saved.current, valley.start, set_aside[at], readings[at])
+    prove recalls(saved, valley.start, withdrawn[at], readings[at])
+    prove known.has(none) == lacks_a_day(saved.current, valley.start, readings[at].size)
     if known.has(none) { extended.push(at) }
   }
 
   var stale = Set<Size>()
   for at in 0..valley.stations.size { stale.add(at) }
   owed = outputs.read_owed_reports(folder)
-  Updater { figures: Basin.calculate(valley, readings), set_aside, stale, extended, owed }
+  Updater {
+    figures: Basin.calculate(valley, readings),
+    set_aside,
+    withdrawn,
+    stale,
+    extended,
+    owed,
+  }
 }
 
-// Takes the days that aren't known from the gauge's files.
-fn fill_in(folder: io.Folder, gauge: Str, start: time.Date, known: [Volume?]) -> List<Volume> {
+// The gauge's files have to give the days that aren't known. One that was withdrawn takes the flow
+// that it last had, so that a difference is still a correction.
+fn fill_in(
+  folder: io.Folder,
+  gauge: Str,
+  start: time.Date,
+  known: [Volume?],
+  withdrawn: [Volume?],
+) -> List<Volume> {
   claim if succeeds { has_known(result, known) }
   claim succeeds == every day, flow in known {
     flow is not none or (last inputs.read_gauge returned all and day < all.size)
@@ -198,7 +240,8 @@ fn fill_in(folder: io.Folder, gauge: Str, start: time.Date, known: [Volume?]) ->
         or (last inputs.read_gauge(_, name, _) returned all
           and name == gauge
           and day < all.size
-          and result[day] == all[day])
+          and result[day]
+            == if day < withdrawn.size { withdrawn[day] else all[day] } else { all[day] })
     }
   }
 
@@ -211,7 +254,12 @@ fn fill_in(folder: io.Folder, gauge: Str, start: time.Date, known: [Volume?]) ->
     }
   }
 
-  List.filled_by(known.size, day => known[day] else delivered[day])
+  List.filled_by(known.size, day => known[day] else returning_flow(withdrawn, delivered, day))
+}
+
+// The flow that a day last had if it was withdrawn, and otherwise the one that's delivered.
+fn returning_flow(withdrawn: [Volume?], delivered: [Volume], day: Size) -> Volume {
+  if day < withdrawn.size and withdrawn[day] is some(flow) { flow } else { delivered[day] }
 }
 
 // The gauges whose files `load` took earlier days from.
@@ -310,6 +358,28 @@ spec fn has_deliveries(was: Basin, now: Basin, deliveries: [Delivery], count: In
     }
 }
 
+// A gauge that has one of the first `count` deliveries remembers each day that it doesn't give, and
+// one that has none remembers what it did.
+spec fn are_remembered(was: Updater, now: [Accepted], deliveries: [Delivery], count: Int) -> Bool {
+  now.size == was.withdrawn.size
+    and count <= deliveries.size
+    and (every i in 0..count {
+      Delivery { gauge, readings, .. } = deliveries[i]
+      gauge < now.size
+        and if every other in 0..count { other == i or deliveries[other].gauge != gauge } {
+          now[gauge].remembers(
+            was.withdrawn[gauge],
+            was.figures.river.start,
+            was.figures.records[gauge],
+            readings.size,
+          )
+        }
+    })
+    and every at in 0..now.size {
+      if every i in 0..count { deliveries[i].gauge != at } { now[at] == was.withdrawn[at] }
+    }
+}
+
 spec fn are_resent(figures: Basin, deliveries: [Delivery]) -> Bool {
   every delivery in deliveries {
     delivery.gauge < figures.records.size
@@ -325,6 +395,9 @@ pub fn Updater.apply(edit self, folder: io.Folder, deliveries: [Delivery]) {
   claim Updater.publish.calls.size <= 1
 
   claim @set_aside == old @set_aside
+  claim if succeeds {
+    are_remembered(old self, @withdrawn, deliveries, deliveries.size)
+  }
 
   spec was = old @figures
   claim if succeeds {
@@ -352,7 +425,7 @@ pub fn Updater.apply(edit self, folder: io.Folder, deliveries: [Delivery]) {
   claim if succeeds {
     every at in 0..was.records.size {
       if is_gauge(was.river, at) and @figures.records[at] != was.records[at] {
-        is_accepted(@figures, @set_aside, at)
+        is_accepted(@figures, @set_aside, @withdrawn, at)
       }
     }
   }
@@ -383,7 +456,7 @@ pub fn Updater.apply(edit self, folder: io.Folder, deliveries: [Delivery]) {
     every at in 0..was.records.size {
       if is_gauge(was.river, at)
           and ((old @extended).has(at) or updater.figures.records[at] != was.records[at]) {
-        is_accepted(updater.figures, updater.set_aside, at)
+        is_accepted(updater.figures, updater.set_aside, updater.withdrawn, at)
       }
     }
   }
@@ -413,7 +486,8 @@ pub fn Updater.apply(edit self, folder: io.Folder, deliveries: [Delivery]) {
   @publish(folder, reports)
 }
 
-// The gauges whose readings changed, and a report for each.
+// The reports, and the gauge that each is about. A gauge has two if withdrawn days came back
+// changed.
 data Corrections { gauges: List<Size> = [], reports: List<Text> = [] }
 
 // Whatever has changed is marked for saving.
@@ -437,6 +511,8 @@ spec fn are_described(reports: [Text]) -> Bool {
 
 fn Updater.correct(edit self, deliveries: [Delivery]) -> Corrections {
   claim has_deliveries(old @figures, @figures, deliveries, deliveries.size)
+  claim are_remembered(old self, @withdrawn, deliveries, deliveries.size)
+  claim never uses Basin.correct except [Updater.deliver]
   claim are_noted(old @figures, @figures, @stale, result)
   claim every at in old @stale { @stale.has(at) }
   claim are_described(result.reports)
@@ -448,6 +524,7 @@ fn Updater.correct(edit self, deliveries: [Delivery]) -> Corrections {
   for done, delivery in deliveries {
     // Each of the claims holds of the deliveries so far. Without these, the proof is a long search.
     invariant has_deliveries(old @figures, @figures, deliveries, done)
+    invariant are_remembered(old self, @withdrawn, deliveries, done)
     invariant are_noted(old @figures, @figures, @stale, corrections)
     invariant every at in old @stale { @stale.has(at) }
     invariant are_described(corrections.reports)
@@ -457,14 +534,94 @@ fn Updater.correct(edit self, deliveries: [Delivery]) -> Corrections {
         and @figures.records == (old @figures).records
     }
 
-    impacts = @figures.correct(delivery.gauge, delivery.readings)
-    if impacts.is_empty() { continue }
-    corrections.gauges.push(delivery.gauge)
-    corrections.reports.push(report.describe(@figures.river, impacts))
-    mark_stale(edit @stale, impacts)
+    reports = @deliver(delivery.gauge, delivery.readings)
+    corrections.gauges.grow_by(reports.size, delivery.gauge)
+    corrections.reports.extend(reports)
   }
 
   corrections
+}
+
+// The gauge has these readings, and the other gauges are as they were. Whatever has changed is
+// stale and has a report, and the same readings change nothing.
+spec fn has_taken(
+  was: Updater,
+  now: Updater,
+  gauge: Int,
+  readings: [Volume],
+  reports: [Text],
+) -> Bool {
+  now.figures.river == was.figures.river
+    and is_gauge(was.figures.river, gauge)
+    and routing.has_readings(now.figures.records[gauge], readings)
+    and (every at in was.stale { now.stale.has(at) })
+    and (every at in 0..was.figures.records.size {
+      now.figures.records[at] == was.figures.records[at]
+        or (now.stale.has(at)
+          and reports.size > 0
+          and (at == gauge or not is_gauge(was.figures.river, at)))
+    })
+    and if routing.has_readings(was.figures.records[gauge], readings) {
+      reports.size == 0 and identical(now.stale, was.stale)
+    }
+}
+
+// Withdrawn days are first put back as they were, so that any change to them is a correction.
+// Returns the reports.
+fn Updater.deliver(edit self, gauge: Size, readings: [Volume]) -> List<Text> {
+  spec was = old self
+  claim has_taken(was, self, gauge, readings, result)
+  claim are_described(result)
+
+  // No day's last flow is forgotten.
+  claim @withdrawn[gauge].remembers(
+    was.withdrawn[gauge],
+    was.figures.river.start,
+    was.figures.records[gauge],
+    readings.size,
+  )
+  claim every at in 0..@withdrawn.size { at == gauge or @withdrawn[at] == was.withdrawn[at] }
+
+  // A day that had a flow is never added with another one.
+  claim never uses Basin.correct except [Updater.revise]
+  claim before Updater.revise(updater, at, flows) {
+    at == gauge and every reading in was.withdrawn[gauge].readings {
+      day = reading.day - accepted.day_of(was.figures.river.start)
+      if updater.figures.records[gauge].size <= day < flows.size { flows[day] == reading.flow }
+    }
+  }
+
+  start = @figures.river.start
+  restored = put_back(@figures.records[gauge], @withdrawn[gauge].since(start), readings)
+  @withdrawn[gauge] =
+    @withdrawn[gauge].withdrawn_after(start, @figures.records[gauge], readings.size)
+  added: List<Text> = if restored is some(flows) { @revise(gauge, flows) } else { [] }
+  added + @revise(gauge, readings)
+}
+
+// The record's flows, carried on to the last withdrawn day that's delivered, or none if no such day
+// is.
+fn put_back(record: [Figures], withdrawn: [Volume?], delivered: [Volume]) -> List<Volume>? {
+  last = try withdrawn.first_items(delivered.size).find_last_where(flow => flow is not none)
+  if last < record.size { return none }
+  List.filled_by(last + 1, day => {
+    if day < record.size {
+      Int(record[day].flow)
+    } else {
+      returning_flow(withdrawn, delivered, day)
+    }
+  })
+}
+
+// Returns one report, or none if the readings are the same as before.
+fn Updater.revise(edit self, gauge: Size, readings: [Volume]) -> List<Text> {
+  claim has_taken(old self, self, gauge, readings, result)
+  claim are_described(result)
+
+  impacts = @figures.correct(gauge, readings)
+  if impacts.is_empty() { return [] }
+  mark_stale(edit @stale, impacts)
+  [report.describe(@figures.river, impacts)]
 }
 
 fn mark_stale(edit stale: Set<Size>, impacts: [Impact]) {
@@ -495,15 +652,20 @@ fn Updater.unlogged(self, corrections: Corrections) -> Unlogged {
 // Each report builds on those before it, so the corrections take effect in their order.
 fn Updater.accept(self, folder: io.Folder, corrected: [Size]) {
   claim before outputs.save_accepted(_, name, readings) {
-    any at in corrected + @extended { are_readings_of(@figures, @set_aside, at, name, readings) }
+    any at in corrected + @extended {
+      are_readings_of(@figures, @set_aside, @withdrawn, at, name, readings)
+    }
   }
 
   claim if succeeds {
-    (every at in corrected { is_accepted(@figures, @set_aside, at) })
-      and every at in @extended { is_accepted(@figures, @set_aside, at) }
+    (every at in corrected { is_accepted(@figures, @set_aside, @withdrawn, at) })
+      and every at in @extended { is_accepted(@figures, @set_aside, @withdrawn, at) }
   }
 
-  for at in corrected { outputs.save_accepted(folder, @name(at), @readings(at)) }
+  for position, at in corrected {
+    if not corrected[..position].has(at) { outputs.save_accepted(folder, @name(at), @readings(at)) }
+  }
+
   for at in @extended {
     if not corrected.has(at) { outputs.save_accepted(folder, @name(at), @readings(at)) }
   }
@@ -551,10 +713,11 @@ fn Updater.file_text(self, station: Size) -> Text {
   station_file.format(@figures.river, station, @figures.records[station])
 }
 
-fn Updater.readings(self, gauge: Size) -> Accepted {
-  claim are_readings_of(@figures, @set_aside, gauge, @name(gauge), result)
+fn Updater.readings(self, gauge: Size) -> History {
+  claim are_readings_of(@figures, @set_aside, @withdrawn, gauge, @name(gauge), result)
 
-  @set_aside[gauge].revised(@figures.river, @figures.records[gauge])
+  current = @set_aside[gauge].revised(@figures.river, @figures.records[gauge])
+  History { current, withdrawn: @withdrawn[gauge] }
 }
 
 fn summary(written: [Text]) -> Text {
