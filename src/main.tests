@@ -1010,6 +1010,30 @@ test "a day that never had a flow takes the files' as later ones are put back" w
   })
 }
 
+test "when two gauges' days come back together, each has its reports in turn" with scenarios {
+  with_example(() => {
+    write_file(birch_path, gauge_file(0, example_birch[..7]))
+    _ = resend_alder(example_alder[..7])
+    write_file(birch_path, gauge_file(0, example_birch))
+    expect resend_alder(lower_peak) == """
+      New readings at alder
+        alder: added 2024-03-08 to 2024-03-14
+        forks: no change on the days that are known
+        lake and below: not reached
+      New readings at alder
+        alder: flow changed on 2024-03-10 (1 day, net -60)
+        forks: no change on the days that are known
+        lake and below: not reached
+      New readings at birch
+        birch: added 2024-03-08 to 2024-03-14
+        forks: added 2024-03-09 to 2024-03-15
+        lake: added 2024-03-10 to 2024-03-16
+        mouth: added 2024-03-12 to 2024-03-18
+      {wrote_all}
+      """
+  })
+}
+
 test "whatever fails as days go or come back, their correction is logged" with scenarios {
   with_example(() => {
     failing = each(0, 1)
@@ -1046,13 +1070,15 @@ test "damaged accepted readings stop a run until they're restored" with scenario
 
 test "removing damaged accepted readings starts that gauge afresh" with scenarios {
   with_example(() => {
+    _ = resend_alder(example_alder[..7])
     write_file(alder_accepted, "rubbish")
     expect run_command(once).exit_code == 2
     scenarios.remove_file(alder_accepted)
     printed = run_command(once).stdout
-    expect printed.starts_with("New readings at alder\n  alder: added 2024-03-01 to 2024-03-14\n")
+    expect printed.starts_with("New readings at alder\n  alder: added 2024-03-01 to 2024-03-07\n")
     expect printed.ends_with("No station file changed.\n")
     expect run_command(once) == CommandResult { stdout: "No station file changed.\n" }
+    expect resend_alder(lower_peak) == second_week_added + wrote_below_alder
   })
 }
 
@@ -1123,9 +1149,11 @@ test "however accepted readings are damaged, the file is named and nothing is wr
   damage: Damage,
   is_birch: Bool,
   is_refused: Bool,
+  has_withdrawn: Bool,
   finder: Finder,
 ) with scenarios {
   with_example(() => {
+    if has_withdrawn { _ = resend_alder(example_alder[..7]) }
     path = if is_birch { "accepted/birch.csv" } else { "accepted/alder.csv" }
     running = if finder is :running_watcher { some(watch_example()) } else { none }
     damage.inflict(path)

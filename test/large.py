@@ -1,7 +1,8 @@
 #!/usr/bin/env python3
 # Runs the built watcher, $PROGRAM, on a river of 101 stations and 50 years. Agencies resend whole
-# years, several at a time, and the station files are compared with a recalculation in Python. Last,
-# the start moves a year earlier, before the readings for that year have come.
+# years, several at a time, and the station files are compared with a recalculation in Python. Then
+# every gauge's record is withdrawn and comes back, one with a correction. Last, the start moves a
+# year earlier, before the readings for that year have come.
 import datetime
 import os
 import pathlib
@@ -112,7 +113,25 @@ try:
             was_rewritten = station(name).stat().st_mtime_ns != saved[name]
             assert was_rewritten == (files[name] != earlier[name]), f"{name} was rewritten"
 
+    for gauge in readings:
+        (basin / "gauges" / gauge).rename(f"{gauge}.away")
+        (basin / "gauges" / gauge).mkdir()
+        (basin / "gauges" / gauge / "none.csv").write_text("date,flow\n")
+    wait_for_updates(readings, "every record withdrawn")
+    assert station("g0").read_text() == "date,flow\n", "withdrawn days are still published"
+    corrected = pathlib.Path("g0.away", f"{start.year}.csv")
+    was = f"{start},{readings['g0'][0]}\n"
+    readings["g0"][0] += 60
+    corrected.write_text(corrected.read_text().replace(was, f"{start},{readings['g0'][0]}\n"))
+    for gauge in readings:
+        (basin / "gauges" / gauge / "none.csv").unlink()
+        pathlib.Path(f"{gauge}.away").rename(basin / "gauges" / gauge)
+    wait_for_updates(readings, "every record back")
+    for name, text in expected_files().items():
+        assert station(name).read_text() == text, f"{name} has the wrong figures"
+
     logged = (basin / "corrections.log").read_text()
+    assert f"  g0: flow changed on {start} (1 day, net +60)\n" in logged, "a correction is hidden"
     new_start = datetime.date(start.year - 1, 1, 1)
     earlier_days = range((start - new_start).days)
     dates[:0] = [str(new_start + datetime.timedelta(day)) for day in earlier_days]
