@@ -9,23 +9,6 @@
 - **Which withdrawn days does an earlier start bring back?** Those before the gauge's last accepted day, like
   the other earlier days. The old start isn't kept, so any after that day count as given again by the files,
   and are reported as added even if they were before it. A difference is a correction either way.
-- **Do agencies write their files in place, as another user?** Linux then won't say that a file is open,
-  so `--once`, or a watcher that's starting, takes an upload that has paused at the end of a line as a
-  withdrawal. The alternative is to wait until such a file is a minute old.
-- **Should a change to river.txt be logged?** It isn't, though it can change or remove every figure, as
-  when a gauge is added before its files have come.
-- **What does a missing day mean?** The spec doesn't say, and a guess such as zero would end up in
-  every figure below it. So a gauge whose record has a gap is refused until the gap is filled.
-- **What is in a reach on the first day?** No file says, so reaches start empty. Start the river a
-  few days before the figures that matter.
-- **Should a gauge without accepted readings hold back an earlier start?** It doesn't, as the owner
-  asked. But the only days that are published below such a gauge are the first few, while its reach is
-  still empty, and those move with the start. That's the one exception to rule 8, since keeping them
-  would break rule 1. The same goes for a gauge whose readings all ended before the old start.
-- **How is a reservoir run?** It releases a fixed amount each day while it has the water, and spills
-  what it can't hold. There are no seasonal rules, withdrawals or evaporation.
-- **Can a river split?** Here it can't: each station flows to at most one other, and all of a day's
-  water arrives together, a whole number of days later.
 
 ## Rules that must always hold
 1. After any corrections, my figures equal a complete recalculation, to the unit.
@@ -52,6 +35,7 @@
 - Rows and columns may be in any order, and other columns are ignored. Days before the start aren't
   used, so they may have gaps, disagree or have anything for a flow. But a row that isn't valid CSV, or
   whose date can't be read, is damage wherever it is.
+- A gauge whose record has a gap is refused until the gap is filled. No flow is guessed for a missing day.
 - A row with a blank flow gives no reading. Before the last reading, that's a gap unless another row
   fills it.
 - Two rows or files may give the same day only if they agree, so resend a file under its own name.
@@ -61,6 +45,9 @@
   folder is followed, since the watcher couldn't see a change behind it.
 - To be used from an earlier start, a gauge's files must reach the last day that its accepted readings
   skip, even one that was withdrawn.
+- A gauge with no accepted readings from the old start on doesn't hold an earlier start back. The only days
+  that are published below it are the first few, while its reach is still empty, and those move with the
+  start. That's rule 8's exception, since keeping them would break rule 1.
 - A folder or CSV file in gauges/ that isn't a gauge of the river is reported as refused. If gauges/ can't
   be listed, the program says so and carries on.
 
@@ -70,6 +57,11 @@
 - A station's name has only letters, digits, - and _, or printable characters from outside ASCII.
   It's in UTF-8, and at most 251 bytes long.
 - Nothing flows to a gauge, and something must flow to every other station. There may be several mouths.
+- A river doesn't split. Each station flows to at most one other, and all of a day's water arrives together,
+  a whole number of days later.
+- A reservoir's release is fixed. There are no seasonal rules, withdrawals or evaporation.
+- A change to river.txt isn't logged, though it can change or remove every figure, as when a gauge is added
+  before its files have come.
 - Starting, or saving river.txt, recalculates everything in memory and rewrites any station file that
   differs. That's also when one that was edited or removed by hand is restored.
 - The file of a station that's taken out of river.txt is left as it is.

@@ -48,7 +48,8 @@ river.txt lists each station before the one that it flows `to`, which is `travel
 
 A gauge's flow is measured, and a junction adds up what reaches it. A reservoir begins with `stored`,
 lets out `release` each day while it has the water, and spills what's over its `capacity`. Reaches
-start empty, so the first few days' figures are low. A `#` begins a comment.
+start empty, so the first few days' figures are low: start the river a few days before those that matter.
+A `#` begins a comment.
 
 A gauge's files have the columns `date` (YYYY-MM-DD) and `flow`, in whole units of water, and together
 they must cover each day from the start to their last. If they're damaged, contradict each other or
@@ -58,8 +59,9 @@ before the start is ignored, even a code such as -999. NOTES.md has the finer ru
 A gauge's file must end with a line break, or it's refused as damaged, since it may have been cut short.
 river.txt needs none. **A file that's cut exactly at the end of a line looks just like a withdrawal of
 its later days, and is taken as one.** To rule that out, send it under a name such as `2024.csv.part`,
-and rename it when it's whole. Do so too if files are sent as another user, since Linux won't say whether
-those are still open.
+and rename it when it's whole. Do so too if files are sent as another user. Linux won't say whether those
+are still open, so `--once`, or a watcher that's starting, takes an upload that has paused at the end of a
+line as a withdrawal.
 
 ## Days that are withdrawn and come back
 
