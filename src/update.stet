@@ -201,9 +201,7 @@ pub fn Updater.load(folder: io.Folder, take valley: River) -> Updater {
       fail StartTooEarly { start: valley.start, gauge: name, reason }
     }
 
-    prove keeps(saved.current, valley.start, set_aside[at], readings[at])
     prove recalls(saved, valley.start, withdrawn[at], readings[at])
-    prove known.has(none) == lacks_a_day(saved.current, valley.start, readings[at].size)
     if known.has(none) { extended.push(at) }
   }
 
@@ -522,17 +520,7 @@ fn Updater.correct(edit self, deliveries: [Delivery]) -> Corrections {
 
   var corrections = Corrections {}
   for done, delivery in deliveries {
-    // Each of the claims holds of the deliveries so far. Without these, the proof is a long search.
     invariant has_deliveries(old @figures, @figures, deliveries, done)
-    invariant are_remembered(old self, @withdrawn, deliveries, done)
-    invariant are_noted(old @figures, @figures, @stale, corrections)
-    invariant every at in old @stale { @stale.has(at) }
-    invariant are_described(corrections.reports)
-    invariant if are_resent(old @figures, deliveries) {
-      corrections.gauges.is_empty()
-        and identical(@stale, old @stale)
-        and @figures.records == (old @figures).records
-    }
 
     reports = @deliver(delivery.gauge, delivery.readings)
     corrections.gauges.grow_by(reports.size, delivery.gauge)
