@@ -2,6 +2,7 @@
 // in one step.
 import ./accepted { Accepted, Reading }
 import ./gauge_files { BadReadings, GaugeFile }
+import ./gauge_rules as rules
 
 // `withdrawn` has the flow that each withdrawn day last had, until the day comes back.
 pub data History { current: Accepted, withdrawn: Accepted }
@@ -11,7 +12,7 @@ pub fn History.new() -> History {
 }
 
 // Any withdrawn days are in a second table, below this line.
-pub const divider = "# withdrawn\n"
+const divider = "# withdrawn\n"
 
 pub spec fn text_of(current: [Reading], withdrawn: [Reading]) -> [u8] {
   if withdrawn.size == 0 { return accepted.text_of(current) }
@@ -25,7 +26,22 @@ pub fn History.format(self) -> Text {
   @current.format() + divider + @withdrawn.format()
 }
 
+// The table is undamaged, and gives just these readings.
+spec fn is_table_of(text: [u8], readings: [Reading]) -> Bool {
+  rules.is_undamaged(accepted.first_date, text)
+    and accepted.are_given(readings, rules.given_by(accepted.first_date, text))
+}
+
 pub fn History.parse(file: GaugeFile) -> History {
+  // No part of the file is damaged or passed over.
+  spec tables = file.text.cut_text(divider)
+  claim if succeeds {
+    is_table_of(tables.0, result.current.readings) and match tables.1 {
+      some(second) => is_table_of(second, result.withdrawn.readings)
+      none => result.withdrawn.readings.size == 0
+    }
+  }
+
   (above, below) = file.text.cut_text(divider)
   current = Accepted.parse(GaugeFile { name: file.name, text: above })
   text = below else return History { current, withdrawn: Accepted.new() }

@@ -637,7 +637,8 @@ fn Updater.unlogged(self, corrections: Corrections) -> Unlogged {
   Unlogged { owed: @owed, pending }
 }
 
-// Each report builds on those before it, so the corrections take effect in their order.
+// Each report builds on those before it, so the corrections take effect in their order. A gauge
+// that has two is saved once.
 fn Updater.accept(self, folder: io.Folder, corrected: [Size]) {
   claim before outputs.save_accepted(_, name, readings) {
     any at in corrected + @extended {
