@@ -1,17 +1,15 @@
 # Notes
 
 ## Open questions about the spec
-- **Should a correction name the days that another gauge is still holding back?** It doesn't. A gauge's two
-  reports come one straight after the other, each on top of those before it. So if alder's and birch's days
-  come back together, alder's correction is worked out while birch's are still away. Its change at alder is
-  named, but below the forks the days that wait for birch are only "added", in birch's report. The
-  alternative is to put back every gauge's days before any is compared.
-- **Which withdrawn days does an earlier start bring back?** Those before the gauge's last accepted day, like
-  the other earlier days. The old start isn't kept, so any after that day count as given again by the files,
-  and are reported as added even if they were before it. A difference is a correction either way.
+- **What if files give withdrawn missing days again, but not the reading that followed them?** They're put
+  back as missing all the same, so that a day that now has a reading is named as a correction. Only that
+  report ends on a missing day. The station files get the final figures, which end at a reading.
+- **What if an earlier start reaches accepted missing days whose later readings were all withdrawn?** They'd
+  end the record, which only a reading may. So the start waits until that gauge's files can be used, and the
+  days are then compared with those as usual. The alternative is to drop them without a report.
 
 ## Rules that must always hold
-1. After any corrections, my figures equal a complete recalculation, to the unit.
+1. After any corrections, my figures and their marks equal a complete recalculation, to the unit.
 2. A correction never alters a station that isn't downstream of it, or a day before its water could
    have arrived.
 3. A file that's resent with the same values causes no rewriting.
@@ -26,25 +24,33 @@
 9. A correction recomputes only the stations and days that it can reach.
 10. A flow that's dated before the start never changes a figure or refuses a gauge.
 11. A file in accepted/ that can't be read never changes a figure.
+12. A figure that isn't marked would be the same whatever the missing days' flows were.
+13. An estimate never stands in for a reading that usable files give.
 
 ## Other rules
 
 ### Readings
-- A flow or a volume is a whole number from 0 to 2^63-1. Fractions and codes such as -999 are refused.
+- A flow or a volume is a whole number from 0 to 2^63-1. Fractions are refused, and so are codes such as -999
+  that aren't among the gauge's `codes`.
 - An empty gauge file is refused as cut short. A line break is LF or CR LF, and not a CR alone.
 - Rows and columns may be in any order, and other columns are ignored. Days before the start aren't
   used, so they may have gaps, disagree or have anything for a flow. But a row that isn't valid CSV, or
   whose date can't be read, is damage wherever it is.
-- A gauge whose record has a gap is refused until the gap is filled. No flow is guessed for a missing day.
-- A row with a blank flow gives no reading. Before the last reading, that's a gap unless another row
-  fills it.
+- A gauge whose record has a gap is refused until the gap is filled. Without `usual`, any day before the last
+  reading that has none is a gap. With it, only one that has no row and has an accepted or withdrawn reading is.
+- A row with a blank flow or one of the gauge's `codes` gives no reading, and yields to a row that gives one.
+- A code is compared letter for letter, apart from spaces around the cell, so `ice` isn't `Ice` and `09999`
+  isn't `9999`. It's in UTF-8, isn't empty, and can't have a space, a comma or a `#`.
+- A change to `codes` changes what the files say, so a day that it makes missing is an ordinary correction.
 - Two rows or files may give the same day only if they agree, so resend a file under its own name.
 - Removing a gauge's last days withdraws them. Removing all of its files is refused.
 - A withdrawn day is remembered until it comes back, or the gauge's file in accepted/ is removed.
 - Only regular files whose names end in .csv and don't begin with a dot are read. No link inside the
   folder is followed, since the watcher couldn't see a change behind it.
 - To be used from an earlier start, a gauge's files must reach the last day that its accepted readings
-  skip, even one that was withdrawn.
+  skip, even one that was withdrawn. That's so with `usual` too, where they end at their last reading.
+- An earlier start brings back the withdrawn days before the gauge's last accepted day, unreported. Any after
+  it count as given again by the files, and are reported as added. A difference is a correction either way.
 - A gauge with no accepted readings from the old start on doesn't hold an earlier start back. The only days
   that are published below it are the first few, while its reach is still empty, and those move with the
   start. That's rule 8's exception, since keeping them would break rule 1.
@@ -65,14 +71,15 @@
 - Starting, or saving river.txt, recalculates everything in memory and rewrites any station file that
   differs. That's also when one that was edited or removed by hand is restored.
 - The file of a station that's taken out of river.txt is left as it is.
-- Corrections that arrive together are reported in river.txt's order, each on top of those before it.
+- In an update, every gauge's withdrawn days are put back before any gauge's files are compared. Both go in
+  river.txt's order, and each report is on top of those before it.
 - Station files are replaced one at a time, so during an update some are old and some are new.
 - After a crash, a correction may be logged twice. One that had begun to be published is finished and
   logged, even if its file has changed since. If accepted/unlogged.json is damaged, the program exits
   with 2 until it's removed.
 - A gauge's file in accepted/ also counts as damaged if it can't be opened, as when it's a folder or a link.
-  If several gauges hold the river back, for that or for an earlier start, the message names the first in
-  river.txt.
+  If several gauges hold the river back, for that, for an earlier start or for a lack of `usual`, the message
+  names the first in river.txt.
 
 ### Watching
 - Only one copy can use a folder at a time.
@@ -84,6 +91,8 @@
   is always safe.
 - If river.txt becomes unusable, the watcher says so and keeps the river that it had. While an
   earlier start is held back, so is any other change to river.txt.
+- If river.txt takes `usual` from a gauge that has missing days, the watcher tries it again after each of
+  that gauge's deliveries, and so takes it up once those days have readings.
 - The watcher reads accepted/ only when it starts or tries river.txt. A correction replaces its gauge's file
   there from what the watcher has in memory, even if that file was damaged or removed meanwhile.
 - A signal lets the update that's under way finish, for up to 30 seconds.
