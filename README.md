@@ -70,11 +70,12 @@ is remembered, across restarts, crashes and moves of the start. When the gauge's
 
 1. They're put back with the flows that they last had, in a report that says "added". It goes as far as the
    last such day that the files give. Any day before that which never had a flow takes the files' flow.
-2. The files are compared with those readings as usual. Any difference, including a new day, gets a second
-   report straight after the first.
+2. Once that's done for every gauge in the update, the files are compared with those readings as usual. Any
+   difference, including a new day, gets a second report.
 
 The station files get only the final figures. Like any report, the second names only the figures that are
-known at that point. Those that still wait for another gauge's withdrawn days are "added" when it's back.
+known at that point. **Those that wait for another gauge's days, which come back in a later update, are then
+only "added", even if they've changed.**
 
 ## Moving the start earlier
 

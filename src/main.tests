@@ -1010,7 +1010,7 @@ test "a day that never had a flow takes the files' as later ones are put back" w
   })
 }
 
-test "when two gauges' days come back together, each has its reports in turn" with scenarios {
+test "when two gauges' days come back together, both are put back first" with scenarios {
   with_example(() => {
     write_file(birch_path, gauge_file(0, example_birch[..7]))
     _ = resend_alder(example_alder[..7])
@@ -1020,17 +1020,51 @@ test "when two gauges' days come back together, each has its reports in turn" wi
         alder: added 2024-03-08 to 2024-03-14
         forks: no change on the days that are known
         lake and below: not reached
-      New readings at alder
-        alder: flow changed on 2024-03-10 (1 day, net -60)
-        forks: no change on the days that are known
-        lake and below: not reached
       New readings at birch
         birch: added 2024-03-08 to 2024-03-14
         forks: added 2024-03-09 to 2024-03-15
         lake: added 2024-03-10 to 2024-03-16
         mouth: added 2024-03-12 to 2024-03-18
-      {wrote_all}
+      {lower_peak_report}{wrote_all}
       """
+  })
+}
+
+test "wherever a later gauge's return is cut short, two corrections name each change"
+    with scenarios {
+  with_basin(() => {
+    // The first correction empties the lake, so the second leaves its storage as it is.
+    write_file(
+      "basin/river.txt",
+      """
+        start 2024-01-01
+        gauge     alder to=lake travel=0
+        gauge     birch to=lake travel=0
+        reservoir lake  capacity=50 release=15 stored=0
+        """,
+    )
+    write_file(alder_path, january([10, 10]))
+    write_file(birch_path, january([10, 10]))
+    _ = run_command(once)
+    write_file(birch_path, january([10]))
+    _ = run_command(once)
+
+    write_file(alder_path, january([5, 10]))
+    write_file(birch_path, january([5, 10]))
+    _ = scenarios.start_command(once)
+    operation = each(1..=150)
+    (_, stopped) = sim.pause_at_file_operation(
+      operation,
+      1m,
+      () => scenarios.wait(5s),
+      _ => scenarios.power_loss(),
+    )
+    if operation == 150 { expect stopped is none }  // So no operation was left out.
+
+    expect run_command(once).exit_code == 0
+    expect station("lake") == "date,flow,stored\n2024-01-01,10,0\n2024-01-02,15,5\n"
+    expect log().contains("  lake: flow changed on 2024-01-01 (1 day, net -5)\n")
+    expect log().contains("  lake: storage differed on 2024-01-01 to 2024-01-02, and hasn't")
   })
 }
 

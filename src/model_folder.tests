@@ -58,25 +58,40 @@ fn ModelFolder.starting_readings(self, valley: River) -> List<List<Volume>>? {
   readings
 }
 
+// Gives a gauge these readings, and logs the report if they differ.
+fn ModelFolder.report(
+  edit self,
+  valley: River,
+  edit readings: List<List<Volume>>,
+  gauge: Int,
+  next: List<Volume>,
+) {
+  if next == readings[gauge] { return }
+  was = model.play(valley, readings)
+  readings[gauge] = next
+  @log.add(model_texts.report_text(valley, gauge, was, model.play(valley, readings)))
+}
+
 // Returns false, and changes nothing, if the river's start is held back.
 pub fn ModelFolder.update(edit self, valley: River) -> Bool {
   var readings = @starting_readings(valley) else return false
   for at, station in valley.stations {
     if station.kind is not :gauge { continue }
-    if @delivered(station.name, valley.start) is some(flows) {
-      var put_back = copy readings[at]
-      for day in put_back.size..flows.size {
-        last_flow = @last_flow(station.name, date(valley, day)) else continue
-        put_back.extend(flows[put_back.size..day])
-        put_back.push(last_flow)
-      }
+    flows = @delivered(station.name, valley.start) else continue
+    var put_back = copy readings[at]
+    for day in put_back.size..flows.size {
+      last_flow = @last_flow(station.name, date(valley, day)) else continue
+      put_back.extend(flows[put_back.size..day])
+      put_back.push(last_flow)
+    }
 
-      for next in [put_back, flows] {
-        if next == readings[at] { continue }
-        was = model.play(valley, readings)
-        readings[at] = next
-        @log.add(model_texts.report_text(valley, at, was, model.play(valley, readings)))
-      }
+    @report(valley, edit readings, at, put_back)
+  }
+
+  for at, station in valley.stations {
+    if station.kind is not :gauge { continue }
+    if @delivered(station.name, valley.start) is some(flows) {
+      @report(valley, edit readings, at, flows)
     }
 
     edit accepted = @accepted.get_or_insert(station.name, Map())

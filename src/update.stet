@@ -478,7 +478,7 @@ pub fn Updater.apply(edit self, folder: io.Folder, deliveries: [Delivery]) {
   corrections = @correct(deliveries)
   reports = @owed + corrections.reports
   if not reports.is_empty() { outputs.save_unlogged(folder, @unlogged(corrections)) }
-  @accept(folder, corrections.gauges)
+  @accept(folder, corrections.gauges.sorted())
   @extended.clear()
   @owed.clear()
   @publish(folder, reports)
@@ -487,6 +487,11 @@ pub fn Updater.apply(edit self, folder: io.Folder, deliveries: [Delivery]) {
 // The reports, and the gauge that each is about. A gauge has two if withdrawn days came back
 // changed.
 data Corrections { gauges: List<Size> = [], reports: List<Text> = [] }
+
+fn Corrections.add(edit self, gauge: Size, reports: [Text]) {
+  @gauges.grow_by(reports.size, gauge)
+  @reports.extend(reports)
+}
 
 // Whatever has changed is marked for saving.
 spec fn are_noted(was: Basin, now: Basin, stale: Set<Size>, corrections: Corrections) -> Bool {
@@ -507,10 +512,12 @@ spec fn are_described(reports: [Text]) -> Bool {
   }
 }
 
+// Every gauge's withdrawn days are put back first, so that a correction is named at the stations
+// that were waiting for another gauge's.
 fn Updater.correct(edit self, deliveries: [Delivery]) -> Corrections {
   claim has_deliveries(old @figures, @figures, deliveries, deliveries.size)
   claim are_remembered(old self, @withdrawn, deliveries, deliveries.size)
-  claim never uses Basin.correct except [Updater.deliver]
+  claim never uses Basin.correct except [Updater.revise]
   claim are_noted(old @figures, @figures, @stale, result)
   claim every at in old @stale { @stale.has(at) }
   claim are_described(result.reports)
@@ -519,12 +526,12 @@ fn Updater.correct(edit self, deliveries: [Delivery]) -> Corrections {
   }
 
   var corrections = Corrections {}
-  for done, delivery in deliveries {
-    invariant has_deliveries(old @figures, @figures, deliveries, done)
+  for Delivery { gauge, readings, .. } in deliveries {
+    corrections.add(gauge, @recall(gauge, readings))
+  }
 
-    reports = @deliver(delivery.gauge, delivery.readings)
-    corrections.gauges.grow_by(reports.size, delivery.gauge)
-    corrections.reports.extend(reports)
+  for Delivery { gauge, readings, .. } in deliveries {
+    corrections.add(gauge, @revise(gauge, readings))
   }
 
   corrections
@@ -554,11 +561,11 @@ spec fn has_taken(
     }
 }
 
-// Withdrawn days are first put back as they were, so that any change to them is a correction.
-// Returns the reports.
-fn Updater.deliver(edit self, gauge: Size, readings: [Volume]) -> List<Text> {
+// Makes ready for a delivery. The withdrawn days that it gives are put back as they were, so that
+// any change to them is a correction, and the days that it withdraws are remembered. Returns one
+// report, or none if no day is put back.
+fn Updater.recall(edit self, gauge: Size, readings: [Volume]) -> List<Text> {
   spec was = old self
-  claim has_taken(was, self, gauge, readings, result)
   claim are_described(result)
 
   // No day's last flow is forgotten.
@@ -571,11 +578,10 @@ fn Updater.deliver(edit self, gauge: Size, readings: [Volume]) -> List<Text> {
   claim every at in 0..@withdrawn.size { at == gauge or @withdrawn[at] == was.withdrawn[at] }
 
   // A day that had a flow is never added with another one.
-  claim never uses Basin.correct except [Updater.revise]
-  claim before Updater.revise(updater, at, flows) {
-    at == gauge and every reading in was.withdrawn[gauge].readings {
-      day = reading.day - accepted.day_of(was.figures.river.start)
-      if updater.figures.records[gauge].size <= day < flows.size { flows[day] == reading.flow }
+  claim every reading in was.withdrawn[gauge].readings {
+    day = reading.day - accepted.day_of(was.figures.river.start)
+    if was.figures.records[gauge].size <= day < readings.size {
+      day < @figures.records[gauge].size and @figures.records[gauge][day].flow == reading.flow
     }
   }
 
@@ -583,8 +589,7 @@ fn Updater.deliver(edit self, gauge: Size, readings: [Volume]) -> List<Text> {
   restored = put_back(@figures.records[gauge], @withdrawn[gauge].since(start), readings)
   @withdrawn[gauge] =
     @withdrawn[gauge].withdrawn_after(start, @figures.records[gauge], readings.size)
-  added: List<Text> = if restored is some(flows) { @revise(gauge, flows) } else { [] }
-  added + @revise(gauge, readings)
+  if restored is some(flows) { @revise(gauge, flows) } else { [] }
 }
 
 // The record's flows, carried on to the last withdrawn day that's delivered, or none if no such day
@@ -637,8 +642,8 @@ fn Updater.unlogged(self, corrections: Corrections) -> Unlogged {
   Unlogged { owed: @owed, pending }
 }
 
-// Each report builds on those before it, so the corrections take effect in their order. A gauge
-// that has two is saved once.
+// Each gauge's files were compared on top of those before it in the river, so they have to take
+// effect in that order. A gauge that has two reports is saved once.
 fn Updater.accept(self, folder: io.Folder, corrected: [Size]) {
   claim before outputs.save_accepted(_, name, readings) {
     any at in corrected + @extended {
