@@ -1,5 +1,6 @@
 // The shape of a river: its stations, and the reaches that join them.
 import time
+import ./estimates { Estimator }
 import ./reservoir { Reservoir }
 
 // A gauge's flow is measured. The other stations' flows are worked out from what reaches them.
@@ -8,7 +9,8 @@ pub type Kind = gauge | junction | reservoir(Reservoir)
 // Water that leaves a station gets to the station at position `to` after `travel` days.
 pub data Reach { to: Size, travel: Size }
 
-pub data Station { name: Text, kind: Kind, outlet: Reach? = none }
+// Only a gauge has an estimator, and only one that has may have missing days.
+pub data Station { name: Text, kind: Kind, outlet: Reach? = none, estimator: Estimator? = none }
 
 // Days are numbered from `start`, which is day 0. Water only flows to a later station in the list,
 // so a river has no loops.

@@ -1,10 +1,11 @@
 // Reads river.txt, which has a start date and then a line for each station, from the sources down:
 //
 //     start 2024-01-01
-//     gauge     alder to=lake travel=2
+//     gauge     alder to=lake travel=2 usual=80 hold=2 codes=-999,Ice
 //     reservoir lake  to=mouth travel=1 capacity=5000 release=120 stored=2500
 //     junction  mouth
 import time
+import ./estimates { Estimator }
 import ./reservoir { Reservoir, Volume }
 import ./river { Kind, Reach, River, Station }
 
@@ -15,7 +16,7 @@ BadRiver is Shown {
 }
 
 // A station as its line gives it, before the name that it flows to has been looked up.
-data Entry { line: Int, name: Text, kind: Kind, outlet: NamedReach? }
+data Entry { line: Int, name: Text, kind: Kind, outlet: NamedReach?, estimator: Estimator? }
 data NamedReach { to: Text, travel: Size }
 
 spec fn have_own_names(stations: [Station]) -> Bool {
@@ -65,11 +66,12 @@ fn parse_station(line: Int, kind_name: Str, name: Str, words: [Str]) -> Entry {
   }
 
   outlet = settings.take_outlet()
+  estimator = if kind is :gauge { settings.take_estimator() } else { none }
   if settings.values.keys().first() is some(key) {
     fail bad_line(line, "the setting {key} doesn't belong here")
   }
 
-  Entry { line, name, kind, outlet }
+  Entry { line, name, kind, outlet, estimator }
 }
 
 // Linux allows 255 bytes in a file's name, and .csv takes four of them.
@@ -110,7 +112,11 @@ fn Settings.parse(line: Int, words: [Str]) -> Settings {
 
 fn Settings.take_number(edit self, key: Str) -> Volume {
   text = @values.swap_remove(key) else fail bad_line(@line, "the setting {key} is missing")
-  text.parse_digits(10) else fail bad_line(@line, "the {key} isn't a whole number from 0 to 2^63-1")
+  parse_number(@line, key, text)
+}
+
+fn parse_number(line: Int, what: Str, text: Str) -> Volume {
+  text.parse_digits(10) else fail bad_line(line, "the {what} isn't a whole number from 0 to 2^63-1")
 }
 
 fn Settings.take_reservoir(edit self) -> Reservoir {
@@ -119,6 +125,33 @@ fn Settings.take_reservoir(edit self) -> Reservoir {
   stored_at_start = @take_number("stored")
   if stored_at_start > capacity { fail bad_line(@line, "more is stored than the capacity") }
   Reservoir { capacity, release, stored_at_start }
+}
+
+fn Settings.take_estimator(edit self) -> Estimator? {
+  text = @values.swap_remove("usual") else {
+    if @values.has("hold") or @values.has("codes") {
+      fail bad_line(@line, "the settings hold and codes need usual")
+    }
+
+    return none
+  }
+
+  flows = text.split(',').list().map(flow => parse_number(@line, "usual", flow))
+  if flows.size is not 1 | 12 { fail bad_line(@line, "the usual needs one flow or twelve") }
+  var usual = [flows[0]; 12]
+  for month, flow in flows { usual[month] = flow }
+  hold = if @values.has("hold") { @take_number("hold") } else { 0 }
+  Estimator { usual, hold, codes: @take_codes() }
+}
+
+fn Settings.take_codes(edit self) -> List<Text> {
+  text = @values.swap_remove("codes") else return []
+
+  // Any bytes that aren't UTF-8 are read as this character, so it would match other codes too.
+  if text.contains("\u{fffd}") { fail bad_line(@line, "the codes aren't in UTF-8") }
+  codes = text.split(',').map(code => Text(code))
+  if codes.has("") { fail bad_line(@line, "one of the codes is empty") }
+  codes
 }
 
 fn Settings.take_outlet(edit self) -> NamedReach? {
@@ -142,11 +175,11 @@ fn connect(entries: [Entry]) -> List<Station> {
   }
 
   var stations = List<Station>(), fed = Set<Size>()
-  for at, Entry { line, name, kind, outlet } in entries {
+  for at, Entry { line, name, kind, outlet, estimator } in entries {
     invariant stations.size == at
       and every done in 0..at { stations[done].name == entries[done].name }
 
-    var station = Station { name, kind }
+    var station = Station { name, kind, estimator }
     if outlet is some(reach) {
       to = positions.get(reach.to) else fail bad_line(line, "there's no station {reach.to}")
       if to <= at {

@@ -61,3 +61,36 @@ test "the stations have to join up into a river" {
   expect station_problem("gauge a to=b travel=1\njunction b to=b travel=1")
     == "line 3: list b after all that flows to it"
 }
+
+fn estimator_of(settings: Str) -> Estimator? {
+  parse("start 2024-01-01\ngauge a {settings}").stations[0].estimator
+}
+
+test "a gauge may say how its missing days are estimated" {
+  expect estimator_of("") is none
+  expect estimator_of("usual=80") == Estimator { usual: [80; 12], hold: 0, codes: [] }
+  expect estimator_of("codes=-999,Ice hold=2 usual=1,2,3,4,5,6,7,8,9,10,11,0")
+    == Estimator { usual: [1, 2, 3, 4, 5, 6, 7, 8, 9, 10, 11, 0], hold: 2, codes: ["-999", "Ice"] }
+}
+
+test "the settings for missing days are checked" {
+  expect station_problem("gauge a usual={each("", "-1", "1.5", "1,", "9223372036854775808")}")
+    == "line 2: the usual isn't a whole number from 0 to 2^63-1"
+  expect station_problem("gauge a usual=1{",1".repeat(each(1, 10, 12))}")
+    == "line 2: the usual needs one flow or twelve"
+}
+
+test "hold and codes are checked, and need usual" {
+  expect station_problem("gauge a {each("hold=0", "codes=Ice")}")
+    == "line 2: the settings hold and codes need usual"
+  expect station_problem("gauge a usual=1 hold={each("", "-1", "1,2")}")
+    == "line 2: the hold isn't a whole number from 0 to 2^63-1"
+  expect station_problem("gauge a usual=1 codes={each("", "a,", ",a", "a,,b")}")
+    == "line 2: one of the codes is empty"
+  expect station_problem("gauge a usual=1 codes=\u{fffd}") == "line 2: the codes aren't in UTF-8"
+}
+
+test "only a gauge has a usual flow" {
+  expect station_problem("gauge a to=b travel=0\njunction b usual=1")
+    == "line 3: the setting usual doesn't belong here"
+}
