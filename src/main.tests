@@ -1407,7 +1407,11 @@ data Senders {
 
 fn Senders.river(self) -> River {
   var stations = model.river_of(@plan).stations
-  for at, edit station in stations { station.name = @names[at] }
+  for at, edit station in stations {
+    station.name = @names[at]
+    station.estimator = none
+  }
+
   River { start: example_date(@start), stations }
 }
 

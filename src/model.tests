@@ -1,6 +1,8 @@
 // A slow and obvious model of a river, which shares no code with the program, and a way to
 // generate small rivers.
 import time
+import ./estimates { Estimator, Readings }
+import ./marks { Mark }
 import ./reservoir { Figures, Reservoir, Volume }
 import ./river { Kind, Reach, River, Station }
 
@@ -13,7 +15,15 @@ pub data StationPlan {
   travel: Few,
   storage: (Amount, Amount, Amount)?,
   readings: List<Amount>,
+  estimates: Estimates?,
+  missing: Positions,
 }
+
+// The usual flow rises by one each month.
+pub data Estimates { usual: Amount, hold: Few }
+
+// These count round a gauge's days.
+pub type Positions = List<u8> where it.size <= 4
 
 pub type Plan = List<StationPlan> where 1 <= it.size <= 8
 
@@ -31,14 +41,36 @@ pub fn river_of(plan: Plan) -> River {
 
     to = min(at + 1 + planned.skips, plan.size - 1)
     outlet: Reach? = if to > at { Reach { to, travel: planned.travel } } else { none }
-    stations.push(Station { name: "s{at}", kind, outlet })
+    estimator = if is_fed { none } else { planned.estimates.map(estimator_of) }
+    stations.push(Station { name: "s{at}", kind, outlet, estimator })
   }
 
-  River { start: time.Date { year: 2024, month: 1, day: 1 }, stations }
+  River { start: time.Date { year: 2024, month: 1, day: 29 }, stations }
+}
+
+fn estimator_of(estimates: Estimates) -> Estimator {
+  var usual: [Volume; 12] = [0; 12]
+  for month in 0..12 { usual[month] = estimates.usual + month }
+  Estimator { usual, hold: estimates.hold, codes: ["Ice", "999"] }
 }
 
 pub fn readings_of(plan: Plan) -> List<List<Volume>> {
   plan.map(planned => planned.readings.map(amount => Volume(amount)))
+}
+
+// A gauge that has no estimator keeps every day.
+pub fn without_days(gauge: Station, flows: [Volume], missing: [u8]) -> Readings {
+  var readings = flows.map(flow => some(flow))
+  if gauge.estimator is not none and not flows.is_empty() {
+    for position in missing { readings[Int(position) % flows.size] = none }
+  }
+
+  readings
+}
+
+pub fn with_missing_days(valley: River, plan: Plan) -> List<Readings> {
+  flows = readings_of(plan)
+  List.filled_by(plan.size, at => without_days(valley.stations[at], flows[at], plan[at].missing))
 }
 
 pub type Edit = set(day: u8, flow: Amount) | add(Amount) | withdraw(Few)
@@ -86,4 +118,44 @@ pub fn play(valley: River, readings: [List<Volume>]) -> List<List<Figures>> {
   }
 
   records
+}
+
+fn estimate(valley: River, gauge: Int, readings: [Volume?], day: Int) -> Volume {
+  if readings[day] is some(flow) { return flow }
+  Estimator { usual, hold, .. } = valley.stations[gauge].estimator else panic("it needs usual")
+  for days_back in 1..=min(hold, day) {
+    if readings[day - days_back] is some(flow) { return flow }
+  }
+
+  usual[(valley.start.plus_days(day) else panic("it's in the calendar")).month - 1]
+}
+
+pub data Played { records: List<List<Figures>>, marks: List<List<Mark>> }
+
+// A figure is marked if a drought or a flood on the missing days would change it. The flood is more
+// than all the reservoirs could take in a day.
+pub fn recalculate(valley: River, readings: [Readings]) -> Played {
+  flows = List.filled_by(readings.size, at => {
+    List.filled_by(readings[at].size, day => estimate(valley, at, readings[at], day))
+  })
+
+  records = play(valley, flows)
+  var marks = records.map(record => record.map(_ => Mark {}))
+  if not readings.any(gauge => gauge.has(none)) { return Played { records, marks } }
+
+  var flood = 1
+  for station in valley.stations {
+    if station.kind is :reservoir(lake) { flood += lake.capacity + lake.release }
+  }
+
+  for flow in [Volume(0), flood] {
+    for at, record in play(valley, readings.map(gauge => gauge.map(reading => reading else flow))) {
+      for day, other in record {
+        if other.flow != records[at][day].flow { marks[at][day].flow = true }
+        if other.stored != records[at][day].stored { marks[at][day].stored = true }
+      }
+    }
+  }
+
+  Played { records, marks }
 }
