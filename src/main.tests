@@ -1268,9 +1268,10 @@ fn accept(edit gauges: List<ModelGauge>, start: Int) -> Text {
     if gauge.is_usable(start) and gauge.sent.since(start) != gauge.accepted.since(start) {
       gauge.accepted.flows.truncate(start - gauge.accepted.first_day)
       gauge.accepted.flows.extend(gauge.sent.since(start).flows)
-      was = model.play(shape, readings)
+      was = model.recalculate(shape, model.complete(readings))
       readings[at] = gauge.readings(start)
-      reports.add(model_texts.report_text(shape, at, was, model.play(shape, readings)))
+      now = model.recalculate(shape, model.complete(readings))
+      reports.add(model_texts.report_text(shape, at, was, now))
     }
   }
 

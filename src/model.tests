@@ -130,6 +130,11 @@ fn estimate(valley: River, gauge: Int, readings: [Volume?], day: Int) -> Volume 
   usual[(valley.start.plus_days(day) else panic("it's in the calendar")).month - 1]
 }
 
+// Readings that have no missing day.
+pub fn complete(readings: [List<Volume>]) -> List<Readings> {
+  readings.map(gauge => gauge.map(flow => some(flow)))
+}
+
 pub data Played { records: List<List<Figures>>, marks: List<List<Mark>> }
 
 // A figure is marked if a drought or a flood on the missing days would change it. The flood is more

@@ -67,9 +67,10 @@ fn ModelFolder.report(
   next: List<Volume>,
 ) {
   if next == readings[gauge] { return }
-  was = model.play(valley, readings)
+  was = model.recalculate(valley, model.complete(readings))
   readings[gauge] = next
-  @log.add(model_texts.report_text(valley, gauge, was, model.play(valley, readings)))
+  now = model.recalculate(valley, model.complete(readings))
+  @log.add(model_texts.report_text(valley, gauge, was, now))
 }
 
 // Returns false, and changes nothing, if the river's start is held back.

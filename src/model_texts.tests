@@ -1,5 +1,6 @@
 // What a report and a station's file should say, worked out from the model's figures alone. This
 // shares no code with the program's writers.
+import ./model { Played }
 import ./reservoir { Figures }
 import ./river { River }
 
@@ -36,7 +37,6 @@ fn dates(valley: River, first: Int, last: Int) -> Text {
 fn with_sign(amount: i128) -> Text { "{if amount > 0 { "+" } else { "" }}{amount}" }
 
 fn findings(valley: River, was: [Figures], now: [Figures]) -> List<Text> {
-  if was == now { return ["no change on the days that are known"] }
   known = min(was.size, now.size)
   var lines = List<Text>()
 
@@ -64,18 +64,41 @@ fn findings(valley: River, was: [Figures], now: [Figures]) -> List<Text> {
   lines
 }
 
+// `was` and `now` say whether one kind of figure is estimated on each day.
+fn mark_findings(valley: River, figure: Str, was: [Bool], now: [Bool]) -> List<Text> {
+  var lines = List<Text>()
+  for (words, found) in [
+    ("now", runs(now.size, day => now[day] and was.get(day) != true)),
+    ("no longer", runs(now.size, day => not now[day] and was.get(day) == true)),
+  ] {
+    spans = found.map(((first, last)) => dates(valley, first, last)).join(", ")
+    if not found.is_empty() { lines.push("{figure} is {words} estimated on {spans}") }
+  }
+
+  lines
+}
+
+fn all_findings(valley: River, was: Played, now: Played, at: Int) -> List<Text> {
+  (before, after) = (was.marks[at], now.marks[at])
+  lines = findings(valley, was.records[at], now.records[at])
+    + mark_findings(valley, "flow", before.map(day => day.flow), after.map(day => day.flow))
+    + mark_findings(valley, "storage", before.map(day => day.stored), after.map(day => day.stored))
+  if lines.is_empty() { ["no change on the days that are known"] } else { lines }
+}
+
 // `was` and `now` are complete recalculations, from before and after a correction to the gauge.
-pub fn report_text(valley: River, gauge: Int, was: [List<Figures>], now: [List<Figures>]) -> Text {
+pub fn report_text(valley: River, gauge: Int, was: Played, now: Played) -> Text {
   var text = "New readings at {valley.stations[gauge].name}\n"
   var station = gauge, named = List<Int>()
   loop {
     named.push(station)
-    for finding in findings(valley, was[station], now[station]) {
+    for finding in all_findings(valley, was, now, station) {
       text.add("  {valley.stations[station].name}: {finding}\n")
     }
 
     reach = valley.stations[station].outlet else break
-    if was[station].map(day => day.flow) == now[station].map(day => day.flow) {
+    if was.records[station].map(day => day.flow) == now.records[station].map(day => day.flow)
+        and was.marks[reach.to..] == now.marks[reach.to..] {
       text.add("  {valley.stations[reach.to].name} and below: not reached\n")
       break
     }
@@ -84,7 +107,11 @@ pub fn report_text(valley: River, gauge: Int, was: [List<Figures>], now: [List<F
   }
 
   // A planner takes the other stations to be as they were.
-  for other in 0..was.size { expect named.has(other) or was[other] == now[other] }
+  for other in 0..was.records.size {
+    expect named.has(other)
+      or (was.records[other] == now.records[other] and was.marks[other] == now.marks[other])
+  }
+
   text
 }
 

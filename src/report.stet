@@ -1,38 +1,46 @@
 // Says in words where and when a correction mattered.
-import ./basin { Impact }
+import ./marked_basin { Effects }
+import ./marks { MarkChange }
 import ./river { River }
-import ./routing { Change, Revision }
+import ./routing { Revision }
 
-// `impacts` is what `Basin.correct` returned, and begins with the gauge.
-pub fn describe(valley: River, impacts: [Impact]) -> Text {
-  require not impacts.is_empty()
+// `effects` is what `MarkedBasin.correct` returned for the gauge. The report follows the river for
+// as long as a changed flow arrives, or a station further down has other marks.
+pub fn describe(valley: River, gauge: Size, effects: Effects) -> Text {
+  Effects { impacts, remarked } = effects
+  last = max(impacts.last()?.station else gauge, remarked.map(it => it.station).max() else gauge)
+  var text = "New readings at {valley.stations[gauge].name}\n", station = gauge
+  while station <= last {
+    var lines = List<Text>()
+    if impacts.first_where(impact => impact.station == station) is some(impact) {
+      lines.append(findings(valley, impact.revision))
+    }
 
-  var text = "New readings at {valley.stations[impacts[0].station].name}\n"
-  for impact in impacts {
-    name = valley.stations[impact.station].name
-    for finding in findings(valley, impact.revision) { text.add("  {name}: {finding}\n") }
+    if remarked.first_where(it => it.station == station) is some(found) {
+      lines.append(mark_findings(valley, found.changes))
+    }
+
+    if lines.is_empty() { lines.push("no change on the days that are known") }
+    for line in lines { text.add("  {valley.stations[station].name}: {line}\n") }
+    reach = valley.stations[station].outlet else return text
+    station = reach.to
   }
 
-  if valley.stations[impacts[impacts.size - 1].station].outlet is some(reach) {
-    text.add("  {valley.stations[reach.to].name} and below: not reached\n")
-  }
-
-  text
+  text + "  {valley.stations[station].name} and below: not reached\n"
 }
 
 fn findings(valley: River, revision: Revision) -> List<Text> {
-  if revision.is_empty() { return ["no change on the days that are known"] }
-
   var lines = List<Text>()
   flows = revision.changes.filter(change => change.alters_flow())
   if not flows.is_empty() {
-    dates = spans_of(flows).map(span => span.dates(valley)).join(", ")
+    dates = list_dates(valley, flows.map(change => change.day))
     net = flows.sum(change => change.now.flow - change.was.flow)
     lines.push("flow changed on {dates} ({flows.size.with_noun("day", "days")}, net {signed(net)})")
   }
 
   Revision { old_size, new_size, .. } = revision
-  for span in spans_of(revision.changes.filter(change => change.alters_storage())) {
+  volumes = revision.changes.filter(change => change.alters_storage())
+  for span in spans_of(volumes.map(change => change.day)) {
     ending = if span.end < min(old_size, new_size) {
       "rejoined on {valley.date(span.end)}"
     } else {
@@ -51,6 +59,19 @@ fn findings(valley: River, revision: Revision) -> List<Text> {
   lines
 }
 
+fn mark_findings(valley: River, changes: [MarkChange]) -> List<Text> {
+  kinds = [
+    ("flow is now", changes.filter(change => change.now.flow and not change.was.flow)),
+    ("flow is no longer", changes.filter(change => change.was.flow and not change.now.flow)),
+    ("storage is now", changes.filter(change => change.now.stored and not change.was.stored)),
+    ("storage is no longer", changes.filter(change => change.was.stored and not change.now.stored)),
+  ]
+  kinds.filter_map(((words, found)) => {
+    if found.is_empty() { return none }
+    "{words} estimated on {list_dates(valley, found.map(change => change.day))}"
+  })
+}
+
 fn signed(amount: i128) -> Text {
   if amount > 0 { "+{amount}" } else { "{amount}" }
 }
@@ -63,13 +84,17 @@ fn Span.dates(self, valley: River) -> Text {
   if @end == @first + 1 { "{first}" } else { "{first} to {valley.date(@end - 1)}" }
 }
 
-fn spans_of(changes: [Change]) -> List<Span> {
+fn list_dates(valley: River, days: [Size]) -> Text {
+  spans_of(days).map(span => span.dates(valley)).join(", ")
+}
+
+fn spans_of(days: [Size]) -> List<Span> {
   var spans = List<Span>()
-  for change in changes {
-    if edit spans.last() is some(span) and span.end == change.day {
+  for day in days {
+    if edit spans.last() is some(span) and span.end == day {
       span.end += 1
     } else {
-      spans.push(Span { first: change.day, end: change.day + 1 })
+      spans.push(Span { first: day, end: day + 1 })
     }
   }
 

@@ -1,4 +1,5 @@
-import ./basin { Basin }
+import ./estimates { Readings }
+import ./marked_basin { MarkedBasin }
 import ./model { Edit, Plan }
 import ./model_texts
 import ./reservoir { Volume }
@@ -6,16 +7,17 @@ import ./river { River }
 import ./river_file
 
 // The report for a correction to alder, above a lake that releases 5 a day.
-fn report_for(was: List<Volume>, now: List<Volume>, birch_days: Size = 20) -> List<Text> {
+fn report_for(was: Readings, now: Readings, birch_days: Size = 20) -> List<Text> {
   valley = river_file.parse("""
     start 2024-02-27
-    gauge     alder to=lake  travel=1
+    gauge     alder to=lake  travel=1 usual=9
     gauge     birch to=lake  travel=0
     reservoir lake  to=mouth travel=2 capacity=20 release=5 stored=20
     junction  mouth
     """)
-  var figures = Basin.calculate(valley, [was, List.filled(birch_days, Volume(0)), [], []])
-  describe(valley, figures.correct(0, now)).lines().map(line => copy line)
+  birch = List.filled(birch_days, some(Volume(0)))
+  var marked = MarkedBasin.calculate(valley, [was, birch, [], []])
+  describe(valley, 0, marked.correct(0, now)).lines().map(line => copy line)
 }
 
 test "a report gives each station's days, and when a reservoir rejoined" {
@@ -55,28 +57,47 @@ test "a change that arrives after another tributary's last day doesn't matter ye
     == ["  lake: no change on the days that are known", "  mouth and below: not reached"]
 }
 
+test "a report goes on to the last station whose marks changed" {
+  expect report_for([9, 9, 30, 9, 9, 9], [9, none, 30, 9, 9, 9])[1..] == [
+    "  alder: flow is now estimated on 2024-02-28",
+    "  lake: flow is now estimated on 2024-02-29 to 2024-03-01",
+    "  lake: storage is now estimated on 2024-02-29",
+    "  mouth: flow is now estimated on 2024-03-02 to 2024-03-03",
+  ]
+}
+
+test "withdrawn days aren't said to be no longer estimated" {
+  expect report_for([9, none, 9], [9])[1..] == [
+    "  alder: withdrew 2024-02-28 to 2024-02-29",
+    "  lake: withdrew 2024-02-29 to 2024-03-01",
+    "  mouth: withdrew 2024-03-02 to 2024-03-03",
+  ]
+}
+
 // Corrects a gauge, and compares the report with what two complete recalculations show.
-fn check_report(valley: River, readings: [List<Volume>], gauge: Size, corrected: List<Volume>) {
+fn check_report(valley: River, readings: [Readings], gauge: Size, corrected: Readings) {
   if corrected == readings[gauge] { return }
-  var figures = Basin.calculate(valley, readings), later = copy readings
+  var marked = MarkedBasin.calculate(valley, readings), later = copy readings
   later[gauge] = corrected
-  expect describe(valley, figures.correct(gauge, corrected)) == model_texts.report_text(
+  expect describe(valley, gauge, marked.correct(gauge, corrected)) == model_texts.report_text(
     valley,
     gauge,
-    model.play(valley, readings),
-    model.play(valley, later),
+    model.recalculate(valley, readings),
+    model.recalculate(valley, later),
   )
 }
 
 test "on any river, a report says just how two recalculations differ" (
   plan: Plan,
   edits: List<Edit>,
+  missing: model.Positions?,
 ) {
   valley = model.river_of(plan)
-  readings = model.readings_of(plan)
   for gauge, station in valley.stations {
     if station.kind is :gauge {
-      check_report(valley, readings, gauge, model.edited(readings[gauge], edits))
+      flows = model.edited(model.readings_of(plan)[gauge], edits)
+      corrected = model.without_days(station, flows, missing else plan[gauge].missing)
+      check_report(valley, model.with_missing_days(valley, plan), gauge, corrected)
     }
   }
 }
@@ -90,15 +111,18 @@ test "below two reservoirs, a report says just how two recalculations differ" (
   season: Season,
   withdrawn: model.Few,
   added: model.Few,
+  missing: (model.Positions, model.Positions)?,
 ) {
   valley = river_file.parse("""
     start 2024-02-20
-    gauge     alder to=upper travel=1
+    gauge     alder to=upper travel=1 usual=4 hold=1
     reservoir upper to=lower travel=0 capacity=6 release=4 stored=3
     reservoir lower to=mouth travel=2 capacity=9 release=5 stored=9
     junction  mouth
     """)
   was = season[..season.size - added].map(day => Volume(day.was))
   now = season[..season.size - withdrawn].map(day => Volume(day.now else day.was))
-  check_report(valley, [was, [], [], []], 0, now)
+  before = model.without_days(valley.stations[0], was, missing?.0 else [])
+  after = model.without_days(valley.stations[0], now, missing?.1 else [])
+  check_report(valley, [before, [], [], []], 0, after)
 }

@@ -5,6 +5,7 @@ import ./accepted { Accepted }
 import ./basin { Basin, Impact }
 import ./history { History }
 import ./inputs { Refusal }
+import ./marked_basin { Effects }
 import ./outputs
 import ./report
 import ./reservoir { Figures, Volume }
@@ -506,8 +507,8 @@ spec fn are_noted(was: Basin, now: Basin, stale: Set<Size>, corrections: Correct
 
 spec fn are_described(reports: [Text]) -> Bool {
   after Basin.correct returned impacts {
-    impacts.is_empty() or any report.describe(_, described) returned text {
-      described == impacts and reports.has(text)
+    impacts.is_empty() or any report.describe(_, _, described) returned text {
+      described.impacts == impacts and reports.has(text)
     }
   }
 }
@@ -614,7 +615,7 @@ fn Updater.revise(edit self, gauge: Size, readings: [Volume]) -> List<Text> {
   impacts = @figures.correct(gauge, readings)
   if impacts.is_empty() { return [] }
   mark_stale(edit @stale, impacts)
-  [report.describe(@figures.river, impacts)]
+  [report.describe(@figures.river, gauge, Effects { impacts })]
 }
 
 fn mark_stale(edit stale: Set<Size>, impacts: [Impact]) {
