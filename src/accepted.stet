@@ -166,9 +166,9 @@ pub spec fn are_given(readings: [Reading], given: [Given]) -> Bool {
 }
 
 pub fn Accepted.parse(file: GaugeFile) -> Accepted {
-  spec given = rules.given_by(first_date, file.text)
+  spec given = rules.given_by(first_date, [], file.text)
   claim succeeds
-    == (rules.is_undamaged(first_date, file.text)
+    == (rules.is_undamaged(first_date, [], file.text)
       and every at in 1..given.size { given[at - 1].day < given[at].day })
   claim if succeeds { are_given(result.readings, given) }
 
@@ -178,7 +178,7 @@ pub fn Accepted.parse(file: GaugeFile) -> Accepted {
       fail gauge_files.bad_line(file, row.line, "it's out of order")
     }
 
-    readings.push(Reading { day: row.day, flow: row.flow })
+    if row.flow is some(flow) { readings.push(Reading { day: row.day, flow }) }
   }
 
   Accepted { readings }

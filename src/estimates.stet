@@ -8,6 +8,14 @@ pub type Readings = List<Volume?>
 // A gauge's settings in river.txt. `usual` has a flow for each month, January first.
 pub data Estimator { usual: [Volume; 12], hold: Volume = 0, codes: List<Text> = [] }
 
+// What a gauge's files may leave out. For a gauge without an estimator, that's nothing.
+pub data Leeway {
+  allows_missing: Bool = false,
+  codes: List<Text> = [],
+  // Whether each day from the start has an accepted or a withdrawn reading.
+  had_reading: List<Bool> = [],
+}
+
 // The day's reading, or else the latest one in the `hold` days before it, or else the usual flow.
 pub spec fn Estimator.flow_on(self, start: time.Date, readings: [Volume?], day: Int) -> Int {
   if 0 <= day < readings.size

@@ -1,7 +1,8 @@
-// Reads a gauge's CSV files, such as one for each year, into one unbroken list of daily readings.
+// Reads a gauge's CSV files, such as one for each year, into one list of daily readings.
 import csv
 import system
 import time
+import ./estimates { Leeway, Readings }
 import ./gauge_rules as rules { Given }
 import ./reservoir { Volume }
 
@@ -13,38 +14,43 @@ BadReadings is Shown {
   fn text(self) -> LogLine { @message }
 }
 
-pub data Reading { day: Int, flow: Volume, file: Size, line: Size }
+// A row of a file. Its flow is none if it's blank.
+pub data Reading { day: Int, flow: Volume?, file: Size, line: Size }
 
 pub spec fn as_given(readings: [Reading]) -> [Given] {
   readings.map(reading => Given { day: reading.day, flow: reading.flow })
 }
 
-pub spec fn given_in(start: time.Date, files: [GaugeFile]) -> [Given] {
-  files.flat_map(file => rules.given_by(start, file.text))
+pub spec fn given_in(start: time.Date, codes: [Text], files: [GaugeFile]) -> [Given] {
+  files.flat_map(file => rules.given_by(start, codes, file.text))
 }
 
-pub spec fn are_usable(start: time.Date, files: [GaugeFile]) -> Bool {
-  (every file in files { rules.is_undamaged(start, file.text) })
-    and not rules.has_gap(given_in(start, files))
-    and not rules.has_contradiction(given_in(start, files))
+pub spec fn are_usable(start: time.Date, files: [GaugeFile], leeway: Leeway) -> Bool {
+  (every file in files { rules.is_undamaged(start, leeway.codes, file.text) })
+    and not rules.has_gap(given_in(start, leeway.codes, files), leeway)
+    and not rules.has_contradiction(given_in(start, leeway.codes, files))
 }
 
-// Returns a reading for each day from `start` to the last day that has one. Files may overlap where
-// they agree, and days before `start` are left out.
-pub fn parse(start: time.Date, files: [GaugeFile]) -> List<Volume> {
-  claim succeeds == are_usable(start, files)
-  claim if succeeds { rules.are_joined(given_in(start, files), result) }
+// Returns the days from `start` to the last one that has a reading. Files may overlap where they
+// agree, and days before `start` are left out.
+pub fn parse(start: time.Date, files: [GaugeFile], leeway: Leeway = Leeway {}) -> Readings {
+  claim succeeds == are_usable(start, files, leeway)
+  claim if succeeds {
+    rules.are_joined(given_in(start, leeway.codes, files), result)
+  }
 
-  join(start, files, sorted_readings(start, files))
+  claim if succeeds { leeway.allows_missing or not result.has(none) }
+
+  join(start, files, sorted_readings(start, leeway.codes, files), leeway)
 }
 
-// The file's readings from `start` on, in the order that it has them.
+// The file's rows from `start` on, in the order that it has them.
 pub fn parse_rows(start: time.Date, file: GaugeFile) -> List<Reading> {
-  claim succeeds == rules.is_undamaged(start, file.text)
-  claim if succeeds { as_given(result) == rules.given_by(start, file.text) }
+  claim succeeds == rules.is_undamaged(start, [], file.text)
+  claim if succeeds { as_given(result) == rules.given_by(start, [], file.text) }
 
   var readings = List<Reading>()
-  add_readings(edit readings, start, file, 0) catch csv.ParseError(e) { fail bad_csv(file, e) }
+  add_readings(edit readings, start, [], file, 0) catch csv.ParseError(e) { fail bad_csv(file, e) }
   readings
 }
 
@@ -54,43 +60,50 @@ spec fn is_in_order(readings: [Reading]) -> Bool {
   }
 }
 
-fn sorted_readings(start: time.Date, files: [GaugeFile]) -> List<Reading> {
-  claim succeeds == every file in files { rules.is_undamaged(start, file.text) }
+fn sorted_readings(start: time.Date, codes: [Text], files: [GaugeFile]) -> List<Reading> {
+  claim succeeds == every file in files { rules.is_undamaged(start, codes, file.text) }
   claim if succeeds { is_in_order(result) }
   claim if succeeds {
-    (every given in as_given(result) { given_in(start, files).has(given) })
-      and every given in given_in(start, files) { as_given(result).has(given) }
+    (every given in as_given(result) { given_in(start, codes, files).has(given) })
+      and every given in given_in(start, codes, files) { as_given(result).has(given) }
   }
 
   var readings = List<Reading>()
   for at, file in files {
-    invariant as_given(readings) == given_in(start, files[..at])
+    invariant as_given(readings) == given_in(start, codes, files[..at])
 
-    add_readings(edit readings, start, file, at) catch csv.ParseError(e) { fail bad_csv(file, e) }
+    add_readings(edit readings, start, codes, file, at) catch csv.ParseError(e) {
+      fail bad_csv(file, e)
+    }
   }
 
   readings.sort_by_int(reading => reading.day)
   readings
 }
 
-fn join(start: time.Date, files: [GaugeFile], readings: [Reading]) -> List<Volume> {
+fn join(start: time.Date, files: [GaugeFile], readings: [Reading], leeway: Leeway) -> Readings {
   proved require is_in_order(readings)
   spec given = as_given(readings)
-  claim fails == (rules.has_gap(given) or rules.has_contradiction(given))
+  claim fails == (rules.has_gap(given, leeway) or rules.has_contradiction(given))
   claim if succeeds { rules.are_joined(given, result) }
+  claim if succeeds { leeway.allows_missing or not result.has(none) }
 
-  var flows = List<Volume>()
+  var flows: Readings = [], blank_days = Set<Int>()
   for at, reading in readings {
     invariant rules.are_joined(given[..at], flows)
 
-    next_day = flows.size
-    if reading.day == next_day {
+    if reading.flow is none {
+      blank_days.add(reading.day)
+    } else if reading.day >= flows.size {
+      if first_gap(flows.size, reading.day, blank_days, leeway) is some(day) {
+        date = start.plus_days(day) else panic("it's before a date that was read")
+        fail bad_line(files[reading.file], reading.line, "it follows a gap that begins on {date}")
+      }
+
+      flows.grow_to(reading.day, none)
       flows.push(reading.flow)
-    } else if reading.day > next_day {
-      missing = start.plus_days(next_day) else panic("it's before a date that was read")
-      fail bad_line(files[reading.file], reading.line, "it follows a gap that begins on {missing}")
     } else if reading.flow != flows[reading.day] {
-      other = readings[at - 1]
+      other = readings[..at].last_where(row => row.flow is not none) else panic("it gave the day")
       fail bad_line(
         files[reading.file],
         reading.line,
@@ -102,10 +115,27 @@ fn join(start: time.Date, files: [GaugeFile], readings: [Reading]) -> List<Volum
   flows
 }
 
-fn add_readings(edit readings: List<Reading>, start: time.Date, file: GaugeFile, position: Size) {
-  claim succeeds == rules.is_undamaged(start, file.text)
+// Of these days, which have no reading, the first that can't count as missing. If a day that had a
+// reading has no row, its file may be on its way.
+fn first_gap(first: Int, end: Int, blank_days: Set<Int>, leeway: Leeway) -> Int? {
+  for day in first..end {
+    if not leeway.allows_missing { return day }
+    if leeway.had_reading.get(day) == true and not blank_days.has(day) { return day }
+  }
+
+  none
+}
+
+fn add_readings(
+  edit readings: List<Reading>,
+  start: time.Date,
+  codes: [Text],
+  file: GaugeFile,
+  position: Size,
+) {
+  claim succeeds == rules.is_undamaged(start, codes, file.text)
   claim if succeeds {
-    as_given(readings) == as_given(old readings) + rules.given_by(start, file.text)
+    as_given(readings) == as_given(old readings) + rules.given_by(start, codes, file.text)
   }
 
   // What's left of a line that broke off can look whole, as 2 does in place of 260.
@@ -131,10 +161,10 @@ fn add_readings(edit readings: List<Reading>, start: time.Date, file: GaugeFile,
       and rows.max_cells == system.no_limit
     invariant csv.is_table(rows.remaining(), ',', system.no_limit)
       == csv.is_table(csv.without_bom(file.text, true), ',', system.no_limit)
-    invariant every at in 1..done { rules.is_valid_row(start, cells[0], cells[at]) }
+    invariant every at in 1..done { rules.is_valid_row(start, codes, cells[0], cells[at]) }
     invariant as_given(readings)
       == as_given(old readings)
-        + cells[1..done].flat_map(row => rules.given_by_row(start, cells[0], row))
+        + cells[1..done].flat_map(row => rules.given_by_row(start, codes, cells[0], row))
 
     prove done < cells.size and rows.row.map(cell => cell.bytes) == cells[done]
     spec done += 1
@@ -147,15 +177,18 @@ fn add_readings(edit readings: List<Reading>, start: time.Date, file: GaugeFile,
     date = time.Date.parse(date_text)
       else fail bad_line(file, rows.line, "expected YYYY-MM-DD, and not {date_text}")
     day = time.days_between(start, date)
-    if day < 0 { continue }               // Old records have codes such as -999 in place of a flow.
-    if flow_text.is_empty() { continue }  // This year's file may list the days that are to come.
-    flow = flow_text.parse_digits(10) else fail bad_line(
-      file,
-      rows.line,
-      "the flow {flow_text} isn't a whole number from 0 to 2^63-1",
-    )
+    if day < 0 { continue }  // Old records have codes such as -999 in place of a flow.
+    flow = parse_flow(file, rows.line, flow_text, codes)
     readings.push(Reading { day, flow, file: position, line: rows.line })
   }
+}
+
+// A flow is blank on a day that wasn't measured, and this year's file may list those to come.
+fn parse_flow(file: GaugeFile, line: Int, text: Str, codes: [Text]) -> Volume? {
+  if text.is_empty() or codes.any(code => code == text) { return none }
+  flow = text.parse_digits(10)
+    else fail bad_line(file, line, "the flow {text} isn't a whole number from 0 to 2^63-1")
+  flow
 }
 
 fn find_column(file: GaugeFile, names: [Text], wanted: Str) -> Size {

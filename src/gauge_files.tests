@@ -1,11 +1,11 @@
 const start = time.Date { year: 2023, month: 12, day: 30 }
 
 // Returns the readings or the problem, for files that are named 1.csv, 2.csv and so on.
-fn outcome(texts: [Str]) -> Text {
+fn outcome(texts: [Str], leeway: Leeway = Leeway {}) -> Text {
   var files = List<GaugeFile>()
   for at, text in texts { files.push(GaugeFile { name: "{at + 1}.csv", text }) }
-  readings = parse(start, files) catch e { return "{e}" }
-  "{readings}"
+  readings = parse(start, files, leeway) catch e { return "{e}" }
+  "[{readings.map(reading => reading.map(flow => "{flow}") else "missing").join(", ")}]"
 }
 
 test "a gauge's files are joined by date, whatever their order" {
@@ -111,7 +111,7 @@ test "wherever a file is cut, it's refused or gives just its whole rows" (
   for size in 0..=text.size {
     files = [GaugeFile { name: "1.csv", text: text[..size] }]
     if row_ends.find(size) is some(whole_rows) {
-      expect parse(start, files) == flows[..whole_rows].map(flow => Volume(flow))
+      expect parse(start, files) == flows[..whole_rows].map(flow => some(Volume(flow)))
     } else {
       expect parse(start, files) fails BadReadings { .. }
     }
@@ -176,7 +176,7 @@ test "readings come back as they were sent, however they're spread over files" (
   }
 
   for (day, place) in blanks { rows.push(PlacedRow { row: Row { day, flow: none }, place }) }
-  expect parse(start, spread(rows, styles)) == days.map(day => day.flow)
+  expect parse(start, spread(rows, styles)) == days.map(day => some(day.flow))
 }
 
 test "whatever a flow before the start says, the outcome is the same" (
@@ -190,7 +190,7 @@ test "whatever a flow before the start says, the outcome is the same" (
   }
 
   files = spread(rows_of(days), styles) + [GaugeFile { name: "old.csv", text: old_record }]
-  expect parse(start, files) == days.map(day => day.flow)
+  expect parse(start, files) == days.map(day => some(day.flow))
 }
 
 fn problem_with(files: [GaugeFile]) -> Text {
@@ -229,14 +229,19 @@ test "any day that's given two flows is refused" (
 }
 
 // What NOTES.md says that these rows mean, or none if they have to be refused.
-fn meaning_of(rows: [Row]) -> List<Volume>? {
+fn meaning_of(rows: [Row], leeway: Leeway) -> Readings? {
   given = rows.filter(row => row.day >= 0 and row.flow is not none)
-  var flows = List<Volume>()
+  var flows: Readings = []
   while given.any(row => row.day >= flows.size) {
-    todays = given.filter(row => row.day == flows.size).filter_map(row => row.flow)
-    flow = try todays.first()
-    if todays.any(other => other != flow) { return none }
-    flows.push(flow)
+    day = flows.size
+    todays = given.filter(row => row.day == day).filter_map(row => row.flow)
+    if todays.is_empty() {
+      is_awaited = leeway.had_reading.get(day) == true and rows.all(row => row.day != day)
+      if is_awaited or not leeway.allows_missing { return none }
+    }
+
+    if todays.any(other => other != todays[0]) { return none }
+    flows.push(todays.first())
   }
 
   flows
@@ -250,6 +255,12 @@ test "every three rows, in one file or two, mean what the rules say" {
 
   style = Style { layout: :flow_last, has_crlf: false }
   second_file_begins = each(1..=3)
+  leeway = each(
+    Leeway {},
+    Leeway { allows_missing: true },
+    Leeway { allows_missing: true, had_reading: [false, true] },
+    Leeway { allows_missing: true, had_reading: [true, true, true] },
+  )
   for a in choices {
     for b in choices {
       for c in choices {
@@ -260,9 +271,9 @@ test "every three rows, in one file or two, mean what the rules say" {
         }
 
         files = spread(rows, [style; 3])
-        match meaning_of([a, b, c]) {
-          some(flows) => expect parse(start, files) == flows
-          none => expect parse(start, files) fails BadReadings { .. }
+        match meaning_of([a, b, c], leeway) {
+          some(flows) => expect parse(start, files, leeway) == flows
+          none => expect parse(start, files, leeway) fails BadReadings { .. }
         }
       }
     }
@@ -276,4 +287,30 @@ test "a code is ignored on a day before the start" {
 test "a row before the start still has to be valid CSV and have a date" {
   row = each("1990-13-05,9", "1990-05-05,1,200", "1990-05-05", "1990-05-05,\"9")
   expect outcome(["date,flow\n2023-12-30,1\n{row}\n"]).starts_with("line 3 of 1.csv: ")
+}
+
+const icy = Leeway { allows_missing: true, codes: ["-999", "Ice", "9999"] }
+
+test "with an estimator, a day that's blank, coded or left out is missing" {
+  rows = "2023-12-31,\n2024-01-01, Ice \n2024-01-02,9999\n2024-01-03,09999\n2024-01-04,-999\n"
+  expect outcome(["date,flow\n{rows}"], icy) == "[missing, missing, missing, missing, 9999]"
+}
+
+test "a code has to match exactly" {
+  flow = each("ice", "Icey", "Ic", "-9999")
+  expect outcome(["date,flow\n2023-12-30,{flow}\n"], icy)
+    == "line 2 of 1.csv: the flow {flow} isn't a whole number from 0 to 2^63-1"
+}
+
+test "a reading outranks a code, and two readings still have to agree" {
+  (coded, first) = ("date,flow\n2023-12-30,Ice\n", "date,flow\n2023-12-30,1\n")
+  expect outcome([coded, first, coded], icy) == "[1]"
+  expect outcome([first, coded, "date,flow\n2023-12-30,2\n"], icy)
+    == "line 2 of 3.csv: line 2 of 1.csv has another flow for the same day"
+}
+
+test "a day that had a reading is a gap if it has no row" {
+  leeway = Leeway { ..icy, had_reading: [false, true, true, true] }
+  expect outcome(["date,flow\n2023-12-31,Ice\n2024-01-03,4\n"], leeway)
+    == "line 3 of 1.csv: it follows a gap that begins on 2024-01-01"
 }

@@ -2,10 +2,11 @@
 import csv
 import system
 import time
+import ./estimates { Leeway }
 import ./reservoir { Volume }
 
-// A flow that a file gives for a day, which is counted from the start.
-pub spec data Given { day: Int, flow: Int }
+// What a row gives for a day, which is counted from the start. The flow is none if it's blank.
+pub spec data Given { day: Int, flow: Volume? }
 
 // The cells of each row, beginning with the header.
 pub spec fn rows_of(text: [u8]) -> List<List<List<u8>>> {
@@ -24,56 +25,88 @@ pub spec fn cell_in(header: [List<u8>], row: [List<u8>], name: [u8]) -> [u8] {
   if 0 <= column < row.size { row[column].trim() } else { [] }
 }
 
+pub spec fn is_blank(codes: [Text], flow: [u8]) -> Bool {
+  flow.size == 0 or any code in codes { code.bytes == flow }
+}
+
 // Before the start, a flow may say anything.
-pub spec fn is_valid_row(start: time.Date, header: [List<u8>], row: [List<u8>]) -> Bool {
+pub spec fn is_valid_row(
+  start: time.Date,
+  codes: [Text],
+  header: [List<u8>],
+  row: [List<u8>],
+) -> Bool {
   date = time.parsed_date(cell_in(header, row, "date")) else return false
   flow = cell_in(header, row, "flow")
   row.size == header.size
     and (time.epoch_day(date) < time.epoch_day(start)
-      or flow.size == 0
+      or is_blank(codes, flow)
       or flow.parse_digits(10) is not none)
 }
 
-pub spec fn is_undamaged(start: time.Date, text: [u8]) -> Bool {
+pub spec fn is_undamaged(start: time.Date, codes: [Text], text: [u8]) -> Bool {
   rows = rows_of(text)
   text.ends_with("\n")
     and csv.is_table(csv.without_bom(text, true), ',', system.no_limit)
     and rows.size > 0
     and column_of(rows[0], "date") is not none
     and column_of(rows[0], "flow") is not none
-    and every at in 1..rows.size { is_valid_row(start, rows[0], rows[at]) }
+    and every at in 1..rows.size { is_valid_row(start, codes, rows[0], rows[at]) }
 }
 
-// A row gives nothing if its flow is blank or its day is before the start.
-pub spec fn given_by_row(start: time.Date, header: [List<u8>], row: [List<u8>]) -> [Given] {
+// A row gives nothing if its day is before the start.
+pub spec fn given_by_row(
+  start: time.Date,
+  codes: [Text],
+  header: [List<u8>],
+  row: [List<u8>],
+) -> [Given] {
   date = time.parsed_date(cell_in(header, row, "date")) else return []
-  flow = cell_in(header, row, "flow").parse_digits(10) else return []
   day = time.epoch_day(date) - time.epoch_day(start)
-  if day >= 0 { [Given { day, flow }] } else { [] }
+  if day < 0 { return [] }
+  cell = cell_in(header, row, "flow")
+  if is_blank(codes, cell) { return [Given { day, flow: none }] }
+  flow = cell.parse_digits(10) else return []
+  [Given { day, flow }]
 }
 
-pub spec fn given_by(start: time.Date, text: [u8]) -> [Given] {
+pub spec fn given_by(start: time.Date, codes: [Text], text: [u8]) -> [Given] {
   rows = rows_of(text)
-  if rows.size == 0 { [] } else { rows[1..].flat_map(row => given_by_row(start, rows[0], row)) }
+  if rows.size == 0 { return [] }
+  rows[1..].flat_map(row => given_by_row(start, codes, rows[0], row))
 }
 
-pub spec fn has_day(given: [Given], day: Int) -> Bool {
-  any reading in given { reading.day == day }
+pub spec fn has_reading(given: [Given], day: Int) -> Bool {
+  any row in given { row.day == day and row.flow is not none }
 }
 
-pub spec fn has_gap(given: [Given]) -> Bool {
-  any reading in given { reading.day > 0 and not has_day(given, reading.day - 1) }
+// The day has a reading, or may be missing. One that had a reading needs a blank row for that.
+pub spec fn is_accounted_for(given: [Given], leeway: Leeway, day: Int) -> Bool {
+  has_reading(given, day)
+    or (leeway.allows_missing
+      and (leeway.had_reading.get(day) != true or any row in given { row.day == day }))
+}
+
+pub spec fn has_gap(given: [Given], leeway: Leeway) -> Bool {
+  any row in given {
+    row.flow is not none and any day in 0..row.day { not is_accounted_for(given, leeway, day) }
+  }
 }
 
 pub spec fn has_contradiction(given: [Given]) -> Bool {
   any a in given {
-    any b in given { a.day == b.day and a.flow != b.flow }
+    any b in given {
+      a.day == b.day and a.flow is not none and b.flow is not none and a.flow != b.flow
+    }
   }
 }
 
-// All that was given is among the flows, on its own day, and each of the flows was given.
-pub spec fn are_joined(given: [Given], flows: [Volume]) -> Bool {
-  (every reading in given {
-    0 <= reading.day < flows.size and flows[reading.day] == reading.flow
-  }) and every day in 0..flows.size { has_day(given, day) }
+// Each flow that was given is among the readings, on its own day, and each of the readings was
+// given. They end with the last one.
+pub spec fn are_joined(given: [Given], readings: [Volume?]) -> Bool {
+  (every row in given {
+    row.flow is none or (0 <= row.day < readings.size and readings[row.day] == row.flow)
+  })
+    and (every day in 0..readings.size { readings[day] is none or has_reading(given, day) })
+    and (readings.size == 0 or readings[readings.size - 1] is not none)
 }

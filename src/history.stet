@@ -28,8 +28,8 @@ pub fn History.format(self) -> Text {
 
 // The table is undamaged, and gives just these readings.
 spec fn is_table_of(text: [u8], readings: [Reading]) -> Bool {
-  rules.is_undamaged(accepted.first_date, text)
-    and accepted.are_given(readings, rules.given_by(accepted.first_date, text))
+  rules.is_undamaged(accepted.first_date, [], text)
+    and accepted.are_given(readings, rules.given_by(accepted.first_date, [], text))
 }
 
 pub fn History.parse(file: GaugeFile) -> History {

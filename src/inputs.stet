@@ -1,6 +1,7 @@
 // Reads the files that other people deliver to a basin's folder: river.txt and gauges/NAME/*.csv.
 import io
 import time
+import ./estimates { Leeway }
 import ./gauge_files { BadReadings, GaugeFile }
 import ./gauge_rules
 import ./reservoir { Volume }
@@ -36,17 +37,22 @@ pub fn read_gauge(folder: io.Folder, name: Str, start: time.Date) -> List<Volume
   claim if succeeds {
     last read_gauge_files(_, path) returned files
       and path == "gauges/{name}"
-      and gauge_files.are_usable(start, files)
-      and gauge_rules.are_joined(gauge_files.given_in(start, files), result)
+      and gauge_files.are_usable(start, files, Leeway {})
+      and gauge_rules.are_joined(
+        gauge_files.given_in(start, [], files),
+        result.map(flow => some(flow)),
+      )
   }
 
-  gauge_files.parse(start, read_gauge_files(folder, "{gauges_path}/{name}")) catch e {
+  readings = gauge_files.parse(start, read_gauge_files(folder, "{gauges_path}/{name}")) catch e {
     fail match e {
       Refusal(refusal) => refusal
       BadReadings(bad) => Refusal.unusable(bad.message)
       io.Error(cause) => Refusal.unusable("can't read {cause}")
     }
   }
+
+  readings.filter_map(reading => reading)
 }
 
 // Programs that deliver a file often hide it, or give it another ending, until it's complete.

@@ -69,8 +69,8 @@ proof fn gives_readings(text: [u8], readings: [Reading]) {
   require text == accepted.text_of(readings)
 
   claim every c in text { c < 128 and c != '#' }
-  claim rules.is_undamaged(first_date, text)
-  claim accepted.are_given(readings, rules.given_by(first_date, text))
+  claim rules.is_undamaged(first_date, [], text)
+  claim accepted.are_given(readings, rules.given_by(first_date, [], text))
 
   reads_lines(readings, 0)
   reads_two_cells("date", "flow", accepted.lines_of(readings, 0))
@@ -80,7 +80,7 @@ proof fn gives_readings(text: [u8], readings: [Reading]) {
   prove rows.size == readings.size + 1 and rows[0] == header()
   prove every at, reading in readings { rows[at + 1] == cells_of(reading) }
   reads_header()
-  prove every at in 1..rows.size { rules.is_valid_row(first_date, header(), rows[at]) } by {
+  prove every at in 1..rows.size { rules.is_valid_row(first_date, [], header(), rows[at]) } by {
     reads_row(readings[at - 1])
   }
 
@@ -92,7 +92,7 @@ proof fn reads_rows(rows: [List<List<u8>>], readings: [Reading]) {
   decreases rows.size
   claim accepted.are_given(
     readings,
-    rows.flat_map(row => rules.given_by_row(first_date, header(), row)),
+    rows.flat_map(row => rules.given_by_row(first_date, [], header(), row)),
   )
 
   if rows.size == 0 { return }
@@ -108,8 +108,8 @@ proof fn reads_header() {
 
 proof fn reads_row(reading: Reading) {
   spec row = cells_of(reading)
-  claim rules.is_valid_row(first_date, header(), row)
-  claim rules.given_by_row(first_date, header(), row)
+  claim rules.is_valid_row(first_date, [], header(), row)
+  claim rules.given_by_row(first_date, [], header(), row)
     == [Given { day: reading.day, flow: reading.flow }]
 
   date = accepted.date_of(reading.day)
