@@ -2,8 +2,7 @@
 import time
 import ./gauge_files { GaugeFile }
 import ./gauge_rules as rules { Given }
-import ./reservoir { Figures, Volume }
-import ./river { River }
+import ./reservoir { Volume }
 
 // These days are counted from the first date that there is, so they don't move with the start.
 pub const first_date = time.Date { year: 0, month: 1, day: 1 }
@@ -15,7 +14,8 @@ pub fn day_of(date: time.Date) -> Day {
   time.days_between(first_date, date)
 }
 
-pub data Reading { day: Day, flow: Volume }
+// The flow is none if the day is missing. Its estimate isn't kept, since river.txt can change that.
+pub data Reading { day: Day, flow: Volume? }
 
 pub spec fn is_in_order(readings: [Reading]) -> Bool {
   every i in 0..readings.size {
@@ -30,16 +30,17 @@ pub type Accepted { pub readonly readings: List<Reading> = [] }
 
 pub fn Accepted.new() -> Accepted { Accepted {} }
 
-// The flow of each day from `start` to the last reading, or none for a day that has no reading.
-pub fn Accepted.since(self, start: time.Date) -> List<Volume?> {
+// Each day from `start` to the last that's kept. A missing day is `some(none)`, and one that isn't
+// kept is none.
+pub fn Accepted.since(self, start: time.Date) -> List<Volume??> {
   claim @gives(start, result)
 
   first = day_of(start)
-  var flows = List<Volume?>()
+  var flows = List<Volume??>()
   for Reading { day, flow } in @readings {
     if day < first { continue }
     flows.grow_to(day - first, none)
-    flows.push(flow)
+    flows.push(some(flow))
   }
 
   flows
@@ -49,11 +50,11 @@ pub spec fn Accepted.has_day(self, day: Int) -> Bool {
   any reading in @readings { reading.day == day }
 }
 
-pub spec fn Accepted.gives(self, start: time.Date, flows: [Volume?]) -> Bool {
+pub spec fn Accepted.gives(self, start: time.Date, flows: [Volume??]) -> Bool {
   first = day_of(start)
   (every reading in @readings {
     reading.day < first
-      or (reading.day - first < flows.size and flows[reading.day - first] == reading.flow)
+      or (reading.day - first < flows.size and flows[reading.day - first] == some(reading.flow))
   })
     and (every at, flow in flows { flow is none or @has_day(first + at) })
     and (flows.size == 0 or flows[flows.size - 1] is not none)
@@ -66,46 +67,37 @@ pub fn Accepted.before(self, start: time.Date) -> Accepted {
   Accepted { readings: @readings.filter(reading => reading.day < first) }
 }
 
-// Replaces the readings from the river's start on with a gauge's record.
-pub fn Accepted.revised(self, valley: River, record: [Figures]) -> Accepted {
-  claim result.revises(self, valley.start, record)
+// Replaces the readings from the start on.
+pub fn Accepted.revised(self, start: time.Date, flows: [Volume?]) -> Accepted {
+  claim result.revises(self, start, flows)
 
-  first = day_of(valley.start)
-  var readings = @before(valley.start).readings
-  for day, figures in record {
-    readings.push(Reading { day: first + day, flow: Int(figures.flow) })
-  }
-
+  first = day_of(start)
+  var readings = @before(start).readings
+  for day, flow in flows { readings.push(Reading { day: first + day, flow }) }
   Accepted { readings }
 }
 
-// It has all of the earlier readings before `start`, and then just the record's flows.
-pub spec fn Accepted.revises(self, earlier: Accepted, start: time.Date, record: [Figures]) -> Bool {
+// It has all of the earlier readings before `start`, and then just these flows.
+pub spec fn Accepted.revises(self, earlier: Accepted, start: time.Date, flows: [Volume?]) -> Bool {
   kept = earlier.readings.filter(reading => reading.day < day_of(start))
-  @readings.size == kept.size + record.size
+  @readings.size == kept.size + flows.size
     and @readings[..kept.size] == kept
-    and every at, figures in record {
-      @readings[kept.size + at].day == day_of(start) + at
-        and @readings[kept.size + at].flow == figures.flow
+    and every at, flow in flows {
+      @readings[kept.size + at].day == day_of(start) + at and @readings[kept.size + at].flow == flow
     }
 }
 
 // The withdrawn days once the first `count` days from the start are given. Those are left out, and
-// any later days of the gauge's record are withdrawn too.
-pub fn Accepted.withdrawn_after(
-  self,
-  start: time.Date,
-  record: [Figures],
-  count: Size,
-) -> Accepted {
-  claim result.remembers(self, start, record, count)
+// any later ones of the gauge's `flows` are withdrawn too.
+pub fn Accepted.withdrawn_after(self, start: time.Date, flows: [Volume?], count: Size) -> Accepted {
+  claim result.remembers(self, start, flows, count)
 
   first = day_of(start)
-  gone = List.filled_by(max(record.size - count, 0), at => {
-    Reading { day: first + count + at, flow: Int(record[count + at].flow) }
+  gone = List.filled_by(max(flows.size - count, 0), at => {
+    Reading { day: first + count + at, flow: flows[count + at] }
   })
 
-  later = @readings.filter(reading => reading.day >= first + max(count, record.size))
+  later = @readings.filter(reading => reading.day >= first + max(count, flows.size))
   Accepted { readings: @before(start).readings + gone + later }
 }
 
@@ -114,7 +106,7 @@ pub spec fn Accepted.remembers(
   self,
   earlier: Accepted,
   start: time.Date,
-  record: [Figures],
+  flows: [Volume?],
   count: Int,
 ) -> Bool {
   every reading: Reading {
@@ -122,12 +114,16 @@ pub spec fn Accepted.remembers(
     @readings.has(reading)
       == if 0 <= day < count {
         false
-      } else if 0 <= day < record.size {
-        reading.flow == record[day].flow
+      } else if 0 <= day < flows.size {
+        reading.flow == flows[day]
       } else {
         earlier.readings.has(reading)
       }
   }
+}
+
+pub spec fn cell_of(flow: Volume?) -> [u8] {
+  if flow is some(amount) { signed_decimal(amount) } else { [] }
 }
 
 pub spec fn date_of(day: Int) -> time.Date {
@@ -140,7 +136,7 @@ pub spec fn lines_of(readings: [Reading], first: Int) -> [u8] {
 
   if not (0 <= first < readings.size) { return [] }
   Reading { day, flow } = readings[first]
-  time.date_text(date_of(day)) + "," + signed_decimal(flow) + "\n" + lines_of(readings, first + 1)
+  time.date_text(date_of(day)) + "," + cell_of(flow) + "\n" + lines_of(readings, first + 1)
 }
 
 pub spec fn text_of(readings: [Reading]) -> [u8] { "date,flow\n".bytes + lines_of(readings, 0) }
@@ -153,7 +149,7 @@ pub fn Accepted.format(self) -> Text {
     invariant text + lines_of(@readings, at) == text_of(@readings)
 
     date = first_date.plus_days(day) else panic("every Day is in the calendar")
-    text.add("{date},{flow}\n")
+    if flow is some(amount) { text.add("{date},{amount}\n") } else { text.add("{date},\n") }
   }
 
   text
@@ -178,7 +174,7 @@ pub fn Accepted.parse(file: GaugeFile) -> Accepted {
       fail gauge_files.bad_line(file, row.line, "it's out of order")
     }
 
-    if row.flow is some(flow) { readings.push(Reading { day: row.day, flow }) }
+    readings.push(Reading { day: row.day, flow: row.flow })
   }
 
   Accepted { readings }

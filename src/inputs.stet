@@ -1,10 +1,9 @@
 // Reads the files that other people deliver to a basin's folder: river.txt and gauges/NAME/*.csv.
 import io
 import time
-import ./estimates { Leeway }
+import ./estimates { Leeway, Readings }
 import ./gauge_files { BadReadings, GaugeFile }
 import ./gauge_rules
-import ./reservoir { Volume }
 import ./river { River }
 import ./river_file { BadRiver }
 
@@ -33,26 +32,21 @@ pub fn read_river(folder: io.Folder) -> River {
   }
 }
 
-pub fn read_gauge(folder: io.Folder, name: Str, start: time.Date) -> List<Volume> {
+pub fn read_gauge(folder: io.Folder, name: Str, start: time.Date) -> Readings {
   claim if succeeds {
     last read_gauge_files(_, path) returned files
       and path == "gauges/{name}"
       and gauge_files.are_usable(start, files, Leeway {})
-      and gauge_rules.are_joined(
-        gauge_files.given_in(start, [], files),
-        result.map(flow => some(flow)),
-      )
+      and gauge_rules.are_joined(gauge_files.given_in(start, [], files), result)
   }
 
-  readings = gauge_files.parse(start, read_gauge_files(folder, "{gauges_path}/{name}")) catch e {
+  gauge_files.parse(start, read_gauge_files(folder, "{gauges_path}/{name}")) catch e {
     fail match e {
       Refusal(refusal) => refusal
       BadReadings(bad) => Refusal.unusable(bad.message)
       io.Error(cause) => Refusal.unusable("can't read {cause}")
     }
   }
-
-  readings.filter_map(reading => reading)
 }
 
 // Programs that deliver a file often hide it, or give it another ending, until it's complete.

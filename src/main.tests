@@ -1213,6 +1213,29 @@ test "the accepted readings of a gauge that has left the river aren't read" with
   })
 }
 
+// The example's river, with these settings for its gauges.
+fn river_with(alder: Str, birch: Str = "", start: Int = 0) -> Text {
+  example_river(start)
+    .replace("alder to", "alder {alder} to")
+    .replace("birch to", "birch {birch} to")
+}
+
+test "the files at and below a gauge with a usual flow gain a column" with scenarios {
+  with_example(() => {
+    before = (all_stations(), log())
+    write_file("basin/river.txt", river_with("usual=80"))
+    expect run_command(once) == CommandResult { stdout: wrote_below_alder }
+    expect station("birch") == gauge_file(0, example_birch)
+    expect station("alder")
+      == gauge_file(0, example_alder).replace("\n", ",\n").replace("flow,", "flow,estimated")
+    expect station("lake")?.starts_with("date,flow,stored,estimated\n2024-03-01,100,350,\n") == true
+
+    write_file("basin/river.txt", example_river(0))
+    expect run_command(once) == CommandResult { stdout: wrote_below_alder }
+    expect (all_stations(), log()) == before
+  })
+}
+
 // The days that a start or a file may begin on, and the ones that a correction may be for.
 type FirstDay = Int where -3 <= it <= 1
 type CorrectedDay = Int where -3 <= it <= 4

@@ -15,6 +15,14 @@ pub type MarkedBasin {
   // If no gauge has an estimator, each station's list is empty and there are no bounds to keep.
   pub readonly marks: List<List<Mark>>,
   bounds: Bounds?,
+  // Each gauge's readings, which `readings_of` works out from its figures and marks.
+  pub readonly readings: ProofOnly<List<Readings>>,
+}
+
+pub spec fn MarkedBasin.is_same_at(self, other: MarkedBasin, at: Int) -> Bool {
+  0 <= at < min(@marks.size, other.marks.size)
+    and @figures.records[at] == other.figures.records[at]
+    and @marks[at] == other.marks[at]
 }
 
 // The flows, with an estimate for each missing day.
@@ -37,7 +45,8 @@ pub fn MarkedBasin.calculate(take valley: River, readings: [Readings]) -> Marked
   flows = List.filled_by(readings.size, at => estimated(valley, at, readings[at]))
   figures = Basin.calculate(valley, flows)
   if valley.stations.all(station => station.estimator is none) {
-    return MarkedBasin { figures, marks: readings.map(_ => List<Mark>()), bounds: none }
+    no_marks = readings.map(_ => List<Mark>())
+    return MarkedBasin { figures, marks: no_marks, bounds: none, readings: proof_only(readings) }
   }
 
   least = Basin.calculate(valley, readings.map(gauge => filled(gauge, 0)))
@@ -46,6 +55,7 @@ pub fn MarkedBasin.calculate(take valley: River, readings: [Readings]) -> Marked
     figures,
     marks: List.filled_by(readings.size, at => marks.between(least.records[at], most.records[at])),
     bounds: Bounds { least, most },
+    readings: proof_only(readings),
   }
 }
 
@@ -65,8 +75,14 @@ pub data Effects { impacts: List<Impact>, remarked: List<Remarked> = [] }
 
 pub fn Effects.is_empty(self) -> Bool { @impacts.is_empty() and @remarked.is_empty() }
 
+pub spec fn Effects.alters(self, station: Int) -> Bool {
+  (any impact in @impacts { impact.station == station and not impact.revision.is_empty() })
+    or any found in @remarked { found.station == station }
+}
+
 // Gives a gauge these readings.
 pub fn MarkedBasin.correct(edit self, gauge: Size, readings: [Volume?]) -> Effects {
+  @readings = proof_only(@readings[..gauge] + [readings] + @readings[gauge + 1..])
   impacts = @figures.correct(gauge, estimated(@figures.river, gauge, readings))
   edit bounds = @bounds else return Effects { impacts }
   moved = bounds.least.correct(gauge, filled(readings, 0))

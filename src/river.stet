@@ -66,6 +66,27 @@ pub spec fn River.travel_time(self, from: Int, to: Int) -> Int? {
   reach.travel + rest
 }
 
+// The station has an estimator, or is below one that has.
+pub spec fn River.is_marked(self, station: Int) -> Bool {
+  decreases station
+
+  0 <= station < @stations.size
+    and (@stations[station].estimator is not none
+      or any above in 0..station { @stations[above].outlet?.to == station and @is_marked(above) })
+}
+
+// Whether the station's file says which of its figures are estimated.
+pub fn River.has_marks(self, station: Size) -> Bool {
+  claim result == @is_marked(station)
+
+  var marked = @stations.map(each => each.estimator is not none)
+  for at in 0..station {
+    if marked[at] and @stations[at].outlet is some(reach) { marked[reach.to] = true }
+  }
+
+  marked[station]
+}
+
 // The number of days from the start to the end of the year 9999, after which there are no dates.
 pub fn River.calendar_size(self) -> Size {
   time.Date { year: 9999, month: 12, day: 31 }.day_number() - @start.day_number() + 1

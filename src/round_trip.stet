@@ -61,7 +61,7 @@ proof fn reads_back(saved: [u8], file: GaugeFile, current: [Reading], withdrawn:
 }
 
 spec fn cells_of(reading: Reading) -> List<List<u8>> {
-  [time.date_text(accepted.date_of(reading.day)), decimal(reading.flow)]
+  [time.date_text(accepted.date_of(reading.day)), accepted.cell_of(reading.flow)]
 }
 
 // The file is undamaged, and gives just the readings.
@@ -116,8 +116,8 @@ proof fn reads_row(reading: Reading) {
   reads_header()
   time.date_round_trip_from_day(time.epoch_day(first_date) + reading.day)
   time.date_text_round_trip(date, [])
-  number_reads_back(reading.flow, 0)
-  cells_are_plain(date, reading.flow)
+  number_reads_back(reading.flow else 0, 0)
+  cells_are_plain(date, reading.flow else 0)
   prove row[0].trim() == row[0] and row[1].trim() == row[1]
 }
 
@@ -135,7 +135,11 @@ proof fn reads_lines(readings: [Reading], first: Int) {
   if first == readings.size { return }
   reads_lines(readings, first + 1)
   date = accepted.date_of(readings[first].day)
-  reads_two_cells("{date}", "{readings[first].flow}", accepted.lines_of(readings, first + 1))
+  rest = accepted.lines_of(readings, first + 1)
+  match readings[first].flow {
+    some(flow) => reads_two_cells("{date}", "{flow}", rest)
+    none => reads_two_cells("{date}", "", rest)
+  }
 }
 
 proof fn cells_are_plain(date: time.Date, flow: Int) {
@@ -145,11 +149,11 @@ proof fn cells_are_plain(date: time.Date, flow: Int) {
 
 // The cell has no space, quote, comma or line break.
 spec fn is_plain(cell: [u8]) -> Bool {
-  cell.size > 0 and every c in cell { '-' <= c <= 'z' }
+  every c in cell { '-' <= c <= 'z' }
 }
 
 proof fn reads_two_cells(a: Text, b: Text, rest: [u8]) {
-  require is_plain(a) and is_plain(b)
+  require a.size > 0 and is_plain(a) and is_plain(b)
 
   spec text = a.bytes + "," + b.bytes + "\n" + rest
   claim csv.table_of(text, ',') == [[a.bytes, b.bytes]] + csv.table_of(rest, ',')

@@ -1,39 +1,79 @@
 // The CSV file that a station's record is published in.
 import time
+import ./marks { Mark, mark_on }
 import ./reservoir { Figures }
 import ./river { River }
 
-pub spec fn line_of(date: time.Date, figures: Figures, has_storage: Bool) -> [u8] {
-  stored: [u8] = if has_storage { "," + signed_decimal(figures.stored) } else { [] }
-  time.date_text(date) + "," + signed_decimal(figures.flow) + stored + "\n"
+// The columns that follow the date and the flow.
+pub data Columns { stored: Bool, estimated: Bool }
+
+pub spec fn columns_of(valley: River, station: Int) -> Columns {
+  Columns {
+    stored: 0 <= station < valley.stations.size and valley.stations[station].kind is :reservoir(_),
+    estimated: valley.is_marked(station),
+  }
+}
+
+pub spec fn word_of(mark: Mark) -> [u8] {
+  if mark.flow and mark.stored { return "both" }
+  if mark.flow { "flow" } else if mark.stored { "stored" } else { "" }
+}
+
+pub spec fn line_of(date: time.Date, figures: Figures, mark: Mark, columns: Columns) -> [u8] {
+  stored: [u8] = if columns.stored { "," + signed_decimal(figures.stored) } else { [] }
+  estimated: [u8] = if columns.estimated { ",".bytes + word_of(mark) } else { [] }
+  time.date_text(date) + "," + signed_decimal(figures.flow) + stored + estimated + "\n"
 }
 
 // A line for each day of the record, from day `first` on.
-pub spec fn lines_of(start: time.Date, record: [Figures], has_storage: Bool, first: Int) -> [u8] {
+pub spec fn lines_of(
+  start: time.Date,
+  record: [Figures],
+  marks: [Mark],
+  columns: Columns,
+  first: Int,
+) -> [u8] {
   decreases record.size - first
 
   if not (0 <= first < record.size) { return [] }
   date = time.date_of_epoch_day(time.epoch_day(start) + first)
-  line_of(date, record[first], has_storage) + lines_of(start, record, has_storage, first + 1)
+  line_of(date, record[first], mark_on(marks, first), columns)
+    + lines_of(start, record, marks, columns, first + 1)
 }
 
-pub spec fn text_of(start: time.Date, record: [Figures], has_storage: Bool) -> [u8] {
-  header = if has_storage { "date,flow,stored\n" } else { "date,flow\n" }
-  header.bytes + lines_of(start, record, has_storage, 0)
+pub spec fn text_of(start: time.Date, record: [Figures], marks: [Mark], columns: Columns) -> [u8] {
+  stored = if columns.stored { ",stored" } else { "" }
+  estimated = if columns.estimated { ",estimated" } else { "" }
+  "date,flow".bytes + stored + estimated + "\n" + lines_of(start, record, marks, columns, 0)
 }
 
-pub fn format(valley: River, station: Size, record: [Figures]) -> Text {
+table word(is_flow: Bool, is_stored: Bool) -> Str {
+  false | false => ""
+  true  | false => "flow"
+  false | true  => "stored"
+  true  | true  => "both"
+}
+
+pub fn format(valley: River, station: Size, record: [Figures], marks: [Mark]) -> Text {
   claim record.size <= valley.calendar_size()
-  claim result == text_of(valley.start, record, valley.stations[station].kind is :reservoir(_))
+  claim result == text_of(valley.start, record, marks, columns_of(valley, station))
 
-  has_storage = valley.stations[station].kind is :reservoir(_)
-  var text = if has_storage { "date,flow,stored\n" } else { "date,flow\n" }
+  columns = Columns {
+    stored: valley.stations[station].kind is :reservoir(_),
+    estimated: valley.has_marks(station),
+  }
+
+  var text = "date,flow"
+  if columns.stored { text.add(",stored") }
+  if columns.estimated { text.add(",estimated") }
+  text.push('\n')
   for day, figures in record {
-    invariant text + lines_of(valley.start, record, has_storage, day)
-      == text_of(valley.start, record, has_storage)
+    invariant text + lines_of(valley.start, record, marks, columns, day)
+      == text_of(valley.start, record, marks, columns)
 
     text.add("{valley.date(day)},{figures.flow}")
-    if has_storage { text.add(",{figures.stored}") }
+    if columns.stored { text.add(",{figures.stored}") }
+    if columns.estimated { text.add(",{word(marks[day].flow, marks[day].stored)}") }
     text.push('\n')
   }
 

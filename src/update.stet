@@ -2,73 +2,79 @@
 import io
 import time
 import ./accepted { Accepted }
-import ./basin { Basin, Impact }
+import ./basin { Basin }
+import ./estimates { Readings }
 import ./history { History }
 import ./inputs { Refusal }
-import ./marked_basin { Effects }
+import ./marked_basin { Effects, MarkedBasin }
 import ./outputs
 import ./report
-import ./reservoir { Figures, Volume }
+import ./reservoir { Volume }
 import ./river { River, Station }
-import ./routing
 import ./station_file
 import ./unlogged { Pending, Unlogged }
 
 pub type Updater {
-  figures: Basin,
+  marked: MarkedBasin,
   // For each gauge, the accepted readings from before the start.
   set_aside: List<Accepted>,
   // For each gauge, the flow that each of its withdrawn days last had.
   withdrawn: List<Accepted>,
-  // The stations whose files may not match `figures`.
+  // The stations whose files may not match `marked`.
   stale: Set<Size>,
   // The gauges that gained days from an earlier start, which haven't been saved as accepted yet.
   extended: List<Size>,
   // The reports that a run that was cut short may not have logged.
   owed: List<Text>,
 }
-  claim @set_aside.size == @figures.records.size and @withdrawn.size == @figures.records.size
-  claim every at in @extended { is_gauge(@figures.river, at) }
+  claim @set_aside.size == @marked.marks.size and @withdrawn.size == @marked.marks.size
+  claim every at in @extended { is_gauge(@marked.figures.river, at) }
 
 spec fn is_gauge(valley: River, at: Int) -> Bool {
   0 <= at < valley.stations.size and valley.stations[at].kind is :gauge
 }
 
-// This is the station's name, and the text of its figures.
-spec fn is_file_of(figures: Basin, at: Int, name: [u8], text: [u8]) -> Bool {
-  0 <= at < figures.records.size
-    and name == figures.river.stations[at].name
+// This is the station's name, and the text of its figures and their marks.
+spec fn is_file_of(marked: MarkedBasin, at: Int, name: [u8], text: [u8]) -> Bool {
+  0 <= at < marked.marks.size
+    and name == marked.figures.river.stations[at].name
     and text == station_file.text_of(
-      figures.river.start,
-      figures.records[at],
-      figures.river.stations[at].kind is :reservoir(_),
+      marked.figures.river.start,
+      marked.figures.records[at],
+      marked.marks[at],
+      station_file.columns_of(marked.figures.river, at),
     )
 }
 
 // The station's file has been given these figures, or was found to have them.
-spec fn is_published(figures: Basin, at: Int) -> Bool {
-  any outputs.save_station(_, name, text) returned _ { is_file_of(figures, at, name, text) }
+spec fn is_published(marked: MarkedBasin, at: Int) -> Bool {
+  any outputs.save_station(_, name, text) returned _ { is_file_of(marked, at, name, text) }
 }
 
-// This is the gauge's name, its figures together with the readings that were set aside, and its
+// This is the gauge's name, its readings together with those that were set aside, and its
 // withdrawn days.
 spec fn are_readings_of(
-  figures: Basin,
+  marked: MarkedBasin,
   set_aside: [Accepted],
   withdrawn: [Accepted],
   at: Int,
   name: [u8],
   readings: History,
 ) -> Bool {
-  0 <= at < min(figures.records.size, min(set_aside.size, withdrawn.size))
-    and name == figures.river.stations[at].name
-    and readings.current.revises(set_aside[at], figures.river.start, figures.records[at])
+  0 <= at < min(marked.marks.size, min(set_aside.size, withdrawn.size))
+    and name == marked.figures.river.stations[at].name
+    and readings.current.revises(set_aside[at], marked.figures.river.start, marked.readings[at])
     and readings.withdrawn == withdrawn[at]
 }
 
-spec fn is_accepted(figures: Basin, set_aside: [Accepted], withdrawn: [Accepted], at: Int) -> Bool {
+spec fn is_accepted(
+  marked: MarkedBasin,
+  set_aside: [Accepted],
+  withdrawn: [Accepted],
+  at: Int,
+) -> Bool {
   any outputs.save_accepted(_, name, readings) returned _ {
-    are_readings_of(figures, set_aside, withdrawn, at, name, readings)
+    are_readings_of(marked, set_aside, withdrawn, at, name, readings)
   }
 }
 
@@ -82,7 +88,7 @@ spec fn is_logged(report: Text) -> Bool {
 }
 
 // All that a gauge's files say now.
-pub type Delivery { pub readonly name: Text, gauge: Size, pub readonly readings: List<Volume> }
+pub type Delivery { pub readonly name: Text, gauge: Size, pub readonly readings: Readings }
 
 // A gauge that's refused keeps its earlier readings.
 pub data RefusedGauge { name: Text, reason: Refusal }
@@ -101,12 +107,12 @@ StartTooEarly is Shown {
 }
 
 // Each flow that's known is on its own day.
-spec fn has_known(flows: [Volume], known: [Volume?]) -> Bool {
-  flows.size == known.size and every day, flow in known { flow is none or flow == flows[day] }
+spec fn has_known(flows: [Volume?], known: [Volume??]) -> Bool {
+  flows.size == known.size and every day, flow in known { flow is none or flow == some(flows[day]) }
 }
 
 // Each of the saved readings is either set aside or among the flows, which end with the last one.
-spec fn keeps(saved: Accepted, start: time.Date, set_aside: Accepted, flows: [Volume]) -> Bool {
+spec fn keeps(saved: Accepted, start: time.Date, set_aside: Accepted, flows: [Volume?]) -> Bool {
   first = accepted.day_of(start)
   set_aside.readings == saved.readings.filter(reading => reading.day < first)
     and (every reading in saved.readings {
@@ -117,7 +123,7 @@ spec fn keeps(saved: Accepted, start: time.Date, set_aside: Accepted, flows: [Vo
 }
 
 // Each withdrawn day is still remembered, or else is among the flows with the one that it last had.
-spec fn recalls(saved: History, start: time.Date, withdrawn: Accepted, flows: [Volume]) -> Bool {
+spec fn recalls(saved: History, start: time.Date, withdrawn: Accepted, flows: [Volume?]) -> Bool {
   every reading in saved.withdrawn.readings {
     day = reading.day - accepted.day_of(start)
     if 0 <= day < flows.size {
@@ -140,9 +146,9 @@ pub fn Updater.load(folder: io.Folder, take valley: River) -> Updater {
   // So a start that's held back changes nothing.
   claim never uses files except [files.read, io.Folder.sync]
 
-  claim if succeeds { result.figures.river == old valley }
+  claim if succeeds { result.marked.figures.river == old valley }
   claim if succeeds {
-    every at in 0..result.figures.records.size { result.stale.has(at) }
+    every at in 0..result.marked.marks.size { result.stale.has(at) }
   }
 
   claim if succeeds {
@@ -156,13 +162,15 @@ pub fn Updater.load(folder: io.Folder, take valley: River) -> Updater {
     every at, station in (old valley).stations {
       station.kind is not :gauge or any outputs.read_accepted(_, name) returned saved {
         name == station.name
-          and (any flows: List<Volume> {
-            routing.has_readings(result.figures.records[at], flows)
-              and keeps(saved.current, (old valley).start, result.set_aside[at], flows)
-              and recalls(saved, (old valley).start, result.withdrawn[at], flows)
-          })
+          and keeps(
+            saved.current,
+            (old valley).start,
+            result.set_aside[at],
+            result.marked.readings[at],
+          )
+          and recalls(saved, (old valley).start, result.withdrawn[at], result.marked.readings[at])
           and result.extended.has(at)
-            == lacks_a_day(saved.current, (old valley).start, result.figures.records[at].size)
+            == lacks_a_day(saved.current, (old valley).start, result.marked.readings[at].size)
       }
     }
   }
@@ -176,7 +184,7 @@ pub fn Updater.load(folder: io.Folder, take valley: River) -> Updater {
   }
 
   outputs.sync_earlier_saves(folder)
-  var readings = valley.stations.map(_ => List<Volume>())
+  var readings = valley.stations.map(_ => List<Volume?>())
   var set_aside = valley.stations.map(_ => Accepted.new()), extended = List<Size>()
   var withdrawn = valley.stations.map(_ => Accepted.new())
   for at, Station { name, kind, .. } in valley.stations {
@@ -210,7 +218,7 @@ pub fn Updater.load(folder: io.Folder, take valley: River) -> Updater {
   for at in 0..valley.stations.size { stale.add(at) }
   owed = outputs.read_owed_reports(folder)
   Updater {
-    figures: Basin.calculate(valley, readings),
+    marked: MarkedBasin.calculate(valley, readings),
     set_aside,
     withdrawn,
     stale,
@@ -225,9 +233,9 @@ fn fill_in(
   folder: io.Folder,
   gauge: Str,
   start: time.Date,
-  known: [Volume?],
-  withdrawn: [Volume?],
-) -> List<Volume> {
+  known: [Volume??],
+  withdrawn: [Volume??],
+) -> Readings {
   claim if succeeds { has_known(result, known) }
   claim succeeds == every day, flow in known {
     flow is not none or (last inputs.read_gauge returned all and day < all.size)
@@ -240,11 +248,11 @@ fn fill_in(
           and name == gauge
           and day < all.size
           and result[day]
-            == if day < withdrawn.size { withdrawn[day] else all[day] } else { all[day] })
+            == if day < withdrawn.size and withdrawn[day] is some(had) { had } else { all[day] })
     }
   }
 
-  var delivered = List<Volume>()
+  var delivered = List<Volume?>()
   if known.find_last_where(flow => flow is none) is some(last_unknown) {
     delivered = inputs.read_gauge(folder, gauge, start)
     if delivered.size <= last_unknown {
@@ -253,11 +261,13 @@ fn fill_in(
     }
   }
 
-  List.filled_by(known.size, day => known[day] else returning_flow(withdrawn, delivered, day))
+  List.filled_by(known.size, day => {
+    if known[day] is some(flow) { flow } else { returning_flow(withdrawn, delivered, day) }
+  })
 }
 
 // The flow that a day last had if it was withdrawn, and otherwise the one that's delivered.
-fn returning_flow(withdrawn: [Volume?], delivered: [Volume], day: Size) -> Volume {
+fn returning_flow(withdrawn: [Volume??], delivered: [Volume?], day: Size) -> Volume? {
   if day < withdrawn.size and withdrawn[day] is some(flow) { flow } else { delivered[day] }
 }
 
@@ -270,7 +280,7 @@ pub fn Updater.all_gauges(self, folder: io.Folder) -> Set<Text> {
   claim succeeds
 
   var names = Set.of(inputs.list_gauges(folder))
-  for station in @figures.river.stations {
+  for station in @marked.figures.river.stations {
     if station.kind is :gauge { names.add(station.name) }
   }
 
@@ -305,24 +315,24 @@ pub fn Updater.read_gauges(
 
   // A delivery is just what that gauge's own files gave, so files that are refused make none.
   claim if succeeds {
-    every delivery in result.0 { is_read(@figures.river, delivery) }
+    every delivery in result.0 { is_read(@marked.figures.river, delivery) }
   }
 
   // Each gauge that's asked for is read, and is only refused if that fails.
-  claim every station in @figures.river.stations {
+  claim every station in @marked.figures.river.stations {
     if station.kind is :gauge and (old names).has(station.name) {
       is_answered(station.name, result.0, result.1)
     }
   }
 
   var deliveries = List<Delivery>(), refused = List<RefusedGauge>()
-  for at, Station { name, kind, .. } in @figures.river.stations {
+  for at, Station { name, kind, .. } in @marked.figures.river.stations {
     invariant every asked in old names {
       names.has(asked) or is_answered(asked, deliveries, refused)
     }
 
     if kind is not :gauge or not names.swap_remove(name) { continue }
-    readings = inputs.read_gauge(folder, name, @figures.river.start) catch reason {
+    readings = inputs.read_gauge(folder, name, @marked.figures.river.start) catch reason {
       refused.push(RefusedGauge { name, reason })
       continue
     }
@@ -341,18 +351,23 @@ pub fn Updater.read_gauges(
 }
 
 // Each gauge has the latest of the first `count` deliveries, or if it had none, its old readings.
-spec fn has_deliveries(was: Basin, now: Basin, deliveries: [Delivery], count: Int) -> Bool {
-  now.river == was.river
+spec fn has_deliveries(
+  was: MarkedBasin,
+  now: MarkedBasin,
+  deliveries: [Delivery],
+  count: Int,
+) -> Bool {
+  now.figures.river == was.figures.river
     and count <= deliveries.size
     and (every i in 0..count {
-      is_gauge(was.river, deliveries[i].gauge)
+      is_gauge(was.figures.river, deliveries[i].gauge)
         and if every later in i + 1..count { deliveries[later].gauge != deliveries[i].gauge } {
-          routing.has_readings(now.records[deliveries[i].gauge], deliveries[i].readings)
+          now.readings[deliveries[i].gauge] == deliveries[i].readings
         }
     })
-    and every at in 0..was.records.size {
-      if is_gauge(was.river, at) and every i in 0..count { deliveries[i].gauge != at } {
-        now.records[at] == was.records[at]
+    and every at in 0..was.marks.size {
+      if is_gauge(was.figures.river, at) and every i in 0..count { deliveries[i].gauge != at } {
+        now.readings[at] == was.readings[at]
       }
     }
 }
@@ -368,8 +383,8 @@ spec fn are_remembered(was: Updater, now: [Accepted], deliveries: [Delivery], co
         and if every other in 0..count { other == i or deliveries[other].gauge != gauge } {
           now[gauge].remembers(
             was.withdrawn[gauge],
-            was.figures.river.start,
-            was.figures.records[gauge],
+            was.marked.figures.river.start,
+            was.marked.readings[gauge],
             readings.size,
           )
         }
@@ -379,10 +394,9 @@ spec fn are_remembered(was: Updater, now: [Accepted], deliveries: [Delivery], co
     }
 }
 
-spec fn are_resent(figures: Basin, deliveries: [Delivery]) -> Bool {
+spec fn are_resent(marked: MarkedBasin, deliveries: [Delivery]) -> Bool {
   every delivery in deliveries {
-    delivery.gauge < figures.records.size
-      and routing.has_readings(figures.records[delivery.gauge], delivery.readings)
+    delivery.gauge < marked.marks.size and marked.readings[delivery.gauge] == delivery.readings
   }
 }
 
@@ -398,9 +412,9 @@ pub fn Updater.apply(edit self, folder: io.Folder, deliveries: [Delivery]) {
     are_remembered(old self, @withdrawn, deliveries, deliveries.size)
   }
 
-  spec was = old @figures
+  spec was = old @marked
   claim if succeeds {
-    has_deliveries(was, @figures, deliveries, deliveries.size) and @stale.is_empty()
+    has_deliveries(was, @marked, deliveries, deliveries.size) and @stale.is_empty()
   }
 
   // An update only fails if one of its writes does.
@@ -414,23 +428,21 @@ pub fn Updater.apply(edit self, folder: io.Folder, deliveries: [Delivery]) {
 
   // No station file is left behind, and nor are a gauge's accepted readings.
   claim if succeeds {
-    every at in 0..was.records.size {
-      if (old @stale).has(at) or @figures.records[at] != was.records[at] {
-        is_published(@figures, at)
-      }
+    every at in 0..was.marks.size {
+      if (old @stale).has(at) or not @marked.is_same_at(was, at) { is_published(@marked, at) }
     }
   }
 
   claim if succeeds {
-    every at in 0..was.records.size {
-      if is_gauge(was.river, at) and @figures.records[at] != was.records[at] {
-        is_accepted(@figures, @set_aside, @withdrawn, at)
+    every at in 0..was.marks.size {
+      if is_gauge(was.figures.river, at) and @marked.readings[at] != was.readings[at] {
+        is_accepted(@marked, @set_aside, @withdrawn, at)
       }
     }
   }
 
   // Every correction is described, and every report is logged, even one from an earlier run.
-  claim never uses Basin.correct except [Updater.correct]
+  claim never uses MarkedBasin.correct except [Updater.correct]
   claim if succeeds {
     (every text in old @owed { is_logged(text) })
       and after Updater.correct returned corrections {
@@ -452,10 +464,10 @@ pub fn Updater.apply(edit self, folder: io.Folder, deliveries: [Delivery]) {
   // Nothing is shown that the next run could take back, if this one were cut short.
   claim never uses outputs.append_to_log except [Updater.publish]
   claim before Updater.publish(updater, _, _) {
-    every at in 0..was.records.size {
-      if is_gauge(was.river, at)
-          and ((old @extended).has(at) or updater.figures.records[at] != was.records[at]) {
-        is_accepted(updater.figures, updater.set_aside, updater.withdrawn, at)
+    every at in 0..was.marks.size {
+      if is_gauge(was.figures.river, at)
+          and ((old @extended).has(at) or updater.marked.readings[at] != was.readings[at]) {
+        is_accepted(updater.marked, updater.set_aside, updater.withdrawn, at)
       }
     }
   }
@@ -495,20 +507,25 @@ fn Corrections.add(edit self, gauge: Size, reports: [Text]) {
 }
 
 // Whatever has changed is marked for saving.
-spec fn are_noted(was: Basin, now: Basin, stale: Set<Size>, corrections: Corrections) -> Bool {
-  was.records.size == now.records.size
+spec fn are_noted(
+  was: MarkedBasin,
+  now: MarkedBasin,
+  stale: Set<Size>,
+  corrections: Corrections,
+) -> Bool {
+  was.marks.size == now.marks.size
     and corrections.gauges.size == corrections.reports.size
-    and (every at in corrections.gauges { is_gauge(was.river, at) })
-    and every at in 0..was.records.size {
-      now.records[at] == was.records[at]
-        or (stale.has(at) and (corrections.gauges.has(at) or not is_gauge(was.river, at)))
+    and (every at in corrections.gauges { is_gauge(was.figures.river, at) })
+    and every at in 0..was.marks.size {
+      (now.is_same_at(was, at) or stale.has(at))
+        and (now.readings[at] == was.readings[at] or corrections.gauges.has(at))
     }
 }
 
 spec fn are_described(reports: [Text]) -> Bool {
-  after Basin.correct returned impacts {
-    impacts.is_empty() or any report.describe(_, _, described) returned text {
-      described.impacts == impacts and reports.has(text)
+  after MarkedBasin.correct returned effects {
+    effects.is_empty() or any report.describe(_, _, described) returned text {
+      described == effects and reports.has(text)
     }
   }
 }
@@ -516,13 +533,13 @@ spec fn are_described(reports: [Text]) -> Bool {
 // Every gauge's withdrawn days are put back first, so that a correction is named at the stations
 // that were waiting for another gauge's.
 fn Updater.correct(edit self, deliveries: [Delivery]) -> Corrections {
-  claim has_deliveries(old @figures, @figures, deliveries, deliveries.size)
+  claim has_deliveries(old @marked, @marked, deliveries, deliveries.size)
   claim are_remembered(old self, @withdrawn, deliveries, deliveries.size)
-  claim never uses Basin.correct except [Updater.revise]
-  claim are_noted(old @figures, @figures, @stale, result)
+  claim never uses MarkedBasin.correct except [Updater.revise]
+  claim are_noted(old @marked, @marked, @stale, result)
   claim every at in old @stale { @stale.has(at) }
   claim are_described(result.reports)
-  claim if are_resent(old @figures, deliveries) {
+  claim if are_resent(old @marked, deliveries) {
     result.gauges.is_empty() and identical(@stale, old @stale)
   }
 
@@ -544,20 +561,19 @@ spec fn has_taken(
   was: Updater,
   now: Updater,
   gauge: Int,
-  readings: [Volume],
+  readings: [Volume?],
   reports: [Text],
 ) -> Bool {
-  now.figures.river == was.figures.river
-    and is_gauge(was.figures.river, gauge)
-    and routing.has_readings(now.figures.records[gauge], readings)
+  now.marked.figures.river == was.marked.figures.river
+    and is_gauge(was.marked.figures.river, gauge)
+    and now.marked.readings[gauge] == readings
     and (every at in was.stale { now.stale.has(at) })
-    and (every at in 0..was.figures.records.size {
-      now.figures.records[at] == was.figures.records[at]
-        or (now.stale.has(at)
-          and reports.size > 0
-          and (at == gauge or not is_gauge(was.figures.river, at)))
+    and (every at in 0..was.marked.marks.size {
+      (now.marked.is_same_at(was.marked, at) or now.stale.has(at))
+        and (now.marked.readings[at] == was.marked.readings[at]
+          or (at == gauge and reports.size > 0))
     })
-    and if routing.has_readings(was.figures.records[gauge], readings) {
+    and if was.marked.readings[gauge] == readings {
       reports.size == 0 and identical(now.stale, was.stale)
     }
 }
@@ -565,69 +581,63 @@ spec fn has_taken(
 // Makes ready for a delivery. The withdrawn days that it gives are put back as they were, so that
 // any change to them is a correction, and the days that it withdraws are remembered. Returns one
 // report, or none if no day is put back.
-fn Updater.recall(edit self, gauge: Size, readings: [Volume]) -> List<Text> {
+fn Updater.recall(edit self, gauge: Size, readings: [Volume?]) -> List<Text> {
   spec was = old self
   claim are_described(result)
 
   // No day's last flow is forgotten.
   claim @withdrawn[gauge].remembers(
     was.withdrawn[gauge],
-    was.figures.river.start,
-    was.figures.records[gauge],
+    was.marked.figures.river.start,
+    was.marked.readings[gauge],
     readings.size,
   )
   claim every at in 0..@withdrawn.size { at == gauge or @withdrawn[at] == was.withdrawn[at] }
 
   // A day that had a flow is never added with another one.
   claim every reading in was.withdrawn[gauge].readings {
-    day = reading.day - accepted.day_of(was.figures.river.start)
-    if was.figures.records[gauge].size <= day < readings.size {
-      day < @figures.records[gauge].size and @figures.records[gauge][day].flow == reading.flow
+    day = reading.day - accepted.day_of(was.marked.figures.river.start)
+    if was.marked.readings[gauge].size <= day < readings.size {
+      day < @marked.readings[gauge].size and @marked.readings[gauge][day] == reading.flow
     }
   }
 
-  start = @figures.river.start
-  restored = put_back(@figures.records[gauge], @withdrawn[gauge].since(start), readings)
-  @withdrawn[gauge] =
-    @withdrawn[gauge].withdrawn_after(start, @figures.records[gauge], readings.size)
+  start = @marked.figures.river.start
+  current = @marked.readings_of(gauge)
+  restored = put_back(current, @withdrawn[gauge].since(start), readings)
+  @withdrawn[gauge] = @withdrawn[gauge].withdrawn_after(start, current, readings.size)
   if restored is some(flows) { @revise(gauge, flows) } else { [] }
 }
 
-// The record's flows, carried on to the last withdrawn day that's delivered, or none if no such day
-// is.
-fn put_back(record: [Figures], withdrawn: [Volume?], delivered: [Volume]) -> List<Volume>? {
+// The current readings, carried on to the last withdrawn day that's delivered, or none if no such
+// day is.
+fn put_back(current: [Volume?], withdrawn: [Volume??], delivered: [Volume?]) -> Readings? {
   last = try withdrawn.first_items(delivered.size).find_last_where(flow => flow is not none)
-  if last < record.size { return none }
+  if last < current.size { return none }
   List.filled_by(last + 1, day => {
-    if day < record.size {
-      Int(record[day].flow)
-    } else {
-      returning_flow(withdrawn, delivered, day)
-    }
+    if day < current.size { current[day] } else { returning_flow(withdrawn, delivered, day) }
   })
 }
 
 // Returns one report, or none if the readings are the same as before.
-fn Updater.revise(edit self, gauge: Size, readings: [Volume]) -> List<Text> {
+fn Updater.revise(edit self, gauge: Size, readings: [Volume?]) -> List<Text> {
   claim has_taken(old self, self, gauge, readings, result)
   claim are_described(result)
 
-  impacts = @figures.correct(gauge, readings)
-  if impacts.is_empty() { return [] }
-  mark_stale(edit @stale, impacts)
-  [report.describe(@figures.river, gauge, Effects { impacts })]
+  effects = @marked.correct(gauge, readings)
+  if effects.is_empty() { return [] }
+  mark_stale(edit @stale, effects)
+  [report.describe(@marked.figures.river, gauge, effects)]
 }
 
-fn mark_stale(edit stale: Set<Size>, impacts: [Impact]) {
-  claim every at: Size {
-    stale.has(at)
-      == ((old stale).has(at)
-        or any impact in impacts { impact.station == at and not impact.revision.is_empty() })
-  }
+fn mark_stale(edit stale: Set<Size>, effects: Effects) {
+  claim every at: Size { stale.has(at) == ((old stale).has(at) or effects.alters(at)) }
 
-  for impact in impacts {
+  for impact in effects.impacts {
     if not impact.revision.is_empty() { stale.add(impact.station) }
   }
+
+  for remarked in effects.remarked { stale.add(remarked.station) }
 }
 
 fn Updater.unlogged(self, corrections: Corrections) -> Unlogged {
@@ -648,13 +658,13 @@ fn Updater.unlogged(self, corrections: Corrections) -> Unlogged {
 fn Updater.accept(self, folder: io.Folder, corrected: [Size]) {
   claim before outputs.save_accepted(_, name, readings) {
     any at in corrected + @extended {
-      are_readings_of(@figures, @set_aside, @withdrawn, at, name, readings)
+      are_readings_of(@marked, @set_aside, @withdrawn, at, name, readings)
     }
   }
 
   claim if succeeds {
-    (every at in corrected { is_accepted(@figures, @set_aside, @withdrawn, at) })
-      and every at in @extended { is_accepted(@figures, @set_aside, @withdrawn, at) }
+    (every at in corrected { is_accepted(@marked, @set_aside, @withdrawn, at) })
+      and every at in @extended { is_accepted(@marked, @set_aside, @withdrawn, at) }
   }
 
   for position, at in corrected {
@@ -672,7 +682,7 @@ fn Updater.publish(edit self, folder: io.Folder, reports: [Text]) {
 
   // Only the stale stations are saved, and each with its own figures.
   claim before outputs.save_station(_, name, text) {
-    any at in old @stale { is_file_of(old @figures, at, name, text) }
+    any at in old @stale { is_file_of(old @marked, at, name, text) }
   }
 
   claim before outputs.append_to_log(_, _) { not reports.is_empty() }
@@ -682,7 +692,7 @@ fn Updater.publish(edit self, folder: io.Folder, reports: [Text]) {
 
   claim if succeeds {
     @stale.is_empty()
-      and (every at in old @stale { is_published(@figures, at) })
+      and (every at in old @stale { is_published(@marked, at) })
       and every text in reports { is_logged(text) }
   }
 
@@ -700,18 +710,19 @@ fn Updater.publish(edit self, folder: io.Folder, reports: [Text]) {
   Console.print(reports.join("") + summary(written))
 }
 
-fn Updater.name(self, station: Size) -> Str { @figures.river.stations[station].name }
+fn Updater.name(self, station: Size) -> Str { @marked.figures.river.stations[station].name }
 
 fn Updater.file_text(self, station: Size) -> Text {
-  claim is_file_of(@figures, station, @name(station), result)
+  claim is_file_of(@marked, station, @name(station), result)
 
-  station_file.format(@figures.river, station, @figures.records[station])
+  figures = @marked.figures
+  station_file.format(figures.river, station, figures.records[station], @marked.marks[station])
 }
 
 fn Updater.readings(self, gauge: Size) -> History {
-  claim are_readings_of(@figures, @set_aside, @withdrawn, gauge, @name(gauge), result)
+  claim are_readings_of(@marked, @set_aside, @withdrawn, gauge, @name(gauge), result)
 
-  current = @set_aside[gauge].revised(@figures.river, @figures.records[gauge])
+  current = @set_aside[gauge].revised(@marked.figures.river.start, @marked.readings_of(gauge))
   History { current, withdrawn: @withdrawn[gauge] }
 }
 
