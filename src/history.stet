@@ -1,6 +1,8 @@
 // All that's kept of a gauge in accepted/. It's one file, so that a day is withdrawn and remembered
 // in one step.
+import time
 import ./accepted { Accepted, Reading }
+import ./estimates { Estimator, Leeway }
 import ./gauge_files { BadReadings, GaugeFile }
 import ./gauge_rules as rules
 
@@ -9,6 +11,33 @@ pub data History { current: Accepted, withdrawn: Accepted }
 
 pub fn History.new() -> History {
   History { current: Accepted.new(), withdrawn: Accepted.new() }
+}
+
+// The leeway has the estimator's codes, and knows just which days have had a reading.
+pub spec fn History.grants(self, estimator: Estimator?, start: time.Date, leeway: Leeway) -> Bool {
+  settings = estimator else return not leeway.allows_missing and leeway.codes.size == 0
+  leeway.allows_missing and leeway.codes == settings.codes and every day: Size {
+    (leeway.had_reading.get(day) == true)
+      == any reading in @current.readings + @withdrawn.readings {
+        reading.day == accepted.day_of(start) + day and reading.flow is not none
+      }
+  }
+}
+
+// What the gauge's files may leave out, if it has this estimator.
+pub fn History.leeway(self, estimator: Estimator?, start: time.Date) -> Leeway {
+  claim @grants(estimator, start, result)
+
+  settings = estimator else return Leeway {}
+  first = accepted.day_of(start)
+  var had_reading = List<Bool>()
+  for Reading { day, flow } in @current.readings + @withdrawn.readings {
+    if day < first or flow is none { continue }
+    had_reading.grow_to(day - first + 1, false)
+    had_reading[day - first] = true
+  }
+
+  Leeway { allows_missing: true, codes: settings.codes, had_reading }
 }
 
 // Any withdrawn days are in a second table, below this line.

@@ -32,15 +32,17 @@ pub fn read_river(folder: io.Folder) -> River {
   }
 }
 
-pub fn read_gauge(folder: io.Folder, name: Str, start: time.Date) -> Readings {
+pub fn read_gauge(folder: io.Folder, name: Str, start: time.Date, leeway: Leeway) -> Readings {
   claim if succeeds {
     last read_gauge_files(_, path) returned files
       and path == "gauges/{name}"
-      and gauge_files.are_usable(start, files, Leeway {})
-      and gauge_rules.are_joined(gauge_files.given_in(start, [], files), result)
+      and gauge_files.are_usable(start, files, leeway)
+      and gauge_rules.are_joined(gauge_files.given_in(start, leeway.codes, files), result)
   }
 
-  gauge_files.parse(start, read_gauge_files(folder, "{gauges_path}/{name}")) catch e {
+  claim if succeeds { leeway.allows_missing or not result.has(none) }
+
+  gauge_files.parse(start, read_gauge_files(folder, "{gauges_path}/{name}"), leeway) catch e {
     fail match e {
       Refusal(refusal) => refusal
       BadReadings(bad) => Refusal.unusable(bad.message)

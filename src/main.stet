@@ -6,7 +6,7 @@ import io
 import sockets
 import ./inputs { Refusal }
 import ./outputs { DamagedAccepted }
-import ./update { StartTooEarly, Updater }
+import ./update { NeedsUsual, StartTooEarly, Updater }
 import ./watcher
 
 // Nothing is written in any other way, so the claims in update.stet and outputs.stet cover it all.
@@ -77,6 +77,7 @@ fn main() -> u8 {
     match e {
       Refusal(reason) => io.report(cannot_start, "downstream: {reason}")
       StartTooEarly(reason) => io.report(cannot_start, "downstream: {reason}")
+      NeedsUsual(reason) => io.report(cannot_start, "downstream: {reason}")
       DamagedAccepted(reason) => io.report(cannot_start, "downstream: {reason}")
       io.Error(cause) => io.report(update_failed, "downstream: {cause}")
     }

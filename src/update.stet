@@ -1,9 +1,9 @@
 // Brings a basin's station files up to date with its gauge files.
 import io
 import time
-import ./accepted { Accepted }
+import ./accepted { Accepted, Reading }
 import ./basin { Basin }
-import ./estimates { Readings }
+import ./estimates { Leeway, Readings }
 import ./history { History }
 import ./inputs { Refusal }
 import ./marked_basin { Effects, MarkedBasin }
@@ -106,6 +106,15 @@ StartTooEarly is Shown {
   }
 }
 
+// This gauge's accepted readings have a missing day, and river.txt gives nothing to estimate it by.
+pub data NeedsUsual { gauge: Text, missing: time.Date }
+
+NeedsUsual is Shown {
+  fn text(self) -> LogLine {
+    "river.txt needs usual for gauge {@gauge}, which has no reading for {@missing}"
+  }
+}
+
 // Each flow that's known is on its own day.
 spec fn has_known(flows: [Volume?], known: [Volume??]) -> Bool {
   flows.size == known.size and every day, flow in known { flow is none or flow == some(flows[day]) }
@@ -122,12 +131,25 @@ spec fn keeps(saved: Accepted, start: time.Date, set_aside: Accepted, flows: [Vo
     and (flows.size == 0 or saved.has_day(first + flows.size - 1))
 }
 
+// Without an estimator, a withdrawn day that was missing counts as never having had a flow.
+spec fn can_return(gauge: Station, reading: Reading) -> Bool {
+  reading.flow is not none or gauge.estimator is not none
+}
+
 // Each withdrawn day is still remembered, or else is among the flows with the one that it last had.
-spec fn recalls(saved: History, start: time.Date, withdrawn: Accepted, flows: [Volume?]) -> Bool {
+spec fn recalls(
+  saved: History,
+  gauge: Station,
+  start: time.Date,
+  withdrawn: Accepted,
+  flows: [Volume?],
+) -> Bool {
   every reading in saved.withdrawn.readings {
     day = reading.day - accepted.day_of(start)
     if 0 <= day < flows.size {
-      saved.current.has_day(reading.day) or flows[day] == reading.flow
+      saved.current.has_day(reading.day)
+        or flows[day] == reading.flow
+        or not can_return(gauge, reading)
     } else {
       withdrawn.readings.has(reading)
     }
@@ -157,7 +179,7 @@ pub fn Updater.load(folder: io.Folder, take valley: River) -> Updater {
 
   // Wherever the start is, no accepted or withdrawn day is lost, moved or replaced with what the
   // files say now.
-  claim before inputs.read_gauge(_, _, start) { start == (old valley).start }
+  claim before inputs.read_gauge(_, _, start, _) { start == (old valley).start }
   claim if succeeds {
     every at, station in (old valley).stations {
       station.kind is not :gauge or any outputs.read_accepted(_, name) returned saved {
@@ -168,16 +190,23 @@ pub fn Updater.load(folder: io.Folder, take valley: River) -> Updater {
             result.set_aside[at],
             result.marked.readings[at],
           )
-          and recalls(saved, (old valley).start, result.withdrawn[at], result.marked.readings[at])
+          and recalls(
+            saved,
+            station,
+            (old valley).start,
+            result.withdrawn[at],
+            result.marked.readings[at],
+          )
           and result.extended.has(at)
             == lacks_a_day(saved.current, (old valley).start, result.marked.readings[at].size)
       }
     }
   }
 
-  // Only a gauge whose accepted readings lack a day can hold the start back.
+  // Only a gauge whose accepted readings lack a day, or end in one that's missing, can hold the
+  // start back.
   claim if fails StartTooEarly(_) { fill_in failed _ }
-  claim before fill_in(_, gauge, start, known, _) {
+  claim before fill_in(_, gauge, start, _, known, _) {
     last outputs.read_accepted(_, name) returned saved
       and name == gauge
       and saved.current.gives(start, known)
@@ -187,30 +216,42 @@ pub fn Updater.load(folder: io.Folder, take valley: River) -> Updater {
   var readings = valley.stations.map(_ => List<Volume?>())
   var set_aside = valley.stations.map(_ => Accepted.new()), extended = List<Size>()
   var withdrawn = valley.stations.map(_ => Accepted.new())
-  for at, Station { name, kind, .. } in valley.stations {
+  for at, station in valley.stations {
     invariant every done in extended { done < at and is_gauge(valley, done) }
     invariant every done in 0..at {
       valley.stations[done].kind is not :gauge
         or any outputs.read_accepted(_, gauge) returned earlier {
           gauge == valley.stations[done].name
             and keeps(earlier.current, valley.start, set_aside[done], readings[done])
-            and recalls(earlier, valley.start, withdrawn[done], readings[done])
+            and recalls(
+              earlier,
+              valley.stations[done],
+              valley.start,
+              withdrawn[done],
+              readings[done],
+            )
             and extended.has(done)
               == lacks_a_day(earlier.current, valley.start, readings[done].size)
         }
     }
 
+    Station { name, kind, estimator, .. } = station
     if kind is not :gauge { continue }
     saved = outputs.read_accepted(folder, name)
     set_aside[at] = saved.current.before(valley.start)
     known = saved.current.since(valley.start)
+    if estimator is none and known.find_where(is_missing) is some(day) {
+      fail NeedsUsual { gauge: name, missing: valley.date(day) }
+    }
+
     withdrawn[at] = saved.withdrawn.withdrawn_after(valley.start, [], known.size)
-    last_flows = saved.withdrawn.since(valley.start)
-    readings[at] = fill_in(folder, name, valley.start, known, last_flows) catch reason {
+    leeway = saved.leeway(estimator, valley.start)
+    last_flows = returnable(saved.withdrawn, station, valley.start)
+    readings[at] = fill_in(folder, name, valley.start, leeway, known, last_flows) catch reason {
       fail StartTooEarly { start: valley.start, gauge: name, reason }
     }
 
-    prove recalls(saved, valley.start, withdrawn[at], readings[at])
+    prove recalls(saved, station, valley.start, withdrawn[at], readings[at])
     if known.has(none) { extended.push(at) }
   }
 
@@ -227,24 +268,36 @@ pub fn Updater.load(folder: io.Folder, take valley: River) -> Updater {
   }
 }
 
+fn is_missing(day: Volume??) -> Bool { day is some(none) }
+
+// What each withdrawn day from the start would be put back as.
+fn returnable(withdrawn: Accepted, gauge: Station, start: time.Date) -> List<Volume??> {
+  days = withdrawn.since(start)
+  if gauge.estimator is not none { return days }
+  days.map(day => if is_missing(day) { none } else { day })
+}
+
 // The gauge's files have to give the days that aren't known. One that was withdrawn takes the flow
-// that it last had, so that a difference is still a correction.
+// that it last had, so that a difference is still a correction. The files also have to be usable if
+// the last known day is missing, since only a delivery can end the record at a reading again.
 fn fill_in(
   folder: io.Folder,
   gauge: Str,
   start: time.Date,
+  leeway: Leeway,
   known: [Volume??],
   withdrawn: [Volume??],
 ) -> Readings {
   claim if succeeds { has_known(result, known) }
-  claim succeeds == every day, flow in known {
-    flow is not none or (last inputs.read_gauge returned all and day < all.size)
-  }
+  claim succeeds
+    == ((every day, flow in known {
+      flow is not none or (last inputs.read_gauge returned all and day < all.size)
+    }) and (known.last() is not some(some(none)) or inputs.read_gauge returned _))
 
   claim if succeeds {
     every day, flow in known {
       flow is not none
-        or (last inputs.read_gauge(_, name, _) returned all
+        or (last inputs.read_gauge(_, name, _, _) returned all
           and name == gauge
           and day < all.size
           and result[day]
@@ -253,12 +306,13 @@ fn fill_in(
   }
 
   var delivered = List<Volume?>()
-  if known.find_last_where(flow => flow is none) is some(last_unknown) {
-    delivered = inputs.read_gauge(folder, gauge, start)
-    if delivered.size <= last_unknown {
-      missing = start.plus_days(delivered.size) else panic("it's before an accepted day")
-      fail Refusal.unusable("they have no reading for {missing}")
-    }
+  if known.has(none) or (known.last() is some(last) and is_missing(last)) {
+    delivered = inputs.read_gauge(folder, gauge, start, leeway)
+  }
+
+  if known.find_last_where(flow => flow is none) is some(day) and delivered.size <= day {
+    missing = start.plus_days(delivered.size) else panic("it's before an accepted day")
+    fail Refusal.unusable("they have no reading for {missing}")
   }
 
   List.filled_by(known.size, day => {
@@ -290,7 +344,7 @@ pub fn Updater.all_gauges(self, folder: io.Folder) -> Set<Text> {
 spec fn is_read(valley: River, delivery: Delivery) -> Bool {
   is_gauge(valley, delivery.gauge)
     and delivery.name == valley.stations[delivery.gauge].name
-    and any inputs.read_gauge(_, name, start) returned readings {
+    and any inputs.read_gauge(_, name, start, _) returned readings {
       name == delivery.name and start == valley.start and readings == delivery.readings
     }
 }
@@ -298,7 +352,7 @@ spec fn is_read(valley: River, delivery: Delivery) -> Bool {
 spec fn is_answered(gauge: Text, deliveries: [Delivery], refused: [RefusedGauge]) -> Bool {
   (any delivery in deliveries { delivery.name == gauge })
     or ((any refusal in refused { refusal.name == gauge })
-      and any inputs.read_gauge(_, name, _) failed _ { name == gauge })
+      and any inputs.read_gauge(_, name, _, _) failed _ { name == gauge })
 }
 
 // Reads these gauges' files. The deliveries are in the river's order.
@@ -332,7 +386,12 @@ pub fn Updater.read_gauges(
     }
 
     if kind is not :gauge or not names.swap_remove(name) { continue }
-    readings = inputs.read_gauge(folder, name, @marked.figures.river.start) catch reason {
+    readings = inputs.read_gauge(
+      folder,
+      name,
+      @marked.figures.river.start,
+      @leeway(at),
+    ) catch reason {
       refused.push(RefusedGauge { name, reason })
       continue
     }
@@ -348,6 +407,12 @@ pub fn Updater.read_gauges(
   }
 
   (deliveries, refused)
+}
+
+fn Updater.leeway(self, gauge: Size) -> Leeway {
+  River { start, stations } = @marked.figures.river
+  estimator = stations[gauge].estimator else return Leeway {}
+  @readings(gauge).leeway(estimator, start)
 }
 
 // Each gauge has the latest of the first `count` deliveries, or if it had none, its old readings.
@@ -597,14 +662,15 @@ fn Updater.recall(edit self, gauge: Size, readings: [Volume?]) -> List<Text> {
   // A day that had a flow is never added with another one.
   claim every reading in was.withdrawn[gauge].readings {
     day = reading.day - accepted.day_of(was.marked.figures.river.start)
-    if was.marked.readings[gauge].size <= day < readings.size {
+    if was.marked.readings[gauge].size <= day < readings.size
+        and can_return(was.marked.figures.river.stations[gauge], reading) {
       day < @marked.readings[gauge].size and @marked.readings[gauge][day] == reading.flow
     }
   }
 
-  start = @marked.figures.river.start
+  River { start, stations } = @marked.figures.river
   current = @marked.readings_of(gauge)
-  restored = put_back(current, @withdrawn[gauge].since(start), readings)
+  restored = put_back(current, returnable(@withdrawn[gauge], stations[gauge], start), readings)
   @withdrawn[gauge] = @withdrawn[gauge].withdrawn_after(start, current, readings.size)
   if restored is some(flows) { @revise(gauge, flows) } else { [] }
 }

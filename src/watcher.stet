@@ -6,7 +6,7 @@ import tasks
 import ./inputs { Refusal }
 import ./outputs { DamagedAccepted }
 import ./schedule { Input, Schedule }
-import ./update { StartTooEarly, Updater }
+import ./update { NeedsUsual, StartTooEarly, Updater }
 
 // How often to look again at a file that's open for writing, or at a damaged one in accepted/.
 const retry_interval = 1s
@@ -117,6 +117,10 @@ fn Watcher.reload_river(edit self) -> Bool {
         @awaited = early.gauge
         message: LogLine = "the river stays as it was: {early}"
         @handle_refusal(:river, early.reason, message, retry: :gauge(early.gauge))
+      }
+      NeedsUsual(needs) => {
+        @waiting.swap_remove(:river)
+        Log.line("the river stays as it was: {needs}")
       }
       DamagedAccepted(damage) => {
         @damaged = damage.gauge
