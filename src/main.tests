@@ -1404,6 +1404,17 @@ fn needs_usual(date: Str) -> Text {
   "river.txt needs usual for gauge alder, which has no reading for {date}\n"
 }
 
+test "the watcher drops a gauge's usual flow once its missing days have readings" with scenarios {
+  with_missing_days(() => {
+    process = watch_example()
+    expect deliver(process, "basin/river.txt", example_river(0)) == ""
+    expect process.stderr() == "the river stays as it was: {needs_usual("2024-03-04")}"
+    expect deliver(process, alder_path, gauge_file(0, example_alder))
+      .contains("  alder: flow is no longer estimated on 2024-03-04 to 2024-03-06\n")
+    expect station("alder") == gauge_file(0, example_alder)
+  })
+}
+
 // The days that a start or a file may begin on, and the ones that a correction may be for.
 type FirstDay = Int where -3 <= it <= 1
 type CorrectedDay = Int where -3 <= it <= 4
