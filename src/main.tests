@@ -1415,6 +1415,94 @@ test "the watcher drops a gauge's usual flow once its missing days have readings
   })
 }
 
+test "estimates that change with the start, usual or hold aren't logged" with scenarios {
+  with_missing_days(() => {
+    logged = log()
+    (river, expected) = each(
+      (river_with("usual=7 hold=1 codes=-999"), "04,68,flow\n2024-03-05,7,flow\n"),
+      (river_with(alder_settings, start: 3), "04,80,flow\n2024-03-05,80,flow\n"),
+      (example_river(6), "date,flow\n2024-03-07,64\n"),
+    )
+    write_file("basin/river.txt", river)
+    expect run_command(once).exit_code == 0
+    expect station("alder")?.contains(expected) == true and log() == logged
+  })
+}
+
+test "a new code makes a reading missing, which is a correction" with scenarios {
+  with_missing_days(() => {
+    write_file("basin/river.txt", river_with("{alder_settings},72"))
+    expect run_command(once).stdout.contains("  alder: flow is now estimated on 2024-03-02\n")
+  })
+}
+
+test "a withdrawn reading needs a blank row to become missing" with scenarios {
+  with_missing_days(() => {
+    _ = resend_cells("70")
+    write_file(alder_path, sparse_file("70,_,68"))
+    expect run_command(once).stderr.ends_with("a gap that begins on 2024-03-02\n")
+    expect alder_lines(resend_cells("70,,68")) == [
+      "added 2024-03-02 to 2024-03-03",
+      "flow changed on 2024-03-02 (1 day, net -2)",
+      "flow is now estimated on 2024-03-02",
+    ]
+  })
+}
+
+fn alder_lines(printed: Str) -> List<Text> {
+  printed.lines().filter_map(line => line.strip_prefix("  alder: ").map(rest => Text(rest)))
+}
+
+test "a withdrawn missing day is put back as missing, unless usual has gone" with scenarios {
+  with_missing_days(() => {
+    _ = resend_alder(example_alder[..3])
+    has_usual = each(true, false)
+    if not has_usual { write_file("basin/river.txt", example_river(0)) }
+    lines = alder_lines(resend_alder(example_alder[..4]))
+    expect lines[0] == "added 2024-03-04"
+    if has_usual {
+      expect lines[1..] == [
+        "flow is now estimated on 2024-03-04",
+        "flow changed on 2024-03-04 (1 day, net -3)",
+        "flow is no longer estimated on 2024-03-04",
+      ]
+    } else {
+      expect lines.size == 1
+    }
+  })
+}
+
+test "an earlier start never leaves a record ending on a missing day" with scenarios {
+  with_missing_days(() => {
+    write_file("basin/river.txt", river_with(alder_settings, start: 6))
+    _ = resend_cells("70,72,68")
+    write_file("basin/river.txt", river_with(alder_settings))
+    write_file(alder_path, "date,fl")
+    before = own_files()
+    expect run_command(once).exit_code == 2 and own_files() == before
+
+    expect alder_lines(resend_cells("70,72,68")) == ["withdrew 2024-03-04 to 2024-03-06"]
+    expect station("alder")?.ends_with("\n2024-03-03,68,\n") == true
+  })
+}
+
+test "whatever fails as a day becomes missing with the same flow, that's logged" with scenarios {
+  with_missing_days(() => {
+    _ = resend_cells("70,70,68,,,,64")
+    write_file(alder_path, sparse_file("70,,68,,,,64"))
+    _ = simulate(() => run_command(once))
+    was_seen = station("alder")?.contains("2024-03-02,70,flow") == true
+
+    // If it was published, it's remembered without the files.
+    if was_seen { write_file(alder_path, "date,fl") }
+    expect run_command(once).exit_code == Int(was_seen)
+    scenarios.power_loss()
+    expect station("alder")?.contains("2024-03-02,70,flow") == true
+    expect log().contains("  alder: flow is now estimated on 2024-03-02\n")
+    expect log().contains("  mouth: flow is now estimated on 2024-03-07\n")
+  })
+}
+
 // The days that a start or a file may begin on, and the ones that a correction may be for.
 type FirstDay = Int where -3 <= it <= 1
 type CorrectedDay = Int where -3 <= it <= 4
