@@ -5,7 +5,7 @@ import sim
 import system { FileTime }
 import time
 import ./model
-import ./model_folder { Days, ModelFolder }
+import ./model_folder { Cell, Days, ModelFolder }
 import ./model_texts
 import ./reservoir { Volume }
 import ./river { River }
@@ -1574,8 +1574,8 @@ fn readings_of(gauges: [ModelGauge], start: Int) -> List<List<Volume>> {
 
 fn recalculated(gauges: [ModelGauge], start: Int) -> List<Text?> {
   shape = river_file.parse(example_river(start))
-  records = model.play(shape, readings_of(gauges, start))
-  List.filled_by(records.size, at => some(model_texts.station_text(shape, at, records[at])))
+  played = model.recalculate(shape, model.complete(readings_of(gauges, start)))
+  List.filled_by(shape.stations.size, at => some(model_texts.station_text(shape, at, played)))
 }
 
 fn without_times(logged: Str) -> Text {
@@ -1673,16 +1673,28 @@ test "no flow that was ever published is changed or dropped without a report" (m
 const station_names: List<Text> = ["ash", "beech", "cedar", "elm", "fir", "hazel"]
 
 // A gauge's readings are sent in two files, which overlap. Its last days may be left out for now.
-data Upload { first_day: FirstDay, second_file_from: model.Few, is_cut: Bool, left_out: model.Few }
+data Upload {
+  first_day: FirstDay,
+  second_file_from: model.Few,
+  is_cut: Bool,
+  left_out: model.Few,
+  holes: Holes = [],
+}
+
+// The days that have no reading, which count round the gauge's days.
+type Hole = blank | code | no_row
+type Holes = List<(u8, Hole)> where it.size <= 3
 
 const whole_upload = Upload { first_day: -3, second_file_from: 2, is_cut: false, left_out: 0 }
 
-// A position counts round the stations, or for `send`, round the gauges.
+// A position counts round the stations, or for `send`, `set_usual` and `freeze`, round the gauges.
 type Action =
   | add(position: u8, model.StationPlan)
   | remove(position: u8)
   | move_start(FirstDay)
   | send(position: u8, List<model.Edit>, Upload?)
+  | set_usual(position: u8, model.Estimates?)
+  | freeze(position: u8, model.Estimates, Holes)
 
 // These arrive together. If `is_late`, a new gauge has no files yet.
 type Actions = List<Action> where it.size <= 3
@@ -1698,11 +1710,7 @@ data Senders {
 
 fn Senders.river(self) -> River {
   var stations = model.river_of(@plan).stations
-  for at, edit station in stations {
-    station.name = @names[at]
-    station.estimator = none
-  }
-
+  for at, edit station in stations { station.name = @names[at] }
   River { start: example_date(@start), stations }
 }
 
@@ -1718,21 +1726,46 @@ fn Senders.add(edit self, position: Int, planned: model.StationPlan) {
   @measured[name] = [Volume(3), 8, 1, 9, 0, 6] + planned.readings.map(flow => Volume(flow))
 }
 
+fn cells_file(first_day: Int, cells: [Cell]) -> Text {
+  texts = cells.map(cell => match cell {
+    :flow(flow) => "{flow}"
+    :blank => ""
+    :code => "Ice"
+    :no_row => "_"
+  })
+
+  if cells.is_empty() { gauge_file(first_day, []) } else { sparse_file(texts.join(","), first_day) }
+}
+
 fn Senders.send(self, edit expected: ModelFolder, gauge: Str, upload: Upload) {
-  Upload { first_day, second_file_from, is_cut, left_out } = upload
+  Upload { first_day, second_file_from, is_cut, left_out, holes } = upload
   all = @measured[gauge].first_items(max(@measured[gauge].size - left_out, 0))
-  flows = all[min(first_day + 3, all.size)..]
-  split = min(second_file_from, flows.size)
-  second = gauge_file(first_day + split, flows[split..].map(flow => Int(flow)))
+  var cells = all[min(first_day + 3, all.size)..].map(flow => Cell.flow(flow))
+  for (position, hole) in holes {
+    if cells.is_empty() { break }
+    cells[Int(position) % cells.size] = match hole {
+      :blank => :blank
+      :code => :code
+      :no_row => :no_row
+    }
+  }
+
+  split = min(second_file_from, cells.size)
+  second = cells_file(first_day + split, cells[split..])
   write_file(
     "basin/gauges/{gauge}/a.csv",
     if is_cut { second[..second.size - 1] } else { second[..] },
   )
-  write_file(
-    "basin/gauges/{gauge}/b.csv",
-    gauge_file(first_day, flows.first_items(split + 1).map(flow => Int(flow))),
-  )
-  expected.sent[gauge] = if is_cut { none } else { Days { first: example_date(first_day), flows } }
+  write_file("basin/gauges/{gauge}/b.csv", cells_file(first_day, cells.first_items(split + 1)))
+  expected.sent[gauge] = if is_cut { none } else { Days { first: example_date(first_day), cells } }
+}
+
+// Returns the gauge's name.
+fn Senders.set_usual(edit self, position: Int, estimates: model.Estimates?) -> Text {
+  gauges = @gauges()
+  gauge = gauges[position % gauges.size]
+  @plan[@names.find(gauge) else panic("it's a station")].estimates = estimates
+  gauge
 }
 
 fn Senders.play(edit self, edit expected: ModelFolder, round: Round) {
@@ -1750,6 +1783,11 @@ fn Senders.play(edit self, edit expected: ModelFolder, round: Round) {
         gauge = gauges[Int(position) % gauges.size]
         @measured[gauge] = model.edited(@measured[gauge], edits)
         @send(edit expected, gauge, upload else whole_upload)
+      }
+      :set_usual(position, estimates) => _ = @set_usual(position, estimates)
+      :freeze(position, estimates, holes) => {
+        gauge = @set_usual(position, estimates)
+        @send(edit expected, gauge, Upload { ..whole_upload, holes })
       }
     }
   }

@@ -1,58 +1,90 @@
 // What a basin's folder should hold after each update, as README.md and NOTES.md describe it.
 import time
+import ./estimates { Readings }
 import ./model
 import ./model_texts
 import ./reservoir { Volume }
-import ./river { River }
+import ./river { River, Station }
 
-// Readings for days in a row.
-pub data Days { first: time.Date, flows: List<Volume> }
+// What a gauge's files say about a day.
+pub type Cell = flow(Volume) | blank | code | no_row
 
-// The readings from `start` on, or none if they only begin later.
-fn Days.since(self, start: time.Date) -> List<Volume>? {
-  skipped = time.days_between(@first, start)
-  if skipped >= @flows.size or @flows.is_empty() { return [] }
-  if skipped < 0 { none } else { copy @flows[skipped..] }
-}
+// Cells for days in a row.
+pub data Days { first: time.Date, cells: List<Cell> }
+
+// A day that a gauge has had. Its flow is none if it was missing.
+pub data Kept { flow: Volume? }
 
 pub data ModelFolder {
   // What each gauge's files say, which is none if they're damaged.
   sent: Map<Text, Days?> = Map(),
-  // Each gauge's flow by date. A day only leaves this when it's reported as withdrawn.
-  accepted: Map<Text, Map<time.Date, Volume>> = Map(),
+  // Each gauge's days by date. A day only leaves this when it's reported as withdrawn.
+  accepted: Map<Text, Map<time.Date, Kept>> = Map(),
   // The same, but no day ever leaves it.
-  last_flows: Map<Text, Map<time.Date, Volume>> = Map(),
+  last_flows: Map<Text, Map<time.Date, Kept>> = Map(),
   stations: Map<Text, Text> = Map(),
   log: Text = "",
 }
 
-fn ModelFolder.delivered(self, gauge: Str, start: time.Date) -> List<Volume>? {
-  files = try @sent.get(gauge)
-  (try files).since(start)
-}
-
-fn ModelFolder.last_flow(self, gauge: Str, day: time.Date) -> Volume? {
-  flows = try @last_flows.get(gauge)
-  try flows.get(day)
+// Without a usual flow, a day that was missing never had a flow.
+fn ModelFolder.last_flow(self, gauge: Station, day: time.Date) -> Kept? {
+  flows = try @last_flows.get(gauge.name)
+  kept = try flows.get(day)
+  if kept.flow is none and gauge.estimator is none { none } else { kept }
 }
 
 fn date(valley: River, day: Int) -> time.Date {
   valley.start.plus_days(day) else panic("it's in the calendar")
 }
 
+// The gauge's readings from the start on, or none if its files are refused.
+fn ModelFolder.delivered(self, valley: River, gauge: Station) -> Readings? {
+  files = try @sent.get(gauge.name)
+  Days { first, cells: all } = try files
+  skipped = time.days_between(first, valley.start)
+  var cells =
+    List.filled_by(max(all.size - skipped, 0), day => { all.get(skipped + day) else Cell.no_row })
+
+  if gauge.estimator is none and cells.has(:code) { return none }
+  while cells.last() is some(:blank | :code | :no_row) { _ = cells.pop() }
+
+  var readings: Readings = []
+  for day, cell in cells {
+    if cell is :flow(flow) {
+      readings.push(flow)
+      continue
+    }
+
+    had_reading = @last_flow(gauge, date(valley, day)) is some(kept) and kept.flow is not none
+    if gauge.estimator is none or (cell is :no_row and had_reading) { return none }
+    readings.push(none)
+  }
+
+  readings
+}
+
 // Each gauge's accepted readings, with the days that they lack. Its files have to give those, but
-// one that was withdrawn has its last flow. It's none if a gauge holds the start back.
-fn ModelFolder.starting_readings(self, valley: River) -> List<List<Volume>>? {
-  var readings = valley.stations.map(_ => List<Volume>())
+// one that was withdrawn has its last flow. It's none if a gauge holds the river back.
+fn ModelFolder.starting_readings(self, valley: River) -> List<Readings>? {
+  var readings = valley.stations.map(_ => List<Volume?>())
   for at, station in valley.stations {
     if station.kind is not :gauge { continue }
     accepted = @accepted.get(station.name) else continue
     last = accepted.keys().max() else continue
-    delivered = @delivered(station.name, valley.start) else []
+    delivered = @delivered(valley, station)
     for day in 0..=time.days_between(valley.start, last) {
-      flow = try (accepted.get(date(valley, day)) else delivered.get(day))
-      readings[at].push(@last_flow(station.name, date(valley, day)) else flow)
+      if accepted.get(date(valley, day)) is some(Kept { flow }) {
+        if flow is none and station.estimator is none { return none }
+        readings[at].push(flow)
+      } else {
+        given = try delivered
+        if day >= given.size { return none }
+        kept = @last_flow(station, date(valley, day)) else Kept { flow: given[day] }
+        readings[at].push(kept.flow)
+      }
     }
+
+    if readings[at].last() is some(none) and delivered is none { return none }
   }
 
   readings
@@ -62,28 +94,27 @@ fn ModelFolder.starting_readings(self, valley: River) -> List<List<Volume>>? {
 fn ModelFolder.report(
   edit self,
   valley: River,
-  edit readings: List<List<Volume>>,
+  edit readings: List<Readings>,
   gauge: Int,
-  next: List<Volume>,
+  next: Readings,
 ) {
   if next == readings[gauge] { return }
-  was = model.recalculate(valley, model.complete(readings))
+  was = model.recalculate(valley, readings)
   readings[gauge] = next
-  now = model.recalculate(valley, model.complete(readings))
-  @log.add(model_texts.report_text(valley, gauge, was, now))
+  @log.add(model_texts.report_text(valley, gauge, was, model.recalculate(valley, readings)))
 }
 
-// Returns false, and changes nothing, if the river's start is held back.
+// Returns false, and changes nothing, if the river is held back.
 pub fn ModelFolder.update(edit self, valley: River) -> Bool {
   var readings = @starting_readings(valley) else return false
   for at, station in valley.stations {
     if station.kind is not :gauge { continue }
-    flows = @delivered(station.name, valley.start) else continue
+    flows = @delivered(valley, station) else continue
     var put_back = copy readings[at]
     for day in put_back.size..flows.size {
-      last_flow = @last_flow(station.name, date(valley, day)) else continue
+      kept = @last_flow(station, date(valley, day)) else continue
       put_back.extend(flows[put_back.size..day])
-      put_back.push(last_flow)
+      put_back.push(kept.flow)
     }
 
     @report(valley, edit readings, at, put_back)
@@ -91,27 +122,26 @@ pub fn ModelFolder.update(edit self, valley: River) -> Bool {
 
   for at, station in valley.stations {
     if station.kind is not :gauge { continue }
-    if @delivered(station.name, valley.start) is some(flows) {
-      @report(valley, edit readings, at, flows)
-    }
+    if @delivered(valley, station) is some(flows) { @report(valley, edit readings, at, flows) }
 
     edit accepted = @accepted.get_or_insert(station.name, Map())
     accepted.retain((day, _) => day < valley.start)
     for day, flow in readings[at] {
-      accepted[date(valley, day)] = flow
-      @last_flows.get_or_insert(station.name, Map())[date(valley, day)] = flow
+      accepted[date(valley, day)] = Kept { flow }
+      @last_flows.get_or_insert(station.name, Map())[date(valley, day)] = Kept { flow }
     }
   }
 
-  for at, record in model.play(valley, readings) {
-    @stations[valley.stations[at].name] = model_texts.station_text(valley, at, record)
+  played = model.recalculate(valley, readings)
+  for at, station in valley.stations {
+    @stations[station.name] = model_texts.station_text(valley, at, played)
   }
 
   true
 }
 
 pub fn ModelFolder.refuses_a_gauge(self, valley: River) -> Bool {
-  gauges = valley.stations.filter(station => station.kind is :gauge).map(station => station.name)
-  gauges.any(name => @delivered(name, valley.start) is none)
-    or @sent.any((name, _) => not gauges.has(name))
+  gauges = valley.stations.filter(station => station.kind is :gauge)
+  gauges.any(gauge => @delivered(valley, gauge) is none)
+    or @sent.any((name, _) => gauges.all(gauge => gauge.name != name))
 }

@@ -8,14 +8,28 @@ fn date(valley: River, day: Int) -> Text {
   "{valley.start.plus_days(day) else panic("it's in the calendar")}"
 }
 
-pub fn station_text(valley: River, station: Int, record: [Figures]) -> Text {
-  columns = if valley.stations[station].kind is :reservoir(_) { 3 } else { 2 }
-  var rows: List<List<Text>> = [["date", "flow", "stored"]]
-  for day, figures in record {
-    rows.push([date(valley, day), "{figures.flow}", "{figures.stored}"])
+fn is_below_usual(valley: River, station: Int) -> Bool {
+  for at, above in valley.stations {
+    if above.outlet?.to == station and is_below_usual(valley, at) { return true }
   }
 
-  rows.map(row => row[..columns].join(",") + "\n").join("")
+  valley.stations[station].estimator is not none
+}
+
+pub fn station_text(valley: River, station: Int, played: Played) -> Text {
+  var rows: List<List<Text>> = [["date", "flow", "stored", "estimated"]]
+  for day, figures in played.records[station] {
+    mark = played.marks[station][day]
+    word = ["", "flow", "stored", "both"][Int(mark.flow) + 2 * Int(mark.stored)]
+    rows.push([date(valley, day), "{figures.flow}", "{figures.stored}", word])
+  }
+
+  for edit row in rows {
+    if not is_below_usual(valley, station) { row.remove(3) }
+    if valley.stations[station].kind is not :reservoir(_) { row.remove(2) }
+  }
+
+  rows.map(row => row.join(",") + "\n").join("")
 }
 
 // The first and the last of each run of days before `end` that are picked.
@@ -124,6 +138,11 @@ pub fn river_text(valley: River) -> Text {
       :reservoir(lake) => "reservoir {station.name} capacity={lake.capacity} "
         + "release={lake.release} stored={lake.stored_at_start}"
     })
+
+    if station.estimator is some(estimator) {
+      text.add(" usual={estimator.usual.map(flow => "{flow}").join(",")} hold={estimator.hold}")
+      text.add(" codes={estimator.codes.join(",")}")
+    }
 
     if station.outlet is some(reach) {
       text.add(" to={valley.stations[reach.to].name} travel={reach.travel}")
