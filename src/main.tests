@@ -1486,6 +1486,19 @@ test "an earlier start never leaves a record ending on a missing day" with scena
   })
 }
 
+test "the watcher takes an earlier start once a reading follows its missing days" with scenarios {
+  with_missing_days(() => {
+    write_file("basin/river.txt", river_with(alder_settings, start: 6))
+    _ = resend_cells("70,junk")
+    process = watch_example()
+    expect deliver(process, "basin/river.txt", river_with(alder_settings)) == ""
+
+    // This file can be used from the old start, but not from the new one.
+    _ = deliver(process, alder_path, gauge_file(6, [64]))
+    expect station("alder")?.ends_with("\n2024-03-06,80,flow\n2024-03-07,64,\n") == true
+  })
+}
+
 test "whatever fails as a day becomes missing with the same flow, that's logged" with scenarios {
   with_missing_days(() => {
     _ = resend_cells("70,70,68,,,,64")

@@ -97,8 +97,9 @@ RefusedGauge is Shown {
   fn text(self) -> LogLine { "gauge {@name} isn't updated: {@reason}" }
 }
 
-// The start adds days that this gauge's accepted readings lack, and its files can't supply them.
-pub data StartTooEarly { start: time.Date, gauge: Text, reason: Refusal }
+// The start adds days that this gauge's accepted readings lack, or missing days that they'd end on,
+// and its files can't be used.
+pub data StartTooEarly { start: time.Date, gauge: Text, reason: Refusal, ends_missing: Bool }
 
 StartTooEarly is Shown {
   fn text(self) -> LogLine {
@@ -248,7 +249,12 @@ pub fn Updater.load(folder: io.Folder, take valley: River) -> Updater {
     leeway = saved.leeway(estimator, valley.start)
     last_flows = returnable(saved.withdrawn, station, valley.start)
     readings[at] = fill_in(folder, name, valley.start, leeway, known, last_flows) catch reason {
-      fail StartTooEarly { start: valley.start, gauge: name, reason }
+      fail StartTooEarly {
+        start: valley.start,
+        gauge: name,
+        reason,
+        ends_missing: ends_missing(known),
+      }
     }
 
     prove recalls(saved, station, valley.start, withdrawn[at], readings[at])
@@ -269,6 +275,8 @@ pub fn Updater.load(folder: io.Folder, take valley: River) -> Updater {
 }
 
 fn is_missing(day: Volume??) -> Bool { day is some(none) }
+
+fn ends_missing(days: [Volume??]) -> Bool { days.last() is some(day) and is_missing(day) }
 
 // What each withdrawn day from the start would be put back as.
 fn returnable(withdrawn: Accepted, gauge: Station, start: time.Date) -> List<Volume??> {
@@ -306,7 +314,7 @@ fn fill_in(
   }
 
   var delivered = List<Volume?>()
-  if known.has(none) or (known.last() is some(last) and is_missing(last)) {
+  if known.has(none) or ends_missing(known) {
     delivered = inputs.read_gauge(folder, gauge, start, leeway)
   }
 

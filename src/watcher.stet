@@ -33,7 +33,7 @@ type Watcher {
   // The gauge whose file in accepted/ holds river.txt back, until it's restored or removed.
   damaged: Text? = none,
   // The gauge whose missing days hold river.txt back. That's tried again after each delivery.
-  needs_usual: Text? = none,
+  incomplete: Text? = none,
 }
 
 // Runs until the task is canceled, and finishes any update that has begun. `folder` is open at
@@ -108,7 +108,7 @@ fn Watcher.check_damaged(edit self, now: MonotonicTime) {
 fn Watcher.reload_river(edit self) -> Bool {
   @awaited = none
   @damaged = none
-  @needs_usual = none
+  @incomplete = none
   valley = inputs.read_river(@folder) catch reason {
     @handle_refusal(:river, reason, "the river stays as it was: {reason}", retry: :river)
     return false
@@ -118,11 +118,12 @@ fn Watcher.reload_river(edit self) -> Bool {
     match e {
       StartTooEarly(early) => {
         @awaited = early.gauge
+        if early.ends_missing { @incomplete = early.gauge }
         message: LogLine = "the river stays as it was: {early}"
         @handle_refusal(:river, early.reason, message, retry: :gauge(early.gauge))
       }
       NeedsUsual(needs) => {
-        @needs_usual = needs.gauge
+        @incomplete = needs.gauge
         @waiting.swap_remove(:river)
         Log.line("the river stays as it was: {needs}")
       }
@@ -153,10 +154,10 @@ fn Watcher.update_gauges(edit self, take names: Set<Text>) {
   for delivery in deliveries {
     @waiting.swap_remove(:gauge(delivery.name))
 
-    // A gauge that withdraws all of its readings no longer holds the start back, and one that fills
-    // its missing days no longer needs `usual`.
+    // A gauge that withdraws all of its readings no longer holds the start back, and missing days
+    // may have been filled or followed by a reading.
     if (@awaited == delivery.name and delivery.readings.is_empty())
-        or @needs_usual == delivery.name {
+        or @incomplete == delivery.name {
       @schedule.add(:river, Clock.monotonic())
     }
   }
