@@ -1829,6 +1829,32 @@ fn written_files() -> Map<Text, (Text?, FileTime)> {
   files
 }
 
+// Runs the program, or waits for the watcher, and compares the folder with the model. Returns the
+// river that's then in use.
+fn check_update(
+  edit expected: ModelFolder,
+  take in_use: River,
+  wanted: River,
+  is_watching: Bool,
+) -> River {
+  is_taken = if is_watching {
+    // What's delivered for the river in use may clear the way for the new one.
+    expected.update(wanted) or (expected.update(in_use) and expected.update(wanted))
+  } else {
+    expected.update(wanted)
+  }
+
+  if not is_watching {
+    expect run_command(once).exit_code
+      == if not is_taken { 2 } else if expected.refuses_a_gauge(wanted) { 1 } else { 0 }
+  }
+
+  scenarios.wait(5s)
+  expect without_times(log()) == expected.log
+  for name in station_names { expect station(name) == expected.stations.get(name) }
+  if is_taken { wanted } else { in_use }
+}
+
 test "as any river and its readings change, the files and the log match a model" (
   first_stations: [model.StationPlan; 4],
   rounds: [Round; 16],
@@ -1840,30 +1866,64 @@ test "as any river and its readings change, the files and the log match a model"
     var in_use = senders.river(), before = Map<Text, (Text?, FileTime)>()
     for at, round in [Round { actions: [], is_late: false }] + rounds[..] {
       senders.play(edit expected, round)
-      wanted = senders.river()
-      is_taken = if is_watching {
-        if at == 0 { _ = scenarios.start_command("basin") }
-
-        // What's delivered for the river in use may clear the way for the new one.
-        expected.update(wanted) or (expected.update(in_use) and expected.update(wanted))
-      } else {
-        expected.update(wanted)
-      }
-
-      if is_taken { in_use = wanted }
-      if not is_watching {
-        expect run_command(once).exit_code
-          == if not is_taken { 2 } else if expected.refuses_a_gauge(wanted) { 1 } else { 0 }
-      }
-
-      scenarios.wait(5s)
-      expect without_times(log()) == expected.log
-      for name in station_names { expect station(name) == expected.stations.get(name) }
+      if is_watching and at == 0 { _ = scenarios.start_command("basin") }
+      in_use = check_update(edit expected, in_use, senders.river(), is_watching)
 
       // A file is only written if its text changes.
       after = written_files()
       for path, was in before { expect after[path] == was or after[path].0 != was.0 }
       before = after
+    }
+  })
+}
+
+// The flows are few and the files short, so a day often goes, returns or becomes missing, and its
+// estimate is often the flow that it had.
+type ShortCell = low | high | hole(Hole)
+data ShortFile { cells: [ShortCell; 6], left_out: model.Few }
+type WinterEvent = ash(ShortFile) | beech(ShortFile) | both(ShortFile) | start(model.Few) | usual
+
+fn ShortFile.send(self, edit expected: ModelFolder, gauge: Str) {
+  cells = @cells[..6 - @left_out].map(cell => match cell {
+    :low => Cell.flow(2)
+    :high => Cell.flow(9)
+    :hole(:blank) => Cell.blank
+    :hole(:code) => Cell.code
+    :hole(:no_row) => Cell.no_row
+  })
+
+  write_file("basin/gauges/{gauge}/a.csv", cells_file(-2, cells))
+  expected.sent[gauge] = Days { first: example_date(-2), cells }
+}
+
+fn winter_river(start: Int, has_usual: Bool) -> Text {
+  """
+    start {example_date(start - 2)}
+    gauge     ash   to=cedar travel=1 {if has_usual { "usual=2 codes=Ice" } else { "" }}
+    gauge     beech to=cedar travel=0 usual=2 hold=1 codes=Ice
+    reservoir cedar to=elm   travel=1 capacity=9 release=6 stored=9
+    junction  elm
+    """
+}
+
+test "as days go missing and come back, the files and the log match a model" (
+  events: [WinterEvent; 40],
+) with scenarios {
+  is_watching = each(true, false)
+  scenarios.run(main, autostart: false, () => {
+    var expected = ModelFolder {}, start = 0, has_usual = true
+    var in_use = river_file.parse(winter_river(start, has_usual))
+    write_file("basin/river.txt", winter_river(start, has_usual))
+    if is_watching { _ = scenarios.start_command("basin") }
+    scenarios.wait(5s)
+    for event in events {
+      if event is :ash(file) | :both(file) { file.send(edit expected, "ash") }
+      if event is :beech(file) | :both(file) { file.send(edit expected, "beech") }
+      if event is :start(day) { start = day }
+      if event is :usual { has_usual = not has_usual }
+      text = winter_river(start, has_usual)
+      if read_file("basin/river.txt") != text { write_file("basin/river.txt", text) }
+      in_use = check_update(edit expected, in_use, river_file.parse(text), is_watching)
     }
   })
 }
