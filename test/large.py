@@ -1,8 +1,9 @@
 #!/usr/bin/env python3
 # Runs the built watcher, $PROGRAM, on a river of 101 stations and 50 years. Agencies resend whole
 # years, several at a time, and the station files are compared with a recalculation in Python. Then
-# every gauge's record is withdrawn and comes back, one with a correction. Last, the start moves a
-# year earlier, before the readings for that year have come.
+# every gauge's record is withdrawn and comes back, one with a correction. The start moves a year
+# earlier, before the readings for that year have come. Last, every other gauge gets a usual flow and
+# loses its Januaries to ice, and one of those is then filled.
 import datetime
 import os
 import pathlib
@@ -21,6 +22,7 @@ basin = pathlib.Path("basin")
 # Two streams are joined at a time, and every fourth join is a reservoir.
 readings = {f"g{n}": [rng.randrange(2000) for _ in range(size)] for n in range(GAUGES)}
 names, sources, reservoirs = list(readings), {}, {}
+estimated = set()  # the gauges that have a usual flow
 streams = [(name, 1000) for name in names]
 while len(streams) > 1:
     name = f"s{len(names)}"
@@ -38,6 +40,8 @@ dates = [str(start + datetime.timedelta(day)) for day in range(size + 4 * len(na
 
 def describe(name):
     line = f"gauge {name}" if name in readings else f"junction {name}"
+    if name in estimated:
+        line += " usual=700 hold=3 codes=Ice"
     if name in reservoirs:
         line = "reservoir {} capacity={} release={} stored={}".format(name, *reservoirs[name])
     return line + (" to={} travel={}\n".format(*outlets[name]) if name in outlets else "\n")
@@ -52,23 +56,51 @@ def send(gauge, year):
     (basin / "gauges" / gauge / f"{year}.csv").write_text("date,flow\n" + rows)
 
 
-def expected_files():
-    flows, files = dict(readings), {}
-    for name in names:
-        if name in sources:
-            arriving = [[0] * travel + flows[source] for source, travel in sources[name]]
-            flows[name] = [sum(day) for day in zip(*arriving)]
-        header, cells = "date,flow", flows[name]
+# Each station's flows and stored volumes, from the gauges' flows.
+def play(gauge_flows):
+    flows, volumes = dict(gauge_flows), {}
+    for name in sources:
+        arriving = [[0] * travel + flows[source] for source, travel in sources[name]]
+        flows[name] = [sum(day) for day in zip(*arriving)]
         if name in reservoirs:
             capacity, release, stored = reservoirs[name]
-            header, cells = "date,flow,stored", []
+            volumes[name] = []
             for day, inflow in enumerate(flows[name]):
                 released = min(release, stored + inflow)
                 spilled = max(0, stored + inflow - released - capacity)
                 stored += inflow - released - spilled
                 flows[name][day] = released + spilled
-                cells.append(f"{released + spilled},{stored}")
-        files[name] = header + "\n" + "".join(f"{date},{cell}\n" for date, cell in zip(dates, cells))
+                volumes[name].append(stored)
+    return flows, volumes
+
+
+def play_with(stand_in):
+    return play({
+        gauge: [stand_in(flows, day) if flow == "Ice" else flow for day, flow in enumerate(flows)]
+        for gauge, flows in readings.items()
+    })
+
+
+def estimate(flows, day):
+    return ([700] + [flow for flow in flows[max(day - 3, 0):day] if flow != "Ice"])[-1]
+
+
+def expected_files():
+    flows, volumes = play_with(estimate)
+    if estimated:
+        extremes = play_with(lambda *_: 0), play_with(lambda *_: 2**63 - 1)
+    files, marked = {}, set(estimated)
+    for name in names:
+        columns = {"date": dates, "flow": flows[name]}
+        if name in reservoirs:
+            columns["stored"] = volumes[name]
+        if name in marked or any(source in marked for source, _ in sources.get(name, [])):
+            marked.add(name)
+            low, high = (zip(f[name], v.get(name, [0] * len(f[name]))) for f, v in extremes)
+            words = ["", "flow", "stored", "both"]
+            columns["estimated"] = [words[(a[0] != b[0]) + 2 * (a[1] != b[1])] for a, b in zip(low, high)]
+        rows = [columns.keys(), *zip(*columns.values())]
+        files[name] = "".join(",".join(map(str, row)) + "\n" for row in rows)
     return files
 
 
@@ -144,6 +176,22 @@ try:
     for name, text in expected_files().items():
         assert station(name).read_text() == text, f"{name} has the wrong figures"
     assert (basin / "corrections.log").read_text() == logged, "the earlier days were logged"
+
+    estimated.update(list(readings)[::2])
+    (basin / "river.txt").write_text(f"start {new_start}\n" + "".join(map(describe, names)))
+    wait_for_updates([], "usual flows")
+    for gauge in estimated:
+        for year in YEARS:
+            first = days_of(year)[0]
+            readings[gauge][first:first + 31] = ["Ice"] * 31
+            send(gauge, year)
+    wait_for_updates(estimated, "every January missing")
+    first = days_of(YEARS[0])[0]
+    readings["g0"][first:first + 31] = [rng.randrange(2000) for _ in range(31)]
+    send("g0", YEARS[0])
+    wait_for_updates(["g0"], "a January filled")
+    for name, text in expected_files().items():
+        assert station(name).read_text() == text, f"{name} has the wrong figures or marks"
 finally:
     watcher.terminate()
     watcher.wait()
