@@ -69,6 +69,36 @@ pub proof fn equals_recalculation(basin: Basin, readings: [List<Volume>]) {
   }
 }
 
+// More water at the gauges never makes any figure smaller.
+pub proof fn grows_with_gauges(a: Basin, b: Basin) {
+  require a.river == b.river
+  require every at, station in a.river.stations {
+    if station.kind is :gauge { routing.is_at_most(a.records[at], b.records[at]) }
+  }
+
+  claim every at in 0..a.records.size { routing.is_at_most(a.records[at], b.records[at]) }
+
+  grows_down_to(a, b, a.records.size)
+}
+
+// Gauges that have estimators make no difference to a station that isn't below one.
+pub proof fn same_apart_from_estimators(a: Basin, b: Basin, count: Int) {
+  require a.river == b.river and 0 <= count <= a.records.size
+  require every at, station in a.river.stations {
+    if station.kind is :gauge and station.estimator is none { a.records[at] == b.records[at] }
+  }
+
+  decreases count
+  claim every at in 0..count { a.river.is_marked(at) or a.records[at] == b.records[at] }
+
+  if count == 0 { return }
+  station = count - 1
+  same_apart_from_estimators(a, b, station)
+  if a.river.stations[station].kind is not :gauge and not a.river.is_marked(station) {
+    agree_at(a, b, station, max(a.records[station].size, b.records[station].size))
+  }
+}
+
 // The day after the last one that a station has figures for, counted from 1970.
 spec fn end_of(basin: Basin, station: Int) -> Int {
   time.epoch_day(basin.river.start) + (basin.records.get(station)?.size else 0)
@@ -93,7 +123,7 @@ pub proof fn earlier_start_keeps_days(was: Basin, now: Basin, station: Int) {
 pub data Impact { station: Size, revision: Revision }
 
 // The station is unchanged until the gauge's water of day `first` gets to it, if it ever does.
-spec fn is_spared(was: Basin, now: Basin, gauge: Int, first: Int, station: Int) -> Bool {
+pub spec fn is_spared(was: Basin, now: Basin, gauge: Int, first: Int, station: Int) -> Bool {
   0 <= station < min(was.records.size, now.records.size)
     and match was.river.travel_time(gauge, station) {
       none => was.records[station] == now.records[station]

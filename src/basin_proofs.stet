@@ -108,6 +108,30 @@ proof fn same_gauges_same_records(a: Basin, b: Basin, count: Int) {
   }
 }
 
+proof fn grows_down_to(a: Basin, b: Basin, count: Int) {
+  require a.river == b.river and 0 <= count <= a.records.size
+  require every at, station in a.river.stations {
+    if station.kind is :gauge { routing.is_at_most(a.records[at], b.records[at]) }
+  }
+
+  decreases count
+  claim every at in 0..count { routing.is_at_most(a.records[at], b.records[at]) }
+
+  if count == 0 { return }
+  station = count - 1
+  grows_down_to(a, b, station)
+  if a.river.stations[station].kind is not :gauge {
+    routing.grows_with_sources(
+      a.routes[station],
+      a.records[..station],
+      b.records[..station],
+      a.records[station],
+      b.records[station],
+      a.records[station].size,
+    )
+  }
+}
+
 // Water that gets to a station goes on along its reach.
 proof fn travels_on(valley: River, from: Int, station: Int, reach: Reach) {
   require 0 <= from < valley.stations.size and 0 <= station < valley.stations.size
@@ -123,7 +147,7 @@ proof fn travels_on(valley: River, from: Int, station: Int, reach: Reach) {
 }
 
 // If two basins differ at just one gauge, they differ only where its water has got to.
-proof fn spares_stations(was: Basin, now: Basin, gauge: Int, first: Int, count: Int) {
+pub proof fn spares_stations(was: Basin, now: Basin, gauge: Int, first: Int, count: Int) {
   require was.river == now.river
     and 0 <= gauge < was.records.size
     and 0 <= count <= was.records.size

@@ -37,6 +37,10 @@ pub fn Estimator.flows(self, start: time.Date, readings: [Volume?]) -> List<Volu
 
   var flows = List<Volume>(), latest: Size? = none
   for day, reading in readings {
+    invariant latest == readings[..day].find_last_where(earlier => earlier is not none)
+    invariant flows.size == day
+    invariant every done, flow in flows { flow == @flow_on(start, readings, done) }
+
     if reading is not none { latest = day }
     if latest is some(read_on) and day - read_on <= @hold {
       flows.push(readings[read_on] else panic("that day has a reading"))

@@ -41,7 +41,9 @@ pub fn parse(start: time.Date, files: [GaugeFile], leeway: Leeway = Leeway {}) -
 
   claim if succeeds { leeway.allows_missing or not result.has(none) }
 
-  join(start, files, sorted_readings(start, leeway.codes, files), leeway)
+  readings = sorted_readings(start, leeway.codes, files)
+  proof rules.order_is_ignored(as_given(readings), given_in(start, leeway.codes, files), leeway)
+  join(start, files, readings, leeway)
 }
 
 // The file's rows from `start` on, in the order that it has them.
@@ -71,6 +73,7 @@ fn sorted_readings(start: time.Date, codes: [Text], files: [GaugeFile]) -> List<
   var readings = List<Reading>()
   for at, file in files {
     invariant as_given(readings) == given_in(start, codes, files[..at])
+    invariant every reading in readings { reading.day >= 0 }
 
     add_readings(edit readings, start, codes, file, at) catch csv.ParseError(e) {
       fail bad_csv(file, e)
@@ -91,11 +94,18 @@ fn join(start: time.Date, files: [GaugeFile], readings: [Reading], leeway: Leewa
   var flows: Readings = [], blank_days = Set<Int>()
   for at, reading in readings {
     invariant rules.are_joined(given[..at], flows)
+    invariant every day: Int {
+      blank_days.has(day) == any row in given[..at] { row.day == day and row.flow is none }
+    }
+
+    invariant every day in 0..flows.size { rules.is_accounted_for(given, leeway, day) }
+    invariant leeway.allows_missing or not flows.has(none)
 
     if reading.flow is none {
       blank_days.add(reading.day)
     } else if reading.day >= flows.size {
       if first_gap(flows.size, reading.day, blank_days, leeway) is some(day) {
+        prove not rules.is_accounted_for(given, leeway, day) and given[at].day > day
         date = start.plus_days(day) else panic("it's before a date that was read")
         fail bad_line(files[reading.file], reading.line, "it follows a gap that begins on {date}")
       }
@@ -115,9 +125,19 @@ fn join(start: time.Date, files: [GaugeFile], readings: [Reading], leeway: Leewa
   flows
 }
 
+spec fn may_be_missing(day: Int, blank_days: Set<Int>, leeway: Leeway) -> Bool {
+  leeway.allows_missing and (leeway.had_reading.get(day) != true or blank_days.has(day))
+}
+
 // Of these days, which have no reading, the first that can't count as missing. If a day that had a
 // reading has no row, its file may be on its way.
 fn first_gap(first: Int, end: Int, blank_days: Set<Int>, leeway: Leeway) -> Int? {
+  claim if result is some(day) {
+    first <= day < end and not may_be_missing(day, blank_days, leeway)
+  } else {
+    every day in first..end { may_be_missing(day, blank_days, leeway) }
+  }
+
   for day in first..end {
     if not leeway.allows_missing { return day }
     if leeway.had_reading.get(day) == true and not blank_days.has(day) { return day }
@@ -136,6 +156,10 @@ fn add_readings(
   claim succeeds == rules.is_undamaged(start, codes, file.text)
   claim if succeeds {
     as_given(readings) == as_given(old readings) + rules.given_by(start, codes, file.text)
+  }
+
+  claim if every reading in old readings { reading.day >= 0 } {
+    every reading in readings { reading.day >= 0 }
   }
 
   // What's left of a line that broke off can look whole, as 2 does in place of 260.

@@ -110,3 +110,12 @@ pub spec fn are_joined(given: [Given], readings: [Volume?]) -> Bool {
     and (every day in 0..readings.size { readings[day] is none or has_reading(given, day) })
     and (readings.size == 0 or readings[readings.size - 1] is not none)
 }
+
+pub proof fn order_is_ignored(a: [Given], b: [Given], leeway: Leeway) {
+  require (every row in a { b.has(row) }) and every row in b { a.has(row) }
+  claim has_gap(a, leeway) == has_gap(b, leeway)
+
+  prove every day: Int {
+    is_accounted_for(a, leeway, day) == is_accounted_for(b, leeway, day)
+  }
+}

@@ -60,13 +60,23 @@ pub fn revise(
 
   var changes = List<MarkChange>()
   marks.truncate(least.size)
-  for day in days {
+  spec size = marks.size
+  for at, day in days {
+    invariant marks.size == size and lists_differences(changes, old marks, marks)
+    invariant every other in 0..size {
+      marks[other] == Mark.between(least[other], most[other])
+        or (marks[other] == (old marks)[other] and days[at..].has(other))
+    }
+
     now = Mark.between(least[day], most[day])
     if now != marks[day] { changes.push(MarkChange { day, was: marks[day], now }) }
     marks[day] = now
   }
 
   for day in marks.size..least.size {
+    invariant marks.size == day and lists_differences(changes, old marks, marks)
+    invariant every done, mark in marks { mark == Mark.between(least[done], most[done]) }
+
     now = Mark.between(least[day], most[day])
     if now != Mark {} { changes.push(MarkChange { day, was: Mark {}, now }) }
     marks.push(now)

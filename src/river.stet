@@ -77,10 +77,18 @@ pub spec fn River.is_marked(self, station: Int) -> Bool {
 
 // Whether the station's file says which of its figures are estimated.
 pub fn River.has_marks(self, station: Size) -> Bool {
+  require station < @stations.size
   claim result == @is_marked(station)
 
   var marked = @stations.map(each => each.estimator is not none)
   for at in 0..station {
+    invariant marked.size == @stations.size and every other, is_below in marked {
+      is_below
+        == (@stations[other].estimator is not none
+          or any above in 0..at { @stations[above].outlet?.to == other and @is_marked(above) })
+    }
+
+    prove marked[at] == @is_marked(at)
     if marked[at] and @stations[at].outlet is some(reach) { marked[reach.to] = true }
   }
 

@@ -313,3 +313,33 @@ pub proof fn agree_until_arrival(
   if end <= 0 { return }
   agree_until_arrival(route, above_a, above_b, a, b, end - 1)
 }
+
+// The records have the same days, and none of `a`'s figures is larger than `b`'s.
+pub spec fn is_at_most(a: [Figures], b: [Figures]) -> Bool {
+  a.size == b.size and every day in 0..a.size {
+    a[day].flow <= b[day].flow and a[day].stored <= b[day].stored
+  }
+}
+
+// More water from the sources never makes a flow or a stored volume smaller.
+pub proof fn grows_with_sources(
+  route: Route,
+  above_a: [Record],
+  above_b: [Record],
+  a: [Figures],
+  b: [Figures],
+  end: Int,
+) {
+  require route.is_right(above_a, a) and route.is_right(above_b, b) and 0 <= end <= a.size
+  require every source in route.sources {
+    is_at_most(above_a[source.station], above_b[source.station])
+  }
+
+  decreases end
+  claim a.size == b.size and is_at_most(a[..end], b[..end])
+
+  if end == 0 { return }
+  grows_with_sources(route, above_a, above_b, a, b, end - 1)
+  prove route.sources.sum(source => arriving(source, above_a, end - 1))
+    <= route.sources.sum(source => arriving(source, above_b, end - 1))
+}

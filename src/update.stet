@@ -204,6 +204,18 @@ pub fn Updater.load(folder: io.Folder, take valley: River) -> Updater {
     }
   }
 
+  // A gauge only needs `usual` for an accepted missing day from the start on.
+  claim if fails NeedsUsual(needs) {
+    last outputs.read_accepted(_, name) returned saved
+      and name == needs.gauge
+      and (any station in (old valley).stations {
+        station.name == name and station.estimator is none
+      })
+      and any reading in saved.current.readings {
+        reading.flow is none and reading.day >= accepted.day_of((old valley).start)
+      }
+  }
+
   // Only a gauge whose accepted readings lack a day, or end in one that's missing, can hold the
   // start back.
   claim if fails StartTooEarly(_) { fill_in failed _ }
@@ -603,33 +615,106 @@ spec fn are_described(reports: [Text]) -> Bool {
   }
 }
 
+// The withdrawn days among the first `count` are in the gauge's readings again, as they last were.
+spec fn are_back(was: Updater, now: MarkedBasin, gauge: Int, count: Int) -> Bool {
+  River { start, stations } = was.marked.figures.river
+  0 <= gauge < min(stations.size, now.marks.size)
+    and every reading in was.withdrawn[gauge].readings {
+      day = reading.day - accepted.day_of(start)
+      if was.marked.readings[gauge].size <= day < count and can_return(stations[gauge], reading) {
+        day < now.readings[gauge].size and now.readings[gauge][day] == reading.flow
+      }
+    }
+}
+
+// That's so for each of the first `count` deliveries, and the other gauges' readings are as they
+// were.
+spec fn are_all_back(was: Updater, now: MarkedBasin, deliveries: [Delivery], count: Int) -> Bool {
+  now.figures.river == was.marked.figures.river
+    and count <= deliveries.size
+    and (every i in 0..count {
+      if every other in 0..count { other == i or deliveries[other].gauge != deliveries[i].gauge } {
+        are_back(was, now, deliveries[i].gauge, deliveries[i].readings.size)
+      }
+    })
+    and every at in 0..now.marks.size {
+      if every i in 0..count { deliveries[i].gauge != at } {
+        now.readings[at] == was.marked.readings[at]
+      }
+    }
+}
+
 // Every gauge's withdrawn days are put back first, so that a correction is named at the stations
 // that were waiting for another gauge's.
 fn Updater.correct(edit self, deliveries: [Delivery]) -> Corrections {
   claim has_deliveries(old @marked, @marked, deliveries, deliveries.size)
   claim are_remembered(old self, @withdrawn, deliveries, deliveries.size)
-  claim never uses MarkedBasin.correct except [Updater.revise]
-  claim are_noted(old @marked, @marked, @stale, result)
-  claim every at in old @stale { @stale.has(at) }
+  claim has_reported(old self, self, deliveries, result)
   claim are_described(result.reports)
-  claim if are_resent(old @marked, deliveries) {
-    result.gauges.is_empty() and identical(@stale, old @stale)
+
+  // A day that had a flow is never added with another one.
+  claim never uses MarkedBasin.correct except [Updater.recall, Updater.compare_all]
+  claim before Updater.compare_all(updater, _) {
+    are_all_back(old self, updater.marked, deliveries, deliveries.size)
   }
+
+  added = @recall_all(deliveries)
+  changed = @compare_all(deliveries)
+  Corrections { gauges: added.gauges + changed.gauges, reports: added.reports + changed.reports }
+}
+
+// Whatever has changed is marked for saving, and deliveries that are only resent change nothing.
+spec fn has_reported(
+  was: Updater,
+  now: Updater,
+  deliveries: [Delivery],
+  made: Corrections,
+) -> Bool {
+  are_noted(was.marked, now.marked, now.stale, made)
+    and (every at in was.stale { now.stale.has(at) })
+    and if are_resent(was.marked, deliveries) {
+      made.gauges.is_empty() and identical(now.stale, was.stale)
+    }
+}
+
+fn Updater.recall_all(edit self, deliveries: [Delivery]) -> Corrections {
+  claim are_all_back(old self, @marked, deliveries, deliveries.size)
+  claim are_remembered(old self, @withdrawn, deliveries, deliveries.size)
+  claim has_reported(old self, self, deliveries, result)
+  claim are_described(result.reports)
 
   var corrections = Corrections {}
-  for Delivery { gauge, readings, .. } in deliveries {
-    corrections.add(gauge, @recall(gauge, readings))
-  }
+  for done, delivery in deliveries {
+    invariant are_all_back(old self, @marked, deliveries, done)
+    invariant are_remembered(old self, @withdrawn, deliveries, done)
+    invariant has_reported(old self, self, deliveries, corrections)
+    invariant are_described(corrections.reports)
 
-  for Delivery { gauge, readings, .. } in deliveries {
-    corrections.add(gauge, @revise(gauge, readings))
+    corrections.add(delivery.gauge, @recall(delivery.gauge, delivery.readings))
   }
 
   corrections
 }
 
-// The gauge has these readings, and the other gauges are as they were. Whatever has changed is
-// stale and has a report, and the same readings change nothing.
+fn Updater.compare_all(edit self, deliveries: [Delivery]) -> Corrections {
+  claim has_deliveries(old @marked, @marked, deliveries, deliveries.size)
+  claim has_reported(old self, self, deliveries, result)
+  claim are_described(result.reports)
+
+  var corrections = Corrections {}
+  for done, delivery in deliveries {
+    invariant has_deliveries(old @marked, @marked, deliveries, done)
+    invariant has_reported(old self, self, deliveries, corrections)
+    invariant are_described(corrections.reports)
+
+    corrections.add(delivery.gauge, @revise(delivery.gauge, delivery.readings))
+  }
+
+  corrections
+}
+
+// The other gauges are as they were. Whatever has changed is stale and has a report, and the same
+// readings change nothing.
 spec fn has_taken(
   was: Updater,
   now: Updater,
@@ -639,7 +724,6 @@ spec fn has_taken(
 ) -> Bool {
   now.marked.figures.river == was.marked.figures.river
     and is_gauge(was.marked.figures.river, gauge)
-    and now.marked.readings[gauge] == readings
     and (every at in was.stale { now.stale.has(at) })
     and (every at in 0..was.marked.marks.size {
       (now.marked.is_same_at(was.marked, at) or now.stale.has(at))
@@ -656,6 +740,7 @@ spec fn has_taken(
 // report, or none if no day is put back.
 fn Updater.recall(edit self, gauge: Size, readings: [Volume?]) -> List<Text> {
   spec was = old self
+  claim has_taken(was, self, gauge, readings, result)
   claim are_described(result)
 
   // No day's last flow is forgotten.
@@ -667,14 +752,10 @@ fn Updater.recall(edit self, gauge: Size, readings: [Volume?]) -> List<Text> {
   )
   claim every at in 0..@withdrawn.size { at == gauge or @withdrawn[at] == was.withdrawn[at] }
 
-  // A day that had a flow is never added with another one.
-  claim every reading in was.withdrawn[gauge].readings {
-    day = reading.day - accepted.day_of(was.marked.figures.river.start)
-    if was.marked.readings[gauge].size <= day < readings.size
-        and can_return(was.marked.figures.river.stations[gauge], reading) {
-      day < @marked.readings[gauge].size and @marked.readings[gauge][day] == reading.flow
-    }
-  }
+  // Each day that comes back is added with the flow that it last had, in one step.
+  claim are_back(was, @marked, gauge, readings.size)
+  claim never uses MarkedBasin.correct except [Updater.revise]
+  claim Updater.revise.calls.size <= 1
 
   River { start, stations } = @marked.figures.river
   current = @marked.readings_of(gauge)
@@ -695,7 +776,7 @@ fn put_back(current: [Volume?], withdrawn: [Volume??], delivered: [Volume?]) -> 
 
 // Returns one report, or none if the readings are the same as before.
 fn Updater.revise(edit self, gauge: Size, readings: [Volume?]) -> List<Text> {
-  claim has_taken(old self, self, gauge, readings, result)
+  claim has_taken(old self, self, gauge, readings, result) and @marked.readings[gauge] == readings
   claim are_described(result)
 
   effects = @marked.correct(gauge, readings)

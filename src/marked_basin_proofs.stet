@@ -1,0 +1,71 @@
+// The lemmas behind the claims in marked_basin.stet.
+part of marked_basin
+
+proof fn lies_between(marked: MarkedBasin, bounds: Bounds, other: Basin) {
+  require marked.bounds == bounds and marked.could_be(other)
+  claim every at in 0..marked.marks.size {
+    routing.is_at_most(bounds.least.records[at], other.records[at])
+      and routing.is_at_most(other.records[at], bounds.most.records[at])
+  }
+
+  basin.grows_with_gauges(bounds.least, other)
+  basin.grows_with_gauges(other, bounds.most)
+}
+
+proof fn same_gauges(a: Basin, b: Basin) {
+  require a.river == b.river
+  require every at, station in a.river.stations {
+    if station.kind is :gauge { a.records[at] == b.records[at] }
+  }
+
+  claim a.records == b.records
+
+  basin.grows_with_gauges(a, b)
+  basin.grows_with_gauges(b, a)
+}
+
+proof fn same_readings_same_basin(a: MarkedBasin, b: MarkedBasin) {
+  require a.figures.river == b.figures.river and a.readings == b.readings
+  require (a.bounds is none) == (b.bounds is none)
+  claim every at in 0..a.marks.size { a.is_same_at(b, at) }
+
+  same_gauges(a.figures, b.figures)
+  if a.bounds is some(first) and b.bounds is some(second) {
+    same_gauges(first.least, second.least)
+    same_gauges(first.most, second.most)
+  }
+}
+
+// If two basins differ in just one gauge's readings, they differ only where its water has got to.
+proof fn spares_stations(was: MarkedBasin, now: MarkedBasin, gauge: Int, first: Size) {
+  require was.figures.river == now.figures.river and 0 <= gauge < was.marks.size
+  require was.figures.river.stations[gauge].kind is :gauge
+  require every other in 0..was.marks.size {
+    other == gauge or now.readings[other] == was.readings[other]
+  }
+
+  claim if was.readings[gauge].first_items(first) == now.readings[gauge].first_items(first) {
+    every at in 0..was.marks.size { is_spared(was, now, gauge, first, at) }
+  }
+
+  if was.readings[gauge].first_items(first) != now.readings[gauge].first_items(first) { return }
+  count = was.marks.size
+  prove every day in 0..min(first, was.readings[gauge].size) {
+    was.figures.records[gauge][day] == now.figures.records[gauge][day]
+  } by {
+    prove was.readings[gauge][..day + 1] == now.readings[gauge][..day + 1]
+  }
+
+  basin.spares_stations(was.figures, now.figures, gauge, first, count)
+  if was.bounds is some(earlier) and now.bounds is some(later) {
+    basin.spares_stations(earlier.least, later.least, gauge, first, count)
+    basin.spares_stations(earlier.most, later.most, gauge, first, count)
+  }
+}
+
+proof fn marks_match_figures(marked: MarkedBasin) {
+  claim marked.bounds is none
+    or every at, list in marked.marks { list.size == marked.figures.records[at].size }
+
+  if marked.bounds is some(bounds) { lies_between(marked, bounds, marked.figures) }
+}
