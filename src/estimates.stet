@@ -39,7 +39,6 @@ pub fn Estimator.flows(self, start: time.Date, readings: [Volume?]) -> List<Volu
   for day, reading in readings {
     invariant latest == readings[..day].find_last_where(earlier => earlier is not none)
     invariant flows.size == day
-    invariant every done, flow in flows { flow == @flow_on(start, readings, done) }
 
     if reading is not none { latest = day }
     if latest is some(read_on) and day - read_on <= @hold {

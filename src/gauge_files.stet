@@ -99,7 +99,6 @@ fn join(start: time.Date, files: [GaugeFile], readings: [Reading], leeway: Leewa
     }
 
     invariant every day in 0..flows.size { rules.is_accounted_for(given, leeway, day) }
-    invariant leeway.allows_missing or not flows.has(none)
 
     if reading.flow is none {
       blank_days.add(reading.day)

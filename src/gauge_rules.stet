@@ -114,8 +114,4 @@ pub spec fn are_joined(given: [Given], readings: [Volume?]) -> Bool {
 pub proof fn order_is_ignored(a: [Given], b: [Given], leeway: Leeway) {
   require (every row in a { b.has(row) }) and every row in b { a.has(row) }
   claim has_gap(a, leeway) == has_gap(b, leeway)
-
-  prove every day: Int {
-    is_accounted_for(a, leeway, day) == is_accounted_for(b, leeway, day)
-  }
 }

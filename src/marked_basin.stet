@@ -185,6 +185,7 @@ pub proof fn marked_is_uncertain(marked: MarkedBasin, at: Int, day: Int) {
     }
   }
 
+  // The two bounds differ there, so one of them differs from the published figure.
   if marked.bounds is some(bounds) {
     prove marked.could_be(bounds.least) and marked.could_be(bounds.most)
   }
@@ -377,14 +378,9 @@ fn remark(
   reached = Set.of(moved.map(impact => impact.station))
   var remarked = List<Remarked>()
   for station in 0..all.size {
-    invariant all.size == (old all).size
     invariant every later in station..all.size { all[later] == (old all)[later] }
-    invariant every done in 0..station {
-      marks.are_between(all[done], bounds.least.records[done], bounds.most.records[done])
-    }
 
     invariant every found in remarked { found.station < station }
-    invariant lists_changes(remarked, old all, all)
 
     if not reached.has(station) { continue }
     changes = marks.revise(

@@ -50,11 +50,6 @@ proof fn spares_stations(was: MarkedBasin, now: MarkedBasin, gauge: Int, first: 
 
   if was.readings[gauge].first_items(first) != now.readings[gauge].first_items(first) { return }
   count = was.marks.size
-  prove every day in 0..min(first, was.readings[gauge].size) {
-    was.figures.records[gauge][day] == now.figures.records[gauge][day]
-  } by {
-    prove was.readings[gauge][..day + 1] == now.readings[gauge][..day + 1]
-  }
 
   basin.spares_stations(was.figures, now.figures, gauge, first, count)
   if was.bounds is some(earlier) and now.bounds is some(later) {

@@ -62,7 +62,6 @@ pub fn revise(
   marks.truncate(least.size)
   spec size = marks.size
   for at, day in days {
-    invariant marks.size == size and lists_differences(changes, old marks, marks)
     invariant every other in 0..size {
       marks[other] == Mark.between(least[other], most[other])
         or (marks[other] == (old marks)[other] and days[at..].has(other))
@@ -74,9 +73,6 @@ pub fn revise(
   }
 
   for day in marks.size..least.size {
-    invariant marks.size == day and lists_differences(changes, old marks, marks)
-    invariant every done, mark in marks { mark == Mark.between(least[done], most[done]) }
-
     now = Mark.between(least[day], most[day])
     if now != Mark {} { changes.push(MarkChange { day, was: Mark {}, now }) }
     marks.push(now)

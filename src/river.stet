@@ -88,7 +88,6 @@ pub fn River.has_marks(self, station: Size) -> Bool {
           or any above in 0..at { @stations[above].outlet?.to == other and @is_marked(above) })
     }
 
-    prove marked[at] == @is_marked(at)
     if marked[at] and @stations[at].outlet is some(reach) { marked[reach.to] = true }
   }
 

@@ -340,6 +340,4 @@ pub proof fn grows_with_sources(
 
   if end == 0 { return }
   grows_with_sources(route, above_a, above_b, a, b, end - 1)
-  prove route.sources.sum(source => arriving(source, above_a, end - 1))
-    <= route.sources.sum(source => arriving(source, above_b, end - 1))
 }

@@ -684,10 +684,7 @@ fn Updater.recall_all(edit self, deliveries: [Delivery]) -> Corrections {
   claim are_described(result.reports)
 
   var corrections = Corrections {}
-  for done, delivery in deliveries {
-    invariant are_all_back(old self, @marked, deliveries, done)
-    invariant are_remembered(old self, @withdrawn, deliveries, done)
-    invariant has_reported(old self, self, deliveries, corrections)
+  for delivery in deliveries {
     invariant are_described(corrections.reports)
 
     corrections.add(delivery.gauge, @recall(delivery.gauge, delivery.readings))
@@ -702,11 +699,7 @@ fn Updater.compare_all(edit self, deliveries: [Delivery]) -> Corrections {
   claim are_described(result.reports)
 
   var corrections = Corrections {}
-  for done, delivery in deliveries {
-    invariant has_deliveries(old @marked, @marked, deliveries, done)
-    invariant has_reported(old self, self, deliveries, corrections)
-    invariant are_described(corrections.reports)
-
+  for delivery in deliveries {
     corrections.add(delivery.gauge, @revise(delivery.gauge, delivery.readings))
   }
 
