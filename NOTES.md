@@ -91,8 +91,8 @@
   is always safe.
 - If river.txt becomes unusable, the watcher says so and keeps the river that it had. While an
   earlier start is held back, so is any other change to river.txt.
-- If river.txt takes `usual` from a gauge that has missing days, the watcher tries it again after each of
-  that gauge's deliveries, and so takes it up once those days have readings.
+- If a gauge's missing days hold river.txt back, as when it has lost `usual`, the watcher tries river.txt again
+  after each of that gauge's deliveries.
 - The watcher reads accepted/ only when it starts or tries river.txt. A correction replaces its gauge's file
   there from what the watcher has in memory, even if that file was damaged or removed meanwhile.
 - A signal lets the update that's under way finish, for up to 30 seconds.

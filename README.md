@@ -32,9 +32,9 @@ After a failure or a crash, run it again.
 |-|-|-|
 | `river.txt` | you | the start date and the stations |
 | `gauges/NAME/*.csv` | you or an agency | a gauge's readings, such as a file for each year |
-| `stations/NAME.csv` | the program | each day's `flow`, and a reservoir's `stored` volume at the day's end |
+| `stations/NAME.csv` | the program | each day's `flow`, a reservoir's `stored` volume at the day's end, and what's `estimated` |
 | `corrections.log` | the program | every report, with its time |
-| `accepted/` | the program | the readings that the next ones are compared with, withdrawn days, and any reports that aren't logged yet. Leave it alone |
+| `accepted/` | the program | the readings that the next ones are compared with, missing and withdrawn days, and any reports that aren't logged yet. Leave it alone |
 
 river.txt lists each station before the one that it flows `to`, which is `travel` days away.
 
@@ -52,9 +52,9 @@ start empty, so the first few days' figures are low: start the river a few days 
 A `#` begins a comment.
 
 A gauge's files have the columns `date` (YYYY-MM-DD) and `flow`, in whole units of water, and together
-they must cover each day from the start to their last. If they're damaged, contradict each other or
-are still being written, the program says so, and that gauge keeps its earlier readings. A flow
-before the start is ignored, even a code such as -999. NOTES.md has the finer rules.
+they must cover each day from the start to their last, unless the gauge has `usual` (see below). If they're
+damaged, contradict each other or are still being written, the program says so, and that gauge keeps its
+earlier readings. A flow before the start is ignored, even a code such as -999. NOTES.md has the finer rules.
 
 A gauge's file must end with a line break, or it's refused as damaged, since it may have been cut short.
 river.txt needs none. **A file that's cut exactly at the end of a line looks just like a withdrawal of
@@ -63,6 +63,35 @@ and rename it when it's whole. Do so too if files are sent as another user. Linu
 are still open, so `--once`, or a watcher that's starting, takes an upload that has paused at the end of a
 line as a withdrawal.
 
+## Missing days
+
+    gauge alder to=forks travel=2 usual=80 hold=2 codes=-999,Ice
+
+A gauge that has `usual` may lack readings. `usual` is one flow, or twelve with commas between them, January
+first. A flow that's exactly one of the `codes` counts as blank. `hold` and `codes` may be left out.
+
+A day with no reading, from the start to the gauge's last reading, is missing. It takes the latest reading
+before it, from the start on, if that's at most `hold` days earlier, and otherwise its month's usual flow.
+A day that has a reading, accepted or withdrawn, only becomes missing if a row gives it as blank. With no row
+it's a gap, since its file may be on its way, and the gauge is refused.
+
+The files of that gauge and of each station below it have a last column, `estimated`, which says `flow`,
+`stored`, `both` or nothing. A figure is marked exactly when some other flows on the missing days, from 0 to
+2^63-1, would change it. So a reservoir's volume can stay estimated while its release is certain.
+
+A day that becomes missing or gets its reading is a correction, even if its flow stays the same. A report
+goes on to the last station whose marks changed, with lines such as these:
+
+      lake: flow is now estimated on 2024-03-16
+      lake: storage is no longer estimated on 2024-03-07 to 2024-03-08
+
+Estimates and marks that change with the start, `usual` or `hold` aren't logged. While a gauge has accepted
+missing days from the start on, a river.txt that takes its `usual` away is unusable. So send the readings
+first, or move the start past those days.
+
+There's no limit on how many days are estimated. **One reading whose year is mistyped far ahead makes every
+day up to it missing.** The report shows that, and correcting the row withdraws those days.
+
 ## Days that are withdrawn and come back
 
 A withdrawal is taken and reported, and its days then appear in no figure. But the flow that each last had
@@ -70,6 +99,7 @@ is remembered, across restarts, crashes and moves of the start. When the gauge's
 
 1. They're put back with the flows that they last had, in a report that says "added". It goes as far as the
    last such day that the files give. Any day before that which never had a flow takes the files' flow.
+   A missing day is put back as missing or, if `usual` has gone, counts as never having had a flow.
 2. Once that's done for every gauge in the update, the files are compared with those readings as usual. Any
    difference, including a new day, gets a second report.
 
@@ -85,13 +115,14 @@ what's wrong with its files. `--once`, or a watcher that's starting, exits with 
 running watcher keeps the river that it had, goes on applying corrections, and takes up the new start by
 itself once the files are usable. A gauge that has no accepted readings doesn't hold the start back.
 
-The earlier days go into the station files, but aren't reported, and a later change to one is an ordinary
-correction. From the first accepted day on, the readings are compared as usual. A difference is reported
-and logged, with the figures before and after it both worked out from the new start.
+The earlier days, which may be missing ones, go into the station files but aren't reported, and a later
+change to one is an ordinary correction. From the first accepted day on, the readings are compared as usual.
+A difference is reported and logged, with the figures before and after it both worked out from the new start.
 
 A later start sets the accepted days before it aside, and they're compared again if it moves back. Any days
 that it skipped before they had readings are then treated like the earlier days above. So is a withdrawn
 day before the last accepted one, except that a difference from its last flow is an ordinary correction.
+If the days that were set aside would end a record on a missing day, the start waits for usable files too.
 
 ## Damage in accepted/
 
@@ -108,45 +139,56 @@ These hold for every river and all readings. None of them says that the program 
 memory.
 
 **The figures.**
-- After any corrections, the figures equal a complete recalculation.
-- A correction alters no station that isn't downstream of its gauge, and no day before the water of
-  its first changed day could have arrived.
+- After any corrections, the figures and their marks equal a complete recalculation.
+- A correction alters no figure or mark at a station that isn't downstream of its gauge, or on a day before
+  the water of its first changed day could have arrived.
 - The same readings alter nothing.
 - On each day, what a junction or a reservoir lets out and keeps equals what it had and received. A
   reservoir is never over its capacity, and meets its release unless it runs dry.
 - The list of changes that a report is made from follows the river down from the gauge, and has every
-  changed figure and no others. Putting it into words is only tested.
+  changed figure and mark and no others. Putting it into words, and how far a report goes, are only tested.
+
+**Estimates and marks.**
+- A day that has a reading has just that flow. A missing one has the estimate that's described above, and
+  only a gauge with `usual` has any.
+- A figure that isn't marked would be the same whatever the missing days' flows were. One that's marked would
+  be changed by some. A station whose file has no `estimated` column has no marked figure.
+- A day that becomes missing or gets its reading always makes a report.
 
 **The work.** A correction recomputes a day only if it's new, if a changed flow arrives on it, or if the
 stored volume differed the day before. So a station works out no more days than the changes that arrive
 there and the figures that they alter. That counts the days that are calculated, and not the time: a
 gauge's files are read whole, a station's file is written whole, and each start recalculates everything.
+If any gauge has `usual`, the river is worked out in this way three times: with the estimates, and with the
+least and the most flow on the missing days.
 
 **A gauge's files.** Their text is refused exactly when it's damaged, lacks its last line break, or from
 the start on has a gap or two flows for one day. Otherwise each day gets the flow that the rows give it,
-whatever their order, files and overlaps. A flow before the start is never used, and is never damage. A
-gauge is only refused if its own files can't be used, and that never stops the others. Finding the files,
-and telling that they're finished, is only tested.
+whatever their order, files and overlaps, and is missing only if none does. A flow before the start is never
+used, and is never damage. A gauge is only refused if its own files can't be used, and that never stops the
+others. Finding the files, telling that they're finished, and handing the reader the right gauge's codes and
+earlier readings are only tested.
 
 **What's written.** These are about what the program asks the file system to do. They take its answers on
 trust, and that nobody else changes the program's own files.
-- An update only fails if writing one of its files does. When it succeeds, each station whose figures changed
-  has a file with just those figures on their dates. After a start, every station has. No two stations
-  have the same name.
+- An update only fails if writing one of its files does. When it succeeds, each station whose figures or
+  marks changed has a file with just those on their dates. After a start, every station has. No two
+  stations have the same name.
 - A station's file isn't written if it already has the right text. If the readings are the same as before,
   nothing is saved or logged but what a start or a crash left to do.
 - A correction's report is saved before its readings are accepted, and is kept until it has been handed to
   the log. No station's file or log entry is written until the readings are accepted. Picking the saved
   reports up after a crash, and the text that goes into the log, are only tested.
-- The accepted readings and the withdrawn days are read back just as they were saved, and saving them keeps
-  the days before the start. If a gauge's file in accepted/ is there but can't be read, the river isn't
-  taken up.
+- The accepted readings and the missing and withdrawn days are read back just as they were saved, and saving
+  them keeps the days before the start. If a gauge's file in accepted/ is there but can't be read, the river
+  isn't taken up.
 - No file is written but the stations', the log and those in accepted/.
 
 **Withdrawn days.** A delivery remembers the last flow of each day that it withdraws, and forgets none that
 it doesn't give again. That's saved along with the readings. A withdrawn day only comes back, by a delivery
-or by an earlier start, with the flow that it last had, so any other flow is a correction. How far the first
-report goes, and that these add up from one run to the next, is only tested.
+or by an earlier start, with the flow that it last had, so any other flow is a correction. A missing day comes
+back as missing, if its gauge still has `usual`. In an update, every gauge's days are back before any files are
+compared. How far the first report goes, and that these add up from one run to the next, is only tested.
 
 **An earlier start.** Taking up a river writes nothing, and keeps every accepted reading on its date, so
 a correction that comes with it is still a difference. The earlier days are accepted before they're
@@ -156,20 +198,21 @@ the next, is only tested.
 
 ## What's only tested
 
-- That the whole program does its job. Drawn rivers gain and lose stations, move their start and get
-  corrections and withdrawals, with `--once` and with the watcher. Each time, the files, the log and
-  `--once`'s exit code are compared with a model that shares no logic with the program, and only files that
-  differ may be rewritten.
+- That the whole program does its job. Drawn rivers gain and lose stations and `usual`, move their start and
+  get corrections, missing days and withdrawals, with `--once` and with the watcher. Each time, the files, the
+  log and `--once`'s exit code are compared with a model that shares no code with the program, and only files
+  that differ may be rewritten.
 - The wording of reports, which is compared with what two complete recalculations show, on drawn rivers.
 - Reading river.txt, choosing which gauges to read, and the messages for what's refused.
 - That a gauge's file is refused wherever in a line it's cut off.
 - What a run and the watcher do about a damaged file in accepted/, with drawn damage.
 - That a kill, a power cut or a failing disk leaves each station file whole, and that the next run
   finishes the update and logs the correction. Once any of it has been published, that's so whatever the
-  gauges' files say by then. These tests use two fixed basins.
+  gauges' files say by then. These tests use a few fixed basins.
 - The watching, which the scripts in test/ also try with paused uploads, lost events and signals.
 
 That a river has no loops is checked at run time, as it's read.
 
-With 501 stations and 100 years of readings, starting took 5 seconds and 600 MB, and a corrected week
-was in the station files 0.35 seconds after it arrived.
+With 501 stations and 100 years of readings, the first run took 2.4 seconds and 600 MB, and a corrected week
+was in the station files 0.3 seconds after it arrived. With half of the gauges missing every January, that was
+3 seconds, 1.5 GB and 0.3 seconds. Even one gauge with `usual` takes about that much memory.
