@@ -51,9 +51,10 @@
   skip, even one that was withdrawn. That's so with `usual` too, where they end at their last reading.
 - An earlier start brings back the withdrawn days before the gauge's last accepted day, unreported. Any after
   it count as given again by the files, and are reported as added. A difference is a correction either way.
-- A gauge with no accepted readings from the old start on doesn't hold an earlier start back. The only days
-  that are published below it are the first few, while its reach is still empty, and those move with the
-  start. That's rule 8's exception, since keeping them would break rule 1.
+- A gauge with no accepted readings from the old start on doesn't hold an earlier start back, unless days that
+  were set aside need its files. The only days that are published below it are the first few, while its reach
+  is still empty, and those move with the start. That's rule 8's exception, since keeping them would break
+  rule 1.
 - A folder or CSV file in gauges/ that isn't a gauge of the river is reported as refused. If gauges/ can't
   be listed, the program says so and carries on.
 

@@ -149,8 +149,8 @@ memory.
   changed figure and mark and no others. Putting it into words, and how far a report goes, are only tested.
 
 **Estimates and marks.**
-- A day that has a reading has just that flow. A missing one has the estimate that's described above, and
-  only a gauge with `usual` has any.
+- A day that has a reading has just that flow. A missing one has the estimate that's described above. That
+  only a gauge with `usual` has any is checked on every call.
 - A figure that isn't marked would be the same whatever the missing days' flows were. One that's marked would
   be changed by some. A station whose file has no `estimated` column has no marked figure.
 - A day that becomes missing or gets its reading always makes a report.

@@ -341,12 +341,8 @@ fn Bounds.correct(
 
 // The list has each day on which one of the bounds changed, and every station that changed at all.
 spec fn has_moves(moved: [Impact], was: Bounds, now: Bounds, at: Int) -> Bool {
-  0
-      <= at
-      < min(
-        min(was.least.records.size, was.most.records.size),
-        min(now.least.records.size, now.most.records.size),
-      )
+  0 <= at < min(was.least.records.size, was.most.records.size)
+    and at < min(now.least.records.size, now.most.records.size)
     and (every impact in moved {
       impact.station != at
         or impact.revision.describes(was.least.records[at], now.least.records[at])
