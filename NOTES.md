@@ -1,19 +1,20 @@
 # Notes
 
 ## Open questions about the spec
-- **What if files give withdrawn missing days again, but not the reading that followed them?** They're put
-  back as missing all the same, so that a day that now has a reading is named as a correction. Only that
-  report ends on a missing day. The station files get the final figures, which end at a reading.
-- **What if an earlier start reaches accepted missing days whose later readings were all withdrawn?** They'd
-  end the record, which only a reading may. So the start waits until that gauge's files can be used, and the
-  days are then compared with those as usual. The alternative is to drop them without a report.
+- **How is an estimated `supplied` marked?** The ticket gives no word for it, but rule 12 needs one, since it
+  can rest on a missing day even where `flow` and `stored` are certain. So `estimated` then says `supplied`,
+  after any other word, as in `both+supplied`. A report says "supply is now estimated on", or "no longer".
+- **How is a correction to `supplied` reported?** The ticket gives no line for it, but rule 7 needs one, since
+  it may be all that changes at a dry reservoir. So a report says "supply changed on", with the days and the
+  net, as it does for a flow.
 
 ## Rules that must always hold
 1. After any corrections, my figures and their marks equal a complete recalculation, to the unit.
 2. A correction never alters a station that isn't downstream of it, or a day before its water could
    have arrived.
 3. A file that's resent with the same values causes no rewriting.
-4. No water appears or vanishes in a reservoir, and it never holds more than it can.
+4. No water appears or vanishes in a reservoir: it's stored, let out or drawn by the town. A reservoir never
+   holds more than it can.
 5. A file that's refused as damaged, or cut off in the middle of a line, never changes a figure. One
    that's cut exactly at the end of a line can't be told from a withdrawal, and counts as one.
 6. A crash never leaves me half a station file, and the next run finishes the update.
@@ -26,6 +27,8 @@
 11. A file in accepted/ that can't be read never changes a figure.
 12. A figure that isn't marked would be the same whatever the missing days' flows were.
 13. An estimate never stands in for a reading that usable files give.
+14. Water that a town draws never reaches a station below.
+15. A river with no `supply` has no trace of it in its files or reports.
 
 ## Other rules
 
@@ -51,6 +54,10 @@
   skip, even one that was withdrawn. That's so with `usual` too, where they end at their last reading.
 - An earlier start brings back the withdrawn days before the gauge's last accepted day, unreported. Any after
   it count as given again by the files, and are reported as added. A difference is a correction either way.
+- Withdrawn missing days that files give again are put back as missing, even without the reading that followed
+  them. Only that report ends on a missing day, and the station files end at a reading.
+- If an earlier start would end a record on accepted missing days, it waits until that gauge's files can be
+  used. The days are then compared with those as usual.
 - A gauge with no accepted readings from the old start on doesn't hold an earlier start back, unless days that
   were set aside need its files. The only days that are published below it are the first few, while its reach
   is still empty, and those move with the start. That's rule 8's exception, since keeping them would break
@@ -66,7 +73,9 @@
 - Nothing flows to a gauge, and something must flow to every other station. There may be several mouths.
 - A river doesn't split. Each station flows to at most one other, and all of a day's water arrives together,
   a whole number of days later.
-- A reservoir's release is fixed. There are no seasonal rules, withdrawals or evaporation.
+- A reservoir's release and supply are fixed. There are no seasonal rules or evaporation.
+- A town draws after the day's inflow has arrived, and before the release and any spill. If there's less than
+  its `supply`, it takes all that there is, and the shortfall isn't made up later.
 - A change to river.txt isn't logged, though it can change or remove every figure, as when a gauge is added
   before its files have come.
 - Starting, or saving river.txt, recalculates everything in memory and rewrites any station file that
