@@ -23,6 +23,19 @@ test "water is delayed by each reach, added up at a junction and held in a reser
   expect basin.flows(4) == [0, 5, 5, 5, 11, 34]
 }
 
+test "what a town draws doesn't reach the station below" {
+  valley = river_file.parse("""
+    start 2024-01-01
+    gauge     alder to=lake  travel=0
+    reservoir lake  to=mouth travel=0 capacity=20 release=5 stored=10 supply=8
+    junction  mouth
+    """)
+  basin = Basin.calculate(valley, [[1, 2, 40, 0], [], []])
+  expect basin.records[1].map(day => day.supplied) == [8, 2, 8, 8]
+  expect basin.records[1].map(day => day.stored) == [0, 0, 20, 7]
+  expect basin.flows(2) == [3, 0, 12, 5]
+}
+
 test "the largest readings are added up exactly" {
   most = Int.max_value()
   expect valley_with([most], [most, most]).flows(2) == [0, i128(most), i128(most) * 2]

@@ -14,6 +14,7 @@ pub data StationPlan {
   skips: Few,  // how many stations it passes over on the way to its outlet
   travel: Few,
   storage: (Amount, Amount, Amount)?,
+  supply: Amount?,
   readings: List<Amount>,
   estimates: Estimates?,
   missing: Positions,
@@ -34,8 +35,12 @@ pub fn river_of(plan: Plan) -> River {
     is_fed = stations.any(above => above.outlet?.to == at)
     kind: Kind = match planned.storage {
       _ if not is_fed => :gauge
-      some((stored, room, release)) =>
-        :reservoir(Reservoir { capacity: stored + room, release, stored_at_start: stored })
+      some((stored, room, release)) => :reservoir(Reservoir {
+        capacity: stored + room,
+        release,
+        stored_at_start: stored,
+        supply: planned.supply,
+      })
       none => :junction
     }
 
@@ -102,10 +107,15 @@ pub fn play(valley: River, readings: [List<Volume>]) -> List<List<Figures>> {
       }
 
       if arriving.has(none) { continue }
-      var flow = arriving.filter_map(amount => amount).sum(), stored = 0
+      var flow = arriving.filter_map(amount => amount).sum(), stored = 0, supplied = 0
       if station.kind is :reservoir(lake) {
         stored = flow + (records[at].last()?.stored else lake.stored_at_start)
         flow = 0
+        while stored > 0 and supplied < (lake.supply else 0) {
+          stored -= 1
+          supplied += 1
+        }
+
         while stored > lake.capacity or (stored > 0 and flow < lake.release) {
           stored -= 1
           flow += 1
@@ -113,7 +123,7 @@ pub fn play(valley: River, readings: [List<Volume>]) -> List<List<Figures>> {
       }
 
       reaches[at].push(flow)
-      records[at].push(Figures { flow, stored })
+      records[at].push(Figures { flow, stored, supplied })
     }
   }
 
@@ -150,7 +160,9 @@ pub fn recalculate(valley: River, readings: [Readings]) -> Played {
 
   var flood = 1
   for station in valley.stations {
-    if station.kind is :reservoir(lake) { flood += lake.capacity + lake.release }
+    if station.kind is :reservoir(lake) {
+      flood += lake.capacity + lake.release + (lake.supply else 0)
+    }
   }
 
   for flow in [Volume(0), flood] {

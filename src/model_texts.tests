@@ -2,7 +2,7 @@
 // shares no code with the program's writers.
 import ./model { Played }
 import ./reservoir { Figures }
-import ./river { River }
+import ./river { River, Station }
 
 fn date(valley: River, day: Int) -> Text {
   "{valley.start.plus_days(day) else panic("it's in the calendar")}"
@@ -14,6 +14,10 @@ fn is_below_usual(valley: River, station: Int) -> Bool {
   }
 
   valley.stations[station].estimator is not none
+}
+
+fn supply_of(station: Station) -> Int? {
+  if station.kind is :reservoir(lake) { lake.supply } else { none }
 }
 
 pub fn station_text(valley: River, station: Int, played: Played) -> Text {
@@ -139,6 +143,7 @@ pub fn river_text(valley: River) -> Text {
         + "release={lake.release} stored={lake.stored_at_start}"
     })
 
+    if supply_of(station) is some(supply) { text.add(" supply={supply}") }
     if station.estimator is some(estimator) {
       text.add(" usual={estimator.usual.map(flow => "{flow}").join(",")} hold={estimator.hold}")
       text.add(" codes={estimator.codes.join(",")}")

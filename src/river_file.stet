@@ -2,7 +2,7 @@
 //
 //     start 2024-01-01
 //     gauge     alder to=lake travel=2 usual=80 hold=2 codes=-999,Ice
-//     reservoir lake  to=mouth travel=1 capacity=5000 release=120 stored=2500
+//     reservoir lake  to=mouth travel=1 capacity=5000 release=120 stored=2500 supply=25
 //     junction  mouth
 import time
 import ./estimates { Estimator }
@@ -124,7 +124,8 @@ fn Settings.take_reservoir(edit self) -> Reservoir {
   release = @take_number("release")
   stored_at_start = @take_number("stored")
   if stored_at_start > capacity { fail bad_line(@line, "more is stored than the capacity") }
-  Reservoir { capacity, release, stored_at_start }
+  supply = if @values.has("supply") { some(@take_number("supply")) } else { none }
+  Reservoir { capacity, release, stored_at_start, supply }
 }
 
 fn Settings.take_estimator(edit self) -> Estimator? {

@@ -94,3 +94,23 @@ test "only a gauge has a usual flow" {
   expect station_problem("gauge a to=b travel=0\njunction b usual=1")
     == "line 3: the setting usual doesn't belong here"
 }
+
+const lake_line = "reservoir b capacity=5 release=1 stored=2"
+
+test "a reservoir may supply a town" {
+  supply = each(0, 25, Int.max_value())
+  valley = parse("start 2024-01-01\ngauge a to=b travel=0\n{lake_line} supply={supply}")
+  expect valley.stations[1].kind
+    == :reservoir(Reservoir { capacity: 5, release: 1, stored_at_start: 2, supply })
+}
+
+test "a supply is a whole number" {
+  supply = each("", "-25", "+25", "2.5", "1,2", "9223372036854775808")
+  expect station_problem("{lake_line} supply={supply}")
+    == "line 2: the supply isn't a whole number from 0 to 2^63-1"
+}
+
+test "only a reservoir has a supply" {
+  expect station_problem("{each("gauge", "junction")} a supply={each(0, 25)}")
+    == "line 2: the setting supply doesn't belong here"
+}

@@ -40,12 +40,15 @@ pub spec fn arriving(source: Source, above: [Record], day: Int) -> Int {
   }
 }
 
-// The day's water is accounted for, and the station keeps what it can after its release.
+// The day's water is accounted for. Any town draws first, and the station keeps what it can after
+// its release.
 pub spec fn Route.is_right_on(self, above: [Record], record: [Figures], day: Int) -> Bool {
   if not (0 <= day < record.size) { return false }
   held = if day == 0 { @storage.stored_at_start } else { record[day - 1].stored }
-  available = held + @sources.sum(source => arriving(source, above, day))
-  record[day].flow + record[day].stored == available
+  total = held + @sources.sum(source => arriving(source, above, day))
+  available = total - record[day].supplied
+  record[day].supplied == min(total, @storage.supply else 0)
+    and record[day].flow + record[day].stored == available
     and record[day].stored == min(max(available - @storage.release, 0), @storage.capacity)
 }
 
