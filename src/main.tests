@@ -1516,6 +1516,136 @@ test "whatever fails as a day becomes missing with the same flow, that's logged"
   })
 }
 
+fn with_supply(river: Str, supply: Int) -> Text {
+  river.replace("stored=450", "stored=450 supply={supply}")
+}
+
+fn lake_has(rows: [Str]) -> Bool {
+  station("lake") is some(text) and rows.all(row => text.lines().has(row))
+}
+
+// The scene begins with the example up to date, and a town that draws 25 a day from its lake.
+fn with_town(scene: fn()) {
+  with_basin(() => {
+    write_file("basin/river.txt", with_supply(example_river(0), 25))
+    write_file(birch_path, gauge_file(0, example_birch))
+    expect resend_alder(example_alder) == """
+      New readings at alder
+        alder: added 2024-03-01 to 2024-03-14
+        forks: no change on the days that are known
+        lake and below: not reached
+      New readings at birch
+        birch: added 2024-03-01 to 2024-03-14
+        forks: added 2024-03-02 to 2024-03-15
+        lake: added 2024-03-03 to 2024-03-16
+        mouth: added 2024-03-05 to 2024-03-18
+      {wrote_all}
+      """
+    scene()
+  })
+}
+
+test "a reservoir's file says what its town drew" with scenarios {
+  with_town(() => {
+    expect lake_has([
+      "date,flow,stored,supplied",
+      "2024-03-01,100,325,25",
+      "2024-03-07,96,0,25",
+      "2024-03-14,180,500,25",
+    ])
+    expect station("mouth")?.starts_with(gauge_file(0, [0, 0, 100, 100])) == true
+  })
+}
+
+test "corrections pass through a reservoir that supplies a town" with scenarios {
+  with_town(() => {
+    expect resend_alder(example_corrected) == """
+      New readings at alder
+        alder: flow changed on 2024-03-03 (1 day, net +30)
+        forks: flow changed on 2024-03-05 (1 day, net +30)
+        lake: flow changed on 2024-03-07 to 2024-03-08 (2 days, net +30)
+        lake: storage differed on 2024-03-06 to 2024-03-07, and rejoined on 2024-03-08
+        mouth: flow changed on 2024-03-09 to 2024-03-10 (2 days, net +30)
+      {wrote_below_alder}
+      """
+    expect resend_alder(example_corrected[..7] + [130] + example_corrected[8..]) == """
+      New readings at alder
+        alder: flow changed on 2024-03-08 (1 day, net +40)
+        forks: flow changed on 2024-03-10 (1 day, net +40)
+        lake: flow changed on 2024-03-14 (1 day, net +40)
+        lake: storage differed on 2024-03-11 to 2024-03-13, and rejoined on 2024-03-14
+        mouth: flow changed on 2024-03-16 (1 day, net +40)
+      {wrote_below_alder}
+      """
+  })
+}
+
+test "adding, changing or removing a supply rewrites what differs, and isn't logged"
+    with scenarios {
+  with_example(() => {
+    before = own_files()
+    watcher = if each(true, false) { some(watch_example()) } else { none }
+    for (river, printed, first_row) in [
+      (with_supply(example_river(0), 25), "Wrote lake, mouth.\n", "2024-03-01,100,325,25"),
+      (with_supply(example_river(0), 0), "Wrote lake, mouth.\n", "2024-03-01,100,350,0"),
+      (example_river(0), "Wrote lake.\n", "2024-03-01,100,350"),
+    ] {
+      if watcher is some(process) {
+        expect deliver(process, "basin/river.txt", river) == printed
+      } else {
+        write_file("basin/river.txt", river)
+        expect run_command(once) == CommandResult { stdout: printed }
+      }
+
+      expect lake_has([first_row])
+    }
+
+    expect own_files() == before
+  })
+}
+
+test "a supply that's wrong or out of place makes river.txt unusable" with scenarios {
+  with_town(() => {
+    before = own_files()
+    (river, problem) = each(
+      (with_supply(example_river(0), -25), "5: the supply isn't a whole number from 0 to 2^63-1"),
+      (
+        example_river(0).replace("forks to", "forks supply=25 to"),
+        "4: the setting supply doesn't belong here",
+      ),
+    )
+    write_file("basin/river.txt", river)
+    expect run_command(once)
+      == CommandResult { exit_code: 2, stderr: "downstream: in river.txt, line {problem}\n" }
+    expect own_files() == before
+  })
+}
+
+test "what a town drew comes before the marks" with scenarios {
+  with_basin(() => {
+    write_file("basin/river.txt", with_supply(river_with("usual=80"), 25))
+    write_file(birch_path, gauge_file(0, example_birch))
+    expect resend_cells("70,72,68,65,61,60,64,90,,260,210,140,100,85") == """
+      New readings at alder
+        alder: added 2024-03-01 to 2024-03-14
+        alder: flow is now estimated on 2024-03-09
+        forks: no change on the days that are known
+        lake and below: not reached
+      New readings at birch
+        birch: added 2024-03-01 to 2024-03-14
+        forks: added 2024-03-02 to 2024-03-15
+        forks: flow is now estimated on 2024-03-11
+        lake: added 2024-03-03 to 2024-03-16
+        lake: flow is now estimated on 2024-03-12 to 2024-03-16
+        lake: storage is now estimated on 2024-03-12 to 2024-03-16
+        mouth: added 2024-03-05 to 2024-03-18
+        mouth: flow is now estimated on 2024-03-14 to 2024-03-18
+      {wrote_all}
+      """
+    expect lake_has(["date,flow,stored,supplied,estimated", "2024-03-12,100,125,25,both"])
+  })
+}
+
 // The days that a start or a file may begin on, and the ones that a correction may be for.
 type FirstDay = Int where -3 <= it <= 1
 type CorrectedDay = Int where -3 <= it <= 4

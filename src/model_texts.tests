@@ -21,15 +21,17 @@ fn supply_of(station: Station) -> Int? {
 }
 
 pub fn station_text(valley: River, station: Int, played: Played) -> Text {
-  var rows: List<List<Text>> = [["date", "flow", "stored", "estimated"]]
+  var rows: List<List<Text>> = [["date", "flow", "stored", "supplied", "estimated"]]
   for day, figures in played.records[station] {
     mark = played.marks[station][day]
     word = ["", "flow", "stored", "both"][Int(mark.flow) + 2 * Int(mark.stored)]
-    rows.push([date(valley, day), "{figures.flow}", "{figures.stored}", word])
+    Figures { flow, stored, supplied } = figures
+    rows.push([date(valley, day), "{flow}", "{stored}", "{supplied}", word])
   }
 
   for edit row in rows {
-    if not is_below_usual(valley, station) { row.remove(3) }
+    if not is_below_usual(valley, station) { row.remove(4) }
+    if supply_of(valley.stations[station]) is none { row.remove(3) }
     if valley.stations[station].kind is not :reservoir(_) { row.remove(2) }
   }
 

@@ -6,6 +6,8 @@ import ./reservoir { Reservoir }
 // A gauge's flow is measured. The other stations' flows are worked out from what reaches them.
 pub type Kind = gauge | junction | reservoir(Reservoir)
 
+pub fn Kind.has_supply(self) -> Bool { self is :reservoir(lake) and lake.supply is not none }
+
 // Water that leaves a station gets to the station at position `to` after `travel` days.
 pub data Reach { to: Size, travel: Size }
 

@@ -5,11 +5,14 @@ import ./reservoir { Figures }
 import ./river { River }
 
 // The columns that follow the date and the flow.
-pub data Columns { stored: Bool, estimated: Bool }
+pub data Columns { stored: Bool, supplied: Bool, estimated: Bool }
 
 pub spec fn columns_of(valley: River, station: Int) -> Columns {
   Columns {
     stored: 0 <= station < valley.stations.size and valley.stations[station].kind is :reservoir(_),
+    supplied: 0 <= station < valley.stations.size
+      and valley.stations[station].kind is :reservoir(lake)
+      and lake.supply is not none,
     estimated: valley.is_marked(station),
   }
 }
@@ -21,8 +24,9 @@ pub spec fn word_of(mark: Mark) -> [u8] {
 
 pub spec fn line_of(date: time.Date, figures: Figures, mark: Mark, columns: Columns) -> [u8] {
   stored: [u8] = if columns.stored { "," + signed_decimal(figures.stored) } else { [] }
+  supplied: [u8] = if columns.supplied { "," + signed_decimal(figures.supplied) } else { [] }
   estimated: [u8] = if columns.estimated { ",".bytes + word_of(mark) } else { [] }
-  time.date_text(date) + "," + signed_decimal(figures.flow) + stored + estimated + "\n"
+  time.date_text(date) + "," + signed_decimal(figures.flow) + stored + supplied + estimated + "\n"
 }
 
 // A line for each day of the record, from day `first` on.
@@ -43,8 +47,14 @@ pub spec fn lines_of(
 
 pub spec fn text_of(start: time.Date, record: [Figures], marks: [Mark], columns: Columns) -> [u8] {
   stored = if columns.stored { ",stored" } else { "" }
+  supplied = if columns.supplied { ",supplied" } else { "" }
   estimated = if columns.estimated { ",estimated" } else { "" }
-  "date,flow".bytes + stored + estimated + "\n" + lines_of(start, record, marks, columns, 0)
+  "date,flow".bytes
+    + stored
+    + supplied
+    + estimated
+    + "\n"
+    + lines_of(start, record, marks, columns, 0)
 }
 
 table word(is_flow: Bool, is_stored: Bool) -> Str {
@@ -60,11 +70,13 @@ pub fn format(valley: River, station: Size, record: [Figures], marks: [Mark]) ->
 
   columns = Columns {
     stored: valley.stations[station].kind is :reservoir(_),
+    supplied: valley.stations[station].kind.has_supply(),
     estimated: valley.has_marks(station),
   }
 
   var text = "date,flow"
   if columns.stored { text.add(",stored") }
+  if columns.supplied { text.add(",supplied") }
   if columns.estimated { text.add(",estimated") }
   text.push('\n')
   for day, figures in record {
@@ -73,6 +85,7 @@ pub fn format(valley: River, station: Size, record: [Figures], marks: [Mark]) ->
 
     text.add("{valley.date(day)},{figures.flow}")
     if columns.stored { text.add(",{figures.stored}") }
+    if columns.supplied { text.add(",{figures.supplied}") }
     if columns.estimated { text.add(",{word(marks[day].flow, marks[day].stored)}") }
     text.push('\n')
   }
