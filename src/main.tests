@@ -1580,6 +1580,17 @@ test "corrections pass through a reservoir that supplies a town" with scenarios 
   })
 }
 
+test "the watcher publishes and logs a correction that only the town feels" with scenarios {
+  with_example(() => {
+    write_file("basin/river.txt", with_supply(example_river(0), 1000))
+    process = watch_example()
+    expect deliver(process, alder_path, gauge_file(0, example_corrected))
+      .ends_with("  mouth and below: not reached\nWrote alder, forks, lake.\n")
+    expect log().contains("  lake: supply changed on 2024-03-06 (1 day, net +30)\n")
+    expect lake_has(["2024-03-06,0,0,126"])
+  })
+}
+
 test "adding, changing or removing a supply rewrites what differs, and isn't logged"
     with scenarios {
   with_example(() => {

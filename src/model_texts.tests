@@ -56,18 +56,23 @@ fn dates(valley: River, first: Int, last: Int) -> Text {
 
 fn with_sign(amount: i128) -> Text { "{if amount > 0 { "+" } else { "" }}{amount}" }
 
+// `was` and `now` have one kind of figure for each day.
+fn amount_findings(valley: River, figure: Str, was: [i128], now: [i128]) -> List<Text> {
+  known = min(was.size, now.size)
+  changed = runs(known, day => was[day] != now[day])
+  if changed.is_empty() { return [] }
+
+  spans = changed.map(((first, last)) => dates(valley, first, last)).join(", ")
+  count = changed.sum(((first, last)) => last - first + 1)
+  net = now[..known].sum() - was[..known].sum()
+  noun = if count == 1 { "day" } else { "days" }
+  ["{figure} changed on {spans} ({count} {noun}, net {with_sign(net)})"]
+}
+
 fn findings(valley: River, was: [Figures], now: [Figures]) -> List<Text> {
   known = min(was.size, now.size)
-  var lines = List<Text>()
-
-  changed = runs(known, day => was[day].flow != now[day].flow)
-  if not changed.is_empty() {
-    spans = changed.map(((first, last)) => dates(valley, first, last)).join(", ")
-    count = changed.sum(((first, last)) => last - first + 1)
-    net = now[..known].sum(day => i128(day.flow)) - was[..known].sum(day => i128(day.flow))
-    noun = if count == 1 { "day" } else { "days" }
-    lines.push("flow changed on {spans} ({count} {noun}, net {with_sign(net)})")
-  }
+  var lines =
+    amount_findings(valley, "flow", was.map(day => i128(day.flow)), now.map(day => i128(day.flow)))
 
   for (first, last) in runs(known, day => was[day].stored != now[day].stored) {
     ending = if last == known - 1 {
@@ -79,6 +84,8 @@ fn findings(valley: River, was: [Figures], now: [Figures]) -> List<Text> {
     lines.push("storage differed on {dates(valley, first, last)}, and {ending}")
   }
 
+  (drew, draws) = (was.map(day => i128(day.supplied)), now.map(day => i128(day.supplied)))
+  lines.append(amount_findings(valley, "supply", drew, draws))
   if now.size > known { lines.push("added {dates(valley, known, now.size - 1)}") }
   if was.size > known { lines.push("withdrew {dates(valley, known, was.size - 1)}") }
   lines

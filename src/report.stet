@@ -2,7 +2,7 @@
 import ./marked_basin { Effects }
 import ./marks { MarkChange }
 import ./river { River }
-import ./routing { Revision }
+import ./routing { Change, Revision }
 
 // `effects` is what `MarkedBasin.correct` returned for the gauge. The report follows the river for
 // as long as a changed flow arrives, or a station further down has other marks.
@@ -33,9 +33,8 @@ fn findings(valley: River, revision: Revision) -> List<Text> {
   var lines = List<Text>()
   flows = revision.changes.filter(change => change.alters_flow())
   if not flows.is_empty() {
-    dates = list_dates(valley, flows.map(change => change.day))
     net = flows.sum(change => change.now.flow - change.was.flow)
-    lines.push("flow changed on {dates} ({flows.size.with_noun("day", "days")}, net {signed(net)})")
+    lines.push("flow {changed_on(valley, flows, net)}")
   }
 
   Revision { old_size, new_size, .. } = revision
@@ -51,12 +50,23 @@ fn findings(valley: River, revision: Revision) -> List<Text> {
     lines.push("storage differed on {span.dates(valley)}, and {ending}")
   }
 
+  supplies = revision.changes.filter(change => change.alters_supply())
+  if not supplies.is_empty() {
+    net = supplies.sum(change => i128(change.now.supplied) - change.was.supplied)
+    lines.push("supply {changed_on(valley, supplies, net)}")
+  }
+
   if old_size != new_size {
     span = Span { first: min(old_size, new_size), end: max(old_size, new_size) }
     lines.push("{if new_size > old_size { "added" } else { "withdrew" }} {span.dates(valley)}")
   }
 
   lines
+}
+
+fn changed_on(valley: River, changes: [Change], net: i128) -> Text {
+  dates = list_dates(valley, changes.map(change => change.day))
+  "changed on {dates} ({changes.size.with_noun("day", "days")}, net {signed(net)})"
 }
 
 fn mark_findings(valley: River, changes: [MarkChange]) -> List<Text> {

@@ -74,6 +74,43 @@ test "withdrawn days aren't said to be no longer estimated" {
   ]
 }
 
+// The report for a correction to alder, from the lake down. The lake starts empty.
+fn town_report(supply: Volume, was: Readings, now: Readings) -> List<Text> {
+  valley = river_file.parse("""
+    start 2024-03-01
+    gauge     alder to=lake  travel=0 usual=9
+    reservoir lake  to=mouth travel=0 capacity=20 release=5 stored=0 supply={supply}
+    junction  mouth
+    """)
+  var marked = MarkedBasin.calculate(valley, [was, [], []])
+  lines = describe(valley, 0, marked.correct(0, now)).lines().map(line => copy line)
+  lines.filter(line => not line.contains("alder"))
+}
+
+test "a report gives the days on which only the town's water changed" {
+  expect town_report(10, [4, 4, 4, 4], [9, 4, 3, 2]) == [
+    "  lake: supply changed on 2024-03-01, 2024-03-03 to 2024-03-04 (3 days, net +2)",
+    "  mouth and below: not reached",
+  ]
+}
+
+test "a report says how a change was shared between the river and the town" {
+  expect town_report(10, [4, 4], [18, 4, 4]) == [
+    "  lake: flow changed on 2024-03-01 (1 day, net +5)",
+    "  lake: storage differed on 2024-03-01, and rejoined on 2024-03-02",
+    "  lake: supply changed on 2024-03-01 to 2024-03-02 (2 days, net +9)",
+    "  lake: added 2024-03-03",
+    "  mouth: flow changed on 2024-03-01 (1 day, net +5)",
+    "  mouth: added 2024-03-03",
+  ]
+}
+
+test "the largest changes to a town's water are added up exactly" {
+  most = Int.max_value()
+  expect town_report(most, [most, most], [0, 0])[0]
+    == "  lake: supply changed on 2024-03-01 to 2024-03-02 (2 days, net -18446744073709551614)"
+}
+
 // Corrects a gauge, and compares the report with what two complete recalculations show.
 fn check_report(valley: River, readings: [Readings], gauge: Size, corrected: Readings) {
   if corrected == readings[gauge] { return }
@@ -112,12 +149,15 @@ test "below two reservoirs, a report says just how two recalculations differ" (
   withdrawn: model.Few,
   added: model.Few,
   missing: (model.Positions, model.Positions)?,
+  supplies: (model.Few, model.Few)?,
 ) {
+  upper = if supplies is some((supply, _)) { "supply={supply}" } else { "" }
+  lower = if supplies is some((_, supply)) { "supply={supply}" } else { "" }
   valley = river_file.parse("""
     start 2024-02-20
     gauge     alder to=upper travel=1 usual=4 hold=1
-    reservoir upper to=lower travel=0 capacity=6 release=4 stored=3
-    reservoir lower to=mouth travel=2 capacity=9 release=5 stored=9
+    reservoir upper to=lower travel=0 capacity=6 release=4 stored=3 {upper}
+    reservoir lower to=mouth travel=2 capacity=9 release=5 stored=9 {lower}
     junction  mouth
     """)
   was = season[..season.size - added].map(day => Volume(day.was))

@@ -114,6 +114,7 @@ pub data Change { day: Size, was: Figures, now: Figures }
 
 pub fn Change.alters_flow(self) -> Bool { @was.flow != @now.flow }
 pub fn Change.alters_storage(self) -> Bool { @was.stored != @now.stored }
+pub fn Change.alters_supply(self) -> Bool { @was.supplied != @now.supplied }
 
 // What a correction did to one station's record.
 pub data Revision {
