@@ -1657,6 +1657,29 @@ test "what a town drew comes before the marks" with scenarios {
   })
 }
 
+test "a town's water is marked where it rests on a missing day, and until that's filled"
+    with scenarios {
+  with_basin(() => {
+    // The dam holds even a flood back for a day, so the town takes all that gets to the lake.
+    write_file(
+      "basin/river.txt",
+      """
+        start 2024-03-01
+        gauge     birch
+        gauge     alder to=dam  travel=0 usual=4
+        reservoir dam   to=lake travel=0 capacity={Int.max_value()} release=10 stored=0
+        reservoir lake  capacity=50 release=5 stored=0 supply=25
+        """,
+    )
+    write_file(birch_path, gauge_file(0, []))
+    expect resend_cells(",10").contains("  lake: supply is now estimated on 2024-03-01\n")
+    expect lake_has(["2024-03-01,0,0,4,supplied", "2024-03-02,0,0,10,"])
+    expect resend_cells("4,10")
+      .ends_with("  lake: supply is no longer estimated on 2024-03-01\nWrote alder, dam, lake.\n")
+    expect lake_has(["2024-03-01,0,0,4,"])
+  })
+}
+
 // The days that a start or a file may begin on, and the ones that a correction may be for.
 type FirstDay = Int where -3 <= it <= 1
 type CorrectedDay = Int where -3 <= it <= 4
@@ -2022,7 +2045,14 @@ test "as any river and its readings change, the files and the log match a model"
 // estimate is often the flow that it had.
 type ShortCell = low | high | hole(Hole)
 data ShortFile { cells: [ShortCell; 6], left_out: model.Few }
-type WinterEvent = ash(ShortFile) | beech(ShortFile) | both(ShortFile) | start(model.Few) | usual
+
+type WinterEvent =
+  | ash(ShortFile)
+  | beech(ShortFile)
+  | both(ShortFile)
+  | start(model.Few)
+  | usual
+  | supply(model.Amount?)
 
 fn ShortFile.send(self, edit expected: ModelFolder, gauge: Str) {
   cells = @cells[..6 - @left_out].map(cell => match cell {
@@ -2037,12 +2067,13 @@ fn ShortFile.send(self, edit expected: ModelFolder, gauge: Str) {
   expected.sent[gauge] = Days { first: example_date(-2), cells }
 }
 
-fn winter_river(start: Int, has_usual: Bool) -> Text {
+fn winter_river(start: Int, has_usual: Bool, supply: Int?) -> Text {
+  town = if supply is some(volume) { "supply={volume}" } else { "" }
   """
     start {example_date(start - 2)}
     gauge     ash   to=cedar travel=1 {if has_usual { "usual=2 codes=Ice" } else { "" }}
     gauge     beech to=cedar travel=0 usual=2 hold=1 codes=Ice
-    reservoir cedar to=elm   travel=1 capacity=9 release=6 stored=9
+    reservoir cedar to=elm   travel=1 capacity=9 release=6 stored=9 {town}
     junction  elm
     """
 }
@@ -2052,9 +2083,9 @@ test "as days go missing and come back, the files and the log match a model" (
 ) with scenarios {
   is_watching = each(true, false)
   scenarios.run(main, autostart: false, () => {
-    var expected = ModelFolder {}, start = 0, has_usual = true
-    var in_use = river_file.parse(winter_river(start, has_usual))
-    write_file("basin/river.txt", winter_river(start, has_usual))
+    var expected = ModelFolder {}, start = 0, has_usual = true, supply: Int? = none
+    var in_use = river_file.parse(winter_river(start, has_usual, supply))
+    write_file("basin/river.txt", winter_river(start, has_usual, supply))
     if is_watching { _ = scenarios.start_command("basin") }
     scenarios.wait(5s)
     for event in events {
@@ -2062,7 +2093,8 @@ test "as days go missing and come back, the files and the log match a model" (
       if event is :beech(file) | :both(file) { file.send(edit expected, "beech") }
       if event is :start(day) { start = day }
       if event is :usual { has_usual = not has_usual }
-      text = winter_river(start, has_usual)
+      if event is :supply(volume) { supply = volume }
+      text = winter_river(start, has_usual, supply)
       if read_file("basin/river.txt") != text { write_file("basin/river.txt", text) }
       in_use = check_update(edit expected, in_use, river_file.parse(text), is_watching)
     }

@@ -26,6 +26,13 @@ test "a missing day could have had the largest flow, and no more" {
     == [stored_only, stored_only, both]
 }
 
+test "what a town drew is marked by itself, whether or not the other figures are" {
+  expect lake_marks("capacity=30 release=5 stored=20 supply=8", [none, 0, 8])
+    == [both, Mark { ..both, supplied: true }, both]
+  expect lake_marks("capacity=9 release=5 stored=0 supply={most}", [none, 3])
+    == [Mark { supplied: true }, certain]
+}
+
 fn MarkedBasin.played(self) -> model.Played {
   var played = model.Played { records: @figures.records, marks: @marks }
   for at, edit marks in played.marks { marks.grow_to(played.records[at].size, Mark {}) }
@@ -67,20 +74,24 @@ test "a figure is marked just when other flows on the missing days change it" (
   flows: [Amount; 8],
   first: model.Few,
   later: model.Few,
+  supplies: (model.Few, Amount)?,
 ) {
+  upper = if supplies is some((supply, _)) { "supply={supply}" } else { "" }
+  lower = if supplies is some((_, supply)) { "supply={supply}" } else { "" }
   valley = river_file.parse("""
     start 2024-01-01
     gauge     alder to=upper travel=1 usual=4
-    reservoir upper to=lower travel=0 capacity=6 release=4 stored=3
-    reservoir lower capacity=9 release=5 stored=9
+    reservoir upper to=lower travel=0 capacity=6 release=4 stored=3 {upper}
+    reservoir lower capacity=9 release=5 stored=9 {lower}
     """)
   var tried = flows.map(flow => Volume(flow)), readings = flows.map(flow => some(Volume(flow)))
   for day in [first + 0, later + 3] { readings[day] = none }
   marked = MarkedBasin.calculate(valley, [readings, [], []])
 
   var changed = marked.marks.map(marks => marks.map(_ => Mark {}))
-  for a in 0..=25 {
-    for b in 0..=25 {
+  largest = 25 + (supplies.map(((first_town, second_town)) => first_town + second_town) else 0)
+  for a in 0..=largest {
+    for b in 0..=largest {
       tried[first] = a
       tried[later + 3] = b
       for at, record in Basin.calculate(valley, [tried, [], []]).records {
@@ -88,6 +99,7 @@ test "a figure is marked just when other flows on the missing days change it" (
           published = marked.figures.records[at][day]
           if figures.flow != published.flow { changed[at][day].flow = true }
           if figures.stored != published.stored { changed[at][day].stored = true }
+          if figures.supplied != published.supplied { changed[at][day].supplied = true }
         }
       }
     }

@@ -1,12 +1,16 @@
 // Which of a station's figures rest on missing days.
 import ./reservoir { Figures }
 
-// Whether a day's flow and its stored volume are estimated.
-pub data Mark { flow: Bool = false, stored: Bool = false }
+// Whether a day's flow, its stored volume and what its town drew are estimated.
+pub data Mark { flow: Bool = false, stored: Bool = false, supplied: Bool = false }
 
 // `least` and `most` are the lowest and the highest that the day's figures could be.
 pub fn Mark.between(least: Figures, most: Figures) -> Mark {
-  Mark { flow: least.flow != most.flow, stored: least.stored != most.stored }
+  Mark {
+    flow: least.flow != most.flow,
+    stored: least.stored != most.stored,
+    supplied: least.supplied != most.supplied,
+  }
 }
 
 pub spec fn are_between(marks: [Mark], least: [Figures], most: [Figures]) -> Bool {

@@ -170,6 +170,7 @@ pub fn recalculate(valley: River, readings: [Readings]) -> Played {
       for day, other in record {
         if other.flow != records[at][day].flow { marks[at][day].flow = true }
         if other.stored != records[at][day].stored { marks[at][day].stored = true }
+        if other.supplied != records[at][day].supplied { marks[at][day].supplied = true }
       }
     }
   }

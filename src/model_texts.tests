@@ -25,8 +25,9 @@ pub fn station_text(valley: River, station: Int, played: Played) -> Text {
   for day, figures in played.records[station] {
     mark = played.marks[station][day]
     word = ["", "flow", "stored", "both"][Int(mark.flow) + 2 * Int(mark.stored)]
+    words = [word, if mark.supplied { "supplied" } else { "" }].filter(it => it != "").join("+")
     Figures { flow, stored, supplied } = figures
-    rows.push([date(valley, day), "{flow}", "{stored}", "{supplied}", word])
+    rows.push([date(valley, day), "{flow}", "{stored}", "{supplied}", words])
   }
 
   for edit row in rows {
@@ -110,6 +111,7 @@ fn all_findings(valley: River, was: Played, now: Played, at: Int) -> List<Text> 
   lines = findings(valley, was.records[at], now.records[at])
     + mark_findings(valley, "flow", before.map(day => day.flow), after.map(day => day.flow))
     + mark_findings(valley, "storage", before.map(day => day.stored), after.map(day => day.stored))
+    + mark_findings(valley, "supply", before.map(it => it.supplied), after.map(it => it.supplied))
   if lines.is_empty() { ["no change on the days that are known"] } else { lines }
 }
 

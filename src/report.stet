@@ -75,6 +75,11 @@ fn mark_findings(valley: River, changes: [MarkChange]) -> List<Text> {
     ("flow is no longer", changes.filter(change => change.was.flow and not change.now.flow)),
     ("storage is now", changes.filter(change => change.now.stored and not change.was.stored)),
     ("storage is no longer", changes.filter(change => change.was.stored and not change.now.stored)),
+    ("supply is now", changes.filter(change => change.now.supplied and not change.was.supplied)),
+    (
+      "supply is no longer",
+      changes.filter(change => change.was.supplied and not change.now.supplied),
+    ),
   ]
   kinds.filter_map(((words, found)) => {
     if found.is_empty() { return none }

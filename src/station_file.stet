@@ -18,8 +18,12 @@ pub spec fn columns_of(valley: River, station: Int) -> Columns {
 }
 
 pub spec fn word_of(mark: Mark) -> [u8] {
-  if mark.flow and mark.stored { return "both" }
-  if mark.flow { "flow" } else if mark.stored { "stored" } else { "" }
+  if not mark.flow and not mark.stored {
+    return if mark.supplied { "supplied" } else { "" }
+  }
+
+  first = if not mark.stored { "flow" } else if not mark.flow { "stored" } else { "both" }
+  if mark.supplied { first.bytes + "+supplied" } else { first }
 }
 
 pub spec fn line_of(date: time.Date, figures: Figures, mark: Mark, columns: Columns) -> [u8] {
@@ -57,11 +61,15 @@ pub spec fn text_of(start: time.Date, record: [Figures], marks: [Mark], columns:
     + lines_of(start, record, marks, columns, 0)
 }
 
-table word(is_flow: Bool, is_stored: Bool) -> Str {
-  false | false => ""
-  true  | false => "flow"
-  false | true  => "stored"
-  true  | true  => "both"
+table word(is_flow: Bool, is_stored: Bool, is_supplied: Bool) -> Str {
+  false | false | false => ""
+  true  | false | false => "flow"
+  false | true  | false => "stored"
+  true  | true  | false => "both"
+  false | false | true  => "supplied"
+  true  | false | true  => "flow+supplied"
+  false | true  | true  => "stored+supplied"
+  true  | true  | true  => "both+supplied"
 }
 
 pub fn format(valley: River, station: Size, record: [Figures], marks: [Mark]) -> Text {
@@ -86,7 +94,11 @@ pub fn format(valley: River, station: Size, record: [Figures], marks: [Mark]) ->
     text.add("{valley.date(day)},{figures.flow}")
     if columns.stored { text.add(",{figures.stored}") }
     if columns.supplied { text.add(",{figures.supplied}") }
-    if columns.estimated { text.add(",{word(marks[day].flow, marks[day].stored)}") }
+    if columns.estimated {
+      mark = marks[day]
+      text.add(",{word(mark.flow, mark.stored, mark.supplied)}")
+    }
+
     text.push('\n')
   }
 
