@@ -2,8 +2,9 @@
 # Runs the built watcher, $PROGRAM, on a river of 101 stations and 50 years. Agencies resend whole
 # years, several at a time, and the station files are compared with a recalculation in Python. Then
 # every gauge's record is withdrawn and comes back, one with a correction. The start moves a year
-# earlier, before the readings for that year have come. Last, every other gauge gets a usual flow and
-# loses its Januaries to ice, and one of those is then filled.
+# earlier, before the readings for that year have come. Then every other gauge gets a usual flow and
+# loses its Januaries to ice, and one of those is filled. Last, every other reservoir gets a town, and
+# another January is filled.
 import datetime
 import os
 import pathlib
@@ -23,6 +24,7 @@ basin = pathlib.Path("basin")
 readings = {f"g{n}": [rng.randrange(2000) for _ in range(size)] for n in range(GAUGES)}
 names, sources, reservoirs = list(readings), {}, {}
 estimated = set()  # the gauges that have a usual flow
+supplies = {}
 streams = [(name, 1000) for name in names]
 while len(streams) > 1:
     name = f"s{len(names)}"
@@ -44,6 +46,8 @@ def describe(name):
         line += " usual=700 hold=3 codes=Ice"
     if name in reservoirs:
         line = "reservoir {} capacity={} release={} stored={}".format(name, *reservoirs[name])
+    if name in supplies:
+        line += f" supply={supplies[name]}"
     return line + (" to={} travel={}\n".format(*outlets[name]) if name in outlets else "\n")
 
 
@@ -56,22 +60,24 @@ def send(gauge, year):
     (basin / "gauges" / gauge / f"{year}.csv").write_text("date,flow\n" + rows)
 
 
-# Each station's flows and stored volumes, from the gauges' flows.
+# Each station's flows, stored volumes and what its town drew, from the gauges' flows.
 def play(gauge_flows):
-    flows, volumes = dict(gauge_flows), {}
+    flows, volumes, drawn = dict(gauge_flows), {}, {}
     for name in sources:
         arriving = [[0] * travel + flows[source] for source, travel in sources[name]]
         flows[name] = [sum(day) for day in zip(*arriving)]
         if name in reservoirs:
             capacity, release, stored = reservoirs[name]
-            volumes[name] = []
+            volumes[name], drawn[name] = [], []
             for day, inflow in enumerate(flows[name]):
+                drawn[name].append(min(supplies.get(name, 0), stored + inflow))
+                inflow -= drawn[name][-1]
                 released = min(release, stored + inflow)
                 spilled = max(0, stored + inflow - released - capacity)
                 stored += inflow - released - spilled
                 flows[name][day] = released + spilled
                 volumes[name].append(stored)
-    return flows, volumes
+    return flows, volumes, drawn
 
 
 def play_with(stand_in):
@@ -86,7 +92,7 @@ def estimate(flows, day):
 
 
 def expected_files():
-    flows, volumes = play_with(estimate)
+    flows, volumes, drawn = play_with(estimate)
     if estimated:
         extremes = play_with(lambda *_: 0), play_with(lambda *_: 2**63 - 1)
     files, marked = {}, set(estimated)
@@ -94,11 +100,17 @@ def expected_files():
         columns = {"date": dates, "flow": flows[name]}
         if name in reservoirs:
             columns["stored"] = volumes[name]
+        if name in supplies:
+            columns["supplied"] = drawn[name]
         if name in marked or any(source in marked for source, _ in sources.get(name, [])):
             marked.add(name)
-            low, high = (zip(f[name], v.get(name, [0] * len(f[name]))) for f, v in extremes)
+            zeros = [0] * len(flows[name])
+            low, high = (zip(*(kind.get(name, zeros) for kind in played)) for played in extremes)
             words = ["", "flow", "stored", "both"]
-            columns["estimated"] = [words[(a[0] != b[0]) + 2 * (a[1] != b[1])] for a, b in zip(low, high)]
+            words += ["supplied", "flow+supplied", "stored+supplied", "both+supplied"]
+            columns["estimated"] = [
+                words[(a[0] != b[0]) + 2 * (a[1] != b[1]) + 4 * (a[2] != b[2])] for a, b in zip(low, high)
+            ]
         rows = [columns.keys(), *zip(*columns.values())]
         files[name] = "".join(",".join(map(str, row)) + "\n" for row in rows)
     return files
@@ -190,6 +202,20 @@ try:
     readings["g0"][first:first + 31] = [rng.randrange(2000) for _ in range(31)]
     send("g0", YEARS[0])
     wait_for_updates(["g0"], "a January filled")
+    for name, text in expected_files().items():
+        assert station(name).read_text() == text, f"{name} has the wrong figures or marks"
+
+    logged = (basin / "corrections.log").read_text()
+    supplies.update({name: reservoirs[name][1] // 2 for name in list(reservoirs)[::2]})
+    (basin / "river.txt").write_text(f"start {new_start}\n" + "".join(map(describe, names)))
+    wait_for_updates([], "towns")
+    assert (basin / "corrections.log").read_text() == logged, "the towns were logged"
+    first = days_of(YEARS[-1])[0]
+    for gauge in sorted(estimated):
+        readings[gauge][first:first + 31] = [rng.randrange(2000) for _ in range(31)]
+        send(gauge, YEARS[-1])
+    wait_for_updates(estimated, "a January filled above the towns")
+    assert ": supply changed on " in (basin / "corrections.log").read_text(), "no town was named"
     for name, text in expected_files().items():
         assert station(name).read_text() == text, f"{name} has the wrong figures or marks"
 finally:
