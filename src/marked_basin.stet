@@ -38,7 +38,7 @@ spec fn has_estimates(valley: River, gauge: Int, readings: [Volume?], record: [F
   0 <= gauge < valley.stations.size
     and record.size == readings.size
     and every day, figures in record {
-      figures.stored == 0 and match readings[day] {
+      figures.stored == 0 and figures.supplied == 0 and match readings[day] {
         some(flow) => figures.flow == flow
         none => valley.stations[gauge].estimator is some(estimator)
           and figures.flow == estimator.flow_on(valley.start, readings, day)
@@ -48,7 +48,7 @@ spec fn has_estimates(valley: River, gauge: Int, readings: [Volume?], record: [F
 
 spec fn is_filled(record: [Figures], readings: [Volume?], flow: Volume) -> Bool {
   record.size == readings.size and every day, figures in record {
-    figures.stored == 0 and figures.flow == (readings[day] else flow)
+    figures.stored == 0 and figures.supplied == 0 and figures.flow == (readings[day] else flow)
   }
 }
 
@@ -135,7 +135,9 @@ pub spec fn MarkedBasin.could_be(self, other: Basin) -> Bool {
   other.river == @figures.river and every at, station in other.river.stations {
     if station.kind is :gauge {
       other.records[at].size == @readings[at].size and every day, figures in other.records[at] {
-        figures.stored == 0 and (@readings[at][day] is not some(flow) or figures.flow == flow)
+        figures.stored == 0
+          and figures.supplied == 0
+          and (@readings[at][day] is not some(flow) or figures.flow == flow)
       }
     }
   }
@@ -150,6 +152,7 @@ pub proof fn unmarked_is_certain(marked: MarkedBasin, other: Basin, at: Int) {
     mark = mark_on(marked.marks[at], day)
     (mark.flow or other.records[at][day].flow == figures.flow)
       and (mark.stored or other.records[at][day].stored == figures.stored)
+      and (mark.supplied or other.records[at][day].supplied == figures.supplied)
   }
 
   match marked.bounds {
@@ -185,6 +188,14 @@ pub proof fn marked_is_uncertain(marked: MarkedBasin, at: Int, day: Int) {
     }
   }
 
+  claim if mark_on(marked.marks[at], day).supplied {
+    any other: Basin {
+      marked.could_be(other)
+        and other.records[at].get(day) is some(found)
+        and found.supplied != figures.supplied
+    }
+  }
+
   // The two bounds differ there, so one of them differs from the published figure.
   if marked.bounds is some(bounds) {
     prove marked.could_be(bounds.least) and marked.could_be(bounds.most)
@@ -195,11 +206,19 @@ pub proof fn marked_is_uncertain(marked: MarkedBasin, at: Int, day: Int) {
 pub proof fn every_mark_is_shown(marked: MarkedBasin, at: Int) {
   require 0 <= at < marked.marks.size and not marked.figures.river.is_marked(at)
 
-  claim every mark in marked.marks[at] { not mark.flow and not mark.stored }
+  claim every mark in marked.marks[at] { not mark.flow and not mark.stored and not mark.supplied }
 
   if marked.bounds is some(bounds) {
     basin.same_apart_from_estimators(bounds.least, bounds.most, marked.marks.size)
   }
+}
+
+// A station that has no supply never has one to show, mark or report.
+pub proof fn only_towns_draw(marked: MarkedBasin, at: Int) {
+  require 0 <= at < marked.marks.size and not marked.figures.river.stations[at].kind.has_supply()
+
+  claim every figures in marked.figures.records[at] { figures.supplied == 0 }
+  claim every mark in marked.marks[at] { not mark.supplied }
 }
 
 // A gauge's flow is marked on just its missing days.

@@ -150,7 +150,7 @@ pub spec fn Revision.describes(self, was: [Figures], now: [Figures]) -> Bool {
 
 pub spec fn has_readings(record: [Figures], readings: [Volume]) -> Bool {
   record.size == readings.size and every day in 0..record.size {
-    record[day].flow == readings[day] and record[day].stored == 0
+    record[day].flow == readings[day] and record[day].stored == 0 and record[day].supplied == 0
   }
 }
 
@@ -274,6 +274,25 @@ pub fn Route.revise(self, above: [Record], edit record: Record, arrivals: [Int])
   revision
 }
 
+// Up to any day, a station has let out no more than it began with and received, less all that its
+// town drew. The rest is still stored.
+pub proof fn drawn_water_is_gone(route: Route, above: [Record], record: [Figures], end: Int) {
+  require route.is_right(above, record) and 0 < end <= record.size
+  decreases end
+  claim record[..end].sum(figures => figures.flow) + record[end - 1].stored
+    == route.storage.stored_at_start
+      + route.received(above, end)
+      - record[..end].sum(figures => figures.supplied)
+
+  if end > 1 { drawn_water_is_gone(route, above, record, end - 1) }
+}
+
+// All the water that arrives before day `end`.
+pub spec fn Route.received(self, above: [Record], end: Int) -> Int {
+  if end <= 0 { return 0 }
+  @received(above, end - 1) + @sources.sum(source => arriving(source, above, end - 1))
+}
+
 // A day stays right as long as the same water arrives on it.
 pub proof fn same_inflow(route: Route, was: [Record], now: [Record], record: [Figures], day: Int) {
   require route.is_right_on(was, record, day)
@@ -321,11 +340,13 @@ pub proof fn agree_until_arrival(
 // The records have the same days, and none of `a`'s figures is larger than `b`'s.
 pub spec fn is_at_most(a: [Figures], b: [Figures]) -> Bool {
   a.size == b.size and every day in 0..a.size {
-    a[day].flow <= b[day].flow and a[day].stored <= b[day].stored
+    a[day].flow <= b[day].flow
+      and a[day].stored <= b[day].stored
+      and a[day].supplied <= b[day].supplied
   }
 }
 
-// More water from the sources never makes a flow or a stored volume smaller.
+// More water from the sources never makes any figure smaller.
 pub proof fn grows_with_sources(
   route: Route,
   above_a: [Record],
