@@ -101,7 +101,9 @@ pub fn Route.extend(self, above: [Record], edit record: Record) {
   claim (old record).is_prefix_of(record)
   claim Route.figures.calls.size == record.size - (old record).size
 
-  for day in record.size..@known_days(above) {
+  size = @known_days(above)
+  record.reserve(size - record.size)  // Growing by steps would copy a long record many times.
+  for day in record.size..size {
     invariant record.size == day and (old record).is_prefix_of(record)
     invariant every done in 0..day { @is_right_on(above, record, done) }
 
