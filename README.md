@@ -32,7 +32,7 @@ After a failure or a crash, run it again.
 |-|-|-|
 | `river.txt` | you | the start date and the stations |
 | `gauges/NAME/*.csv` | you or an agency | a gauge's readings, such as a file for each year |
-| `stations/NAME.csv` | the program | each day's `flow`, a reservoir's `stored` volume at the day's end, and what's `estimated` |
+| `stations/NAME.csv` | the program | each day's `flow`, a reservoir's `stored` volume at the day's end, what it `supplied` to a town, and what's `estimated` |
 | `corrections.log` | the program | every report, with its time |
 | `accepted/` | the program | the readings that the next ones are compared with, missing and withdrawn days, and any reports that aren't logged yet. Leave it alone |
 
@@ -63,6 +63,20 @@ and rename it when it's whole. Do so too if files are sent as another user. Linu
 are still open, so `--once`, or a watcher that's starting, takes an upload that has paused at the end of a
 line as a withdrawal.
 
+## A town's supply
+
+    reservoir lake to=mouth travel=2 capacity=500 release=100 stored=450 supply=25
+
+A reservoir may have `supply`, the volume that a town draws each day, from 0 to 2^63-1. The town draws after the
+day's inflow has arrived, and before the release and any spill. If there's less than that, it takes it all. Its
+water isn't part of the reservoir's `flow`, and never returns to the river.
+
+The reservoir's file then has a column `supplied`, straight after `stored`, even with `supply=0`. Adding, changing
+or removing `supply` rewrites the files that differ, and isn't logged. A correction that changes what the town
+drew says so:
+
+      lake: supply changed on 2024-03-06 (1 day, net +30)
+
 ## Missing days
 
     gauge alder to=forks travel=2 usual=80 hold=2 codes=-999,Ice
@@ -76,14 +90,16 @@ A day that has a reading, accepted or withdrawn, only becomes missing if a row g
 it's a gap, since its file may be on its way, and the gauge is refused.
 
 The files of that gauge and of each station below it have a last column, `estimated`, which says `flow`,
-`stored`, `both` or nothing. A figure is marked exactly when some other flows on the missing days, from 0 to
-2^63-1, would change it. So a reservoir's volume can stay estimated while its release is certain.
+`stored`, `both` or nothing. If what a town drew is estimated, it says `supplied`, `flow+supplied`,
+`stored+supplied` or `both+supplied`. A figure is marked exactly when some other flows on the missing days, from
+0 to 2^63-1, would change it. So a reservoir's volume can stay estimated while its release is certain.
 
 A day that becomes missing or gets its reading is a correction, even if its flow stays the same. A report
 goes on to the last station whose marks changed, with lines such as these:
 
       lake: flow is now estimated on 2024-03-16
       lake: storage is no longer estimated on 2024-03-07 to 2024-03-08
+      lake: supply is now estimated on 2024-03-09
 
 Estimates and marks that change with the start, `usual` or `hold` aren't logged. While a gauge has accepted
 missing days from the start on, a river.txt that takes its `usual` away is unusable. So send the readings
@@ -143,8 +159,13 @@ memory.
 - A correction alters no figure or mark at a station that isn't downstream of its gauge, or on a day before
   the water of its first changed day could have arrived.
 - The same readings alter nothing.
-- On each day, what a junction or a reservoir lets out and keeps equals what it had and received. A
+- On each day, what a junction or a reservoir lets out, keeps and supplies equals what it had and received. A
   reservoir is never over its capacity, and meets its release unless it runs dry.
+- A town gets its whole supply, or else all that there is, and never more. Its water never reaches a station
+  below: up to any day, a reservoir has let out just what it began with and received, less what the town drew and
+  what's still stored.
+- A station with no `supply` supplies nothing, has no mark for that, and has no `supplied` column. That its
+  reports never mention a supply is only tested.
 - The list of changes that a report is made from follows the river down from the gauge, and has every
   changed figure and mark and no others. Putting it into words, and how far a report goes, are only tested.
 
@@ -198,7 +219,7 @@ the next, is only tested.
 
 ## What's only tested
 
-- That the whole program does its job. Drawn rivers gain and lose stations and `usual`, move their start and
+- That the whole program does its job. Drawn rivers gain and lose stations, towns and `usual`, move their start and
   get corrections, missing days and withdrawals, with `--once` and with the watcher. Each time, the files, the
   log and `--once`'s exit code are compared with a model that shares no code with the program, and only files
   that differ may be rewritten.
@@ -213,6 +234,6 @@ the next, is only tested.
 
 That a river has no loops is checked at run time, as it's read.
 
-With 501 stations and 100 years of readings, the first run took 2.4 seconds and 600 MB, and a corrected week
+With 501 stations and 100 years of readings, the first run took 2.5 seconds and 740 MB, and a corrected week
 was in the station files 0.3 seconds after it arrived. With half of the gauges missing every January, that was
-3 seconds, 1.5 GB and 0.3 seconds. Even one gauge with `usual` takes about that much memory.
+3 seconds, 1.9 GB and 0.3 seconds. Even one gauge with `usual` takes about that much memory.
