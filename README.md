@@ -151,8 +151,9 @@ which starts that gauge afresh. The watcher notices either within a second or so
 
 ## What's proved
 
-These hold for every river and all readings. None of them says that the program won't panic or run out of
-memory.
+These hold for every river and all readings. Each is about one step, such as reading a gauge's text or making
+an update. How the steps fit together, within a run and from one run to the next, is only tested, and so is
+reading river.txt. Nothing here says that the program won't panic or run out of memory.
 
 **The figures.**
 - After any corrections, the figures and their marks equal a complete recalculation.
@@ -166,8 +167,10 @@ memory.
   what's still stored.
 - A station with no `supply` supplies nothing, has no mark for that, and has no `supplied` column. That its
   reports never mention a supply is only tested.
-- The list of changes that a report is made from follows the river down from the gauge, and has every
-  changed figure and mark and no others. Putting it into words, and how far a report goes, are only tested.
+- A report is made from a list of just the figures and marks that changed, on the days that are known both just
+  before and just after that gauge's correction. Putting it into words, and how far a report goes, are only tested.
+  **So it isn't proved that you're told of every published figure that changes.** One that's withdrawn at that
+  moment, or that waits for a new gauge's first readings, is only "added" later. REVIEWS.md has examples.
 
 **Estimates and marks.**
 - A day that has a reading has just that flow. A missing one has the estimate that's described above. That
@@ -183,20 +186,24 @@ gauge's files are read whole, a station's file is written whole, and each start 
 If any gauge has `usual`, the river is worked out in this way three times: with the estimates, and with the
 least and the most flow on the missing days.
 
-**A gauge's files.** Their text is refused exactly when it's damaged, lacks its last line break, or from
-the start on has a gap or two flows for one day. Otherwise each day gets the flow that the rows give it,
-whatever their order, files and overlaps, and is missing only if none does. A flow before the start is never
-used, and is never damage. A gauge is only refused if its own files can't be used, and that never stops the
-others. Finding the files, telling that they're finished, and handing the reader the right gauge's codes and
-earlier readings are only tested.
+**A gauge's files.**
+- Their text is refused exactly when it's damaged, lacks its last line break, or from the start on has a gap or
+  two flows for one day.
+- Otherwise each day gets the flow that the rows give it, whatever their order, files and overlaps, and is missing
+  only if none does. A flow before the start is never used, and may be anything that's valid CSV.
+- In an update, a gauge that's refused never stops the others from being read. It can still hold back an earlier
+  start, as described above.
+
+Finding the files, telling that they're finished, refusing a gauge for no other reason, and using that gauge's own
+codes and earlier readings are only tested.
 
 **What's written.** These are about what the program asks the file system to do. They take its answers on
 trust, and that nobody else changes the program's own files.
-- An update only fails if writing one of its files does. When it succeeds, each station whose figures or
-  marks changed has a file with just those on their dates. After a start, every station has. No two
-  stations have the same name.
+- An update only fails if it can't save, add to or remove one of its own files.
+- When an update succeeds, each station that changed has a file with exactly its figures and marks, on the right
+  dates. The first update after river.txt is taken up does that for every station. No two stations share a file.
 - A station's file isn't written if it already has the right text. If the readings are the same as before,
-  nothing is saved or logged but what a start or a crash left to do.
+  nothing is saved or logged, unless a crash or a newly read river.txt has left work to do.
 - A correction's report is saved before its readings are accepted, and is kept until it has been handed to
   the log. No station's file or log entry is written until the readings are accepted. Picking the saved
   reports up after a crash, and the text that goes into the log, are only tested.
@@ -205,17 +212,20 @@ trust, and that nobody else changes the program's own files.
   isn't taken up.
 - No file is written but the stations', the log and those in accepted/.
 
-**Withdrawn days.** A delivery remembers the last flow of each day that it withdraws, and forgets none that
-it doesn't give again. That's saved along with the readings. A withdrawn day only comes back, by a delivery
-or by an earlier start, with the flow that it last had, so any other flow is a correction. A missing day comes
-back as missing, if its gauge still has `usual`. In an update, every gauge's days are back before any files are
-compared. How far the first report goes, and that these add up from one run to the next, is only tested.
+**Withdrawn days.**
+- A gauge's withdrawn day is saved with its last flow, and is remembered until it comes back.
+- It only comes back with that flow, whether it's resent or an earlier start brings it back, so any other flow is a
+  correction. A missing day comes back as missing, if its gauge still has `usual`.
+- In an update, every gauge's days are back before any files are compared.
 
-**An earlier start.** Taking up a river writes nothing, and keeps every accepted reading on its date, so
-a correction that comes with it is still a difference. The earlier days are accepted before they're
-published. No station's figures end sooner than they did, unless those of a gauge above it do. Each of
-these is proved by itself. That they add up to losing no day and hiding no correction, from one run to
-the next, is only tested.
+**An earlier start.**
+- Reading the river from its new start writes nothing, and keeps every accepted reading on its date. So a
+  correction that comes with the new start still shows as a difference.
+- The earlier days are accepted before they're published.
+- If the rest of river.txt is the same, no station's figures end sooner than they did, unless those of a gauge
+  above it do.
+
+That these add up to losing no day and hiding no correction is only tested.
 
 ## What's only tested
 
