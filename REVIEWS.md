@@ -74,3 +74,79 @@ README.md or NOTES.md allows each of these, but they could hurt a user. I saw ea
   during a long start.
 
 I didn't try a second user's uploads, a network disk or a power cut.
+
+## 2027-01-09, a second review, at de28ec8
+
+The code is the same as in the review above, so its bug is still open. I found one more, in the watcher. I found no
+wrong calculation, lost data or panic.
+
+Unless it says otherwise, each case begins with a copy of example/, named basin, on which `--once` has run. "The
+correction" is the same as above.
+
+### Bug: a watcher whose folder is removed can keep running, and then ignores every correction
+
+**Input.** With a watcher running on basin, restore the folder from a copy:
+
+    cp -r basin keep
+    rm -r basin/*; sleep 1; rm -r basin
+    cp -r keep basin
+    sed -i 's/03-03,68/03-03,98/' basin/gauges/alder/2024.csv
+
+On a large basin, a plain `rm -r basin` is often enough, in place of the second line. I used gauges that flow to one
+junction, each with a file for each of 100 years.
+
+**The right answer.** The watcher exits with 3 when the folder goes. NOTES.md says "The watcher exits with 3 if it
+can't write, or if its folder is moved or removed". That exit is how the user, or a service manager, learns that it
+has to be started again.
+
+**What the program did.** It said that it couldn't read river.txt or the gauges, and kept running. It printed nothing
+when the folder was removed, put back or corrected. Over a minute later it was still running, the mouth's 03-15 was
+still 286 and not 316, and the correction wasn't logged. A run of `--once` on the new folder made the correction.
+
+| How the folder was removed | Times that the watcher kept running |
+|-|-|
+| emptied, and removed 0.3 or 1 second later | 8 of 8 |
+| emptied, and removed within 0.1 seconds | 0 of 8 |
+| one `rm -r`, with 50, 200 or 250 gauges, which took 0.3 to 10 seconds | 10 of 18 |
+| one `rm -r`, with 2 gauges and a year or 20 gauges and 30 years, which took under 0.1 seconds | 0 of 12 |
+
+Moving everything out with `mv`, and running `rmdir` a second later, also left it running.
+
+### For the owner to decide
+
+Nothing plainly rules these out, but they could hurt a user. I saw each one.
+
+1. **A watcher stays with the old folder if its path comes to lead to another.** Start it on a link to basin, and
+   point the link at a copy. Or rename the folder above basin, and put a copy in its place. The correction, made at
+   the path that the watcher was given, is then ignored, with no message and no exit.
+2. **A correction that comes with new days can be reported as still held in the lake, after it has spilled.** That's
+   the usual way for this year's file to be resent. Begin with both gauges' files cut after 03-07, and then send them
+   whole, with the correction. The log says "storage differed on 2024-03-06 to 2024-03-09, and hasn't rejoined (+30)"
+   and "mouth and below: not reached". But the same run publishes a full lake on 03-13, and a flow of 316 that would
+   have been 286. Those days are only "added", so no report says where the 30 went.
+3. **The watcher doesn't try again after a read that fails for a passing reason.** I lowered its limit on open files
+   for a second, and made the correction meanwhile. It said once that alder wasn't updated, and a minute later the
+   figures were still the old ones.
+4. **A correction that's unpacked by `tar xf` waits a minute, with no message,** if the archive includes the gauge's
+   folder. NOTES.md allows the wait, but only names `touch -m`. `unzip` and `cp -a` don't cause it.
+5. **An upload by another user that stalls for a minute at the end of a line is published as a withdrawal, even by a
+   running watcher.** NOTES.md allows it, but README.md only warns of `--once` and a watcher that's starting. I
+   imitated another user's file by making the program's `fcntl` calls fail.
+
+### What I tried
+
+- 450 watchers, with bursts of changes to the gauges' files and to river.txt, timed around the quarter second. Gauges
+  came and went, and the start, `usual`, `hold`, `travel` and `supply` changed. At about 3,700 pauses, `--once` on a
+  copy had nothing left to do. Where no gauge was refused, the files also equaled those made without accepted/.
+  One watcher exited with 2 as it started, and I lost its message. That didn't recur in 33 full runs and 80 more starts
+  of the same case. My script may have had river.txt open for writing, which does give that exit.
+- Deliveries by tar, unzip, `cp -a`, vim and git. Another program's lease on river.txt, a gauge's file or a station's
+  file, and a writer that opened a file over and over during 2,000 runs.
+- Replacing 20,000 files with the same values in three ways, also while the watcher was busy. Nothing was withdrawn
+  or rewritten.
+- A station file's owner and mode, which are kept. A gauge named `stations`, folders whose names aren't UTF-8, a tree
+  300 deep, and a link in place of the log.
+- A gauge with 36,500 daily files (half a second), 2,000 gauges along one stem with 10 years (10 seconds), and a year
+  mistyped as 9024 (under a second).
+
+I didn't try a real second user, a network disk or a power cut.
