@@ -105,12 +105,59 @@ status=0
 wait $watcher || status=$?
 [ $status = 143 ]  # This is how the shell reports SIGTERM.
 
-# A watcher whose folder is moved away says so, and doesn't wait forever.
-"$PROGRAM" basin > out 2> err &
-watcher=$!
-wait_for grep -q '^No station file changed' out
-mv basin elsewhere
-status=0
-wait $watcher || status=$?
+# watch_in FOLDER PATH: starts a watcher on a copy of the basin, which is at up/basin and has a link
+# to it. It's stopped if it's still running after twenty seconds.
+watch_in() {
+  rm -rf up old link
+  mkdir up
+  cp -r basin up/basin
+  ln -s up/basin link
+  : > out
+  (cd "$1" && exec timeout 20 "$PROGRAM" "$2") > out 2> err &
+  watcher=$!
+  wait_for grep -q '^No station file changed' out
+}
+
+expect_lost() {
+  began=$(date +%s)
+  status=0
+  wait $watcher || status=$?
+  [ $status = 3 ] || { echo "$1: expected exit code 3, but got $status"; exit 1; }
+  [ $(($(date +%s) - began)) -le 5 ]
+  tail -n 1 err | grep -q 'no longer leads to the folder that was being watched$'
+}
+
+restore_slowly() { rm -r up/basin/*; sleep 1; rm -r up/basin; cp -r basin up/basin; }
+
+# A watcher whose path no longer leads to its folder says so, and doesn't wait forever.
+watch_in . up/basin
+restore_slowly
+expect_lost 'removed and restored'
+
+watch_in up/basin .
+restore_slowly
+expect_lost 'removed from under the watcher'
+
+watch_in . link
+ln -sfn basin link
+expect_lost 'a link pointed at a copy'
+
+watch_in . up/basin
+mv up old
+cp -r old up
+expect_lost 'the folder above replaced'
+
+watch_in . up/basin
+mv up/basin old
+expect_lost 'moved away'
+
+# A folder that's only emptied and refilled is still watched.
+watch_in . link
+rm -r up/basin/*
+sleep 2
+cp -r basin/* up/basin
+readings 10 800 > up/$alder
+wait_for grep -qsx 2024-01-02,803 up/basin/stations/mouth.csv
+kill $watcher
+wait $watcher || true
 trap - EXIT
-[ $status = 3 ]
