@@ -468,6 +468,75 @@ test "a watcher that can't write exits, and the next run finishes" with scenario
   })
 }
 
+// Things that are done to up/basin, to the folder above it, or to a link that leads to it.
+type Upheaval = emptied | refilled | removed | moved | above_moved | unlinked | linked_to_copy
+type Upheavals = List<(Upheaval, Pause)> where it.size <= 4
+
+table Pause | length: Duration {
+  brief     | 10ms
+  medium    | 700ms
+  long      | 10s
+}
+
+// Gives a folder the inputs that `with_basin` begins with.
+fn fill(folder: Str) {
+  write_file("{folder}/river.txt", valley)
+  write_file("{folder}/gauges/alder/2024.csv", january([10, 10, 10, 10, 10, 10]))
+  write_file("{folder}/gauges/birch/2024.csv", january([1, 1, 1, 1, 1, 1]))
+}
+
+// What's moved goes to the name `aside`.
+fn Upheaval.inflict(self, aside: Str) {
+  if self is :refilled { return fill("up/basin") }
+  scenarios.main_host().run_function(() => {
+    top = io.Folder.open_to_edit(".")
+    top.make_folders("up/basin")
+    match self {
+      :emptied => for name in top.list_names("up/basin") { top.remove_tree("up/basin/{name}") }
+      :refilled => {}
+      :removed => top.remove_tree("up/basin")
+      :moved => top.rename("up/basin", aside)
+      :above_moved => top.rename("up", aside)
+      :unlinked => top.remove("link")
+      :linked_to_copy => {
+        top.remove("link")
+        file_details.make_symlink_below(top, "link", "basin")
+      }
+    }
+  })
+}
+
+test "whatever is done to its path, a watcher takes the corrections there or exits" (
+  upheavals: Upheavals,
+  is_linked: Bool,
+) with scenarios {
+  with_basin(() => {
+    fill("up/basin")
+    scenarios.main_host().run_function(() => file_details.make_symlink("up/basin", "link"))
+    process = scenarios.start_command(if is_linked { "link" } else { "up/basin" })
+    scenarios.wait(5s)
+
+    var is_lost = false
+    for at, (upheaval, pause) in upheavals {
+      upheaval.inflict("aside{at}")
+      if upheaval is :removed | :moved | :above_moved { is_lost = true }
+      if upheaval is :unlinked | :linked_to_copy and is_linked { is_lost = true }
+      scenarios.wait(pause.length)
+    }
+
+    fill("up/basin")
+    write_file("up/{alder_path}", january(alder_corrected))
+    scenarios.wait(4s)
+    if is_lost {
+      expect process.exit_code() == 3
+      expect process.stderr().lines().last()?.starts_with("downstream: ") == true
+    } else {
+      expect process.exit_code() is none
+      expect read_file("up/basin/stations/mouth.csv") == january([0, 5, 5, 5, 6, 11, 11])
+    }
+  })
+}
+
 test "wherever a signal or a power cut stops the watcher, no correction is lost" with scenarios {
   with_basin(() => {
     process = start_watching()
