@@ -29,6 +29,7 @@
 13. An estimate never stands in for a reading that usable files give.
 14. Water that a town draws never reaches a station below.
 15. A river with no `supply` has no trace of it in its files or reports.
+16. A watcher never goes on running for a folder that its path no longer leads to.
 
 ## Other rules
 
@@ -106,6 +107,7 @@
 - The watcher reads accepted/ only when it starts or tries river.txt. A correction replaces its gauge's file
   there from what the watcher has in memory, even if that file was damaged or removed meanwhile.
 - A signal lets the update that's under way finish, for up to 30 seconds.
-- The watcher exits with 3 if it can't write, or if its folder is moved or removed.
+- The watcher exits with 3 if it can't write, if its path can't be followed, or if its folder is moved, even if
+  it's then moved back.
 - Changes made by another machine on a network disk, or through a hard link from outside the folder,
   aren't noticed. Use `--once` on a timer there.

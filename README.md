@@ -26,6 +26,11 @@ The watcher then prints this. Stop it with `kill $!`.
 It exits with 1 if `--once` refused a gauge, with 2 if it can't start, and with 3 if an update failed.
 After a failure or a crash, run it again.
 
+A watcher also says so and exits with 3 if its path no longer leads to the folder that it's watching, as when that's
+restored from a copy, a link is pointed elsewhere or a folder above it is replaced. It notices within a second or so,
+or once the update under way has ended. A folder that's only emptied and refilled is still watched. A relative path
+begins at the working folder, wherever that's moved to, so give a full one if that may be replaced too.
+
 ## A basin's folder
 
 | Path | Written by | Has |

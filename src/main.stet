@@ -7,7 +7,7 @@ import sockets
 import ./inputs { Refusal }
 import ./outputs { DamagedAccepted }
 import ./update { NeedsUsual, StartTooEarly, Updater }
-import ./watcher
+import ./watcher { FolderLost }
 
 // Nothing is written in any other way, so the claims in update.stet and outputs.stet cover it all.
 claim never uses files except [
@@ -79,6 +79,7 @@ fn main() -> u8 {
       StartTooEarly(reason) => io.report(cannot_start, "downstream: {reason}")
       NeedsUsual(reason) => io.report(cannot_start, "downstream: {reason}")
       DamagedAccepted(reason) => io.report(cannot_start, "downstream: {reason}")
+      FolderLost(reason) => io.report(update_failed, "downstream: {reason}")
       io.Error(cause) => io.report(update_failed, "downstream: {cause}")
     }
   }

@@ -542,6 +542,7 @@ test "wherever a signal or a power cut stops the watcher, no correction is lost"
     process = start_watching()
     original = all_stations()
     write_file(alder_path, january(alder_corrected))
+    scenarios.wait(100ms)  // The watcher checks its path as it wakes, before the update is due.
     is_signal = each(true, false)
     operation = each(1..=150)
     (_, stopped) = sim.pause_at_file_operation(

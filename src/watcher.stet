@@ -1,4 +1,5 @@
 // The event loop, which keeps a basin up to date as its files change.
+import file_details
 import file_watch { TreeWatch }
 import io
 import system
@@ -11,6 +12,10 @@ import ./update { NeedsUsual, StartTooEarly, Updater }
 // How often to look again at a file that's open for writing, or at a damaged one in accepted/.
 const retry_interval = 1s
 
+// How often to check that the path still leads to the folder. Linux sends no event when a link or a
+// folder on the way changes, nor when a folder that's held open is removed.
+const path_interval = 1s
+
 // How long to listen after reading an input, for a sign that it was being changed meanwhile.
 const confirming_time = 20ms
 
@@ -20,6 +25,15 @@ const own_files: [Str] = [
   "/{outputs.accepted_path}",
   "/{outputs.log_path}",
 ]
+
+// The folder that was opened at `path` has been removed or moved, or that now leads elsewhere.
+pub data FolderLost { path: Text }
+
+FolderLost is Shown {
+  fn text(self) -> LogLine {
+    "{@path} no longer leads to the folder that was being watched"
+  }
+}
 
 type Watcher {
   folder: read io.Folder,
@@ -36,8 +50,8 @@ type Watcher {
   incomplete: Text? = none,
 }
 
-// Runs until the task is canceled, and finishes any update that has begun. `folder` is open at
-// `path`.
+// Runs until the task is canceled or `path` no longer leads to `folder`, and finishes any update
+// that has begun.
 pub fn run(path: Path, folder: io.Folder) {
   // The watch begins before the first read, so that no change can fall between the two.
   events = file_watch.watch_tree(path, own_files)
@@ -46,16 +60,28 @@ pub fn run(path: Path, folder: io.Folder) {
   watcher.schedule.add(:all_gauges, Clock.monotonic())
 
   while not tasks.is_canceled() {
-    tasks.uncanceled(forever, () => watcher.catch_up())
-    _ = tasks.limit_waits(watcher.schedule.time_to_next(Clock.monotonic()), () => watcher.listen())
+    tasks.uncanceled(forever, () => {
+      if not leads_to(path, folder) { fail FolderLost { path: folder.name } }
+      watcher.catch_up()
+    })
+
+    pause = min(watcher.schedule.time_to_next(Clock.monotonic()), path_interval)
+    _ = tasks.limit_waits(pause, () => watcher.listen())
   }
+}
+
+// A path such as "." still finds a folder that has been removed, which then has no links.
+fn leads_to(path: Path, folder: io.Folder) -> Bool {
+  found = (io.stat(path) catch _ { none }) else return false
+  own = file_details.metadata_of(folder)
+  found.device == own.device and found.inode == own.inode and own.links > 0
 }
 
 // Waits for file events and notes them. Returns false if the wait ended without any.
 fn Watcher.listen(edit self) -> Bool {
   changes = @events.next() else return false
   for change in changes {
-    if change.kind is :watch_ended { fail @folder.error("", :missing) }
+    if change.kind is :watch_ended { fail FolderLost { path: @folder.name } }
     @schedule.note(system.decode_file_name(change.name), change.kind, Clock.monotonic())
   }
 
