@@ -1085,18 +1085,7 @@ test "when two gauges' days come back together, both are put back first" with sc
     write_file(birch_path, gauge_file(0, example_birch[..7]))
     _ = resend_alder(example_alder[..7])
     write_file(birch_path, gauge_file(0, example_birch))
-    expect resend_alder(lower_peak) == """
-      New readings at alder
-        alder: added 2024-03-08 to 2024-03-14
-        forks: no change on the days that are known
-        lake and below: not reached
-      New readings at birch
-        birch: added 2024-03-08 to 2024-03-14
-        forks: added 2024-03-09 to 2024-03-15
-        lake: added 2024-03-10 to 2024-03-16
-        mouth: added 2024-03-12 to 2024-03-18
-      {lower_peak_report}{wrote_all}
-      """
+    expect resend_alder(lower_peak) == both_second_weeks_added + lower_peak_report + wrote_all
   })
 }
 
@@ -1150,6 +1139,68 @@ test "whatever fails as days go or come back, their correction is logged" with s
     scenarios.power_loss()
     expect station("alder") == gauge_file(0, lower_peak) and log().ends_with(lower_peak_report)
     expect log().contains("withdrew") == log().contains(second_week_added)
+  })
+}
+
+// A report on a gauge's first 14 days, when they're all that the stations below were waiting for.
+fn first_days_added(gauge: Str) -> Text {
+  """
+    New readings at {gauge}
+      {gauge}: added 2024-03-01 to 2024-03-14
+      forks: added 2024-03-02 to 2024-03-15
+      lake: added 2024-03-03 to 2024-03-16
+      mouth: added 2024-03-05 to 2024-03-18
+
+    """
+}
+
+test "a correction is named in full though a later gauge is renamed, new or afresh" with scenarios {
+  with_example(() => {
+    watcher = if each(true, false) { some(watch_example()) } else { none }
+    gauge = each("beech", "cedar", "birch")
+    var river = example_river(0), flows: List<Int> = copy example_birch[..]
+    match gauge {
+      "beech" => {
+        river = river.replace("birch", "beech")
+        scenarios.main_host().run_function(() => io.remove_tree("basin/gauges/birch"))
+      }
+      "cedar" => {
+        river = river.replace("junction forks", "gauge cedar to=forks travel=1\njunction forks")
+        flows = List.filled(14, 0)
+      }
+      else => scenarios.remove_file("basin/accepted/birch.csv")
+    }
+
+    logged = log().size
+    write_file("basin/river.txt", river)
+    write_file("basin/gauges/{gauge}/2024.csv", gauge_file(0, flows))
+    write_file(alder_path, gauge_file(0, example_corrected))
+    if watcher is none { expect run_command(once).exit_code == 0 }
+    scenarios.wait(5s)
+    expect without_times(log()[logged..]) == first_days_added(gauge) + example_report
+  })
+}
+
+const both_second_weeks_added = """
+  New readings at alder
+    alder: added 2024-03-08 to 2024-03-14
+    forks: no change on the days that are known
+    lake and below: not reached
+  New readings at birch
+    birch: added 2024-03-08 to 2024-03-14
+    forks: added 2024-03-09 to 2024-03-15
+    lake: added 2024-03-10 to 2024-03-16
+    mouth: added 2024-03-12 to 2024-03-18
+
+  """
+
+test "a correction that comes with new days is followed through them" with scenarios {
+  with_basin(() => {
+    write_file("basin/river.txt", example_river(0))
+    write_file(birch_path, gauge_file(0, example_birch[..7]))
+    _ = resend_alder(example_alder[..7])
+    write_file(birch_path, gauge_file(0, example_birch))
+    expect resend_alder(example_corrected) == both_second_weeks_added + example_report + wrote_all
   })
 }
 
