@@ -4,11 +4,13 @@ import io
 import sim
 import system { FileTime }
 import time
+import ./estimates { Readings }
+import ./log_reader
 import ./model
 import ./model_folder { Cell, Days, ModelFolder }
 import ./model_texts
 import ./reservoir { Volume }
-import ./river { River }
+import ./river { River, Station }
 import ./river_file
 import server/scenarios {
   CommandResult, HostProcess, check_concurrent, read_file, run_command, write_file,
@@ -2219,5 +2221,69 @@ test "as days go missing and come back, the files and the log match a model" (
       if read_file("basin/river.txt") != text { write_file("basin/river.txt", text) }
       in_use = check_update(edit expected, in_use, river_file.parse(text), is_watching)
     }
+  })
+}
+
+// A gauge's files before and after an update. Each leaves out some of the last days.
+data Resend {
+  left_out_before: model.Few,
+  left_out_after: model.Few,
+  corrections: [(u8, model.Amount?); 2],
+  starts_afresh: Bool,
+}
+
+fn Resend.readings(self, gauge: Station, planned: model.StationPlan) -> (Readings, Readings) {
+  flows = [Volume(3), 8, 1, 9, 0, 6] + planned.readings.map(flow => Volume(flow))
+  var before = model.without_days(gauge, flows, planned.missing), after = before
+  for (position, flow) in @corrections {
+    if flow is not none or gauge.estimator is not none { after[Int(position) % after.size] = flow }
+  }
+
+  before.truncate(flows.size - @left_out_before)
+  after.truncate(flows.size - @left_out_after)
+  while before.last() is some(none) { _ = before.pop() }
+  while after.last() is some(none) { _ = after.pop() }
+  (before, if @starts_afresh { before } else { after })
+}
+
+fn send_all(shape: River, readings: [Readings]) {
+  first_day = time.days_between(example_date(0), shape.start)
+  for at, gauge in shape.stations {
+    if gauge.kind is not :gauge { continue }
+    cells = readings[at].map(day => if day is some(flow) { Cell.flow(flow) } else { Cell.blank })
+    write_file("basin/gauges/{gauge.name}/a.csv", cells_file(first_day, cells))
+  }
+}
+
+// The days of `days`, with what `values` has for those that both have.
+fn overlaid(days: [Readings], values: [Readings]) -> List<Readings> {
+  List.filled_by(days.size, at => {
+    List.filled_by(days[at].size, day => values[at].get(day) else days[at][day])
+  })
+}
+
+test "whatever comes with them, corrections name each published figure that they change" (
+  plan: [model.StationPlan; 6],
+  resends: [Resend; 6],
+) with scenarios {
+  shape = model.river_of(copy plan[..])
+  both = List.filled_by(plan.size, at => resends[at].readings(shape.stations[at], plan[at]))
+  (before, after) = (both.map(it => it.0), both.map(it => it.1))
+  scenarios.run(main, autostart: false, () => {
+    write_file("basin/river.txt", model_texts.river_text(shape))
+    send_all(shape, before)
+    expect run_command(once).exit_code == 0
+
+    logged = log().size
+    send_all(shape, after)
+    for at, gauge in shape.stations {
+      path = "basin/accepted/{gauge.name}.csv"
+      if resends[at].starts_afresh and read_file(path) is not none { scenarios.remove_file(path) }
+    }
+
+    expect run_command(once).exit_code == 0
+    reports = log()[logged..]
+    changed = log_reader.differences(shape, overlaid(after, before), after)
+    expect changed.filter(figure => not log_reader.names(reports, figure)) == []
   })
 }
