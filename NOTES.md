@@ -82,7 +82,7 @@
 - Starting, or saving river.txt, recalculates everything in memory and rewrites any station file that
   differs. That's also when one that was edited or removed by hand is restored.
 - The file of a station that's taken out of river.txt is left as it is.
-- In an update, every gauge's withdrawn days are put back before any gauge's files are compared. Both go in
+- In an update, every gauge gains its later days before any gauge's files are compared. Both go in
   river.txt's order, and each report is on top of those before it.
 - Station files are replaced one at a time, so during an update some are old and some are new.
 - After a crash, a correction may be logged twice. One that had begun to be published is finished and

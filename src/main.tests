@@ -1044,13 +1044,12 @@ test "withdrawn days may come back a few at a time, and with other changes" with
     expect station("alder") == gauge_file(0, example_alder[..9])
     expect resend_alder(example_corrected[..9] + lower_peak[9..] + [80]) == """
       New readings at alder
-        alder: added 2024-03-10 to 2024-03-14
+        alder: added 2024-03-10 to 2024-03-15
         forks: added 2024-03-12 to 2024-03-15
         lake: added 2024-03-13 to 2024-03-16
         mouth: added 2024-03-15 to 2024-03-18
       New readings at alder
         alder: flow changed on 2024-03-03, 2024-03-10 (2 days, net -30)
-        alder: added 2024-03-15
         forks: flow changed on 2024-03-05, 2024-03-12 (2 days, net -30)
         lake: flow changed on 2024-03-13 (1 day, net -30)
         lake: storage differed on 2024-03-06 to 2024-03-12, and rejoined on 2024-03-13

@@ -110,14 +110,13 @@ pub fn ModelFolder.update(edit self, valley: River) -> Bool {
   for at, station in valley.stations {
     if station.kind is not :gauge { continue }
     flows = @delivered(valley, station) else continue
-    var put_back = copy readings[at]
-    for day in put_back.size..flows.size {
-      kept = @last_flow(station, date(valley, day)) else continue
-      put_back.extend(flows[put_back.size..day])
-      put_back.push(kept.flow)
+    var added = copy readings[at]
+    for day in added.size..flows.size {
+      kept = @last_flow(station, date(valley, day)) else Kept { flow: flows[day] }
+      added.push(kept.flow)
     }
 
-    @report(valley, edit readings, at, put_back)
+    @report(valley, edit readings, at, added)
   }
 
   for at, station in valley.stations {

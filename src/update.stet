@@ -582,8 +582,7 @@ pub fn Updater.apply(edit self, folder: io.Folder, deliveries: [Delivery]) {
   @publish(folder, reports)
 }
 
-// The reports, and the gauge that each is about. A gauge has two if withdrawn days came back
-// changed.
+// The reports, and the gauge that each is about. A gauge has one for each round that changes it.
 data Corrections { gauges: List<Size> = [], reports: List<Text> = [] }
 
 fn Corrections.add(edit self, gauge: Size, reports: [Text]) {
@@ -615,26 +614,39 @@ spec fn are_described(reports: [Text]) -> Bool {
   }
 }
 
-// The withdrawn days among the first `count` are in the gauge's readings again, as they last were.
-spec fn are_back(was: Updater, now: MarkedBasin, gauge: Int, count: Int) -> Bool {
+// The gauge has kept its readings, and gained the delivery's later days. One that was withdrawn is
+// as it last was, and any other is as it's delivered.
+spec fn has_gained(was: Updater, now: MarkedBasin, delivery: Delivery) -> Bool {
   River { start, stations } = was.marked.figures.river
-  0 <= gauge < min(stations.size, now.marks.size)
-    and every reading in was.withdrawn[gauge].readings {
+  Delivery { gauge, readings, .. } = delivery
+  if gauge >= min(stations.size, now.marks.size) { return false }
+  (had, has) = (was.marked.readings[gauge], now.readings[gauge])
+  has.size == max(had.size, readings.size)
+    and (every day in 0..had.size { has[day] == had[day] })
+    and (every reading in was.withdrawn[gauge].readings {
       day = reading.day - accepted.day_of(start)
-      if was.marked.readings[gauge].size <= day < count and can_return(stations[gauge], reading) {
-        day < now.readings[gauge].size and now.readings[gauge][day] == reading.flow
+      if had.size <= day < readings.size and can_return(stations[gauge], reading) {
+        has[day] == reading.flow
       }
+    })
+    and every day in had.size..readings.size {
+      has[day] == readings[day] or was.withdrawn[gauge].has_day(accepted.day_of(start) + day)
     }
 }
 
 // That's so for each of the first `count` deliveries, and the other gauges' readings are as they
 // were.
-spec fn are_all_back(was: Updater, now: MarkedBasin, deliveries: [Delivery], count: Int) -> Bool {
+spec fn have_all_gained(
+  was: Updater,
+  now: MarkedBasin,
+  deliveries: [Delivery],
+  count: Int,
+) -> Bool {
   now.figures.river == was.marked.figures.river
     and count <= deliveries.size
     and (every i in 0..count {
       if every other in 0..count { other == i or deliveries[other].gauge != deliveries[i].gauge } {
-        are_back(was, now, deliveries[i].gauge, deliveries[i].readings.size)
+        has_gained(was, now, deliveries[i])
       }
     })
     and every at in 0..now.marks.size {
@@ -644,8 +656,8 @@ spec fn are_all_back(was: Updater, now: MarkedBasin, deliveries: [Delivery], cou
     }
 }
 
-// Every gauge's withdrawn days are put back first, so that a correction is named at the stations
-// that were waiting for another gauge's.
+// Every gauge's later days are added first, so that a correction is named at the stations that were
+// waiting for them.
 fn Updater.correct(edit self, deliveries: [Delivery]) -> Corrections {
   claim has_deliveries(old @marked, @marked, deliveries, deliveries.size)
   claim are_remembered(old self, @withdrawn, deliveries, deliveries.size)
@@ -653,12 +665,12 @@ fn Updater.correct(edit self, deliveries: [Delivery]) -> Corrections {
   claim are_described(result.reports)
 
   // A day that had a flow is never added with another one.
-  claim never uses MarkedBasin.correct except [Updater.recall, Updater.compare_all]
+  claim never uses MarkedBasin.correct except [Updater.add_days, Updater.compare_all]
   claim before Updater.compare_all(updater, _) {
-    are_all_back(old self, updater.marked, deliveries, deliveries.size)
+    have_all_gained(old self, updater.marked, deliveries, deliveries.size)
   }
 
-  added = @recall_all(deliveries)
+  added = @add_all(deliveries)
   changed = @compare_all(deliveries)
   Corrections { gauges: added.gauges + changed.gauges, reports: added.reports + changed.reports }
 }
@@ -677,8 +689,8 @@ spec fn has_reported(
     }
 }
 
-fn Updater.recall_all(edit self, deliveries: [Delivery]) -> Corrections {
-  claim are_all_back(old self, @marked, deliveries, deliveries.size)
+fn Updater.add_all(edit self, deliveries: [Delivery]) -> Corrections {
+  claim have_all_gained(old self, @marked, deliveries, deliveries.size)
   claim are_remembered(old self, @withdrawn, deliveries, deliveries.size)
   claim has_reported(old self, self, deliveries, result)
   claim are_described(result.reports)
@@ -687,7 +699,7 @@ fn Updater.recall_all(edit self, deliveries: [Delivery]) -> Corrections {
   for delivery in deliveries {
     invariant are_described(corrections.reports)
 
-    corrections.add(delivery.gauge, @recall(delivery.gauge, delivery.readings))
+    corrections.add(delivery.gauge, @add_days(delivery))
   }
 
   corrections
@@ -728,43 +740,41 @@ spec fn has_taken(
     }
 }
 
-// Makes ready for a delivery. The withdrawn days that it gives are put back as they were, so that
-// any change to them is a correction, and the days that it withdraws are remembered. Returns one
-// report, or none if no day is put back.
-fn Updater.recall(edit self, gauge: Size, readings: [Volume?]) -> List<Text> {
+// Gives a gauge the delivery's later days. Those that were withdrawn are put back as they were, so
+// that any change to them is a correction, and the days that it withdraws are remembered. Returns
+// one report, or none if there's no later day.
+fn Updater.add_days(edit self, delivery: Delivery) -> List<Text> {
   spec was = old self
-  claim has_taken(was, self, gauge, readings, result)
+  claim has_taken(was, self, delivery.gauge, delivery.readings, result)
   claim are_described(result)
 
   // No day's last flow is forgotten.
-  claim @withdrawn[gauge].remembers(
-    was.withdrawn[gauge],
+  claim @withdrawn[delivery.gauge].remembers(
+    was.withdrawn[delivery.gauge],
     was.marked.figures.river.start,
-    was.marked.readings[gauge],
-    readings.size,
+    was.marked.readings[delivery.gauge],
+    delivery.readings.size,
   )
-  claim every at in 0..@withdrawn.size { at == gauge or @withdrawn[at] == was.withdrawn[at] }
+  claim every at in 0..@withdrawn.size {
+    at == delivery.gauge or @withdrawn[at] == was.withdrawn[at]
+  }
 
   // Each day that comes back is added with the flow that it last had, in one step.
-  claim are_back(was, @marked, gauge, readings.size)
+  claim has_gained(was, @marked, delivery)
   claim never uses MarkedBasin.correct except [Updater.revise]
   claim Updater.revise.calls.size <= 1
 
+  Delivery { gauge, readings, .. } = delivery
   River { start, stations } = @marked.figures.river
   current = @marked.readings_of(gauge)
-  restored = put_back(current, returnable(@withdrawn[gauge], stations[gauge], start), readings)
+  last_flows = returnable(@withdrawn[gauge], stations[gauge], start)
   @withdrawn[gauge] = @withdrawn[gauge].withdrawn_after(start, current, readings.size)
-  if restored is some(flows) { @revise(gauge, flows) } else { [] }
-}
-
-// The current readings, carried on to the last withdrawn day that's delivered, or none if no such
-// day is.
-fn put_back(current: [Volume?], withdrawn: [Volume??], delivered: [Volume?]) -> Readings? {
-  last = try withdrawn.first_items(delivered.size).find_last_where(flow => flow is not none)
-  if last < current.size { return none }
-  List.filled_by(last + 1, day => {
-    if day < current.size { current[day] } else { returning_flow(withdrawn, delivered, day) }
+  if readings.size <= current.size { return [] }
+  longer = List.filled_by(readings.size, day => {
+    if day < current.size { current[day] } else { returning_flow(last_flows, readings, day) }
   })
+
+  @revise(gauge, longer)
 }
 
 // Returns one report, or none if the readings are the same as before.
