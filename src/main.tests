@@ -1018,7 +1018,7 @@ test "a correction is named though its day was withdrawn first" with scenarios {
   with_example(() => {
     process = watch_example()
     expect deliver(process, alder_path, gauge_file(0, example_alder[..7]))
-      == second_week_added.replace("added", "withdrew") + wrote_below_alder
+      == second_week_withdrawn + wrote_below_alder
     expect deliver(process, alder_path, gauge_file(0, lower_peak))
       == second_week_added + lower_peak_report + wrote_below_alder
     expect log().contains("Z {second_week_added}") and log().ends_with("Z {lower_peak_report}")
@@ -1202,6 +1202,17 @@ test "a correction that comes with new days is followed through them" with scena
     _ = resend_alder(example_alder[..7])
     write_file(birch_path, gauge_file(0, example_birch))
     expect resend_alder(example_corrected) == both_second_weeks_added + example_report + wrote_all
+  })
+}
+
+const second_week_withdrawn = second_week_added.replace("added", "withdrew")
+
+test "a correction that comes with a withdrawal is named on the days that go" with scenarios {
+  with_example(() => {
+    expect resend_alder(example_corrected[..7])
+      == example_report + second_week_withdrawn + wrote_below_alder
+    expect resend_alder(example_corrected) == second_week_added + wrote_below_alder
+    expect station("mouth")?.contains("\n2024-03-15,316\n") == true
   })
 }
 
