@@ -1111,15 +1111,9 @@ test "wherever a later gauge's return is cut short, two corrections name each ch
 
     write_file(alder_path, january([5, 10]))
     write_file(birch_path, january([5, 10]))
-    _ = scenarios.start_command(once)
     operation = each(1..=150)
-    (_, stopped) = sim.pause_at_file_operation(
-      operation,
-      1m,
-      () => scenarios.wait(5s),
-      _ => scenarios.power_loss(),
-    )
-    if operation == 150 { expect stopped is none }  // So no operation was left out.
+    was_cut = cut_power_in_run(operation)
+    if operation == 150 { expect not was_cut }  // So no operation was left out.
 
     expect run_command(once).exit_code == 0
     expect station("lake") == "date,flow,stored\n2024-01-01,10,0\n2024-01-02,15,5\n"
@@ -1213,6 +1207,23 @@ test "a correction that comes with a withdrawal is named on the days that go" wi
       == example_report + second_week_withdrawn + wrote_below_alder
     expect resend_alder(example_corrected) == second_week_added + wrote_below_alder
     expect station("mouth")?.contains("\n2024-03-15,316\n") == true
+  })
+}
+
+test "wherever an update is cut short, one gauge's withdrawal hides no other's correction"
+    with scenarios {
+  with_example(() => {
+    write_file(alder_path, gauge_file(0, example_corrected[..7]))
+    write_file(birch_path, gauge_file(0, [40] + example_birch[1..7]))
+    operation = each(1..=200)
+    was_cut = cut_power_in_run(operation)
+    if operation == 200 { expect not was_cut }  // So no operation was left out.
+
+    expect run_command(once).exit_code == 0
+    expect log().contains(example_report)
+    expect log().contains("  mouth: flow changed on 2024-03-15 (1 day, net +10)\n")
+    expect log().contains(second_week_withdrawn) and log().contains("  birch: withdrew 2024-03-08")
+    expect station("birch") == gauge_file(0, [40] + example_birch[1..7])
   })
 }
 
@@ -2272,9 +2283,22 @@ fn overlaid(days: [Readings], values: [Readings]) -> List<Readings> {
   })
 }
 
+// Starts a run, and cuts the power just before this file operation. Returns false if it had ended.
+fn cut_power_in_run(operation: Int) -> Bool {
+  _ = scenarios.start_command(once)
+  (_, stopped) = sim.pause_at_file_operation(
+    operation,
+    1m,
+    () => scenarios.wait(5s),
+    _ => scenarios.power_loss(),
+  )
+  stopped is not none
+}
+
 test "whatever comes with them, corrections name each published figure that they change" (
   plan: [model.StationPlan; 6],
   resends: [Resend; 6],
+  power_cut_at: u8?,
 ) with scenarios {
   shape = model.river_of(copy plan[..])
   both = List.filled_by(plan.size, at => resends[at].readings(shape.stations[at], plan[at]))
@@ -2291,9 +2315,11 @@ test "whatever comes with them, corrections name each published figure that they
       if resends[at].starts_afresh and read_file(path) is not none { scenarios.remove_file(path) }
     }
 
+    if power_cut_at is some(operation) { _ = cut_power_in_run(Int(operation) + 1) }
     expect run_command(once).exit_code == 0
     reports = log()[logged..]
-    changed = log_reader.differences(shape, overlaid(after, before), after)
+    changed = log_reader.differences(shape, before, overlaid(before, after))
+      + log_reader.differences(shape, overlaid(after, before), after)
     expect changed.filter(figure => not log_reader.names(reports, figure)) == []
   })
 }
