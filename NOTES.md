@@ -1,6 +1,12 @@
 # Notes
 
 ## Open questions about the spec
+- **Does rule 7 cover a figure that a change to river.txt takes away in the same update?** If a gauge is added or
+  renamed before its files have come, the figures below it go, and there are no readings to follow a correction
+  through them with. So the change to river.txt counts as coming first, and they're only "added" later. The same
+  goes for a gauge that starts afresh with fewer days.
+
+These two are settled:
 - **How is an estimated `supplied` marked?** The ticket gives no word for it, but rule 12 needs one, since it
   can rest on a missing day even where `flow` and `stored` are certain. So `estimated` then says `supplied`,
   after any other word, as in `both+supplied`. A report says "supply is now estimated on", or "no longer".
@@ -19,7 +25,9 @@
    that's cut exactly at the end of a line can't be told from a withdrawal, and counts as one.
 6. A crash never leaves me half a station file, and the next run finishes the update.
 7. I'm told of every correction, with each station and day that it changed, even one that arrives with
-   a new start, or whose day was withdrawn in between.
+   a new start, or whose day was withdrawn in between. Its report names every figure that it changes, among
+   those published just before or just after its update, whatever other readings come or go with it. One that's
+   published at neither time is only "added" later.
 8. Moving the start earlier never takes a published day away from me, except below a gauge that had no
    accepted readings from the old start on.
 9. A correction recomputes only the stations and days that it can reach.
@@ -82,12 +90,12 @@
 - Starting, or saving river.txt, recalculates everything in memory and rewrites any station file that
   differs. That's also when one that was edited or removed by hand is restored.
 - The file of a station that's taken out of river.txt is left as it is.
-- In an update, every gauge gains its later days before any gauge's files are compared. Both go in
-  river.txt's order, and each report is on top of those before it.
 - Station files are replaced one at a time, so during an update some are old and some are new.
 - After a crash, a correction may be logged twice. One that had begun to be published is finished and
   logged, even if its file has changed since. If accepted/unlogged.json is damaged, the program exits
   with 2 until it's removed.
+- An update's corrections take effect before its withdrawals. If a crash falls between them and a gauge's files are
+  then refused, it keeps the correction and the days that it was about to lose.
 - A gauge's file in accepted/ also counts as damaged if it can't be opened, as when it's a folder or a link.
   If several gauges hold the river back, for that, for an earlier start or for a lack of `usual`, the message
   names the first in river.txt.

@@ -113,20 +113,27 @@ first, or move the start past those days.
 There's no limit on how many days are estimated. **One reading whose year is mistyped far ahead makes every
 day up to it missing.** The report shows that, and correcting the row withdraws those days.
 
-## Days that are withdrawn and come back
+## New days, corrections and withdrawals
 
-A withdrawal is taken and reported, and its days then appear in no figure. But the flow that each last had
-is remembered, across restarts, crashes and moves of the start. When the gauge's files give such days again:
+An update's reports come in three rounds, each in river.txt's order:
 
-1. They're put back with the flows that they last had, in a report that says "added". It goes as far as the
-   last such day that the files give. Any day before that which never had a flow takes the files' flow.
-   A missing day is put back as missing or, if `usual` has gone, counts as never having had a flow.
-2. Once that's done for every gauge in the update, the files are compared with those readings as usual. Any
-   difference, including a new day, gets a second report.
+1. **Added.** Every gauge gains all the later days that its files give. A withdrawn day comes back as it last
+   was, and any other takes what the files say.
+2. **Corrected.** Every gauge's files are compared on the days that they give. Days that they withdraw are
+   still in place.
+3. **Withdrawn.** Every gauge loses the days that it withdraws.
 
-The station files get only the final figures. Like any report, the second names only the figures that are
-known at that point. **Those that wait for another gauge's days, which come back in a later update, are then
-only "added", even if they've changed.**
+A gauge has one report for each round that changes it, on top of those before it. The station files get only the
+final figures, and each is written at most once.
+
+So a correction's report names every figure that it changes, among those published just before or just after its
+update. **A figure that's published at neither time is only "added" later, even if it has changed.** That's so of
+one that was withdrawn earlier, or that waits for another gauge's days. A change to river.txt counts as coming
+before the update, so it's also so below a new gauge whose files haven't come.
+
+A withdrawn day appears in no figure. But the flow that it last had is remembered, across restarts, crashes and
+moves of the start, so coming back with another flow is a correction. A missing day is put back as missing or, if
+`usual` has gone, counts as never having had a flow.
 
 ## Moving the start earlier
 

@@ -121,6 +121,14 @@ pub fn ModelFolder.update(edit self, valley: River) -> Bool {
 
   for at, station in valley.stations {
     if station.kind is not :gauge { continue }
+    flows = @delivered(valley, station) else continue
+    var corrected = copy readings[at]
+    for day, flow in flows { corrected[day] = flow }
+    @report(valley, edit readings, at, corrected)
+  }
+
+  for at, station in valley.stations {
+    if station.kind is not :gauge { continue }
     if @delivered(valley, station) is some(flows) { @report(valley, edit readings, at, flows) }
 
     edit accepted = @accepted.get_or_insert(station.name, Map())

@@ -24,7 +24,8 @@ pub type Updater {
   stale: Set<Size>,
   // The gauges that gained days from an earlier start, which haven't been saved as accepted yet.
   extended: List<Size>,
-  // The reports that a run that was cut short may not have logged.
+  // The reports that have taken effect, in this run or one that was cut short, and aren't logged
+  // yet.
   owed: List<Text>,
 }
   claim @set_aside.size == @marked.marks.size and @withdrawn.size == @marked.marks.size
@@ -85,6 +86,27 @@ spec fn is_kept(report: Text) -> Bool {
 
 spec fn is_logged(report: Text) -> Bool {
   any outputs.append_to_log(_, reports) returned _ { reports.has(report) }
+}
+
+// That's so of the reports that were owed, and of all that the rounds have made so far.
+spec fn are_all_kept(owed: [Text]) -> Bool {
+  (every text in owed { is_kept(text) })
+    and (after Updater.correct returned made {
+      every text in made.reports { is_kept(text) }
+    })
+    and after Updater.withdraw_all returned made {
+      every text in made.reports { is_kept(text) }
+    }
+}
+
+spec fn are_all_logged(owed: [Text]) -> Bool {
+  (every text in owed { is_logged(text) })
+    and (after Updater.correct returned made {
+      every text in made.reports { is_logged(text) }
+    })
+    and after Updater.withdraw_all returned made {
+      every text in made.reports { is_logged(text) }
+    }
 }
 
 // All that a gauge's files say now.
@@ -375,7 +397,14 @@ spec fn is_answered(gauge: Text, deliveries: [Delivery], refused: [RefusedGauge]
       and any inputs.read_gauge(_, name, _, _) failed _ { name == gauge })
 }
 
-// Reads these gauges' files. The deliveries are in the river's order.
+// They're in the river's order, and no gauge has two.
+pub spec fn are_in_order(deliveries: [Delivery]) -> Bool {
+  every i in 0..deliveries.size {
+    every j in 0..i { deliveries[j].gauge < deliveries[i].gauge }
+  }
+}
+
+// Reads these gauges' files.
 pub fn Updater.read_gauges(
   self,
   folder: io.Folder,
@@ -386,6 +415,8 @@ pub fn Updater.read_gauges(
 
   // However many names there are, gauges/ is listed at most once.
   claim inputs.list_gauges.calls.size <= 1
+
+  claim are_in_order(result.0)
 
   // A delivery is just what that gauge's own files gave, so files that are refused make none.
   claim if succeeds {
@@ -435,48 +466,30 @@ fn Updater.leeway(self, gauge: Size) -> Leeway {
   @readings(gauge).leeway(estimator, start)
 }
 
-// Each gauge has the latest of the first `count` deliveries, or if it had none, its old readings.
-spec fn has_deliveries(
-  was: MarkedBasin,
-  now: MarkedBasin,
-  deliveries: [Delivery],
-  count: Int,
-) -> Bool {
-  now.figures.river == was.figures.river
+// The gauges that have none of the first `count` deliveries are as they were.
+spec fn spares_others(was: Updater, now: Updater, deliveries: [Delivery], count: Int) -> Bool {
+  now.marked.figures.river == was.marked.figures.river
     and count <= deliveries.size
-    and (every i in 0..count {
-      is_gauge(was.figures.river, deliveries[i].gauge)
-        and if every later in i + 1..count { deliveries[later].gauge != deliveries[i].gauge } {
-          now.readings[deliveries[i].gauge] == deliveries[i].readings
-        }
-    })
-    and every at in 0..was.marks.size {
-      if is_gauge(was.figures.river, at) and every i in 0..count { deliveries[i].gauge != at } {
-        now.readings[at] == was.readings[at]
+    and (every i in 0..count { is_gauge(was.marked.figures.river, deliveries[i].gauge) })
+    and every at in 0..was.marked.marks.size {
+      if every i in 0..count { deliveries[i].gauge != at } {
+        now.marked.readings[at] == was.marked.readings[at]
+          and now.withdrawn[at] == was.withdrawn[at]
       }
     }
 }
 
-// A gauge that has one of the first `count` deliveries remembers each day that it doesn't give, and
-// one that has none remembers what it did.
-spec fn are_remembered(was: Updater, now: [Accepted], deliveries: [Delivery], count: Int) -> Bool {
-  now.size == was.withdrawn.size
-    and count <= deliveries.size
-    and (every i in 0..count {
-      Delivery { gauge, readings, .. } = deliveries[i]
-      gauge < now.size
-        and if every other in 0..count { other == i or deliveries[other].gauge != gauge } {
-          now[gauge].remembers(
-            was.withdrawn[gauge],
-            was.marked.figures.river.start,
-            was.marked.readings[gauge],
-            readings.size,
-          )
-        }
-    })
-    and every at in 0..now.size {
-      if every i in 0..count { deliveries[i].gauge != at } { now[at] == was.withdrawn[at] }
-    }
+// The gauge has just the delivery's readings, and remembers each day that it doesn't give.
+spec fn has_delivery(was: Updater, now: Updater, delivery: Delivery) -> Bool {
+  Delivery { gauge, readings, .. } = delivery
+  gauge < min(was.withdrawn.size, now.withdrawn.size)
+    and now.marked.readings[gauge] == readings
+    and now.withdrawn[gauge].remembers(
+      was.withdrawn[gauge],
+      was.marked.figures.river.start,
+      was.marked.readings[gauge],
+      readings.size,
+    )
 }
 
 spec fn are_resent(marked: MarkedBasin, deliveries: [Delivery]) -> Bool {
@@ -485,22 +498,25 @@ spec fn are_resent(marked: MarkedBasin, deliveries: [Delivery]) -> Bool {
   }
 }
 
-// Makes the corrections one after another, and then writes each station's file at most once. After
-// a failure, load a new Updater.
+// Takes the deliveries in three rounds: their later days are added, the days that they give are
+// corrected, and the rest are withdrawn. So a correction is followed through every day that's
+// published before or after. Then each station's file is written at most once. After a failure,
+// load a new Updater.
 pub fn Updater.apply(edit self, folder: io.Folder, deliveries: [Delivery]) {
+  proved require are_in_order(deliveries)
+
   claim never uses Basin.calculate
   claim never uses outputs.save_station except [Updater.publish]
   claim Updater.publish.calls.size <= 1
 
   claim @set_aside == old @set_aside
   claim if succeeds {
-    are_remembered(old self, @withdrawn, deliveries, deliveries.size)
+    spares_others(old self, self, deliveries, deliveries.size)
+      and (every delivery in deliveries { has_delivery(old self, self, delivery) })
+      and @stale.is_empty()
   }
 
   spec was = old @marked
-  claim if succeeds {
-    has_deliveries(was, @marked, deliveries, deliveries.size) and @stale.is_empty()
-  }
 
   // An update only fails if one of its writes does.
   claim if fails {
@@ -527,28 +543,17 @@ pub fn Updater.apply(edit self, folder: io.Folder, deliveries: [Delivery]) {
   }
 
   // Every correction is described, and every report is logged, even one from an earlier run.
-  claim never uses MarkedBasin.correct except [Updater.correct]
-  claim if succeeds {
-    (every text in old @owed { is_logged(text) })
-      and after Updater.correct returned corrections {
-        every text in corrections.reports { is_logged(text) }
-      }
-  }
+  claim never uses MarkedBasin.correct except [Updater.correct, Updater.withdraw_all]
+  claim if succeeds { are_all_logged(old @owed) }
 
-  // No readings are accepted until every report is on disk, and those stay until they're logged.
-  claim before outputs.save_accepted(_, _, _) {
-    last Updater.correct returned corrections
-      and every text in old @owed + corrections.reports { is_kept(text) }
-  }
-
-  claim before outputs.remove_unlogged(_) {
-    last Updater.correct returned corrections
-      and every text in old @owed + corrections.reports { is_logged(text) }
-  }
+  // No readings are accepted until every report so far is on disk, and those stay until they're
+  // logged.
+  claim before outputs.save_accepted(_, _, _) { are_all_kept(old @owed) }
+  claim before outputs.remove_unlogged(_) { are_all_logged(old @owed) }
 
   // Nothing is shown that the next run could take back, if this one were cut short.
   claim never uses outputs.append_to_log except [Updater.publish]
-  claim before Updater.publish(updater, _, _) {
+  claim before Updater.publish(updater, _) {
     every at in 0..was.marks.size {
       if is_gauge(was.figures.river, at)
           and ((old @extended).has(at) or updater.marked.readings[at] != was.readings[at]) {
@@ -574,12 +579,13 @@ pub fn Updater.apply(edit self, folder: io.Folder, deliveries: [Delivery]) {
 
   if deliveries.is_empty() and @stale.is_empty() and @owed.is_empty() { return }
   corrections = @correct(deliveries)
-  reports = @owed + corrections.reports
-  if not reports.is_empty() { outputs.save_unlogged(folder, @unlogged(corrections)) }
-  @accept(folder, corrections.gauges.sorted())
-  @extended.clear()
-  @owed.clear()
-  @publish(folder, reports)
+
+  // These are accepted before any day is withdrawn. Otherwise a crash could leave a correction for
+  // the next run to work out, with another gauge's days already gone.
+  @commit(folder, corrections)
+  withdrawals = @withdraw_all(deliveries)
+  @commit(folder, withdrawals)
+  @publish(folder)
 }
 
 // The reports, and the gauge that each is about. A gauge has one for each round that changes it.
@@ -616,11 +622,11 @@ spec fn are_described(reports: [Text]) -> Bool {
 
 // The gauge has kept its readings, and gained the delivery's later days. One that was withdrawn is
 // as it last was, and any other is as it's delivered.
-spec fn has_gained(was: Updater, now: MarkedBasin, delivery: Delivery) -> Bool {
+spec fn has_gained(was: Updater, now: Updater, delivery: Delivery) -> Bool {
   River { start, stations } = was.marked.figures.river
   Delivery { gauge, readings, .. } = delivery
-  if gauge >= min(stations.size, now.marks.size) { return false }
-  (had, has) = (was.marked.readings[gauge], now.readings[gauge])
+  if gauge >= min(stations.size, now.withdrawn.size) { return false }
+  (had, has) = (was.marked.readings[gauge], now.marked.readings[gauge])
   has.size == max(had.size, readings.size)
     and (every day in 0..had.size { has[day] == had[day] })
     and (every reading in was.withdrawn[gauge].readings {
@@ -629,45 +635,46 @@ spec fn has_gained(was: Updater, now: MarkedBasin, delivery: Delivery) -> Bool {
         has[day] == reading.flow
       }
     })
-    and every day in had.size..readings.size {
+    and (every day in had.size..readings.size {
       has[day] == readings[day] or was.withdrawn[gauge].has_day(accepted.day_of(start) + day)
-    }
-}
-
-// That's so for each of the first `count` deliveries, and the other gauges' readings are as they
-// were.
-spec fn have_all_gained(
-  was: Updater,
-  now: MarkedBasin,
-  deliveries: [Delivery],
-  count: Int,
-) -> Bool {
-  now.figures.river == was.marked.figures.river
-    and count <= deliveries.size
-    and (every i in 0..count {
-      if every other in 0..count { other == i or deliveries[other].gauge != deliveries[i].gauge } {
-        has_gained(was, now, deliveries[i])
-      }
     })
-    and every at in 0..now.marks.size {
-      if every i in 0..count { deliveries[i].gauge != at } {
-        now.readings[at] == was.marked.readings[at]
-      }
-    }
+    and now.withdrawn[gauge].remembers(was.withdrawn[gauge], start, [], readings.size)
 }
 
-// Every gauge's later days are added first, so that a correction is named at the stations that were
-// waiting for them.
+// The gauge has the delivery's readings, and then any later days that it had.
+spec fn is_corrected(was: MarkedBasin, now: MarkedBasin, delivery: Delivery) -> Bool {
+  Delivery { gauge, readings, .. } = delivery
+  if gauge >= min(was.marks.size, now.marks.size) { return false }
+  (had, has) = (was.readings[gauge], now.readings[gauge])
+  has.size == max(had.size, readings.size) and every day, flow in has {
+    flow == if day < readings.size { readings[day] } else { had[day] }
+  }
+}
+
+// The first two rounds. Every gauge's later days are added first, so that a correction is named at
+// the stations that were waiting for them.
 fn Updater.correct(edit self, deliveries: [Delivery]) -> Corrections {
-  claim has_deliveries(old @marked, @marked, deliveries, deliveries.size)
-  claim are_remembered(old self, @withdrawn, deliveries, deliveries.size)
-  claim has_reported(old self, self, deliveries, result)
+  proved require are_in_order(deliveries)
+
+  spec was = old self
+  claim spares_others(was, self, deliveries, deliveries.size)
+  claim every delivery in deliveries {
+    is_corrected(was.marked, @marked, delivery)
+      and @withdrawn[delivery.gauge].remembers(
+        was.withdrawn[delivery.gauge],
+        was.marked.figures.river.start,
+        [],
+        delivery.readings.size,
+      )
+  }
+
+  claim has_reported(was, self, deliveries, result)
   claim are_described(result.reports)
 
   // A day that had a flow is never added with another one.
-  claim never uses MarkedBasin.correct except [Updater.add_days, Updater.compare_all]
+  claim never uses MarkedBasin.correct except [Updater.add_all, Updater.compare_all]
   claim before Updater.compare_all(updater, _) {
-    have_all_gained(old self, updater.marked, deliveries, deliveries.size)
+    every delivery in deliveries { has_gained(was, updater, delivery) }
   }
 
   added = @add_all(deliveries)
@@ -690,8 +697,10 @@ spec fn has_reported(
 }
 
 fn Updater.add_all(edit self, deliveries: [Delivery]) -> Corrections {
-  claim have_all_gained(old self, @marked, deliveries, deliveries.size)
-  claim are_remembered(old self, @withdrawn, deliveries, deliveries.size)
+  proved require are_in_order(deliveries)
+
+  claim spares_others(old self, self, deliveries, deliveries.size)
+  claim every delivery in deliveries { has_gained(old self, self, delivery) }
   claim has_reported(old self, self, deliveries, result)
   claim are_described(result.reports)
 
@@ -706,15 +715,29 @@ fn Updater.add_all(edit self, deliveries: [Delivery]) -> Corrections {
 }
 
 fn Updater.compare_all(edit self, deliveries: [Delivery]) -> Corrections {
-  claim has_deliveries(old @marked, @marked, deliveries, deliveries.size)
+  proved require are_in_order(deliveries)
+
+  claim spares_others(old self, self, deliveries, deliveries.size)
+  claim every delivery in deliveries { is_corrected(old @marked, @marked, delivery) }
   claim has_reported(old self, self, deliveries, result)
   claim are_described(result.reports)
 
   var corrections = Corrections {}
-  for delivery in deliveries {
-    corrections.add(delivery.gauge, @revise(delivery.gauge, delivery.readings))
-  }
+  for delivery in deliveries { corrections.add(delivery.gauge, @compare(delivery)) }
+  corrections
+}
 
+// The last round.
+fn Updater.withdraw_all(edit self, deliveries: [Delivery]) -> Corrections {
+  proved require are_in_order(deliveries)
+
+  claim spares_others(old self, self, deliveries, deliveries.size)
+  claim every delivery in deliveries { has_lost(old self, self, delivery) }
+  claim has_reported(old self, self, deliveries, result)
+  claim are_described(result.reports)
+
+  var corrections = Corrections {}
+  for delivery in deliveries { corrections.add(delivery.gauge, @withdraw_days(delivery)) }
   corrections
 }
 
@@ -734,6 +757,7 @@ spec fn has_taken(
       (now.marked.is_same_at(was.marked, at) or now.stale.has(at))
         and (now.marked.readings[at] == was.marked.readings[at]
           or (at == gauge and reports.size > 0))
+        and (at == gauge or now.withdrawn[at] == was.withdrawn[at])
     })
     and if was.marked.readings[gauge] == readings {
       reports.size == 0 and identical(now.stale, was.stale)
@@ -741,26 +765,13 @@ spec fn has_taken(
 }
 
 // Gives a gauge the delivery's later days. Those that were withdrawn are put back as they were, so
-// that any change to them is a correction, and the days that it withdraws are remembered. Returns
-// one report, or none if there's no later day.
+// that any change to them is a correction. Returns one report, or none if there's no later day.
 fn Updater.add_days(edit self, delivery: Delivery) -> List<Text> {
-  spec was = old self
-  claim has_taken(was, self, delivery.gauge, delivery.readings, result)
+  claim has_taken(old self, self, delivery.gauge, delivery.readings, result)
   claim are_described(result)
 
-  // No day's last flow is forgotten.
-  claim @withdrawn[delivery.gauge].remembers(
-    was.withdrawn[delivery.gauge],
-    was.marked.figures.river.start,
-    was.marked.readings[delivery.gauge],
-    delivery.readings.size,
-  )
-  claim every at in 0..@withdrawn.size {
-    at == delivery.gauge or @withdrawn[at] == was.withdrawn[at]
-  }
-
   // Each day that comes back is added with the flow that it last had, in one step.
-  claim has_gained(was, @marked, delivery)
+  claim has_gained(old self, self, delivery)
   claim never uses MarkedBasin.correct except [Updater.revise]
   claim Updater.revise.calls.size <= 1
 
@@ -768,13 +779,56 @@ fn Updater.add_days(edit self, delivery: Delivery) -> List<Text> {
   River { start, stations } = @marked.figures.river
   current = @marked.readings_of(gauge)
   last_flows = returnable(@withdrawn[gauge], stations[gauge], start)
-  @withdrawn[gauge] = @withdrawn[gauge].withdrawn_after(start, current, readings.size)
+  @withdrawn[gauge] = @withdrawn[gauge].withdrawn_after(start, [], readings.size)
   if readings.size <= current.size { return [] }
   longer = List.filled_by(readings.size, day => {
     if day < current.size { current[day] } else { returning_flow(last_flows, readings, day) }
   })
 
   @revise(gauge, longer)
+}
+
+// Corrects the days that the delivery gives, and leaves any that it withdraws in place.
+fn Updater.compare(edit self, delivery: Delivery) -> List<Text> {
+  claim has_taken(old self, self, delivery.gauge, delivery.readings, result)
+  claim are_described(result)
+  claim is_corrected(old @marked, @marked, delivery)
+
+  Delivery { gauge, readings, .. } = delivery
+  current = @marked.readings_of(gauge)
+  if readings == current.first_items(readings.size) { return [] }
+  @revise(gauge, readings + current[min(readings.size, current.size)..])
+}
+
+// If the gauge had days after the delivery's last, it has lost just those, and remembers them.
+spec fn has_lost(was: Updater, now: Updater, delivery: Delivery) -> Bool {
+  Delivery { gauge, readings, .. } = delivery
+  if gauge >= min(was.withdrawn.size, now.withdrawn.size) { return false }
+  had = was.marked.readings[gauge]
+  now.marked.readings[gauge] == had.first_items(readings.size)
+    and if had.size <= readings.size {
+      now.withdrawn[gauge] == was.withdrawn[gauge]
+    } else {
+      now.withdrawn[gauge].remembers(
+        was.withdrawn[gauge],
+        was.marked.figures.river.start,
+        had,
+        readings.size,
+      )
+    }
+}
+
+fn Updater.withdraw_days(edit self, delivery: Delivery) -> List<Text> {
+  claim has_taken(old self, self, delivery.gauge, delivery.readings, result)
+  claim are_described(result)
+  claim has_lost(old self, self, delivery)
+
+  Delivery { gauge, readings, .. } = delivery
+  current = @marked.readings_of(gauge)
+  if current.size <= readings.size { return [] }
+  start = @marked.figures.river.start
+  @withdrawn[gauge] = @withdrawn[gauge].withdrawn_after(start, current, readings.size)
+  @revise(gauge, current[..readings.size])
 }
 
 // Returns one report, or none if the readings are the same as before.
@@ -796,6 +850,18 @@ fn mark_stale(edit stale: Set<Size>, effects: Effects) {
   }
 
   for remarked in effects.remarked { stale.add(remarked.station) }
+}
+
+// Makes the corrections take effect. From then on their reports are owed to the log.
+fn Updater.commit(edit self, folder: io.Folder, corrections: Corrections) {
+  proved require corrections.gauges.size == corrections.reports.size
+
+  if corrections.gauges.is_empty() and @extended.is_empty() { return }
+  reports = @owed + corrections.reports
+  if not reports.is_empty() { outputs.save_unlogged(folder, @unlogged(corrections)) }
+  @accept(folder, corrections.gauges.sorted())
+  @extended.clear()
+  @owed = reports
 }
 
 fn Updater.unlogged(self, corrections: Corrections) -> Unlogged {
@@ -835,23 +901,23 @@ fn Updater.accept(self, folder: io.Folder, corrected: [Size]) {
 }
 
 // The reports are removed last, so after a crash one may be logged twice but is never left out.
-fn Updater.publish(edit self, folder: io.Folder, reports: [Text]) {
-  claim identical(self, Updater { ..old self, stale: @stale })
+fn Updater.publish(edit self, folder: io.Folder) {
+  claim identical(self, Updater { ..old self, stale: @stale, owed: @owed })
 
   // Only the stale stations are saved, and each with its own figures.
   claim before outputs.save_station(_, name, text) {
     any at in old @stale { is_file_of(old @marked, at, name, text) }
   }
 
-  claim before outputs.append_to_log(_, _) { not reports.is_empty() }
+  claim before outputs.append_to_log(_, _) { not (old @owed).is_empty() }
   claim before outputs.remove_unlogged(_) {
-    not reports.is_empty() and every text in reports { is_logged(text) }
+    not (old @owed).is_empty() and every text in old @owed { is_logged(text) }
   }
 
   claim if succeeds {
     @stale.is_empty()
       and (every at in old @stale { is_published(@marked, at) })
-      and every text in reports { is_logged(text) }
+      and every text in old @owed { is_logged(text) }
   }
 
   var written = List<Text>()
@@ -860,6 +926,7 @@ fn Updater.publish(edit self, folder: io.Folder, reports: [Text]) {
   }
 
   @stale.clear()
+  reports = replace(edit @owed, [])
   if not reports.is_empty() {
     outputs.append_to_log(folder, reports)
     outputs.remove_unlogged(folder)
