@@ -1616,6 +1616,66 @@ test "a withdrawn missing day is put back as missing, unless usual has gone" wit
   })
 }
 
+// Returns what's then printed by the watcher or, if there's none, by a run.
+fn send_alder(watcher: HostProcess?, flows: [Int]) -> Text {
+  process = watcher else return resend_alder(flows)
+  deliver(process, alder_path, gauge_file(0, flows))
+}
+
+test "a mistyped year that's mended leaves no trace on the days after it" with scenarios {
+  with_example(() => {
+    write_file("basin/river.txt", river_with("usual=80"))
+    write_file(alder_path, gauge_file(0, example_alder) + "2042-03-15,77\n")
+    watcher = if each(true, false) { some(watch_example()) } else { none }
+    if watcher is none { expect run_command(once).exit_code == 0 }
+    expect alder_lines(send_alder(watcher, example_alder + [77])) == [
+      "flow changed on 2024-03-15 (1 day, net -3)",
+      "flow is no longer estimated on 2024-03-15",
+      "withdrew 2024-03-16 to 2042-03-15",
+    ]
+    expect alder_lines(send_alder(watcher, example_alder + [77, 5])) == ["added 2024-03-16"]
+  })
+}
+
+// A file in accepted/ with the first week's flows, and then these days withdrawn: some that were
+// missing, and a reading.
+fn with_withdrawn_days(flows: [Int], missing: Size, last_flow: Int) -> Text {
+  "{gauge_file(0, flows[..7])}# withdrawn\n{sparse_file("{",".repeat(missing)}{last_flow}", 7)}"
+}
+
+test "an existing folder's 300 withdrawn missing days are remembered, and 301 aren't"
+    with scenarios {
+  with_basin(() => {
+    write_file(
+      "basin/river.txt",
+      """
+        start 2024-03-01
+        gauge alder to=forks travel=2 usual=80
+        gauge birch to=forks travel=1 usual=30
+        junction forks
+        """,
+    )
+    write_file(alder_accepted, with_withdrawn_days(example_alder, 300, 77))
+    write_file("basin/accepted/birch.csv", with_withdrawn_days(example_birch, 301, 35))
+    write_file(birch_path, gauge_file(0, example_birch[..8]))
+    expect resend_alder(example_alder[..8]) == """
+      New readings at alder
+        alder: added 2024-03-08
+        alder: flow is now estimated on 2024-03-08
+        forks: no change on the days that are known
+      New readings at birch
+        birch: added 2024-03-08
+        forks: added 2024-03-09
+      New readings at alder
+        alder: flow changed on 2024-03-08 (1 day, net +10)
+        alder: flow is no longer estimated on 2024-03-08
+        forks: no change on the days that are known
+      Wrote alder, birch, forks.
+
+      """
+  })
+}
+
 test "an earlier start never leaves a record ending on a missing day" with scenarios {
   with_missing_days(() => {
     write_file("basin/river.txt", river_with(alder_settings, start: 6))
