@@ -2305,6 +2305,54 @@ test "as days go missing and come back, the files and the log match a model" (
   })
 }
 
+// Readings on these days have runs of missing days between them that are around the limit of 300.
+table Landmark | day: Int {
+  first        | 0
+  second       | 1
+  halfway      | 150
+  at_limit     | 301
+  over_limit   | 302
+  further      | 303
+  far          | 603
+}
+
+type Landmarks = List<Landmark> where it.size <= 3
+type OutageEvent = send(Landmarks) | start(Landmark)
+
+test "as long runs of missing days go and come back, the files and the log match a model" (
+  events: [OutageEvent; 8],
+  is_watching: Bool,
+) with scenarios {
+  scenarios.run(main, autostart: false, () => {
+    var expected = ModelFolder {}, text = "start {example_date(0)}\ngauge ash usual=2"
+    var in_use = river_file.parse(text)
+    write_file("basin/river.txt", text)
+    if is_watching { _ = scenarios.start_command("basin") }
+    scenarios.wait(5s)
+    for event in events {
+      match event {
+        :send(landmarks) => {
+          days = landmarks.map(landmark => landmark.day)
+          cells = List.filled_by((days.max() else -1) + 1, day => if days.has(day) {
+            Cell.flow(9)
+          } else {
+            Cell.blank
+          })
+
+          write_file("basin/gauges/ash/a.csv", cells_file(0, cells))
+          expected.sent["ash"] = Days { first: example_date(0), cells }
+        }
+        :start(landmark) => {
+          text = "start {example_date(landmark.day)}\ngauge ash usual=2"
+          write_file("basin/river.txt", text)
+        }
+      }
+
+      in_use = check_update(edit expected, in_use, river_file.parse(text), is_watching)
+    }
+  })
+}
+
 // A gauge's files before and after an update. Each leaves out some of the last days.
 data Resend {
   left_out_before: model.Few,

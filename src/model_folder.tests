@@ -20,7 +20,7 @@ pub data ModelFolder {
   sent: Map<Text, Days?> = Map(),
   // Each gauge's days by date. A day only leaves this when it's reported as withdrawn.
   accepted: Map<Text, Map<time.Date, Kept>> = Map(),
-  // The same, but no day ever leaves it.
+  // The same, but a day only leaves this when it's forgotten.
   last_flows: Map<Text, Map<time.Date, Kept>> = Map(),
   stations: Map<Text, Text> = Map(),
   log: Text = "",
@@ -104,6 +104,24 @@ fn ModelFolder.report(
   @log.add(model_texts.report_text(valley, gauge, was, model.recalculate(valley, readings)))
 }
 
+// Where more than 300 days in a row are both withdrawn and missing, they're all forgotten.
+fn ModelFolder.forget(edit self, gauge: Str) {
+  edit last_flows = @last_flows.get(gauge) else return
+  days =
+    last_flows.keys().filter(day => last_flows[day].flow is none and not @accepted[gauge].has(day))
+  var runs = List<List<time.Date>>()
+  for day in days.sorted() {
+    if runs.last()?.last() != day.plus_days(-1) { runs.push([]) }
+    runs[runs.size - 1].push(day)
+  }
+
+  for run in runs {
+    if run.size > 300 {
+      for day in run { last_flows.swap_remove(day) }
+    }
+  }
+}
+
 // Returns false, and changes nothing, if the river is held back.
 pub fn ModelFolder.update(edit self, valley: River) -> Bool {
   var readings = @starting_readings(valley) else return false
@@ -137,6 +155,8 @@ pub fn ModelFolder.update(edit self, valley: River) -> Bool {
       accepted[date(valley, day)] = Kept { flow }
       @last_flows.get_or_insert(station.name, Map())[date(valley, day)] = Kept { flow }
     }
+
+    @forget(station.name)
   }
 
   played = model.recalculate(valley, readings)
