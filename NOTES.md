@@ -27,7 +27,7 @@ These two are settled:
 7. I'm told of every correction, with each station and day that it changed, even one that arrives with
    a new start, or whose day was withdrawn in between. Its report names every figure that it changes, among
    those published just before or just after its update, whatever other readings come or go with it. One that's
-   published at neither time is only "added" later.
+   published at neither time is only "added" later, and so is a missing day that has been forgotten.
 8. Moving the start earlier never takes a published day away from me, except below a gauge that had no
    accepted readings from the old start on.
 9. A correction recomputes only the stations and days that it can reach.
@@ -56,7 +56,10 @@ These two are settled:
 - A change to `codes` changes what the files say, so a day that it makes missing is an ordinary correction.
 - Two rows or files may give the same day only if they agree, so resend a file under its own name.
 - Removing a gauge's last days withdraws them. Removing all of its files is refused.
-- A withdrawn day is remembered until it comes back, or the gauge's file in accepted/ is removed.
+- A withdrawn day that isn't forgotten is remembered until it comes back, or the gauge's file in accepted/ is
+  removed. So is the reading of a mistyped year, which makes the real one for that day a correction.
+- A run of withdrawn missing days is counted whole, even if the start falls inside it or it was withdrawn in parts.
+  One that's forgotten stays in an older file in accepted/ until that gauge's readings next change.
 - Only regular files whose names end in .csv and don't begin with a dot are read. No link inside the
   folder is followed, since the watcher couldn't see a change behind it.
 - To be used from an earlier start, a gauge's files must reach the last day that its accepted readings

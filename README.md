@@ -111,7 +111,8 @@ missing days from the start on, a river.txt that takes its `usual` away is unusa
 first, or move the start past those days.
 
 There's no limit on how many days are estimated. **One reading whose year is mistyped far ahead makes every
-day up to it missing.** The report shows that, and correcting the row withdraws those days.
+day up to it missing.** The report shows that, and correcting the row withdraws those days. If there
+are more than 300 in a row, they're forgotten (see below).
 
 ## New days, corrections and withdrawals
 
@@ -134,6 +135,9 @@ before the update, so it's also so below a new gauge whose files haven't come.
 A withdrawn day appears in no figure. But the flow that it last had is remembered, across restarts, crashes and
 moves of the start, so coming back with another flow is a correction. A missing day is put back as missing or, if
 `usual` has gone, counts as never having had a flow.
+
+**Where more than 300 days in a row are both withdrawn and missing, they're all forgotten,** and count as never having
+had a flow. Readings for them are then only "added". Shorter runs, and every withdrawn reading, are remembered.
 
 ## Moving the start earlier
 

@@ -122,6 +122,50 @@ pub spec fn Accepted.remembers(
   }
 }
 
+// The most withdrawn missing days in a row that are remembered. A longer run is likely to come from
+// a mistyped year, and would have each new day's reading logged as a correction until that year.
+const longest_run = 300
+
+// Every day from `first` to `last` is kept, as missing.
+spec fn Accepted.is_missing_on(self, first: Int, last: Int) -> Bool {
+  every day in first..=last {
+    any reading in @readings { reading.day == day and reading.flow is none }
+  }
+}
+
+// The day is one of more than 300 missing ones in a row.
+pub spec fn Accepted.is_in_long_run(self, day: Int) -> Bool {
+  any first: Day {
+    any last: Day {
+      first <= day <= last and last - first + 1 > 300 and @is_missing_on(first, last)
+    }
+  }
+}
+
+// It has just those of the days that aren't in such a run.
+pub spec fn Accepted.forgets_long_runs(self, all: Accepted) -> Bool {
+  every reading: Reading {
+    @readings.has(reading) == (all.readings.has(reading) and not all.is_in_long_run(reading.day))
+  }
+}
+
+pub fn Accepted.without_long_runs(self) -> Accepted {
+  claim result.forgets_long_runs(self)
+
+  var readings = List<Reading>(), first = 0
+  for end in 1..=@readings.size {
+    if end < @readings.size and are_one_run(@readings[end - 1], @readings[end]) { continue }
+    if end - first <= longest_run { readings.extend(@readings[first..end]) }
+    first = end
+  }
+
+  Accepted { readings }
+}
+
+fn are_one_run(reading: Reading, next: Reading) -> Bool {
+  reading.flow is none and next.flow is none and next.day == reading.day + 1
+}
+
 pub spec fn cell_of(flow: Volume?) -> [u8] {
   if flow is some(amount) { signed_decimal(amount) } else { [] }
 }

@@ -159,7 +159,8 @@ spec fn can_return(gauge: Station, reading: Reading) -> Bool {
   reading.flow is not none or gauge.estimator is not none
 }
 
-// Each withdrawn day is still remembered, or else is among the flows with the one that it last had.
+// Each withdrawn day is still remembered, or else is among the flows with the one that it last had,
+// unless it's in a long run of missing ones. Those are forgotten.
 spec fn recalls(
   saved: History,
   gauge: Station,
@@ -169,7 +170,9 @@ spec fn recalls(
 ) -> Bool {
   every reading in saved.withdrawn.readings {
     day = reading.day - accepted.day_of(start)
-    if 0 <= day < flows.size {
+    if saved.withdrawn.is_in_long_run(reading.day) {
+      not withdrawn.readings.has(reading)
+    } else if 0 <= day < flows.size {
       saved.current.has_day(reading.day)
         or flows[day] == reading.flow
         or not can_return(gauge, reading)
@@ -279,9 +282,10 @@ pub fn Updater.load(folder: io.Folder, take valley: River) -> Updater {
       fail NeedsUsual { gauge: name, missing: valley.date(day) }
     }
 
-    withdrawn[at] = saved.withdrawn.withdrawn_after(valley.start, [], known.size)
+    remembered = saved.withdrawn.without_long_runs()
+    withdrawn[at] = remembered.withdrawn_after(valley.start, [], known.size)
     leeway = saved.leeway(estimator, valley.start)
-    last_flows = returnable(saved.withdrawn, station, valley.start)
+    last_flows = returnable(remembered, station, valley.start)
     readings[at] = fill_in(folder, name, valley.start, leeway, known, last_flows) catch reason {
       fail StartTooEarly {
         start: valley.start,
@@ -479,17 +483,20 @@ spec fn spares_others(was: Updater, now: Updater, deliveries: [Delivery], count:
     }
 }
 
-// The gauge has just the delivery's readings, and remembers each day that it doesn't give.
-spec fn has_delivery(was: Updater, now: Updater, delivery: Delivery) -> Bool {
+// The gauge remembers each day that the delivery doesn't give. If that withdraws any, the long runs
+// of missing ones are then forgotten.
+spec fn remembers_the_rest(was: Updater, now: Updater, delivery: Delivery) -> Bool {
   Delivery { gauge, readings, .. } = delivery
-  gauge < min(was.withdrawn.size, now.withdrawn.size)
-    and now.marked.readings[gauge] == readings
-    and now.withdrawn[gauge].remembers(
-      was.withdrawn[gauge],
-      was.marked.figures.river.start,
-      was.marked.readings[gauge],
-      readings.size,
-    )
+  if gauge >= min(was.withdrawn.size, now.withdrawn.size) { return false }
+  (start, had) = (was.marked.figures.river.start, was.marked.readings[gauge])
+  if had.size <= readings.size {
+    return now.withdrawn[gauge].remembers(was.withdrawn[gauge], start, had, readings.size)
+  }
+
+  any all: Accepted {
+    all.remembers(was.withdrawn[gauge], start, had, readings.size)
+      and now.withdrawn[gauge].forgets_long_runs(all)
+  }
 }
 
 spec fn are_resent(marked: MarkedBasin, deliveries: [Delivery]) -> Bool {
@@ -512,7 +519,10 @@ pub fn Updater.apply(edit self, folder: io.Folder, deliveries: [Delivery]) {
   claim @set_aside == old @set_aside
   claim if succeeds {
     spares_others(old self, self, deliveries, deliveries.size)
-      and (every delivery in deliveries { has_delivery(old self, self, delivery) })
+      and (every delivery in deliveries {
+        @marked.readings[delivery.gauge] == delivery.readings
+          and remembers_the_rest(old self, self, delivery)
+      })
       and @stale.is_empty()
   }
 
@@ -809,12 +819,7 @@ spec fn has_lost(was: Updater, now: Updater, delivery: Delivery) -> Bool {
     and if had.size <= readings.size {
       now.withdrawn[gauge] == was.withdrawn[gauge]
     } else {
-      now.withdrawn[gauge].remembers(
-        was.withdrawn[gauge],
-        was.marked.figures.river.start,
-        had,
-        readings.size,
-      )
+      remembers_the_rest(was, now, delivery)
     }
 }
 
@@ -827,7 +832,8 @@ fn Updater.withdraw_days(edit self, delivery: Delivery) -> List<Text> {
   current = @marked.readings_of(gauge)
   if current.size <= readings.size { return [] }
   start = @marked.figures.river.start
-  @withdrawn[gauge] = @withdrawn[gauge].withdrawn_after(start, current, readings.size)
+  @withdrawn[gauge] =
+    @withdrawn[gauge].withdrawn_after(start, current, readings.size).without_long_runs()
   @revise(gauge, current[..readings.size])
 }
 
