@@ -153,8 +153,19 @@ pub fn Accepted.without_long_runs(self) -> Accepted {
   claim result.forgets_long_runs(self)
 
   var readings = List<Reading>(), first = 0
-  for end in 1..=@readings.size {
-    if end < @readings.size and are_one_run(@readings[end - 1], @readings[end]) { continue }
+  for at in 0..@readings.size {
+    invariant first <= at and (first == at or at < @readings.size)
+    invariant @is_break(first) and every later in first + 1..=at { not @is_break(later) }
+    invariant is_in_order(readings)
+    invariant every kept in readings {
+      @readings[..first].has(kept) and not @is_in_long_run(kept.day)
+    }
+
+    invariant every done in @readings[..first] { readings.has(done) or @is_in_long_run(done.day) }
+
+    end = at + 1
+    if not @is_break(end) { continue }
+    proof run_is_whole(self, first, end)
     if end - first <= longest_run { readings.extend(@readings[first..end]) }
     first = end
   }
@@ -162,8 +173,42 @@ pub fn Accepted.without_long_runs(self) -> Accepted {
   Accepted { readings }
 }
 
-fn are_one_run(reading: Reading, next: Reading) -> Bool {
-  reading.flow is none and next.flow is none and next.day == reading.day + 1
+// No run of missing days carries on into this position from the one before.
+fn Accepted.is_break(self, at: Int) -> Bool {
+  if not (0 < at < @readings.size) { return true }
+  (earlier, later) = (@readings[at - 1], @readings[at])
+  earlier.flow is not none or later.flow is not none or later.day != earlier.day + 1
+}
+
+proof fn days_follow(all: Accepted, first: Int, end: Int) {
+  require 0 <= first < end <= all.readings.size
+  require every at in first + 1..end { not all.is_break(at) }
+  decreases end
+  claim every at in first..end { all.readings[at].day == all.readings[first].day + at - first }
+
+  if end > first + 1 { days_follow(all, first, end - 1) }
+}
+
+// The days between two breaks are in a long run just if there are more than 300 of them.
+proof fn run_is_whole(all: Accepted, first: Int, end: Int) {
+  require 0 <= first < end <= all.readings.size and all.is_break(first) and all.is_break(end)
+  require every at in first + 1..end { not all.is_break(at) }
+  claim every at in first..end {
+    all.is_in_long_run(all.readings[at].day) == (end - first > 300)
+  }
+
+  days_follow(all, first, end)
+  (from, to) = (all.readings[first].day, all.readings[end - 1].day)
+  if end - first > 300 {
+    prove every day in from..=to {
+      all.readings[first + day - from].day == day and all.readings[first + day - from].flow is none
+    }
+
+    prove all.is_missing_on(from, to)
+  } else {
+    prove not all.is_missing_on(from - 1, from)
+    prove not all.is_missing_on(to, to + 1)
+  }
 }
 
 pub spec fn cell_of(flow: Volume?) -> [u8] {

@@ -593,7 +593,14 @@ pub fn Updater.apply(edit self, folder: io.Folder, deliveries: [Delivery]) {
   // These are accepted before any day is withdrawn. Otherwise a crash could leave a correction for
   // the next run to work out, with another gauge's days already gone.
   @commit(folder, corrections)
+  spec corrected = self
   withdrawals = @withdraw_all(deliveries)
+  prove every at in 0..was.marks.size {
+    withdrawals.gauges.has(at)
+      or (@marked.readings[at] == corrected.marked.readings[at]
+        and @withdrawn[at] == corrected.withdrawn[at])
+  }
+
   @commit(folder, withdrawals)
   @publish(folder)
 }
@@ -861,6 +868,11 @@ fn mark_stale(edit stale: Set<Size>, effects: Effects) {
 // Makes the corrections take effect. From then on their reports are owed to the log.
 fn Updater.commit(edit self, folder: io.Folder, corrections: Corrections) {
   proved require corrections.gauges.size == corrections.reports.size
+
+  claim if succeeds {
+    (every at in corrections.gauges { is_accepted(@marked, @set_aside, @withdrawn, at) })
+      and every at in old @extended { is_accepted(@marked, @set_aside, @withdrawn, at) }
+  }
 
   if corrections.gauges.is_empty() and @extended.is_empty() { return }
   reports = @owed + corrections.reports
