@@ -119,6 +119,26 @@ pub proof fn earlier_start_keeps_days(was: Basin, now: Basin, station: Int) {
   keeps_days(was, now, station, station + 1)
 }
 
+// Every station has figures for all the days that it has in `other`.
+pub spec fn Basin.covers(self, other: Basin) -> Bool {
+  @records.size == other.records.size
+    and every at, record in @records { record.size >= other.records[at].size }
+}
+
+// That's so as long as it's so of the gauges.
+pub proof fn covers_with_gauges(longer: Basin, shorter: Basin) {
+  require longer.river == shorter.river
+  require every at, station in longer.river.stations {
+    station.kind is not :gauge or longer.records[at].size >= shorter.records[at].size
+  }
+
+  claim longer.covers(shorter)
+
+  prove every at in 0..longer.records.size { end_of(longer, at) >= end_of(shorter, at) } by {
+    earlier_start_keeps_days(shorter, longer, at)
+  }
+}
+
 // A station that a correction reached.
 pub data Impact { station: Size, revision: Revision }
 

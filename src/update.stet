@@ -718,11 +718,17 @@ fn Updater.add_all(edit self, deliveries: [Delivery]) -> Corrections {
 
   claim spares_others(old self, self, deliveries, deliveries.size)
   claim every delivery in deliveries { has_gained(old self, self, delivery) }
+  claim @marked.figures.covers(old @marked.figures) by {
+    basin.covers_with_gauges(@marked.figures, old @marked.figures)
+  }
+
   claim has_reported(old self, self, deliveries, result)
   claim are_described(result.reports)
 
   var corrections = Corrections {}
-  for delivery in deliveries {
+  for done, delivery in deliveries {
+    invariant spares_others(old self, self, deliveries, done)
+    invariant every i in 0..done { has_gained(old self, self, deliveries[i]) }
     invariant are_described(corrections.reports)
 
     corrections.add(delivery.gauge, @add_days(delivery))
@@ -731,8 +737,15 @@ fn Updater.add_all(edit self, deliveries: [Delivery]) -> Corrections {
   corrections
 }
 
+// The gauge already has every day that the delivery gives.
+spec fn has_its_days(marked: MarkedBasin, delivery: Delivery) -> Bool {
+  delivery.gauge < marked.marks.size
+    and delivery.readings.size <= marked.readings[delivery.gauge].size
+}
+
 fn Updater.compare_all(edit self, deliveries: [Delivery]) -> Corrections {
   proved require are_in_order(deliveries)
+  proved require every delivery in deliveries { has_its_days(@marked, delivery) }
 
   claim spares_others(old self, self, deliveries, deliveries.size)
   claim every delivery in deliveries { is_corrected(old @marked, @marked, delivery) }
@@ -750,6 +763,10 @@ fn Updater.withdraw_all(edit self, deliveries: [Delivery]) -> Corrections {
 
   claim spares_others(old self, self, deliveries, deliveries.size)
   claim every delivery in deliveries { has_lost(old self, self, delivery) }
+  claim (old @marked.figures).covers(@marked.figures) by {
+    basin.covers_with_gauges(old @marked.figures, @marked.figures)
+  }
+
   claim has_reported(old self, self, deliveries, result)
   claim are_described(result.reports)
 
@@ -807,14 +824,25 @@ fn Updater.add_days(edit self, delivery: Delivery) -> List<Text> {
 
 // Corrects the days that the delivery gives, and leaves any that it withdraws in place.
 fn Updater.compare(edit self, delivery: Delivery) -> List<Text> {
+  proved require has_its_days(@marked, delivery)
+
   claim has_taken(old self, self, delivery.gauge, delivery.readings, result)
   claim are_described(result)
   claim is_corrected(old @marked, @marked, delivery)
 
+  // No station gains or loses a day here. The first round only adds days and the last only takes
+  // them away, so the report compares every figure that's published just before or just after the
+  // update.
+  spec was = old @marked.figures
+  claim @marked.figures.covers(was) and was.covers(@marked.figures) by {
+    basin.covers_with_gauges(@marked.figures, was)
+    basin.covers_with_gauges(was, @marked.figures)
+  }
+
   Delivery { gauge, readings, .. } = delivery
   current = @marked.readings_of(gauge)
-  if readings == current.first_items(readings.size) { return [] }
-  @revise(gauge, readings + current[min(readings.size, current.size)..])
+  if readings == current[..readings.size] { return [] }
+  @revise(gauge, readings + current[readings.size..])
 }
 
 // If the gauge had days after the delivery's last, it has lost just those, and remembers them.
