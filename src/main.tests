@@ -1617,23 +1617,49 @@ test "a withdrawn missing day is put back as missing, unless usual has gone" wit
 }
 
 // Returns what's then printed by the watcher or, if there's none, by a run.
-fn send_alder(watcher: HostProcess?, flows: [Int]) -> Text {
-  process = watcher else return resend_alder(flows)
-  deliver(process, alder_path, gauge_file(0, flows))
+fn send_alder(watcher: HostProcess?, text: Str) -> Text {
+  if watcher is some(process) { return deliver(process, alder_path, text) }
+  write_file(alder_path, text)
+  run = run_command(once)
+  expect run.exit_code == 0
+  run.stdout
 }
 
 test "a mistyped year that's mended leaves no trace on the days after it" with scenarios {
   with_example(() => {
     write_file("basin/river.txt", river_with("usual=80"))
-    write_file(alder_path, gauge_file(0, example_alder) + "2042-03-15,77\n")
+    _ = resend_alder(example_alder[..7])
     watcher = if each(true, false) { some(watch_example()) } else { none }
-    if watcher is none { expect run_command(once).exit_code == 0 }
-    expect alder_lines(send_alder(watcher, example_alder + [77])) == [
-      "flow changed on 2024-03-15 (1 day, net -3)",
-      "flow is no longer estimated on 2024-03-15",
-      "withdrew 2024-03-16 to 2042-03-15",
-    ]
-    expect alder_lines(send_alder(watcher, example_alder + [77, 5])) == ["added 2024-03-16"]
+    expect send_alder(watcher, gauge_file(0, example_alder) + "2042-03-15,77\n") == """
+      New readings at alder
+        alder: added 2024-03-08 to 2042-03-15
+        alder: flow is now estimated on 2024-03-15 to 2042-03-14
+        forks: added 2024-03-10 to 2024-03-15
+        lake: added 2024-03-11 to 2024-03-16
+        mouth: added 2024-03-13 to 2024-03-18
+      {wrote_below_alder}
+      """
+    expect send_alder(watcher, gauge_file(0, example_alder + [77])) == """
+      New readings at alder
+        alder: flow changed on 2024-03-15 (1 day, net -3)
+        alder: flow is no longer estimated on 2024-03-15
+        forks: no change on the days that are known
+        lake and below: not reached
+      New readings at alder
+        alder: withdrew 2024-03-16 to 2042-03-15
+        forks: no change on the days that are known
+        lake and below: not reached
+      Wrote alder.
+
+      """
+    expect send_alder(watcher, gauge_file(0, example_alder + [77, 5])) == """
+      New readings at alder
+        alder: added 2024-03-16
+        forks: no change on the days that are known
+        lake and below: not reached
+      Wrote alder.
+
+      """
   })
 }
 

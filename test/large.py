@@ -3,8 +3,9 @@
 # years, several at a time, and the station files are compared with a recalculation in Python. Then
 # every gauge's record is withdrawn and comes back, one with a correction. The start moves a year
 # earlier, before the readings for that year have come. Then every other gauge gets a usual flow and
-# loses its Januaries to ice, and one of those is filled. Last, every other reservoir gets a town, and
-# another January is filled.
+# loses its Januaries to ice, and one of those is filled. Every other reservoir gets a town, and
+# another January is filled. Last, a correction comes as every gauge loses its last year, and another as
+# that comes back, and a year that's mistyped as 9024 is mended.
 import datetime
 import os
 import pathlib
@@ -218,6 +219,32 @@ try:
     assert ": supply changed on " in (basin / "corrections.log").read_text(), "no town was named"
     for name, text in expected_files().items():
         assert station(name).read_text() == text, f"{name} has the wrong figures or marks"
+
+    for net, is_cut in ((60, True), (-60, False)):
+        readings["g1"][0] += net
+        send("g1", new_start.year)
+        for gauge in readings:
+            if is_cut:
+                (basin / "gauges" / gauge / f"{YEARS[-1]}.csv").unlink()
+            else:
+                send(gauge, YEARS[-1])
+        wait_for_updates(readings, f"a correction as a year {'goes' if is_cut else 'comes back'}")
+        logged = (basin / "corrections.log").read_text()
+        assert f"  g1: flow changed on {new_start} (1 day, net {net:+})\n" in logged, "a correction is hidden"
+    for name, text in expected_files().items():
+        assert station(name).read_text() == text, f"{name} has the wrong figures or marks"
+
+    latest = basin / "gauges" / "g0" / "latest.csv"
+    for rows, what in (
+        ("9024-01-01,5", "a mistyped year"),
+        ("2025-01-01,5", "the year mended"),
+        ("2025-01-01,5\n2025-01-02,6", "the next day"),
+    ):
+        logged = (basin / "corrections.log").read_text()
+        latest.write_text(f"date,flow\n{rows}\n")
+        wait_for_updates(["g0"], what)
+    reports = (basin / "corrections.log").read_text()[len(logged):]
+    assert [line for line in reports.splitlines() if "g0:" in line] == ["  g0: added 2025-01-02"], reports
 finally:
     watcher.terminate()
     watcher.wait()
