@@ -185,8 +185,10 @@ reading river.txt. Nothing here says that the program won't panic or run out of 
   reports never mention a supply is only tested.
 - A report is made from a list of just the figures and marks that changed, on the days that are known both just
   before and just after that gauge's correction. Putting it into words, and how far a report goes, are only tested.
-  **So it isn't proved that you're told of every published figure that changes.** One that's withdrawn at that
-  moment, or that waits for a new gauge's first readings, is only "added" later. REVIEWS.md has examples.
+- In an update, every gauge has its later days before any files are compared. Adding days and withdrawing them
+  change no other reading, and a correction neither adds a day at any station nor takes one away. So it's worked out on
+  every day that the river has just before or just after the update. That the log then names each such figure that
+  it changes, even across a crash, is only tested.
 
 **Estimates and marks.**
 - A day that has a reading has just that flow. A missing one has the estimate that's described above. That
@@ -229,10 +231,11 @@ trust, and that nobody else changes the program's own files.
 - No file is written but the stations', the log and those in accepted/.
 
 **Withdrawn days.**
-- A gauge's withdrawn day is saved with its last flow, and is remembered until it comes back.
-- It only comes back with that flow, whether it's resent or an earlier start brings it back, so any other flow is a
-  correction. A missing day comes back as missing, if its gauge still has `usual`.
-- In an update, every gauge's days are back before any files are compared.
+- A gauge's withdrawn day is saved with its last flow, and is remembered until it comes back, unless it's one of more
+  than 300 missing ones in a row. All of those are forgotten as they're withdrawn. That the ones in an existing folder
+  have no effect is only tested.
+- A day that's remembered only comes back with that flow, whether it's resent or an earlier start brings it back, so any
+  other flow is a correction. A missing day comes back as missing, if its gauge still has `usual`.
 
 **An earlier start.**
 - Reading the river from its new start writes nothing, and keeps every accepted reading on its date. So a
@@ -249,6 +252,8 @@ That these add up to losing no day and hiding no correction is only tested.
   get corrections, missing days and withdrawals, with `--once` and with the watcher. Each time, the files, the
   log and `--once`'s exit code are compared with a model that shares no code with the program, and only files
   that differ may be rewritten.
+- That the log names every published figure that corrections change. Drawn rivers get them along with new days,
+  withdrawals, gauges that start afresh and power cuts, and the log is read back.
 - The wording of reports, which is compared with what two complete recalculations show, on drawn rivers.
 - Reading river.txt, choosing which gauges to read, and the messages for what's refused.
 - That a gauge's file is refused wherever in a line it's cut off.
@@ -256,7 +261,8 @@ That these add up to losing no day and hiding no correction is only tested.
 - That a kill, a power cut or a failing disk leaves each station file whole, and that the next run
   finishes the update and logs the correction. Once any of it has been published, that's so whatever the
   gauges' files say by then. These tests use a few fixed basins.
-- The watching, which the scripts in test/ also try with paused uploads, lost events and signals.
+- The watching, which the scripts in test/ also try with paused uploads, lost events and signals. That includes
+  exiting when the path is lost, with drawn changes to the folder, the one above it and a link.
 
 That a river has no loops is checked at run time, as it's read.
 
