@@ -154,9 +154,6 @@ pub fn Accepted.without_long_runs(self) -> Accepted {
 
   var readings = List<Reading>(), first = 0
   for at in 0..@readings.size {
-    invariant first <= at and (first == at or at < @readings.size)
-    invariant @is_break(first) and every later in first + 1..=at { not @is_break(later) }
-    invariant is_in_order(readings)
     invariant every kept in readings {
       @readings[..first].has(kept) and not @is_in_long_run(kept.day)
     }
@@ -180,15 +177,6 @@ fn Accepted.is_break(self, at: Int) -> Bool {
   earlier.flow is not none or later.flow is not none or later.day != earlier.day + 1
 }
 
-proof fn days_follow(all: Accepted, first: Int, end: Int) {
-  require 0 <= first < end <= all.readings.size
-  require every at in first + 1..end { not all.is_break(at) }
-  decreases end
-  claim every at in first..end { all.readings[at].day == all.readings[first].day + at - first }
-
-  if end > first + 1 { days_follow(all, first, end - 1) }
-}
-
 // The days between two breaks are in a long run just if there are more than 300 of them.
 proof fn run_is_whole(all: Accepted, first: Int, end: Int) {
   require 0 <= first < end <= all.readings.size and all.is_break(first) and all.is_break(end)
@@ -197,14 +185,11 @@ proof fn run_is_whole(all: Accepted, first: Int, end: Int) {
     all.is_in_long_run(all.readings[at].day) == (end - first > 300)
   }
 
-  days_follow(all, first, end)
   (from, to) = (all.readings[first].day, all.readings[end - 1].day)
   if end - first > 300 {
     prove every day in from..=to {
       all.readings[first + day - from].day == day and all.readings[first + day - from].flow is none
     }
-
-    prove all.is_missing_on(from, to)
   } else {
     prove not all.is_missing_on(from - 1, from)
     prove not all.is_missing_on(to, to + 1)

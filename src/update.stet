@@ -595,6 +595,8 @@ pub fn Updater.apply(edit self, folder: io.Folder, deliveries: [Delivery]) {
   @commit(folder, corrections)
   spec corrected = self
   withdrawals = @withdraw_all(deliveries)
+
+  // What was saved above is still right for a gauge that withdraws nothing.
   prove every at in 0..was.marks.size {
     withdrawals.gauges.has(at)
       or (@marked.readings[at] == corrected.marked.readings[at]
@@ -602,6 +604,10 @@ pub fn Updater.apply(edit self, folder: io.Folder, deliveries: [Delivery]) {
   }
 
   @commit(folder, withdrawals)
+  prove every at in 0..was.marks.size {
+    @stale.has(at) or (not (old @stale).has(at) and @marked.is_same_at(was, at))
+  }
+
   @publish(folder)
 }
 
