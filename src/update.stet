@@ -724,10 +724,6 @@ fn Updater.add_all(edit self, deliveries: [Delivery]) -> Corrections {
 
   claim spares_others(old self, self, deliveries, deliveries.size)
   claim every delivery in deliveries { has_gained(old self, self, delivery) }
-  claim @marked.figures.covers(old @marked.figures) by {
-    basin.covers_with_gauges(@marked.figures, old @marked.figures)
-  }
-
   claim has_reported(old self, self, deliveries, result)
   claim are_described(result.reports)
 
@@ -735,6 +731,7 @@ fn Updater.add_all(edit self, deliveries: [Delivery]) -> Corrections {
   for done, delivery in deliveries {
     invariant spares_others(old self, self, deliveries, done)
     invariant every i in 0..done { has_gained(old self, self, deliveries[i]) }
+    invariant has_reported(old self, self, deliveries, corrections)
     invariant are_described(corrections.reports)
 
     corrections.add(delivery.gauge, @add_days(delivery))
@@ -814,6 +811,10 @@ fn Updater.add_days(edit self, delivery: Delivery) -> List<Text> {
   claim has_gained(old self, self, delivery)
   claim never uses MarkedBasin.correct except [Updater.revise]
   claim Updater.revise.calls.size <= 1
+
+  claim @marked.figures.covers(old @marked.figures) by {
+    basin.covers_with_gauges(@marked.figures, old @marked.figures)
+  }
 
   Delivery { gauge, readings, .. } = delivery
   River { start, stations } = @marked.figures.river
