@@ -217,7 +217,8 @@ try:
         send(gauge, YEARS[-1])
     wait_for_updates(estimated, "a January filled above the towns")
     assert ": supply changed on " in (basin / "corrections.log").read_text(), "no town was named"
-    for name, text in expected_files().items():
+    files = expected_files()
+    for name, text in files.items():
         assert station(name).read_text() == text, f"{name} has the wrong figures or marks"
 
     for net, is_cut in ((60, True), (-60, False)):
@@ -231,7 +232,7 @@ try:
         wait_for_updates(readings, f"a correction as a year {'goes' if is_cut else 'comes back'}")
         logged = (basin / "corrections.log").read_text()
         assert f"  g1: flow changed on {new_start} (1 day, net {net:+})\n" in logged, "a correction is hidden"
-    for name, text in expected_files().items():
+    for name, text in files.items():
         assert station(name).read_text() == text, f"{name} has the wrong figures or marks"
 
     latest = basin / "gauges" / "g0" / "latest.csv"
