@@ -93,15 +93,3 @@ There are no open questions about the spec.
   waits. If a gauge's missing days hold it back, it's tried again after each of that gauge's deliveries.
 - A signal lets the update that's under way finish, for up to 30 seconds.
 - The watcher exits with 3 if its path can't be followed, or if its folder is moved, even if it's then moved back.
-
-### Limits
-- A river doesn't split. Each station flows to at most one other, and all of a day's water arrives together, a whole
-  number of days later. A reservoir's release and supply are fixed, with no seasonal rules or evaporation.
-- A change to river.txt isn't logged, though it can change or remove every figure. The file of a station that's taken
-  out of it is left as it is.
-- Station files are replaced one at a time, so during an update some are old and some are new.
-- A gauge waits for a minute after a write that no close follows, such as `touch -m` on its folder.
-- Linux only says that a file is open for writing to its owner or to root. Another user's counts as finished when it's
-  closed, when it hasn't been written to for a minute, or if no write has been seen since the program started.
-- Changes made by another machine on a network disk, or through a hard link from outside the folder, aren't noticed.
-  Use `--once` on a timer there.

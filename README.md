@@ -62,11 +62,6 @@ damaged, contradict each other or are still being written, the program says so, 
 earlier readings. A flow before the start is ignored, even a code such as -999. NOTES.md has the finer rules.
 
 A gauge's file must end with a line break, or it's refused as damaged, since it may have been cut short.
-river.txt needs none. **A file that's cut exactly at the end of a line looks just like a withdrawal of
-its later days, and is taken as one.** To rule that out, send it under a name such as `2024.csv.part`,
-and rename it when it's whole. Do so too if files are sent as another user. Linux won't say whether those
-are still open, so `--once`, or a watcher that's starting, takes an upload that has paused at the end of a
-line as a withdrawal.
 
 ## A town's supply
 
@@ -110,9 +105,7 @@ Estimates and marks that change with the start, `usual` or `hold` aren't logged.
 missing days from the start on, a river.txt that takes its `usual` away is unusable. So send the readings
 first, or move the start past those days.
 
-There's no limit on how many days are estimated. **One reading whose year is mistyped far ahead makes every
-day up to it missing.** The report shows that, and correcting the row withdraws those days. If there
-are more than 300 in a row, they're forgotten (see below).
+There's no limit on how many days are estimated.
 
 ## New days, corrections and withdrawals
 
@@ -163,7 +156,48 @@ with 2, names the file and writes nothing. A running watcher that finds it so na
 river that it had and goes on applying corrections. Restoring the file mends it, and so does removing it,
 which starts that gauge afresh. The watcher notices either within a second or so.
 
-**A file there that's lost, or altered so that it still reads, can hide a correction.**
+## Limits
+
+**Some damage can't be seen.** The safe way to deliver any file is to send it under a name such as `2024.csv.part`,
+and rename it when it's whole.
+- A gauge's file that's cut exactly at the end of a line looks just like a withdrawal of its later days, and is taken
+  as one.
+- So is another user's upload that stalls at the end of a line, since Linux only tells a file's owner or root that
+  it's still open. A running watcher takes it after a minute with no write. `--once` takes it at once, and so does a
+  watcher that has seen no write to it since starting.
+- river.txt needs no last line break, so one that's cut in its last line may be taken, with `supply=2` for `supply=25`.
+- Ditto marks can swallow a row. With `"` as the remark on a file's last two rows, the text is valid CSV, and the last
+  day is withdrawn.
+- One reading whose year is mistyped far ahead, at a gauge with `usual`, makes every day up to it missing. The report
+  shows that, and correcting the row withdraws those days.
+- A file in accepted/ that's lost, or is cut or altered so that it still reads, can hide a correction.
+
+**The watcher can be late, or miss a change.**
+- A read that fails for a passing reason, such as too many open files, is reported once and isn't tried again. Touch
+  the file, or restart the watcher.
+- A write through a hard link isn't noticed, even if the link is inside the basin's folder. Nor is a change that
+  another machine makes on a network disk. Use `--once` on a timer there.
+- After a write that no close follows, it waits for a minute, with no message. `tar xf` of an archive that includes a
+  gauge's folder causes that, and so does `touch -m` on the folder. A change to river.txt can wait just as long, if
+  every gauge has a file that has been written to and is still open.
+
+**Not every change is reported.**
+- A change to river.txt isn't logged, though it can change or remove every figure, as when a gauge is added before its
+  files have come. The file of a station that's renamed or taken out is left as it is, and is no longer corrected.
+- A figure that a correction changes while it isn't published is only "added" when it appears. That's so of one that
+  was withdrawn earlier, or that's waiting for another gauge's days.
+- Station files are replaced one at a time, so during an update some are old and some are new.
+
+**The river is a simple one.** It doesn't split, and all of a day's water arrives together, a whole number of days
+later. A reservoir's release and supply are fixed, with no seasonal rules or evaporation.
+
+**Everything is kept in memory.** With 501 stations and 100 years of readings, the first run took 2.5 seconds and
+740 MB, and a corrected week was in the station files 0.3 seconds after it arrived. With half of the gauges missing
+every January, that was 3 seconds, 1.9 GB and 0.3 seconds. Even one gauge with `usual` takes about that much memory.
+
+**Revising every day at every gauge is costly on a long river,** since each gauge gets its own report. With 250 gauges
+along one stem and 100 years, it took 80 seconds and 7 GB, and made 1.5 GB of reports. Revising one year at every gauge
+took 4 seconds.
 
 ## What's proved
 
@@ -265,7 +299,3 @@ That these add up to losing no day and hiding no correction is only tested.
   exiting when the path is lost, with drawn changes to the folder, the one above it and a link.
 
 That a river has no loops is checked at run time, as it's read.
-
-With 501 stations and 100 years of readings, the first run took 2.5 seconds and 740 MB, and a corrected week
-was in the station files 0.3 seconds after it arrived. With half of the gauges missing every January, that was
-3 seconds, 1.9 GB and 0.3 seconds. Even one gauge with `usual` takes about that much memory.
