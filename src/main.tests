@@ -2457,3 +2457,149 @@ test "whatever comes with them, corrections name each published figure that they
     expect changed.filter(figure => not log_reader.names(reports, figure)) == []
   })
 }
+
+fn two_rivers(start: Int) -> Text {
+  lines = [
+    "# Two rivers",
+    "start {example_date(start)}",
+    "gauge alder to=forks travel=1",
+    "gauge birch to=forks travel=0",
+    "junction forks to=lake travel=0",
+    "reservoir lake to=mouth travel=1 capacity=20 release=5 stored=10",
+    "junction mouth",
+    "gauge cedar  # It has its own mouth.",
+  ]
+  lines.join("\r\n") + "\r\n"
+}
+
+// Alder's file for March, in an agency's own layout. It overlaps February's on the 1st.
+fn march_file(flows: [Int]) -> Text {
+  var text = "Flow,remarks,Date\r\n"
+  for day, flow in reverse flows {
+    text.add("{flow},\"rain, then sun\",{example_date(day)}\r\n")
+  }
+
+  text
+}
+
+test "two rivers in one folder are corrected, refused, moved and restored in turn" with scenarios {
+  (february, march) = ("basin/gauges/alder/feb.csv", "basin/gauges/alder/mar.csv")
+  cedar_path = "basin/gauges/cedar/2024.csv"
+  wrote_both_rivers = "Wrote alder, birch, forks, lake, mouth, cedar.\n"
+  scenarios.run(main, autostart: false, () => {
+    write_file("basin/river.txt", two_rivers(-3))
+    write_file(february, gauge_file(-3, [10, 10, 10, 10]))
+    write_file(march, march_file([10, 10, 10]))
+    write_file(birch_path, gauge_file(-3, [1, 1, 1, 1, 1, 1]))
+    write_file("{birch_path}.part", "date,fl")
+    write_file(cedar_path, gauge_file(-3, [3, 4, 5, 6, 7]))
+    expect run_command(once) == CommandResult {
+      stdout: """
+        New readings at alder
+          alder: added 2024-02-27 to 2024-03-03
+          forks: no change on the days that are known
+          lake and below: not reached
+        New readings at birch
+          birch: added 2024-02-27 to 2024-03-03
+          forks: added 2024-02-27 to 2024-03-03
+          lake: added 2024-02-27 to 2024-03-03
+          mouth: added 2024-02-28 to 2024-03-04
+        New readings at cedar
+          cedar: added 2024-02-27 to 2024-03-02
+        {wrote_both_rivers}
+        """,
+    }
+
+    // These cancel out at the forks.
+    write_file(february, gauge_file(-3, [10, 10, 7, 10]))
+    write_file(birch_path, gauge_file(-3, [1, 1, 1, 4, 1, 1]))
+    expect run_command(once) == CommandResult {
+      stdout: """
+        New readings at alder
+          alder: flow changed on 2024-02-29 (1 day, net -3)
+          forks: flow changed on 2024-03-01 (1 day, net -3)
+          lake: flow changed on 2024-03-01 (1 day, net -3)
+          mouth: flow changed on 2024-03-02 (1 day, net -3)
+        New readings at birch
+          birch: flow changed on 2024-03-01 (1 day, net +3)
+          forks: flow changed on 2024-03-01 (1 day, net +3)
+          lake: flow changed on 2024-03-01 (1 day, net +3)
+          mouth: flow changed on 2024-03-02 (1 day, net +3)
+        Wrote alder, birch.
+
+        """,
+    }
+
+    // Alder's two files now disagree, which doesn't hold cedar up.
+    write_file(march, march_file([12, 30, 10]))
+    write_file(cedar_path, gauge_file(-3, [5, 2, 5, 6, 7]))
+    contradicted = run_command(once)
+    expect contradicted.exit_code == 1 and contradicted.stderr.contains("mar.csv")
+    expect contradicted.stdout == """
+      New readings at cedar
+        cedar: flow changed on 2024-02-27 to 2024-02-28 (2 days, net 0)
+      Wrote cedar.
+
+      """
+
+    // A correction before the start waits for the start to move back.
+    write_file("basin/river.txt", two_rivers(0))
+    write_file(february, gauge_file(-3, [7, 13, 7, 10]))
+    write_file(march, march_file([10, 10, 10]))
+    expect run_command(once) == CommandResult { stdout: wrote_both_rivers }
+    write_file("basin/river.txt", two_rivers(-3))
+    expect run_command(once) == CommandResult {
+      stdout: """
+        New readings at alder
+          alder: flow changed on 2024-02-27 to 2024-02-28 (2 days, net 0)
+          forks: flow changed on 2024-02-28 to 2024-02-29 (2 days, net 0)
+          lake: storage differed on 2024-02-28, and rejoined on 2024-02-29
+          mouth and below: not reached
+        {wrote_both_rivers}
+        """,
+    }
+
+    // An edited file is restored, even as a misspelled gauge is refused.
+    forks = station("forks")
+    write_file("basin/stations/forks.csv", gauge_file(-3, [99]))
+    write_file("basin/gauges/aldre/2024.csv", gauge_file(-3, [1]))
+    misspelled = run_command(once)
+    expect misspelled.exit_code == 1 and misspelled.stderr.contains("aldre")
+    expect misspelled.stdout == "Wrote forks.\n" and station("forks") == forks
+  })
+}
+
+test "a town's supply is corrected and marked, until unlogged reports are damaged" with scenarios {
+  scenarios.run(main, autostart: false, () => {
+    write_file(
+      "basin/river.txt",
+      """
+        start 2024-03-01
+        gauge alder to=lake travel=0 usual=4
+        reservoir lake to=mouth travel=1 capacity=20 release=5 stored=0 supply=10
+        junction mouth
+
+        """,
+    )
+    write_file(alder_accepted, gauge_file(0, [4, 4, 4, 4, 4]))
+    expect resend_cells("9,4,4,,4") == """
+      New readings at alder
+        alder: flow changed on 2024-03-01 (1 day, net +5)
+        alder: flow is now estimated on 2024-03-04
+        lake: supply changed on 2024-03-01 (1 day, net +5)
+        lake: flow is now estimated on 2024-03-04 to 2024-03-05
+        lake: storage is now estimated on 2024-03-04 to 2024-03-05
+        lake: supply is now estimated on 2024-03-04 to 2024-03-05
+        mouth: flow is now estimated on 2024-03-05 to 2024-03-06
+      Wrote alder, lake, mouth.
+
+      """
+
+    write_file("basin/accepted/unlogged.json", "rubbish\n")
+    write_file(alder_path, gauge_file(0, [4, 4, 4, 4, 4]))
+    before = written_files()
+    run = run_command(once)
+    expect run.exit_code == 2 and run.stdout == "" and run.stderr.contains("unlogged.json")
+    expect written_files() == before
+  })
+}
