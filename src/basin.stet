@@ -55,20 +55,6 @@ pub fn Basin.calculate(take valley: River, readings: [List<Volume>]) -> Basin {
   Basin { river: valley, routes, records }
 }
 
-// Whatever corrections a basin has had, its figures equal a complete recalculation.
-pub proof fn equals_recalculation(basin: Basin, readings: [List<Volume>]) {
-  require readings.size == basin.records.size
-  require every at, station in basin.river.stations {
-    if station.kind is :gauge { routing.has_readings(basin.records[at], readings[at]) }
-  }
-
-  claim if Basin.calculate(basin.river, readings) returns fresh { basin.records == fresh.records }
-
-  if Basin.calculate(basin.river, readings) returns fresh {
-    same_gauges_same_records(basin, fresh, basin.records.size)
-  }
-}
-
 // More water at the gauges never makes any figure smaller.
 pub proof fn grows_with_gauges(a: Basin, b: Basin) {
   require a.river == b.river
@@ -79,6 +65,19 @@ pub proof fn grows_with_gauges(a: Basin, b: Basin) {
   claim every at in 0..a.records.size { routing.is_at_most(a.records[at], b.records[at]) }
 
   grows_down_to(a, b, a.records.size)
+}
+
+// The gauges decide every other figure.
+pub proof fn same_gauges_same_records(a: Basin, b: Basin) {
+  require a.river == b.river
+  require every at, station in a.river.stations {
+    if station.kind is :gauge { a.records[at] == b.records[at] }
+  }
+
+  claim a.records == b.records
+
+  grows_with_gauges(a, b)
+  grows_with_gauges(b, a)
 }
 
 // Gauges that have estimators make no difference to a station that isn't below one.

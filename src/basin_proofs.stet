@@ -90,24 +90,6 @@ proof fn agree_at(a: Basin, b: Basin, station: Int, end: Int) {
   )
 }
 
-// The gauges decide every other figure.
-proof fn same_gauges_same_records(a: Basin, b: Basin, count: Int) {
-  require a.river == b.river and 0 <= count <= a.records.size
-  require every at, station in a.river.stations {
-    if station.kind is :gauge { a.records[at] == b.records[at] }
-  }
-
-  decreases count
-  claim every station in 0..count { a.records[station] == b.records[station] }
-
-  if count == 0 { return }
-  station = count - 1
-  same_gauges_same_records(a, b, station)
-  if a.river.stations[station].kind is not :gauge {
-    agree_at(a, b, station, max(a.records[station].size, b.records[station].size))
-  }
-}
-
 proof fn grows_down_to(a: Basin, b: Basin, count: Int) {
   require a.river == b.river and 0 <= count <= a.records.size
   require every at, station in a.river.stations {

@@ -12,27 +12,15 @@ proof fn lies_between(marked: MarkedBasin, bounds: Bounds, other: Basin) {
   basin.grows_with_gauges(other, bounds.most)
 }
 
-proof fn same_gauges(a: Basin, b: Basin) {
-  require a.river == b.river
-  require every at, station in a.river.stations {
-    if station.kind is :gauge { a.records[at] == b.records[at] }
-  }
-
-  claim a.records == b.records
-
-  basin.grows_with_gauges(a, b)
-  basin.grows_with_gauges(b, a)
-}
-
 proof fn same_readings_same_basin(a: MarkedBasin, b: MarkedBasin) {
   require a.figures.river == b.figures.river and a.readings == b.readings
   require (a.bounds is none) == (b.bounds is none)
   claim every at in 0..a.marks.size { a.is_same_at(b, at) }
 
-  same_gauges(a.figures, b.figures)
+  basin.same_gauges_same_records(a.figures, b.figures)
   if a.bounds is some(first) and b.bounds is some(second) {
-    same_gauges(first.least, second.least)
-    same_gauges(first.most, second.most)
+    basin.same_gauges_same_records(first.least, second.least)
+    basin.same_gauges_same_records(first.most, second.most)
   }
 }
 
