@@ -15,9 +15,9 @@ pub fn day_of(date: time.Date) -> Day {
 }
 
 // The flow is none if the day is missing. Its estimate isn't kept, since river.txt can change that.
-pub data Reading { day: Day, flow: Volume? }
+pub data KeptDay { day: Day, flow: Volume? }
 
-pub spec fn is_in_order(readings: [Reading]) -> Bool {
+pub spec fn is_in_order(readings: [KeptDay]) -> Bool {
   every i in 0..readings.size {
     every j in 0..i { readings[j].day < readings[i].day }
   }
@@ -25,7 +25,7 @@ pub spec fn is_in_order(readings: [Reading]) -> Bool {
 
 // The days before the river's start are kept, to be compared again if it moves back. So there's a
 // gap wherever the start has skipped days that had no readings.
-pub type Accepted { pub readonly readings: List<Reading> = [] }
+pub type Accepted { pub readonly readings: List<KeptDay> = [] }
   claim is_in_order(@readings)
 
 pub fn Accepted.new() -> Accepted { Accepted {} }
@@ -37,7 +37,7 @@ pub fn Accepted.since(self, start: time.Date) -> List<Volume??> {
 
   first = day_of(start)
   var flows = List<Volume??>()
-  for Reading { day, flow } in @readings {
+  for KeptDay { day, flow } in @readings {
     if day < first { continue }
     flows.grow_to(day - first, none)
     flows.push(some(flow))
@@ -73,7 +73,7 @@ pub fn Accepted.revised(self, start: time.Date, flows: [Volume?]) -> Accepted {
 
   first = day_of(start)
   var readings = @before(start).readings
-  for day, flow in flows { readings.push(Reading { day: first + day, flow }) }
+  for day, flow in flows { readings.push(KeptDay { day: first + day, flow }) }
   Accepted { readings }
 }
 
@@ -94,7 +94,7 @@ pub fn Accepted.withdrawn_after(self, start: time.Date, flows: [Volume?], count:
 
   first = day_of(start)
   gone = List.filled_by(max(flows.size - count, 0), at => {
-    Reading { day: first + count + at, flow: flows[count + at] }
+    KeptDay { day: first + count + at, flow: flows[count + at] }
   })
 
   later = @readings.filter(reading => reading.day >= first + max(count, flows.size))
@@ -109,7 +109,7 @@ pub spec fn Accepted.remembers(
   flows: [Volume?],
   count: Int,
 ) -> Bool {
-  every reading: Reading {
+  every reading: KeptDay {
     day = reading.day - day_of(start)
     @readings.has(reading)
       == if 0 <= day < count {
@@ -144,7 +144,7 @@ pub spec fn Accepted.is_in_long_run(self, day: Int) -> Bool {
 
 // It has just those of the days that aren't in such a run.
 pub spec fn Accepted.forgets_long_runs(self, all: Accepted) -> Bool {
-  every reading: Reading {
+  every reading: KeptDay {
     @readings.has(reading) == (all.readings.has(reading) and not all.is_in_long_run(reading.day))
   }
 }
@@ -152,7 +152,7 @@ pub spec fn Accepted.forgets_long_runs(self, all: Accepted) -> Bool {
 pub fn Accepted.without_long_runs(self) -> Accepted {
   claim result.forgets_long_runs(self)
 
-  var readings = List<Reading>(), first = 0
+  var readings = List<KeptDay>(), first = 0
   for at in 0..@readings.size {
     invariant every kept in readings {
       @readings[..first].has(kept) and not @is_in_long_run(kept.day)
@@ -205,21 +205,21 @@ pub spec fn date_of(day: Int) -> time.Date {
 }
 
 // A line for each of the readings, from position `first` on.
-pub spec fn lines_of(readings: [Reading], first: Int) -> [u8] {
+pub spec fn lines_of(readings: [KeptDay], first: Int) -> [u8] {
   decreases readings.size - first
 
   if not (0 <= first < readings.size) { return [] }
-  Reading { day, flow } = readings[first]
+  KeptDay { day, flow } = readings[first]
   time.date_text(date_of(day)) + "," + cell_of(flow) + "\n" + lines_of(readings, first + 1)
 }
 
-pub spec fn text_of(readings: [Reading]) -> [u8] { "date,flow\n".bytes + lines_of(readings, 0) }
+pub spec fn text_of(readings: [KeptDay]) -> [u8] { "date,flow\n".bytes + lines_of(readings, 0) }
 
 pub fn Accepted.format(self) -> Text {
   claim result == text_of(@readings)
 
   var text = "date,flow\n"
-  for at, Reading { day, flow } in @readings {
+  for at, KeptDay { day, flow } in @readings {
     invariant text + lines_of(@readings, at) == text_of(@readings)
 
     date = first_date.plus_days(day) else panic("every Day is in the calendar")
@@ -229,7 +229,7 @@ pub fn Accepted.format(self) -> Text {
   text
 }
 
-pub spec fn are_given(readings: [Reading], given: [Given]) -> Bool {
+pub spec fn are_given(readings: [KeptDay], given: [Given]) -> Bool {
   readings.size == given.size and every at, reading in readings {
     reading.day == given[at].day and reading.flow == given[at].flow
   }
@@ -242,13 +242,13 @@ pub fn Accepted.parse(file: GaugeFile) -> Accepted {
       and every at in 1..given.size { given[at - 1].day < given[at].day })
   claim if succeeds { are_given(result.readings, given) }
 
-  var readings = List<Reading>()
+  var readings = List<KeptDay>()
   for row in gauge_files.parse_rows(first_date, file) {
     if readings.last() is some(last) and last.day >= row.day {
       fail gauge_files.bad_line(file, row.line, "it's out of order")
     }
 
-    readings.push(Reading { day: row.day, flow: row.flow })
+    readings.push(KeptDay { day: row.day, flow: row.flow })
   }
 
   Accepted { readings }

@@ -15,10 +15,10 @@ BadReadings is Shown {
 }
 
 // A row of a file. Its flow is none if it's blank.
-pub data Reading { day: Int, flow: Volume?, file: Size, line: Size }
+pub data Row { day: Int, flow: Volume?, file: Size, line: Size }
 
-pub spec fn as_given(readings: [Reading]) -> [Given] {
-  readings.map(reading => Given { day: reading.day, flow: reading.flow })
+pub spec fn as_given(rows: [Row]) -> [Given] {
+  rows.map(row => Given { day: row.day, flow: row.flow })
 }
 
 pub spec fn given_in(start: time.Date, codes: [Text], files: [GaugeFile]) -> [Given] {
@@ -41,28 +41,28 @@ pub fn parse(start: time.Date, files: [GaugeFile], leeway: Leeway = Leeway {}) -
 
   claim if succeeds { leeway.allows_missing or not result.has(none) }
 
-  readings = sorted_readings(start, leeway.codes, files)
-  proof rules.order_is_ignored(as_given(readings), given_in(start, leeway.codes, files), leeway)
-  join(start, files, readings, leeway)
+  rows = sorted_rows(start, leeway.codes, files)
+  proof rules.order_is_ignored(as_given(rows), given_in(start, leeway.codes, files), leeway)
+  join(start, files, rows, leeway)
 }
 
 // The file's rows from `start` on, in the order that it has them.
-pub fn parse_rows(start: time.Date, file: GaugeFile) -> List<Reading> {
+pub fn parse_rows(start: time.Date, file: GaugeFile) -> List<Row> {
   claim succeeds == rules.is_undamaged(start, [], file.text)
   claim if succeeds { as_given(result) == rules.given_by(start, [], file.text) }
 
-  var readings = List<Reading>()
-  add_readings(edit readings, start, [], file, 0) catch csv.ParseError(e) { fail bad_csv(file, e) }
-  readings
+  var rows = List<Row>()
+  add_rows(edit rows, start, [], file, 0) catch csv.ParseError(e) { fail bad_csv(file, e) }
+  rows
 }
 
-spec fn is_in_order(readings: [Reading]) -> Bool {
-  every i in 0..readings.size {
-    readings[i].day >= 0 and every j in 0..i { readings[j].day <= readings[i].day }
+spec fn is_in_order(rows: [Row]) -> Bool {
+  every i in 0..rows.size {
+    rows[i].day >= 0 and every j in 0..i { rows[j].day <= rows[i].day }
   }
 }
 
-fn sorted_readings(start: time.Date, codes: [Text], files: [GaugeFile]) -> List<Reading> {
+fn sorted_rows(start: time.Date, codes: [Text], files: [GaugeFile]) -> List<Row> {
   claim succeeds == every file in files { rules.is_undamaged(start, codes, file.text) }
   claim if succeeds { is_in_order(result) }
   claim if succeeds {
@@ -70,58 +70,57 @@ fn sorted_readings(start: time.Date, codes: [Text], files: [GaugeFile]) -> List<
       and every given in given_in(start, codes, files) { as_given(result).has(given) }
   }
 
-  var readings = List<Reading>()
+  var rows = List<Row>()
   for at, file in files {
-    invariant as_given(readings) == given_in(start, codes, files[..at])
-    invariant every reading in readings { reading.day >= 0 }
+    invariant as_given(rows) == given_in(start, codes, files[..at])
+    invariant every row in rows { row.day >= 0 }
 
-    add_readings(edit readings, start, codes, file, at) catch csv.ParseError(e) {
-      fail bad_csv(file, e)
-    }
+    add_rows(edit rows, start, codes, file, at) catch csv.ParseError(e) { fail bad_csv(file, e) }
   }
 
-  readings.sort_by_int(reading => reading.day)
-  readings
+  rows.sort_by_int(row => row.day)
+  rows
 }
 
-fn join(start: time.Date, files: [GaugeFile], readings: [Reading], leeway: Leeway) -> Readings {
-  proved require is_in_order(readings)
-  spec given = as_given(readings)
+fn join(start: time.Date, files: [GaugeFile], rows: [Row], leeway: Leeway) -> Readings {
+  proved require is_in_order(rows)
+  spec given = as_given(rows)
   claim fails == (rules.has_gap(given, leeway) or rules.has_contradiction(given))
   claim if succeeds { rules.are_joined(given, result) }
   claim if succeeds { leeway.allows_missing or not result.has(none) }
 
-  var flows: Readings = [], blank_days = Set<Int>()
-  for at, reading in readings {
-    invariant rules.are_joined(given[..at], flows)
+  var readings: Readings = [], blank_days = Set<Int>()
+  for at, row in rows {
+    invariant rules.are_joined(given[..at], readings)
     invariant every day: Int {
-      blank_days.has(day) == any row in given[..at] { row.day == day and row.flow is none }
+      blank_days.has(day) == any blank in given[..at] { blank.day == day and blank.flow is none }
     }
 
-    invariant every day in 0..flows.size { rules.is_accounted_for(given, leeway, day) }
+    invariant every day in 0..readings.size { rules.is_accounted_for(given, leeway, day) }
 
-    if reading.flow is none {
-      blank_days.add(reading.day)
-    } else if reading.day >= flows.size {
-      if first_gap(flows.size, reading.day, blank_days, leeway) is some(day) {
+    if row.flow is none {
+      blank_days.add(row.day)
+    } else if row.day >= readings.size {
+      if first_gap(readings.size, row.day, blank_days, leeway) is some(day) {
         prove not rules.is_accounted_for(given, leeway, day) and given[at].day > day
         date = start.plus_days(day) else panic("it's before a date that was read")
-        fail bad_line(files[reading.file], reading.line, "it follows a gap that begins on {date}")
+        fail bad_line(files[row.file], row.line, "it follows a gap that begins on {date}")
       }
 
-      flows.grow_to(reading.day, none)
-      flows.push(reading.flow)
-    } else if reading.flow != flows[reading.day] {
-      other = readings[..at].last_where(row => row.flow is not none) else panic("it gave the day")
+      readings.grow_to(row.day, none)
+      readings.push(row.flow)
+    } else if row.flow != readings[row.day] {
+      other =
+        rows[..at].last_where(earlier => earlier.flow is not none) else panic("it gave the day")
       fail bad_line(
-        files[reading.file],
-        reading.line,
+        files[row.file],
+        row.line,
         "line {other.line} of {files[other.file].name} has another flow for the same day",
       )
     }
   }
 
-  flows
+  readings
 }
 
 spec fn may_be_missing(day: Int, blank_days: Set<Int>, leeway: Leeway) -> Bool {
@@ -145,8 +144,8 @@ fn first_gap(first: Int, end: Int, blank_days: Set<Int>, leeway: Leeway) -> Int?
   none
 }
 
-fn add_readings(
-  edit readings: List<Reading>,
+fn add_rows(
+  edit rows: List<Row>,
   start: time.Date,
   codes: [Text],
   file: GaugeFile,
@@ -154,11 +153,11 @@ fn add_readings(
 ) {
   claim succeeds == rules.is_undamaged(start, codes, file.text)
   claim if succeeds {
-    as_given(readings) == as_given(old readings) + rules.given_by(start, codes, file.text)
+    as_given(rows) == as_given(old rows) + rules.given_by(start, codes, file.text)
   }
 
-  claim if every reading in old readings { reading.day >= 0 } {
-    every reading in readings { reading.day >= 0 }
+  claim if every row in old rows { row.day >= 0 } {
+    every row in rows { row.day >= 0 }
   }
 
   // What's left of a line that broke off can look whole, as 2 does in place of 260.
@@ -169,40 +168,40 @@ fn add_readings(
   }
 
   // `csv.named_reader` would refuse two columns with one name, even if neither is used.
-  var rows = csv.reader(file.text, ',')
-  header: List<Text> = if rows.next() { copy rows.row } else { [] }
+  var reader = csv.reader(file.text, ',')
+  header: List<Text> = if reader.next() { copy reader.row } else { [] }
   date_column = find_column(file, header, "date")
   flow_column = find_column(file, header, "flow")
   spec cells = rules.rows_of(file.text)
   spec var done = 1
-  while rows.next() {
-    invariant 1 <= done <= cells.size and cells[done..] == csv.table_of(rows.remaining(), ',')
-    invariant rows.names.size == 0
-      and rows.separator_byte() == ','
-      and not rows.is_exact()
-      and not rows.has_failed()
-      and rows.max_cells == system.no_limit
-    invariant csv.is_table(rows.remaining(), ',', system.no_limit)
+  while reader.next() {
+    invariant 1 <= done <= cells.size and cells[done..] == csv.table_of(reader.remaining(), ',')
+    invariant reader.names.size == 0
+      and reader.separator_byte() == ','
+      and not reader.is_exact()
+      and not reader.has_failed()
+      and reader.max_cells == system.no_limit
+    invariant csv.is_table(reader.remaining(), ',', system.no_limit)
       == csv.is_table(csv.without_bom(file.text, true), ',', system.no_limit)
     invariant every at in 1..done { rules.is_valid_row(start, codes, cells[0], cells[at]) }
-    invariant as_given(readings)
-      == as_given(old readings)
-        + cells[1..done].flat_map(row => rules.given_by_row(start, codes, cells[0], row))
+    invariant as_given(rows)
+      == as_given(old rows)
+        + cells[1..done].flat_map(line => rules.given_by_row(start, codes, cells[0], line))
 
-    prove done < cells.size and rows.row.map(cell => cell.bytes) == cells[done]
+    prove done < cells.size and reader.row.map(cell => cell.bytes) == cells[done]
     spec done += 1
-    if rows.row.size != header.size {
-      fail csv.ParseError { line: rows.line, kind: :wrong_cell_count }
+    if reader.row.size != header.size {
+      fail csv.ParseError { line: reader.line, kind: :wrong_cell_count }
     }
 
-    date_text = rows.row[date_column].trim()
-    flow_text = rows.row[flow_column].trim()
+    date_text = reader.row[date_column].trim()
+    flow_text = reader.row[flow_column].trim()
     date = time.Date.parse(date_text)
-      else fail bad_line(file, rows.line, "expected YYYY-MM-DD, and not {date_text}")
+      else fail bad_line(file, reader.line, "expected YYYY-MM-DD, and not {date_text}")
     day = time.days_between(start, date)
     if day < 0 { continue }  // Old records have codes such as -999 in place of a flow.
-    flow = parse_flow(file, rows.line, flow_text, codes)
-    readings.push(Reading { day, flow, file: position, line: rows.line })
+    flow = parse_flow(file, reader.line, flow_text, codes)
+    rows.push(Row { day, flow, file: position, line: reader.line })
   }
 }
 

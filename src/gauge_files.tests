@@ -118,15 +118,15 @@ test "wherever a file is cut, it's refused or gives just its whole rows" (
   }
 }
 
-// A row of a file. A day without a reading has a blank flow.
-data Row { day: Int, flow: Volume? }
+// A row that an agency sends. A day without a reading has a blank flow.
+data SentRow { day: Int, flow: Volume? }
 
 fn date_of(day: Int) -> time.Date { start.plus_days(day) else panic("it's in the calendar") }
 
 // Where a row is put. Each file's rows are in the order of their ranks.
 type FileNumber = Int where 0 <= it <= 2
 data Place { file: FileNumber, rank: u8 }
-data PlacedRow { row: Row, place: Place }
+data PlacedRow { row: SentRow, place: Place }
 
 data Style { layout: Layout, has_crlf: Bool }
 type Styles = [Style; 3]
@@ -157,7 +157,7 @@ fn rows_of(days: [SentDay]) -> List<PlacedRow> {
   var rows = List<PlacedRow>()
   for day, sent in days {
     for place in [sent.place] + sent.repeats {
-      rows.push(PlacedRow { row: Row { day, flow: sent.flow }, place })
+      rows.push(PlacedRow { row: SentRow { day, flow: sent.flow }, place })
     }
   }
 
@@ -172,10 +172,13 @@ test "readings come back as they were sent, however they're spread over files" (
 ) {
   var rows = rows_of(days)
   for (day, flow, place) in before_start {
-    rows.push(PlacedRow { row: Row { day: -1 - Int(day), flow }, place })
+    rows.push(PlacedRow { row: SentRow { day: -1 - Int(day), flow }, place })
   }
 
-  for (day, place) in blanks { rows.push(PlacedRow { row: Row { day, flow: none }, place }) }
+  for (day, place) in blanks {
+    rows.push(PlacedRow { row: SentRow { day, flow: none }, place })
+  }
+
   expect parse(start, spread(rows, styles)) == days.map(day => some(day.flow))
 }
 
@@ -223,13 +226,13 @@ test "any day that's given two flows is refused" (
 ) {
   for day, sent in days {
     if sent.flow == other_flow { continue }
-    rows = rows_of(days) + [PlacedRow { row: Row { day, flow: other_flow }, place }]
+    rows = rows_of(days) + [PlacedRow { row: SentRow { day, flow: other_flow }, place }]
     expect problem_with(spread(rows, styles)).ends_with("has another flow for the same day")
   }
 }
 
 // What NOTES.md says that these rows mean, or none if they have to be refused.
-fn meaning_of(rows: [Row], leeway: Leeway) -> Readings? {
+fn meaning_of(rows: [SentRow], leeway: Leeway) -> Readings? {
   given = rows.filter(row => row.day >= 0 and row.flow is not none)
   var flows: Readings = []
   while given.any(row => row.day >= flows.size) {
@@ -248,9 +251,9 @@ fn meaning_of(rows: [Row], leeway: Leeway) -> Readings? {
 }
 
 test "every three rows, in one file or two, mean what the rules say" {
-  var choices = List<Row>()
+  var choices = List<SentRow>()
   for day in -1..=2 {
-    for flow in [some(Volume(0)), some(1), none] { choices.push(Row { day, flow }) }
+    for flow in [some(Volume(0)), some(1), none] { choices.push(SentRow { day, flow }) }
   }
 
   style = Style { layout: :flow_last, has_crlf: false }

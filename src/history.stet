@@ -1,7 +1,7 @@
 // All that's kept of a gauge in accepted/. It's one file, so that a day is withdrawn and remembered
 // in one step.
 import time
-import ./accepted { Accepted, Reading }
+import ./accepted { Accepted, KeptDay }
 import ./estimates { Estimator, Leeway }
 import ./gauge_files { BadReadings, GaugeFile }
 import ./gauge_rules as rules
@@ -31,7 +31,7 @@ pub fn History.leeway(self, estimator: Estimator?, start: time.Date) -> Leeway {
   settings = estimator else return Leeway {}
   first = accepted.day_of(start)
   var had_reading = List<Bool>()
-  for Reading { day, flow } in @current.readings + @withdrawn.readings {
+  for KeptDay { day, flow } in @current.readings + @withdrawn.readings {
     if day < first or flow is none { continue }
     had_reading.grow_to(day - first + 1, false)
     had_reading[day - first] = true
@@ -43,7 +43,7 @@ pub fn History.leeway(self, estimator: Estimator?, start: time.Date) -> Leeway {
 // Any withdrawn days are in a second table, below this line.
 const divider = "# withdrawn\n"
 
-pub spec fn text_of(current: [Reading], withdrawn: [Reading]) -> [u8] {
+pub spec fn text_of(current: [KeptDay], withdrawn: [KeptDay]) -> [u8] {
   if withdrawn.size == 0 { return accepted.text_of(current) }
   accepted.text_of(current) + divider.bytes + accepted.text_of(withdrawn)
 }
@@ -56,7 +56,7 @@ pub fn History.format(self) -> Text {
 }
 
 // The table is undamaged, and gives just these readings.
-spec fn is_table_of(text: [u8], readings: [Reading]) -> Bool {
+spec fn is_table_of(text: [u8], readings: [KeptDay]) -> Bool {
   rules.is_undamaged(accepted.first_date, [], text)
     and accepted.are_given(readings, rules.given_by(accepted.first_date, [], text))
 }

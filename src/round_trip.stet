@@ -2,25 +2,25 @@
 import csv
 import system
 import time
-import ./accepted { Accepted, Reading, first_date }
+import ./accepted { Accepted, KeptDay, first_date }
 import ./gauge_files { GaugeFile }
 import ./gauge_rules as rules { Given }
 import ./history { History }
 
-spec fn is_saved(text: [u8], current: [Reading], withdrawn: [Reading]) -> Bool {
+spec fn is_saved(text: [u8], current: [KeptDay], withdrawn: [KeptDay]) -> Bool {
   accepted.is_in_order(current)
     and accepted.is_in_order(withdrawn)
     and text == history.text_of(current, withdrawn)
 }
 
-spec fn is_history(found: History, current: [Reading], withdrawn: [Reading]) -> Bool {
+spec fn is_history(found: History, current: [KeptDay], withdrawn: [KeptDay]) -> Bool {
   found.current.readings == current and found.withdrawn.readings == withdrawn
 }
 
 // If these bytes are readings that were saved, those are what was found.
 pub spec fn matches(found: History, saved: [u8]) -> Bool {
-  every current: List<Reading> {
-    every withdrawn: List<Reading> {
+  every current: List<KeptDay> {
+    every withdrawn: List<KeptDay> {
       if is_saved(saved, current, withdrawn) { is_history(found, current, withdrawn) }
     }
   }
@@ -28,8 +28,8 @@ pub spec fn matches(found: History, saved: [u8]) -> Bool {
 
 // No readings are saved as these bytes.
 pub spec fn is_foreign(text: [u8]) -> Bool {
-  every current: List<Reading> {
-    every withdrawn: List<Reading> { not is_saved(text, current, withdrawn) }
+  every current: List<KeptDay> {
+    every withdrawn: List<KeptDay> { not is_saved(text, current, withdrawn) }
   }
 }
 
@@ -39,8 +39,8 @@ pub proof fn parses(saved: [u8], file: GaugeFile) {
   claim if History.parse(file) fails _ { is_foreign(saved) }
   claim if History.parse(file) returns found { matches(found, saved) }
 
-  prove every current: List<Reading> {
-    every withdrawn: List<Reading> {
+  prove every current: List<KeptDay> {
+    every withdrawn: List<KeptDay> {
       if is_saved(saved, current, withdrawn) {
         not (History.parse(file) fails _)
           and if History.parse(file) returns found { is_history(found, current, withdrawn) }
@@ -51,7 +51,7 @@ pub proof fn parses(saved: [u8], file: GaugeFile) {
   }
 }
 
-proof fn reads_back(saved: [u8], file: GaugeFile, current: [Reading], withdrawn: [Reading]) {
+proof fn reads_back(saved: [u8], file: GaugeFile, current: [KeptDay], withdrawn: [KeptDay]) {
   require file.text == saved.utf8_lossy() and is_saved(saved, current, withdrawn)
   claim not (History.parse(file) fails _)
   claim if History.parse(file) returns found { is_history(found, current, withdrawn) }
@@ -60,12 +60,12 @@ proof fn reads_back(saved: [u8], file: GaugeFile, current: [Reading], withdrawn:
   gives_readings(accepted.text_of(withdrawn), withdrawn)
 }
 
-spec fn cells_of(reading: Reading) -> List<List<u8>> {
+spec fn cells_of(reading: KeptDay) -> List<List<u8>> {
   [time.date_text(accepted.date_of(reading.day)), accepted.cell_of(reading.flow)]
 }
 
 // The file is undamaged, and gives just the readings.
-proof fn gives_readings(text: [u8], readings: [Reading]) {
+proof fn gives_readings(text: [u8], readings: [KeptDay]) {
   require text == accepted.text_of(readings)
 
   claim every c in text { c < 128 and c != '#' }
@@ -87,7 +87,7 @@ proof fn gives_readings(text: [u8], readings: [Reading]) {
   reads_rows(rows[1..], readings)
 }
 
-proof fn reads_rows(rows: [List<List<u8>>], readings: [Reading]) {
+proof fn reads_rows(rows: [List<List<u8>>], readings: [KeptDay]) {
   require rows.size == readings.size and every at, row in rows { row == cells_of(readings[at]) }
   decreases rows.size
   claim accepted.are_given(
@@ -106,7 +106,7 @@ proof fn reads_header() {
   claim rules.column_of(header(), "date") == 0 and rules.column_of(header(), "flow") == 1
 }
 
-proof fn reads_row(reading: Reading) {
+proof fn reads_row(reading: KeptDay) {
   spec row = cells_of(reading)
   claim rules.is_valid_row(first_date, [], header(), row)
   claim rules.given_by_row(first_date, [], header(), row)
@@ -121,7 +121,7 @@ proof fn reads_row(reading: Reading) {
   prove row[0].trim() == row[0] and row[1].trim() == row[1]
 }
 
-proof fn reads_lines(readings: [Reading], first: Int) {
+proof fn reads_lines(readings: [KeptDay], first: Int) {
   require 0 <= first <= readings.size
   decreases readings.size - first
 

@@ -1,7 +1,7 @@
 // Brings a basin's station files up to date with its gauge files.
 import io
 import time
-import ./accepted { Accepted, Reading }
+import ./accepted { Accepted, KeptDay }
 import ./basin { Basin }
 import ./estimates { Leeway, Readings }
 import ./history { History }
@@ -155,7 +155,7 @@ spec fn keeps(saved: Accepted, start: time.Date, set_aside: Accepted, flows: [Vo
 }
 
 // Without an estimator, a withdrawn day that was missing counts as never having had a flow.
-spec fn can_return(gauge: Station, reading: Reading) -> Bool {
+spec fn can_return(gauge: Station, reading: KeptDay) -> Bool {
   reading.flow is not none or gauge.estimator is not none
 }
 
