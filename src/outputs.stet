@@ -56,17 +56,17 @@ pub fn append_to_log(folder: io.Folder, reports: [Text]) {
   folder.append_lines(log_path, reports.map(report => "{now} {report}").join(""))
 }
 
-pub fn save_accepted(folder: io.Folder, gauge: Str, readings: History) {
+pub fn save_accepted(folder: io.Folder, gauge: Str, kept: History) {
   claim never uses files except [io.Folder.make_folders, io.Folder.save]
   claim before io.Folder.save(_, path, bytes) {
     path == "accepted/{gauge}.csv"
-      and bytes == history.text_of(readings.current.readings, readings.withdrawn.readings)
+      and bytes == history.text_of(kept.accepted.days, kept.withdrawn.days)
   }
 
   claim if succeeds { io.Folder.save returned _ }
 
   folder.make_folders(accepted_path)
-  folder.save("{accepted_path}/{gauge}.csv", readings.format())
+  folder.save("{accepted_path}/{gauge}.csv", kept.format())
 }
 
 // The gauge's file in accepted/ is there, but can't be read. The reason names it.
@@ -90,9 +90,9 @@ pub fn read_accepted(folder: io.Folder, gauge: Str) -> History {
   claim if succeeds {
     io.Folder.read failed io.Error { reason: :missing, .. }
       or (last io.Folder.read returned saved
-        and last History.parse(file) returned readings
+        and last History.parse(file) returned parsed
         and file.text == saved.utf8_lossy()
-        and result == readings)
+        and result == parsed)
   }
 
   // A file that's missing, or is as it was saved, is never called damaged.

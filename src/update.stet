@@ -1,11 +1,12 @@
 // Brings a basin's station files up to date with its gauge files.
 import io
 import time
-import ./accepted { Accepted, KeptDay }
+import ./accepted { Accepted }
 import ./basin { Basin }
 import ./estimates { Leeway, Readings }
 import ./history { History }
 import ./inputs { Refusal }
+import ./kept_days { KeptDay, day_of, has_day }
 import ./marked_basin { Effects, MarkedBasin }
 import ./outputs
 import ./report
@@ -13,13 +14,14 @@ import ./reservoir { Volume }
 import ./river { River, Station }
 import ./station_file
 import ./unlogged { Pending, Unlogged }
+import ./withdrawn { Withdrawn, can_return }
 
 pub type Updater {
   marked: MarkedBasin,
   // For each gauge, the accepted readings from before the start.
   set_aside: List<Accepted>,
   // For each gauge, the flow that each of its withdrawn days last had.
-  withdrawn: List<Accepted>,
+  withdrawn: List<Withdrawn>,
   // The stations whose files may not match `marked`.
   stale: Set<Size>,
   // The gauges that gained days from an earlier start, which haven't been saved as accepted yet.
@@ -57,21 +59,21 @@ spec fn is_published(marked: MarkedBasin, at: Int) -> Bool {
 spec fn are_readings_of(
   marked: MarkedBasin,
   set_aside: [Accepted],
-  withdrawn: [Accepted],
+  withdrawn: [Withdrawn],
   at: Int,
   name: [u8],
   readings: History,
 ) -> Bool {
   0 <= at < min(marked.marks.size, min(set_aside.size, withdrawn.size))
     and name == marked.figures.river.stations[at].name
-    and readings.current.revises(set_aside[at], marked.figures.river.start, marked.readings[at])
+    and readings.accepted.revises(set_aside[at], marked.figures.river.start, marked.readings[at])
     and readings.withdrawn == withdrawn[at]
 }
 
 spec fn is_accepted(
   marked: MarkedBasin,
   set_aside: [Accepted],
-  withdrawn: [Accepted],
+  withdrawn: [Withdrawn],
   at: Int,
 ) -> Bool {
   any outputs.save_accepted(_, name, readings) returned _ {
@@ -145,18 +147,12 @@ spec fn has_known(flows: [Volume?], known: [Volume??]) -> Bool {
 
 // Each of the saved readings is either set aside or among the flows, which end with the last one.
 spec fn keeps(saved: Accepted, start: time.Date, set_aside: Accepted, flows: [Volume?]) -> Bool {
-  first = accepted.day_of(start)
-  set_aside.readings == saved.readings.filter(reading => reading.day < first)
-    and (every reading in saved.readings {
-      reading.day < first
-        or (reading.day - first < flows.size and flows[reading.day - first] == reading.flow)
+  first = day_of(start)
+  set_aside.days == saved.days.filter(kept => kept.day < first)
+    and (every kept in saved.days {
+      kept.day < first or (kept.day - first < flows.size and flows[kept.day - first] == kept.flow)
     })
-    and (flows.size == 0 or saved.has_day(first + flows.size - 1))
-}
-
-// Without an estimator, a withdrawn day that was missing counts as never having had a flow.
-spec fn can_return(gauge: Station, reading: KeptDay) -> Bool {
-  reading.flow is not none or gauge.estimator is not none
+    and (flows.size == 0 or has_day(saved.days, first + flows.size - 1))
 }
 
 // Each withdrawn day is still remembered, or else is among the flows with the one that it last had,
@@ -165,26 +161,26 @@ spec fn recalls(
   saved: History,
   gauge: Station,
   start: time.Date,
-  withdrawn: Accepted,
+  withdrawn: Withdrawn,
   flows: [Volume?],
 ) -> Bool {
-  every reading in saved.withdrawn.readings {
-    day = reading.day - accepted.day_of(start)
-    if saved.withdrawn.is_in_long_run(reading.day) {
-      not withdrawn.readings.has(reading)
+  every kept in saved.withdrawn.days {
+    day = kept.day - day_of(start)
+    if saved.withdrawn.is_in_long_run(kept.day) {
+      not withdrawn.days.has(kept)
     } else if 0 <= day < flows.size {
-      saved.current.has_day(reading.day)
-        or flows[day] == reading.flow
-        or not can_return(gauge, reading)
+      has_day(saved.accepted.days, kept.day)
+        or flows[day] == kept.flow
+        or not can_return(gauge, kept)
     } else {
-      withdrawn.readings.has(reading)
+      withdrawn.days.has(kept)
     }
   }
 }
 
 // One of the first `count` days from the start has no saved reading.
 spec fn lacks_a_day(saved: Accepted, start: time.Date, count: Int) -> Bool {
-  any day in 0..count { not saved.has_day(accepted.day_of(start) + day) }
+  any day in 0..count { not has_day(saved.days, day_of(start) + day) }
 }
 
 // Starts from the readings that were last accepted. Any days that those lack, up to their last,
@@ -211,7 +207,7 @@ pub fn Updater.load(folder: io.Folder, take valley: River) -> Updater {
       station.kind is not :gauge or any outputs.read_accepted(_, name) returned saved {
         name == station.name
           and keeps(
-            saved.current,
+            saved.accepted,
             (old valley).start,
             result.set_aside[at],
             result.marked.readings[at],
@@ -224,7 +220,7 @@ pub fn Updater.load(folder: io.Folder, take valley: River) -> Updater {
             result.marked.readings[at],
           )
           and result.extended.has(at)
-            == lacks_a_day(saved.current, (old valley).start, result.marked.readings[at].size)
+            == lacks_a_day(saved.accepted, (old valley).start, result.marked.readings[at].size)
       }
     }
   }
@@ -236,8 +232,8 @@ pub fn Updater.load(folder: io.Folder, take valley: River) -> Updater {
       and (any station in (old valley).stations {
         station.name == name and station.estimator is none
       })
-      and any reading in saved.current.readings {
-        reading.flow is none and reading.day >= accepted.day_of((old valley).start)
+      and any kept in saved.accepted.days {
+        kept.flow is none and kept.day >= day_of((old valley).start)
       }
   }
 
@@ -247,20 +243,20 @@ pub fn Updater.load(folder: io.Folder, take valley: River) -> Updater {
   claim before fill_in(_, gauge, start, _, known, _) {
     last outputs.read_accepted(_, name) returned saved
       and name == gauge
-      and saved.current.gives(start, known)
+      and kept_days.gives(saved.accepted.days, start, known)
   }
 
   outputs.sync_earlier_saves(folder)
   var readings = valley.stations.map(_ => List<Volume?>())
   var set_aside = valley.stations.map(_ => Accepted.new()), extended = List<Size>()
-  var withdrawn = valley.stations.map(_ => Accepted.new())
+  var withdrawn = valley.stations.map(_ => Withdrawn.new())
   for at, station in valley.stations {
     invariant every done in extended { done < at and is_gauge(valley, done) }
     invariant every done in 0..at {
       valley.stations[done].kind is not :gauge
         or any outputs.read_accepted(_, gauge) returned earlier {
           gauge == valley.stations[done].name
-            and keeps(earlier.current, valley.start, set_aside[done], readings[done])
+            and keeps(earlier.accepted, valley.start, set_aside[done], readings[done])
             and recalls(
               earlier,
               valley.stations[done],
@@ -269,23 +265,23 @@ pub fn Updater.load(folder: io.Folder, take valley: River) -> Updater {
               readings[done],
             )
             and extended.has(done)
-              == lacks_a_day(earlier.current, valley.start, readings[done].size)
+              == lacks_a_day(earlier.accepted, valley.start, readings[done].size)
         }
     }
 
     Station { name, kind, estimator, .. } = station
     if kind is not :gauge { continue }
     saved = outputs.read_accepted(folder, name)
-    set_aside[at] = saved.current.before(valley.start)
-    known = saved.current.since(valley.start)
+    set_aside[at] = saved.accepted.before(valley.start)
+    known = kept_days.since(saved.accepted.days, valley.start)
     if estimator is none and known.find_where(is_missing) is some(day) {
       fail NeedsUsual { gauge: name, missing: valley.date(day) }
     }
 
     remembered = saved.withdrawn.without_long_runs()
-    withdrawn[at] = remembered.withdrawn_after(valley.start, [], known.size)
+    withdrawn[at] = remembered.without_returned(valley.start, known.size)
     leeway = saved.leeway(estimator, valley.start)
-    last_flows = returnable(remembered, station, valley.start)
+    last_flows = remembered.returnable(station, valley.start)
     readings[at] = fill_in(folder, name, valley.start, leeway, known, last_flows) catch reason {
       fail StartTooEarly {
         start: valley.start,
@@ -315,13 +311,6 @@ pub fn Updater.load(folder: io.Folder, take valley: River) -> Updater {
 fn is_missing(day: Volume??) -> Bool { day is some(none) }
 
 fn ends_missing(days: [Volume??]) -> Bool { days.last() is some(day) and is_missing(day) }
-
-// What each withdrawn day from the start would be put back as.
-fn returnable(withdrawn: Accepted, gauge: Station, start: time.Date) -> List<Volume??> {
-  days = withdrawn.since(start)
-  if gauge.estimator is not none { return days }
-  days.map(day => if is_missing(day) { none } else { day })
-}
 
 // The gauge's files have to give the days that aren't known. One that was withdrawn takes the flow
 // that it last had, so that a difference is still a correction. The files also have to be usable if
@@ -490,11 +479,11 @@ spec fn remembers_the_rest(was: Updater, now: Updater, delivery: Delivery) -> Bo
   if gauge >= min(was.withdrawn.size, now.withdrawn.size) { return false }
   (start, had) = (was.marked.figures.river.start, was.marked.readings[gauge])
   if had.size <= readings.size {
-    return now.withdrawn[gauge].remembers(was.withdrawn[gauge], start, had, readings.size)
+    return now.withdrawn[gauge].omits_returned(was.withdrawn[gauge], start, readings.size)
   }
 
-  any all: Accepted {
-    all.remembers(was.withdrawn[gauge], start, had, readings.size)
+  any all: Withdrawn {
+    all.remembers_lost(was.withdrawn[gauge], start, had, readings.size)
       and now.withdrawn[gauge].forgets_long_runs(all)
   }
 }
@@ -652,16 +641,16 @@ spec fn has_gained(was: Updater, now: Updater, delivery: Delivery) -> Bool {
   (had, has) = (was.marked.readings[gauge], now.marked.readings[gauge])
   has.size == max(had.size, readings.size)
     and (every day in 0..had.size { has[day] == had[day] })
-    and (every reading in was.withdrawn[gauge].readings {
-      day = reading.day - accepted.day_of(start)
-      if had.size <= day < readings.size and can_return(stations[gauge], reading) {
-        has[day] == reading.flow
+    and (every kept in was.withdrawn[gauge].days {
+      day = kept.day - day_of(start)
+      if had.size <= day < readings.size and can_return(stations[gauge], kept) {
+        has[day] == kept.flow
       }
     })
     and (every day in had.size..readings.size {
-      has[day] == readings[day] or was.withdrawn[gauge].has_day(accepted.day_of(start) + day)
+      has[day] == readings[day] or has_day(was.withdrawn[gauge].days, day_of(start) + day)
     })
-    and now.withdrawn[gauge].remembers(was.withdrawn[gauge], start, [], readings.size)
+    and now.withdrawn[gauge].omits_returned(was.withdrawn[gauge], start, readings.size)
 }
 
 // The gauge has the delivery's readings, and then any later days that it had.
@@ -683,10 +672,9 @@ fn Updater.correct(edit self, deliveries: [Delivery]) -> Corrections {
   claim spares_others(was, self, deliveries, deliveries.size)
   claim every delivery in deliveries {
     is_corrected(was.marked, @marked, delivery)
-      and @withdrawn[delivery.gauge].remembers(
+      and @withdrawn[delivery.gauge].omits_returned(
         was.withdrawn[delivery.gauge],
         was.marked.figures.river.start,
-        [],
         delivery.readings.size,
       )
   }
@@ -819,8 +807,8 @@ fn Updater.add_days(edit self, delivery: Delivery) -> List<Text> {
   Delivery { gauge, readings, .. } = delivery
   River { start, stations } = @marked.figures.river
   current = @marked.readings_of(gauge)
-  last_flows = returnable(@withdrawn[gauge], stations[gauge], start)
-  @withdrawn[gauge] = @withdrawn[gauge].withdrawn_after(start, [], readings.size)
+  last_flows = @withdrawn[gauge].returnable(stations[gauge], start)
+  @withdrawn[gauge] = @withdrawn[gauge].without_returned(start, readings.size)
   if readings.size <= current.size { return [] }
   longer = List.filled_by(readings.size, day => {
     if day < current.size { current[day] } else { returning_flow(last_flows, readings, day) }
@@ -874,8 +862,7 @@ fn Updater.withdraw_days(edit self, delivery: Delivery) -> List<Text> {
   current = @marked.readings_of(gauge)
   if current.size <= readings.size { return [] }
   start = @marked.figures.river.start
-  @withdrawn[gauge] =
-    @withdrawn[gauge].withdrawn_after(start, current, readings.size).without_long_runs()
+  @withdrawn[gauge] = @withdrawn[gauge].with_lost(start, current, readings.size).without_long_runs()
   @revise(gauge, current[..readings.size])
 }
 
@@ -1000,8 +987,8 @@ fn Updater.file_text(self, station: Size) -> Text {
 fn Updater.readings(self, gauge: Size) -> History {
   claim are_readings_of(@marked, @set_aside, @withdrawn, gauge, @name(gauge), result)
 
-  current = @set_aside[gauge].revised(@marked.figures.river.start, @marked.readings_of(gauge))
-  History { current, withdrawn: @withdrawn[gauge] }
+  accepted = @set_aside[gauge].revised(@marked.figures.river.start, @marked.readings_of(gauge))
+  History { accepted, withdrawn: @withdrawn[gauge] }
 }
 
 fn summary(written: [Text]) -> Text {
