@@ -32,31 +32,42 @@ pub spec fn has_day(days: [KeptDay], day: Int) -> Bool {
   any kept in days { kept.day == day }
 }
 
-// Each day from `start` to the last that's kept. A missing day is `some(none)`, and one that isn't
-// kept is none.
-pub fn since(days: [KeptDay], start: time.Date) -> List<Volume??> {
-  proved require is_in_order(days)
-  claim gives(days, start, result)
+// What's kept of one day. A day that's kept as missing is known to have had no reading, while
+// nothing is known of one that isn't kept.
+pub type DayState = reading(Volume) | missing | not_kept
 
-  first = day_of(start)
-  var flows = List<Volume??>()
-  for KeptDay { day, flow } in days {
-    if day < first { continue }
-    flows.grow_to(day - first, none)
-    flows.push(some(flow))
+pub spec fn DayState.is_kept_as(self, flow: Volume?) -> Bool {
+  match self {
+    :reading(amount) => flow == amount
+    :missing => flow is none
+    :not_kept => false
   }
-
-  flows
 }
 
-pub spec fn gives(days: [KeptDay], start: time.Date, flows: [Volume??]) -> Bool {
+// The state of each day from `start` to the last that's kept.
+pub fn states_since(days: [KeptDay], start: time.Date) -> List<DayState> {
+  proved require is_in_order(days)
+  claim have_states(days, start, result)
+
+  first = day_of(start)
+  var states = List<DayState>()
+  for KeptDay { day, flow } in days {
+    if day < first { continue }
+    states.grow_to(day - first, :not_kept)
+    states.push(if flow is some(amount) { :reading(amount) } else { :missing })
+  }
+
+  states
+}
+
+pub spec fn have_states(days: [KeptDay], start: time.Date, states: [DayState]) -> Bool {
   first = day_of(start)
   (every kept in days {
     kept.day < first
-      or (kept.day - first < flows.size and flows[kept.day - first] == some(kept.flow))
+      or (kept.day - first < states.size and states[kept.day - first].is_kept_as(kept.flow))
   })
-    and (every at, flow in flows { flow is none or has_day(days, first + at) })
-    and (flows.size == 0 or flows[flows.size - 1] is not none)
+    and (every at, state in states { state is :not_kept or has_day(days, first + at) })
+    and (states.size == 0 or states[states.size - 1] is not :not_kept)
 }
 
 pub spec fn cell_of(flow: Volume?) -> [u8] {

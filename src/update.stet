@@ -6,7 +6,7 @@ import ./basin { Basin }
 import ./estimates { Leeway, Readings }
 import ./history { History }
 import ./inputs { Refusal }
-import ./kept_days { KeptDay, day_of, has_day }
+import ./kept_days { DayState, day_of, has_day }
 import ./marked_basin { Effects, MarkedBasin }
 import ./outputs
 import ./report
@@ -141,8 +141,9 @@ NeedsUsual is Shown {
 }
 
 // Each flow that's known is on its own day.
-spec fn has_known(flows: [Volume?], known: [Volume??]) -> Bool {
-  flows.size == known.size and every day, flow in known { flow is none or flow == some(flows[day]) }
+spec fn has_known(flows: [Volume?], known: [DayState]) -> Bool {
+  flows.size == known.size
+    and every day, state in known { state is :not_kept or state.is_kept_as(flows[day]) }
 }
 
 // Each of the saved readings is either set aside or among the flows, which end with the last one.
@@ -243,7 +244,7 @@ pub fn Updater.load(folder: io.Folder, take valley: River) -> Updater {
   claim before fill_in(_, gauge, start, _, known, _) {
     last outputs.read_accepted(_, name) returned saved
       and name == gauge
-      and kept_days.gives(saved.accepted.days, start, known)
+      and kept_days.have_states(saved.accepted.days, start, known)
   }
 
   outputs.sync_earlier_saves(folder)
@@ -273,8 +274,8 @@ pub fn Updater.load(folder: io.Folder, take valley: River) -> Updater {
     if kind is not :gauge { continue }
     saved = outputs.read_accepted(folder, name)
     set_aside[at] = saved.accepted.before(valley.start)
-    known = kept_days.since(saved.accepted.days, valley.start)
-    if estimator is none and known.find_where(is_missing) is some(day) {
+    known = kept_days.states_since(saved.accepted.days, valley.start)
+    if estimator is none and known.find(:missing) is some(day) {
       fail NeedsUsual { gauge: name, missing: valley.date(day) }
     }
 
@@ -287,12 +288,12 @@ pub fn Updater.load(folder: io.Folder, take valley: River) -> Updater {
         start: valley.start,
         gauge: name,
         reason,
-        ends_missing: ends_missing(known),
+        ends_missing: known.last() is some(:missing),
       }
     }
 
     prove recalls(saved, station, valley.start, withdrawn[at], readings[at])
-    if known.has(none) { extended.push(at) }
+    if known.has(:not_kept) { extended.push(at) }
   }
 
   var stale = Set<Size>()
@@ -308,10 +309,6 @@ pub fn Updater.load(folder: io.Folder, take valley: River) -> Updater {
   }
 }
 
-fn is_missing(day: Volume??) -> Bool { day is some(none) }
-
-fn ends_missing(days: [Volume??]) -> Bool { days.last() is some(day) and is_missing(day) }
-
 // The gauge's files have to give the days that aren't known. One that was withdrawn takes the flow
 // that it last had, so that a difference is still a correction. The files also have to be usable if
 // the last known day is missing, since only a delivery can end the record at a reading again.
@@ -320,44 +317,53 @@ fn fill_in(
   gauge: Str,
   start: time.Date,
   leeway: Leeway,
-  known: [Volume??],
-  withdrawn: [Volume??],
+  known: [DayState],
+  withdrawn: [DayState],
 ) -> Readings {
   claim if succeeds { has_known(result, known) }
   claim succeeds
-    == ((every day, flow in known {
-      flow is not none or (last inputs.read_gauge returned all and day < all.size)
-    }) and (known.last() is not some(some(none)) or inputs.read_gauge returned _))
+    == ((every day, state in known {
+      state is not :not_kept or (last inputs.read_gauge returned all and day < all.size)
+    }) and (known.last() is not some(:missing) or inputs.read_gauge returned _))
 
   claim if succeeds {
-    every day, flow in known {
-      flow is not none
+    every day, state in known {
+      state is not :not_kept
         or (last inputs.read_gauge(_, name, _, _) returned all
           and name == gauge
           and day < all.size
-          and result[day]
-            == if day < withdrawn.size and withdrawn[day] is some(had) { had } else { all[day] })
+          and if day < withdrawn.size and withdrawn[day] is not :not_kept {
+            withdrawn[day].is_kept_as(result[day])
+          } else {
+            result[day] == all[day]
+          })
     }
   }
 
   var delivered = List<Volume?>()
-  if known.has(none) or ends_missing(known) {
+  if known.has(:not_kept) or known.last() is some(:missing) {
     delivered = inputs.read_gauge(folder, gauge, start, leeway)
   }
 
-  if known.find_last_where(flow => flow is none) is some(day) and delivered.size <= day {
+  if known.find_last_where(state => state is :not_kept) is some(day) and delivered.size <= day {
     missing = start.plus_days(delivered.size) else panic("it's before an accepted day")
     fail Refusal.unusable("they have no reading for {missing}")
   }
 
-  List.filled_by(known.size, day => {
-    if known[day] is some(flow) { flow } else { returning_flow(withdrawn, delivered, day) }
+  List.filled_by(known.size, day => match known[day] {
+    :reading(flow) => some(flow)
+    :missing => none
+    :not_kept => returning_flow(withdrawn, delivered, day)
   })
 }
 
 // The flow that a day last had if it was withdrawn, and otherwise the one that's delivered.
-fn returning_flow(withdrawn: [Volume??], delivered: [Volume?], day: Size) -> Volume? {
-  if day < withdrawn.size and withdrawn[day] is some(flow) { flow } else { delivered[day] }
+fn returning_flow(withdrawn: [DayState], delivered: [Volume?], day: Size) -> Volume? {
+  match withdrawn.get(day) {
+    some(:reading(flow)) => flow
+    some(:missing) => none
+    some(:not_kept) | none => delivered[day]
+  }
 }
 
 // The gauges whose files `load` took earlier days from.

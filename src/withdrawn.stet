@@ -4,7 +4,7 @@ part withdrawn_proofs
 
 import time
 import ./gauge_files { GaugeFile }
-import ./kept_days { Day, KeptDay, day_of }
+import ./kept_days { Day, DayState, KeptDay, day_of }
 import ./reservoir { Volume }
 import ./river { Station }
 
@@ -52,10 +52,10 @@ pub spec fn Withdrawn.remembers_lost(
 }
 
 // What each day from the start would be put back as.
-pub fn Withdrawn.returnable(self, gauge: Station, start: time.Date) -> List<Volume??> {
-  days = kept_days.since(@days, start)
-  if gauge.estimator is not none { return days }
-  days.map(day => if day is some(none) { none } else { day })
+pub fn Withdrawn.returnable(self, gauge: Station, start: time.Date) -> List<DayState> {
+  states = kept_days.states_since(@days, start)
+  if gauge.estimator is not none { return states }
+  states.map(state => if state is :missing { DayState.not_kept } else { state })
 }
 
 // Without an estimator, a withdrawn day that was missing counts as never having had a flow.
