@@ -1,4 +1,6 @@
 // Brings a basin's station files up to date with its gauge files.
+part update/loading, update/reading
+
 import io
 import time
 import ./accepted { Accepted }
@@ -111,252 +113,6 @@ spec fn are_all_logged(owed: [Text]) -> Bool {
     }
 }
 
-// All that a gauge's files say now.
-pub type Delivery { pub readonly name: Text, gauge: Size, pub readonly readings: Readings }
-
-// A gauge that's refused keeps its earlier readings.
-pub data RefusedGauge { name: Text, reason: Refusal }
-
-RefusedGauge is Shown {
-  fn text(self) -> LogLine { "gauge {@name} isn't updated: {@reason}" }
-}
-
-// The start adds days that this gauge's accepted readings lack, or missing days that they'd end on,
-// and its files can't be used.
-pub data StartTooEarly { start: time.Date, gauge: Text, reason: Refusal, ends_missing: Bool }
-
-StartTooEarly is Shown {
-  fn text(self) -> LogLine {
-    "river.txt can't start on {@start} with the files of gauge {@gauge}: {@reason}"
-  }
-}
-
-// This gauge's accepted readings have a missing day, and river.txt gives nothing to estimate it by.
-pub data NeedsUsual { gauge: Text, missing: time.Date }
-
-NeedsUsual is Shown {
-  fn text(self) -> LogLine {
-    "river.txt needs usual for gauge {@gauge}, which has no reading for {@missing}"
-  }
-}
-
-// Each flow that's known is on its own day.
-spec fn has_known(flows: [Volume?], known: [DayState]) -> Bool {
-  flows.size == known.size
-    and every day, state in known { state is :not_kept or state.is_kept_as(flows[day]) }
-}
-
-// Each of the saved readings is either set aside or among the flows, which end with the last one.
-spec fn keeps(saved: Accepted, start: time.Date, set_aside: Accepted, flows: [Volume?]) -> Bool {
-  first = day_of(start)
-  set_aside.days == saved.days.filter(kept => kept.day < first)
-    and (every kept in saved.days {
-      kept.day < first or (kept.day - first < flows.size and flows[kept.day - first] == kept.flow)
-    })
-    and (flows.size == 0 or has_day(saved.days, first + flows.size - 1))
-}
-
-// Each withdrawn day is still remembered, or else is among the flows with the one that it last had,
-// unless it's in a long run of missing ones. Those are forgotten.
-spec fn recalls(
-  saved: History,
-  gauge: Station,
-  start: time.Date,
-  withdrawn: Withdrawn,
-  flows: [Volume?],
-) -> Bool {
-  every kept in saved.withdrawn.days {
-    day = kept.day - day_of(start)
-    if saved.withdrawn.is_in_long_run(kept.day) {
-      not withdrawn.days.has(kept)
-    } else if 0 <= day < flows.size {
-      has_day(saved.accepted.days, kept.day)
-        or flows[day] == kept.flow
-        or not can_return(gauge, kept)
-    } else {
-      withdrawn.days.has(kept)
-    }
-  }
-}
-
-// One of the first `count` days from the start has no saved reading.
-spec fn lacks_a_day(saved: Accepted, start: time.Date, count: Int) -> Bool {
-  any day in 0..count { not has_day(saved.days, day_of(start) + day) }
-}
-
-// Starts from the readings that were last accepted. Any days that those lack, up to their last,
-// are filled in, so that they're part of the river and not a correction. No station file is
-// trusted, since a crash or a change to the river may have left it behind.
-pub fn Updater.load(folder: io.Folder, take valley: River) -> Updater {
-  // So a start that's held back changes nothing.
-  claim never uses files except [files.read, io.Folder.sync]
-
-  claim if succeeds { result.marked.figures.river == old valley }
-  claim if succeeds {
-    every at in 0..result.marked.marks.size { result.stale.has(at) }
-  }
-
-  claim if succeeds {
-    last outputs.read_owed_reports returned owed and result.owed == owed
-  }
-
-  // Wherever the start is, no accepted or withdrawn day is lost, moved or replaced with what the
-  // files say now.
-  claim before inputs.read_gauge(_, _, start, _) { start == (old valley).start }
-  claim if succeeds {
-    every at, station in (old valley).stations {
-      station.kind is not :gauge or any outputs.read_accepted(_, name) returned saved {
-        name == station.name
-          and keeps(
-            saved.accepted,
-            (old valley).start,
-            result.set_aside[at],
-            result.marked.readings[at],
-          )
-          and recalls(
-            saved,
-            station,
-            (old valley).start,
-            result.withdrawn[at],
-            result.marked.readings[at],
-          )
-          and result.extended.has(at)
-            == lacks_a_day(saved.accepted, (old valley).start, result.marked.readings[at].size)
-      }
-    }
-  }
-
-  // A gauge only needs `usual` for an accepted missing day from the start on.
-  claim if fails NeedsUsual(needs) {
-    last outputs.read_accepted(_, name) returned saved
-      and name == needs.gauge
-      and (any station in (old valley).stations {
-        station.name == name and station.estimator is none
-      })
-      and any kept in saved.accepted.days {
-        kept.flow is none and kept.day >= day_of((old valley).start)
-      }
-  }
-
-  // Only a gauge whose accepted readings lack a day, or end in one that's missing, can hold the
-  // start back.
-  claim if fails StartTooEarly(_) { fill_in failed _ }
-  claim before fill_in(_, gauge, start, _, known, _) {
-    last outputs.read_accepted(_, name) returned saved
-      and name == gauge
-      and kept_days.have_states(saved.accepted.days, start, known)
-  }
-
-  outputs.sync_earlier_saves(folder)
-  var readings = valley.stations.map(_ => List<Volume?>())
-  var set_aside = valley.stations.map(_ => Accepted.new()), extended = List<Size>()
-  var withdrawn = valley.stations.map(_ => Withdrawn.new())
-  for at, station in valley.stations {
-    invariant every done in extended { done < at and is_gauge(valley, done) }
-    invariant every done in 0..at {
-      valley.stations[done].kind is not :gauge
-        or any outputs.read_accepted(_, gauge) returned earlier {
-          gauge == valley.stations[done].name
-            and keeps(earlier.accepted, valley.start, set_aside[done], readings[done])
-            and recalls(
-              earlier,
-              valley.stations[done],
-              valley.start,
-              withdrawn[done],
-              readings[done],
-            )
-            and extended.has(done)
-              == lacks_a_day(earlier.accepted, valley.start, readings[done].size)
-        }
-    }
-
-    Station { name, kind, estimator, .. } = station
-    if kind is not :gauge { continue }
-    saved = outputs.read_accepted(folder, name)
-    set_aside[at] = saved.accepted.before(valley.start)
-    known = kept_days.states_since(saved.accepted.days, valley.start)
-    if estimator is none and known.find(:missing) is some(day) {
-      fail NeedsUsual { gauge: name, missing: valley.date(day) }
-    }
-
-    remembered = saved.withdrawn.without_long_runs()
-    withdrawn[at] = remembered.without_returned(valley.start, known.size)
-    leeway = saved.leeway(estimator, valley.start)
-    last_flows = remembered.returnable(station, valley.start)
-    readings[at] = fill_in(folder, name, valley.start, leeway, known, last_flows) catch reason {
-      fail StartTooEarly {
-        start: valley.start,
-        gauge: name,
-        reason,
-        ends_missing: known.last() is some(:missing),
-      }
-    }
-
-    prove recalls(saved, station, valley.start, withdrawn[at], readings[at])
-    if known.has(:not_kept) { extended.push(at) }
-  }
-
-  var stale = Set<Size>()
-  for at in 0..valley.stations.size { stale.add(at) }
-  owed = outputs.read_owed_reports(folder)
-  Updater {
-    marked: MarkedBasin.calculate(valley, readings),
-    set_aside,
-    withdrawn,
-    stale,
-    extended,
-    owed,
-  }
-}
-
-// The gauge's files have to give the days that aren't known. One that was withdrawn takes the flow
-// that it last had, so that a difference is still a correction. The files also have to be usable if
-// the last known day is missing, since only a delivery can end the record at a reading again.
-fn fill_in(
-  folder: io.Folder,
-  gauge: Str,
-  start: time.Date,
-  leeway: Leeway,
-  known: [DayState],
-  withdrawn: [DayState],
-) -> Readings {
-  claim if succeeds { has_known(result, known) }
-  claim succeeds
-    == ((every day, state in known {
-      state is not :not_kept or (last inputs.read_gauge returned all and day < all.size)
-    }) and (known.last() is not some(:missing) or inputs.read_gauge returned _))
-
-  claim if succeeds {
-    every day, state in known {
-      state is not :not_kept
-        or (last inputs.read_gauge(_, name, _, _) returned all
-          and name == gauge
-          and day < all.size
-          and if day < withdrawn.size and withdrawn[day] is not :not_kept {
-            withdrawn[day].is_kept_as(result[day])
-          } else {
-            result[day] == all[day]
-          })
-    }
-  }
-
-  var delivered = List<Volume?>()
-  if known.has(:not_kept) or known.last() is some(:missing) {
-    delivered = inputs.read_gauge(folder, gauge, start, leeway)
-  }
-
-  if known.find_last_where(state => state is :not_kept) is some(day) and delivered.size <= day {
-    missing = start.plus_days(delivered.size) else panic("it's before an accepted day")
-    fail Refusal.unusable("they have no reading for {missing}")
-  }
-
-  List.filled_by(known.size, day => match known[day] {
-    :reading(flow) => some(flow)
-    :missing => none
-    :not_kept => returning_flow(withdrawn, delivered, day)
-  })
-}
-
 // The flow that a day last had if it was withdrawn, and otherwise the one that's delivered.
 fn returning_flow(withdrawn: [DayState], delivered: [Volume?], day: Size) -> Volume? {
   match withdrawn.get(day) {
@@ -364,105 +120,6 @@ fn returning_flow(withdrawn: [DayState], delivered: [Volume?], day: Size) -> Vol
     some(:missing) => none
     some(:not_kept) | none => delivered[day]
   }
-}
-
-// The gauges whose files `load` took earlier days from.
-pub fn Updater.extended_gauges(self) -> List<Text> { @extended.map(at => Text(@name(at))) }
-
-// The river's gauges, and anything else in gauges/ that looks as if it was meant to be one.
-pub fn Updater.all_gauges(self, folder: io.Folder) -> Set<Text> {
-  // Nothing that others put in gauges/ can stop the program.
-  claim succeeds
-
-  var names = Set.of(inputs.list_gauges(folder))
-  for station in @marked.figures.river.stations {
-    if station.kind is :gauge { names.add(station.name) }
-  }
-
-  names
-}
-
-spec fn is_read(valley: River, delivery: Delivery) -> Bool {
-  is_gauge(valley, delivery.gauge)
-    and delivery.name == valley.stations[delivery.gauge].name
-    and any inputs.read_gauge(_, name, start, _) returned readings {
-      name == delivery.name and start == valley.start and readings == delivery.readings
-    }
-}
-
-spec fn is_answered(gauge: Text, deliveries: [Delivery], refused: [RefusedGauge]) -> Bool {
-  (any delivery in deliveries { delivery.name == gauge })
-    or ((any refusal in refused { refusal.name == gauge })
-      and any inputs.read_gauge(_, name, _, _) failed _ { name == gauge })
-}
-
-// They're in the river's order, and no gauge has two.
-pub spec fn are_in_order(deliveries: [Delivery]) -> Bool {
-  every i in 0..deliveries.size {
-    every j in 0..i { deliveries[j].gauge < deliveries[i].gauge }
-  }
-}
-
-// Reads these gauges' files.
-pub fn Updater.read_gauges(
-  self,
-  folder: io.Folder,
-  take names: Set<Text>,
-) -> (List<Delivery>, List<RefusedGauge>) {
-  // Whatever is wrong in gauges/ is a refusal, and can't stop the program.
-  claim succeeds
-
-  // However many names there are, gauges/ is listed at most once.
-  claim inputs.list_gauges.calls.size <= 1
-
-  claim are_in_order(result.0)
-
-  // A delivery is just what that gauge's own files gave, so files that are refused make none.
-  claim if succeeds {
-    every delivery in result.0 { is_read(@marked.figures.river, delivery) }
-  }
-
-  // Each gauge that's asked for is read, and is only refused if that fails.
-  claim every station in @marked.figures.river.stations {
-    if station.kind is :gauge and (old names).has(station.name) {
-      is_answered(station.name, result.0, result.1)
-    }
-  }
-
-  var deliveries = List<Delivery>(), refused = List<RefusedGauge>()
-  for at, Station { name, kind, .. } in @marked.figures.river.stations {
-    invariant every asked in old names {
-      names.has(asked) or is_answered(asked, deliveries, refused)
-    }
-
-    if kind is not :gauge or not names.swap_remove(name) { continue }
-    readings = inputs.read_gauge(
-      folder,
-      name,
-      @marked.figures.river.start,
-      @leeway(at),
-    ) catch reason {
-      refused.push(RefusedGauge { name, reason })
-      continue
-    }
-
-    deliveries.push(Delivery { name, gauge: at, readings })
-  }
-
-  if names.is_empty() { return (deliveries, refused) }
-  for name in inputs.list_gauges(folder) {
-    if names.has(name) {
-      refused.push(RefusedGauge { name, reason: :unusable("there's no such gauge in river.txt") })
-    }
-  }
-
-  (deliveries, refused)
-}
-
-fn Updater.leeway(self, gauge: Size) -> Leeway {
-  River { start, stations } = @marked.figures.river
-  estimator = stations[gauge].estimator else return Leeway {}
-  @readings(gauge).leeway(estimator, start)
 }
 
 // The gauges that have none of the first `count` deliveries are as they were.
