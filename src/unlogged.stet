@@ -7,8 +7,9 @@ import json { Json }
 import xxh
 
 pub data Unlogged {
-  // These took effect in an earlier run.
+  // These have taken effect, in an earlier run or an earlier round of this update.
   owed: List<Text>,
+  // These take effect with their gauges' files.
   pending: List<Pending>,
 }
 

@@ -42,21 +42,21 @@ spec fn is_gauge(valley: River, at: Int) -> Bool {
 // That's so of the reports that were owed, and of all that the rounds have made so far.
 spec fn are_all_kept(owed: [Text]) -> Bool {
   (every text in owed { is_kept(text) })
-    and (after Updater.correct returned made {
-      every text in made.reports { is_kept(text) }
+    and (after Updater.correct returned reports {
+      every made in reports { is_kept(made.text) }
     })
-    and after Updater.withdraw_all returned made {
-      every text in made.reports { is_kept(text) }
+    and after Updater.withdraw_all returned reports {
+      every made in reports { is_kept(made.text) }
     }
 }
 
 spec fn are_all_logged(owed: [Text]) -> Bool {
   (every text in owed { is_logged(text) })
-    and (after Updater.correct returned made {
-      every text in made.reports { is_logged(text) }
+    and (after Updater.correct returned reports {
+      every made in reports { is_logged(made.text) }
     })
-    and after Updater.withdraw_all returned made {
-      every text in made.reports { is_logged(text) }
+    and after Updater.withdraw_all returned reports {
+      every made in reports { is_logged(made.text) }
     }
 }
 
@@ -188,7 +188,7 @@ pub fn Updater.apply(edit self, folder: io.Folder, deliveries: [Delivery]) {
 
   // What was saved above is still right for a gauge that withdraws nothing.
   prove every at in 0..was.marks.size {
-    withdrawals.gauges.has(at)
+    has_report_on(withdrawals, at)
       or (@marked.readings[at] == corrected.marked.readings[at]
         and @withdrawn[at] == corrected.withdrawn[at])
   }

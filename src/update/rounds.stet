@@ -1,34 +1,27 @@
 // The three rounds in which an update takes its deliveries.
 part of update
 
-// The reports, and the gauge that each is about. A gauge has one for each round that changes it.
-data Corrections { gauges: List<Size> = [], reports: List<Text> = [] }
+// A gauge has one of these for each round that changes it.
+data Report { gauge: Size, text: Text }
 
-fn Corrections.add(edit self, gauge: Size, reports: [Text]) {
-  @gauges.grow_by(reports.size, gauge)
-  @reports.extend(reports)
+spec fn has_report_on(reports: [Report], gauge: Int) -> Bool {
+  any made in reports { made.gauge == gauge }
 }
 
 // Whatever has changed is marked for saving.
-spec fn are_noted(
-  was: MarkedBasin,
-  now: MarkedBasin,
-  stale: Set<Size>,
-  corrections: Corrections,
-) -> Bool {
+spec fn are_noted(was: MarkedBasin, now: MarkedBasin, stale: Set<Size>, reports: [Report]) -> Bool {
   was.marks.size == now.marks.size
-    and corrections.gauges.size == corrections.reports.size
-    and (every at in corrections.gauges { is_gauge(was.figures.river, at) })
+    and (every made in reports { is_gauge(was.figures.river, made.gauge) })
     and every at in 0..was.marks.size {
       (now.is_same_at(was, at) or stale.has(at))
-        and (now.readings[at] == was.readings[at] or corrections.gauges.has(at))
+        and (now.readings[at] == was.readings[at] or has_report_on(reports, at))
     }
 }
 
-spec fn are_described(reports: [Text]) -> Bool {
+spec fn are_described(reports: [Report]) -> Bool {
   after MarkedBasin.correct returned effects {
     effects.is_empty() or any report.describe(_, _, described) returned text {
-      described == effects and reports.has(text)
+      described == effects and any made in reports { made.text == text }
     }
   }
 }
@@ -66,7 +59,7 @@ spec fn is_corrected(was: MarkedBasin, now: MarkedBasin, delivery: Delivery) -> 
 
 // The first two rounds. Every gauge's later days are added first, so that a correction is named at
 // the stations that were waiting for them.
-fn Updater.correct(edit self, deliveries: [Delivery]) -> Corrections {
+fn Updater.correct(edit self, deliveries: [Delivery]) -> List<Report> {
   proved require are_in_order(deliveries)
 
   spec was = old self
@@ -81,7 +74,7 @@ fn Updater.correct(edit self, deliveries: [Delivery]) -> Corrections {
   }
 
   claim has_reported(was, self, deliveries, result)
-  claim are_described(result.reports)
+  claim are_described(result)
 
   // A day that had a flow is never added with another one.
   claim never uses MarkedBasin.correct except [Updater.add_all, Updater.compare_all]
@@ -90,8 +83,7 @@ fn Updater.correct(edit self, deliveries: [Delivery]) -> Corrections {
   }
 
   added = @add_all(deliveries)
-  changed = @compare_all(deliveries)
-  Corrections { gauges: added.gauges + changed.gauges, reports: added.reports + changed.reports }
+  added + @compare_all(deliveries)
 }
 
 // Whatever has changed is marked for saving, and deliveries that are only resent change nothing.
@@ -99,34 +91,34 @@ spec fn has_reported(
   was: Updater,
   now: Updater,
   deliveries: [Delivery],
-  made: Corrections,
+  reports: [Report],
 ) -> Bool {
-  are_noted(was.marked, now.marked, now.stale, made)
+  are_noted(was.marked, now.marked, now.stale, reports)
     and (every at in was.stale { now.stale.has(at) })
     and if are_resent(was.marked, deliveries) {
-      made.gauges.is_empty() and identical(now.stale, was.stale)
+      reports.size == 0 and identical(now.stale, was.stale)
     }
 }
 
-fn Updater.add_all(edit self, deliveries: [Delivery]) -> Corrections {
+fn Updater.add_all(edit self, deliveries: [Delivery]) -> List<Report> {
   proved require are_in_order(deliveries)
 
   claim spares_others(old self, self, deliveries, deliveries.size)
   claim every delivery in deliveries { has_gained(old self, self, delivery) }
   claim has_reported(old self, self, deliveries, result)
-  claim are_described(result.reports)
+  claim are_described(result)
 
-  var corrections = Corrections {}
+  var reports = List<Report>()
   for done, delivery in deliveries {
     invariant spares_others(old self, self, deliveries, done)
     invariant every i in 0..done { has_gained(old self, self, deliveries[i]) }
-    invariant has_reported(old self, self, deliveries, corrections)
-    invariant are_described(corrections.reports)
+    invariant has_reported(old self, self, deliveries, reports)
+    invariant are_described(reports)
 
-    corrections.add(delivery.gauge, @add_days(delivery))
+    reports.append(@add_days(delivery))
   }
 
-  corrections
+  reports
 }
 
 // The gauge already has every day that the delivery gives.
@@ -135,22 +127,22 @@ spec fn has_its_days(marked: MarkedBasin, delivery: Delivery) -> Bool {
     and delivery.readings.size <= marked.readings[delivery.gauge].size
 }
 
-fn Updater.compare_all(edit self, deliveries: [Delivery]) -> Corrections {
+fn Updater.compare_all(edit self, deliveries: [Delivery]) -> List<Report> {
   proved require are_in_order(deliveries)
   proved require every delivery in deliveries { has_its_days(@marked, delivery) }
 
   claim spares_others(old self, self, deliveries, deliveries.size)
   claim every delivery in deliveries { is_corrected(old @marked, @marked, delivery) }
   claim has_reported(old self, self, deliveries, result)
-  claim are_described(result.reports)
+  claim are_described(result)
 
-  var corrections = Corrections {}
-  for delivery in deliveries { corrections.add(delivery.gauge, @compare(delivery)) }
-  corrections
+  var reports = List<Report>()
+  for delivery in deliveries { reports.append(@compare(delivery)) }
+  reports
 }
 
 // The last round.
-fn Updater.withdraw_all(edit self, deliveries: [Delivery]) -> Corrections {
+fn Updater.withdraw_all(edit self, deliveries: [Delivery]) -> List<Report> {
   proved require are_in_order(deliveries)
 
   claim spares_others(old self, self, deliveries, deliveries.size)
@@ -160,11 +152,11 @@ fn Updater.withdraw_all(edit self, deliveries: [Delivery]) -> Corrections {
   }
 
   claim has_reported(old self, self, deliveries, result)
-  claim are_described(result.reports)
+  claim are_described(result)
 
-  var corrections = Corrections {}
-  for delivery in deliveries { corrections.add(delivery.gauge, @withdraw_days(delivery)) }
-  corrections
+  var reports = List<Report>()
+  for delivery in deliveries { reports.append(@withdraw_days(delivery)) }
+  reports
 }
 
 // The other gauges are as they were. Whatever has changed is stale and has a report, and the same
@@ -174,10 +166,11 @@ spec fn has_taken(
   now: Updater,
   gauge: Int,
   readings: [Volume?],
-  reports: [Text],
+  reports: [Report],
 ) -> Bool {
   now.marked.figures.river == was.marked.figures.river
     and is_gauge(was.marked.figures.river, gauge)
+    and (every made in reports { made.gauge == gauge })
     and (every at in was.stale { now.stale.has(at) })
     and (every at in 0..was.marked.marks.size {
       (now.marked.is_same_at(was.marked, at) or now.stale.has(at))
@@ -192,7 +185,7 @@ spec fn has_taken(
 
 // Gives a gauge the delivery's later days. Those that were withdrawn are put back as they were, so
 // that any change to them is a correction. Returns one report, or none if there's no later day.
-fn Updater.add_days(edit self, delivery: Delivery) -> List<Text> {
+fn Updater.add_days(edit self, delivery: Delivery) -> List<Report> {
   claim has_taken(old self, self, delivery.gauge, delivery.readings, result)
   claim are_described(result)
 
@@ -219,7 +212,7 @@ fn Updater.add_days(edit self, delivery: Delivery) -> List<Text> {
 }
 
 // Corrects the days that the delivery gives, and leaves any that it withdraws in place.
-fn Updater.compare(edit self, delivery: Delivery) -> List<Text> {
+fn Updater.compare(edit self, delivery: Delivery) -> List<Report> {
   proved require has_its_days(@marked, delivery)
 
   claim has_taken(old self, self, delivery.gauge, delivery.readings, result)
@@ -254,7 +247,7 @@ spec fn has_lost(was: Updater, now: Updater, delivery: Delivery) -> Bool {
     }
 }
 
-fn Updater.withdraw_days(edit self, delivery: Delivery) -> List<Text> {
+fn Updater.withdraw_days(edit self, delivery: Delivery) -> List<Report> {
   claim has_taken(old self, self, delivery.gauge, delivery.readings, result)
   claim are_described(result)
   claim has_lost(old self, self, delivery)
@@ -268,14 +261,14 @@ fn Updater.withdraw_days(edit self, delivery: Delivery) -> List<Text> {
 }
 
 // Returns one report, or none if the readings are the same as before.
-fn Updater.revise(edit self, gauge: Size, readings: [Volume?]) -> List<Text> {
+fn Updater.revise(edit self, gauge: Size, readings: [Volume?]) -> List<Report> {
   claim has_taken(old self, self, gauge, readings, result) and @marked.readings[gauge] == readings
   claim are_described(result)
 
   effects = @marked.correct(gauge, readings)
   if effects.is_empty() { return [] }
   mark_stale(edit @stale, effects)
-  [report.describe(@marked.figures.river, gauge, effects)]
+  [Report { gauge, text: report.describe(@marked.figures.river, gauge, effects) }]
 }
 
 fn mark_stale(edit stale: Set<Size>, effects: Effects) {

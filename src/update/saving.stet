@@ -2,32 +2,30 @@
 // can finish an update that's cut short at any point.
 part of update
 
-// Makes the corrections take effect. From then on their reports are owed to the log.
-fn Updater.commit(edit self, folder: io.Folder, corrections: Corrections) {
-  proved require corrections.gauges.size == corrections.reports.size
-
+// Makes the reported changes take effect. From then on their reports are owed to the log.
+fn Updater.commit(edit self, folder: io.Folder, reports: [Report]) {
   claim if succeeds {
-    (every at in corrections.gauges { is_accepted(@marked, @set_aside, @withdrawn, at) })
+    (every made in reports { is_accepted(@marked, @set_aside, @withdrawn, made.gauge) })
       and every at in old @extended { is_accepted(@marked, @set_aside, @withdrawn, at) }
   }
 
-  if corrections.gauges.is_empty() and @extended.is_empty() { return }
-  reports = @owed + corrections.reports
-  if not reports.is_empty() { outputs.save_unlogged(folder, @unlogged(corrections)) }
-  @accept(folder, corrections.gauges.sorted())
+  if reports.is_empty() and @extended.is_empty() { return }
+  owed = @owed + reports.map(made => made.text)
+  if not owed.is_empty() { outputs.save_unlogged(folder, @unlogged(reports)) }
+  @accept(folder, reports.map(made => made.gauge).sorted())
   @extended.clear()
-  @owed = reports
+  @owed = owed
 }
 
-fn Updater.unlogged(self, corrections: Corrections) -> Unlogged {
-  proved require corrections.gauges.size == corrections.reports.size
-  claim every text in @owed + corrections.reports { result.has(text) }
+fn Updater.unlogged(self, reports: [Report]) -> Unlogged {
+  claim every text in @owed { result.has(text) }
+  claim every made in reports { result.has(made.text) }
 
-  var pending = List<Pending>()
-  for position, at in corrections.gauges {
-    checksum = unlogged.checksum(@readings(at).format())
-    pending.push(Pending { report: corrections.reports[position], gauge: @name(at), checksum })
-  }
+  pending = reports.map(made => Pending {
+    report: made.text,
+    gauge: @name(made.gauge),
+    checksum: unlogged.checksum(@readings(made.gauge).format()),
+  })
 
   Unlogged { owed: @owed, pending }
 }
