@@ -1,5 +1,5 @@
 // Brings a basin's station files up to date with its gauge files.
-part update/loading, update/reading, update/rounds, update/saving
+part update/loading, update/reading, update/rounds, update/round_rules, update/saving
 
 import io
 import time
@@ -39,62 +39,6 @@ spec fn is_gauge(valley: River, at: Int) -> Bool {
   0 <= at < valley.stations.size and valley.stations[at].kind is :gauge
 }
 
-// That's so of the reports that were owed, and of all that the rounds have made so far.
-spec fn are_all_kept(owed: [Text]) -> Bool {
-  (every text in owed { is_kept(text) })
-    and (after Updater.correct returned reports {
-      every made in reports { is_kept(made.text) }
-    })
-    and after Updater.withdraw_all returned reports {
-      every made in reports { is_kept(made.text) }
-    }
-}
-
-spec fn are_all_logged(owed: [Text]) -> Bool {
-  (every text in owed { is_logged(text) })
-    and (after Updater.correct returned reports {
-      every made in reports { is_logged(made.text) }
-    })
-    and after Updater.withdraw_all returned reports {
-      every made in reports { is_logged(made.text) }
-    }
-}
-
-// The gauges that have none of the first `count` deliveries are as they were.
-spec fn spares_others(was: Updater, now: Updater, deliveries: [Delivery], count: Int) -> Bool {
-  now.marked.figures.river == was.marked.figures.river
-    and count <= deliveries.size
-    and (every i in 0..count { is_gauge(was.marked.figures.river, deliveries[i].gauge) })
-    and every at in 0..was.marked.marks.size {
-      if every i in 0..count { deliveries[i].gauge != at } {
-        now.marked.readings[at] == was.marked.readings[at]
-          and now.withdrawn[at] == was.withdrawn[at]
-      }
-    }
-}
-
-// The gauge remembers each day that the delivery doesn't give. If that withdraws any, the long runs
-// of missing ones are then forgotten.
-spec fn remembers_the_rest(was: Updater, now: Updater, delivery: Delivery) -> Bool {
-  Delivery { gauge, readings, .. } = delivery
-  if gauge >= min(was.withdrawn.size, now.withdrawn.size) { return false }
-  (start, had) = (was.marked.figures.river.start, was.marked.readings[gauge])
-  if had.size <= readings.size {
-    return now.withdrawn[gauge].omits_returned(was.withdrawn[gauge], start, readings.size)
-  }
-
-  any all: Withdrawn {
-    all.remembers_lost(was.withdrawn[gauge], start, had, readings.size)
-      and now.withdrawn[gauge].forgets_long_runs(all)
-  }
-}
-
-spec fn are_resent(marked: MarkedBasin, deliveries: [Delivery]) -> Bool {
-  every delivery in deliveries {
-    delivery.gauge < marked.marks.size and marked.readings[delivery.gauge] == delivery.readings
-  }
-}
-
 // Takes the deliveries in three rounds: their later days are added, the days that they give are
 // corrected, and the rest are withdrawn. So a correction is followed through every day that's
 // published before or after. Then each station's file is written at most once. After a failure,
@@ -117,6 +61,23 @@ pub fn Updater.apply(edit self, folder: io.Folder, deliveries: [Delivery]) {
   }
 
   spec was = old @marked
+
+  // A day that had a flow is never added with another one, and no day is withdrawn until every
+  // correction has been made.
+  claim before Updater.correct_round(updater, _) {
+    every delivery in deliveries { has_gained(old self, updater, delivery) }
+  }
+
+  claim before Updater.withdraw_round(updater, _) {
+    spares_others(old self, updater, deliveries, deliveries.size) and every delivery in deliveries {
+      is_corrected(was, updater.marked, delivery)
+        and updater.withdrawn[delivery.gauge].omits_returned(
+          (old @withdrawn)[delivery.gauge],
+          was.figures.river.start,
+          delivery.readings.size,
+        )
+    }
+  }
 
   // An update only fails if one of its writes does.
   claim if fails {
@@ -143,7 +104,12 @@ pub fn Updater.apply(edit self, folder: io.Folder, deliveries: [Delivery]) {
   }
 
   // Every correction is described, and every report is logged, even one from an earlier run.
-  claim never uses MarkedBasin.correct except [Updater.correct, Updater.withdraw_all]
+  claim never uses MarkedBasin.correct except [
+    Updater.add_round,
+    Updater.correct_round,
+    Updater.withdraw_round,
+  ]
+
   claim if succeeds { are_all_logged(old @owed) }
 
   // No readings are accepted until every report so far is on disk, and those stay until they're
@@ -178,13 +144,15 @@ pub fn Updater.apply(edit self, folder: io.Folder, deliveries: [Delivery]) {
   }
 
   if deliveries.is_empty() and @stale.is_empty() and @owed.is_empty() { return }
-  corrections = @correct(deliveries)
+  additions = @add_round(deliveries)
+  reports = additions + @correct_round(deliveries)
+  prove has_reported(old self, self, deliveries, reports)
 
   // These are accepted before any day is withdrawn. Otherwise a crash could leave a correction for
   // the next run to work out, with another gauge's days already gone.
-  @commit(folder, corrections)
+  @commit(folder, reports)
   spec corrected = self
-  withdrawals = @withdraw_all(deliveries)
+  withdrawals = @withdraw_round(deliveries)
 
   // What was saved above is still right for a gauge that withdraws nothing.
   prove every at in 0..was.marks.size {
@@ -198,13 +166,15 @@ pub fn Updater.apply(edit self, folder: io.Folder, deliveries: [Delivery]) {
     @stale.has(at) or (not (old @stale).has(at) and @marked.is_same_at(was, at))
   }
 
+  prove every made in reports + withdrawals { @owed.has(made.text) }
   @publish(folder)
+  prove every made in reports { is_logged(made.text) }
 }
 
 fn Updater.name(self, station: Size) -> Str { @marked.figures.river.stations[station].name }
 
-fn Updater.readings(self, gauge: Size) -> History {
-  claim are_readings_of(@marked, @set_aside, @withdrawn, gauge, @name(gauge), result)
+fn Updater.history(self, gauge: Size) -> History {
+  claim is_history_of(@marked, @set_aside, @withdrawn, gauge, @name(gauge), result)
 
   accepted = @set_aside[gauge].revised(@marked.figures.river.start, @marked.readings_of(gauge))
   History { accepted, withdrawn: @withdrawn[gauge] }

@@ -104,5 +104,5 @@ pub fn Updater.read_gauges(
 fn Updater.leeway(self, gauge: Size) -> Leeway {
   River { start, stations } = @marked.figures.river
   estimator = stations[gauge].estimator else return Leeway {}
-  @readings(gauge).leeway(estimator, start)
+  @history(gauge).leeway(estimator, start)
 }

@@ -24,7 +24,7 @@ fn Updater.unlogged(self, reports: [Report]) -> Unlogged {
   pending = reports.map(made => Pending {
     report: made.text,
     gauge: @name(made.gauge),
-    checksum: unlogged.checksum(@readings(made.gauge).format()),
+    checksum: unlogged.checksum(@history(made.gauge).format()),
   })
 
   Unlogged { owed: @owed, pending }
@@ -35,7 +35,7 @@ fn Updater.unlogged(self, reports: [Report]) -> Unlogged {
 fn Updater.accept(self, folder: io.Folder, corrected: [Size]) {
   claim before outputs.save_accepted(_, name, readings) {
     any at in corrected + @extended {
-      are_readings_of(@marked, @set_aside, @withdrawn, at, name, readings)
+      is_history_of(@marked, @set_aside, @withdrawn, at, name, readings)
     }
   }
 
@@ -45,11 +45,11 @@ fn Updater.accept(self, folder: io.Folder, corrected: [Size]) {
   }
 
   for position, at in corrected {
-    if not corrected[..position].has(at) { outputs.save_accepted(folder, @name(at), @readings(at)) }
+    if not corrected[..position].has(at) { outputs.save_accepted(folder, @name(at), @history(at)) }
   }
 
   for at in @extended {
-    if not corrected.has(at) { outputs.save_accepted(folder, @name(at), @readings(at)) }
+    if not corrected.has(at) { outputs.save_accepted(folder, @name(at), @history(at)) }
   }
 }
 
@@ -118,7 +118,7 @@ spec fn is_published(marked: MarkedBasin, at: Int) -> Bool {
 
 // This is the gauge's name, its readings together with those that were set aside, and its
 // withdrawn days.
-spec fn are_readings_of(
+spec fn is_history_of(
   marked: MarkedBasin,
   set_aside: [Accepted],
   withdrawn: [Withdrawn],
@@ -139,7 +139,7 @@ spec fn is_accepted(
   at: Int,
 ) -> Bool {
   any outputs.save_accepted(_, name, readings) returned _ {
-    are_readings_of(marked, set_aside, withdrawn, at, name, readings)
+    is_history_of(marked, set_aside, withdrawn, at, name, readings)
   }
 }
 
@@ -150,4 +150,31 @@ spec fn is_kept(report: Text) -> Bool {
 
 spec fn is_logged(report: Text) -> Bool {
   any outputs.append_to_log(_, reports) returned _ { reports.has(report) }
+}
+
+// That's so of the reports that were owed, and of all that the rounds have made so far.
+spec fn are_all_kept(owed: [Text]) -> Bool {
+  (every text in owed { is_kept(text) })
+    and (after Updater.add_round returned reports {
+      every made in reports { is_kept(made.text) }
+    })
+    and (after Updater.correct_round returned reports {
+      every made in reports { is_kept(made.text) }
+    })
+    and after Updater.withdraw_round returned reports {
+      every made in reports { is_kept(made.text) }
+    }
+}
+
+spec fn are_all_logged(owed: [Text]) -> Bool {
+  (every text in owed { is_logged(text) })
+    and (after Updater.add_round returned reports {
+      every made in reports { is_logged(made.text) }
+    })
+    and (after Updater.correct_round returned reports {
+      every made in reports { is_logged(made.text) }
+    })
+    and after Updater.withdraw_round returned reports {
+      every made in reports { is_logged(made.text) }
+    }
 }
