@@ -4,9 +4,10 @@
 import cli
 import io
 import sockets
+import ./hold { Hold }
 import ./inputs { Refusal }
-import ./outputs { DamagedAccepted }
-import ./update { NeedsUsual, StartTooEarly, Updater }
+import ./outputs
+import ./update { Updater }
 import ./watcher { FolderLost }
 
 // Nothing is written in any other way, so the claims in update.stet and outputs.stet cover it all.
@@ -76,9 +77,7 @@ fn main() -> u8 {
   run(options) catch e {
     match e {
       Refusal(reason) => io.report(cannot_start, "downstream: {reason}")
-      StartTooEarly(reason) => io.report(cannot_start, "downstream: {reason}")
-      NeedsUsual(reason) => io.report(cannot_start, "downstream: {reason}")
-      DamagedAccepted(reason) => io.report(cannot_start, "downstream: {reason}")
+      Hold(reason) => io.report(cannot_start, "downstream: {reason}")
       FolderLost(reason) => io.report(update_failed, "downstream: {reason}")
       io.Error(cause) => io.report(update_failed, "downstream: {cause}")
     }

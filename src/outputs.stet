@@ -1,7 +1,7 @@
 // The files that this program keeps in a basin's folder.
 import io
 import json
-import ./gauge_files { GaugeFile }
+import ./gauge_files { BadReadings, GaugeFile }
 import ./history { History }
 import ./inputs { Refusal }
 import ./round_trip
@@ -69,14 +69,7 @@ pub fn save_accepted(folder: io.Folder, gauge: Str, kept: History) {
   folder.save("{accepted_path}/{gauge}.csv", kept.format())
 }
 
-// The gauge's file in accepted/ is there, but can't be read. The reason names it.
-pub data DamagedAccepted { gauge: Text, reason: LogLine }
-
-pub DamagedAccepted is Shown {
-  fn text(self) -> LogLine { "the accepted readings of {@gauge} can't be used: {@reason}" }
-}
-
-// A gauge that has no file here starts afresh.
+// A gauge that has no file here starts afresh. If its file can't be read, the failure names that.
 pub fn read_accepted(folder: io.Folder, gauge: Str) -> History {
   claim before io.Folder.read(_, path) { path == "accepted/{gauge}.csv" }
 
@@ -103,14 +96,12 @@ pub fn read_accepted(folder: io.Folder, gauge: Str) -> History {
   claim if io.Folder.read failed io.Error { reason: :missing, .. } { succeeds }
 
   path = "{accepted_path}/{gauge}.csv"
-  found = read_if_present(folder, path) catch e {
-    fail DamagedAccepted { gauge, reason: "can't read {e}" }
-  }
+  found = read_if_present(folder, path) catch e { fail BadReadings { message: "can't read {e}" } }
 
   saved = found else return History.new()
   file = GaugeFile { name: path, text: saved.utf8_lossy() }
   proof round_trip.parses(saved, file)
-  History.parse(file) catch e { fail DamagedAccepted { gauge, reason: e.message } }
+  History.parse(file)
 }
 
 pub fn save_unlogged(folder: io.Folder, reports: Unlogged) {

@@ -7,6 +7,7 @@ import ./accepted { Accepted }
 import ./basin { Basin }
 import ./estimates { Leeway, Readings }
 import ./history { History }
+import ./hold { Hold }
 import ./inputs { Refusal }
 import ./kept_days { DayState, day_of, has_day }
 import ./marked_basin { Effects, MarkedBasin }

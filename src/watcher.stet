@@ -4,10 +4,11 @@ import file_watch { TreeWatch }
 import io
 import system
 import tasks
+import ./hold { Hold, News }
 import ./inputs { Refusal }
-import ./outputs { DamagedAccepted }
+import ./outputs
 import ./schedule { Input, Schedule }
-import ./update { NeedsUsual, StartTooEarly, Updater }
+import ./update { Updater }
 
 // How often to look again at a file that's open for writing, or at a damaged one in accepted/.
 const retry_interval = 1s
@@ -42,12 +43,8 @@ type Watcher {
   schedule: Schedule = Schedule.new(),
   // The inputs that have been reported as still being written, which isn't repeated at each retry.
   waiting: Set<Input> = Set(),
-  // The gauge that holds back an earlier start. river.txt is tried again whenever this one is due.
-  awaited: Text? = none,
-  // The gauge whose file in accepted/ holds river.txt back, until it's restored or removed.
-  damaged: Text? = none,
-  // The gauge whose missing days hold river.txt back. That's tried again after each delivery.
-  incomplete: Text? = none,
+  // Why a gauge held river.txt back when it was last tried, if one did.
+  hold: Hold? = none,
 }
 
 // Runs until the task is canceled or `path` no longer leads to `folder`, and finishes any update
@@ -98,7 +95,7 @@ fn Watcher.confirm(edit self) {
 fn Watcher.catch_up(edit self) {
   var gauges = @take_due_gauges()
   now = Clock.monotonic()
-  if @awaited is some(name) and gauges.has(name) { @schedule.add(:river, now) }
+  for name in gauges { @note_news(name, :files_due, now) }
   if @schedule.take_due(:accepted_file, now) { @check_damaged(now) }
 
   // The river goes first, so that corrections that come with it are worked out on it.
@@ -119,99 +116,89 @@ fn Watcher.take_due_gauges(edit self) -> Set<Text> {
   @schedule.take_due_gauges(now)
 }
 
+// Has river.txt tried again, if this may end the gauge's hold on it.
+fn Watcher.note_news(edit self, gauge: Str, news: News, now: MonotonicTime) {
+  if @hold is some(held) and held.gauge == gauge and hold.may_end(held.cause, news) {
+    @schedule.add(:river, now)
+  }
+}
+
 // This reads just the one file, since trying the whole river again could take seconds.
 fn Watcher.check_damaged(edit self, now: MonotonicTime) {
-  gauge = @damaged else return
+  some(Hold { gauge, cause: :damaged(_) }) = @hold else return
   _ = outputs.read_accepted(@folder, gauge) catch _ {
     @schedule.add(:accepted_file, now + retry_interval)
     return
   }
 
-  @schedule.add(:river, now)
+  @note_news(gauge, :accepted_reads, now)
 }
 
 // Returns false if the river stays as it was.
 fn Watcher.reload_river(edit self) -> Bool {
-  @awaited = none
-  @damaged = none
-  @incomplete = none
+  @hold = none
   valley = inputs.read_river(@folder) catch reason {
-    @handle_refusal(:river, reason, "the river stays as it was: {reason}", retry: :river)
+    @handle_refusal(:river, reason, "the river stays as it was: {reason}")
     return false
   }
 
-  updater = Updater.load(@folder, valley) catch e {
-    match e {
-      StartTooEarly(early) => {
-        @awaited = early.gauge
-        if early.ends_missing { @incomplete = early.gauge }
-        message: LogLine = "the river stays as it was: {early}"
-        @handle_refusal(:river, early.reason, message, retry: :gauge(early.gauge))
-      }
-      NeedsUsual(needs) => {
-        @incomplete = needs.gauge
-        @waiting.swap_remove(:river)
-        Log.line("the river stays as it was: {needs}")
-      }
-      DamagedAccepted(damage) => {
-        @damaged = damage.gauge
-        @schedule.add(:accepted_file, Clock.monotonic() + retry_interval)
-        @waiting.swap_remove(:river)
-        Log.line("the river stays as it was: {damage}")
-      }
-      Refusal(reason) => fail reason
-      io.Error(cause) => fail cause
-    }
-
+  updater = Updater.load(@folder, valley) catch Hold(held) {
+    @hold_back(held)
     return false
   }
 
   @waiting.swap_remove(:river)
   @confirm()
   now = Clock.monotonic()
-  @awaited = updater.extended_gauges().first_where(name => @schedule.is_settling(:gauge(name), now))
-  if @schedule.has(:river) or @awaited is not none { return false }
+  extended = updater.extended_gauges()
+  if extended.first_where(name => @schedule.is_settling(:gauge(name), now)) is some(gauge) {
+    // As with any delivery that's under way, the wait isn't reported.
+    @hold = Hold { gauge, cause: :unsettled }
+    return false
+  }
+
+  if @schedule.has(:river) { return false }
   @updater = updater
   true
+}
+
+// No event is sure to come when a writer finishes or a file in accepted/ is mended, so those are
+// looked at again.
+fn Watcher.hold_back(edit self, take held: Hold) {
+  later = Clock.monotonic() + retry_interval
+  if held.awaits_writer() { @schedule.add(:gauge(held.gauge), later) }
+  if held.cause is :damaged(_) { @schedule.add(:accepted_file, later) }
+  @log_refusal(:river, "the river stays as it was: {held}", held.awaits_writer())
+  @hold = held
 }
 
 fn Watcher.update_gauges(edit self, take names: Set<Text>) {
   (deliveries, refused) = @updater.read_gauges(@folder, names)
   for delivery in deliveries {
     @waiting.swap_remove(:gauge(delivery.name))
-
-    // A gauge that withdraws all of its readings no longer holds the start back, and missing days
-    // may have been filled or followed by a reading.
-    if (@awaited == delivery.name and delivery.readings.is_empty())
-        or @incomplete == delivery.name {
-      @schedule.add(:river, Clock.monotonic())
-    }
+    news: News = if delivery.readings.is_empty() { :withdrew_all } else { :delivered }
+    @note_news(delivery.name, news, Clock.monotonic())
   }
 
-  for gauge in refused {
-    @handle_refusal(:gauge(gauge.name), gauge.reason, "{gauge}", retry: :gauge(gauge.name))
-  }
+  for gauge in refused { @handle_refusal(:gauge(gauge.name), gauge.reason, "{gauge}") }
 
   @confirm()
   @updater.apply(@folder, deliveries.filter(delivery => not @schedule.has(:gauge(delivery.name))))
 }
 
-// `retry` is the input to look at again if a file is still being written.
-fn Watcher.handle_refusal(
-  edit self,
-  input: Input,
-  reason: Refusal,
-  message: LogLine,
-  retry: Input,
-) {
-  match reason {
-    :being_written(_) => {
-      @schedule.add(retry, Clock.monotonic() + retry_interval)
-      if @waiting.add(input) { Log.line(message) }
-    }
-    :unusable(_) => {
-      @waiting.swap_remove(input)
-      Log.line(message)
-    }
+// An input that's still being written is looked at again.
+fn Watcher.handle_refusal(edit self, input: Input, reason: Refusal, message: LogLine) {
+  awaits_writer = reason is :being_written(_)
+  if awaits_writer { @schedule.add(input, Clock.monotonic() + retry_interval) }
+  @log_refusal(input, message, awaits_writer)
+}
+
+// A wait for a writer is only logged as it begins.
+fn Watcher.log_refusal(edit self, input: Input, message: LogLine, awaits_writer: Bool) {
+  if not awaits_writer {
+    @waiting.swap_remove(input)
+    Log.line(message)
+  } else if @waiting.add(input) {
+    Log.line(message)
   }
 }

@@ -1,28 +1,10 @@
 // Takes up a river, from the days that were last accepted for its gauges.
 part of update
 
-// The start adds days that this gauge's accepted readings lack, or missing days that they'd end on,
-// and its files can't be used.
-pub data StartTooEarly { start: time.Date, gauge: Text, reason: Refusal, ends_missing: Bool }
-
-StartTooEarly is Shown {
-  fn text(self) -> LogLine {
-    "river.txt can't start on {@start} with the files of gauge {@gauge}: {@reason}"
-  }
-}
-
-// This gauge's accepted readings have a missing day, and river.txt gives nothing to estimate it by.
-pub data NeedsUsual { gauge: Text, missing: time.Date }
-
-NeedsUsual is Shown {
-  fn text(self) -> LogLine {
-    "river.txt needs usual for gauge {@gauge}, which has no reading for {@missing}"
-  }
-}
-
 // Starts from the readings that were last accepted. Any days that those lack, up to their last,
 // are filled in, so that they're part of the river and not a correction. No station file is
-// trusted, since a crash or a change to the river may have left it behind.
+// trusted, since a crash or a change to the river may have left it behind. Fails with a Hold on the
+// first gauge that's in the way.
 pub fn Updater.load(folder: io.Folder, take valley: River) -> Updater {
   // So a start that's held back changes nothing.
   claim never uses files except [files.read, io.Folder.sync]
@@ -63,9 +45,9 @@ pub fn Updater.load(folder: io.Folder, take valley: River) -> Updater {
   }
 
   // A gauge only needs `usual` for an accepted missing day from the start on.
-  claim if fails NeedsUsual(needs) {
+  claim if fails Hold { gauge, cause: :needs_usual(_) } {
     last outputs.read_accepted(_, name) returned saved
-      and name == needs.gauge
+      and name == gauge
       and (any station in (old valley).stations {
         station.name == name and station.estimator is none
       })
@@ -76,7 +58,7 @@ pub fn Updater.load(folder: io.Folder, take valley: River) -> Updater {
 
   // Only a gauge whose accepted readings lack a day, or end in one that's missing, can hold the
   // start back.
-  claim if fails StartTooEarly(_) { fill_in failed _ }
+  claim if fails Hold { cause: :lacks_days(..) | :ends_missing(..), .. } { fill_in failed _ }
   claim before fill_in(_, gauge, start, _, known, _) {
     last outputs.read_accepted(_, name) returned saved
       and name == gauge
@@ -108,11 +90,14 @@ pub fn Updater.load(folder: io.Folder, take valley: River) -> Updater {
 
     Station { name, kind, estimator, .. } = station
     if kind is not :gauge { continue }
-    saved = outputs.read_accepted(folder, name)
+    saved = outputs.read_accepted(folder, name) catch damage {
+      fail Hold { gauge: name, cause: :damaged(damage.message) }
+    }
+
     set_aside[at] = saved.accepted.before(valley.start)
     known = kept_days.states_since(saved.accepted.days, valley.start)
     if estimator is none and known.find(:missing) is some(day) {
-      fail NeedsUsual { gauge: name, missing: valley.date(day) }
+      fail Hold { gauge: name, cause: :needs_usual(valley.date(day)) }
     }
 
     remembered = saved.withdrawn.without_long_runs()
@@ -120,12 +105,11 @@ pub fn Updater.load(folder: io.Folder, take valley: River) -> Updater {
     leeway = saved.leeway(estimator, valley.start)
     last_flows = remembered.returnable(station, valley.start)
     readings[at] = fill_in(folder, name, valley.start, leeway, known, last_flows) catch reason {
-      fail StartTooEarly {
-        start: valley.start,
-        gauge: name,
-        reason,
-        ends_missing: known.last() is some(:missing),
+      if known.last() is some(:missing) {
+        fail Hold { gauge: name, cause: :ends_missing(valley.start, reason) }
       }
+
+      fail Hold { gauge: name, cause: :lacks_days(valley.start, reason) }
     }
 
     prove recalls(saved, station, valley.start, withdrawn[at], readings[at])
