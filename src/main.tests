@@ -17,7 +17,7 @@ import server/scenarios {
 }
 
 const valley = """
-  start 2024-01-01
+  start 2024-03-01
   gauge     alder to=forks travel=1
   gauge     birch to=forks travel=0
   junction  forks to=lake  travel=0
@@ -29,16 +29,29 @@ const once = "--once basin"
 const alder_path = "basin/gauges/alder/2024.csv"
 const birch_path = "basin/gauges/birch/2024.csv"
 
-// A file with these values for the first days of 2024.
-fn january(flows: [Int]) -> Text {
-  var text = "date,flow\n"
-  for day, flow in flows { text.add("2024-01-{(day + 1).zero_pad(2)},{flow}\n") }
+// Day 0 is where the rivers in these tests usually start.
+fn date_of(day: Int) -> time.Date {
+  time.Date { year: 2024, month: 3, day: 1 }.plus_days(day) else panic("it's in the calendar")
+}
+
+const no_readings = "date,flow\n"
+
+// A file with these cells for days in a row. A day that has `_` gets no row.
+fn gauge_file<T: Shown>(cells: [T], from: Int = 0) -> Text {
+  var text: Text = no_readings
+  for at, cell in cells {
+    if "{cell}" != "_" { text.add("{date_of(from + at)},{cell}\n") }
+  }
+
   text
 }
 
+// This is a short way to list cells that aren't all numbers, as in "70,,Ice,_,61".
+fn cells_of(listed: Str) -> List<Text> { listed.split(',').map(cell => Text(cell)) }
+
 fn with_basin(scene: fn()) {
-  alder = january([10, 10, 10, 10, 10, 10])
-  birch = january([1, 1, 1, 1, 1, 1])
+  alder = gauge_file([10, 10, 10, 10, 10, 10])
+  birch = gauge_file([1, 1, 1, 1, 1, 1])
   scenarios.run(
     main,
     autostart: false,
@@ -52,17 +65,17 @@ fn station(name: Str) -> Text? { read_file("basin/stations/{name}.csv") }
 test "a first run writes a file for each station" with scenarios {
   with_basin(() => {
     expect run_command(once).exit_code == 0
-    expect station("alder") == january([10, 10, 10, 10, 10, 10])
-    expect station("forks") == january([1, 11, 11, 11, 11, 11])
-    expect station("mouth") == january([0, 5, 5, 5, 9, 11, 11])
+    expect station("alder") == gauge_file([10, 10, 10, 10, 10, 10])
+    expect station("forks") == gauge_file([1, 11, 11, 11, 11, 11])
+    expect station("mouth") == gauge_file([0, 5, 5, 5, 9, 11, 11])
     expect station("lake") == """
       date,flow,stored
-      2024-01-01,5,6
-      2024-01-02,5,12
-      2024-01-03,5,18
-      2024-01-04,9,20
-      2024-01-05,11,20
-      2024-01-06,11,20
+      2024-03-01,5,6
+      2024-03-02,5,12
+      2024-03-03,5,18
+      2024-03-04,9,20
+      2024-03-05,11,20
+      2024-03-06,11,20
 
       """
   })
@@ -73,20 +86,20 @@ fn log() -> Text { read_file("basin/corrections.log") else "" }
 const alder_corrected = [10, 10, 7, 10, 10, 10]
 const alder_report = """
   New readings at alder
-    alder: flow changed on 2024-01-03 (1 day, net -3)
-    forks: flow changed on 2024-01-04 (1 day, net -3)
-    lake: flow changed on 2024-01-04 (1 day, net -3)
-    mouth: flow changed on 2024-01-05 (1 day, net -3)
+    alder: flow changed on 2024-03-03 (1 day, net -3)
+    forks: flow changed on 2024-03-04 (1 day, net -3)
+    lake: flow changed on 2024-03-04 (1 day, net -3)
+    mouth: flow changed on 2024-03-05 (1 day, net -3)
 
   """
 
 test "a correction is carried downstream, printed and logged" with scenarios {
   with_basin(() => {
     _ = run_command(once)
-    write_file(alder_path, january(alder_corrected))
+    write_file(alder_path, gauge_file(alder_corrected))
     expect run_command(once)
       == CommandResult { stdout: "{alder_report}Wrote alder, forks, lake, mouth.\n" }
-    expect station("mouth") == january([0, 5, 5, 5, 6, 11, 11])
+    expect station("mouth") == gauge_file([0, 5, 5, 5, 6, 11, 11])
     expect log().ends_with("Z {alder_report}")
   })
 }
@@ -94,8 +107,8 @@ test "a correction is carried downstream, printed and logged" with scenarios {
 test "two corrections that cancel out are both reported, and rewrite nothing below" with scenarios {
   with_basin(() => {
     _ = run_command(once)
-    write_file(alder_path, january(alder_corrected))
-    write_file(birch_path, january([1, 1, 1, 4, 1, 1]))
+    write_file(alder_path, gauge_file(alder_corrected))
+    write_file(birch_path, gauge_file([1, 1, 1, 4, 1, 1]))
     printed = run_command(once).stdout
     expect printed.starts_with("{alder_report}New readings at birch\n")
     expect printed.ends_with("net +3)\nWrote alder, birch.\n")
@@ -105,9 +118,9 @@ test "two corrections that cancel out are both reported, and rewrite nothing bel
 test "a gauge that's refused keeps its readings, and the others carry on" with scenarios {
   with_basin(() => {
     _ = run_command(once)
-    write_file(alder_path, january(alder_corrected))
+    write_file(alder_path, gauge_file(alder_corrected))
     problem = if each(true, false) {
-      write_file(birch_path, january([2, -999]))
+      write_file(birch_path, gauge_file([2, -999]))
       "line 3 of 2024.csv: the flow -999 isn't a whole number from 0 to 2^63-1"
     } else {
       scenarios.remove_file(birch_path)
@@ -120,13 +133,13 @@ test "a gauge that's refused keeps its readings, and the others carry on" with s
       stderr: "gauge birch isn't updated: {problem}\n",
     }
 
-    expect station("forks") == january([1, 11, 11, 8, 11, 11])
+    expect station("forks") == gauge_file([1, 11, 11, 8, 11, 11])
   })
 }
 
 test "readings for a gauge that the river doesn't have are pointed out" with scenarios {
   with_basin(() => {
-    write_file("basin/gauges/aldre/2024.csv", january([1]))
+    write_file("basin/gauges/aldre/2024.csv", gauge_file([1]))
     write_file("basin/gauges/README", "Ask Ann.")
     run = run_command(once)
     expect run.exit_code == 1
@@ -136,7 +149,7 @@ test "readings for a gauge that the river doesn't have are pointed out" with sce
 
 test "a CSV file that's put beside the gauges' folders is pointed out" with scenarios {
   with_basin(() => {
-    write_file("basin/gauges/alder.csv", january([1]))
+    write_file("basin/gauges/alder.csv", gauge_file([1]))
     run = run_command(once)
     expect run.exit_code == 1
     expect run.stderr == "gauge alder.csv isn't updated: there's no such gauge in river.txt\n"
@@ -148,14 +161,14 @@ test "a change to the river is recalculated, and isn't a correction" with scenar
     _ = run_command(once)
     write_file("basin/river.txt", valley.replace("capacity=20", "capacity=30"))
     expect run_command(once) == CommandResult { stdout: "Wrote lake, mouth.\n" }
-    expect station("mouth") == january([0, 5, 5, 5, 5, 5, 11])
+    expect station("mouth") == gauge_file([0, 5, 5, 5, 5, 5, 11])
   })
 }
 
 test "a file that's resent with the same values causes no writing" with scenarios {
   with_basin(() => {
     _ = run_command(once)
-    write_file(birch_path, january([1, 1, 1, 1, 1, 1]).replace(",1\n", ",\"01\"\r\n"))
+    write_file(birch_path, gauge_file([1, 1, 1, 1, 1, 1]).replace(",1\n", ",\"01\"\r\n"))
     writes = scenarios.count_writes_containing("")
     expect run_command(once) == CommandResult { stdout: "No station file changed.\n" }
     expect scenarios.count_writes_containing("") == writes
@@ -165,10 +178,10 @@ test "a file that's resent with the same values causes no writing" with scenario
 test "a station file that was edited or removed is restored" with scenarios {
   with_basin(() => {
     _ = run_command(once)
-    write_file("basin/stations/alder.csv", january([3]))
+    write_file("basin/stations/alder.csv", gauge_file([3]))
     scenarios.remove_file("basin/stations/forks.csv")
     expect run_command(once) == CommandResult { stdout: "Wrote alder, forks.\n" }
-    expect station("forks") == january([1, 11, 11, 11, 11, 11])
+    expect station("forks") == gauge_file([1, 11, 11, 11, 11, 11])
   })
 }
 
@@ -182,7 +195,7 @@ test "hidden and temporary files aren't readings" with scenarios {
 test "it can't start without a folder and a river" with scenarios {
   with_basin(() => {
     expect run_command("nowhere").exit_code == 2
-    write_file("basin/river.txt", "start 2024-01-01\ngauge a to=b travel=1")
+    write_file("basin/river.txt", "start 2024-03-01\ngauge a to=b travel=1")
     expect run_command(once) == CommandResult {
       exit_code: 2,
       stderr: "downstream: in river.txt, line 2: there's no station b\n",
@@ -228,7 +241,7 @@ test "any name is refused, or is exactly that of the station's file" (parts: Nam
       expect parts.any(part => part is :stray_byte(_)) or name.size + ".csv".size > 255
       expect station("alder") is none
     } else {
-      expect name.utf8() is some(text) and station(text) == january([0, 5, 5, 5, 9, 11, 11])
+      expect name.utf8() is some(text) and station(text) == gauge_file([0, 5, 5, 5, 9, 11, 11])
     }
   })
 }
@@ -241,14 +254,14 @@ fn all_stations() -> List<Text?> { ["alder", "birch", "forks", "lake", "mouth"].
 
 test "whatever fails, no station file is torn and the next run finishes" with scenarios {
   with_basin(() => {
-    write_file(alder_path, january(alder_corrected))
+    write_file(alder_path, gauge_file(alder_corrected))
     _ = run_command(once)
     corrected = all_stations()
-    write_file(alder_path, january([10, 10, 10, 10, 10, 10]))
+    write_file(alder_path, gauge_file([10, 10, 10, 10, 10, 10]))
     _ = run_command(once)
     original = all_stations()
 
-    write_file(alder_path, january(alder_corrected))
+    write_file(alder_path, gauge_file(alder_corrected))
     run = simulate(() => run_command(once))
     for at, text in all_stations() {
       expect text == corrected[at] or (run.exit_code != 0 and text == original[at])
@@ -265,10 +278,10 @@ test "a correction that's withdrawn after a failed update leaves nothing behind"
   with_basin(() => {
     _ = run_command(once)
     original = all_stations()
-    write_file(alder_path, january(alder_corrected))
+    write_file(alder_path, gauge_file(alder_corrected))
     _ = simulate(() => run_command(once))
     was_seen = all_stations() != original or log().contains(alder_report)
-    write_file(alder_path, january([10, 10, 10, 10, 10, 10]))
+    write_file(alder_path, gauge_file([10, 10, 10, 10, 10, 10]))
     expect run_command(once).exit_code == 0
     expect all_stations() == original
     if was_seen {
@@ -281,13 +294,14 @@ test "a file that's refused after a failed update doesn't undo the correction" w
   with_basin(() => {
     _ = run_command(once)
     original = all_stations()
-    write_file(alder_path, january(alder_corrected))
+    write_file(alder_path, gauge_file(alder_corrected))
     _ = simulate(() => run_command(once))
     was_seen = all_stations() != original or log().contains(alder_report)
     write_file(alder_path, "date,fl")
     expect run_command(once).exit_code == 1
     if was_seen {
-      expect station("mouth") == january([0, 5, 5, 5, 6, 11, 11]) and log().ends_with(alder_report)
+      expect station("mouth") == gauge_file([0, 5, 5, 5, 6, 11, 11])
+        and log().ends_with(alder_report)
     }
   })
 }
@@ -297,7 +311,7 @@ test "unlogged reports that can't be read aren't thrown away" with scenarios {
     _ = run_command(once)
     expect read_file("basin/accepted/unlogged.json") is none
     write_file("basin/accepted/unlogged.json", "rubbish")
-    write_file(alder_path, january(alder_corrected))
+    write_file(alder_path, gauge_file(alder_corrected))
     before = own_files()
     run = run_command(once)
     expect run.exit_code == 2 and run.stderr.contains("accepted/unlogged.json is damaged")
@@ -308,7 +322,7 @@ test "unlogged reports that can't be read aren't thrown away" with scenarios {
 test "a full disk is reported, and the correction is made once there's room" with scenarios {
   with_basin(() => {
     _ = run_command(once)
-    write_file(alder_path, january(alder_corrected))
+    write_file(alder_path, gauge_file(alder_corrected))
     scenarios.set_disk_fault(:full)
     expect run_command(once).exit_code == 3
     scenarios.set_disk_fault(:ok)
@@ -320,7 +334,7 @@ test "a full disk is reported, and the correction is made once there's room" wit
 fn start_watching() -> HostProcess {
   process = scenarios.start_command("basin")
   scenarios.wait(5s)
-  expect station("mouth") == january([0, 5, 5, 5, 9, 11, 11])
+  expect station("mouth") == gauge_file([0, 5, 5, 5, 9, 11, 11])
   process
 }
 
@@ -335,12 +349,12 @@ fn deliver(process: HostProcess, path: Str, text: Str) -> Text {
 test "the watcher applies a correction, and writes nothing when it's resent" with scenarios {
   with_basin(() => {
     process = start_watching()
-    expect deliver(process, alder_path, january(alder_corrected))
+    expect deliver(process, alder_path, gauge_file(alder_corrected))
       == "{alder_report}Wrote alder, forks, lake, mouth.\n"
-    expect station("mouth") == january([0, 5, 5, 5, 6, 11, 11])
+    expect station("mouth") == gauge_file([0, 5, 5, 5, 6, 11, 11])
 
     writes = scenarios.count_writes_containing("")
-    expect deliver(process, alder_path, january(alder_corrected)) == "No station file changed.\n"
+    expect deliver(process, alder_path, gauge_file(alder_corrected)) == "No station file changed.\n"
     expect scenarios.count_writes_containing("") <= writes + 1  // That's the delivery itself.
 
     expect run_command(once).exit_code == 2
@@ -352,22 +366,22 @@ test "the watcher applies a correction, and writes nothing when it's resent" wit
 test "the watcher rewrites a reservoir's file when only its storage changes" with scenarios {
   with_basin(() => {
     process = start_watching()
-    expect deliver(process, alder_path, january([7, 13, 10, 10, 10, 10]))
+    expect deliver(process, alder_path, gauge_file([7, 13, 10, 10, 10, 10]))
       .ends_with("  mouth and below: not reached\nWrote alder, forks, lake.\n")
-    expect station("lake")?.contains("\n2024-01-02,5,9\n") == true
+    expect station("lake")?.contains("\n2024-03-02,5,9\n") == true
   })
 }
 
 test "the watcher outlasts a bad gauge file and a bad river" with scenarios {
   with_basin(() => {
     process = start_watching()
-    expect deliver(process, alder_path, "date,flow\n2024-01-02,4\n") == ""
+    expect deliver(process, alder_path, "date,flow\n2024-03-02,4\n") == ""
     expect deliver(process, "basin/river.txt", "gauge a") == ""
     expect process.stderr().lines() == [
-      "gauge alder isn't updated: line 2 of 2024.csv: it follows a gap that begins on 2024-01-01",
+      "gauge alder isn't updated: line 2 of 2024.csv: it follows a gap that begins on 2024-03-01",
       "the river stays as it was: in river.txt, there's no line such as: start 2024-01-01",
     ]
-    expect deliver(process, alder_path, january(alder_corrected)).starts_with(alder_report)
+    expect deliver(process, alder_path, gauge_file(alder_corrected)).starts_with(alder_report)
     expect deliver(process, "basin/river.txt", valley.replace("capacity=20", "capacity=30"))
       == "Wrote lake, mouth.\n"
   })
@@ -379,7 +393,7 @@ test "the watcher keeps its river if a name is too long for a file" with scenari
     expect deliver(process, "basin/river.txt", valley.replace("mouth", "m".repeat(252))) == ""
     expect process.stderr()
       == "the river stays as it was: in river.txt, line 6: the name is over 251 bytes long\n"
-    expect deliver(process, alder_path, january(alder_corrected)).starts_with(alder_report)
+    expect deliver(process, alder_path, gauge_file(alder_corrected)).starts_with(alder_report)
   })
 }
 
@@ -409,7 +423,7 @@ test "the watcher outlasts a link or a file in place of any input" with scenario
       basin.rename("aside", input)
     })
 
-    expect deliver(process, alder_path, january(alder_corrected))
+    expect deliver(process, alder_path, gauge_file(alder_corrected))
       .ends_with("{alder_report}Wrote alder, forks, lake, mouth.\n")
   })
 }
@@ -418,24 +432,24 @@ test "the watcher picks up a gauge that's added to the river" with scenarios {
   with_basin(() => {
     process = start_watching()
     _ = deliver(process, "basin/river.txt", "gauge cedar to=mouth travel=0\n{valley}")
-    expect station("mouth") == january([])
-    _ = deliver(process, "basin/gauges/cedar/2024.csv", january([100, 100]))
-    expect station("mouth") == january([100, 105])
+    expect station("mouth") == no_readings
+    _ = deliver(process, "basin/gauges/cedar/2024.csv", gauge_file([100, 100]))
+    expect station("mouth") == gauge_file([100, 105])
   })
 }
 
 test "two agencies deliver at any moment of another update" with scenarios {
   with_basin(() => {
     process = start_watching()
-    write_file(alder_path, january(alder_corrected))
+    write_file(alder_path, gauge_file(alder_corrected))
     operation = each(1..=150)
     (_, delivered) = sim.pause_at_file_operation(
       operation,
       1m,
       () => scenarios.wait(5s),
       _ => {
-        write_file(alder_path, january([10, 10, 10, 10, 12, 10]))
-        write_file(birch_path, january([1, 1, 1, 1, 2, 1]))
+        write_file(alder_path, gauge_file([10, 10, 10, 10, 12, 10]))
+        write_file(birch_path, gauge_file([1, 1, 1, 1, 2, 1]))
       },
     )
     if operation == 150 { expect delivered is none }  // So no operation was left out.
@@ -443,8 +457,8 @@ test "two agencies deliver at any moment of another update" with scenarios {
 
     scenarios.wait(5s)
     expect process.exit_code() is none
-    expect station("forks") == january([1, 11, 11, 11, 12, 13])
-    expect station("mouth") == january([0, 5, 5, 5, 9, 12, 13])
+    expect station("forks") == gauge_file([1, 11, 11, 11, 12, 13])
+    expect station("mouth") == gauge_file([0, 5, 5, 5, 9, 12, 13])
   })
 }
 
@@ -453,7 +467,7 @@ test "the watcher doesn't start afresh for a correction" with scenarios {
     // A recalculation would restore this file.
     process = start_watching()
     write_file("basin/stations/birch.csv", "edited")
-    expect deliver(process, alder_path, january(alder_corrected))
+    expect deliver(process, alder_path, gauge_file(alder_corrected))
       == "{alder_report}Wrote alder, forks, lake, mouth.\n"
     expect deliver(process, "basin/river.txt", valley) == "Wrote birch.\n"
   })
@@ -462,7 +476,7 @@ test "the watcher doesn't start afresh for a correction" with scenarios {
 test "a watcher that can't write exits, and the next run finishes" with scenarios {
   with_basin(() => {
     process = start_watching()
-    write_file(alder_path, january(alder_corrected))
+    write_file(alder_path, gauge_file(alder_corrected))
     scenarios.set_disk_fault(:full)
     expect process.wait_for_exit(5s) == 3
     scenarios.set_disk_fault(:ok)
@@ -483,8 +497,8 @@ table Pause | length: Duration {
 // Gives a folder the inputs that `with_basin` begins with.
 fn fill(folder: Str) {
   write_file("{folder}/river.txt", valley)
-  write_file("{folder}/gauges/alder/2024.csv", january([10, 10, 10, 10, 10, 10]))
-  write_file("{folder}/gauges/birch/2024.csv", january([1, 1, 1, 1, 1, 1]))
+  write_file("{folder}/gauges/alder/2024.csv", gauge_file([10, 10, 10, 10, 10, 10]))
+  write_file("{folder}/gauges/birch/2024.csv", gauge_file([1, 1, 1, 1, 1, 1]))
 }
 
 // What's moved goes to the name `aside`.
@@ -527,14 +541,14 @@ test "whatever is done to its path, a watcher takes the corrections there or exi
     }
 
     fill("up/basin")
-    write_file("up/{alder_path}", january(alder_corrected))
+    write_file("up/{alder_path}", gauge_file(alder_corrected))
     scenarios.wait(4s)
     if is_lost {
       expect process.exit_code() == 3
       expect process.stderr().lines().last()?.starts_with("downstream: ") == true
     } else {
       expect process.exit_code() is none
-      expect read_file("up/basin/stations/mouth.csv") == january([0, 5, 5, 5, 6, 11, 11])
+      expect read_file("up/basin/stations/mouth.csv") == gauge_file([0, 5, 5, 5, 6, 11, 11])
     }
   })
 }
@@ -543,7 +557,7 @@ test "wherever a signal or a power cut stops the watcher, no correction is lost"
   with_basin(() => {
     process = start_watching()
     original = all_stations()
-    write_file(alder_path, january(alder_corrected))
+    write_file(alder_path, gauge_file(alder_corrected))
     scenarios.wait(100ms)  // The watcher checks its path as it wakes, before the update is due.
     is_signal = each(true, false)
     operation = each(1..=150)
@@ -560,11 +574,12 @@ test "wherever a signal or a power cut stops the watcher, no correction is lost"
     if is_signal {
       // The update that was under way is finished.
       expect process.exit_code() == 143
-      expect station("mouth") == january([0, 5, 5, 5, 6, 11, 11]) and log().ends_with(alder_report)
+      expect station("mouth") == gauge_file([0, 5, 5, 5, 6, 11, 11])
+        and log().ends_with(alder_report)
     }
 
     expect run_command(once).exit_code == 0
-    expect station("mouth") == january([0, 5, 5, 5, 6, 11, 11]) and log().ends_with(alder_report)
+    expect station("mouth") == gauge_file([0, 5, 5, 5, 6, 11, 11]) and log().ends_with(alder_report)
     for at, text in all_stations() { expect left[at] == text or left[at] == original[at] }
   })
 }
@@ -581,7 +596,7 @@ fn logged_corrections(gauge: Str) -> List<Correction> {
     for from in telling_flows {
       for to in telling_flows {
         net = "{if to > from { "+" } else { "" }}{to - from}"
-        if line == "  {gauge}: flow changed on 2024-01-01 (1 day, net {net})" {
+        if line == "  {gauge}: flow changed on 2024-03-01 (1 day, net {net})" {
           corrections.push(Correction { from, to })
         }
       }
@@ -592,7 +607,7 @@ fn logged_corrections(gauge: Str) -> List<Correction> {
 }
 
 fn is_logged_as_withdrawn(gauge: Str) -> Bool {
-  (added, withdrew) = ("  {gauge}: added 2024-01-01", "  {gauge}: withdrew 2024-01-01")
+  (added, withdrew) = ("  {gauge}: added 2024-03-01", "  {gauge}: withdrew 2024-03-01")
   log().lines().last_where(line => line == added or line == withdrew) == withdrew
 }
 
@@ -606,15 +621,15 @@ test "however often updates are cut short, the log accounts for all that was pub
 ) with scenarios {
   gauges = ["alder", "birch"]
   with_basin(() => {
-    for gauge in gauges { write_file("basin/gauges/{gauge}/2024.csv", january([1])) }
+    for gauge in gauges { write_file("basin/gauges/{gauge}/2024.csv", gauge_file([1])) }
     _ = run_command(once)
     var published = gauges.map(_ => List<Text?>())
     for Attempt { sent, stopped_at, is_power_cut } in attempts {
       for at, gauge in gauges {
         text = match sent[at] {
-          :flow(flow) => january([telling_flows[flow]])
+          :flow(flow) => gauge_file([telling_flows[flow]])
           :damaged => "date,fl"
-          :withdrawal => january([])
+          :withdrawal => no_readings
         }
 
         write_file("basin/gauges/{gauge}/2024.csv", text)
@@ -641,10 +656,10 @@ test "however often updates are cut short, the log accounts for all that was pub
       }
 
       expect station(gauge)
-        == january(told.last_items(if is_logged_as_withdrawn(gauge) { 0 } else { 1 }))
+        == gauge_file(told.last_items(if is_logged_as_withdrawn(gauge) { 0 } else { 1 }))
       for text in published[at] {
-        expect told.any(flow => text == january([flow]))
-          or (text == january([]) and log().contains("  {gauge}: withdrew 2024-01-01\n"))
+        expect told.any(flow => text == gauge_file([flow]))
+          or (text == no_readings and log().contains("  {gauge}: withdrew 2024-03-01\n"))
       }
     }
   })
@@ -659,28 +674,17 @@ const example_stations = """
   junction mouth
   """
 
-const example_alder = [70, 72, 68, 65, 61, 60, 64, 90, 180, 260, 210, 140, 100, 85]
-const example_birch = [30, 31, 29, 28, 28, 27, 33, 55, 95, 110, 80, 55, 42, 36]
+const example_alder: List<Int> = [70, 72, 68, 65, 61, 60, 64, 90, 180, 260, 210, 140, 100, 85]
+const example_birch: List<Int> = [30, 31, 29, 28, 28, 27, 33, 55, 95, 110, 80, 55, 42, 36]
 
-// Day 0 is the example's start.
-fn example_date(day: Int) -> time.Date {
-  time.Date { year: 2024, month: 3, day: 1 }.plus_days(day) else panic("it's in the calendar")
-}
-
-fn example_river(start: Int) -> Text { "start {example_date(start)}\n{example_stations}" }
-
-fn gauge_file(first_day: Int, flows: [Int]) -> Text {
-  var text = "date,flow\n"
-  for at, flow in flows { text.add("{example_date(first_day + at)},{flow}\n") }
-  text
-}
+fn example_river(start: Int) -> Text { "start {date_of(start)}\n{example_stations}" }
 
 // The scene begins with the example up to date.
 fn with_example(scene: fn()) {
   with_basin(() => {
     write_file("basin/river.txt", example_river(0))
-    write_file(alder_path, gauge_file(0, example_alder))
-    write_file(birch_path, gauge_file(0, example_birch))
+    write_file(alder_path, gauge_file(example_alder))
+    write_file(birch_path, gauge_file(example_birch))
     expect run_command(once).exit_code == 0
     scene()
   })
@@ -693,12 +697,12 @@ test "a transfer that breaks off in a line is refused" with scenarios {
   with_example(() => {
     before = (all_stations(), log())
     last_line = each("2024-03-10,2", "2024-03-10,", "2024-03-10,260", "2024-03-10,260\r", "2024-0")
-    write_file(alder_path, gauge_file(0, example_alder[..9]) + last_line)
+    write_file(alder_path, gauge_file(example_alder[..9]) + last_line)
     expect run_command(once)
       == CommandResult { exit_code: 1, stdout: "No station file changed.\n", stderr: cut_short }
     expect (all_stations(), log()) == before
 
-    write_file(alder_path, gauge_file(0, example_alder))
+    write_file(alder_path, gauge_file(example_alder))
     expect run_command(once) == CommandResult { stdout: "No station file changed.\n" }
   })
 }
@@ -706,7 +710,7 @@ test "a transfer that breaks off in a line is refused" with scenarios {
 test "the watcher takes a file that broke off once it's whole" with scenarios {
   with_basin(() => {
     process = start_watching()
-    whole = january(alder_corrected)
+    whole = gauge_file(alder_corrected)
     expect deliver(process, alder_path, whole.trim_suffix("0\n")) == ""
     expect process.stderr() == cut_short
     expect deliver(process, alder_path, whole) == "{alder_report}Wrote alder, forks, lake, mouth.\n"
@@ -730,14 +734,17 @@ test "an earlier start is refused while a gauge has no readings for it" with sce
     before = own_files()
     write_file("basin/river.txt", example_river(-1))
     gauge = each("alder", "birch")
-    if gauge == "birch" { write_file(alder_path, gauge_file(-1, [66] + example_alder)) }
+    if gauge == "birch" {
+      write_file(alder_path, gauge_file([66] + example_alder, from: -1))
+    }
+
     expect run_command(each(once, "basin"))
       == CommandResult { exit_code: 2, stderr: "downstream: {held_back("2024-02-29", gauge)}" }
     expect own_files() == before
   })
 }
 
-const example_corrected = [70, 72, 98, 65, 61, 60, 64, 90, 180, 260, 210, 140, 100, 85]
+const example_corrected: List<Int> = [70, 72, 98, 65, 61, 60, 64, 90, 180, 260, 210, 140, 100, 85]
 const example_report = """
   New readings at alder
     alder: flow changed on 2024-03-03 (1 day, net +30)
@@ -753,26 +760,26 @@ const wrote_all = "Wrote alder, birch, forks, lake, mouth.\n"
 test "a correction that arrives with an earlier start is reported and logged" with scenarios {
   with_example(() => {
     write_file("basin/river.txt", example_river(-1))
-    write_file(alder_path, gauge_file(-1, [66] + example_corrected))
-    write_file(birch_path, gauge_file(-1, [32] + example_birch))
+    write_file(alder_path, gauge_file([66] + example_corrected, from: -1))
+    write_file(birch_path, gauge_file([32] + example_birch, from: -1))
     expect run_command(once) == CommandResult { stdout: "{example_report}{wrote_all}" }
     expect log().ends_with("Z {example_report}")
-    expect station("alder") == gauge_file(-1, [66] + example_corrected)
+    expect station("alder") == gauge_file([66] + example_corrected, from: -1)
   })
 }
 
 test "the earlier days aren't a correction, but a later change to one is" with scenarios {
   with_example(() => {
-    write_file(alder_path, gauge_file(0, example_corrected))
+    write_file(alder_path, gauge_file(example_corrected))
     _ = run_command(once)
     logged = log()
     write_file("basin/river.txt", example_river(-2))
-    write_file(alder_path, gauge_file(-2, [64, 66] + example_corrected))
-    write_file(birch_path, gauge_file(-2, [33, 32] + example_birch))
+    write_file(alder_path, gauge_file([64, 66] + example_corrected, from: -2))
+    write_file(birch_path, gauge_file([33, 32] + example_birch, from: -2))
     expect run_command(once) == CommandResult { stdout: wrote_all }
     expect log() == logged
 
-    write_file(birch_path, gauge_file(-2, [43, 32] + example_birch))
+    write_file(birch_path, gauge_file([43, 32] + example_birch, from: -2))
     expect run_command(once) == CommandResult {
       stdout: """
         New readings at birch
@@ -791,7 +798,7 @@ test "the earlier days aren't a correction, but a later change to one is" with s
 test "a correction from while the start was later is reported when it moves back" with scenarios {
   with_example(() => {
     write_file("basin/river.txt", example_river(9))
-    write_file(alder_path, gauge_file(0, example_corrected + [70]))
+    write_file(alder_path, gauge_file(example_corrected + [70]))
     expect run_command(once).stdout.contains("  alder: added 2024-03-15\n")
 
     write_file("basin/river.txt", example_river(0))
@@ -803,7 +810,7 @@ test "a correction from while the start was later is reported when it moves back
 test "a correction is reported when the start moves back over a gap that's filled" with scenarios {
   with_example(() => {
     write_file("basin/river.txt", example_river(16))
-    write_file("basin/gauges/alder/later.csv", gauge_file(16, [50, 40]))
+    write_file("basin/gauges/alder/later.csv", gauge_file([50, 40], from: 16))
     expect run_command(once).exit_code == 0
 
     write_file("basin/river.txt", example_river(0))
@@ -815,17 +822,17 @@ test "a correction is reported when the start moves back over a gap that's fille
     }
 
     expect own_files() == before
-    write_file(alder_path, gauge_file(0, example_corrected + [70, 60]))
+    write_file(alder_path, gauge_file(example_corrected + [70, 60]))
     expect run_command(once) == CommandResult { stdout: "{example_report}{wrote_all}" }
-    expect station("alder") == gauge_file(0, example_corrected + [70, 60, 50, 40])
+    expect station("alder") == gauge_file(example_corrected + [70, 60, 50, 40])
   })
 }
 
 test "codes before the start are ignored, until it moves back over one" with scenarios {
   with_example(() => {
     codes = "1950-01-01,ICE\n2024-02-28,1.5\n2024-02-29,-999\n"
-    write_file(alder_path, gauge_file(0, example_corrected) + codes)
-    write_file(birch_path, gauge_file(-1, [32] + example_birch))
+    write_file(alder_path, gauge_file(example_corrected) + codes)
+    write_file(birch_path, gauge_file([32] + example_birch, from: -1))
     expect run_command(once)
       == CommandResult { stdout: "{example_report}Wrote alder, forks, lake, mouth.\n" }
 
@@ -843,7 +850,7 @@ test "codes before the start are ignored, until it moves back over one" with sce
 
 test "a date that can't be read refuses its gauge, however old it looks" with scenarios {
   with_example(() => {
-    write_file(birch_path, gauge_file(0, example_birch) + "1950-13-01,5\n")
+    write_file(birch_path, gauge_file(example_birch) + "1950-13-01,5\n")
     expect run_command(once) == CommandResult {
       exit_code: 1,
       stdout: "No station file changed.\n",
@@ -865,12 +872,12 @@ test "the watcher keeps its river until the earlier start can be used" with scen
     before = own_files()
     expect deliver(process, "basin/river.txt", example_river(-1)) == ""
     expect own_files() == before
-    expect deliver(process, alder_path, gauge_file(-1, [66] + example_corrected))
+    expect deliver(process, alder_path, gauge_file([66] + example_corrected, from: -1))
       == "{example_report}Wrote alder, forks, lake, mouth.\n"
-    expect station("alder") == gauge_file(0, example_corrected)
+    expect station("alder") == gauge_file(example_corrected)
 
-    expect deliver(process, birch_path, gauge_file(-1, [32] + example_birch)) == wrote_all
-    expect station("alder") == gauge_file(-1, [66] + example_corrected)
+    expect deliver(process, birch_path, gauge_file([32] + example_birch, from: -1)) == wrote_all
+    expect station("alder") == gauge_file([66] + example_corrected, from: -1)
     expect process.stderr()
       == ["alder", "birch"]
         .map(gauge => "the river stays as it was: {held_back("2024-02-29", gauge)}")
@@ -883,11 +890,11 @@ test "files that stop before the accepted readings begin hold the start back" wi
     before = own_files()
     write_file("basin/river.txt", example_river(-2))
     days = each(0, 1)
-    write_file(alder_path, gauge_file(-2, List.filled(days, 64)))
+    write_file(alder_path, gauge_file(List.filled(days, 64), from: -2))
     expect run_command(once) == CommandResult {
       exit_code: 2,
       stderr: "downstream: river.txt can't start on 2024-02-28 with the files of gauge alder: "
-        + "they have no reading for {example_date(days - 2)}\n",
+        + "they have no reading for {date_of(days - 2)}\n",
     }
 
     expect own_files() == before
@@ -897,8 +904,8 @@ test "files that stop before the accepted readings begin hold the start back" wi
 test "days that are withdrawn along with an earlier start are reported" with scenarios {
   with_example(() => {
     write_file("basin/river.txt", example_river(-1))
-    write_file(alder_path, gauge_file(-1, [66]))
-    write_file(birch_path, gauge_file(-1, [32] + example_birch))
+    write_file(alder_path, gauge_file([66], from: -1))
+    write_file(birch_path, gauge_file([32] + example_birch, from: -1))
     expect run_command(once).exit_code == 0
     expect log().contains("  alder: withdrew 2024-03-01 to 2024-03-14\n")
   })
@@ -907,35 +914,35 @@ test "days that are withdrawn along with an earlier start are reported" with sce
 test "a gauge that has no accepted readings doesn't hold the start back" with scenarios {
   with_example(() => {
     write_file("basin/river.txt", "gauge cedar\n{example_river(-1)}")
-    write_file("basin/gauges/cedar/2024.csv", gauge_file(0, [5]))
-    write_file(alder_path, gauge_file(-1, [66] + example_alder))
-    write_file(birch_path, gauge_file(-1, [32] + example_birch))
+    write_file("basin/gauges/cedar/2024.csv", gauge_file([5]))
+    write_file(alder_path, gauge_file([66] + example_alder, from: -1))
+    write_file(birch_path, gauge_file([32] + example_birch, from: -1))
     run = run_command(once)
     expect run.exit_code == 1 and run.stderr.starts_with("gauge cedar isn't updated")
-    expect station("alder") == gauge_file(-1, [66] + example_alder)
+    expect station("alder") == gauge_file([66] + example_alder, from: -1)
   })
 }
 
 test "the watcher takes the start once the gauge in its way has withdrawn all" with scenarios {
   with_example(() => {
     process = watch_example()
-    write_file(alder_path, gauge_file(-1, [66] + example_alder))
+    write_file(alder_path, gauge_file([66] + example_alder, from: -1))
     _ = deliver(process, "basin/river.txt", example_river(-1))
-    expect deliver(process, birch_path, gauge_file(0, []))
+    expect deliver(process, birch_path, no_readings)
       .contains("  birch: withdrew 2024-03-01 to 2024-03-14\n")
-    expect station("alder") == gauge_file(-1, [66] + example_alder)
+    expect station("alder") == gauge_file([66] + example_alder, from: -1)
   })
 }
 
 test "the watcher takes no earlier days from a delivery that hasn't settled" with scenarios {
   with_example(() => {
-    write_file(birch_path, gauge_file(-1, [32] + example_birch))
+    write_file(birch_path, gauge_file([32] + example_birch, from: -1))
     process = watch_example()
     write_file("basin/river.txt", example_river(-1))
     scenarios.wait(200ms)
-    write_file(alder_path, gauge_file(-1, [1] + example_alder))
+    write_file(alder_path, gauge_file([1] + example_alder, from: -1))
     scenarios.wait(200ms)
-    expect deliver(process, alder_path, gauge_file(-1, [66] + example_corrected))
+    expect deliver(process, alder_path, gauge_file([66] + example_corrected, from: -1))
       == "{example_report}{wrote_all}"
   })
 }
@@ -950,8 +957,8 @@ test "readings for an earlier start arrive at any moment of the watcher's try" w
       1m,
       () => scenarios.wait(5s),
       _ => {
-        write_file(alder_path, gauge_file(-1, [66] + example_corrected))
-        write_file(birch_path, gauge_file(-1, [32] + example_birch))
+        write_file(alder_path, gauge_file([66] + example_corrected, from: -1))
+        write_file(birch_path, gauge_file([32] + example_birch, from: -1))
       },
     )
     if operation == 40 { expect delivered is none }  // So no operation was left out.
@@ -959,24 +966,24 @@ test "readings for an earlier start arrive at any moment of the watcher's try" w
 
     scenarios.wait(5s)
     expect process.stdout() == "No station file changed.\n{example_report}{wrote_all}"
-    expect station("birch") == gauge_file(-1, [32] + example_birch)
+    expect station("birch") == gauge_file([32] + example_birch, from: -1)
   })
 }
 
 test "whatever fails as the start moves, no day and no correction is lost" with scenarios {
   with_example(() => {
     write_file("basin/river.txt", example_river(-1))
-    write_file(alder_path, gauge_file(-1, [66] + example_corrected))
-    write_file(birch_path, gauge_file(-1, [32] + example_birch))
+    write_file(alder_path, gauge_file([66] + example_corrected, from: -1))
+    write_file(birch_path, gauge_file([32] + example_birch, from: -1))
     _ = simulate(() => run_command(once))
-    is_published = station("birch") == gauge_file(-1, [32] + example_birch)
-    expect is_published or station("birch") == gauge_file(0, example_birch)
+    is_published = station("birch") == gauge_file([32] + example_birch, from: -1)
+    expect is_published or station("birch") == gauge_file(example_birch)
 
-    write_file(birch_path, gauge_file(-1, [42] + example_birch))
+    write_file(birch_path, gauge_file([42] + example_birch, from: -1))
     expect run_command(once).exit_code == 0
     scenarios.power_loss()
-    expect station("alder") == gauge_file(-1, [66] + example_corrected)
-    expect station("birch") == gauge_file(-1, [42] + example_birch)
+    expect station("alder") == gauge_file([66] + example_corrected, from: -1)
+    expect station("birch") == gauge_file([42] + example_birch, from: -1)
     expect log().contains("  alder: flow changed on 2024-03-03 (1 day, net +30)\n")
     if is_published {
       expect log().contains("  birch: flow changed on 2024-02-29 (1 day, net +10)")
@@ -986,7 +993,7 @@ test "whatever fails as the start moves, no day and no correction is lost" with 
 
 // Sends alder's flows from the example's start, and returns what the next run prints.
 fn resend_alder(flows: [Int]) -> Text {
-  write_file(alder_path, gauge_file(0, flows))
+  write_file(alder_path, gauge_file(flows))
   run = run_command(once)
   expect run.exit_code == 0
   run.stdout
@@ -995,7 +1002,7 @@ fn resend_alder(flows: [Int]) -> Text {
 const wrote_below_alder = "Wrote alder, forks, lake, mouth.\n"
 
 // The flow of 2024-03-10 was 260.
-const lower_peak = [70, 72, 68, 65, 61, 60, 64, 90, 180, 200, 210, 140, 100, 85]
+const lower_peak: List<Int> = [70, 72, 68, 65, 61, 60, 64, 90, 180, 200, 210, 140, 100, 85]
 const lower_peak_report = """
   New readings at alder
     alder: flow changed on 2024-03-10 (1 day, net -60)
@@ -1017,15 +1024,15 @@ const second_week_added = """
 test "a correction is named though its day was withdrawn first" with scenarios {
   with_example(() => {
     process = watch_example()
-    expect deliver(process, alder_path, gauge_file(0, example_alder[..7]))
+    expect deliver(process, alder_path, gauge_file(example_alder[..7]))
       == second_week_withdrawn + wrote_below_alder
-    expect deliver(process, alder_path, gauge_file(0, lower_peak))
+    expect deliver(process, alder_path, gauge_file(lower_peak))
       == second_week_added + lower_peak_report + wrote_below_alder
     expect log().contains("Z {second_week_added}") and log().ends_with("Z {lower_peak_report}")
 
     // It's the report that there would have been with no withdrawal.
-    _ = deliver(process, alder_path, gauge_file(0, example_alder))
-    expect deliver(process, alder_path, gauge_file(0, lower_peak))
+    _ = deliver(process, alder_path, gauge_file(example_alder))
+    expect deliver(process, alder_path, gauge_file(lower_peak))
       == lower_peak_report + wrote_below_alder
   })
 }
@@ -1041,7 +1048,7 @@ test "withdrawn days may come back a few at a time, and with other changes" with
         mouth: added 2024-03-13 to 2024-03-14
       {wrote_below_alder}
       """
-    expect station("alder") == gauge_file(0, example_alder[..9])
+    expect station("alder") == gauge_file(example_alder[..9])
     expect resend_alder(example_corrected[..9] + lower_peak[9..] + [80]) == """
       New readings at alder
         alder: added 2024-03-10 to 2024-03-15
@@ -1073,8 +1080,8 @@ test "a day that never had a flow takes the files' as later ones are put back" w
   with_example(() => {
     _ = resend_alder([])
     write_file("basin/river.txt", example_river(-1))
-    write_file(alder_path, gauge_file(-1, [66] + lower_peak))
-    write_file(birch_path, gauge_file(-1, [32] + example_birch))
+    write_file(alder_path, gauge_file([66] + lower_peak, from: -1))
+    write_file(birch_path, gauge_file([32] + example_birch, from: -1))
     printed = run_command(once).stdout
     expect printed.starts_with("New readings at alder\n  alder: added 2024-02-29 to 2024-03-14\n")
     expect printed.ends_with(lower_peak_report + wrote_all)
@@ -1083,9 +1090,9 @@ test "a day that never had a flow takes the files' as later ones are put back" w
 
 test "when two gauges' days come back together, both are put back first" with scenarios {
   with_example(() => {
-    write_file(birch_path, gauge_file(0, example_birch[..7]))
+    write_file(birch_path, gauge_file(example_birch[..7]))
     _ = resend_alder(example_alder[..7])
-    write_file(birch_path, gauge_file(0, example_birch))
+    write_file(birch_path, gauge_file(example_birch))
     expect resend_alder(lower_peak) == both_second_weeks_added + lower_peak_report + wrote_all
   })
 }
@@ -1097,28 +1104,28 @@ test "wherever a later gauge's return is cut short, two corrections name each ch
     write_file(
       "basin/river.txt",
       """
-        start 2024-01-01
+        start 2024-03-01
         gauge     alder to=lake travel=0
         gauge     birch to=lake travel=0
         reservoir lake  capacity=50 release=15 stored=0
         """,
     )
-    write_file(alder_path, january([10, 10]))
-    write_file(birch_path, january([10, 10]))
+    write_file(alder_path, gauge_file([10, 10]))
+    write_file(birch_path, gauge_file([10, 10]))
     _ = run_command(once)
-    write_file(birch_path, january([10]))
+    write_file(birch_path, gauge_file([10]))
     _ = run_command(once)
 
-    write_file(alder_path, january([5, 10]))
-    write_file(birch_path, january([5, 10]))
+    write_file(alder_path, gauge_file([5, 10]))
+    write_file(birch_path, gauge_file([5, 10]))
     operation = each(1..=150)
     was_cut = cut_power_in_run(operation)
     if operation == 150 { expect not was_cut }  // So no operation was left out.
 
     expect run_command(once).exit_code == 0
-    expect station("lake") == "date,flow,stored\n2024-01-01,10,0\n2024-01-02,15,5\n"
-    expect log().contains("  lake: flow changed on 2024-01-01 (1 day, net -5)\n")
-    expect log().contains("  lake: storage differed on 2024-01-01 to 2024-01-02, and hasn't")
+    expect station("lake") == "date,flow,stored\n2024-03-01,10,0\n2024-03-02,15,5\n"
+    expect log().contains("  lake: flow changed on 2024-03-01 (1 day, net -5)\n")
+    expect log().contains("  lake: storage differed on 2024-03-01 to 2024-03-02, and hasn't")
   })
 }
 
@@ -1126,13 +1133,13 @@ test "whatever fails as days go or come back, their correction is logged" with s
   with_example(() => {
     failing = each(0, 1)
     for at, flows in [example_alder[..7], lower_peak[..]] {
-      write_file(alder_path, gauge_file(0, flows))
+      write_file(alder_path, gauge_file(flows))
       _ = if at == failing { simulate(() => run_command(once)) } else { run_command(once) }
     }
 
     expect run_command(once).exit_code == 0
     scenarios.power_loss()
-    expect station("alder") == gauge_file(0, lower_peak) and log().ends_with(lower_peak_report)
+    expect station("alder") == gauge_file(lower_peak) and log().ends_with(lower_peak_report)
     expect log().contains("withdrew") == log().contains(second_week_added)
   })
 }
@@ -1153,7 +1160,7 @@ test "a correction is named in full though a later gauge is renamed, new or afre
   with_example(() => {
     watcher = if each(true, false) { some(watch_example()) } else { none }
     gauge = each("beech", "cedar", "birch")
-    var river = example_river(0), flows: List<Int> = copy example_birch[..]
+    var river = example_river(0), flows = copy example_birch
     match gauge {
       "beech" => {
         river = river.replace("birch", "beech")
@@ -1168,8 +1175,8 @@ test "a correction is named in full though a later gauge is renamed, new or afre
 
     logged = log().size
     write_file("basin/river.txt", river)
-    write_file("basin/gauges/{gauge}/2024.csv", gauge_file(0, flows))
-    write_file(alder_path, gauge_file(0, example_corrected))
+    write_file("basin/gauges/{gauge}/2024.csv", gauge_file(flows))
+    write_file(alder_path, gauge_file(example_corrected))
     if watcher is none { expect run_command(once).exit_code == 0 }
     scenarios.wait(5s)
     expect without_times(log()[logged..]) == first_days_added(gauge) + example_report
@@ -1192,9 +1199,9 @@ const both_second_weeks_added = """
 test "a correction that comes with new days is followed through them" with scenarios {
   with_basin(() => {
     write_file("basin/river.txt", example_river(0))
-    write_file(birch_path, gauge_file(0, example_birch[..7]))
+    write_file(birch_path, gauge_file(example_birch[..7]))
     _ = resend_alder(example_alder[..7])
-    write_file(birch_path, gauge_file(0, example_birch))
+    write_file(birch_path, gauge_file(example_birch))
     expect resend_alder(example_corrected) == both_second_weeks_added + example_report + wrote_all
   })
 }
@@ -1213,8 +1220,8 @@ test "a correction that comes with a withdrawal is named on the days that go" wi
 test "wherever an update is cut short, one gauge's withdrawal hides no other's correction"
     with scenarios {
   with_example(() => {
-    write_file(alder_path, gauge_file(0, example_corrected[..7]))
-    write_file(birch_path, gauge_file(0, [40] + example_birch[1..7]))
+    write_file(alder_path, gauge_file(example_corrected[..7]))
+    write_file(birch_path, gauge_file([40] + example_birch[1..7]))
     operation = each(1..=200)
     was_cut = cut_power_in_run(operation)
     if operation == 200 { expect not was_cut }  // So no operation was left out.
@@ -1223,7 +1230,7 @@ test "wherever an update is cut short, one gauge's withdrawal hides no other's c
     expect log().contains(example_report)
     expect log().contains("  mouth: flow changed on 2024-03-15 (1 day, net +10)\n")
     expect log().contains(second_week_withdrawn) and log().contains("  birch: withdrew 2024-03-08")
-    expect station("birch") == gauge_file(0, [40] + example_birch[1..7])
+    expect station("birch") == gauge_file([40] + example_birch[1..7])
   })
 }
 
@@ -1234,14 +1241,14 @@ const junk_found = "the accepted readings of alder can't be used: line 16 of acc
 
 test "damaged accepted readings stop a run until they're restored" with scenarios {
   with_example(() => {
-    write_file(alder_accepted, gauge_file(0, example_alder) + "junk\n")
-    write_file(alder_path, if each(true, false) { gauge_file(0, example_corrected) } else { "dat" })
+    write_file(alder_accepted, gauge_file(example_alder) + "junk\n")
+    write_file(alder_path, if each(true, false) { gauge_file(example_corrected) } else { "dat" })
     before = own_files()
     expect run_command(once) == CommandResult { exit_code: 2, stderr: "downstream: {junk_found}" }
     expect own_files() == before
 
-    write_file(alder_accepted, gauge_file(0, example_alder))
-    write_file(alder_path, gauge_file(0, example_corrected))
+    write_file(alder_accepted, gauge_file(example_alder))
+    write_file(alder_path, gauge_file(example_corrected))
     expect run_command(once) == CommandResult { stdout: example_report + wrote_below_alder }
   })
 }
@@ -1263,27 +1270,27 @@ test "removing damaged accepted readings starts that gauge afresh" with scenario
 test "the watcher keeps its river until damaged accepted readings are mended" with scenarios {
   with_example(() => {
     process = watch_example()
-    write_file(alder_accepted, gauge_file(0, example_alder) + "junk\n")
+    write_file(alder_accepted, gauge_file(example_alder) + "junk\n")
     before = own_files()
     expect deliver(process, "basin/river.txt", example_river(1)) == ""
     expect own_files() == before
-    expect deliver(process, birch_path, gauge_file(0, example_birch + [30]))
+    expect deliver(process, birch_path, gauge_file(example_birch + [30]))
       .starts_with("New readings at birch\n  birch: added 2024-03-15\n")
-    expect station("birch") == gauge_file(0, example_birch + [30])
+    expect station("birch") == gauge_file(example_birch + [30])
 
     // A correction saves the readings that the watcher still has, which mends the file too.
     var flows = example_alder[..]
     match each("restored", "removed", "corrected") {
-      "restored" => expect deliver(process, alder_accepted, gauge_file(0, flows)) == wrote_all
+      "restored" => expect deliver(process, alder_accepted, gauge_file(flows)) == wrote_all
       "removed" => scenarios.remove_file(alder_accepted)
       else => {
         flows = example_corrected
-        expect deliver(process, alder_path, gauge_file(0, flows)).starts_with(example_report)
+        expect deliver(process, alder_path, gauge_file(flows)).starts_with(example_report)
       }
     }
 
     scenarios.wait(5s)
-    expect station("alder") == gauge_file(1, flows[1..])
+    expect station("alder") == gauge_file(flows[1..], from: 1)
     expect process.stderr() == "the river stays as it was: {junk_found}"
   })
 }
@@ -1369,9 +1376,9 @@ test "the files at and below a gauge with a usual flow gain a column" with scena
     before = (all_stations(), log())
     write_file("basin/river.txt", river_with("usual=80"))
     expect run_command(once) == CommandResult { stdout: wrote_below_alder }
-    expect station("birch") == gauge_file(0, example_birch)
+    expect station("birch") == gauge_file(example_birch)
     expect station("alder")
-      == gauge_file(0, example_alder).replace("\n", ",\n").replace("flow,", "flow,estimated")
+      == gauge_file(example_alder).replace("\n", ",\n").replace("flow,", "flow,estimated")
     expect station("lake")?.starts_with("date,flow,stored,estimated\n2024-03-01,100,350,\n") == true
 
     write_file("basin/river.txt", example_river(0))
@@ -1382,19 +1389,9 @@ test "the files at and below a gauge with a usual flow gain a column" with scena
 
 const alder_settings = "usual=80 hold=2 codes=-999,Ice"
 
-// The cells are separated by commas, and a day that has `_` gets no row.
-fn sparse_file(cells: Str, first_day: Int = 0) -> Text {
-  var text = "date,flow\n"
-  for at, cell in cells.split(',').list() {
-    if cell != "_" { text.add("{example_date(first_day + at)},{cell}\n") }
-  }
-
-  text
-}
-
 // Sends alder's cells from the example's start, and returns what the next run prints.
 fn resend_cells(cells: Str) -> Text {
-  write_file(alder_path, sparse_file(cells))
+  write_file(alder_path, gauge_file(cells_of(cells)))
   run = run_command(once)
   expect run.exit_code == 0
   run.stdout
@@ -1406,7 +1403,7 @@ const icy_alder = "70,72,68,,-999,_,64,90,180,260,210,140,100,85"
 fn with_missing_days(scene: fn()) {
   with_basin(() => {
     write_file("basin/river.txt", river_with(alder_settings))
-    write_file(birch_path, gauge_file(0, example_birch))
+    write_file(birch_path, gauge_file(example_birch))
     expect resend_cells(icy_alder) == """
       New readings at alder
         alder: added 2024-03-01 to 2024-03-14
@@ -1434,7 +1431,7 @@ test "missing days are estimated, and what rests on them is marked" with scenari
     alder = "\n2024-03-03,68,\n2024-03-04,68,flow\n2024-03-05,68,flow\n2024-03-06,80,flow\n"
     lake = "\n2024-03-12,100,476,both\n2024-03-13,316,500,flow\n2024-03-14,265,500,\n"
     expect station("alder")?.contains(alder) == true and station("lake")?.contains(lake) == true
-    expect station("birch") == gauge_file(0, example_birch)
+    expect station("birch") == gauge_file(example_birch)
 
     // However the files leave those days out, they say the same.
     writes = scenarios.count_writes_containing("")
@@ -1456,7 +1453,7 @@ test "missing days are corrected, withdrawn, put back and filled" with scenarios
 
       """
 
-    write_file(alder_path, sparse_file("70,72,98,Ice,_,,64,90,180,_,210,140,100,85"))
+    write_file(alder_path, gauge_file(cells_of("70,72,98,Ice,_,,64,90,180,_,210,140,100,85")))
     expect run_command(once) == CommandResult {
       exit_code: 1,
       stdout: "No station file changed.\n",
@@ -1464,7 +1461,7 @@ test "missing days are corrected, withdrawn, put back and filled" with scenarios
         + "line 10 of 2024.csv: it follows a gap that begins on 2024-03-10\n",
     }
 
-    write_file(birch_path, gauge_file(0, example_birch[..7]))
+    write_file(birch_path, gauge_file(example_birch[..7]))
     expect resend_cells("70,72,98,Ice,_,") == """
       New readings at alder
         alder: withdrew 2024-03-04 to 2024-03-14
@@ -1479,7 +1476,7 @@ test "missing days are corrected, withdrawn, put back and filled" with scenarios
 
       """
 
-    write_file(birch_path, gauge_file(0, example_birch))
+    write_file(birch_path, gauge_file(example_birch))
     expect resend_cells("70,72,98,65,61,,64,90,180,260,210,140,Ice,85") == """
       New readings at alder
         alder: added 2024-03-04 to 2024-03-14
@@ -1530,7 +1527,7 @@ test "missing days are corrected, withdrawn, put back and filled" with scenarios
     expect run_command(once) == CommandResult { stdout: wrote_all }
     expect log() == before.last()
 
-    write_file(birch_path, gauge_file(-1, [300] + example_birch))
+    write_file(birch_path, gauge_file([300] + example_birch, from: -1))
     expect run_command(once).stdout == """
       New readings at birch
         birch: flow is no longer estimated on 2024-02-29
@@ -1553,9 +1550,9 @@ test "the watcher drops a gauge's usual flow once its missing days have readings
     process = watch_example()
     expect deliver(process, "basin/river.txt", example_river(0)) == ""
     expect process.stderr() == "the river stays as it was: {needs_usual("2024-03-04")}"
-    expect deliver(process, alder_path, gauge_file(0, example_alder))
+    expect deliver(process, alder_path, gauge_file(example_alder))
       .contains("  alder: flow is no longer estimated on 2024-03-04 to 2024-03-06\n")
-    expect station("alder") == gauge_file(0, example_alder)
+    expect station("alder") == gauge_file(example_alder)
   })
 }
 
@@ -1583,7 +1580,7 @@ test "a new code makes a reading missing, which is a correction" with scenarios 
 test "a withdrawn reading needs a blank row to become missing" with scenarios {
   with_missing_days(() => {
     _ = resend_cells("70")
-    write_file(alder_path, sparse_file("70,_,68"))
+    write_file(alder_path, gauge_file(cells_of("70,_,68")))
     expect run_command(once).stderr.ends_with("a gap that begins on 2024-03-02\n")
     expect alder_lines(resend_cells("70,,68")) == [
       "added 2024-03-02 to 2024-03-03",
@@ -1630,7 +1627,7 @@ test "a mistyped year that's mended leaves no trace on the days after it" with s
     write_file("basin/river.txt", river_with("usual=80"))
     _ = resend_alder(example_alder[..7])
     watcher = if each(true, false) { some(watch_example()) } else { none }
-    expect send_alder(watcher, gauge_file(0, example_alder) + "2042-03-15,77\n") == """
+    expect send_alder(watcher, gauge_file(example_alder) + "2042-03-15,77\n") == """
       New readings at alder
         alder: added 2024-03-08 to 2042-03-15
         alder: flow is now estimated on 2024-03-15 to 2042-03-14
@@ -1639,7 +1636,7 @@ test "a mistyped year that's mended leaves no trace on the days after it" with s
         mouth: added 2024-03-13 to 2024-03-18
       {wrote_below_alder}
       """
-    expect send_alder(watcher, gauge_file(0, example_alder + [77])) == """
+    expect send_alder(watcher, gauge_file(example_alder + [77])) == """
       New readings at alder
         alder: flow changed on 2024-03-15 (1 day, net -3)
         alder: flow is no longer estimated on 2024-03-15
@@ -1652,7 +1649,7 @@ test "a mistyped year that's mended leaves no trace on the days after it" with s
       Wrote alder.
 
       """
-    expect send_alder(watcher, gauge_file(0, example_alder + [77, 5])) == """
+    expect send_alder(watcher, gauge_file(example_alder + [77, 5])) == """
       New readings at alder
         alder: added 2024-03-16
         forks: no change on the days that are known
@@ -1666,7 +1663,7 @@ test "a mistyped year that's mended leaves no trace on the days after it" with s
 // A file in accepted/ with the first week's flows, and then these days withdrawn: some that were
 // missing, and a reading.
 fn with_withdrawn_days(flows: [Int], missing: Size, last_flow: Int) -> Text {
-  "{gauge_file(0, flows[..7])}# withdrawn\n{sparse_file("{",".repeat(missing)}{last_flow}", 7)}"
+  "{gauge_file(flows[..7])}# withdrawn\n{gauge_file(cells_of("{",".repeat(missing)}{last_flow}"), from: 7)}"
 }
 
 test "an existing folder's 300 withdrawn missing days are remembered, and 301 aren't"
@@ -1683,7 +1680,7 @@ test "an existing folder's 300 withdrawn missing days are remembered, and 301 ar
     )
     write_file(alder_accepted, with_withdrawn_days(example_alder, 300, 77))
     write_file("basin/accepted/birch.csv", with_withdrawn_days(example_birch, 301, 35))
-    write_file(birch_path, gauge_file(0, example_birch[..8]))
+    write_file(birch_path, gauge_file(example_birch[..8]))
     expect resend_alder(example_alder[..8]) == """
       New readings at alder
         alder: added 2024-03-08
@@ -1724,7 +1721,7 @@ test "the watcher takes an earlier start once a reading follows its missing days
     expect deliver(process, "basin/river.txt", river_with(alder_settings)) == ""
 
     // This file can be used from the old start, but not from the new one.
-    _ = deliver(process, alder_path, gauge_file(6, [64]))
+    _ = deliver(process, alder_path, gauge_file([64], from: 6))
     expect station("alder")?.ends_with("\n2024-03-06,80,flow\n2024-03-07,64,\n") == true
   })
 }
@@ -1732,7 +1729,7 @@ test "the watcher takes an earlier start once a reading follows its missing days
 test "whatever fails as a day becomes missing with the same flow, that's logged" with scenarios {
   with_missing_days(() => {
     _ = resend_cells("70,70,68,,,,64")
-    write_file(alder_path, sparse_file("70,,68,,,,64"))
+    write_file(alder_path, gauge_file(cells_of("70,,68,,,,64")))
     _ = simulate(() => run_command(once))
     was_seen = station("alder")?.contains("2024-03-02,70,flow") == true
 
@@ -1758,7 +1755,7 @@ fn lake_has(rows: [Str]) -> Bool {
 fn with_town(scene: fn()) {
   with_basin(() => {
     write_file("basin/river.txt", with_supply(example_river(0), 25))
-    write_file(birch_path, gauge_file(0, example_birch))
+    write_file(birch_path, gauge_file(example_birch))
     expect resend_alder(example_alder) == """
       New readings at alder
         alder: added 2024-03-01 to 2024-03-14
@@ -1783,7 +1780,7 @@ test "a reservoir's file says what its town drew" with scenarios {
       "2024-03-07,96,0,25",
       "2024-03-14,180,500,25",
     ])
-    expect station("mouth")?.starts_with(gauge_file(0, [0, 0, 100, 100])) == true
+    expect station("mouth")?.starts_with(gauge_file([0, 0, 100, 100])) == true
   })
 }
 
@@ -1814,7 +1811,7 @@ test "the watcher publishes and logs a correction that only the town feels" with
   with_example(() => {
     write_file("basin/river.txt", with_supply(example_river(0), 1000))
     process = watch_example()
-    expect deliver(process, alder_path, gauge_file(0, example_corrected))
+    expect deliver(process, alder_path, gauge_file(example_corrected))
       .ends_with("  mouth and below: not reached\nWrote alder, forks, lake.\n")
     expect log().contains("  lake: supply changed on 2024-03-06 (1 day, net +30)\n")
     expect lake_has(["2024-03-06,0,0,126"])
@@ -1865,7 +1862,7 @@ test "a supply that's wrong or out of place makes river.txt unusable" with scena
 test "what a town drew comes before the marks" with scenarios {
   with_basin(() => {
     write_file("basin/river.txt", with_supply(river_with("usual=80"), 25))
-    write_file(birch_path, gauge_file(0, example_birch))
+    write_file(birch_path, gauge_file(example_birch))
     expect resend_cells("70,72,68,65,61,60,64,90,,260,210,140,100,85") == """
       New readings at alder
         alder: added 2024-03-01 to 2024-03-14
@@ -1901,7 +1898,7 @@ test "a town's water is marked where it rests on a missing day, and until that's
         reservoir lake  capacity=50 release=5 stored=0 supply=25
         """,
     )
-    write_file(birch_path, gauge_file(0, []))
+    write_file(birch_path, no_readings)
     expect resend_cells(",10").contains("  lake: supply is now estimated on 2024-03-01\n")
     expect lake_has(["2024-03-01,0,0,4,supplied", "2024-03-02,0,0,10,"])
     expect resend_cells("4,10")
@@ -1940,7 +1937,7 @@ fn ModelGauge.send(edit self, sending: Sending) {
   if sending.corrected is some(day) { @measured.flows[day - @measured.first_day] += 7 }
   @sent = @measured.since(sending.first_day)
   @is_cut = sending.is_cut
-  text = gauge_file(@sent.first_day, @sent.flows)
+  text = gauge_file(@sent.flows, from: @sent.first_day)
   write_file(@path, if @is_cut { text[..text.size - 2] } else { text[..] })
 }
 
@@ -2037,9 +2034,9 @@ test "no flow that was ever published is changed or dropped without a report" (m
     // `last_flows` also has the days that were withdrawn.
     var published = Map<Int, Int>(), last_flows = Map<Int, Int>()
     for Move { start, flows } in moves {
-      write_file("basin/river.txt", "start {example_date(start)}\ngauge alder\ngauge birch")
-      write_file(alder_path, gauge_file(start, flows.map(flow => Int(flow))))
-      write_file(birch_path, gauge_file(start, []))
+      write_file("basin/river.txt", "start {date_of(start)}\ngauge alder\ngauge birch")
+      write_file(alder_path, gauge_file(flows.map(flow => Int(flow)), from: start))
+      write_file(birch_path, no_readings)
       logged = log().size
       end = start + flows.size
       exit_code = run_command(once).exit_code
@@ -2118,7 +2115,7 @@ data Senders {
 fn Senders.river(self) -> River {
   var stations = model.river_of(@plan).stations
   for at, edit station in stations { station.name = @names[at] }
-  River { start: example_date(@start), stations }
+  River { start: date_of(@start), stations }
 }
 
 fn Senders.gauges(self) -> List<Text> {
@@ -2131,17 +2128,6 @@ fn Senders.add(edit self, position: Int, planned: model.StationPlan) {
   @names.insert(at, name)
   @plan.insert(at, planned)
   @measured[name] = [Volume(3), 8, 1, 9, 0, 6] + planned.readings.map(flow => Volume(flow))
-}
-
-fn cells_file(first_day: Int, cells: [Cell]) -> Text {
-  texts = cells.map(cell => match cell {
-    :flow(flow) => "{flow}"
-    :blank => ""
-    :code => "Ice"
-    :no_row => "_"
-  })
-
-  if cells.is_empty() { gauge_file(first_day, []) } else { sparse_file(texts.join(","), first_day) }
 }
 
 fn Senders.send(self, edit expected: ModelFolder, gauge: Str, upload: Upload) {
@@ -2158,13 +2144,16 @@ fn Senders.send(self, edit expected: ModelFolder, gauge: Str, upload: Upload) {
   }
 
   split = min(second_file_from, cells.size)
-  second = cells_file(first_day + split, cells[split..])
+  second = gauge_file(cells[split..], from: first_day + split)
   write_file(
     "basin/gauges/{gauge}/a.csv",
     if is_cut { second[..second.size - 1] } else { second[..] },
   )
-  write_file("basin/gauges/{gauge}/b.csv", cells_file(first_day, cells.first_items(split + 1)))
-  expected.sent[gauge] = if is_cut { none } else { Days { first: example_date(first_day), cells } }
+  write_file(
+    "basin/gauges/{gauge}/b.csv",
+    gauge_file(cells.first_items(split + 1), from: first_day),
+  )
+  expected.sent[gauge] = if is_cut { none } else { Days { first: date_of(first_day), cells } }
 }
 
 // Returns the gauge's name.
@@ -2293,14 +2282,14 @@ fn ShortFile.send(self, edit expected: ModelFolder, gauge: Str) {
     :hole(:no_row) => Cell.no_row
   })
 
-  write_file("basin/gauges/{gauge}/a.csv", cells_file(-2, cells))
-  expected.sent[gauge] = Days { first: example_date(-2), cells }
+  write_file("basin/gauges/{gauge}/a.csv", gauge_file(cells, from: -2))
+  expected.sent[gauge] = Days { first: date_of(-2), cells }
 }
 
 fn winter_river(start: Int, has_usual: Bool, supply: Int?) -> Text {
   town = if supply is some(volume) { "supply={volume}" } else { "" }
   """
-    start {example_date(start - 2)}
+    start {date_of(start - 2)}
     gauge     ash   to=cedar travel=1 {if has_usual { "usual=2 codes=Ice" } else { "" }}
     gauge     beech to=cedar travel=0 usual=2 hold=1 codes=Ice
     reservoir cedar to=elm   travel=1 capacity=9 release=6 stored=9 {town}
@@ -2350,7 +2339,7 @@ test "as long runs of missing days go and come back, the files and the log match
   is_watching: Bool,
 ) with scenarios {
   scenarios.run(main, autostart: false, () => {
-    var expected = ModelFolder {}, text = "start {example_date(0)}\ngauge ash usual=2"
+    var expected = ModelFolder {}, text = "start {date_of(0)}\ngauge ash usual=2"
     var in_use = river_file.parse(text)
     write_file("basin/river.txt", text)
     if is_watching { _ = scenarios.start_command("basin") }
@@ -2365,11 +2354,11 @@ test "as long runs of missing days go and come back, the files and the log match
             Cell.blank
           })
 
-          write_file("basin/gauges/ash/a.csv", cells_file(0, cells))
-          expected.sent["ash"] = Days { first: example_date(0), cells }
+          write_file("basin/gauges/ash/a.csv", gauge_file(cells))
+          expected.sent["ash"] = Days { first: date_of(0), cells }
         }
         :start(landmark) => {
-          text = "start {example_date(landmark.day)}\ngauge ash usual=2"
+          text = "start {date_of(landmark.day)}\ngauge ash usual=2"
           write_file("basin/river.txt", text)
         }
       }
@@ -2402,11 +2391,11 @@ fn Resend.readings(self, gauge: Station, planned: model.StationPlan) -> (Reading
 }
 
 fn send_all(shape: River, readings: [Readings]) {
-  first_day = time.days_between(example_date(0), shape.start)
+  first_day = time.days_between(date_of(0), shape.start)
   for at, gauge in shape.stations {
     if gauge.kind is not :gauge { continue }
     cells = readings[at].map(day => if day is some(flow) { Cell.flow(flow) } else { Cell.blank })
-    write_file("basin/gauges/{gauge.name}/a.csv", cells_file(first_day, cells))
+    write_file("basin/gauges/{gauge.name}/a.csv", gauge_file(cells, from: first_day))
   }
 }
 
@@ -2461,7 +2450,7 @@ test "whatever comes with them, corrections name each published figure that they
 fn two_rivers(start: Int) -> Text {
   lines = [
     "# Two rivers",
-    "start {example_date(start)}",
+    "start {date_of(start)}",
     "gauge alder to=forks travel=1",
     "gauge birch to=forks travel=0",
     "junction forks to=lake travel=0",
@@ -2475,9 +2464,7 @@ fn two_rivers(start: Int) -> Text {
 // Alder's file for March, in an agency's own layout. It overlaps February's on the 1st.
 fn march_file(flows: [Int]) -> Text {
   var text = "Flow,remarks,Date\r\n"
-  for day, flow in reverse flows {
-    text.add("{flow},\"rain, then sun\",{example_date(day)}\r\n")
-  }
+  for day, flow in reverse flows { text.add("{flow},\"rain, then sun\",{date_of(day)}\r\n") }
 
   text
 }
@@ -2488,11 +2475,11 @@ test "two rivers in one folder are corrected, refused, moved and restored in tur
   wrote_both_rivers = "Wrote alder, birch, forks, lake, mouth, cedar.\n"
   scenarios.run(main, autostart: false, () => {
     write_file("basin/river.txt", two_rivers(-3))
-    write_file(february, gauge_file(-3, [10, 10, 10, 10]))
+    write_file(february, gauge_file([10, 10, 10, 10], from: -3))
     write_file(march, march_file([10, 10, 10]))
-    write_file(birch_path, gauge_file(-3, [1, 1, 1, 1, 1, 1]))
+    write_file(birch_path, gauge_file([1, 1, 1, 1, 1, 1], from: -3))
     write_file("{birch_path}.part", "date,fl")
-    write_file(cedar_path, gauge_file(-3, [3, 4, 5, 6, 7]))
+    write_file(cedar_path, gauge_file([3, 4, 5, 6, 7], from: -3))
     expect run_command(once) == CommandResult {
       stdout: """
         New readings at alder
@@ -2511,8 +2498,8 @@ test "two rivers in one folder are corrected, refused, moved and restored in tur
     }
 
     // These cancel out at the forks.
-    write_file(february, gauge_file(-3, [10, 10, 7, 10]))
-    write_file(birch_path, gauge_file(-3, [1, 1, 1, 4, 1, 1]))
+    write_file(february, gauge_file([10, 10, 7, 10], from: -3))
+    write_file(birch_path, gauge_file([1, 1, 1, 4, 1, 1], from: -3))
     expect run_command(once) == CommandResult {
       stdout: """
         New readings at alder
@@ -2532,7 +2519,7 @@ test "two rivers in one folder are corrected, refused, moved and restored in tur
 
     // Alder's two files now disagree, which doesn't hold cedar up.
     write_file(march, march_file([12, 30, 10]))
-    write_file(cedar_path, gauge_file(-3, [5, 2, 5, 6, 7]))
+    write_file(cedar_path, gauge_file([5, 2, 5, 6, 7], from: -3))
     contradicted = run_command(once)
     expect contradicted.exit_code == 1 and contradicted.stderr.contains("mar.csv")
     expect contradicted.stdout == """
@@ -2544,7 +2531,7 @@ test "two rivers in one folder are corrected, refused, moved and restored in tur
 
     // A correction before the start waits for the start to move back.
     write_file("basin/river.txt", two_rivers(0))
-    write_file(february, gauge_file(-3, [7, 13, 7, 10]))
+    write_file(february, gauge_file([7, 13, 7, 10], from: -3))
     write_file(march, march_file([10, 10, 10]))
     expect run_command(once) == CommandResult { stdout: wrote_both_rivers }
     write_file("basin/river.txt", two_rivers(-3))
@@ -2561,8 +2548,8 @@ test "two rivers in one folder are corrected, refused, moved and restored in tur
 
     // An edited file is restored, even as a misspelled gauge is refused.
     forks = station("forks")
-    write_file("basin/stations/forks.csv", gauge_file(-3, [99]))
-    write_file("basin/gauges/aldre/2024.csv", gauge_file(-3, [1]))
+    write_file("basin/stations/forks.csv", gauge_file([99], from: -3))
+    write_file("basin/gauges/aldre/2024.csv", gauge_file([1], from: -3))
     misspelled = run_command(once)
     expect misspelled.exit_code == 1 and misspelled.stderr.contains("aldre")
     expect misspelled.stdout == "Wrote forks.\n" and station("forks") == forks
@@ -2581,7 +2568,7 @@ test "a town's supply is corrected and marked, until unlogged reports are damage
 
         """,
     )
-    write_file(alder_accepted, gauge_file(0, [4, 4, 4, 4, 4]))
+    write_file(alder_accepted, gauge_file([4, 4, 4, 4, 4]))
     expect resend_cells("9,4,4,,4") == """
       New readings at alder
         alder: flow changed on 2024-03-01 (1 day, net +5)
@@ -2596,7 +2583,7 @@ test "a town's supply is corrected and marked, until unlogged reports are damage
       """
 
     write_file("basin/accepted/unlogged.json", "rubbish\n")
-    write_file(alder_path, gauge_file(0, [4, 4, 4, 4, 4]))
+    write_file(alder_path, gauge_file([4, 4, 4, 4, 4]))
     before = written_files()
     run = run_command(once)
     expect run.exit_code == 2 and run.stdout == "" and run.stderr.contains("unlogged.json")

@@ -9,6 +9,17 @@ import ./river { River, Station }
 // What a gauge's files say about a day.
 pub type Cell = flow(Volume) | blank | code | no_row
 
+pub Cell is Shown {
+  fn text(self) -> Text {
+    match self {
+      :flow(flow) => "{flow}"
+      :blank => ""
+      :code => "Ice"
+      :no_row => "_"
+    }
+  }
+}
+
 // Cells for days in a row.
 pub data Days { first: time.Date, cells: List<Cell> }
 
