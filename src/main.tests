@@ -49,21 +49,85 @@ fn gauge_file<T: Shown>(cells: [T], from: Int = 0) -> Text {
 // This is a short way to list cells that aren't all numbers, as in "70,,Ice,_,61".
 fn cells_of(listed: Str) -> List<Text> { listed.split(',').map(cell => Text(cell)) }
 
-fn with_basin(scene: fn()) {
-  alder = gauge_file([10, 10, 10, 10, 10, 10])
-  birch = gauge_file([1, 1, 1, 1, 1, 1])
-  scenarios.run(
-    main,
-    autostart: false,
-    files: [("basin/river.txt", valley), (alder_path, alder), (birch_path, birch)],
-    scene,
-  )
+// The scene begins with an empty disk, and the program not yet run.
+fn with_machine(scene: fn()) { scenarios.run(main, autostart: false, scene) }
+
+fn write_valley(folder: Str) {
+  write_file("{folder}/river.txt", valley)
+  write_file("{folder}/gauges/alder/2024.csv", gauge_file([10, 10, 10, 10, 10, 10]))
+  write_file("{folder}/gauges/birch/2024.csv", gauge_file([1, 1, 1, 1, 1, 1]))
 }
+
+// The scene begins with the valley's inputs, and the program not yet run.
+fn with_valley(scene: fn()) {
+  with_machine(() => {
+    write_valley("basin")
+    scene()
+  })
+}
+
+// The scene is given a watcher that has brought the valley up to date.
+fn with_watched_valley(scene: fn(HostProcess)) {
+  with_valley(() => {
+    process = start_watching()
+    expect station("mouth") == gauge_file([0, 5, 5, 5, 9, 11, 11])
+    scene(process)
+  })
+}
+
+// Starts the watcher, and waits for its first update.
+fn start_watching() -> HostProcess {
+  process = scenarios.start_command("basin")
+  scenarios.wait(5s)
+  process
+}
+
+// Has the test run once with a watcher, and once without.
+fn watcher_or_none() -> HostProcess? {
+  if each(true, false) { start_watching() } else { none }
+}
+
+// Changes a file, and returns what the watcher then prints. With no watcher, it's what a run with
+// `--once` prints, and that has to succeed.
+fn deliver(watcher: HostProcess?, path: Str, text: Str) -> Text {
+  process = watcher else {
+    write_file(path, text)
+    run = run_command(once)
+    expect run.exit_code == 0
+    return run.stdout
+  }
+
+  printed = process.stdout().size
+  write_file(path, text)
+  scenarios.wait(5s)
+  process.stdout()[printed..]
+}
+
+// Most tests deliver alder's file to a run with `--once`.
+fn resend_alder<T: Shown>(cells: [T]) -> Text { deliver(none, alder_path, gauge_file(cells)) }
+
+// Lets the program run, and acts just before this file operation, counted from now. Returns false
+// if the program didn't get that far.
+fn interrupt_at(operation: Int, act: concurrent fn()) -> Bool {
+  (_, acted) = sim.pause_at_file_operation(operation, 1m, () => scenarios.wait(5s), _ => act())
+  acted is not none
+}
+
+// Has the test run once for each of the program's file operations, which are fewer than `limit`.
+fn interrupt_anywhere(limit: Int, act: concurrent fn()) -> Bool {
+  operation = each(1..=limit)
+  has_acted = interrupt_at(operation, act)
+  if operation == limit { expect not has_acted }  // So no operation was left out.
+  has_acted
+}
+
+const wrote_all = "Wrote alder, birch, forks, lake, mouth.\n"
+const wrote_below_alder = "Wrote alder, forks, lake, mouth.\n"
 
 fn station(name: Str) -> Text? { read_file("basin/stations/{name}.csv") }
 
 test "a first run writes a file for each station" with scenarios {
-  with_basin(() => {
+  with_valley(() => {
     expect run_command(once).exit_code == 0
     expect station("alder") == gauge_file([10, 10, 10, 10, 10, 10])
     expect station("forks") == gauge_file([1, 11, 11, 11, 11, 11])
@@ -94,18 +158,17 @@ const alder_report = """
   """
 
 test "a correction is carried downstream, printed and logged" with scenarios {
-  with_basin(() => {
+  with_valley(() => {
     _ = run_command(once)
     write_file(alder_path, gauge_file(alder_corrected))
-    expect run_command(once)
-      == CommandResult { stdout: "{alder_report}Wrote alder, forks, lake, mouth.\n" }
+    expect run_command(once) == CommandResult { stdout: alder_report + wrote_below_alder }
     expect station("mouth") == gauge_file([0, 5, 5, 5, 6, 11, 11])
     expect log().ends_with("Z {alder_report}")
   })
 }
 
 test "two corrections that cancel out are both reported, and rewrite nothing below" with scenarios {
-  with_basin(() => {
+  with_valley(() => {
     _ = run_command(once)
     write_file(alder_path, gauge_file(alder_corrected))
     write_file(birch_path, gauge_file([1, 1, 1, 4, 1, 1]))
@@ -116,7 +179,7 @@ test "two corrections that cancel out are both reported, and rewrite nothing bel
 }
 
 test "a gauge that's refused keeps its readings, and the others carry on" with scenarios {
-  with_basin(() => {
+  with_valley(() => {
     _ = run_command(once)
     write_file(alder_path, gauge_file(alder_corrected))
     problem = if each(true, false) {
@@ -129,7 +192,7 @@ test "a gauge that's refused keeps its readings, and the others carry on" with s
 
     expect run_command(once) == CommandResult {
       exit_code: 1,
-      stdout: "{alder_report}Wrote alder, forks, lake, mouth.\n",
+      stdout: alder_report + wrote_below_alder,
       stderr: "gauge birch isn't updated: {problem}\n",
     }
 
@@ -138,7 +201,7 @@ test "a gauge that's refused keeps its readings, and the others carry on" with s
 }
 
 test "readings for a gauge that the river doesn't have are pointed out" with scenarios {
-  with_basin(() => {
+  with_valley(() => {
     write_file("basin/gauges/aldre/2024.csv", gauge_file([1]))
     write_file("basin/gauges/README", "Ask Ann.")
     run = run_command(once)
@@ -148,7 +211,7 @@ test "readings for a gauge that the river doesn't have are pointed out" with sce
 }
 
 test "a CSV file that's put beside the gauges' folders is pointed out" with scenarios {
-  with_basin(() => {
+  with_valley(() => {
     write_file("basin/gauges/alder.csv", gauge_file([1]))
     run = run_command(once)
     expect run.exit_code == 1
@@ -157,7 +220,7 @@ test "a CSV file that's put beside the gauges' folders is pointed out" with scen
 }
 
 test "a change to the river is recalculated, and isn't a correction" with scenarios {
-  with_basin(() => {
+  with_valley(() => {
     _ = run_command(once)
     write_file("basin/river.txt", valley.replace("capacity=20", "capacity=30"))
     expect run_command(once) == CommandResult { stdout: "Wrote lake, mouth.\n" }
@@ -166,7 +229,7 @@ test "a change to the river is recalculated, and isn't a correction" with scenar
 }
 
 test "a file that's resent with the same values causes no writing" with scenarios {
-  with_basin(() => {
+  with_valley(() => {
     _ = run_command(once)
     write_file(birch_path, gauge_file([1, 1, 1, 1, 1, 1]).replace(",1\n", ",\"01\"\r\n"))
     writes = scenarios.count_writes_containing("")
@@ -176,7 +239,7 @@ test "a file that's resent with the same values causes no writing" with scenario
 }
 
 test "a station file that was edited or removed is restored" with scenarios {
-  with_basin(() => {
+  with_valley(() => {
     _ = run_command(once)
     write_file("basin/stations/alder.csv", gauge_file([3]))
     scenarios.remove_file("basin/stations/forks.csv")
@@ -186,14 +249,14 @@ test "a station file that was edited or removed is restored" with scenarios {
 }
 
 test "hidden and temporary files aren't readings" with scenarios {
-  with_basin(() => {
+  with_valley(() => {
     write_file("basin/gauges/alder/{each(".2024.csv", "2024.csv.part", "2024.csv~")}", "rubbish")
     expect run_command(once).exit_code == 0
   })
 }
 
 test "it can't start without a folder and a river" with scenarios {
-  with_basin(() => {
+  with_valley(() => {
     expect run_command("nowhere").exit_code == 2
     write_file("basin/river.txt", "start 2024-03-01\ngauge a to=b travel=1")
     expect run_command(once) == CommandResult {
@@ -204,7 +267,7 @@ test "it can't start without a folder and a river" with scenarios {
 }
 
 test "a name that isn't UTF-8 is refused, though a comment needn't be" with scenarios {
-  with_basin(() => {
+  with_valley(() => {
     latin_1: List<u8> = ['R', 'h', 0xf4, 'n', 'e']
     write_file("basin/river.txt", valley.bytes.replace("mouth", latin_1))
     expect run_command(once) == CommandResult {
@@ -234,7 +297,7 @@ test "any name is refused, or is exactly that of the station's file" (parts: Nam
     }
   }
 
-  with_basin(() => {
+  with_valley(() => {
     write_file("basin/river.txt", valley.bytes.replace("mouth", name))
     if run_command(once).exit_code == 2 {
       // Linux allows 255 bytes in a file's name.
@@ -247,13 +310,13 @@ test "any name is refused, or is exactly that of the station's file" (parts: Nam
 }
 
 test "two runs at once act as if one ran after the other" with scenarios {
-  with_basin(() => check_concurrent(once, once, busy: ["another copy is using"]))
+  with_valley(() => check_concurrent(once, once, busy: ["another copy is using"]))
 }
 
 fn all_stations() -> List<Text?> { ["alder", "birch", "forks", "lake", "mouth"].map(station) }
 
 test "whatever fails, no station file is torn and the next run finishes" with scenarios {
-  with_basin(() => {
+  with_valley(() => {
     write_file(alder_path, gauge_file(alder_corrected))
     _ = run_command(once)
     corrected = all_stations()
@@ -275,7 +338,7 @@ test "whatever fails, no station file is torn and the next run finishes" with sc
 }
 
 test "a correction that's withdrawn after a failed update leaves nothing behind" with scenarios {
-  with_basin(() => {
+  with_valley(() => {
     _ = run_command(once)
     original = all_stations()
     write_file(alder_path, gauge_file(alder_corrected))
@@ -291,7 +354,7 @@ test "a correction that's withdrawn after a failed update leaves nothing behind"
 }
 
 test "a file that's refused after a failed update doesn't undo the correction" with scenarios {
-  with_basin(() => {
+  with_valley(() => {
     _ = run_command(once)
     original = all_stations()
     write_file(alder_path, gauge_file(alder_corrected))
@@ -307,7 +370,7 @@ test "a file that's refused after a failed update doesn't undo the correction" w
 }
 
 test "unlogged reports that can't be read aren't thrown away" with scenarios {
-  with_basin(() => {
+  with_valley(() => {
     _ = run_command(once)
     expect read_file("basin/accepted/unlogged.json") is none
     write_file("basin/accepted/unlogged.json", "rubbish")
@@ -320,37 +383,20 @@ test "unlogged reports that can't be read aren't thrown away" with scenarios {
 }
 
 test "a full disk is reported, and the correction is made once there's room" with scenarios {
-  with_basin(() => {
+  with_valley(() => {
     _ = run_command(once)
     write_file(alder_path, gauge_file(alder_corrected))
     scenarios.set_disk_fault(:full)
     expect run_command(once).exit_code == 3
     scenarios.set_disk_fault(:ok)
-    expect run_command(once).stdout == "{alder_report}Wrote alder, forks, lake, mouth.\n"
+    expect run_command(once).stdout == alder_report + wrote_below_alder
   })
 }
 
-// Starts the watcher, and waits for its first update.
-fn start_watching() -> HostProcess {
-  process = scenarios.start_command("basin")
-  scenarios.wait(5s)
-  expect station("mouth") == gauge_file([0, 5, 5, 5, 9, 11, 11])
-  process
-}
-
-// Changes a file, and returns what the watcher then prints.
-fn deliver(process: HostProcess, path: Str, text: Str) -> Text {
-  printed = process.stdout().size
-  write_file(path, text)
-  scenarios.wait(5s)
-  process.stdout()[printed..]
-}
-
 test "the watcher applies a correction, and writes nothing when it's resent" with scenarios {
-  with_basin(() => {
-    process = start_watching()
+  with_watched_valley(process => {
     expect deliver(process, alder_path, gauge_file(alder_corrected))
-      == "{alder_report}Wrote alder, forks, lake, mouth.\n"
+      == alder_report + wrote_below_alder
     expect station("mouth") == gauge_file([0, 5, 5, 5, 6, 11, 11])
 
     writes = scenarios.count_writes_containing("")
@@ -364,8 +410,7 @@ test "the watcher applies a correction, and writes nothing when it's resent" wit
 }
 
 test "the watcher rewrites a reservoir's file when only its storage changes" with scenarios {
-  with_basin(() => {
-    process = start_watching()
+  with_watched_valley(process => {
     expect deliver(process, alder_path, gauge_file([7, 13, 10, 10, 10, 10]))
       .ends_with("  mouth and below: not reached\nWrote alder, forks, lake.\n")
     expect station("lake")?.contains("\n2024-03-02,5,9\n") == true
@@ -373,8 +418,7 @@ test "the watcher rewrites a reservoir's file when only its storage changes" wit
 }
 
 test "the watcher outlasts a bad gauge file and a bad river" with scenarios {
-  with_basin(() => {
-    process = start_watching()
+  with_watched_valley(process => {
     expect deliver(process, alder_path, "date,flow\n2024-03-02,4\n") == ""
     expect deliver(process, "basin/river.txt", "gauge a") == ""
     expect process.stderr().lines() == [
@@ -388,8 +432,7 @@ test "the watcher outlasts a bad gauge file and a bad river" with scenarios {
 }
 
 test "the watcher keeps its river if a name is too long for a file" with scenarios {
-  with_basin(() => {
-    process = start_watching()
+  with_watched_valley(process => {
     expect deliver(process, "basin/river.txt", valley.replace("mouth", "m".repeat(252))) == ""
     expect process.stderr()
       == "the river stays as it was: in river.txt, line 6: the name is over 251 bytes long\n"
@@ -398,8 +441,7 @@ test "the watcher keeps its river if a name is too long for a file" with scenari
 }
 
 test "the watcher outlasts a link or a file in place of any input" with scenarios {
-  with_basin(() => {
-    process = start_watching()
+  with_watched_valley(process => {
     before = (all_stations(), log())
     input = each("river.txt", "gauges", "gauges/alder", "gauges/alder/2024.csv")
     is_link = each(true, false)
@@ -424,13 +466,12 @@ test "the watcher outlasts a link or a file in place of any input" with scenario
     })
 
     expect deliver(process, alder_path, gauge_file(alder_corrected))
-      .ends_with("{alder_report}Wrote alder, forks, lake, mouth.\n")
+      .ends_with(alder_report + wrote_below_alder)
   })
 }
 
 test "the watcher picks up a gauge that's added to the river" with scenarios {
-  with_basin(() => {
-    process = start_watching()
+  with_watched_valley(process => {
     _ = deliver(process, "basin/river.txt", "gauge cedar to=mouth travel=0\n{valley}")
     expect station("mouth") == no_readings
     _ = deliver(process, "basin/gauges/cedar/2024.csv", gauge_file([100, 100]))
@@ -439,21 +480,14 @@ test "the watcher picks up a gauge that's added to the river" with scenarios {
 }
 
 test "two agencies deliver at any moment of another update" with scenarios {
-  with_basin(() => {
-    process = start_watching()
+  with_watched_valley(process => {
     write_file(alder_path, gauge_file(alder_corrected))
-    operation = each(1..=150)
-    (_, delivered) = sim.pause_at_file_operation(
-      operation,
-      1m,
-      () => scenarios.wait(5s),
-      _ => {
-        write_file(alder_path, gauge_file([10, 10, 10, 10, 12, 10]))
-        write_file(birch_path, gauge_file([1, 1, 1, 1, 2, 1]))
-      },
-    )
-    if operation == 150 { expect delivered is none }  // So no operation was left out.
-    if delivered is none { return }
+    was_delivered = interrupt_anywhere(150, () => {
+      write_file(alder_path, gauge_file([10, 10, 10, 10, 12, 10]))
+      write_file(birch_path, gauge_file([1, 1, 1, 1, 2, 1]))
+    })
+
+    if not was_delivered { return }
 
     scenarios.wait(5s)
     expect process.exit_code() is none
@@ -463,24 +497,22 @@ test "two agencies deliver at any moment of another update" with scenarios {
 }
 
 test "the watcher doesn't start afresh for a correction" with scenarios {
-  with_basin(() => {
+  with_watched_valley(process => {
     // A recalculation would restore this file.
-    process = start_watching()
     write_file("basin/stations/birch.csv", "edited")
     expect deliver(process, alder_path, gauge_file(alder_corrected))
-      == "{alder_report}Wrote alder, forks, lake, mouth.\n"
+      == alder_report + wrote_below_alder
     expect deliver(process, "basin/river.txt", valley) == "Wrote birch.\n"
   })
 }
 
 test "a watcher that can't write exits, and the next run finishes" with scenarios {
-  with_basin(() => {
-    process = start_watching()
+  with_watched_valley(process => {
     write_file(alder_path, gauge_file(alder_corrected))
     scenarios.set_disk_fault(:full)
     expect process.wait_for_exit(5s) == 3
     scenarios.set_disk_fault(:ok)
-    expect run_command(once).stdout == "{alder_report}Wrote alder, forks, lake, mouth.\n"
+    expect run_command(once).stdout == alder_report + wrote_below_alder
   })
 }
 
@@ -494,16 +526,9 @@ table Pause | length: Duration {
   long      | 10s
 }
 
-// Gives a folder the inputs that `with_basin` begins with.
-fn fill(folder: Str) {
-  write_file("{folder}/river.txt", valley)
-  write_file("{folder}/gauges/alder/2024.csv", gauge_file([10, 10, 10, 10, 10, 10]))
-  write_file("{folder}/gauges/birch/2024.csv", gauge_file([1, 1, 1, 1, 1, 1]))
-}
-
 // What's moved goes to the name `aside`.
 fn Upheaval.inflict(self, aside: Str) {
-  if self is :refilled { return fill("up/basin") }
+  if self is :refilled { return write_valley("up/basin") }
   scenarios.main_host().run_function(() => {
     top = io.Folder.open_to_edit(".")
     top.make_folders("up/basin")
@@ -526,8 +551,8 @@ test "whatever is done to its path, a watcher takes the corrections there or exi
   upheavals: Upheavals,
   is_linked: Bool,
 ) with scenarios {
-  with_basin(() => {
-    fill("up/basin")
+  with_valley(() => {
+    write_valley("up/basin")
     scenarios.main_host().run_function(() => file_details.make_symlink("up/basin", "link"))
     process = scenarios.start_command(if is_linked { "link" } else { "up/basin" })
     scenarios.wait(5s)
@@ -540,7 +565,7 @@ test "whatever is done to its path, a watcher takes the corrections there or exi
       scenarios.wait(pause.length)
     }
 
-    fill("up/basin")
+    write_valley("up/basin")
     write_file("up/{alder_path}", gauge_file(alder_corrected))
     scenarios.wait(4s)
     if is_lost {
@@ -554,21 +579,16 @@ test "whatever is done to its path, a watcher takes the corrections there or exi
 }
 
 test "wherever a signal or a power cut stops the watcher, no correction is lost" with scenarios {
-  with_basin(() => {
-    process = start_watching()
+  with_watched_valley(process => {
     original = all_stations()
     write_file(alder_path, gauge_file(alder_corrected))
     scenarios.wait(100ms)  // The watcher checks its path as it wakes, before the update is due.
     is_signal = each(true, false)
-    operation = each(1..=150)
-    (_, stopped) = sim.pause_at_file_operation(
-      operation,
-      1m,
-      () => scenarios.wait(5s),
-      _ => if is_signal { process.signal(:term) } else { scenarios.power_loss() },
-    )
-    if operation == 150 { expect stopped is none }  // So no operation was left out.
-    if stopped is none { return }
+    was_stopped = interrupt_anywhere(150, () => {
+      if is_signal { process.signal(:term) } else { scenarios.power_loss() }
+    })
+
+    if not was_stopped { return }
 
     left = all_stations()
     if is_signal {
@@ -620,7 +640,7 @@ test "however often updates are cut short, the log accounts for all that was pub
   attempts: [Attempt; 4],
 ) with scenarios {
   gauges = ["alder", "birch"]
-  with_basin(() => {
+  with_valley(() => {
     for gauge in gauges { write_file("basin/gauges/{gauge}/2024.csv", gauge_file([1])) }
     _ = run_command(once)
     var published = gauges.map(_ => List<Text?>())
@@ -636,12 +656,10 @@ test "however often updates are cut short, the log accounts for all that was pub
       }
 
       process = scenarios.start_command(once)
-      _ = sim.pause_at_file_operation(
-        Int(stopped_at) + 1,
-        1m,
-        () => scenarios.wait(5s),
-        _ => if is_power_cut { scenarios.power_loss() } else { process.signal(:kill) },
-      )
+      _ = interrupt_at(Int(stopped_at) + 1, () => {
+        if is_power_cut { scenarios.power_loss() } else { process.signal(:kill) }
+      })
+
       for at, gauge in gauges { published[at].push(station(gauge)) }
     }
 
@@ -681,7 +699,7 @@ fn example_river(start: Int) -> Text { "start {date_of(start)}\n{example_station
 
 // The scene begins with the example up to date.
 fn with_example(scene: fn()) {
-  with_basin(() => {
+  with_machine(() => {
     write_file("basin/river.txt", example_river(0))
     write_file(alder_path, gauge_file(example_alder))
     write_file(birch_path, gauge_file(example_birch))
@@ -708,12 +726,11 @@ test "a transfer that breaks off in a line is refused" with scenarios {
 }
 
 test "the watcher takes a file that broke off once it's whole" with scenarios {
-  with_basin(() => {
-    process = start_watching()
+  with_watched_valley(process => {
     whole = gauge_file(alder_corrected)
     expect deliver(process, alder_path, whole.trim_suffix("0\n")) == ""
     expect process.stderr() == cut_short
-    expect deliver(process, alder_path, whole) == "{alder_report}Wrote alder, forks, lake, mouth.\n"
+    expect deliver(process, alder_path, whole) == alder_report + wrote_below_alder
   })
 }
 
@@ -755,14 +772,12 @@ const example_report = """
 
   """
 
-const wrote_all = "Wrote alder, birch, forks, lake, mouth.\n"
-
 test "a correction that arrives with an earlier start is reported and logged" with scenarios {
   with_example(() => {
     write_file("basin/river.txt", example_river(-1))
     write_file(alder_path, gauge_file([66] + example_corrected, from: -1))
     write_file(birch_path, gauge_file([32] + example_birch, from: -1))
-    expect run_command(once) == CommandResult { stdout: "{example_report}{wrote_all}" }
+    expect run_command(once) == CommandResult { stdout: example_report + wrote_all }
     expect log().ends_with("Z {example_report}")
     expect station("alder") == gauge_file([66] + example_corrected, from: -1)
   })
@@ -802,7 +817,7 @@ test "a correction from while the start was later is reported when it moves back
     expect run_command(once).stdout.contains("  alder: added 2024-03-15\n")
 
     write_file("basin/river.txt", example_river(0))
-    expect run_command(once) == CommandResult { stdout: "{example_report}{wrote_all}" }
+    expect run_command(once) == CommandResult { stdout: example_report + wrote_all }
     expect log().ends_with("Z {example_report}")
   })
 }
@@ -823,7 +838,7 @@ test "a correction is reported when the start moves back over a gap that's fille
 
     expect own_files() == before
     write_file(alder_path, gauge_file(example_corrected + [70, 60]))
-    expect run_command(once) == CommandResult { stdout: "{example_report}{wrote_all}" }
+    expect run_command(once) == CommandResult { stdout: example_report + wrote_all }
     expect station("alder") == gauge_file(example_corrected + [70, 60, 50, 40])
   })
 }
@@ -833,8 +848,7 @@ test "codes before the start are ignored, until it moves back over one" with sce
     codes = "1950-01-01,ICE\n2024-02-28,1.5\n2024-02-29,-999\n"
     write_file(alder_path, gauge_file(example_corrected) + codes)
     write_file(birch_path, gauge_file([32] + example_birch, from: -1))
-    expect run_command(once)
-      == CommandResult { stdout: "{example_report}Wrote alder, forks, lake, mouth.\n" }
+    expect run_command(once) == CommandResult { stdout: example_report + wrote_below_alder }
 
     before = own_files()
     write_file("basin/river.txt", example_river(-1))
@@ -860,20 +874,14 @@ test "a date that can't be read refuses its gauge, however old it looks" with sc
   })
 }
 
-fn watch_example() -> HostProcess {
-  process = scenarios.start_command("basin")
-  scenarios.wait(5s)
-  process
-}
-
 test "the watcher keeps its river until the earlier start can be used" with scenarios {
   with_example(() => {
-    process = watch_example()
+    process = start_watching()
     before = own_files()
     expect deliver(process, "basin/river.txt", example_river(-1)) == ""
     expect own_files() == before
     expect deliver(process, alder_path, gauge_file([66] + example_corrected, from: -1))
-      == "{example_report}Wrote alder, forks, lake, mouth.\n"
+      == example_report + wrote_below_alder
     expect station("alder") == gauge_file(example_corrected)
 
     expect deliver(process, birch_path, gauge_file([32] + example_birch, from: -1)) == wrote_all
@@ -925,7 +933,7 @@ test "a gauge that has no accepted readings doesn't hold the start back" with sc
 
 test "the watcher takes the start once the gauge in its way has withdrawn all" with scenarios {
   with_example(() => {
-    process = watch_example()
+    process = start_watching()
     write_file(alder_path, gauge_file([66] + example_alder, from: -1))
     _ = deliver(process, "basin/river.txt", example_river(-1))
     expect deliver(process, birch_path, no_readings)
@@ -937,32 +945,26 @@ test "the watcher takes the start once the gauge in its way has withdrawn all" w
 test "the watcher takes no earlier days from a delivery that hasn't settled" with scenarios {
   with_example(() => {
     write_file(birch_path, gauge_file([32] + example_birch, from: -1))
-    process = watch_example()
+    process = start_watching()
     write_file("basin/river.txt", example_river(-1))
     scenarios.wait(200ms)
     write_file(alder_path, gauge_file([1] + example_alder, from: -1))
     scenarios.wait(200ms)
     expect deliver(process, alder_path, gauge_file([66] + example_corrected, from: -1))
-      == "{example_report}{wrote_all}"
+      == example_report + wrote_all
   })
 }
 
 test "readings for an earlier start arrive at any moment of the watcher's try" with scenarios {
   with_example(() => {
-    process = watch_example()
+    process = start_watching()
     write_file("basin/river.txt", example_river(-1))
-    operation = each(1..=40)
-    (_, delivered) = sim.pause_at_file_operation(
-      operation,
-      1m,
-      () => scenarios.wait(5s),
-      _ => {
-        write_file(alder_path, gauge_file([66] + example_corrected, from: -1))
-        write_file(birch_path, gauge_file([32] + example_birch, from: -1))
-      },
-    )
-    if operation == 40 { expect delivered is none }  // So no operation was left out.
-    if delivered is none { return }
+    was_delivered = interrupt_anywhere(40, () => {
+      write_file(alder_path, gauge_file([66] + example_corrected, from: -1))
+      write_file(birch_path, gauge_file([32] + example_birch, from: -1))
+    })
+
+    if not was_delivered { return }
 
     scenarios.wait(5s)
     expect process.stdout() == "No station file changed.\n{example_report}{wrote_all}"
@@ -991,16 +993,6 @@ test "whatever fails as the start moves, no day and no correction is lost" with 
   })
 }
 
-// Sends alder's flows from the example's start, and returns what the next run prints.
-fn resend_alder(flows: [Int]) -> Text {
-  write_file(alder_path, gauge_file(flows))
-  run = run_command(once)
-  expect run.exit_code == 0
-  run.stdout
-}
-
-const wrote_below_alder = "Wrote alder, forks, lake, mouth.\n"
-
 // The flow of 2024-03-10 was 260.
 const lower_peak: List<Int> = [70, 72, 68, 65, 61, 60, 64, 90, 180, 200, 210, 140, 100, 85]
 const lower_peak_report = """
@@ -1023,7 +1015,7 @@ const second_week_added = """
 
 test "a correction is named though its day was withdrawn first" with scenarios {
   with_example(() => {
-    process = watch_example()
+    process = start_watching()
     expect deliver(process, alder_path, gauge_file(example_alder[..7]))
       == second_week_withdrawn + wrote_below_alder
     expect deliver(process, alder_path, gauge_file(lower_peak))
@@ -1078,7 +1070,7 @@ test "a withdrawn day that an earlier start brings back is compared, and not add
 
 test "a day that never had a flow takes the files' as later ones are put back" with scenarios {
   with_example(() => {
-    _ = resend_alder([])
+    _ = deliver(none, alder_path, no_readings)
     write_file("basin/river.txt", example_river(-1))
     write_file(alder_path, gauge_file([66] + lower_peak, from: -1))
     write_file(birch_path, gauge_file([32] + example_birch, from: -1))
@@ -1099,7 +1091,7 @@ test "when two gauges' days come back together, both are put back first" with sc
 
 test "wherever a later gauge's return is cut short, two corrections name each change"
     with scenarios {
-  with_basin(() => {
+  with_machine(() => {
     // The first correction empties the lake, so the second leaves its storage as it is.
     write_file(
       "basin/river.txt",
@@ -1118,9 +1110,8 @@ test "wherever a later gauge's return is cut short, two corrections name each ch
 
     write_file(alder_path, gauge_file([5, 10]))
     write_file(birch_path, gauge_file([5, 10]))
-    operation = each(1..=150)
-    was_cut = cut_power_in_run(operation)
-    if operation == 150 { expect not was_cut }  // So no operation was left out.
+    _ = scenarios.start_command(once)
+    _ = interrupt_anywhere(150, () => scenarios.power_loss())
 
     expect run_command(once).exit_code == 0
     expect station("lake") == "date,flow,stored\n2024-03-01,10,0\n2024-03-02,15,5\n"
@@ -1158,7 +1149,7 @@ fn first_days_added(gauge: Str) -> Text {
 
 test "a correction is named in full though a later gauge is renamed, new or afresh" with scenarios {
   with_example(() => {
-    watcher = if each(true, false) { some(watch_example()) } else { none }
+    watcher = watcher_or_none()
     gauge = each("beech", "cedar", "birch")
     var river = example_river(0), flows = copy example_birch
     match gauge {
@@ -1197,7 +1188,7 @@ const both_second_weeks_added = """
   """
 
 test "a correction that comes with new days is followed through them" with scenarios {
-  with_basin(() => {
+  with_machine(() => {
     write_file("basin/river.txt", example_river(0))
     write_file(birch_path, gauge_file(example_birch[..7]))
     _ = resend_alder(example_alder[..7])
@@ -1222,9 +1213,8 @@ test "wherever an update is cut short, one gauge's withdrawal hides no other's c
   with_example(() => {
     write_file(alder_path, gauge_file(example_corrected[..7]))
     write_file(birch_path, gauge_file([40] + example_birch[1..7]))
-    operation = each(1..=200)
-    was_cut = cut_power_in_run(operation)
-    if operation == 200 { expect not was_cut }  // So no operation was left out.
+    _ = scenarios.start_command(once)
+    _ = interrupt_anywhere(200, () => scenarios.power_loss())
 
     expect run_command(once).exit_code == 0
     expect log().contains(example_report)
@@ -1269,7 +1259,7 @@ test "removing damaged accepted readings starts that gauge afresh" with scenario
 
 test "the watcher keeps its river until damaged accepted readings are mended" with scenarios {
   with_example(() => {
-    process = watch_example()
+    process = start_watching()
     write_file(alder_accepted, gauge_file(example_alder) + "junk\n")
     before = own_files()
     expect deliver(process, "basin/river.txt", example_river(1)) == ""
@@ -1340,7 +1330,7 @@ test "however accepted readings are damaged, the file is named and nothing is wr
   with_example(() => {
     if has_withdrawn { _ = resend_alder(example_alder[..7]) }
     path = if is_birch { "accepted/birch.csv" } else { "accepted/alder.csv" }
-    running = if finder is :running_watcher { some(watch_example()) } else { none }
+    running = if finder is :running_watcher { some(start_watching()) } else { none }
     damage.inflict(path)
     before = written_files()
     if is_refused {
@@ -1389,22 +1379,14 @@ test "the files at and below a gauge with a usual flow gain a column" with scena
 
 const alder_settings = "usual=80 hold=2 codes=-999,Ice"
 
-// Sends alder's cells from the example's start, and returns what the next run prints.
-fn resend_cells(cells: Str) -> Text {
-  write_file(alder_path, gauge_file(cells_of(cells)))
-  run = run_command(once)
-  expect run.exit_code == 0
-  run.stdout
-}
-
 const icy_alder = "70,72,68,,-999,_,64,90,180,260,210,140,100,85"
 
 // The scene begins with the example up to date, and alder missing 2024-03-04 to 2024-03-06.
 fn with_missing_days(scene: fn()) {
-  with_basin(() => {
+  with_machine(() => {
     write_file("basin/river.txt", river_with(alder_settings))
     write_file(birch_path, gauge_file(example_birch))
-    expect resend_cells(icy_alder) == """
+    expect resend_alder(cells_of(icy_alder)) == """
       New readings at alder
         alder: added 2024-03-01 to 2024-03-14
         alder: flow is now estimated on 2024-03-04 to 2024-03-06
@@ -1419,8 +1401,7 @@ fn with_missing_days(scene: fn()) {
         lake: storage is now estimated on 2024-03-07 to 2024-03-12
         mouth: added 2024-03-05 to 2024-03-18
         mouth: flow is now estimated on 2024-03-09 to 2024-03-15
-      Wrote alder, birch, forks, lake, mouth.
-
+      {wrote_all}
       """
     scene()
   })
@@ -1435,22 +1416,22 @@ test "missing days are estimated, and what rests on them is marked" with scenari
 
     // However the files leave those days out, they say the same.
     writes = scenarios.count_writes_containing("")
-    expect resend_cells(icy_alder.replace(",,-999,_,", ",_,Ice,,")) == "No station file changed.\n"
+    expect resend_alder(cells_of(icy_alder.replace(",,-999,_,", ",_,Ice,,")))
+      == "No station file changed.\n"
     expect scenarios.count_writes_containing("") <= writes + 1  // That's the delivery itself.
   })
 }
 
 test "missing days are corrected, withdrawn, put back and filled" with scenarios {
   with_missing_days(() => {
-    expect resend_cells("70,72,98,Ice,_,,64,90,180,260,210,140,100,85") == """
+    expect resend_alder(cells_of("70,72,98,Ice,_,,64,90,180,260,210,140,100,85")) == """
       New readings at alder
         alder: flow changed on 2024-03-03 to 2024-03-05 (3 days, net +90)
         forks: flow changed on 2024-03-05 to 2024-03-07 (3 days, net +90)
         lake: flow changed on 2024-03-12 to 2024-03-13 (2 days, net +90)
         lake: storage differed on 2024-03-06 to 2024-03-12, and rejoined on 2024-03-13
         mouth: flow changed on 2024-03-14 to 2024-03-15 (2 days, net +90)
-      Wrote alder, forks, lake, mouth.
-
+      {wrote_below_alder}
       """
 
     write_file(alder_path, gauge_file(cells_of("70,72,98,Ice,_,,64,90,180,_,210,140,100,85")))
@@ -1462,7 +1443,7 @@ test "missing days are corrected, withdrawn, put back and filled" with scenarios
     }
 
     write_file(birch_path, gauge_file(example_birch[..7]))
-    expect resend_cells("70,72,98,Ice,_,") == """
+    expect resend_alder(cells_of("70,72,98,Ice,_,")) == """
       New readings at alder
         alder: withdrew 2024-03-04 to 2024-03-14
         forks: withdrew 2024-03-06 to 2024-03-15
@@ -1472,12 +1453,11 @@ test "missing days are corrected, withdrawn, put back and filled" with scenarios
         birch: withdrew 2024-03-08 to 2024-03-14
         forks: no change on the days that are known
         lake and below: not reached
-      Wrote alder, birch, forks, lake, mouth.
-
+      {wrote_all}
       """
 
     write_file(birch_path, gauge_file(example_birch))
-    expect resend_cells("70,72,98,65,61,,64,90,180,260,210,140,Ice,85") == """
+    expect resend_alder(cells_of("70,72,98,65,61,,64,90,180,260,210,140,Ice,85")) == """
       New readings at alder
         alder: added 2024-03-04 to 2024-03-14
         alder: flow is now estimated on 2024-03-04 to 2024-03-06
@@ -1512,8 +1492,7 @@ test "missing days are corrected, withdrawn, put back and filled" with scenarios
         mouth: flow changed on 2024-03-14 to 2024-03-15, 2024-03-18 (3 days, net -49)
         mouth: flow is now estimated on 2024-03-18
         mouth: flow is no longer estimated on 2024-03-09 to 2024-03-10
-      Wrote alder, birch, forks, lake, mouth.
-
+      {wrote_all}
       """
 
     before = own_files()
@@ -1547,7 +1526,7 @@ fn needs_usual(date: Str) -> Text {
 
 test "the watcher drops a gauge's usual flow once its missing days have readings" with scenarios {
   with_missing_days(() => {
-    process = watch_example()
+    process = start_watching()
     expect deliver(process, "basin/river.txt", example_river(0)) == ""
     expect process.stderr() == "the river stays as it was: {needs_usual("2024-03-04")}"
     expect deliver(process, alder_path, gauge_file(example_alder))
@@ -1579,10 +1558,10 @@ test "a new code makes a reading missing, which is a correction" with scenarios 
 
 test "a withdrawn reading needs a blank row to become missing" with scenarios {
   with_missing_days(() => {
-    _ = resend_cells("70")
+    _ = resend_alder(cells_of("70"))
     write_file(alder_path, gauge_file(cells_of("70,_,68")))
     expect run_command(once).stderr.ends_with("a gap that begins on 2024-03-02\n")
-    expect alder_lines(resend_cells("70,,68")) == [
+    expect alder_lines(resend_alder(cells_of("70,,68"))) == [
       "added 2024-03-02 to 2024-03-03",
       "flow changed on 2024-03-02 (1 day, net -2)",
       "flow is now estimated on 2024-03-02",
@@ -1613,21 +1592,12 @@ test "a withdrawn missing day is put back as missing, unless usual has gone" wit
   })
 }
 
-// Returns what's then printed by the watcher or, if there's none, by a run.
-fn send_alder(watcher: HostProcess?, text: Str) -> Text {
-  if watcher is some(process) { return deliver(process, alder_path, text) }
-  write_file(alder_path, text)
-  run = run_command(once)
-  expect run.exit_code == 0
-  run.stdout
-}
-
 test "a mistyped year that's mended leaves no trace on the days after it" with scenarios {
   with_example(() => {
     write_file("basin/river.txt", river_with("usual=80"))
     _ = resend_alder(example_alder[..7])
-    watcher = if each(true, false) { some(watch_example()) } else { none }
-    expect send_alder(watcher, gauge_file(example_alder) + "2042-03-15,77\n") == """
+    watcher = watcher_or_none()
+    expect deliver(watcher, alder_path, gauge_file(example_alder) + "2042-03-15,77\n") == """
       New readings at alder
         alder: added 2024-03-08 to 2042-03-15
         alder: flow is now estimated on 2024-03-15 to 2042-03-14
@@ -1636,7 +1606,7 @@ test "a mistyped year that's mended leaves no trace on the days after it" with s
         mouth: added 2024-03-13 to 2024-03-18
       {wrote_below_alder}
       """
-    expect send_alder(watcher, gauge_file(example_alder + [77])) == """
+    expect deliver(watcher, alder_path, gauge_file(example_alder + [77])) == """
       New readings at alder
         alder: flow changed on 2024-03-15 (1 day, net -3)
         alder: flow is no longer estimated on 2024-03-15
@@ -1649,7 +1619,7 @@ test "a mistyped year that's mended leaves no trace on the days after it" with s
       Wrote alder.
 
       """
-    expect send_alder(watcher, gauge_file(example_alder + [77, 5])) == """
+    expect deliver(watcher, alder_path, gauge_file(example_alder + [77, 5])) == """
       New readings at alder
         alder: added 2024-03-16
         forks: no change on the days that are known
@@ -1662,13 +1632,13 @@ test "a mistyped year that's mended leaves no trace on the days after it" with s
 
 // A file in accepted/ with the first week's flows, and then these days withdrawn: some that were
 // missing, and a reading.
-fn with_withdrawn_days(flows: [Int], missing: Size, last_flow: Int) -> Text {
+fn accepted_file(flows: [Int], missing: Size, last_flow: Int) -> Text {
   "{gauge_file(flows[..7])}# withdrawn\n{gauge_file(cells_of("{",".repeat(missing)}{last_flow}"), from: 7)}"
 }
 
 test "an existing folder's 300 withdrawn missing days are remembered, and 301 aren't"
     with scenarios {
-  with_basin(() => {
+  with_machine(() => {
     write_file(
       "basin/river.txt",
       """
@@ -1678,8 +1648,8 @@ test "an existing folder's 300 withdrawn missing days are remembered, and 301 ar
         junction forks
         """,
     )
-    write_file(alder_accepted, with_withdrawn_days(example_alder, 300, 77))
-    write_file("basin/accepted/birch.csv", with_withdrawn_days(example_birch, 301, 35))
+    write_file(alder_accepted, accepted_file(example_alder, 300, 77))
+    write_file("basin/accepted/birch.csv", accepted_file(example_birch, 301, 35))
     write_file(birch_path, gauge_file(example_birch[..8]))
     expect resend_alder(example_alder[..8]) == """
       New readings at alder
@@ -1702,13 +1672,13 @@ test "an existing folder's 300 withdrawn missing days are remembered, and 301 ar
 test "an earlier start never leaves a record ending on a missing day" with scenarios {
   with_missing_days(() => {
     write_file("basin/river.txt", river_with(alder_settings, start: 6))
-    _ = resend_cells("70,72,68")
+    _ = resend_alder(cells_of("70,72,68"))
     write_file("basin/river.txt", river_with(alder_settings))
     write_file(alder_path, "date,fl")
     before = own_files()
     expect run_command(once).exit_code == 2 and own_files() == before
 
-    expect alder_lines(resend_cells("70,72,68")) == ["withdrew 2024-03-04 to 2024-03-06"]
+    expect alder_lines(resend_alder(cells_of("70,72,68"))) == ["withdrew 2024-03-04 to 2024-03-06"]
     expect station("alder")?.ends_with("\n2024-03-03,68,\n") == true
   })
 }
@@ -1716,8 +1686,8 @@ test "an earlier start never leaves a record ending on a missing day" with scena
 test "the watcher takes an earlier start once a reading follows its missing days" with scenarios {
   with_missing_days(() => {
     write_file("basin/river.txt", river_with(alder_settings, start: 6))
-    _ = resend_cells("70,junk")
-    process = watch_example()
+    _ = resend_alder(cells_of("70,junk"))
+    process = start_watching()
     expect deliver(process, "basin/river.txt", river_with(alder_settings)) == ""
 
     // This file can be used from the old start, but not from the new one.
@@ -1728,7 +1698,7 @@ test "the watcher takes an earlier start once a reading follows its missing days
 
 test "whatever fails as a day becomes missing with the same flow, that's logged" with scenarios {
   with_missing_days(() => {
-    _ = resend_cells("70,70,68,,,,64")
+    _ = resend_alder(cells_of("70,70,68,,,,64"))
     write_file(alder_path, gauge_file(cells_of("70,,68,,,,64")))
     _ = simulate(() => run_command(once))
     was_seen = station("alder")?.contains("2024-03-02,70,flow") == true
@@ -1743,7 +1713,7 @@ test "whatever fails as a day becomes missing with the same flow, that's logged"
   })
 }
 
-fn with_supply(river: Str, supply: Int) -> Text {
+fn supplying(river: Str, supply: Int) -> Text {
   river.replace("stored=450", "stored=450 supply={supply}")
 }
 
@@ -1753,8 +1723,8 @@ fn lake_has(rows: [Str]) -> Bool {
 
 // The scene begins with the example up to date, and a town that draws 25 a day from its lake.
 fn with_town(scene: fn()) {
-  with_basin(() => {
-    write_file("basin/river.txt", with_supply(example_river(0), 25))
+  with_machine(() => {
+    write_file("basin/river.txt", supplying(example_river(0), 25))
     write_file(birch_path, gauge_file(example_birch))
     expect resend_alder(example_alder) == """
       New readings at alder
@@ -1809,8 +1779,8 @@ test "corrections pass through a reservoir that supplies a town" with scenarios 
 
 test "the watcher publishes and logs a correction that only the town feels" with scenarios {
   with_example(() => {
-    write_file("basin/river.txt", with_supply(example_river(0), 1000))
-    process = watch_example()
+    write_file("basin/river.txt", supplying(example_river(0), 1000))
+    process = start_watching()
     expect deliver(process, alder_path, gauge_file(example_corrected))
       .ends_with("  mouth and below: not reached\nWrote alder, forks, lake.\n")
     expect log().contains("  lake: supply changed on 2024-03-06 (1 day, net +30)\n")
@@ -1822,10 +1792,10 @@ test "adding, changing or removing a supply rewrites what differs, and isn't log
     with scenarios {
   with_example(() => {
     before = own_files()
-    watcher = if each(true, false) { some(watch_example()) } else { none }
+    watcher = watcher_or_none()
     for (river, printed, first_row) in [
-      (with_supply(example_river(0), 25), "Wrote lake, mouth.\n", "2024-03-01,100,325,25"),
-      (with_supply(example_river(0), 0), "Wrote lake, mouth.\n", "2024-03-01,100,350,0"),
+      (supplying(example_river(0), 25), "Wrote lake, mouth.\n", "2024-03-01,100,325,25"),
+      (supplying(example_river(0), 0), "Wrote lake, mouth.\n", "2024-03-01,100,350,0"),
       (example_river(0), "Wrote lake.\n", "2024-03-01,100,350"),
     ] {
       if watcher is some(process) {
@@ -1846,7 +1816,7 @@ test "a supply that's wrong or out of place makes river.txt unusable" with scena
   with_town(() => {
     before = own_files()
     (river, problem) = each(
-      (with_supply(example_river(0), -25), "5: the supply isn't a whole number from 0 to 2^63-1"),
+      (supplying(example_river(0), -25), "5: the supply isn't a whole number from 0 to 2^63-1"),
       (
         example_river(0).replace("forks to", "forks supply=25 to"),
         "4: the setting supply doesn't belong here",
@@ -1860,10 +1830,10 @@ test "a supply that's wrong or out of place makes river.txt unusable" with scena
 }
 
 test "what a town drew comes before the marks" with scenarios {
-  with_basin(() => {
-    write_file("basin/river.txt", with_supply(river_with("usual=80"), 25))
+  with_machine(() => {
+    write_file("basin/river.txt", supplying(river_with("usual=80"), 25))
     write_file(birch_path, gauge_file(example_birch))
-    expect resend_cells("70,72,68,65,61,60,64,90,,260,210,140,100,85") == """
+    expect resend_alder(cells_of("70,72,68,65,61,60,64,90,,260,210,140,100,85")) == """
       New readings at alder
         alder: added 2024-03-01 to 2024-03-14
         alder: flow is now estimated on 2024-03-09
@@ -1886,7 +1856,7 @@ test "what a town drew comes before the marks" with scenarios {
 
 test "a town's water is marked where it rests on a missing day, and until that's filled"
     with scenarios {
-  with_basin(() => {
+  with_machine(() => {
     // The dam holds even a flood back for a day, so the town takes all that gets to the lake.
     write_file(
       "basin/river.txt",
@@ -1899,9 +1869,9 @@ test "a town's water is marked where it rests on a missing day, and until that's
         """,
     )
     write_file(birch_path, no_readings)
-    expect resend_cells(",10").contains("  lake: supply is now estimated on 2024-03-01\n")
+    expect resend_alder(cells_of(",10")).contains("  lake: supply is now estimated on 2024-03-01\n")
     expect lake_has(["2024-03-01,0,0,4,supplied", "2024-03-02,0,0,10,"])
-    expect resend_cells("4,10")
+    expect resend_alder(cells_of("4,10"))
       .ends_with("  lake: supply is no longer estimated on 2024-03-01\nWrote alder, dam, lake.\n")
     expect lake_has(["2024-03-01,0,0,4,"])
   })
@@ -1996,7 +1966,7 @@ test "however the start moves, no day is lost and every correction is logged" (
       ModelGauge(birch_path, example_birch),
     ]
     var start = 0, wanted = 0, reports = without_times(log())
-    if is_watching { _ = watch_example() }
+    if is_watching { _ = start_watching() }
     for step in steps {
       if step.start is some(day) {
         wanted = day
@@ -2030,7 +2000,7 @@ data Move { start: NearDay, flows: FewFlows }
 
 test "no flow that was ever published is changed or dropped without a report" (moves: [Move; 8])
     with scenarios {
-  with_basin(() => {
+  with_machine(() => {
     // `last_flows` also has the days that were withdrawn.
     var published = Map<Int, Int>(), last_flows = Map<Int, Int>()
     for Move { start, flows } in moves {
@@ -2243,7 +2213,7 @@ test "as any river and its readings change, the files and the log match a model"
   rounds: [Round; 16],
 ) with scenarios {
   is_watching = each(true, false)
-  scenarios.run(main, autostart: false, () => {
+  with_machine(() => {
     var senders = Senders {}, expected = ModelFolder {}
     for at, planned in first_stations { senders.add(at, planned) }
     var in_use = senders.river(), before = Map<Text, (Text?, FileTime)>()
@@ -2301,12 +2271,11 @@ test "as days go missing and come back, the files and the log match a model" (
   events: [WinterEvent; 40],
 ) with scenarios {
   is_watching = each(true, false)
-  scenarios.run(main, autostart: false, () => {
+  with_machine(() => {
     var expected = ModelFolder {}, start = 0, has_usual = true, supply: Int? = none
     var in_use = river_file.parse(winter_river(start, has_usual, supply))
     write_file("basin/river.txt", winter_river(start, has_usual, supply))
-    if is_watching { _ = scenarios.start_command("basin") }
-    scenarios.wait(5s)
+    if is_watching { _ = start_watching() }
     for event in events {
       if event is :ash(file) | :both(file) { file.send(edit expected, "ash") }
       if event is :beech(file) | :both(file) { file.send(edit expected, "beech") }
@@ -2338,12 +2307,11 @@ test "as long runs of missing days go and come back, the files and the log match
   events: [OutageEvent; 8],
   is_watching: Bool,
 ) with scenarios {
-  scenarios.run(main, autostart: false, () => {
+  with_machine(() => {
     var expected = ModelFolder {}, text = "start {date_of(0)}\ngauge ash usual=2"
     var in_use = river_file.parse(text)
     write_file("basin/river.txt", text)
-    if is_watching { _ = scenarios.start_command("basin") }
-    scenarios.wait(5s)
+    if is_watching { _ = start_watching() }
     for event in events {
       match event {
         :send(landmarks) => {
@@ -2406,18 +2374,6 @@ fn overlaid(days: [Readings], values: [Readings]) -> List<Readings> {
   })
 }
 
-// Starts a run, and cuts the power just before this file operation. Returns false if it had ended.
-fn cut_power_in_run(operation: Int) -> Bool {
-  _ = scenarios.start_command(once)
-  (_, stopped) = sim.pause_at_file_operation(
-    operation,
-    1m,
-    () => scenarios.wait(5s),
-    _ => scenarios.power_loss(),
-  )
-  stopped is not none
-}
-
 test "whatever comes with them, corrections name each published figure that they change" (
   plan: [model.StationPlan; 6],
   resends: [Resend; 6],
@@ -2426,7 +2382,7 @@ test "whatever comes with them, corrections name each published figure that they
   shape = model.river_of(copy plan[..])
   both = List.filled_by(plan.size, at => resends[at].readings(shape.stations[at], plan[at]))
   (before, after) = (both.map(it => it.0), both.map(it => it.1))
-  scenarios.run(main, autostart: false, () => {
+  with_machine(() => {
     write_file("basin/river.txt", model_texts.river_text(shape))
     send_all(shape, before)
     expect run_command(once).exit_code == 0
@@ -2438,7 +2394,11 @@ test "whatever comes with them, corrections name each published figure that they
       if resends[at].starts_afresh and read_file(path) is not none { scenarios.remove_file(path) }
     }
 
-    if power_cut_at is some(operation) { _ = cut_power_in_run(Int(operation) + 1) }
+    if power_cut_at is some(operation) {
+      _ = scenarios.start_command(once)
+      _ = interrupt_at(Int(operation) + 1, () => scenarios.power_loss())
+    }
+
     expect run_command(once).exit_code == 0
     reports = log()[logged..]
     changed = log_reader.differences(shape, before, overlaid(before, after))
@@ -2473,7 +2433,7 @@ test "two rivers in one folder are corrected, refused, moved and restored in tur
   (february, march) = ("basin/gauges/alder/feb.csv", "basin/gauges/alder/mar.csv")
   cedar_path = "basin/gauges/cedar/2024.csv"
   wrote_both_rivers = "Wrote alder, birch, forks, lake, mouth, cedar.\n"
-  scenarios.run(main, autostart: false, () => {
+  with_machine(() => {
     write_file("basin/river.txt", two_rivers(-3))
     write_file(february, gauge_file([10, 10, 10, 10], from: -3))
     write_file(march, march_file([10, 10, 10]))
@@ -2557,7 +2517,7 @@ test "two rivers in one folder are corrected, refused, moved and restored in tur
 }
 
 test "a town's supply is corrected and marked, until unlogged reports are damaged" with scenarios {
-  scenarios.run(main, autostart: false, () => {
+  with_machine(() => {
     write_file(
       "basin/river.txt",
       """
@@ -2569,7 +2529,7 @@ test "a town's supply is corrected and marked, until unlogged reports are damage
         """,
     )
     write_file(alder_accepted, gauge_file([4, 4, 4, 4, 4]))
-    expect resend_cells("9,4,4,,4") == """
+    expect resend_alder(cells_of("9,4,4,,4")) == """
       New readings at alder
         alder: flow changed on 2024-03-01 (1 day, net +5)
         alder: flow is now estimated on 2024-03-04
