@@ -1,9 +1,9 @@
-// These tests run the real main on a simulated machine.
+// These tests run the real main on a simulated machine. So do those in scenes/, which has a file
+// for each rule.
 import file_details
-import io
-import sim
 import system { FileTime }
 import time
+import server/scenarios { CommandResult, check_concurrent, read_file, run_command, write_file }
 import ./estimates { Readings }
 import ./log_reader
 import ./model
@@ -12,119 +12,23 @@ import ./model_texts
 import ./reservoir { Volume }
 import ./river { River, Station }
 import ./river_file
-import server/scenarios {
-  CommandResult, HostProcess, check_concurrent, read_file, run_command, write_file,
+import ./scenes/example {
+  alder_settings, example_alder, example_birch, example_corrected, example_report, example_river,
+  icy_alder, lower_peak, lower_peak_report, river_with, second_week_added, second_week_withdrawn,
+  with_example, with_missing_days,
 }
-
-const valley = """
-  start 2024-03-01
-  gauge     alder to=forks travel=1
-  gauge     birch to=forks travel=0
-  junction  forks to=lake  travel=0
-  reservoir lake  to=mouth travel=1 capacity=20 release=5 stored=10
-  junction  mouth
-  """
-
-const once = "--once basin"
-const alder_path = "basin/gauges/alder/2024.csv"
-const birch_path = "basin/gauges/birch/2024.csv"
-
-// Day 0 is where the rivers in these tests usually start.
-fn date_of(day: Int) -> time.Date {
-  time.Date { year: 2024, month: 3, day: 1 }.plus_days(day) else panic("it's in the calendar")
+import ./scenes/harness {
+  FirstDay, HighByte, alder_accepted, alder_lines, alder_path, all_stations, birch_path, cells_of,
+  date_of, deliver, gauge_file, interrupt_anywhere, interrupt_at, log, no_readings, once, own_files,
+  resend_alder, start_watching, station, watcher_or_none, without_times, written_files, wrote_all,
+  wrote_below_alder,
 }
-
-const no_readings = "date,flow\n"
-
-// A file with these cells for days in a row. A day that has `_` gets no row.
-fn gauge_file<T: Shown>(cells: [T], from: Int = 0) -> Text {
-  var text: Text = no_readings
-  for at, cell in cells {
-    if "{cell}" != "_" { text.add("{date_of(from + at)},{cell}\n") }
-  }
-
-  text
+import ./scenes/small_valley {
+  alder_corrected, alder_report, valley, with_valley, with_watched_valley, write_valley,
 }
-
-// This is a short way to list cells that aren't all numbers, as in "70,,Ice,_,61".
-fn cells_of(listed: Str) -> List<Text> { listed.split(',').map(cell => Text(cell)) }
 
 // The scene begins with an empty disk, and the program not yet run.
-fn with_machine(scene: fn()) { scenarios.run(main, autostart: false, scene) }
-
-fn write_valley(folder: Str) {
-  write_file("{folder}/river.txt", valley)
-  write_file("{folder}/gauges/alder/2024.csv", gauge_file([10, 10, 10, 10, 10, 10]))
-  write_file("{folder}/gauges/birch/2024.csv", gauge_file([1, 1, 1, 1, 1, 1]))
-}
-
-// The scene begins with the valley's inputs, and the program not yet run.
-fn with_valley(scene: fn()) {
-  with_machine(() => {
-    write_valley("basin")
-    scene()
-  })
-}
-
-// The scene is given a watcher that has brought the valley up to date.
-fn with_watched_valley(scene: fn(HostProcess)) {
-  with_valley(() => {
-    process = start_watching()
-    expect station("mouth") == gauge_file([0, 5, 5, 5, 9, 11, 11])
-    scene(process)
-  })
-}
-
-// Starts the watcher, and waits for its first update.
-fn start_watching() -> HostProcess {
-  process = scenarios.start_command("basin")
-  scenarios.wait(5s)
-  process
-}
-
-// Has the test run once with a watcher, and once without.
-fn watcher_or_none() -> HostProcess? {
-  if each(true, false) { start_watching() } else { none }
-}
-
-// Changes a file, and returns what the watcher then prints. With no watcher, it's what a run with
-// `--once` prints, and that has to succeed.
-fn deliver(watcher: HostProcess?, path: Str, text: Str) -> Text {
-  process = watcher else {
-    write_file(path, text)
-    run = run_command(once)
-    expect run.exit_code == 0
-    return run.stdout
-  }
-
-  printed = process.stdout().size
-  write_file(path, text)
-  scenarios.wait(5s)
-  process.stdout()[printed..]
-}
-
-// Most tests deliver alder's file to a run with `--once`.
-fn resend_alder<T: Shown>(cells: [T]) -> Text { deliver(none, alder_path, gauge_file(cells)) }
-
-// Lets the program run, and acts just before this file operation, counted from now. Returns false
-// if the program didn't get that far.
-fn interrupt_at(operation: Int, act: concurrent fn()) -> Bool {
-  (_, acted) = sim.pause_at_file_operation(operation, 1m, () => scenarios.wait(5s), _ => act())
-  acted is not none
-}
-
-// Has the test run once for each of the program's file operations, which are fewer than `limit`.
-fn interrupt_anywhere(limit: Int, act: concurrent fn()) -> Bool {
-  operation = each(1..=limit)
-  has_acted = interrupt_at(operation, act)
-  if operation == limit { expect not has_acted }  // So no operation was left out.
-  has_acted
-}
-
-const wrote_all = "Wrote alder, birch, forks, lake, mouth.\n"
-const wrote_below_alder = "Wrote alder, forks, lake, mouth.\n"
-
-fn station(name: Str) -> Text? { read_file("basin/stations/{name}.csv") }
+pub fn with_machine(scene: fn()) { scenarios.run(main, autostart: false, scene) }
 
 test "a first run writes a file for each station" with scenarios {
   with_valley(() => {
@@ -144,18 +48,6 @@ test "a first run writes a file for each station" with scenarios {
       """
   })
 }
-
-fn log() -> Text { read_file("basin/corrections.log") else "" }
-
-const alder_corrected = [10, 10, 7, 10, 10, 10]
-const alder_report = """
-  New readings at alder
-    alder: flow changed on 2024-03-03 (1 day, net -3)
-    forks: flow changed on 2024-03-04 (1 day, net -3)
-    lake: flow changed on 2024-03-04 (1 day, net -3)
-    mouth: flow changed on 2024-03-05 (1 day, net -3)
-
-  """
 
 test "a correction is carried downstream, printed and logged" with scenarios {
   with_valley(() => {
@@ -281,7 +173,7 @@ test "a name that isn't UTF-8 is refused, though a comment needn't be" with scen
 }
 
 type NamePart = letter | accented | stray_byte(HighByte) | long(Length)
-type HighByte = u8 where it >= 0x80
+
 type Length = Int where 240 <= it <= 255
 type NameParts = List<NamePart> where 1 <= it.size <= 4
 
@@ -312,8 +204,6 @@ test "any name is refused, or is exactly that of the station's file" (parts: Nam
 test "two runs at once act as if one ran after the other" with scenarios {
   with_valley(() => check_concurrent(once, once, busy: ["another copy is using"]))
 }
-
-fn all_stations() -> List<Text?> { ["alder", "birch", "forks", "lake", "mouth"].map(station) }
 
 test "whatever fails, no station file is torn and the next run finishes" with scenarios {
   with_valley(() => {
@@ -683,31 +573,6 @@ test "however often updates are cut short, the log accounts for all that was pub
   })
 }
 
-// The README's example basin, whose river has no last line break.
-const example_stations = """
-  gauge alder to=forks travel=2
-  gauge birch to=forks travel=1
-  junction forks to=lake travel=1
-  reservoir lake to=mouth travel=2 capacity=500 release=100 stored=450
-  junction mouth
-  """
-
-const example_alder: List<Int> = [70, 72, 68, 65, 61, 60, 64, 90, 180, 260, 210, 140, 100, 85]
-const example_birch: List<Int> = [30, 31, 29, 28, 28, 27, 33, 55, 95, 110, 80, 55, 42, 36]
-
-fn example_river(start: Int) -> Text { "start {date_of(start)}\n{example_stations}" }
-
-// The scene begins with the example up to date.
-fn with_example(scene: fn()) {
-  with_machine(() => {
-    write_file("basin/river.txt", example_river(0))
-    write_file(alder_path, gauge_file(example_alder))
-    write_file(birch_path, gauge_file(example_birch))
-    expect run_command(once).exit_code == 0
-    scene()
-  })
-}
-
 const cut_short =
   "gauge alder isn't updated: the file 2024.csv may be cut short and must end with a line break\n"
 
@@ -734,12 +599,6 @@ test "the watcher takes a file that broke off once it's whole" with scenarios {
   })
 }
 
-fn own_files() -> List<Text?> {
-  all_stations() + ["accepted/alder.csv", "accepted/birch.csv", "corrections.log"].map(path => {
-    read_file("basin/{path}")
-  })
-}
-
 // Why the start can't be taken, when the gauge's file begins on 2024-03-01.
 fn held_back(start: Str, gauge: Str) -> Text {
   "river.txt can't start on {start} with the files of gauge {gauge}: "
@@ -760,17 +619,6 @@ test "an earlier start is refused while a gauge has no readings for it" with sce
     expect own_files() == before
   })
 }
-
-const example_corrected: List<Int> = [70, 72, 98, 65, 61, 60, 64, 90, 180, 260, 210, 140, 100, 85]
-const example_report = """
-  New readings at alder
-    alder: flow changed on 2024-03-03 (1 day, net +30)
-    forks: flow changed on 2024-03-05 (1 day, net +30)
-    lake: flow changed on 2024-03-13 (1 day, net +30)
-    lake: storage differed on 2024-03-06 to 2024-03-12, and rejoined on 2024-03-13
-    mouth: flow changed on 2024-03-15 (1 day, net +30)
-
-  """
 
 test "a correction that arrives with an earlier start is reported and logged" with scenarios {
   with_example(() => {
@@ -993,26 +841,6 @@ test "whatever fails as the start moves, no day and no correction is lost" with 
   })
 }
 
-// The flow of 2024-03-10 was 260.
-const lower_peak: List<Int> = [70, 72, 68, 65, 61, 60, 64, 90, 180, 200, 210, 140, 100, 85]
-const lower_peak_report = """
-  New readings at alder
-    alder: flow changed on 2024-03-10 (1 day, net -60)
-    forks: flow changed on 2024-03-12 (1 day, net -60)
-    lake: flow changed on 2024-03-13 (1 day, net -60)
-    mouth: flow changed on 2024-03-15 (1 day, net -60)
-
-  """
-
-const second_week_added = """
-  New readings at alder
-    alder: added 2024-03-08 to 2024-03-14
-    forks: added 2024-03-10 to 2024-03-15
-    lake: added 2024-03-11 to 2024-03-16
-    mouth: added 2024-03-13 to 2024-03-18
-
-  """
-
 test "a correction is named though its day was withdrawn first" with scenarios {
   with_example(() => {
     process = start_watching()
@@ -1197,8 +1025,6 @@ test "a correction that comes with new days is followed through them" with scena
   })
 }
 
-const second_week_withdrawn = second_week_added.replace("added", "withdrew")
-
 test "a correction that comes with a withdrawal is named on the days that go" with scenarios {
   with_example(() => {
     expect resend_alder(example_corrected[..7])
@@ -1223,8 +1049,6 @@ test "wherever an update is cut short, one gauge's withdrawal hides no other's c
     expect station("birch") == gauge_file([40] + example_birch[1..7])
   })
 }
-
-const alder_accepted = "basin/accepted/alder.csv"
 
 const junk_found = "the accepted readings of alder can't be used: line 16 of accepted/alder.csv: "
   + "it isn't valid CSV (a row has a different number of cells than the header)\n"
@@ -1354,13 +1178,6 @@ test "the accepted readings of a gauge that has left the river aren't read" with
   })
 }
 
-// The example's river, with these settings for its gauges.
-fn river_with(alder: Str, birch: Str = "", start: Int = 0) -> Text {
-  example_river(start)
-    .replace("alder to", "alder {alder} to")
-    .replace("birch to", "birch {birch} to")
-}
-
 test "the files at and below a gauge with a usual flow gain a column" with scenarios {
   with_example(() => {
     before = (all_stations(), log())
@@ -1374,36 +1191,6 @@ test "the files at and below a gauge with a usual flow gain a column" with scena
     write_file("basin/river.txt", example_river(0))
     expect run_command(once) == CommandResult { stdout: wrote_below_alder }
     expect (all_stations(), log()) == before
-  })
-}
-
-const alder_settings = "usual=80 hold=2 codes=-999,Ice"
-
-const icy_alder = "70,72,68,,-999,_,64,90,180,260,210,140,100,85"
-
-// The scene begins with the example up to date, and alder missing 2024-03-04 to 2024-03-06.
-fn with_missing_days(scene: fn()) {
-  with_machine(() => {
-    write_file("basin/river.txt", river_with(alder_settings))
-    write_file(birch_path, gauge_file(example_birch))
-    expect resend_alder(cells_of(icy_alder)) == """
-      New readings at alder
-        alder: added 2024-03-01 to 2024-03-14
-        alder: flow is now estimated on 2024-03-04 to 2024-03-06
-        forks: no change on the days that are known
-        lake and below: not reached
-      New readings at birch
-        birch: added 2024-03-01 to 2024-03-14
-        forks: added 2024-03-02 to 2024-03-15
-        forks: flow is now estimated on 2024-03-06 to 2024-03-08
-        lake: added 2024-03-03 to 2024-03-16
-        lake: flow is now estimated on 2024-03-07 to 2024-03-13
-        lake: storage is now estimated on 2024-03-07 to 2024-03-12
-        mouth: added 2024-03-05 to 2024-03-18
-        mouth: flow is now estimated on 2024-03-09 to 2024-03-15
-      {wrote_all}
-      """
-    scene()
   })
 }
 
@@ -1567,10 +1354,6 @@ test "a withdrawn reading needs a blank row to become missing" with scenarios {
       "flow is now estimated on 2024-03-02",
     ]
   })
-}
-
-fn alder_lines(printed: Str) -> List<Text> {
-  printed.lines().filter_map(line => line.strip_prefix("  alder: ").map(rest => Text(rest)))
 }
 
 test "a withdrawn missing day is put back as missing, unless usual has gone" with scenarios {
@@ -1877,8 +1660,7 @@ test "a town's water is marked where it rests on a missing day, and until that's
   })
 }
 
-// The days that a start or a file may begin on, and the ones that a correction may be for.
-type FirstDay = Int where -3 <= it <= 1
+// The days that a correction may be for.
 type CorrectedDay = Int where -3 <= it <= 4
 
 data Sending { first_day: FirstDay, corrected: CorrectedDay?, is_cut: Bool }
@@ -1950,10 +1732,6 @@ fn recalculated(gauges: [ModelGauge], start: Int) -> List<Text?> {
   shape = river_file.parse(example_river(start))
   played = model.recalculate(shape, model.complete(readings_of(gauges, start)))
   List.filled_by(shape.stations.size, at => some(model_texts.station_text(shape, at, played)))
-}
-
-fn without_times(logged: Str) -> Text {
-  logged.lines().map(line => "{line.cut_text("Z ").1 else line}\n").join("")
 }
 
 test "however the start moves, no day is lost and every correction is logged" (
@@ -2167,19 +1945,6 @@ fn Senders.play(edit self, edit expected: ModelFolder, round: Round) {
   // Saving it again would have the watcher recalculate everything.
   text = model_texts.river_text(@river())
   if read_file("basin/river.txt") != text { write_file("basin/river.txt", text) }
-}
-
-// Each of the program's own files, with its text and the time that it was last written.
-fn written_files() -> Map<Text, (Text?, FileTime)> {
-  var files = Map<Text, (Text?, FileTime)>()
-  for entry in scenarios.main_host()
-      .run_function(() => io.walk("basin", path => path != "gauges")) {
-    if entry.stat.kind is :file and entry.name != "river.txt" {
-      files[entry.name] = (read_file("basin/{entry.name}"), entry.stat.modified)
-    }
-  }
-
-  files
 }
 
 // Runs the program, or waits for the watcher, and compares the folder with the model. Returns the
