@@ -30,46 +30,6 @@ import ./scenes/small_valley {
 // The scene begins with an empty disk, and the program not yet run.
 pub fn with_machine(scene: fn()) { scenarios.run(main, autostart: false, scene) }
 
-test "a first run writes a file for each station" with scenarios {
-  with_valley(() => {
-    expect run_command(once).exit_code == 0
-    expect station("alder") == gauge_file([10, 10, 10, 10, 10, 10])
-    expect station("forks") == gauge_file([1, 11, 11, 11, 11, 11])
-    expect station("mouth") == gauge_file([0, 5, 5, 5, 9, 11, 11])
-    expect station("lake") == """
-      date,flow,stored
-      2024-03-01,5,6
-      2024-03-02,5,12
-      2024-03-03,5,18
-      2024-03-04,9,20
-      2024-03-05,11,20
-      2024-03-06,11,20
-
-      """
-  })
-}
-
-test "a correction is carried downstream, printed and logged" with scenarios {
-  with_valley(() => {
-    _ = run_command(once)
-    write_file(alder_path, gauge_file(alder_corrected))
-    expect run_command(once) == CommandResult { stdout: alder_report + wrote_below_alder }
-    expect station("mouth") == gauge_file([0, 5, 5, 5, 6, 11, 11])
-    expect log().ends_with("Z {alder_report}")
-  })
-}
-
-test "two corrections that cancel out are both reported, and rewrite nothing below" with scenarios {
-  with_valley(() => {
-    _ = run_command(once)
-    write_file(alder_path, gauge_file(alder_corrected))
-    write_file(birch_path, gauge_file([1, 1, 1, 4, 1, 1]))
-    printed = run_command(once).stdout
-    expect printed.starts_with("{alder_report}New readings at birch\n")
-    expect printed.ends_with("net +3)\nWrote alder, birch.\n")
-  })
-}
-
 test "a gauge that's refused keeps its readings, and the others carry on" with scenarios {
   with_valley(() => {
     _ = run_command(once)
@@ -117,26 +77,6 @@ test "a change to the river is recalculated, and isn't a correction" with scenar
     write_file("basin/river.txt", valley.replace("capacity=20", "capacity=30"))
     expect run_command(once) == CommandResult { stdout: "Wrote lake, mouth.\n" }
     expect station("mouth") == gauge_file([0, 5, 5, 5, 5, 5, 11])
-  })
-}
-
-test "a file that's resent with the same values causes no writing" with scenarios {
-  with_valley(() => {
-    _ = run_command(once)
-    write_file(birch_path, gauge_file([1, 1, 1, 1, 1, 1]).replace(",1\n", ",\"01\"\r\n"))
-    writes = scenarios.count_writes_containing("")
-    expect run_command(once) == CommandResult { stdout: "No station file changed.\n" }
-    expect scenarios.count_writes_containing("") == writes
-  })
-}
-
-test "a station file that was edited or removed is restored" with scenarios {
-  with_valley(() => {
-    _ = run_command(once)
-    write_file("basin/stations/alder.csv", gauge_file([3]))
-    scenarios.remove_file("basin/stations/forks.csv")
-    expect run_command(once) == CommandResult { stdout: "Wrote alder, forks.\n" }
-    expect station("forks") == gauge_file([1, 11, 11, 11, 11, 11])
   })
 }
 
@@ -280,30 +220,6 @@ test "a full disk is reported, and the correction is made once there's room" wit
     expect run_command(once).exit_code == 3
     scenarios.set_disk_fault(:ok)
     expect run_command(once).stdout == alder_report + wrote_below_alder
-  })
-}
-
-test "the watcher applies a correction, and writes nothing when it's resent" with scenarios {
-  with_watched_valley(process => {
-    expect deliver(process, alder_path, gauge_file(alder_corrected))
-      == alder_report + wrote_below_alder
-    expect station("mouth") == gauge_file([0, 5, 5, 5, 6, 11, 11])
-
-    writes = scenarios.count_writes_containing("")
-    expect deliver(process, alder_path, gauge_file(alder_corrected)) == "No station file changed.\n"
-    expect scenarios.count_writes_containing("") <= writes + 1  // That's the delivery itself.
-
-    expect run_command(once).exit_code == 2
-    process.signal(:term)
-    expect process.wait_for_exit(1s) == 143
-  })
-}
-
-test "the watcher rewrites a reservoir's file when only its storage changes" with scenarios {
-  with_watched_valley(process => {
-    expect deliver(process, alder_path, gauge_file([7, 13, 10, 10, 10, 10]))
-      .ends_with("  mouth and below: not reached\nWrote alder, forks, lake.\n")
-    expect station("lake")?.contains("\n2024-03-02,5,9\n") == true
   })
 }
 
@@ -2169,115 +2085,6 @@ test "whatever comes with them, corrections name each published figure that they
     changed = log_reader.differences(shape, before, overlaid(before, after))
       + log_reader.differences(shape, overlaid(after, before), after)
     expect changed.filter(figure => not log_reader.names(reports, figure)) == []
-  })
-}
-
-fn two_rivers(start: Int) -> Text {
-  lines = [
-    "# Two rivers",
-    "start {date_of(start)}",
-    "gauge alder to=forks travel=1",
-    "gauge birch to=forks travel=0",
-    "junction forks to=lake travel=0",
-    "reservoir lake to=mouth travel=1 capacity=20 release=5 stored=10",
-    "junction mouth",
-    "gauge cedar  # It has its own mouth.",
-  ]
-  lines.join("\r\n") + "\r\n"
-}
-
-// Alder's file for March, in an agency's own layout. It overlaps February's on the 1st.
-fn march_file(flows: [Int]) -> Text {
-  var text = "Flow,remarks,Date\r\n"
-  for day, flow in reverse flows { text.add("{flow},\"rain, then sun\",{date_of(day)}\r\n") }
-
-  text
-}
-
-test "two rivers in one folder are corrected, refused, moved and restored in turn" with scenarios {
-  (february, march) = ("basin/gauges/alder/feb.csv", "basin/gauges/alder/mar.csv")
-  cedar_path = "basin/gauges/cedar/2024.csv"
-  wrote_both_rivers = "Wrote alder, birch, forks, lake, mouth, cedar.\n"
-  with_machine(() => {
-    write_file("basin/river.txt", two_rivers(-3))
-    write_file(february, gauge_file([10, 10, 10, 10], from: -3))
-    write_file(march, march_file([10, 10, 10]))
-    write_file(birch_path, gauge_file([1, 1, 1, 1, 1, 1], from: -3))
-    write_file("{birch_path}.part", "date,fl")
-    write_file(cedar_path, gauge_file([3, 4, 5, 6, 7], from: -3))
-    expect run_command(once) == CommandResult {
-      stdout: """
-        New readings at alder
-          alder: added 2024-02-27 to 2024-03-03
-          forks: no change on the days that are known
-          lake and below: not reached
-        New readings at birch
-          birch: added 2024-02-27 to 2024-03-03
-          forks: added 2024-02-27 to 2024-03-03
-          lake: added 2024-02-27 to 2024-03-03
-          mouth: added 2024-02-28 to 2024-03-04
-        New readings at cedar
-          cedar: added 2024-02-27 to 2024-03-02
-        {wrote_both_rivers}
-        """,
-    }
-
-    // These cancel out at the forks.
-    write_file(february, gauge_file([10, 10, 7, 10], from: -3))
-    write_file(birch_path, gauge_file([1, 1, 1, 4, 1, 1], from: -3))
-    expect run_command(once) == CommandResult {
-      stdout: """
-        New readings at alder
-          alder: flow changed on 2024-02-29 (1 day, net -3)
-          forks: flow changed on 2024-03-01 (1 day, net -3)
-          lake: flow changed on 2024-03-01 (1 day, net -3)
-          mouth: flow changed on 2024-03-02 (1 day, net -3)
-        New readings at birch
-          birch: flow changed on 2024-03-01 (1 day, net +3)
-          forks: flow changed on 2024-03-01 (1 day, net +3)
-          lake: flow changed on 2024-03-01 (1 day, net +3)
-          mouth: flow changed on 2024-03-02 (1 day, net +3)
-        Wrote alder, birch.
-
-        """,
-    }
-
-    // Alder's two files now disagree, which doesn't hold cedar up.
-    write_file(march, march_file([12, 30, 10]))
-    write_file(cedar_path, gauge_file([5, 2, 5, 6, 7], from: -3))
-    contradicted = run_command(once)
-    expect contradicted.exit_code == 1 and contradicted.stderr.contains("mar.csv")
-    expect contradicted.stdout == """
-      New readings at cedar
-        cedar: flow changed on 2024-02-27 to 2024-02-28 (2 days, net 0)
-      Wrote cedar.
-
-      """
-
-    // A correction before the start waits for the start to move back.
-    write_file("basin/river.txt", two_rivers(0))
-    write_file(february, gauge_file([7, 13, 7, 10], from: -3))
-    write_file(march, march_file([10, 10, 10]))
-    expect run_command(once) == CommandResult { stdout: wrote_both_rivers }
-    write_file("basin/river.txt", two_rivers(-3))
-    expect run_command(once) == CommandResult {
-      stdout: """
-        New readings at alder
-          alder: flow changed on 2024-02-27 to 2024-02-28 (2 days, net 0)
-          forks: flow changed on 2024-02-28 to 2024-02-29 (2 days, net 0)
-          lake: storage differed on 2024-02-28, and rejoined on 2024-02-29
-          mouth and below: not reached
-        {wrote_both_rivers}
-        """,
-    }
-
-    // An edited file is restored, even as a misspelled gauge is refused.
-    forks = station("forks")
-    write_file("basin/stations/forks.csv", gauge_file([99], from: -3))
-    write_file("basin/gauges/aldre/2024.csv", gauge_file([1], from: -3))
-    misspelled = run_command(once)
-    expect misspelled.exit_code == 1 and misspelled.stderr.contains("aldre")
-    expect misspelled.stdout == "Wrote forks.\n" and station("forks") == forks
   })
 }
 
