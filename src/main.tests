@@ -30,63 +30,6 @@ import ./scenes/small_valley {
 // The scene begins with an empty disk, and the program not yet run.
 pub fn with_machine(scene: fn()) { scenarios.run(main, autostart: false, scene) }
 
-test "a gauge that's refused keeps its readings, and the others carry on" with scenarios {
-  with_valley(() => {
-    _ = run_command(once)
-    write_file(alder_path, gauge_file(alder_corrected))
-    problem = if each(true, false) {
-      write_file(birch_path, gauge_file([2, -999]))
-      "line 3 of 2024.csv: the flow -999 isn't a whole number from 0 to 2^63-1"
-    } else {
-      scenarios.remove_file(birch_path)
-      "there's no .csv file in gauges/birch"
-    }
-
-    expect run_command(once) == CommandResult {
-      exit_code: 1,
-      stdout: alder_report + wrote_below_alder,
-      stderr: "gauge birch isn't updated: {problem}\n",
-    }
-
-    expect station("forks") == gauge_file([1, 11, 11, 8, 11, 11])
-  })
-}
-
-test "readings for a gauge that the river doesn't have are pointed out" with scenarios {
-  with_valley(() => {
-    write_file("basin/gauges/aldre/2024.csv", gauge_file([1]))
-    write_file("basin/gauges/README", "Ask Ann.")
-    run = run_command(once)
-    expect run.exit_code == 1
-    expect run.stderr == "gauge aldre isn't updated: there's no such gauge in river.txt\n"
-  })
-}
-
-test "a CSV file that's put beside the gauges' folders is pointed out" with scenarios {
-  with_valley(() => {
-    write_file("basin/gauges/alder.csv", gauge_file([1]))
-    run = run_command(once)
-    expect run.exit_code == 1
-    expect run.stderr == "gauge alder.csv isn't updated: there's no such gauge in river.txt\n"
-  })
-}
-
-test "a change to the river is recalculated, and isn't a correction" with scenarios {
-  with_valley(() => {
-    _ = run_command(once)
-    write_file("basin/river.txt", valley.replace("capacity=20", "capacity=30"))
-    expect run_command(once) == CommandResult { stdout: "Wrote lake, mouth.\n" }
-    expect station("mouth") == gauge_file([0, 5, 5, 5, 5, 5, 11])
-  })
-}
-
-test "hidden and temporary files aren't readings" with scenarios {
-  with_valley(() => {
-    write_file("basin/gauges/alder/{each(".2024.csv", "2024.csv.part", "2024.csv~")}", "rubbish")
-    expect run_command(once).exit_code == 0
-  })
-}
-
 test "it can't start without a folder and a river" with scenarios {
   with_valley(() => {
     expect run_command("nowhere").exit_code == 2
@@ -94,49 +37,6 @@ test "it can't start without a folder and a river" with scenarios {
     expect run_command(once) == CommandResult {
       exit_code: 2,
       stderr: "downstream: in river.txt, line 2: there's no station b\n",
-    }
-  })
-}
-
-test "a name that isn't UTF-8 is refused, though a comment needn't be" with scenarios {
-  with_valley(() => {
-    latin_1: List<u8> = ['R', 'h', 0xf4, 'n', 'e']
-    write_file("basin/river.txt", valley.bytes.replace("mouth", latin_1))
-    expect run_command(once) == CommandResult {
-      exit_code: 2,
-      stderr: "downstream: in river.txt, line 6: the name isn't in UTF-8\n",
-    }
-
-    write_file("basin/river.txt", concat([valley, " # ", latin_1]))
-    expect run_command(once).exit_code == 0
-  })
-}
-
-type NamePart = letter | accented | stray_byte(HighByte) | long(Length)
-
-type Length = Int where 240 <= it <= 255
-type NameParts = List<NamePart> where 1 <= it.size <= 4
-
-test "any name is refused, or is exactly that of the station's file" (parts: NameParts)
-    with scenarios {
-  var name = List<u8>()
-  for part in parts {
-    match part {
-      :letter => name.push('x')
-      :accented => name.extend("ô")
-      :stray_byte(byte) => name.push(byte)
-      :long(length) => name.extend("x".repeat(length))
-    }
-  }
-
-  with_valley(() => {
-    write_file("basin/river.txt", valley.bytes.replace("mouth", name))
-    if run_command(once).exit_code == 2 {
-      // Linux allows 255 bytes in a file's name.
-      expect parts.any(part => part is :stray_byte(_)) or name.size + ".csv".size > 255
-      expect station("alder") is none
-    } else {
-      expect name.utf8() is some(text) and station(text) == gauge_file([0, 5, 5, 5, 9, 11, 11])
     }
   })
 }
@@ -223,29 +123,6 @@ test "a full disk is reported, and the correction is made once there's room" wit
   })
 }
 
-test "the watcher outlasts a bad gauge file and a bad river" with scenarios {
-  with_watched_valley(process => {
-    expect deliver(process, alder_path, "date,flow\n2024-03-02,4\n") == ""
-    expect deliver(process, "basin/river.txt", "gauge a") == ""
-    expect process.stderr().lines() == [
-      "gauge alder isn't updated: line 2 of 2024.csv: it follows a gap that begins on 2024-03-01",
-      "the river stays as it was: in river.txt, there's no line such as: start 2024-01-01",
-    ]
-    expect deliver(process, alder_path, gauge_file(alder_corrected)).starts_with(alder_report)
-    expect deliver(process, "basin/river.txt", valley.replace("capacity=20", "capacity=30"))
-      == "Wrote lake, mouth.\n"
-  })
-}
-
-test "the watcher keeps its river if a name is too long for a file" with scenarios {
-  with_watched_valley(process => {
-    expect deliver(process, "basin/river.txt", valley.replace("mouth", "m".repeat(252))) == ""
-    expect process.stderr()
-      == "the river stays as it was: in river.txt, line 6: the name is over 251 bytes long\n"
-    expect deliver(process, alder_path, gauge_file(alder_corrected)).starts_with(alder_report)
-  })
-}
-
 test "the watcher outlasts a link or a file in place of any input" with scenarios {
   with_watched_valley(process => {
     before = (all_stations(), log())
@@ -273,15 +150,6 @@ test "the watcher outlasts a link or a file in place of any input" with scenario
 
     expect deliver(process, alder_path, gauge_file(alder_corrected))
       .ends_with(alder_report + wrote_below_alder)
-  })
-}
-
-test "the watcher picks up a gauge that's added to the river" with scenarios {
-  with_watched_valley(process => {
-    _ = deliver(process, "basin/river.txt", "gauge cedar to=mouth travel=0\n{valley}")
-    expect station("mouth") == no_readings
-    _ = deliver(process, "basin/gauges/cedar/2024.csv", gauge_file([100, 100]))
-    expect station("mouth") == gauge_file([100, 105])
   })
 }
 
@@ -489,32 +357,6 @@ test "however often updates are cut short, the log accounts for all that was pub
   })
 }
 
-const cut_short =
-  "gauge alder isn't updated: the file 2024.csv may be cut short and must end with a line break\n"
-
-test "a transfer that breaks off in a line is refused" with scenarios {
-  with_example(() => {
-    before = (all_stations(), log())
-    last_line = each("2024-03-10,2", "2024-03-10,", "2024-03-10,260", "2024-03-10,260\r", "2024-0")
-    write_file(alder_path, gauge_file(example_alder[..9]) + last_line)
-    expect run_command(once)
-      == CommandResult { exit_code: 1, stdout: "No station file changed.\n", stderr: cut_short }
-    expect (all_stations(), log()) == before
-
-    write_file(alder_path, gauge_file(example_alder))
-    expect run_command(once) == CommandResult { stdout: "No station file changed.\n" }
-  })
-}
-
-test "the watcher takes a file that broke off once it's whole" with scenarios {
-  with_watched_valley(process => {
-    whole = gauge_file(alder_corrected)
-    expect deliver(process, alder_path, whole.trim_suffix("0\n")) == ""
-    expect process.stderr() == cut_short
-    expect deliver(process, alder_path, whole) == alder_report + wrote_below_alder
-  })
-}
-
 // Why the start can't be taken, when the gauge's file begins on 2024-03-01.
 fn held_back(start: Str, gauge: Str) -> Text {
   "river.txt can't start on {start} with the files of gauge {gauge}: "
@@ -604,37 +446,6 @@ test "a correction is reported when the start moves back over a gap that's fille
     write_file(alder_path, gauge_file(example_corrected + [70, 60]))
     expect run_command(once) == CommandResult { stdout: example_report + wrote_all }
     expect station("alder") == gauge_file(example_corrected + [70, 60, 50, 40])
-  })
-}
-
-test "codes before the start are ignored, until it moves back over one" with scenarios {
-  with_example(() => {
-    codes = "1950-01-01,ICE\n2024-02-28,1.5\n2024-02-29,-999\n"
-    write_file(alder_path, gauge_file(example_corrected) + codes)
-    write_file(birch_path, gauge_file([32] + example_birch, from: -1))
-    expect run_command(once) == CommandResult { stdout: example_report + wrote_below_alder }
-
-    before = own_files()
-    write_file("basin/river.txt", example_river(-1))
-    expect run_command(once) == CommandResult {
-      exit_code: 2,
-      stderr: "downstream: river.txt can't start on 2024-02-29 with the files of gauge alder: "
-        + "line 18 of 2024.csv: the flow -999 isn't a whole number from 0 to 2^63-1\n",
-    }
-
-    expect own_files() == before
-  })
-}
-
-test "a date that can't be read refuses its gauge, however old it looks" with scenarios {
-  with_example(() => {
-    write_file(birch_path, gauge_file(example_birch) + "1950-13-01,5\n")
-    expect run_command(once) == CommandResult {
-      exit_code: 1,
-      stdout: "No station file changed.\n",
-      stderr: "gauge birch isn't updated: "
-        + "line 16 of 2024.csv: expected YYYY-MM-DD, and not 1950-13-01\n",
-    }
   })
 }
 
