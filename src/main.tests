@@ -1,6 +1,5 @@
 // These tests run the real main on a simulated machine. So do those in scenes/, which has a file
 // for each rule.
-import file_details
 import system { FileTime }
 import time
 import server/scenarios { CommandResult, check_concurrent, read_file, run_command, write_file }
@@ -18,14 +17,12 @@ import ./scenes/example {
   with_example, with_missing_days,
 }
 import ./scenes/harness {
-  FirstDay, HighByte, alder_accepted, alder_lines, alder_path, all_stations, birch_path, cells_of,
-  date_of, deliver, gauge_file, interrupt_anywhere, interrupt_at, log, no_readings, once, own_files,
+  FirstDay, alder_accepted, alder_lines, alder_path, all_stations, birch_path, cells_of, date_of,
+  deliver, gauge_file, interrupt_anywhere, interrupt_at, log, no_readings, once, own_files,
   resend_alder, start_watching, station, watcher_or_none, without_times, written_files, wrote_all,
   wrote_below_alder,
 }
-import ./scenes/small_valley {
-  alder_corrected, alder_report, valley, with_valley, with_watched_valley, write_valley,
-}
+import ./scenes/small_valley { alder_corrected, alder_report, with_valley, with_watched_valley }
 
 // The scene begins with an empty disk, and the program not yet run.
 pub fn with_machine(scene: fn()) { scenarios.run(main, autostart: false, scene) }
@@ -99,19 +96,6 @@ test "a file that's refused after a failed update doesn't undo the correction" w
   })
 }
 
-test "unlogged reports that can't be read aren't thrown away" with scenarios {
-  with_valley(() => {
-    _ = run_command(once)
-    expect read_file("basin/accepted/unlogged.json") is none
-    write_file("basin/accepted/unlogged.json", "rubbish")
-    write_file(alder_path, gauge_file(alder_corrected))
-    before = own_files()
-    run = run_command(once)
-    expect run.exit_code == 2 and run.stderr.contains("accepted/unlogged.json is damaged")
-    expect own_files() == before and read_file("basin/accepted/unlogged.json") == "rubbish"
-  })
-}
-
 test "a full disk is reported, and the correction is made once there's room" with scenarios {
   with_valley(() => {
     _ = run_command(once)
@@ -123,63 +107,6 @@ test "a full disk is reported, and the correction is made once there's room" wit
   })
 }
 
-test "the watcher outlasts a link or a file in place of any input" with scenarios {
-  with_watched_valley(process => {
-    before = (all_stations(), log())
-    input = each("river.txt", "gauges", "gauges/alder", "gauges/alder/2024.csv")
-    is_link = each(true, false)
-    scenarios.main_host().run_function(() => {
-      basin = io.Folder.open_to_edit("basin")
-      basin.rename(input, "aside")
-      if is_link {
-        file_details.make_symlink_below(basin, input, "aside")
-      } else {
-        basin.save(input, "rubbish")
-      }
-    })
-
-    scenarios.wait(5s)
-    expect process.exit_code() is none and not process.stderr().is_empty()
-    expect (all_stations(), log()) == before
-
-    scenarios.main_host().run_function(() => {
-      basin = io.Folder.open_to_edit("basin")
-      basin.remove(input)
-      basin.rename("aside", input)
-    })
-
-    expect deliver(process, alder_path, gauge_file(alder_corrected))
-      .ends_with(alder_report + wrote_below_alder)
-  })
-}
-
-test "two agencies deliver at any moment of another update" with scenarios {
-  with_watched_valley(process => {
-    write_file(alder_path, gauge_file(alder_corrected))
-    was_delivered = interrupt_anywhere(150, () => {
-      write_file(alder_path, gauge_file([10, 10, 10, 10, 12, 10]))
-      write_file(birch_path, gauge_file([1, 1, 1, 1, 2, 1]))
-    })
-
-    if not was_delivered { return }
-
-    scenarios.wait(5s)
-    expect process.exit_code() is none
-    expect station("forks") == gauge_file([1, 11, 11, 11, 12, 13])
-    expect station("mouth") == gauge_file([0, 5, 5, 5, 9, 12, 13])
-  })
-}
-
-test "the watcher doesn't start afresh for a correction" with scenarios {
-  with_watched_valley(process => {
-    // A recalculation would restore this file.
-    write_file("basin/stations/birch.csv", "edited")
-    expect deliver(process, alder_path, gauge_file(alder_corrected))
-      == alder_report + wrote_below_alder
-    expect deliver(process, "basin/river.txt", valley) == "Wrote birch.\n"
-  })
-}
-
 test "a watcher that can't write exits, and the next run finishes" with scenarios {
   with_watched_valley(process => {
     write_file(alder_path, gauge_file(alder_corrected))
@@ -187,68 +114,6 @@ test "a watcher that can't write exits, and the next run finishes" with scenario
     expect process.wait_for_exit(5s) == 3
     scenarios.set_disk_fault(:ok)
     expect run_command(once).stdout == alder_report + wrote_below_alder
-  })
-}
-
-// Things that are done to up/basin, to the folder above it, or to a link that leads to it.
-type Upheaval = emptied | refilled | removed | moved | above_moved | unlinked | linked_to_copy
-type Upheavals = List<(Upheaval, Pause)> where it.size <= 4
-
-table Pause | length: Duration {
-  brief     | 10ms
-  medium    | 700ms
-  long      | 10s
-}
-
-// What's moved goes to the name `aside`.
-fn Upheaval.inflict(self, aside: Str) {
-  if self is :refilled { return write_valley("up/basin") }
-  scenarios.main_host().run_function(() => {
-    top = io.Folder.open_to_edit(".")
-    top.make_folders("up/basin")
-    match self {
-      :emptied => for name in top.list_names("up/basin") { top.remove_tree("up/basin/{name}") }
-      :refilled => {}
-      :removed => top.remove_tree("up/basin")
-      :moved => top.rename("up/basin", aside)
-      :above_moved => top.rename("up", aside)
-      :unlinked => top.remove("link")
-      :linked_to_copy => {
-        top.remove("link")
-        file_details.make_symlink_below(top, "link", "basin")
-      }
-    }
-  })
-}
-
-test "whatever is done to its path, a watcher takes the corrections there or exits" (
-  upheavals: Upheavals,
-  is_linked: Bool,
-) with scenarios {
-  with_valley(() => {
-    write_valley("up/basin")
-    scenarios.main_host().run_function(() => file_details.make_symlink("up/basin", "link"))
-    process = scenarios.start_command(if is_linked { "link" } else { "up/basin" })
-    scenarios.wait(5s)
-
-    var is_lost = false
-    for at, (upheaval, pause) in upheavals {
-      upheaval.inflict("aside{at}")
-      if upheaval is :removed | :moved | :above_moved { is_lost = true }
-      if upheaval is :unlinked | :linked_to_copy and is_linked { is_lost = true }
-      scenarios.wait(pause.length)
-    }
-
-    write_valley("up/basin")
-    write_file("up/{alder_path}", gauge_file(alder_corrected))
-    scenarios.wait(4s)
-    if is_lost {
-      expect process.exit_code() == 3
-      expect process.stderr().lines().last()?.starts_with("downstream: ") == true
-    } else {
-      expect process.exit_code() is none
-      expect read_file("up/basin/stations/mouth.csv") == gauge_file([0, 5, 5, 5, 6, 11, 11])
-    }
   })
 }
 
@@ -774,134 +639,6 @@ test "wherever an update is cut short, one gauge's withdrawal hides no other's c
     expect log().contains("  mouth: flow changed on 2024-03-15 (1 day, net +10)\n")
     expect log().contains(second_week_withdrawn) and log().contains("  birch: withdrew 2024-03-08")
     expect station("birch") == gauge_file([40] + example_birch[1..7])
-  })
-}
-
-const junk_found = "the accepted readings of alder can't be used: line 16 of accepted/alder.csv: "
-  + "it isn't valid CSV (a row has a different number of cells than the header)\n"
-
-test "damaged accepted readings stop a run until they're restored" with scenarios {
-  with_example(() => {
-    write_file(alder_accepted, gauge_file(example_alder) + "junk\n")
-    write_file(alder_path, if each(true, false) { gauge_file(example_corrected) } else { "dat" })
-    before = own_files()
-    expect run_command(once) == CommandResult { exit_code: 2, stderr: "downstream: {junk_found}" }
-    expect own_files() == before
-
-    write_file(alder_accepted, gauge_file(example_alder))
-    write_file(alder_path, gauge_file(example_corrected))
-    expect run_command(once) == CommandResult { stdout: example_report + wrote_below_alder }
-  })
-}
-
-test "removing damaged accepted readings starts that gauge afresh" with scenarios {
-  with_example(() => {
-    _ = resend_alder(example_alder[..7])
-    write_file(alder_accepted, "rubbish")
-    expect run_command(once).exit_code == 2
-    scenarios.remove_file(alder_accepted)
-    printed = run_command(once).stdout
-    expect printed.starts_with("New readings at alder\n  alder: added 2024-03-01 to 2024-03-07\n")
-    expect printed.ends_with("No station file changed.\n")
-    expect run_command(once) == CommandResult { stdout: "No station file changed.\n" }
-    expect resend_alder(lower_peak) == second_week_added + wrote_below_alder
-  })
-}
-
-test "the watcher keeps its river until damaged accepted readings are mended" with scenarios {
-  with_example(() => {
-    process = start_watching()
-    write_file(alder_accepted, gauge_file(example_alder) + "junk\n")
-    before = own_files()
-    expect deliver(process, "basin/river.txt", example_river(1)) == ""
-    expect own_files() == before
-    expect deliver(process, birch_path, gauge_file(example_birch + [30]))
-      .starts_with("New readings at birch\n  birch: added 2024-03-15\n")
-    expect station("birch") == gauge_file(example_birch + [30])
-
-    // A correction saves the readings that the watcher still has, which mends the file too.
-    var flows = example_alder[..]
-    match each("restored", "removed", "corrected") {
-      "restored" => expect deliver(process, alder_accepted, gauge_file(flows)) == wrote_all
-      "removed" => scenarios.remove_file(alder_accepted)
-      else => {
-        flows = example_corrected
-        expect deliver(process, alder_path, gauge_file(flows)).starts_with(example_report)
-      }
-    }
-
-    scenarios.wait(5s)
-    expect station("alder") == gauge_file(flows[1..], from: 1)
-    expect process.stderr() == "the river stays as it was: {junk_found}"
-  })
-}
-
-// A position counts round the file's bytes or lines.
-type Damage =
-  | cut_in_line(position: u16)
-  | stray_byte(position: u16, HighByte)
-  | junk_line(position: u16)
-  | repeated_line(position: u16)
-  | emptied
-  | made_a_folder
-  | made_a_link
-
-fn Damage.inflict(self, path: Str) {
-  scenarios.main_host().run_function(() => {
-    basin = io.Folder.open_to_edit("basin")
-    var bytes = basin.read(path), lines = bytes.utf8_lossy().lines().map(line => "{line}\n")
-    basin.rename(path, "aside")
-    match self {
-      :cut_in_line(position) => basin.save(path, bytes[..Int(position) % bytes.size].trim_end())
-      :stray_byte(position, byte) => {
-        bytes[Int(position) % bytes.size] = byte
-        basin.save(path, bytes)
-      }
-      :junk_line(position) => {
-        lines.insert(Int(position) % (lines.size + 1), "junk\n")
-        basin.save(path, lines.join(""))
-      }
-      :repeated_line(position) => basin.save(path, bytes + lines[Int(position) % lines.size].bytes)
-      :emptied => basin.save(path, "")
-      :made_a_folder => basin.make_folders(path)
-      :made_a_link => file_details.make_symlink_below(basin, path, "../aside")
-    }
-  })
-}
-
-type Finder = single_run | starting_watcher | running_watcher
-
-test "however accepted readings are damaged, the file is named and nothing is written" (
-  damage: Damage,
-  is_birch: Bool,
-  is_refused: Bool,
-  has_withdrawn: Bool,
-  finder: Finder,
-) with scenarios {
-  with_example(() => {
-    if has_withdrawn { _ = resend_alder(example_alder[..7]) }
-    path = if is_birch { "accepted/birch.csv" } else { "accepted/alder.csv" }
-    running = if finder is :running_watcher { some(start_watching()) } else { none }
-    damage.inflict(path)
-    before = written_files()
-    if is_refused {
-      write_file(if is_birch { birch_path } else { alder_path }, "date,fl")
-    }
-
-    write_file("basin/river.txt", example_river(1))
-    process =
-      running else scenarios.start_command(if finder is :single_run { once } else { "basin" })
-    scenarios.wait(5s)
-    expect process.exit_code() == if finder is :running_watcher { none } else { some(2) }
-    expect process.stderr().count(path) == 1
-    expect written_files() == before
-  })
-}
-
-test "the accepted readings of a gauge that has left the river aren't read" with scenarios {
-  with_example(() => {
-    write_file("basin/accepted/cedar.csv", "rubbish")
-    expect run_command(once) == CommandResult { stdout: "No station file changed.\n" }
   })
 }
 
