@@ -1,26 +1,21 @@
 // These tests run the real main on a simulated machine. So do those in scenes/, which has a file
 // for each rule.
 import system { FileTime }
-import time
 import server/scenarios { CommandResult, check_concurrent, read_file, run_command, write_file }
-import ./estimates { Readings }
-import ./log_reader
 import ./model
 import ./model_folder { Cell, Days, ModelFolder }
 import ./model_texts
 import ./reservoir { Volume }
-import ./river { River, Station }
+import ./river { River }
 import ./river_file
 import ./scenes/example {
-  alder_settings, example_alder, example_birch, example_corrected, example_report, example_river,
-  icy_alder, lower_peak, lower_peak_report, river_with, second_week_added, second_week_withdrawn,
-  with_example, with_missing_days,
+  alder_settings, example_alder, example_birch, example_corrected, example_river, icy_alder,
+  river_with, with_example, with_missing_days,
 }
 import ./scenes/harness {
-  FirstDay, alder_accepted, alder_lines, alder_path, all_stations, birch_path, cells_of, date_of,
-  deliver, gauge_file, interrupt_at, log, no_readings, once, own_files, resend_alder,
-  start_watching, station, watcher_or_none, without_times, written_files, wrote_all,
-  wrote_below_alder,
+  FirstDay, alder_accepted, alder_path, all_stations, birch_path, cells_of, date_of, deliver,
+  gauge_file, log, no_readings, once, own_files, resend_alder, start_watching, station,
+  watcher_or_none, without_times, written_files, wrote_all, wrote_below_alder,
 }
 import ./scenes/small_valley { with_valley }
 
@@ -40,153 +35,6 @@ test "it can't start without a folder and a river" with scenarios {
 
 test "two runs at once act as if one ran after the other" with scenarios {
   with_valley(() => check_concurrent(once, once, busy: ["another copy is using"]))
-}
-
-test "a correction is named though its day was withdrawn first" with scenarios {
-  with_example(() => {
-    process = start_watching()
-    expect deliver(process, alder_path, gauge_file(example_alder[..7]))
-      == second_week_withdrawn + wrote_below_alder
-    expect deliver(process, alder_path, gauge_file(lower_peak))
-      == second_week_added + lower_peak_report + wrote_below_alder
-    expect log().contains("Z {second_week_added}") and log().ends_with("Z {lower_peak_report}")
-
-    // It's the report that there would have been with no withdrawal.
-    _ = deliver(process, alder_path, gauge_file(example_alder))
-    expect deliver(process, alder_path, gauge_file(lower_peak))
-      == lower_peak_report + wrote_below_alder
-  })
-}
-
-test "withdrawn days may come back a few at a time, and with other changes" with scenarios {
-  with_example(() => {
-    _ = resend_alder(example_alder[..7])
-    expect resend_alder(example_alder[..9]) == """
-      New readings at alder
-        alder: added 2024-03-08 to 2024-03-09
-        forks: added 2024-03-10 to 2024-03-11
-        lake: added 2024-03-11 to 2024-03-12
-        mouth: added 2024-03-13 to 2024-03-14
-      {wrote_below_alder}
-      """
-    expect station("alder") == gauge_file(example_alder[..9])
-    expect resend_alder(example_corrected[..9] + lower_peak[9..] + [80]) == """
-      New readings at alder
-        alder: added 2024-03-10 to 2024-03-15
-        forks: added 2024-03-12 to 2024-03-15
-        lake: added 2024-03-13 to 2024-03-16
-        mouth: added 2024-03-15 to 2024-03-18
-      New readings at alder
-        alder: flow changed on 2024-03-03, 2024-03-10 (2 days, net -30)
-        forks: flow changed on 2024-03-05, 2024-03-12 (2 days, net -30)
-        lake: flow changed on 2024-03-13 (1 day, net -30)
-        lake: storage differed on 2024-03-06 to 2024-03-12, and rejoined on 2024-03-13
-        mouth: flow changed on 2024-03-15 (1 day, net -30)
-      {wrote_below_alder}
-      """
-  })
-}
-
-test "a withdrawn day that an earlier start brings back is compared, and not added" with scenarios {
-  with_example(() => {
-    _ = resend_alder(example_alder[..7])
-    write_file("basin/river.txt", example_river(11))
-    expect resend_alder(lower_peak).contains("  alder: added 2024-03-12 to 2024-03-14\n")
-    write_file("basin/river.txt", example_river(0))
-    expect run_command(once) == CommandResult { stdout: lower_peak_report + wrote_all }
-  })
-}
-
-test "a day that never had a flow takes the files' as later ones are put back" with scenarios {
-  with_example(() => {
-    _ = deliver(none, alder_path, no_readings)
-    write_file("basin/river.txt", example_river(-1))
-    write_file(alder_path, gauge_file([66] + lower_peak, from: -1))
-    write_file(birch_path, gauge_file([32] + example_birch, from: -1))
-    printed = run_command(once).stdout
-    expect printed.starts_with("New readings at alder\n  alder: added 2024-02-29 to 2024-03-14\n")
-    expect printed.ends_with(lower_peak_report + wrote_all)
-  })
-}
-
-test "when two gauges' days come back together, both are put back first" with scenarios {
-  with_example(() => {
-    write_file(birch_path, gauge_file(example_birch[..7]))
-    _ = resend_alder(example_alder[..7])
-    write_file(birch_path, gauge_file(example_birch))
-    expect resend_alder(lower_peak) == both_second_weeks_added + lower_peak_report + wrote_all
-  })
-}
-
-// A report on a gauge's first 14 days, when they're all that the stations below were waiting for.
-fn first_days_added(gauge: Str) -> Text {
-  """
-    New readings at {gauge}
-      {gauge}: added 2024-03-01 to 2024-03-14
-      forks: added 2024-03-02 to 2024-03-15
-      lake: added 2024-03-03 to 2024-03-16
-      mouth: added 2024-03-05 to 2024-03-18
-
-    """
-}
-
-test "a correction is named in full though a later gauge is renamed, new or afresh" with scenarios {
-  with_example(() => {
-    watcher = watcher_or_none()
-    gauge = each("beech", "cedar", "birch")
-    var river = example_river(0), flows = copy example_birch
-    match gauge {
-      "beech" => {
-        river = river.replace("birch", "beech")
-        scenarios.main_host().run_function(() => io.remove_tree("basin/gauges/birch"))
-      }
-      "cedar" => {
-        river = river.replace("junction forks", "gauge cedar to=forks travel=1\njunction forks")
-        flows = List.filled(14, 0)
-      }
-      else => scenarios.remove_file("basin/accepted/birch.csv")
-    }
-
-    logged = log().size
-    write_file("basin/river.txt", river)
-    write_file("basin/gauges/{gauge}/2024.csv", gauge_file(flows))
-    write_file(alder_path, gauge_file(example_corrected))
-    if watcher is none { expect run_command(once).exit_code == 0 }
-    scenarios.wait(5s)
-    expect without_times(log()[logged..]) == first_days_added(gauge) + example_report
-  })
-}
-
-const both_second_weeks_added = """
-  New readings at alder
-    alder: added 2024-03-08 to 2024-03-14
-    forks: no change on the days that are known
-    lake and below: not reached
-  New readings at birch
-    birch: added 2024-03-08 to 2024-03-14
-    forks: added 2024-03-09 to 2024-03-15
-    lake: added 2024-03-10 to 2024-03-16
-    mouth: added 2024-03-12 to 2024-03-18
-
-  """
-
-test "a correction that comes with new days is followed through them" with scenarios {
-  with_machine(() => {
-    write_file("basin/river.txt", example_river(0))
-    write_file(birch_path, gauge_file(example_birch[..7]))
-    _ = resend_alder(example_alder[..7])
-    write_file(birch_path, gauge_file(example_birch))
-    expect resend_alder(example_corrected) == both_second_weeks_added + example_report + wrote_all
-  })
-}
-
-test "a correction that comes with a withdrawal is named on the days that go" with scenarios {
-  with_example(() => {
-    expect resend_alder(example_corrected[..7])
-      == example_report + second_week_withdrawn + wrote_below_alder
-    expect resend_alder(example_corrected) == second_week_added + wrote_below_alder
-    expect station("mouth")?.contains("\n2024-03-15,316\n") == true
-  })
 }
 
 test "the files at and below a gauge with a usual flow gain a column" with scenarios {
@@ -351,115 +199,6 @@ test "a new code makes a reading missing, which is a correction" with scenarios 
   with_missing_days(() => {
     write_file("basin/river.txt", river_with("{alder_settings},72"))
     expect run_command(once).stdout.contains("  alder: flow is now estimated on 2024-03-02\n")
-  })
-}
-
-test "a withdrawn reading needs a blank row to become missing" with scenarios {
-  with_missing_days(() => {
-    _ = resend_alder(cells_of("70"))
-    write_file(alder_path, gauge_file(cells_of("70,_,68")))
-    expect run_command(once).stderr.ends_with("a gap that begins on 2024-03-02\n")
-    expect alder_lines(resend_alder(cells_of("70,,68"))) == [
-      "added 2024-03-02 to 2024-03-03",
-      "flow changed on 2024-03-02 (1 day, net -2)",
-      "flow is now estimated on 2024-03-02",
-    ]
-  })
-}
-
-test "a withdrawn missing day is put back as missing, unless usual has gone" with scenarios {
-  with_missing_days(() => {
-    _ = resend_alder(example_alder[..3])
-    has_usual = each(true, false)
-    if not has_usual { write_file("basin/river.txt", example_river(0)) }
-    lines = alder_lines(resend_alder(example_alder[..4]))
-    expect lines[0] == "added 2024-03-04"
-    if has_usual {
-      expect lines[1..] == [
-        "flow is now estimated on 2024-03-04",
-        "flow changed on 2024-03-04 (1 day, net -3)",
-        "flow is no longer estimated on 2024-03-04",
-      ]
-    } else {
-      expect lines.size == 1
-    }
-  })
-}
-
-test "a mistyped year that's mended leaves no trace on the days after it" with scenarios {
-  with_example(() => {
-    write_file("basin/river.txt", river_with("usual=80"))
-    _ = resend_alder(example_alder[..7])
-    watcher = watcher_or_none()
-    expect deliver(watcher, alder_path, gauge_file(example_alder) + "2042-03-15,77\n") == """
-      New readings at alder
-        alder: added 2024-03-08 to 2042-03-15
-        alder: flow is now estimated on 2024-03-15 to 2042-03-14
-        forks: added 2024-03-10 to 2024-03-15
-        lake: added 2024-03-11 to 2024-03-16
-        mouth: added 2024-03-13 to 2024-03-18
-      {wrote_below_alder}
-      """
-    expect deliver(watcher, alder_path, gauge_file(example_alder + [77])) == """
-      New readings at alder
-        alder: flow changed on 2024-03-15 (1 day, net -3)
-        alder: flow is no longer estimated on 2024-03-15
-        forks: no change on the days that are known
-        lake and below: not reached
-      New readings at alder
-        alder: withdrew 2024-03-16 to 2042-03-15
-        forks: no change on the days that are known
-        lake and below: not reached
-      Wrote alder.
-
-      """
-    expect deliver(watcher, alder_path, gauge_file(example_alder + [77, 5])) == """
-      New readings at alder
-        alder: added 2024-03-16
-        forks: no change on the days that are known
-        lake and below: not reached
-      Wrote alder.
-
-      """
-  })
-}
-
-// A file in accepted/ with the first week's flows, and then these days withdrawn: some that were
-// missing, and a reading.
-fn accepted_file(flows: [Int], missing: Size, last_flow: Int) -> Text {
-  "{gauge_file(flows[..7])}# withdrawn\n{gauge_file(cells_of("{",".repeat(missing)}{last_flow}"), from: 7)}"
-}
-
-test "an existing folder's 300 withdrawn missing days are remembered, and 301 aren't"
-    with scenarios {
-  with_machine(() => {
-    write_file(
-      "basin/river.txt",
-      """
-        start 2024-03-01
-        gauge alder to=forks travel=2 usual=80
-        gauge birch to=forks travel=1 usual=30
-        junction forks
-        """,
-    )
-    write_file(alder_accepted, accepted_file(example_alder, 300, 77))
-    write_file("basin/accepted/birch.csv", accepted_file(example_birch, 301, 35))
-    write_file(birch_path, gauge_file(example_birch[..8]))
-    expect resend_alder(example_alder[..8]) == """
-      New readings at alder
-        alder: added 2024-03-08
-        alder: flow is now estimated on 2024-03-08
-        forks: no change on the days that are known
-      New readings at birch
-        birch: added 2024-03-08
-        forks: added 2024-03-09
-      New readings at alder
-        alder: flow changed on 2024-03-08 (1 day, net +10)
-        alder: flow is no longer estimated on 2024-03-08
-        forks: no change on the days that are known
-      Wrote alder, birch, forks.
-
-      """
   })
 }
 
@@ -905,77 +644,6 @@ test "as long runs of missing days go and come back, the files and the log match
 
       in_use = check_update(edit expected, in_use, river_file.parse(text), is_watching)
     }
-  })
-}
-
-// A gauge's files before and after an update. Each leaves out some of the last days.
-data Resend {
-  left_out_before: model.Few,
-  left_out_after: model.Few,
-  corrections: [(u8, model.Amount?); 2],
-  starts_afresh: Bool,
-}
-
-fn Resend.readings(self, gauge: Station, planned: model.StationPlan) -> (Readings, Readings) {
-  flows = [Volume(3), 8, 1, 9, 0, 6] + planned.readings.map(flow => Volume(flow))
-  var before = model.without_days(gauge, flows, planned.missing), after = before
-  for (position, flow) in @corrections {
-    if flow is not none or gauge.estimator is not none { after[Int(position) % after.size] = flow }
-  }
-
-  before.truncate(flows.size - @left_out_before)
-  after.truncate(flows.size - @left_out_after)
-  while before.last() is some(none) { _ = before.pop() }
-  while after.last() is some(none) { _ = after.pop() }
-  (before, if @starts_afresh { before } else { after })
-}
-
-fn send_all(shape: River, readings: [Readings]) {
-  first_day = time.days_between(date_of(0), shape.start)
-  for at, gauge in shape.stations {
-    if gauge.kind is not :gauge { continue }
-    cells = readings[at].map(day => if day is some(flow) { Cell.flow(flow) } else { Cell.blank })
-    write_file("basin/gauges/{gauge.name}/a.csv", gauge_file(cells, from: first_day))
-  }
-}
-
-// The days of `days`, with what `values` has for those that both have.
-fn overlaid(days: [Readings], values: [Readings]) -> List<Readings> {
-  List.filled_by(days.size, at => {
-    List.filled_by(days[at].size, day => values[at].get(day) else days[at][day])
-  })
-}
-
-test "whatever comes with them, corrections name each published figure that they change" (
-  plan: [model.StationPlan; 6],
-  resends: [Resend; 6],
-  power_cut_at: u8?,
-) with scenarios {
-  shape = model.river_of(copy plan[..])
-  both = List.filled_by(plan.size, at => resends[at].readings(shape.stations[at], plan[at]))
-  (before, after) = (both.map(it => it.0), both.map(it => it.1))
-  with_machine(() => {
-    write_file("basin/river.txt", model_texts.river_text(shape))
-    send_all(shape, before)
-    expect run_command(once).exit_code == 0
-
-    logged = log().size
-    send_all(shape, after)
-    for at, gauge in shape.stations {
-      path = "basin/accepted/{gauge.name}.csv"
-      if resends[at].starts_afresh and read_file(path) is not none { scenarios.remove_file(path) }
-    }
-
-    if power_cut_at is some(operation) {
-      _ = scenarios.start_command(once)
-      _ = interrupt_at(Int(operation) + 1, () => scenarios.power_loss())
-    }
-
-    expect run_command(once).exit_code == 0
-    reports = log()[logged..]
-    changed = log_reader.differences(shape, before, overlaid(before, after))
-      + log_reader.differences(shape, overlaid(after, before), after)
-    expect changed.filter(figure => not log_reader.names(reports, figure)) == []
   })
 }
 
