@@ -1,11 +1,7 @@
 #!/usr/bin/env python3
-# Runs the built watcher, $PROGRAM, on a river of 101 stations and 50 years. Agencies resend whole
-# years, several at a time, and the station files are compared with a recalculation in Python. Then
-# every gauge's record is withdrawn and comes back, one with a correction. The start moves a year
-# earlier, before the readings for that year have come. Then every other gauge gets a usual flow and
-# loses its Januaries to ice, and one of those is filled. Every other reservoir gets a town, and
-# another January is filled. Last, a correction comes as every gauge loses its last year, and another as
-# that comes back, and a year that's mistyped as 9024 is mended.
+# Runs the built watcher, $PROGRAM, on a river of 101 stations and 50 years, and compares its station
+# files with a recalculation in Python. It goes through the scenes that main() lists, each of which
+# begins where the last one ended, and prints how long each update took. GAUGES and YEARS set the size.
 import datetime
 import os
 import pathlib
@@ -21,8 +17,13 @@ start = datetime.date(YEARS[0], 1, 1)
 size = (datetime.date(YEARS[-1] + 1, 1, 1) - start).days
 basin = pathlib.Path("basin")
 
+
+def random_flows(count):
+    return [rng.randrange(2000) for _ in range(count)]
+
+
 # Two streams are joined at a time, and every fourth join is a reservoir.
-readings = {f"g{n}": [rng.randrange(2000) for _ in range(size)] for n in range(GAUGES)}
+readings = {f"g{n}": random_flows(size) for n in range(GAUGES)}
 names, sources, reservoirs = list(readings), {}, {}
 estimated = set()  # the gauges that have a usual flow
 supplies = {}
@@ -52,13 +53,27 @@ def describe(name):
     return line + (" to={} travel={}\n".format(*outlets[name]) if name in outlets else "\n")
 
 
+def write_river():
+    (basin / "river.txt").write_text(f"start {dates[0]}\n" + "".join(map(describe, names)))
+
+
 def days_of(year):
     return range(dates.index(f"{year}-01-01"), dates.index(f"{year}-12-31") + 1)
 
 
-def send(gauge, year):
+def folder_of(gauge):
+    return basin / "gauges" / gauge
+
+
+def send(gauge, year, folder=None):
     rows = "".join(f"{dates[day]},{readings[gauge][day]}\n" for day in days_of(year))
-    (basin / "gauges" / gauge / f"{year}.csv").write_text("date,flow\n" + rows)
+    ((folder or folder_of(gauge)) / f"{year}.csv").write_text("date,flow\n" + rows)
+
+
+def resend_january(gauge, year, cells):
+    first = days_of(year)[0]
+    readings[gauge][first:first + 31] = cells
+    send(gauge, year)
 
 
 # Each station's flows, stored volumes and what its town drew, from the gauges' flows.
@@ -121,7 +136,21 @@ def station(name):
     return basin / "stations" / f"{name}.csv"
 
 
-def wait_for_updates(gauges, what):
+def check_stations(files):
+    for name, text in files.items():
+        assert station(name).read_text() == text, f"{name} has the wrong figures or marks"
+
+
+def log():
+    return (basin / "corrections.log").read_text()
+
+
+def check_logged(gauge, net):
+    line = f"  {gauge}: flow changed on {dates[0]} (1 day, net {net:+})\n"
+    assert line in log(), "a correction is hidden"
+
+
+def wait_for_updates(watcher, gauges, what):
     began, waiting = time.monotonic(), {f"New readings at {gauge}\n" for gauge in gauges}
     for line in watcher.stdout:
         waiting.discard(line)
@@ -131,16 +160,8 @@ def wait_for_updates(gauges, what):
     raise SystemExit("the watcher ended")
 
 
-for gauge in readings:
-    (basin / "gauges" / gauge).mkdir(parents=True)
-    for year in YEARS:
-        send(gauge, year)
-(basin / "river.txt").write_text(f"start {start}\n" + "".join(map(describe, names)))
-
-command = ["timeout", "300", os.environ["PROGRAM"], "basin"]
-watcher = subprocess.Popen(command, stdout=subprocess.PIPE, text=True)
-try:
-    wait_for_updates(readings, "the first calculation")
+# Agencies resend whole years, several at a time. Only the files that differ may be rewritten.
+def correct_weeks(watcher):
     files = expected_files()
     for count in (1, 1, 10):
         saved = {name: station(name).stat().st_mtime_ns for name in names}
@@ -148,104 +169,137 @@ try:
         for gauge in corrected:
             year = rng.choice(YEARS)
             first = rng.choice(days_of(year)[:-7])
-            readings[gauge][first:first + 7] = [rng.randrange(2000) for _ in range(7)]
+            readings[gauge][first:first + 7] = random_flows(7)
             send(gauge, year)
-        wait_for_updates(corrected, f"a week corrected at {count} of the gauges")
+        wait_for_updates(watcher, corrected, f"a week corrected at {count} of the gauges")
 
         earlier, files = files, expected_files()
+        check_stations(files)
         for name in names:
-            assert station(name).read_text() == files[name], f"{name} has the wrong figures"
             was_rewritten = station(name).stat().st_mtime_ns != saved[name]
             assert was_rewritten == (files[name] != earlier[name]), f"{name} was rewritten"
 
-    for gauge in readings:
-        (basin / "gauges" / gauge).rename(f"{gauge}.away")
-        (basin / "gauges" / gauge).mkdir()
-        (basin / "gauges" / gauge / "none.csv").write_text("date,flow\n")
-    wait_for_updates(readings, "every record withdrawn")
-    assert station("g0").read_text() == "date,flow\n", "withdrawn days are still published"
-    corrected = pathlib.Path("g0.away", f"{start.year}.csv")
-    was = f"{start},{readings['g0'][0]}\n"
-    readings["g0"][0] += 60
-    corrected.write_text(corrected.read_text().replace(was, f"{start},{readings['g0'][0]}\n"))
-    for gauge in readings:
-        (basin / "gauges" / gauge / "none.csv").unlink()
-        pathlib.Path(f"{gauge}.away").rename(basin / "gauges" / gauge)
-    wait_for_updates(readings, "every record back")
-    for name, text in expected_files().items():
-        assert station(name).read_text() == text, f"{name} has the wrong figures"
 
-    logged = (basin / "corrections.log").read_text()
-    assert f"  g0: flow changed on {start} (1 day, net +60)\n" in logged, "a correction is hidden"
+# One gauge's record comes back with a correction.
+def withdraw_and_restore_every_record(watcher):
+    for gauge in readings:
+        folder_of(gauge).rename(f"{gauge}.away")
+        folder_of(gauge).mkdir()
+        (folder_of(gauge) / "none.csv").write_text("date,flow\n")
+    wait_for_updates(watcher, readings, "every record withdrawn")
+    assert station("g0").read_text() == "date,flow\n", "withdrawn days are still published"
+
+    readings["g0"][0] += 60
+    send("g0", start.year, pathlib.Path("g0.away"))
+    for gauge in readings:
+        (folder_of(gauge) / "none.csv").unlink()
+        pathlib.Path(f"{gauge}.away").rename(folder_of(gauge))
+    wait_for_updates(watcher, readings, "every record back")
+    check_stations(expected_files())
+    check_logged("g0", 60)
+
+
+# river.txt changes before the readings for that year have come.
+def start_a_year_earlier(watcher):
+    logged = log()
     new_start = datetime.date(start.year - 1, 1, 1)
-    earlier_days = range((start - new_start).days)
-    dates[:0] = [str(new_start + datetime.timedelta(day)) for day in earlier_days]
-    (basin / "river.txt").write_text(f"start {new_start}\n" + "".join(map(describe, names)))
+    count = (start - new_start).days
+    dates[:0] = [str(new_start + datetime.timedelta(day)) for day in range(count)]
+    write_river()
     time.sleep(1)
     for gauge in readings:
-        readings[gauge][:0] = [rng.randrange(2000) for _ in earlier_days]
+        readings[gauge][:0] = random_flows(count)
         send(gauge, new_start.year)
-    wait_for_updates([], "an earlier start")
-    for name, text in expected_files().items():
-        assert station(name).read_text() == text, f"{name} has the wrong figures"
-    assert (basin / "corrections.log").read_text() == logged, "the earlier days were logged"
+    wait_for_updates(watcher, [], "an earlier start")
+    check_stations(expected_files())
+    assert log() == logged, "the earlier days were logged"
 
+
+# Every other gauge gets a usual flow and loses its Januaries, and then one of those is filled.
+def lose_januaries_to_ice(watcher):
     estimated.update(list(readings)[::2])
-    (basin / "river.txt").write_text(f"start {new_start}\n" + "".join(map(describe, names)))
-    wait_for_updates([], "usual flows")
+    write_river()
+    wait_for_updates(watcher, [], "usual flows")
     for gauge in estimated:
         for year in YEARS:
-            first = days_of(year)[0]
-            readings[gauge][first:first + 31] = ["Ice"] * 31
-            send(gauge, year)
-    wait_for_updates(estimated, "every January missing")
-    first = days_of(YEARS[0])[0]
-    readings["g0"][first:first + 31] = [rng.randrange(2000) for _ in range(31)]
-    send("g0", YEARS[0])
-    wait_for_updates(["g0"], "a January filled")
-    for name, text in expected_files().items():
-        assert station(name).read_text() == text, f"{name} has the wrong figures or marks"
+            resend_january(gauge, year, ["Ice"] * 31)
+    wait_for_updates(watcher, estimated, "every January missing")
 
-    logged = (basin / "corrections.log").read_text()
+    resend_january("g0", YEARS[0], random_flows(31))
+    wait_for_updates(watcher, ["g0"], "a January filled")
+    check_stations(expected_files())
+
+
+# Every other reservoir gets a town, which then feels a correction. Returns the expected files.
+def add_towns(watcher):
+    logged = log()
     supplies.update({name: reservoirs[name][1] // 2 for name in list(reservoirs)[::2]})
-    (basin / "river.txt").write_text(f"start {new_start}\n" + "".join(map(describe, names)))
-    wait_for_updates([], "towns")
-    assert (basin / "corrections.log").read_text() == logged, "the towns were logged"
-    first = days_of(YEARS[-1])[0]
+    write_river()
+    wait_for_updates(watcher, [], "towns")
+    assert log() == logged, "the towns were logged"
+
     for gauge in sorted(estimated):
-        readings[gauge][first:first + 31] = [rng.randrange(2000) for _ in range(31)]
-        send(gauge, YEARS[-1])
-    wait_for_updates(estimated, "a January filled above the towns")
-    assert ": supply changed on " in (basin / "corrections.log").read_text(), "no town was named"
+        resend_january(gauge, YEARS[-1], random_flows(31))
+    wait_for_updates(watcher, estimated, "a January filled above the towns")
+    assert ": supply changed on " in log(), "no town was named"
     files = expected_files()
-    for name, text in files.items():
-        assert station(name).read_text() == text, f"{name} has the wrong figures or marks"
+    check_stations(files)
+    return files
 
-    for net, is_cut in ((60, True), (-60, False)):
-        readings["g1"][0] += net
-        send("g1", new_start.year)
-        for gauge in readings:
-            if is_cut:
-                (basin / "gauges" / gauge / f"{YEARS[-1]}.csv").unlink()
-            else:
-                send(gauge, YEARS[-1])
-        wait_for_updates(readings, f"a correction as a year {'goes' if is_cut else 'comes back'}")
-        logged = (basin / "corrections.log").read_text()
-        assert f"  g1: flow changed on {new_start} (1 day, net {net:+})\n" in logged, "a correction is hidden"
-    for name, text in files.items():
-        assert station(name).read_text() == text, f"{name} has the wrong figures or marks"
 
-    latest = basin / "gauges" / "g0" / "latest.csv"
-    for rows, what in (
-        ("9024-01-01,5", "a mistyped year"),
-        ("2025-01-01,5", "the year mended"),
-        ("2025-01-01,5\n2025-01-02,6", "the next day"),
-    ):
-        logged = (basin / "corrections.log").read_text()
-        latest.write_text(f"date,flow\n{rows}\n")
-        wait_for_updates(["g0"], what)
-    reports = (basin / "corrections.log").read_text()[len(logged):]
+# The two corrections cancel out, so the stations end with the `files` that they began with.
+def correct_as_a_year_goes_and_comes_back(watcher, files):
+    readings["g1"][0] += 60
+    send("g1", start.year - 1)
+    for gauge in readings:
+        (folder_of(gauge) / f"{YEARS[-1]}.csv").unlink()
+    wait_for_updates(watcher, readings, "a correction as a year goes")
+    check_logged("g1", 60)
+
+    readings["g1"][0] -= 60
+    send("g1", start.year - 1)
+    for gauge in readings:
+        send(gauge, YEARS[-1])
+    wait_for_updates(watcher, readings, "a correction as a year comes back")
+    check_logged("g1", -60)
+    check_stations(files)
+
+
+# Afterward, the next day's reading is only added.
+def mend_a_mistyped_year(watcher):
+    def send_latest(rows, what):
+        (folder_of("g0") / "latest.csv").write_text(f"date,flow\n{rows}\n")
+        wait_for_updates(watcher, ["g0"], what)
+
+    send_latest("9024-01-01,5", "a mistyped year")
+    send_latest("2025-01-01,5", "the year mended")
+    logged = log()
+    send_latest("2025-01-01,5\n2025-01-02,6", "the next day")
+    reports = log()[len(logged):]
     assert [line for line in reports.splitlines() if "g0:" in line] == ["  g0: added 2025-01-02"], reports
-finally:
-    watcher.terminate()
-    watcher.wait()
+
+
+def main():
+    for gauge in readings:
+        folder_of(gauge).mkdir(parents=True)
+        for year in YEARS:
+            send(gauge, year)
+    write_river()
+
+    command = ["timeout", "300", os.environ["PROGRAM"], "basin"]
+    watcher = subprocess.Popen(command, stdout=subprocess.PIPE, text=True)
+    try:
+        wait_for_updates(watcher, readings, "the first calculation")
+        correct_weeks(watcher)
+        withdraw_and_restore_every_record(watcher)
+        start_a_year_earlier(watcher)
+        lose_januaries_to_ice(watcher)
+        files = add_towns(watcher)
+        correct_as_a_year_goes_and_comes_back(watcher, files)
+        mend_a_mistyped_year(watcher)
+    finally:
+        watcher.terminate()
+        watcher.wait()
+
+
+main()
