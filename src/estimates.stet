@@ -2,7 +2,7 @@
 import time
 import ./reservoir { Volume }
 
-// A gauge's reading for each day from the start, or none for a day that's missing.
+// The flow that a gauge measured on each day from the start, or none for a day that's missing.
 pub type Readings = List<Volume?>
 
 // A gauge's settings in river.txt. `usual` has a flow for each month, January first.

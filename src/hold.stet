@@ -27,7 +27,8 @@ pub type News =
 // Whether this news of the gauge is a reason to try river.txt again.
 pub table may_end(cause: Cause, news: News) -> Bool {
   // The files may now be usable from the new start.
-  :lacks_days(..) or :ends_missing(..) or :unsettled | :files_due    => true
+  :lacks_days(..) or :unsettled        | :files_due                  => true
+  :ends_missing(..)                    | :files_due                  => true
   // A gauge that has no readings left needs no earlier ones.
   :lacks_days(..) or :unsettled        | :withdrew_all               => true
   // The missing days may have been filled, followed by a reading or withdrawn.

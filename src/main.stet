@@ -10,7 +10,8 @@ import ./outputs
 import ./update { Updater }
 import ./watcher { FolderLost }
 
-// Nothing is written in any other way, so the claims in update.stet and outputs.stet cover it all.
+// Nothing is written in any other way, so the claims in update.stet, its parts and outputs.stet
+// cover it all.
 claim never uses files except [
   files.read,
   io.Folder.open_to_edit,

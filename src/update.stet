@@ -1,4 +1,5 @@
-// Brings a basin's station files up to date with its gauge files.
+// Brings a basin's station files up to date with its gauge files. An update is `load` (once for
+// each river), `read_gauges` and then `apply`, which runs the rounds and saves what they change.
 part update/loading, update/reading, update/rounds, update/round_rules, update/saving
 
 import io

@@ -32,24 +32,24 @@ fn Updater.unlogged(self, reports: [Report]) -> Unlogged {
 
 // Each gauge's files were compared on top of those before it in the river, so they have to take
 // effect in that order. A gauge that has two reports is saved once.
-fn Updater.accept(self, folder: io.Folder, corrected: [Size]) {
-  claim before outputs.save_accepted(_, name, readings) {
-    any at in corrected + @extended {
-      is_history_of(@marked, @set_aside, @withdrawn, at, name, readings)
+fn Updater.accept(self, folder: io.Folder, changed: [Size]) {
+  claim before outputs.save_accepted(_, name, saved) {
+    any at in changed + @extended {
+      is_history_of(@marked, @set_aside, @withdrawn, at, name, saved)
     }
   }
 
   claim if succeeds {
-    (every at in corrected { is_accepted(@marked, @set_aside, @withdrawn, at) })
+    (every at in changed { is_accepted(@marked, @set_aside, @withdrawn, at) })
       and every at in @extended { is_accepted(@marked, @set_aside, @withdrawn, at) }
   }
 
-  for position, at in corrected {
-    if not corrected[..position].has(at) { outputs.save_accepted(folder, @name(at), @history(at)) }
+  for position, at in changed {
+    if not changed[..position].has(at) { outputs.save_accepted(folder, @name(at), @history(at)) }
   }
 
   for at in @extended {
-    if not corrected.has(at) { outputs.save_accepted(folder, @name(at), @history(at)) }
+    if not changed.has(at) { outputs.save_accepted(folder, @name(at), @history(at)) }
   }
 }
 
@@ -124,12 +124,12 @@ spec fn is_history_of(
   withdrawn: [Withdrawn],
   at: Int,
   name: [u8],
-  readings: History,
+  saved: History,
 ) -> Bool {
   0 <= at < min(marked.marks.size, min(set_aside.size, withdrawn.size))
     and name == marked.figures.river.stations[at].name
-    and readings.accepted.revises(set_aside[at], marked.figures.river.start, marked.readings[at])
-    and readings.withdrawn == withdrawn[at]
+    and saved.accepted.revises(set_aside[at], marked.figures.river.start, marked.readings[at])
+    and saved.withdrawn == withdrawn[at]
 }
 
 spec fn is_accepted(
@@ -138,8 +138,8 @@ spec fn is_accepted(
   withdrawn: [Withdrawn],
   at: Int,
 ) -> Bool {
-  any outputs.save_accepted(_, name, readings) returned _ {
-    is_history_of(marked, set_aside, withdrawn, at, name, readings)
+  any outputs.save_accepted(_, name, saved) returned _ {
+    is_history_of(marked, set_aside, withdrawn, at, name, saved)
   }
 }
 
