@@ -69,7 +69,9 @@ pub fn Withdrawn.without_returned(self, start: time.Date, count: Size) -> Withdr
   claim result.omits_returned(self, start, count)
 
   first = day_of(start)
-  Withdrawn { days: @days.filter(kept => kept.day < first or kept.day >= first + count) }
+  earlier = @days.filter(kept => kept.day < first)
+  later = @days.filter(kept => kept.day >= first + count)
+  Withdrawn { days: earlier + later }
 }
 
 // It has just those of the earlier days that aren't among the first `count` from the start.
