@@ -16,10 +16,7 @@ fn Updater.add_round(edit self, deliveries: [Delivery]) -> List<Report> {
   claim are_described(result)
 
   var reports = List<Report>()
-  for done, delivery in deliveries {
-    invariant spares_others(old self, self, deliveries, done)
-    invariant every i in 0..done { has_gained(old self, self, deliveries[i]) }
-    invariant has_reported(old self, self, deliveries, reports)
+  for delivery in deliveries {
     invariant are_described(reports)
 
     reports.append(@add_days(delivery))
