@@ -31,7 +31,6 @@ There are no open questions about the spec.
 - Nothing flows to a gauge, and something must flow to every other station. There may be several mouths.
 - A code is in UTF-8, isn't empty, and can't have a space, a comma or a `#`. It's compared letter for letter, apart
   from spaces around the cell, so `ice` isn't `Ice` and `09999` isn't `9999`.
-- Estimates and marks that change with the start, `usual` or `hold` aren't logged, and nor is a change to `supply`.
 - While a gauge has accepted missing days from the start on, a river.txt that takes its `usual` away is unusable. So
   send the readings first, or move the start past those days.
 - A change to `codes` changes what the files say, so a day that it makes missing is an ordinary correction.
